@@ -1,0 +1,37 @@
+# Notes
+
+## Open questions
+The brief leaves these open. Each says what the app does for now.
+
+- **Do the odd cents all go to the first household?** No. The earliest households each pay one cent more, so $10.01 among three is $3.34, $3.34 and $3.33. Giving them all to one could raise its share when a neighbor joins.
+- **Who sets a visit's date, length and fee?** The helper offers them with the quote, and the resident agrees to them by accepting it.
+- **Who is shown the jobs that fit?** Both readings are met. A household is shown the visits that its quoted jobs fit, and a visit lists the jobs on the street that fit it.
+- **Must a second accepted quote join the first visit?** Not if the helper has offered another time. The resident chooses, and sees both prices.
+- **May a household leave?** Yes, until the visit starts. The others' shares then go back up, and the page warns of that before anyone joins.
+- **Is the fee owed if a job wasn't done?** Yes, since it's the charge for showing up. A helper who never came calls the visit off, and then nothing is owed. The app settles no disputes and moves no money.
+- **Who checks that someone lives on a street, or is a real helper?** Nobody. So neighbors and browsing helpers never see an address, and staff can disable an account.
+
+## Rules that always hold
+Who may see and do what:
+- A visitor sees only the welcome page.
+- A resident belongs to one household, on one street. They see that street's jobs and visits, and no other street's.
+- Only a household posts, edits, removes and books its own jobs. Everyone in it can do all of that.
+- A helper sees the open jobs on every street, and their own visits. Only they can set their quotes. One person can be both a resident and a helper.
+- A quote's price is seen only by the helper who gave it and the household that it's for.
+- A household's house number, phone and directions are seen only by the household, and by a helper whose visit it's on.
+- Staff and admins manage accounts. That shows them no more of the board than anyone else sees.
+
+Visits:
+- A visit never runs over its length, even if two residents try to take its last minutes together.
+- A visit's helper, street, date, length and call-out fee never change.
+- A job joins only a visit on its own street, before that starts, at the price and minutes that the visit's helper quoted.
+- Nobody is charged twice for a job: it's on one visit at a time.
+- A helper is never booked in two places at once.
+
+Money:
+- The households on a visit split its call-out fee equally, with odd cents going to the earliest, however many jobs each has.
+- The shares add up to exactly the fee.
+- A household that joins never raises anyone's share.
+- Once a visit has started, nobody joins or leaves it, so nobody's share goes up.
+
+## Other rules
