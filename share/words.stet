@@ -1,0 +1,4 @@
+// The texts that people type. A form shows the message that follows each `where`.
+
+pub type Phone = Text where it.char_count() <= 30, "Keep the phone number to 30 characters."
+pub type Remark = Text where it.char_count() <= 300, "Keep this to 300 characters."
