@@ -2,3 +2,6 @@
 
 pub type Phone = Text where it.char_count() <= 30, "Keep the phone number to 30 characters."
 pub type Remark = Text where it.char_count() <= 300, "Keep this to 300 characters."
+
+pub type Title = Text
+  where not it.is_blank() and it.char_count() <= 80, "Say what needs doing, in up to 80 characters."

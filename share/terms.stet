@@ -1,0 +1,21 @@
+// When a visit is, how long it lasts and what it costs to call the helper out.
+import ./money { Price }
+
+// Nothing that takes over twelve hours is an odd job.
+pub type Minutes = Int where 1 <= it <= 720, "Enter a number of minutes from 1 to 720."
+
+pub data Terms { starts: Moment, length: Minutes, fee: Price }
+
+pub fn Terms.ends(self) -> Moment { @starts + 1m * @length }
+
+// One visit may start at the moment when another ends.
+pub fn Terms.overlaps(self, other: Terms) -> Bool {
+  @starts < other.ends() and other.starts < @ends()
+}
+
+test "two visits overlap only if they share some time" {
+  hour = Terms { starts: Moment.epoch(), length: 60, fee: 0.00 }
+  expect hour.overlaps(Terms { ..hour, starts: hour.starts + each(-59m, 0m, 59m) })
+  expect hour.overlaps(Terms { ..hour, starts: hour.starts + 10m, length: 5 })
+  expect not hour.overlaps(Terms { ..hour, starts: hour.starts + each(-60m, 60m) })
+}

@@ -1,0 +1,80 @@
+// A helper's trip to one street, as a plain value: who is on it, what fits, and who owes what.
+import ../share/money { Price, Usd }
+import ../share/terms { Minutes, Terms }
+import ../share/words { Title }
+
+pub type Outcome = planned | done | not_done
+
+// A job as it was agreed. It keeps its title, so that a bill still reads well if the job is
+// removed.
+pub data Booking {
+  job_id: Text,
+  title: Title,
+  price: Price,
+  minutes: Minutes,
+  outcome: Outcome = :planned,
+}
+
+// One household's part in a visit.
+pub data Stop { household_id: Text, bookings: List<Booking>, is_paid: Bool = false }
+
+pub fn Stop.minutes(self) -> Int { @bookings.sum(booking => booking.minutes) }
+
+// What the household's jobs cost, apart from its share of the fee.
+pub fn Stop.price(self) -> Usd {
+  @bookings.filter(booking => booking.outcome != :not_done).sum(booking => Usd(booking.price))
+}
+
+// The stops are in the order that their households joined.
+pub data Visit { helper_id: Text, street_id: Text, terms: Terms, stops: List<Stop> = [] }
+  where stops.sum(stop => stop.minutes()) <= terms.length
+
+pub fn Visit.minutes_left(self) -> Int { @terms.length - @stops.sum(stop => stop.minutes()) }
+
+// How many households joined before this one, if it's on the visit.
+pub fn Visit.place_of(self, household_id: Str) -> Size? {
+  claim if result is some(place) {
+    @stops[place].household_id == household_id
+  } else {
+    every stop in @stops { stop.household_id != household_id }
+  }
+
+  @stops.find_where(stop => stop.household_id == household_id)
+}
+
+// Each stop's share of the call-out fee.
+pub fn Visit.shares(self) -> List<Usd> { money.split(@terms.fee, @stops.size) }
+
+// What the household's share would be if it added a job now.
+pub fn Visit.share_after_joining(self, household_id: Str) -> Usd {
+  match @place_of(household_id) {
+    some(place) => money.share_at(@terms.fee, @stops.size, place)
+    none => money.share_at(@terms.fee, @stops.size + 1, @stops.size)
+  }
+}
+
+// Returns false if the job doesn't fit.
+pub fn Visit.add(edit self, household_id: Str, take booking: Booking) -> Bool {
+  claim result == (booking.minutes <= old @minutes_left())
+  claim if result {
+    @minutes_left() == old @minutes_left() - booking.minutes
+  } else {
+    identical(self, old self)
+  }
+
+  // A household has one stop, and so one share, however many jobs it adds. Nobody loses their
+  // place.
+  claim @stops.size
+    == (old @stops).size + if result and (old @place_of(household_id)) is none { 1 } else { 0 }
+  claim every place in 0..(old @stops).size {
+    @stops[place].household_id == (old @stops)[place].household_id
+  }
+
+  if booking.minutes > @minutes_left() { return false }
+  match @place_of(household_id) {
+    some(place) => @stops[place].bookings.push(booking)
+    none => @stops.push(Stop { household_id, bookings: [booking] })
+  }
+
+  true  // allow(slow-guard): a visit has only a few jobs to add up.
+}
