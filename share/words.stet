@@ -5,3 +5,6 @@ pub type Remark = Text where it.char_count() <= 300, "Keep this to 300 character
 
 pub type Title = Text
   where not it.is_blank() and it.char_count() <= 80, "Say what needs doing, in up to 80 characters."
+
+pub type Name = Text
+  where not it.is_blank() and it.char_count() <= 60, "Fill this in, with up to 60 characters."

@@ -16,6 +16,11 @@ h1, h2, h3, p, li { overflow-wrap: anywhere }
 main.flow { max-width: 68rem }
 .brand { font-family: var(--font-heading); color: var(--primary-text) }
 .form-page { width: 100%; max-width: 38rem; margin-inline: auto; --gap: 1.25rem }
+.columns.fields { --column-width: 10rem; --gap: 1rem }
+
+/* A quiet line of explanation, after an icon. */
+.aside { display: flex; gap: 0.5rem; color: var(--muted-foreground); font-size: 0.875rem }
+.aside svg { flex: none; margin-top: 0.2em }
 
 /* An icon on a colored square. */
 .tile {

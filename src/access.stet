@@ -1,8 +1,34 @@
 // Who may see and do what. Queries and mutations get their rows from these functions, and don't
 // test the user themselves.
 import calls
-import ./state { Helper, State }
+import server/backend { User }
+import server/private_rows
+import ./state { Doorstep, Helper, State }
+
+// ## People
 
 pub fn helper(db: State, user_id: Str) -> Helper {
   db.helpers.get(user_id) else fail calls.forbidden("Set up your helper profile first.")
+}
+
+// The household that the caller lives in. Only this module can make one.
+pub check Home { pub readonly id: Text, pub readonly street_id: Text }
+
+pub fn find_home(db: State, user_id: Str) -> Home? {
+  id = try db.residents.get(user_id)
+  household = try db.households.get(id)
+  Home { id, street_id: household.street_id }
+}
+
+pub fn home(db: State, user_id: Str) -> Home {
+  find_home(db, user_id) else fail calls.forbidden("Set up your household first.")
+}
+
+// This is the only way to read a household's number, phone and directions.
+pub fn doorstep(db: State, user: User, household_id: Str) -> Doorstep? {
+  claim if result is not none { db.residents.row(user.id) == household_id }
+
+  if db.residents.get(user.id) != household_id { return none }
+  stored = try db.doorsteps.get(household_id)
+  copy try stored.read(private_rows.read_as(household_id))
 }

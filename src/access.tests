@@ -1,7 +1,10 @@
+import calls { Edit }
 import server/access_test { Customer }
 import server/scenarios { anonymous }
 import server/two_worlds
 import ./account { joined, signed_in }
+import ./helpers { Profile, new_helper }
+import ./households { home_details, new_resident }
 import ./main { play }
 import ./people { invited }
 
@@ -12,12 +15,12 @@ test "each route keeps users apart" with scenarios {
   access_test.run(play, set_up_users, [
     :shared("/_calls/account/join"),
     :shared("/_calls/reset/*"),
+    :shared("/_calls/streets/suggest"),
   ])
 }
 
 // The test above lets a `:shared` route send anything. This one plays a scene twice, changing only
-// a secret, and fails if any route then sends an outsider something different. Copy it for each
-// thing that your app hides, such as a private title or a bid.
+// a secret, and fails if any route then sends an outsider something different.
 test "only staff can tell what a member's email address is" with scenarios {
   set_time_limit(5m)
   two_worlds.run(play, worlds => {
@@ -31,6 +34,19 @@ test "only staff can tell what a member's email address is" with scenarios {
   })
 }
 
+test "neither a neighbor nor a browsing helper can tell a household's number" with scenarios {
+  set_time_limit(5m)
+  two_worlds.run(play, worlds => {
+    (ann, was) = (new_resident("Ann"), home_details("Ann"))
+    _ = worlds.secretly_either(
+      owner: ann,
+      outsiders: [new_resident("Bo"), new_helper("Sam")],
+      () => ann.post_call(Server.households.update(Edit.of(was, home_details("Ann", "31")))),
+      () => ann.post_call(Server.households.update(Edit.of(was, home_details("Ann", "47")))),
+    )
+  })
+}
+
 // List what a lower role may use after `except`, so that a route that's added later is refused too.
 const only_for_admins = """
   /_calls/people/* except /_calls/people/list /_calls/people/invite /_calls/people/withdraw
@@ -40,7 +56,9 @@ const only_for_admins = """
 // This is called for each of two users, on one server. If the test can't make an export work, it
 // prints a line to add here, and a release waits for that.
 fn set_up_users(name: Str) -> Customer {
-  (user, signed_out, admin) = (joined(name), joined("old-{name}"), signed_in("admin"))
+  (user, signed_out, admin) =
+    (new_resident(name, "{name} Street"), joined("old-{name}"), signed_in("admin"))
+  user.send(Server.helpers.start(Profile { about: "About {name}", phone: "" }))
   expect signed_out.post("/_calls/sign_out", "").status() == 204
   ((clerk, _), (leaver, leaver_id)) =
     (invited("clerk-{name}", :staff), invited("left-{name}", :staff))

@@ -11,11 +11,12 @@ pub type UserName = state.UserName
 pub fn name_of(db: State, user_id: Str) -> Text { db.names.get(user_id) else "" }
 
 // What the page needs to know to offer someone the right screens.
-pub data Me { name: Text, is_helper: Bool, is_staff: Bool }
+pub data Me { name: Text, is_resident: Bool, is_helper: Bool, is_staff: Bool }
 
 export query me(user: User, db: State) -> Me {
   Me {
     name: name_of(db, user.id),
+    is_resident: db.residents.has(user.id),
     is_helper: db.helpers.has(user.id),
     is_staff: user.role >= Role.staff.rank(),
   }

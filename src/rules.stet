@@ -12,3 +12,20 @@ pub fn names_are_own(before: State, after: State, tx: Tx) -> Bool {
 pub fn profiles_are_own(before: State, after: State, tx: Tx) -> Bool {
   after.helpers.all_changes(before.helpers, (id, _, _) => id == tx.user_id)
 }
+
+fn lives_in(db: State, user_id: Str, household_id: Str) -> Bool {
+  db.residents.get(user_id) is some(home) and home == household_id
+}
+
+pub fn homes_are_own(before: State, after: State, tx: Tx) -> Bool {
+  after.households.all_changes(before.households, (id, _, _) => lives_in(after, tx.user_id, id))
+    and after.doorsteps.all_changes(before.doorsteps, (id, _, _) => lives_in(after, tx.user_id, id))
+}
+
+pub fn streets_are_fixed(before: State, after: State) -> Bool {
+  after.streets.all_old_rows(before.streets, _ => false)
+    and after.households.all_changes(
+      before.households,
+      (_, was, now) => was is none or was?.street_id == now?.street_id,
+    )
+}

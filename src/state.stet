@@ -1,9 +1,10 @@
 // What the server saves, and the rules that it follows. Rows are held in memory, and each change is
 // synced to a log on disk before the reply is sent.
 import server/members
+import server/private_rows { Private }
 import server/saved_state
 import server/store
-import ../share/words { Phone, Remark }
+import ../share/words { Name, Phone, Remark }
 import ./roles { Role }
 import ./rules
 
@@ -14,10 +15,22 @@ pub type UserName = Text
 pub data Profile { about: Remark, phone: Phone }
 pub data Helper { profile: Profile, since: Moment }
 
+pub data Street { name: Name, town: Name }
+pub data Household { name: Name, street_id: Text }
+
+// How to find a household and get in.
+pub data Doorstep { number: Name, phone: Phone, directions: Remark }
+
 pub type State {
   // By user id. Show these to others, and not email addresses.
   pub names: store.Table<Text, UserName> = store.Table(),
   pub helpers: store.Table<Text, Helper> = store.Table(),  // by user id
+  pub streets: store.Table<Text, Street> = store.Table(),
+  pub households: store.Table<Text, Household> = store.Table(),
+  pub doorsteps: store.Table<Text, Private<Doorstep>> = store.Table(),  // by household id
+
+  // This gives the id of each resident's household, by their user id.
+  pub residents: store.Table<Text, Text> = store.Table(),
 }
 
 pub State is store.Tables
@@ -44,7 +57,7 @@ pub State is saved_state.Stored {
   // also has `stet prove` show that no mutation can break that rule.
   fn rules(before: State, after: State, edit tx: saved_state.Tx) {
     // A new table won't compile until it's listed here, as a reminder to give it a rule.
-    State { names: _, helpers: _ } = after
+    State { names: _, helpers: _, streets: _, households: _, doorsteps: _, residents: _ } = after
 
     tx.guard_rule("only staff can set someone else's name", rules.names_are_own(before, after, tx))
 
@@ -53,5 +66,15 @@ pub State is saved_state.Stored {
       rules.profiles_are_own(before, after, tx),
     )
     proved require kept_profiles
+
+    kept_homes = tx.keeps_rule(
+      "only its residents can change a household",
+      rules.homes_are_own(before, after, tx),
+    )
+    proved require kept_homes
+
+    kept_streets =
+      tx.keeps_rule("a household stays on its street", rules.streets_are_fixed(before, after))
+    proved require kept_streets
   }
 }

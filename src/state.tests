@@ -1,9 +1,22 @@
 // These tests break each rule in `State.rules` on purpose. The mutations never do, so nothing else
 // would notice if a rule were weakened or removed.
 
-// Returns whether the rules let `user_id` make this edit.
+// Ann and Bo live on Elm Street and Cy on Oak Lane, each in a household whose id is like
+// "ann-home".
+fn sample() -> State {
+  var db = State {}
+  for (name, street_id) in [("ann", "elm"), ("bo", "elm"), ("cy", "oak")] {
+    db.streets.put(street_id, Street { name: "A street", town: "A town" })
+    db.households.put("{name}-home", Household { name: "A home", street_id })
+    db.residents.put(name, "{name}-home")
+  }
+
+  db
+}
+
+// Returns whether the rules let `user_id` make this edit to the sample.
 fn is_allowed(user_id: Str, role: Int = 0, make_edit: fn(edit State)) -> Bool {
-  before = State {}
+  before = sample()
   var after = copy before, tx = saved_state.fake_tx(user_id, Moment.epoch(), role)
   make_edit(edit after)
   saved_state.run_rules(before, after, edit tx)
@@ -11,13 +24,28 @@ fn is_allowed(user_id: Str, role: Int = 0, make_edit: fn(edit State)) -> Bool {
 }
 
 test "only staff can set someone else's name" {
-  expect is_allowed("ann", current => current.names.put("ann", "Ann"))
-  expect not is_allowed("bo", current => current.names.put("ann", "Ann"))
-  expect is_allowed("bo", Role.staff.rank(), current => current.names.put("ann", "Ann"))
+  expect is_allowed("ann", db => db.names.put("ann", "Ann"))
+  expect not is_allowed("bo", db => db.names.put("ann", "Ann"))
+  expect is_allowed("bo", Role.staff.rank(), db => db.names.put("ann", "Ann"))
 }
 
 test "only a helper can change their profile" {
   helper = Helper { profile: Profile { about: "", phone: "" }, since: Moment.epoch() }
-  expect is_allowed("sam", current => current.helpers.put("sam", helper))
-  expect not is_allowed("bo", current => current.helpers.put("sam", helper))
+  expect is_allowed("sam", db => db.helpers.put("sam", helper))
+  expect not is_allowed("bo", db => db.helpers.put("sam", helper))
+}
+
+test "only its residents can change a household" {
+  renamed = Household { name: "The Parkers", street_id: "elm" }
+  doorstep = Private("ann-home", Doorstep { number: "1", phone: "", directions: "" })
+  user = each("ann", "bo")
+  expect is_allowed(user, db => db.households.put("ann-home", renamed)) == (user == "ann")
+  expect is_allowed(user, db => db.doorsteps.put("ann-home", doorstep)) == (user == "ann")
+}
+
+test "a household stays on its street" {
+  moved = Household { name: "A home", street_id: "oak" }
+  expect not is_allowed("ann", db => db.households.put("ann-home", moved))
+  expect not is_allowed("ann", db => db.households.remove("ann-home"))
+  expect not is_allowed("ann", db => db.streets.remove("elm"))
 }

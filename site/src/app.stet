@@ -5,6 +5,7 @@ import site
 import ./account_screen
 import ./helper_screen
 import ./home_screen
+import ./household_screen
 import ./layout { Layout }
 import ./people_screen
 import ./reset_screens

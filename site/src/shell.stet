@@ -39,6 +39,9 @@ view NavLink(section: Str, icon: icons.Drawing, label: Str, ...a) {
 view AccountMenu(me: Me) {
   <menus.Menu aria-label="Your menu" class="ghost icon">
     view label() { <Avatar name={me.name}/> }
+    <menus.MenuLink href="/household">
+      if me.is_resident { "Household" } else { "Join your street" }
+    </menus.MenuLink>
     <menus.MenuLink href="/helper">
       if me.is_helper { "Helper profile" } else { "Become a helper" }
     </menus.MenuLink>

@@ -1,0 +1,56 @@
+// Setting up a household on a street, and keeping its details up to date.
+import calls { Edit }
+import server/backend { Tx, User }
+import server/private_rows { Private }
+import ../share/words { Name, Phone, Remark }
+import ./access
+import ./state { Doorstep, Household, State }
+import ./streets { Place }
+
+pub data HomeDetails { name: Name, number: Name, phone: Phone, directions: Remark }
+pub data OurHousehold { place: Place, details: HomeDetails }
+
+export query ours(user: User, db: State) -> OurHousehold? {
+  home = try access.find_home(db, user.id)
+  OurHousehold {
+    place: streets.place_of(db, home.street_id),
+    details: try details_of(db, user, home.id),
+  }
+}
+
+pub fn name_of(db: State, household_id: Str) -> Name {
+  db.households.get(household_id)?.name else panic("a household is never removed")
+}
+
+// Returns none if the user may not see them.
+pub fn details_of(db: State, user: User, id: Str) -> HomeDetails? {
+  Doorstep { number, phone, directions } = try access.doorstep(db, user, id)
+  HomeDetails { name: name_of(db, id), number, phone, directions }
+}
+
+fn save(edit db: State, id: Str, street_id: Str, details: HomeDetails) {
+  HomeDetails { name, number, phone, directions } = details
+  db.households.put(id, Household { name, street_id })
+  db.doorsteps.put(id, Private(id, Doorstep { number, phone, directions }))
+}
+
+export mutation set_up(edit db: State, edit tx: Tx, place: Place, details: HomeDetails) {
+  if db.residents.has(tx.user_id) { fail calls.invalid("You're already in a household.") }
+
+  id = tx.new_id()
+  street_id = streets.find_or_add(edit db, place)
+  save(edit db, id, street_id, details)
+  db.residents.insert(tx.user_id, id)
+}
+
+export mutation update(
+  user: User,
+  edit db: State,
+  edit tx: Tx,
+  change: Edit<HomeDetails>,
+) -> HomeDetails {
+  home = access.home(db, tx.user_id)
+  details = change.over(details_of(db, user, home.id) else fail calls.not_found())
+  save(edit db, home.id, home.street_id, details)
+  details
+}
