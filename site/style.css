@@ -34,6 +34,28 @@ main.flow { max-width: 68rem }
   color: var(--primary-text);
 }
 .tile svg { width: 1.3rem; height: 1.3rem }
+.kind-repairs { background: var(--tint-1); color: var(--ink-1) }
+.kind-garden { background: var(--tint-2); color: var(--ink-2) }
+.kind-plumbing { background: var(--tint-3); color: var(--ink-3) }
+.kind-electrical { background: var(--tint-4); color: var(--ink-4) }
+.kind-painting { background: var(--tint-5); color: var(--ink-5) }
+.kind-lifting { background: var(--tint-6); color: var(--ink-6) }
+
+.cards { display: grid; gap: 0.75rem; margin: 0; padding: 0; list-style: none }
+.cards > li { margin: 0 }
+.prose { max-width: 44rem; white-space: pre-line }
+
+/* A picture, then a title over its small print, then a figure or a button. */
+.line { display: flex; flex-wrap: wrap; align-items: center; gap: 0.5rem 0.85rem }
+.line > div { flex: 1 1 9rem; min-width: 0 }
+.line small { display: block; color: var(--muted-foreground) }
+.card.line { padding: 0.85rem 1rem }
+
+/* A link that makes its whole card clickable. */
+.cover { color: inherit; font-weight: 600; text-decoration: none }
+.cover::after { content: ""; position: absolute; inset: 0 }
+.card:has(.cover) { position: relative }
+.card:has(.cover:hover) { border-color: var(--primary) }
 
 .choice { display: grid; gap: 0.6rem; align-content: start; color: inherit; text-decoration: none }
 .choice:hover { border-color: var(--primary) }

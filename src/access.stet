@@ -3,7 +3,7 @@
 import calls
 import server/backend { User }
 import server/private_rows
-import ./state { Doorstep, Helper, State }
+import ./state { Doorstep, Helper, Job, State }
 
 // ## People
 
@@ -31,4 +31,17 @@ pub fn doorstep(db: State, user: User, household_id: Str) -> Doorstep? {
   if db.residents.get(user.id) != household_id { return none }
   stored = try db.doorsteps.get(household_id)
   copy try stored.read(private_rows.read_as(household_id))
+}
+
+// ## Jobs
+
+// These come with their ids, oldest first, as the other lists of rows here do.
+pub fn jobs_of(db: State, ours: Home) -> List<(Text, Job)> {
+  db.jobs.all_with_key(it => it.household, ours.id).to_list()
+}
+
+pub fn own_job(db: State, user_id: Str, id: Str) -> Job {
+  ours = home(db, user_id)
+  if db.jobs.get(id) is some(job) and job.household_id == ours.id { return job }
+  fail calls.not_found("That isn't one of your jobs. It may have been removed.")
 }

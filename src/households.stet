@@ -28,10 +28,12 @@ pub fn details_of(db: State, user: User, id: Str) -> HomeDetails? {
   HomeDetails { name: name_of(db, id), number, phone, directions }
 }
 
-fn save(edit db: State, id: Str, street_id: Str, details: HomeDetails) {
-  HomeDetails { name, number, phone, directions } = details
-  db.households.put(id, Household { name, street_id })
-  db.doorsteps.put(id, Private(id, Doorstep { number, phone, directions }))
+fn private_doorstep(id: Str, details: HomeDetails) -> Private<Doorstep> {
+  Private(id, Doorstep {
+    number: details.number,
+    phone: details.phone,
+    directions: details.directions,
+  })
 }
 
 export mutation set_up(edit db: State, edit tx: Tx, place: Place, details: HomeDetails) {
@@ -39,7 +41,8 @@ export mutation set_up(edit db: State, edit tx: Tx, place: Place, details: HomeD
 
   id = tx.new_id()
   street_id = streets.find_or_add(edit db, place)
-  save(edit db, id, street_id, details)
+  db.households.insert(id, Household { name: details.name, street_id })
+  db.doorsteps.insert(id, private_doorstep(id, details))
   db.residents.insert(tx.user_id, id)
 }
 
@@ -51,6 +54,7 @@ export mutation update(
 ) -> HomeDetails {
   home = access.home(db, tx.user_id)
   details = change.over(details_of(db, user, home.id) else fail calls.not_found())
-  save(edit db, home.id, home.street_id, details)
+  db.households.put(home.id, Household { name: details.name, street_id: home.street_id })
+  db.doorsteps.put(home.id, private_doorstep(home.id, details))
   details
 }

@@ -5,6 +5,7 @@ import ./account
 import ./account_mail
 import ./helpers
 import ./households
+import ./jobs
 import ./people
 import ./reset
 import ./state { database }
@@ -22,6 +23,7 @@ pub fn add(edit router: backend.Router) {
   account.add_routes(edit router)
   helpers.add_routes(edit router)
   households.add_routes(edit router)
+  jobs.add_routes(edit router)
   people.add_routes(edit router)
   reset.add_routes(edit router)
   streets.add_routes(edit router)

@@ -29,3 +29,15 @@ pub fn streets_are_fixed(before: State, after: State) -> Bool {
       (_, was, now) => was is none or was?.street_id == now?.street_id,
     )
 }
+
+pub fn jobs_are_own(before: State, after: State, tx: Tx) -> Bool {
+  after.jobs.all_changes(before.jobs, (_, was, now) => match (was, now) {
+    (some(old_job), some(job)) => job.household_id == old_job.household_id
+      and job.street_id == old_job.street_id
+      and (job.details == old_job.details or lives_in(before, tx.user_id, job.household_id))
+    (none, some(job)) => lives_in(before, tx.user_id, job.household_id)
+      and before.households.get(job.household_id)?.street_id == job.street_id
+    (some(job), none) => lives_in(before, tx.user_id, job.household_id)
+    (none, none) => true
+  })
+}

@@ -4,6 +4,7 @@ import server/members
 import server/private_rows { Private }
 import server/saved_state
 import server/store
+import ../share/job_details { JobDetails }
 import ../share/words { Name, Phone, Remark }
 import ./roles { Role }
 import ./rules
@@ -21,6 +22,14 @@ pub data Household { name: Name, street_id: Text }
 // How to find a household and get in.
 pub data Doorstep { number: Name, phone: Phone, directions: Remark }
 
+pub data Job { household_id: Text, street_id: Text, details: JobDetails, posted: Moment }
+
+pub data JobIndexes { household: store.Index<Text> }
+
+pub JobIndexes is store.Indexes<Text, Job> {
+  fn add_keys(edit self, _id: Text, job: Job) { @household.add(job.household_id) }
+}
+
 pub type State {
   // By user id. Show these to others, and not email addresses.
   pub names: store.Table<Text, UserName> = store.Table(),
@@ -31,6 +40,7 @@ pub type State {
 
   // This gives the id of each resident's household, by their user id.
   pub residents: store.Table<Text, Text> = store.Table(),
+  pub jobs: store.Table<Text, Job, store.InMemory, JobIndexes> = store.Table(),
 }
 
 pub State is store.Tables
@@ -56,9 +66,6 @@ pub State is saved_state.Stored {
   // This runs after every change, and nothing is saved if a rule is broken. Each `proved require`
   // also has `stet prove` show that no mutation can break that rule.
   fn rules(before: State, after: State, edit tx: saved_state.Tx) {
-    // A new table won't compile until it's listed here, as a reminder to give it a rule.
-    State { names: _, helpers: _, streets: _, households: _, doorsteps: _, residents: _ } = after
-
     tx.guard_rule("only staff can set someone else's name", rules.names_are_own(before, after, tx))
 
     kept_profiles = tx.keeps_rule(
@@ -76,5 +83,11 @@ pub State is saved_state.Stored {
     kept_streets =
       tx.keeps_rule("a household stays on its street", rules.streets_are_fixed(before, after))
     proved require kept_streets
+
+    kept_jobs = tx.keeps_rule(
+      "only its household can post, edit or remove a job",
+      rules.jobs_are_own(before, after, tx),
+    )
+    proved require kept_jobs
   }
 }

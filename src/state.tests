@@ -1,17 +1,29 @@
 // These tests break each rule in `State.rules` on purpose. The mutations never do, so nothing else
 // would notice if a rule were weakened or removed.
 
-// Ann and Bo live on Elm Street and Cy on Oak Lane, each in a household whose id is like
-// "ann-home".
+import ../share/words { Title }
+
+// Ann and Bo live on Elm Street, and Cy on Oak Lane. Each has a household and a job, whose ids are
+// like "ann-home" and "ann-job".
 fn sample() -> State {
   var db = State {}
   for (name, street_id) in [("ann", "elm"), ("bo", "elm"), ("cy", "oak")] {
     db.streets.put(street_id, Street { name: "A street", town: "A town" })
     db.households.put("{name}-home", Household { name: "A home", street_id })
     db.residents.put(name, "{name}-home")
+    db.jobs.put("{name}-job", job_for(name, street_id))
   }
 
   db
+}
+
+fn job_for(name: Str, street_id: Str, title: Title = "Gate") -> Job {
+  Job {
+    household_id: "{name}-home",
+    street_id,
+    details: JobDetails { title },
+    posted: Moment.epoch(),
+  }
 }
 
 // Returns whether the rules let `user_id` make this edit to the sample.
@@ -48,4 +60,13 @@ test "a household stays on its street" {
   expect not is_allowed("ann", db => db.households.put("ann-home", moved))
   expect not is_allowed("ann", db => db.households.remove("ann-home"))
   expect not is_allowed("ann", db => db.streets.remove("elm"))
+}
+
+test "only its household can post, edit or remove a job" {
+  user = each("ann", "bo")
+  edited = job_for("ann", "elm", title: "Fence")
+  expect is_allowed(user, db => db.jobs.put(each("new", "ann-job"), edited)) == (user == "ann")
+  expect is_allowed(user, db => db.jobs.remove("ann-job")) == (user == "ann")
+  expect not is_allowed(user, db => db.jobs.put("ann-job", job_for("bo", "elm")))
+  expect not is_allowed(user, db => db.jobs.put("new", job_for("ann", "oak")))
 }

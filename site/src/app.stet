@@ -6,6 +6,9 @@ import ./account_screen
 import ./helper_screen
 import ./home_screen
 import ./household_screen
+import ./job_forms
+import ./job_screen
+import ./jobs_screen
 import ./layout { Layout }
 import ./people_screen
 import ./reset_screens

@@ -19,6 +19,9 @@ pub view Shell(children: view()) in Layout {
       <a class="brand" href="/"><Icon name={icons.fence}/>{app_name}</a>
       <nav aria-label="Main">
         <NavLink href="/" section="" icon={icons.house} label="Start"/>
+        if @me.is_resident {
+          <NavLink href="/jobs" section="jobs" icon={icons.clipboard_list} label="Our jobs"/>
+        }
       </nav>
       <div class="row"><AccountMenu me={@me}/></div>
     </header>

@@ -1,0 +1,34 @@
+// The list of a household's jobs.
+import icons { Icon }
+import widgets/relative_time { RelativeTime }
+import ../../src/jobs { OurJob }
+import ./parts { Empty, KindTile }
+import ./shell { Shell }
+
+view JobsScreen() at "/jobs" in Shell {
+  live ours = await Server.jobs.ours()
+
+  <title>"Our jobs"</title>
+  <header>
+    <h1>"Our jobs"</h1>
+    <a class="button primary" href="/jobs/new"><Icon name={icons.plus}/>"Post a job"</a>
+  </header>
+  if @ours.is_empty() {
+    <Empty icon={icons.clipboard_list} heading="No jobs yet">
+      "A sticking gate, a dripping faucet, a shelf to put up: nothing is too small."
+    </Empty>
+  }
+  <ul class="cards">
+    for job in @ours { <JobCard job={job}/> }
+  </ul>
+}
+
+view JobCard(job: OurJob) {
+  <li class="card line">
+    <KindTile kind={job.details.kind}/>
+    <div>
+      <a class="cover" href="/jobs/{job.id}">{job.details.title}</a>
+      <small>"Posted " <RelativeTime at={job.posted} is_past={true}/></small>
+    </div>
+  </li>
+}

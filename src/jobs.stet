@@ -1,0 +1,50 @@
+// A household's own jobs.
+import calls { Edit, Seen }
+import server/backend { Tx, User }
+import ../share/job_details { JobDetails }
+import ./access
+import ./state { Job, State }
+
+pub data OurJob { key id: Text, details: JobDetails, posted: Moment }
+
+fn shown(id: Str, job: Job) -> OurJob { OurJob { id, details: job.details, posted: job.posted } }
+
+// Gives the newest first.
+export query ours(user: User, db: State) -> List<OurJob> {
+  access.jobs_of(db, access.home(db, user.id)).reversed().map(((id, job)) => shown(id, job))
+}
+
+export query one(user: User, db: State, id: Text) -> OurJob {
+  shown(id, access.own_job(db, user.id, id))
+}
+
+export mutation post(edit db: State, edit tx: Tx, details: JobDetails) -> Text {
+  home = access.home(db, tx.user_id)
+  id = tx.new_id()
+  db.jobs.insert(id, Job {
+    household_id: home.id,
+    street_id: home.street_id,
+    details,
+    posted: tx.now,
+  })
+
+  id
+}
+
+export mutation update(
+  edit db: State,
+  edit tx: Tx,
+  id: Text,
+  change: Edit<JobDetails>,
+) -> JobDetails {
+  job = access.own_job(db, tx.user_id, id)
+  details = change.over(job.details)
+  db.jobs.put(id, Job { ..job, details })
+  details
+}
+
+export mutation remove(edit db: State, edit tx: Tx, id: Text, seen: Seen<JobDetails>) {
+  job = access.own_job(db, tx.user_id, id)
+  seen.check_unchanged(job.details)
+  db.jobs.remove(id)
+}
