@@ -43,6 +43,10 @@ main.flow { max-width: 68rem }
 
 .cards { display: grid; gap: 0.75rem; margin: 0; padding: 0; list-style: none }
 .cards > li { margin: 0 }
+.cards.two-up { grid-template-columns: repeat(auto-fill, minmax(min(24rem, 100%), 1fr)) }
+.filters { flex-wrap: nowrap }
+.filters select { width: auto }
+.one-line { overflow: hidden; text-overflow: ellipsis; white-space: nowrap }
 .prose { max-width: 44rem; white-space: pre-line }
 
 /* A picture, then a title over its small print, then a figure or a button. */

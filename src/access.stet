@@ -45,3 +45,19 @@ pub fn own_job(db: State, user_id: Str, id: Str) -> Job {
   if db.jobs.get(id) is some(job) and job.household_id == ours.id { return job }
   fail calls.not_found("That isn't one of your jobs. It may have been removed.")
 }
+
+// A helper may see every open job but their own household's.
+fn may_quote(db: State, user_id: Str, job: Job) -> Bool {
+  db.residents.get(user_id) != job.household_id
+}
+
+pub fn jobs_to_quote(db: State, user_id: Str) -> List<(Text, Job)> {
+  _ = helper(db, user_id)
+  db.jobs.all().to_list().filter(((_, job)) => may_quote(db, user_id, job))
+}
+
+pub fn job_to_quote(db: State, user_id: Str, id: Str) -> Job {
+  _ = helper(db, user_id)
+  if db.jobs.get(id) is some(job) and may_quote(db, user_id, job) { return job }
+  fail calls.not_found("That job isn't open to you. It may have been booked or removed.")
+}

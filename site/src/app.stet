@@ -3,6 +3,7 @@
 import calls { CallError }
 import site
 import ./account_screen
+import ./board_screen
 import ./helper_screen
 import ./home_screen
 import ./household_screen
@@ -11,6 +12,7 @@ import ./job_screen
 import ./jobs_screen
 import ./layout { Layout }
 import ./people_screen
+import ./quote_screen
 import ./reset_screens
 import ./sign_in { SignInForm }
 

@@ -30,7 +30,7 @@ view NewProfileForm() {
     key={1}
     on.submit={
       await Server.helpers.start(form)
-      router.push("/")
+      router.push("/work")
     }
   >
     <ProfileFields profile={edit @draft}/>

@@ -22,6 +22,9 @@ pub view Shell(children: view()) in Layout {
         if @me.is_resident {
           <NavLink href="/jobs" section="jobs" icon={icons.clipboard_list} label="Our jobs"/>
         }
+        if @me.is_helper {
+          <NavLink href="/work" section="work" icon={icons.hammer} label="Find work"/>
+        }
       </nav>
       <div class="row"><AccountMenu me={@me}/></div>
     </header>
