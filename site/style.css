@@ -53,6 +53,9 @@ main.flow { max-width: 68rem }
 .line { display: flex; flex-wrap: wrap; align-items: center; gap: 0.5rem 0.85rem }
 .line > div { flex: 1 1 9rem; min-width: 0 }
 .line small { display: block; color: var(--muted-foreground) }
+.line > .avatar { width: 2.6rem; height: 2.6rem; font-size: 0.95rem }
+.figure { font-size: 1.15rem; font-weight: 600; font-variant-numeric: tabular-nums; text-align: end }
+.figure small { font-size: 0.85rem; font-weight: 400 }
 .card.line { padding: 0.85rem 1rem }
 
 /* A link that makes its whole card clickable. */

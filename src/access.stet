@@ -3,7 +3,7 @@
 import calls
 import server/backend { User }
 import server/private_rows
-import ./state { Doorstep, Helper, Job, State }
+import ./state { Doorstep, Helper, Job, Quote, State }
 
 // ## People
 
@@ -60,4 +60,17 @@ pub fn job_to_quote(db: State, user_id: Str, id: Str) -> Job {
   _ = helper(db, user_id)
   if db.jobs.get(id) is some(job) and may_quote(db, user_id, job) { return job }
   fail calls.not_found("That job isn't open to you. It may have been booked or removed.")
+}
+
+// ## Quotes
+// A price is only for the helper who gave it, and the household that it's for.
+
+pub fn own_quote(db: State, user_id: Str, job_id: Str) -> Quote? {
+  db.quotes.get((job_id, user_id))
+}
+
+// Each quote comes with its helper's id.
+pub fn quotes_on(db: State, user_id: Str, job_id: Str) -> List<(Text, Quote)> {
+  _ = own_job(db, user_id, job_id)
+  db.quotes.all().under(job_id).map(row => (row.key().1, row.value()))
 }

@@ -1,26 +1,39 @@
 // The open jobs, as a helper finds them.
 import text_search
-import server/backend { User }
+import server/backend { Now, User }
 import ../share/job_details { JobDetails, Kind }
+import ../share/terms { Terms }
 import ./access
-import ./state { Job, State }
+import ./state { Job, Quote, State }
 import ./streets { Place }
 
-pub data OpenJob { key id: Text, details: JobDetails, posted: Moment }
+// `quote` is the helper's own.
+pub data OpenJob { key id: Text, details: JobDetails, posted: Moment, quote: Quote? }
 pub data StreetJobs { key id: Text, place: Place, jobs: List<OpenJob> = [] }
 
 // `left_out` counts the jobs that matched, but were too many to send.
 pub data Board { streets: List<StreetJobs>, left_out: Int }
 
-pub data Listing { job: OpenJob, place: Place }
+// `usual_offer` is a visit that the helper has offered for another job on the street. If they offer
+// the same one again, the two households can share it.
+pub data Listing { job: OpenJob, place: Place, usual_offer: Terms? }
 
 const most_streets = 30
 
-fn shown(id: Str, job: Job) -> OpenJob { OpenJob { id, details: job.details, posted: job.posted } }
+fn shown(db: State, user: User, id: Str, job: Job) -> OpenJob {
+  OpenJob { id, details: job.details, posted: job.posted, quote: access.own_quote(db, user.id, id) }
+}
 
-export query listing(user: User, db: State, id: Text) -> Listing {
+export query listing(user: User, db: State, now: Now, id: Text) -> Listing {
   job = access.job_to_quote(db, user.id, id)
-  Listing { job: shown(id, job), place: streets.place_of(db, job.street_id) }
+  nearby =
+    access.jobs_to_quote(db, user.id).filter(((_, other)) => other.street_id == job.street_id)
+  offers = nearby.filter_map(((other_id, _)) => access.own_quote(db, user.id, other_id)?.offer)
+  Listing {
+    job: shown(db, user, id, job),
+    place: streets.place_of(db, job.street_id),
+    usual_offer: offers.filter(offer => offer.starts > now).min_by(offer => offer.starts),
+  }
 }
 
 export query search(user: User, db: State, words: Text, kind: Kind?) -> Board {
@@ -30,7 +43,7 @@ export query search(user: User, db: State, words: Text, kind: Kind?) -> Board {
     if not matches(job, place, words, kind) { continue }
 
     edit street = by_street.get_or_insert(job.street_id, StreetJobs { id: job.street_id, place })
-    street.jobs.push(shown(id, job))
+    street.jobs.push(shown(db, user, id, job))
   }
 
   best_streets(by_street.values(), most_streets)

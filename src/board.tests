@@ -38,7 +38,13 @@ test "only a helper sees the board, and not their own household's jobs" {
 }
 
 test "a board that's too long says how many jobs it left out" {
-  job = OpenJob { id: "", details: JobDetails { title: "Gate" }, posted: Moment.epoch() }
+  job = OpenJob {
+    id: "",
+    details: JobDetails { title: "Gate" },
+    posted: Moment.epoch(),
+    quote: none,
+  }
+
   place = Place { name: "Elm Street", town: "Millbrook" }
   board = best_streets(
     [2, 4, 3].map(size => StreetJobs { id: "{size}", place, jobs: List.filled(size, job) }),

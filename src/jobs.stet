@@ -3,19 +3,22 @@ import calls { Edit, Seen }
 import server/backend { Tx, User }
 import ../share/job_details { JobDetails }
 import ./access
+import ./quotes
 import ./state { Job, State }
 
-pub data OurJob { key id: Text, details: JobDetails, posted: Moment }
+pub data OurJob { key id: Text, details: JobDetails, posted: Moment, quote_count: Int }
 
-fn shown(id: Str, job: Job) -> OurJob { OurJob { id, details: job.details, posted: job.posted } }
+fn shown(db: State, id: Str, job: Job) -> OurJob {
+  OurJob { id, details: job.details, posted: job.posted, quote_count: db.quotes.count_under(id) }
+}
 
 // Gives the newest first.
 export query ours(user: User, db: State) -> List<OurJob> {
-  access.jobs_of(db, access.home(db, user.id)).reversed().map(((id, job)) => shown(id, job))
+  access.jobs_of(db, access.home(db, user.id)).reversed().map(((id, job)) => shown(db, id, job))
 }
 
 export query one(user: User, db: State, id: Text) -> OurJob {
-  shown(id, access.own_job(db, user.id, id))
+  shown(db, id, access.own_job(db, user.id, id))
 }
 
 export mutation post(edit db: State, edit tx: Tx, details: JobDetails) -> Text {
@@ -39,6 +42,7 @@ export mutation update(
 ) -> JobDetails {
   job = access.own_job(db, tx.user_id, id)
   details = change.over(job.details)
+  if details != job.details { quotes.clear(edit db, id) }
   db.jobs.put(id, Job { ..job, details })
   details
 }
@@ -46,5 +50,6 @@ export mutation update(
 export mutation remove(edit db: State, edit tx: Tx, id: Text, seen: Seen<JobDetails>) {
   job = access.own_job(db, tx.user_id, id)
   seen.check_unchanged(job.details)
+  quotes.clear(edit db, id)
   db.jobs.remove(id)
 }

@@ -3,11 +3,13 @@ import server/backend
 import server/http
 import ./account
 import ./account_mail
+import ./answers
 import ./board
 import ./helpers
 import ./households
 import ./jobs
 import ./people
+import ./quotes
 import ./reset
 import ./state { database }
 import ./streets
@@ -22,11 +24,13 @@ pub fn config() -> http.Config {
 // A file's add_routes serves its queries and mutations.
 pub fn add(edit router: backend.Router) {
   account.add_routes(edit router)
+  answers.add_routes(edit router)
   board.add_routes(edit router)
   helpers.add_routes(edit router)
   households.add_routes(edit router)
   jobs.add_routes(edit router)
   people.add_routes(edit router)
+  quotes.add_routes(edit router)
   reset.add_routes(edit router)
   streets.add_routes(edit router)
   backend.add_sign_out(edit router, database)

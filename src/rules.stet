@@ -41,3 +41,9 @@ pub fn jobs_are_own(before: State, after: State, tx: Tx) -> Bool {
     (none, none) => true
   })
 }
+
+pub fn quotes_are_own(before: State, after: State, tx: Tx) -> Bool {
+  after.quotes.all_changes(before.quotes, ((_, helper_id), _, now) => {
+    now is none or (helper_id == tx.user_id and before.helpers.has(helper_id))
+  })
+}

@@ -1,10 +1,13 @@
 // What the server saves, and the rules that it follows. Rows are held in memory, and each change is
 // synced to a log on disk before the reply is sent.
+import json { Json }
 import server/members
 import server/private_rows { Private }
 import server/saved_state
 import server/store
 import ../share/job_details { JobDetails }
+import ../share/money { Price }
+import ../share/terms { Minutes, Terms }
 import ../share/words { Name, Phone, Remark }
 import ./roles { Role }
 import ./rules
@@ -30,6 +33,12 @@ pub JobIndexes is store.Indexes<Text, Job> {
   fn add_keys(edit self, _id: Text, job: Job) { @household.add(job.household_id) }
 }
 
+// `offer` is the visit that the helper would make for this job. With none, they'll only do it while
+// they're on the street anyway.
+pub data Quote { price: Price, minutes: Minutes, note: Remark = "", offer: Terms? }
+
+pub Quote is Json
+
 pub type State {
   // By user id. Show these to others, and not email addresses.
   pub names: store.Table<Text, UserName> = store.Table(),
@@ -41,6 +50,7 @@ pub type State {
   // This gives the id of each resident's household, by their user id.
   pub residents: store.Table<Text, Text> = store.Table(),
   pub jobs: store.Table<Text, Job, store.InMemory, JobIndexes> = store.Table(),
+  pub quotes: store.Table<(Text, Text), Quote> = store.Table(),  // by job id and helper id
 }
 
 pub State is store.Tables
@@ -89,5 +99,9 @@ pub State is saved_state.Stored {
       rules.jobs_are_own(before, after, tx),
     )
     proved require kept_jobs
+
+    kept_quotes =
+      tx.keeps_rule("only a helper can set their quotes", rules.quotes_are_own(before, after, tx))
+    proved require kept_quotes
   }
 }

@@ -4,9 +4,14 @@
 import ../share/words { Title }
 
 // Ann and Bo live on Elm Street, and Cy on Oak Lane. Each has a household and a job, whose ids are
-// like "ann-home" and "ann-job".
+// like "ann-home" and "ann-job". Sam is a helper.
 fn sample() -> State {
   var db = State {}
+  db.helpers.put("sam", Helper {
+    profile: Profile { about: "Joiner", phone: "" },
+    since: Moment.epoch(),
+  })
+
   for (name, street_id) in [("ann", "elm"), ("bo", "elm"), ("cy", "oak")] {
     db.streets.put(street_id, Street { name: "A street", town: "A town" })
     db.households.put("{name}-home", Household { name: "A home", street_id })
@@ -69,4 +74,10 @@ test "only its household can post, edit or remove a job" {
   expect is_allowed(user, db => db.jobs.remove("ann-job")) == (user == "ann")
   expect not is_allowed(user, db => db.jobs.put("ann-job", job_for("bo", "elm")))
   expect not is_allowed(user, db => db.jobs.put("new", job_for("ann", "oak")))
+}
+
+test "only a helper can set their quotes" {
+  quote = Quote { price: 1.00, minutes: 5, offer: none }
+  expect is_allowed("sam", db => db.quotes.put(("ann-job", "sam"), quote))
+  expect not is_allowed("ann", db => db.quotes.put(("ann-job", each("sam", "ann")), quote))
 }

@@ -5,6 +5,7 @@ import ../../share/job_details { Kind }
 import ../../src/board { OpenJob, StreetJobs }
 import ./parts { Empty, KindTile }
 import ./shell { Shell }
+import ./wording { dollars }
 
 view BoardScreen(edit search: Text = "", edit kind: Kind? = none) at "/work" in Shell {
   live found = await Server.board.search(@search, @kind)
@@ -63,5 +64,8 @@ view OpenJobCard(job: OpenJob) {
         if not job.details.description.is_blank() { " · {job.details.description}" }
       </small>
     </div>
+    if job.quote is some(quote) {
+      <span class="badge primary">"Quoted {dollars(quote.price)}"</span>
+    }
   </li>
 }

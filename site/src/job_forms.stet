@@ -38,6 +38,11 @@ view EditJob(id: Text) at "/jobs/{id}/edit" in Shell {
   <title>"Edit a job"</title>
   <div class="stack form-page">
     <h1>"Edit a job"</h1>
+    if @job.quote_count > 0 {
+      <p class="alert warning">
+        "Saving a change clears this job's quotes, since they were for the job as it is now."
+      </p>
+    }
     <form
       class="card"
       edits={edit @draft}

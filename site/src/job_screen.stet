@@ -1,13 +1,18 @@
 // One of a household's own jobs.
 import calls
+import icons
 import router
 import widgets/dialog
 import widgets/relative_time { RelativeTime }
+import ../../src/answers
 import ../../src/jobs { OurJob }
+import ./answer_card { AnswerCard }
+import ./parts { Empty }
 import ./shell { Shell }
 
 view JobScreen(id: Text) at "/jobs/{id}" in Shell {
   live job = await Server.jobs.one(id)
+  live quotes = await Server.answers.on_job(id)
   live details = @job.details
 
   <title>{@details.title}</title>
@@ -19,6 +24,18 @@ view JobScreen(id: Text) at "/jobs/{id}" in Shell {
     <JobButtons job={@job}/>
   </header>
   if not @details.description.is_blank() { <p class="prose">{@details.description}</p> }
+  if @quotes.is_empty() {
+    <Empty icon={icons.hourglass} heading="No quotes yet">
+      "Helpers can see this job now. Their answers will appear here."
+    </Empty>
+  } else {
+    <section>
+      <h2>"Quotes"</h2>
+      <ul class="cards">
+        for answer in @quotes { <AnswerCard answer={answer}/> }
+      </ul>
+    </section>
+  }
 }
 
 view JobButtons(job: OurJob) {

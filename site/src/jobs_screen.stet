@@ -30,5 +30,10 @@ view JobCard(job: OurJob) {
       <a class="cover" href="/jobs/{job.id}">{job.details.title}</a>
       <small>"Posted " <RelativeTime at={job.posted} is_past={true}/></small>
     </div>
+    if job.quote_count == 0 {
+      <span class="badge">"Waiting for quotes"</span>
+    } else {
+      <span class="badge warning">{job.quote_count.with_noun("quote", "quotes")}</span>
+    }
   </li>
 }

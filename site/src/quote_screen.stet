@@ -1,6 +1,12 @@
-// An open job, as a helper sees it.
+// An open job, as a helper sees it, and the form for their quote.
+import calls
+import router
 import widgets/relative_time { RelativeTime }
-import ../../src/board
+import widgets/toasts
+import ../../share/terms { Terms }
+import ../../src/board { Listing }
+import ../../src/quotes { Request }
+import ./layout { Field, LongField }
 import ./shell { Shell }
 
 view QuoteScreen(id: Text) at "/work/{id}" in Shell {
@@ -17,5 +23,91 @@ view QuoteScreen(id: Text) at "/work/{id}" in Shell {
       </p>
     </hgroup>
     if not @details.description.is_blank() { <p class="prose">{@details.description}</p> }
+    <QuoteForm listing={@listing}/>
+  </div>
+}
+
+view QuoteForm(listing: Listing) {
+  live quote = listing.job.quote
+  live decision = calls.deciding_on(Request {
+    job_id: listing.job.id,
+    details: listing.job.details,
+    quote: @quote,
+  })
+
+  var is_offering = listing.job.quote is none or listing.job.quote?.offer is not none
+
+  fn finish(message: Str) {
+    toasts.show(message, kind: :success)
+    router.return_to("/work")
+  }
+
+  <form
+    class="card"
+    on.submit={
+      await Server.quotes.send(@decision.seen, form)
+      finish("Your quote is sent.")
+    }
+  >
+    <h2>"Your quote"</h2>
+    <div class="columns fields">
+      <Field label="Price ($)" name="price" inputmode="decimal" value={@quote?.price} required/>
+      <Field
+        label="Minutes needed"
+        name="minutes"
+        inputmode="numeric"
+        value={@quote?.minutes}
+        required
+      />
+    </div>
+    <LongField label="Note" name="note" placeholder="What the price includes" value={@quote?.note}/>
+    <label>
+      <input type="checkbox" role="switch" checked={edit @is_offering}/>"Offer a new visit"
+    </label>
+    if @is_offering {
+      <OfferFields offer={@quote?.offer else listing.usual_offer}/>
+    } else {
+      <p class="aside">
+        "This job can then only join a visit that you're making to the street anyway."
+      </p>
+    }
+    <footer>
+      if @quote is not none {
+        <button
+          type="button"
+          on.click={
+            await Server.quotes.withdraw(@decision.seen)
+            finish("Your quote is withdrawn.")
+          }
+        >
+          "Withdraw"
+        </button>
+      }
+      <button class="primary">
+        if @quote is none { "Send quote" } else { "Update quote" }
+      </button>
+    </footer>
+  </form>
+}
+
+view OfferFields(offer: Terms?) {
+  <Field label="Arriving" name="offer.starts" type="datetime-local" value={offer?.starts} required/>
+  <div class="columns fields">
+    <Field
+      label="Minutes you can stay"
+      hint="Neighbors can book the spare time."
+      name="offer.length"
+      inputmode="numeric"
+      value={offer?.length}
+      required
+    />
+    <Field
+      label="Call-out fee ($)"
+      hint="You get it once, however many join."
+      name="offer.fee"
+      inputmode="decimal"
+      value={offer?.fee}
+      required
+    />
   </div>
 }
