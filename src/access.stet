@@ -46,14 +46,23 @@ pub fn own_job(db: State, user_id: Str, id: Str) -> Job {
   fail calls.not_found("That isn't one of your jobs. It may have been removed.")
 }
 
+pub fn own_open_job(db: State, user_id: Str, id: Str) -> Job {
+  job = own_job(db, user_id, id)
+  if job.visit_id is not none { fail calls.invalid("That job is already on a visit.") }
+  job
+}
+
 // A helper may see every open job but their own household's.
 fn may_quote(db: State, user_id: Str, job: Job) -> Bool {
-  db.residents.get(user_id) != job.household_id
+  job.visit_id is none and db.residents.get(user_id) != job.household_id
 }
 
 pub fn jobs_to_quote(db: State, user_id: Str) -> List<(Text, Job)> {
   _ = helper(db, user_id)
-  db.jobs.all().to_list().filter(((_, job)) => may_quote(db, user_id, job))
+  db.jobs
+    .all_by(it => it.open_on_street)
+    .to_list()
+    .filter(((_, job)) => may_quote(db, user_id, job))
 }
 
 pub fn job_to_quote(db: State, user_id: Str, id: Str) -> Job {

@@ -3,7 +3,8 @@ import server/access_test { Customer }
 import server/scenarios { anonymous }
 import server/two_worlds
 import ./account { joined, signed_in }
-import ./helpers { Profile, new_helper }
+import ./booking { book, quoted_job }
+import ./helpers { new_helper }
 import ./households { home_details, new_resident }
 import ./main { play }
 import ./people { invited }
@@ -60,12 +61,14 @@ const only_for_admins = """
 fn set_up_users(name: Str) -> Customer {
   (user, signed_out, admin) =
     (new_resident(name, "{name} Street"), joined("old-{name}"), signed_in("admin"))
-  user.send(Server.helpers.start(Profile { about: "About {name}", phone: "" }))
+  helper = new_helper("handy-{name}")
+  _ = book(user, quoted_job(user, helper, "Gate of {name}", 30))
+  _ = quoted_job(user, helper, "Tap of {name}", 30)
   expect signed_out.post("/_calls/sign_out", "").status() == 204
   ((clerk, _), (leaver, leaver_id)) =
     (invited("clerk-{name}", :staff), invited("left-{name}", :staff))
   Customer {
-    people: [user],
+    people: [user, helper],
     staff: [copy admin, copy clerk],  // They may see every user's data.
     staff_only: ["/_calls/people/*"],
     refused: [(signed_out, "/_calls/account/me"), (clerk, only_for_admins)],

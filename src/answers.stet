@@ -1,9 +1,10 @@
 // The quotes on a job, as its household sees them.
-import server/backend { User }
+import server/backend { Now, User }
 import ../share/money { Price }
 import ../share/terms { Minutes }
 import ./access
 import ./account
+import ./choices { Choice }
 import ./state { Quote, State }
 
 pub data Answer {
@@ -14,16 +15,21 @@ pub data Answer {
   price: Price,
   minutes: Minutes,
   note: Text,
+  choices: List<Choice>,
 }
 
 // Gives the cheapest first.
-export query on_job(user: User, db: State, id: Text) -> List<Answer> {
-  access.quotes_on(db, user.id, id)
-    .map(((helper_id, quote)) => shown(db, helper_id, quote))
-    .sorted_by(answer => answer.price)
+export query on_job(user: User, db: State, now: Now, id: Text) -> List<Answer> {
+  job = access.own_job(db, user.id, id)
+  var answers = access.quotes_on(db, user.id, id).map(((helper_id, quote)) => {
+    shown(db, helper_id, quote, choices.for_quote(db, now, id, job, helper_id, quote))
+  })
+
+  answers.sort_by(answer => answer.price)
+  answers
 }
 
-fn shown(db: State, helper_id: Str, quote: Quote) -> Answer {
+fn shown(db: State, helper_id: Str, quote: Quote, take ways: List<Choice>) -> Answer {
   helper = db.helpers.get(helper_id) else panic("only a helper can quote")
   Answer {
     helper_id,
@@ -33,5 +39,6 @@ fn shown(db: State, helper_id: Str, quote: Quote) -> Answer {
     price: quote.price,
     minutes: quote.minutes,
     note: quote.note,
+    choices: ways,
   }
 }

@@ -40,7 +40,7 @@ export mutation update(
   id: Text,
   change: Edit<JobDetails>,
 ) -> JobDetails {
-  job = access.own_job(db, tx.user_id, id)
+  job = access.own_open_job(db, tx.user_id, id)
   details = change.over(job.details)
   if details != job.details { quotes.clear(edit db, id) }
   db.jobs.put(id, Job { ..job, details })
@@ -48,7 +48,7 @@ export mutation update(
 }
 
 export mutation remove(edit db: State, edit tx: Tx, id: Text, seen: Seen<JobDetails>) {
-  job = access.own_job(db, tx.user_id, id)
+  job = access.own_open_job(db, tx.user_id, id)
   seen.check_unchanged(job.details)
   quotes.clear(edit db, id)
   db.jobs.remove(id)

@@ -2,8 +2,9 @@
 import calls { Seen }
 import server/backend { Tx }
 import ../share/job_details { JobDetails }
+import ../share/terms { Terms }
 import ./access
-import ./state { Quote, State }
+import ./state { Job, Quote, State }
 
 // What a helper had in front of them when they quoted: the job, and their quote until then.
 pub data Request { job_id: Text, details: JobDetails, quote: Quote? }
@@ -13,33 +14,43 @@ const furthest_ahead = 24h * 365
 // This replaces any quote that the helper has already given for the job.
 // allow(mass-assignment): all of a quote is the helper's to set.
 export mutation send(edit db: State, edit tx: Tx, seen: Seen<Request>, quote: Quote) {
-  job_id = seen.value.job_id
-  check_unchanged(db, tx.user_id, seen)
-  check_offer(quote, tx.now)
-  db.quotes.put((job_id, tx.user_id), quote)
+  job = job_as_seen(db, tx.user_id, seen)
+  if quote.offer is some(offer) {
+    check_offer(offer, quote, tx.now)
+    check_free(db, tx.user_id, job, offer)
+  }
+
+  db.quotes.put((seen.value.job_id, tx.user_id), quote)
 }
 
 // allow(mass-assignment): the quote that was seen is only compared.
 export mutation withdraw(edit db: State, edit tx: Tx, seen: Seen<Request>) {
-  check_unchanged(db, tx.user_id, seen)
+  _ = job_as_seen(db, tx.user_id, seen)
   db.quotes.remove((seen.value.job_id, tx.user_id))
 }
 
-fn check_unchanged(db: State, helper_id: Str, seen: Seen<Request>) {
+fn job_as_seen(db: State, helper_id: Str, seen: Seen<Request>) -> Job {
   job_id = seen.value.job_id
   job = access.job_to_quote(db, helper_id, job_id)
   quote = access.own_quote(db, helper_id, job_id)
   seen.check_unchanged(Request { job_id, details: job.details, quote })
+  job
 }
 
-fn check_offer(quote: Quote, now: Moment) {
-  offer = quote.offer else return
+fn check_offer(offer: Terms, quote: Quote, now: Moment) {
   if not (now < offer.starts <= now + furthest_ahead) {
     fail calls.invalid("Choose a time in the coming year.", field: "offer.starts")
   }
 
   if offer.length < quote.minutes {
     fail calls.invalid("The visit has to be at least as long as the job.", field: "offer.length")
+  }
+}
+
+// A helper may go on offering a visit that a neighbor has since booked.
+fn check_free(db: State, helper_id: Str, job: Job, offer: Terms) {
+  if db.is_busy(helper_id, offer) and db.find_visit(helper_id, job.street_id, offer) is none {
+    fail calls.invalid("You already have a visit at that time.", field: "offer.starts")
   }
 }
 

@@ -5,6 +5,7 @@ import ./account
 import ./account_mail
 import ./answers
 import ./board
+import ./booking
 import ./helpers
 import ./households
 import ./jobs
@@ -26,6 +27,7 @@ pub fn add(edit router: backend.Router) {
   account.add_routes(edit router)
   answers.add_routes(edit router)
   board.add_routes(edit router)
+  booking.add_routes(edit router)
   helpers.add_routes(edit router)
   households.add_routes(edit router)
   jobs.add_routes(edit router)

@@ -11,6 +11,7 @@ import ../share/terms { Minutes, Terms }
 import ../share/words { Name, Phone, Remark }
 import ./roles { Role }
 import ./rules
+import ./visit { Visit }
 
 // A form shows the message that follows each `where`.
 pub type UserName = Text
@@ -25,12 +26,22 @@ pub data Household { name: Name, street_id: Text }
 // How to find a household and get in.
 pub data Doorstep { number: Name, phone: Phone, directions: Remark }
 
-pub data Job { household_id: Text, street_id: Text, details: JobDetails, posted: Moment }
+// A job is open until it has a `visit_id`.
+pub data Job {
+  household_id: Text,
+  street_id: Text,
+  details: JobDetails,
+  posted: Moment,
+  visit_id: Text? = none,
+}
 
-pub data JobIndexes { household: store.Index<Text> }
+pub data JobIndexes { household: store.Index<Text>, open_on_street: store.Index<Text> }
 
 pub JobIndexes is store.Indexes<Text, Job> {
-  fn add_keys(edit self, _id: Text, job: Job) { @household.add(job.household_id) }
+  fn add_keys(edit self, _id: Text, job: Job) {
+    @household.add(job.household_id)
+    if job.visit_id is none { @open_on_street.add(job.street_id) }
+  }
 }
 
 // `offer` is the visit that the helper would make for this job. With none, they'll only do it while
@@ -38,6 +49,15 @@ pub JobIndexes is store.Indexes<Text, Job> {
 pub data Quote { price: Price, minutes: Minutes, note: Remark = "", offer: Terms? }
 
 pub Quote is Json
+
+pub data VisitIndexes { helper: store.Index<Text>, street: store.Index<Text> }
+
+pub VisitIndexes is store.Indexes<Text, Visit> {
+  fn add_keys(edit self, _id: Text, visit: Visit) {
+    @helper.add(visit.helper_id)
+    @street.add(visit.street_id)
+  }
+}
 
 pub type State {
   // By user id. Show these to others, and not email addresses.
@@ -51,9 +71,23 @@ pub type State {
   pub residents: store.Table<Text, Text> = store.Table(),
   pub jobs: store.Table<Text, Job, store.InMemory, JobIndexes> = store.Table(),
   pub quotes: store.Table<(Text, Text), Quote> = store.Table(),  // by job id and helper id
+  pub visits: store.Table<Text, Visit, store.InMemory, VisitIndexes> = store.Table(),
 }
 
 pub State is store.Tables
+
+pub fn State.visits_by(self, helper_id: Str) -> List<(Text, Visit)> {
+  @visits.all_with_key(it => it.helper, helper_id).to_list()
+}
+
+pub fn State.find_visit(self, helper_id: Str, street_id: Str, terms: Terms) -> (Text, Visit)? {
+  @visits_by(helper_id)
+    .first_where(((_, visit)) => visit.street_id == street_id and visit.terms == terms)
+}
+
+pub fn State.is_busy(self, helper_id: Str, terms: Terms) -> Bool {
+  @visits_by(helper_id).any(((_, visit)) => visit.terms.overlaps(terms))
+}
 
 pub const database = saved_state.Database<State>.new()
 

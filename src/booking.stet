@@ -1,0 +1,58 @@
+// Accepting a quote, which puts a job on a visit.
+import calls { Seen }
+import server/backend { Tx }
+import ../share/money { Price, Usd }
+import ../share/terms { Minutes, Terms }
+import ./access
+import ./state { Job, Quote, State }
+import ./visit { Booking, Visit }
+
+// What a resident agrees to. It names the visit by its terms, since that may not exist yet. So if
+// two neighbors accept the same offer together, the first creates the visit and the second joins
+// it.
+pub data Deal { job_id: Text, helper_id: Text, price: Price, minutes: Minutes, terms: Terms }
+
+// `share` is the part of the fee that the resident was shown. They may get a lower one, but never a
+// higher. Returns the visit's id.
+export mutation accept(edit db: State, edit tx: Tx, seen: Seen<Deal>, share: Usd) -> Text {
+  deal = seen.value
+  job = access.own_open_job(db, tx.user_id, deal.job_id)
+  quote = db.quotes.get((deal.job_id, deal.helper_id))
+    else fail calls.invalid("That quote has been withdrawn.")
+  seen.check_unchanged(Deal { ..deal, price: quote.price, minutes: quote.minutes })
+  if deal.terms.starts <= tx.now { fail calls.invalid("It's too late to book that visit.") }
+
+  existing = db.find_visit(deal.helper_id, job.street_id, deal.terms)
+  var visit = existing?.1 else new_visit(db, deal, quote, job.street_id)
+  if visit.share_after_joining(job.household_id) > share {
+    fail calls.invalid(
+      "A neighbor has left that visit, so your share has gone up. Have another look."
+    )
+  }
+
+  booking = Booking {
+    job_id: deal.job_id,
+    title: job.details.title,
+    price: quote.price,
+    minutes: quote.minutes,
+  }
+
+  if not visit.add(job.household_id, booking) {
+    left = visit.minutes_left().with_noun("minute", "minutes")
+    fail calls.invalid("That visit now has {left} left, and your job needs {quote.minutes}.")
+  }
+
+  id = existing?.0 else tx.new_id()
+  if existing is none { db.visits.insert(id, visit) } else { db.visits.put(id, visit) }
+  db.jobs.put(deal.job_id, Job { ..job, visit_id: id })
+  id
+}
+
+fn new_visit(db: State, deal: Deal, quote: Quote, street_id: Str) -> Visit {
+  if quote.offer != deal.terms { fail calls.invalid("That visit is no longer on offer.") }
+  if db.is_busy(deal.helper_id, deal.terms) {
+    fail calls.invalid("That helper now has another visit at that time.")
+  }
+
+  Visit { helper_id: deal.helper_id, street_id, terms: deal.terms }
+}
