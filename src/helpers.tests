@@ -7,7 +7,7 @@ with scenarios
 
 pub fn new_helper(name: Str) -> TestClient {
   helper = joined(name)
-  helper.send(Server.helpers.start(Profile { about: "I mend things.", phone: "555-0100" }))
+  helper.send(Server.helpers.start(Profile { about: "{name} mends things.", phone: "555-0100" }))
   helper
 }
 

@@ -55,6 +55,4 @@ fn check_free(db: State, helper_id: Str, job: Job, offer: Terms) {
 }
 
 // A quote is for the job as it was described, so it goes when that's changed or removed.
-pub fn clear(edit db: State, job_id: Str) {
-  for key in db.quotes.all().under(job_id).keys() { db.quotes.remove(key) }
-}
+pub fn clear(edit db: State, job_id: Str) { _ = db.quotes.remove_range(:under(job_id)) }

@@ -13,7 +13,7 @@ pub fn profiles_are_own(before: State, after: State, tx: Tx) -> Bool {
   after.helpers.all_changes(before.helpers, (id, _, _) => id == tx.user_id)
 }
 
-fn lives_in(db: State, user_id: Str, household_id: Str) -> Bool {
+pub fn lives_in(db: State, user_id: Str, household_id: Str) -> Bool {
   db.residents.get(user_id) is some(home) and home == household_id
 }
 

@@ -12,6 +12,7 @@ import ../share/words { Name, Phone, Remark }
 import ./roles { Role }
 import ./rules
 import ./visit { Visit }
+import ./visit_rules
 
 // A form shows the message that follows each `where`.
 pub type UserName = Text
@@ -137,5 +138,37 @@ pub State is saved_state.Stored {
     kept_quotes =
       tx.keeps_rule("only a helper can set their quotes", rules.quotes_are_own(before, after, tx))
     proved require kept_quotes
+
+    kept_terms =
+      tx.keeps_rule("a visit's terms never change", visit_rules.terms_are_fixed(before, after))
+    proved require kept_terms
+
+    kept_offers = tx.keeps_rule(
+      "a visit is one that its helper offered",
+      visit_rules.terms_were_offered(before, after),
+    )
+    proved require kept_offers
+
+    kept_bookings = tx.keeps_rule(
+      "a job is booked by its household, in time and as quoted",
+      visit_rules.bookings_are_as_quoted(before, after, tx),
+    )
+    proved require kept_bookings
+  }
+
+  // These are checked after every change too, and on all the rows when a new release starts.
+  fn invariants(before: State, after: State, edit checks: saved_state.Checks) {
+    checks.guard_rule(
+      "a household has one share of a fee",
+      visit_rules.households_have_one_share(before, after),
+    )
+    checks.guard_rule(
+      "a job is on one visit at a time",
+      visit_rules.jobs_are_charged_once(before, after),
+    )
+    checks.guard_rule(
+      "a helper is never booked in two places at once",
+      visit_rules.helpers_are_in_one_place(before, after),
+    )
   }
 }

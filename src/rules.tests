@@ -1,11 +1,14 @@
 // These tests break each rule in `State.rules` on purpose. The mutations never do, so nothing else
 // would notice if a rule were weakened or removed.
 
+import server/private_rows { Private }
+import ../share/job_details { JobDetails }
 import ../share/words { Title }
+import ./state { Doorstep, Helper, Household, Job, Profile, Quote, Street }
 
 // Ann and Bo live on Elm Street, and Cy on Oak Lane. Each has a household and a job, whose ids are
 // like "ann-home" and "ann-job". Sam is a helper.
-fn sample() -> State {
+pub fn sample() -> State {
   var db = State {}
   db.helpers.put("sam", Helper {
     profile: Profile { about: "Joiner", phone: "" },
@@ -31,13 +34,16 @@ fn job_for(name: Str, street_id: Str, title: Title = "Gate") -> Job {
   }
 }
 
-// Returns whether the rules let `user_id` make this edit to the sample.
-fn is_allowed(user_id: Str, role: Int = 0, make_edit: fn(edit State)) -> Bool {
-  before = sample()
-  var after = copy before, tx = saved_state.fake_tx(user_id, Moment.epoch(), role)
+// Returns the name of the first rule that the edit breaks.
+pub fn broken_rule(before: State, take tx: Tx, make_edit: fn(edit State)) -> Text? {
+  var after = copy before
   make_edit(edit after)
   saved_state.run_rules(before, after, edit tx)
-  tx.broken_rule is none  // It's an Error, whose text() is the rule's message, or else its name.
+  tx.broken_rule.map(rule => "{rule}")
+}
+
+fn is_allowed(user_id: Str, role: Int = 0, make_edit: fn(edit State)) -> Bool {
+  broken_rule(sample(), saved_state.fake_tx(user_id, Moment.epoch(), role), make_edit) is none
 }
 
 test "only staff can set someone else's name" {

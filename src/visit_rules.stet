@@ -1,0 +1,100 @@
+// The rules that every change to a visit has to follow. `State.rules` names and applies them. That
+// a visit never runs over its length is part of its type.
+import server/saved_state { Tx }
+import ./rules { lives_in }
+import ./state { State }
+import ./visit { Booking, Visit }
+
+pub fn terms_are_fixed(before: State, after: State) -> Bool {
+  after.visits.all_changes(before.visits, (_, was, now) => {
+    earlier = was else return true
+    now is some(visit)
+      and visit.helper_id == earlier.helper_id
+      and visit.street_id == earlier.street_id
+      and visit.terms == earlier.terms
+  })
+}
+
+pub fn terms_were_offered(before: State, after: State) -> Bool {
+  after.visits.all_changes(before.visits, (_, was, now) => {
+    visit = now else return true
+    was is not none or visit.stops.any(stop => stop.bookings.any(booking => {
+      before.quotes.get((booking.job_id, visit.helper_id))?.offer == visit.terms
+    }))
+  })
+}
+
+pub fn bookings_are_as_quoted(before: State, after: State, tx: Tx) -> Bool {
+  after.visits.all_changes(before.visits, (_, was, now) => {
+    visit = now else return true
+    visit.stops.all(stop => stop.bookings.all(booking => {
+      (was is some(earlier) and was_agreed(earlier, stop.household_id, booking))
+        or (tx.now < visit.terms.starts
+          and lives_in(before, tx.user_id, stop.household_id)
+          and was_quoted(before, visit, stop.household_id, booking))
+    }))
+  })
+}
+
+fn was_agreed(earlier: Visit, household_id: Str, booking: Booking) -> Bool {
+  earlier.stops.any(
+    stop => stop.household_id == household_id and stop.bookings.any(agreed => {
+      agreed.job_id == booking.job_id
+        and agreed.price == booking.price
+        and agreed.minutes == booking.minutes
+    })
+  )
+}
+
+fn was_quoted(db: State, visit: Visit, household_id: Str, booking: Booking) -> Bool {
+  job = db.jobs.get(booking.job_id) else return false
+  quote = db.quotes.get((booking.job_id, visit.helper_id)) else return false
+  job.household_id == household_id
+    and job.street_id == visit.street_id
+    and quote.price == booking.price
+    and quote.minutes == booking.minutes
+}
+
+// ## Invariants
+
+pub fn households_have_one_share(before: State, after: State) -> Bool {
+  after.visits.all_new_values(
+    before.visits,
+    visit => visit.stops.map(stop => stop.household_id),
+    ids => Set.of(ids).size == ids.size,
+  )
+}
+
+// A job names one visit. That one charges for it once, and no other does at all.
+pub fn jobs_are_charged_once(before: State, after: State) -> Bool {
+  visits_agree = after.visits.all_changes(before.visits, (id, _, _) => {
+    charged = charged_jobs(after, id)
+    Set.of(charged).size == charged.size
+      and charged.all(job_id => after.jobs.get(job_id)?.visit_id == id)
+      and charged_jobs(before, id)
+        .all(job_id => charged.has(job_id) or after.jobs.get(job_id)?.visit_id != id)
+  })
+
+  jobs_agree = after.jobs.all_changes(before.jobs, (id, was, now) => {
+    [was?.visit_id, now?.visit_id].all(named => {
+      visit_id = named else return true
+      charged_jobs(after, visit_id).has(id) == (now?.visit_id == visit_id)
+    })
+  })
+
+  visits_agree and jobs_agree
+}
+
+fn charged_jobs(db: State, visit_id: Str) -> List<Text> {
+  visit = db.visits.get(visit_id) else return []
+  bookings = visit.stops.flat_map(stop => stop.bookings)
+  bookings.filter(booking => booking.outcome != :not_done).map(booking => booking.job_id)
+}
+
+pub fn helpers_are_in_one_place(before: State, after: State) -> Bool {
+  after.visits.all_changes(before.visits, (id, _, now) => {
+    visit = now else return true
+    after.visits_by(visit.helper_id)
+      .all(((other_id, other)) => other_id == id or not other.terms.overlaps(visit.terms))
+  })
+}

@@ -1,0 +1,81 @@
+// These break each rule about visits on purpose, and check that it's that rule which objects.
+import ../share/terms { Terms }
+import ./rules { broken_rule, sample }
+import ./state { Quote }
+import ./visit { Stop }
+
+fn offer() -> Terms {
+  Terms { starts: Moment.epoch() + 24h, length: 120, fee: 40.00 }
+}
+
+fn booking_for(name: Str) -> Booking {
+  Booking { job_id: "{name}-job", title: "Gate", price: 25.00, minutes: 30 }
+}
+
+// Books someone's job with none of the checks that accepting a quote makes.
+fn force(
+  edit db: State,
+  visit_id: Str,
+  name: Str,
+  booking: Booking? = none,
+  terms: Terms = offer(),
+) {
+  var visit = db.visits.get(visit_id) else Visit { helper_id: "sam", street_id: "elm", terms }
+  visit.stops.push(Stop { household_id: "{name}-home", bookings: [booking else booking_for(name)] })
+  db.visits.put(visit_id, visit)
+  _ = db.jobs.update("{name}-job", job => { job.visit_id = visit_id })
+}
+
+// Sam has quoted for every job, and Ann's is on the visit "first", which is a day away.
+fn objection(user_id: Str, after: Duration = 0s, make_edit: fn(edit State)) -> Text? {
+  var db = sample()
+  for name in ["ann", "bo", "cy"] {
+    db.quotes.put(("{name}-job", "sam"), Quote { price: 25.00, minutes: 30, offer: offer() })
+  }
+
+  force(edit db, "first", "ann")
+  broken_rule(db, saved_state.fake_tx(user_id, Moment.epoch() + after), make_edit)
+}
+
+fn objection_to_visit(user_id: Str, after: Duration = 0s, make_edit: fn(edit Visit)) -> Text? {
+  objection(user_id, after, db => { _ = db.visits.update("first", make_edit) })
+}
+
+test "a visit's terms are those that were offered, and never change" {
+  fixed = "a visit's terms never change"
+  expect objection_to_visit("sam", visit => { visit.terms.fee = 41.00 }) == fixed
+  expect objection_to_visit("sam", visit => { visit.helper_id = "tess" }) == fixed
+  expect objection("sam", db => db.visits.remove("first")) == fixed
+
+  made_up = Terms { ..offer(), starts: offer().starts + 24h }
+  expect objection("bo", db => force(edit db, "second", "bo", terms: made_up))
+    == "a visit is one that its helper offered"
+}
+
+test "a job is booked only by its household, on its street, in time and as quoted" {
+  rule = "a job is booked by its household, in time and as quoted"
+  expect objection("bo", db => force(edit db, "first", "bo")) is none
+  expect objection(each("ann", "sam"), db => force(edit db, "first", "bo")) == rule
+  expect objection("cy", db => force(edit db, "first", "cy")) == rule
+  expect objection("bo", after: 24h, db => force(edit db, "first", "bo")) == rule
+
+  altered =
+    each(Booking { ..booking_for("bo"), price: 1.00 }, Booking { ..booking_for("bo"), minutes: 1 })
+  expect objection("bo", db => force(edit db, "first", "bo", altered)) == rule
+  expect objection_to_visit("sam", visit => { visit.stops[0].bookings[0].price = 99.00 }) == rule
+}
+
+test "nobody is charged twice, for a job or for the fee" {
+  once = "a job is on one visit at a time"
+  expect objection("ann", db => force(edit db, "second", "ann")) == once
+  expect objection_to_visit("ann", visit => visit.stops[0].bookings.push(booking_for("ann")))
+    == once
+  expect objection("ann", db => db.jobs.remove("ann-job")) == once
+  expect objection("ann", db => force(edit db, "first", "ann"))
+    == "a household has one share of a fee"
+}
+
+test "a helper is never booked in two places at once" {
+  expect objection("bo", db => force(edit db, "second", "bo"))
+    == "a helper is never booked in two places at once"
+}
