@@ -56,6 +56,10 @@ main.flow { max-width: 68rem }
 .line > .avatar { width: 2.6rem; height: 2.6rem; font-size: 0.95rem }
 .figure { font-size: 1.15rem; font-weight: 600; font-variant-numeric: tabular-nums; text-align: end }
 .figure small { font-size: 0.85rem; font-weight: 400 }
+.offer { padding: 0.75rem 1rem; border-radius: var(--radius); background: var(--muted) }
+.offer.shared { background: var(--selected) }
+.offer > div { flex-basis: 14rem }
+.offer > button { margin-inline-start: auto }
 .card.line { padding: 0.85rem 1rem }
 
 /* A link that makes its whole card clickable. */

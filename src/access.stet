@@ -4,6 +4,7 @@ import calls
 import server/backend { User }
 import server/private_rows
 import ./state { Doorstep, Helper, Job, Quote, State }
+import ./visit { Visit }
 
 // ## People
 
@@ -24,11 +25,15 @@ pub fn home(db: State, user_id: Str) -> Home {
   find_home(db, user_id) else fail calls.forbidden("Set up your household first.")
 }
 
+pub fn lives_in(db: State, user_id: Str, household_id: Str) -> Bool {
+  db.residents.get(user_id) == household_id
+}
+
 // This is the only way to read a household's number, phone and directions.
 pub fn doorstep(db: State, user: User, household_id: Str) -> Doorstep? {
   claim if result is not none { db.residents.row(user.id) == household_id }
 
-  if db.residents.get(user.id) != household_id { return none }
+  if not lives_in(db, user.id, household_id) { return none }
   stored = try db.doorsteps.get(household_id)
   copy try stored.read(private_rows.read_as(household_id))
 }
@@ -54,7 +59,7 @@ pub fn own_open_job(db: State, user_id: Str, id: Str) -> Job {
 
 // A helper may see every open job but their own household's.
 fn may_quote(db: State, user_id: Str, job: Job) -> Bool {
-  job.visit_id is none and db.residents.get(user_id) != job.household_id
+  job.visit_id is none and not lives_in(db, user_id, job.household_id)
 }
 
 pub fn jobs_to_quote(db: State, user_id: Str) -> List<(Text, Job)> {
@@ -82,4 +87,16 @@ pub fn own_quote(db: State, user_id: Str, job_id: Str) -> Quote? {
 pub fn quotes_on(db: State, user_id: Str, job_id: Str) -> List<(Text, Quote)> {
   _ = own_job(db, user_id, job_id)
   db.quotes.all().under(job_id).map(row => (row.key().1, row.value()))
+}
+
+// ## Visits
+// A visit is seen by its helper, and by everyone who lives on its street.
+
+pub fn visible_visit(db: State, user_id: Str, id: Str) -> Visit {
+  if db.visits.get(id) is some(visit)
+      and (visit.helper_id == user_id or find_home(db, user_id)?.street_id == visit.street_id) {
+    return visit
+  }
+
+  fail calls.not_found()
 }

@@ -41,7 +41,7 @@ pub fn for_quote(
 // `quote` has to be from the visit's helper.
 pub fn fits(visit: Visit, now: Moment, job: Job, quote: Quote) -> Bool {
   visit.street_id == job.street_id
-    and now < visit.terms.starts
+    and visit.stage(now) is :upcoming
     and quote.minutes <= visit.minutes_left()
 }
 

@@ -2,14 +2,37 @@
 import calls { Edit, Seen }
 import server/backend { Tx, User }
 import ../share/job_details { JobDetails }
+import ../share/terms { Terms }
 import ./access
+import ./account
 import ./quotes
 import ./state { Job, State }
 
-pub data OurJob { key id: Text, details: JobDetails, posted: Moment, quote_count: Int }
+pub data Appointment { visit_id: Text, helper: Text, terms: Terms }
+
+// A job is open until it has an appointment.
+pub data OurJob {
+  key id: Text,
+  details: JobDetails,
+  posted: Moment,
+  quote_count: Int,
+  appointment: Appointment?,
+}
 
 fn shown(db: State, id: Str, job: Job) -> OurJob {
-  OurJob { id, details: job.details, posted: job.posted, quote_count: db.quotes.count_under(id) }
+  OurJob {
+    id,
+    details: job.details,
+    posted: job.posted,
+    quote_count: db.quotes.count_under(id),
+    appointment: appointment_for(db, job),
+  }
+}
+
+fn appointment_for(db: State, job: Job) -> Appointment? {
+  visit_id = try job.visit_id
+  visit = try db.visits.get(visit_id)
+  Appointment { visit_id, helper: account.name_of(db, visit.helper_id), terms: visit.terms }
 }
 
 // Gives the newest first.

@@ -49,7 +49,7 @@ test "a helper quotes, changes the price and withdraws, and the resident sees ea
     sams.type("Minutes you can stay", "120")
     sams.click("Send quote")
     expect sams.is_visible("Quoted $35.50")
-    expect becomes_true(5s, () => anns.texts(css(".figure")) == ["$35.50 45 min"])
+    expect becomes_true(5s, () => anns.texts(css(".figure")) == ["$35.50 45 min", "$75.50"])
 
     sams.click("Fix the gate")
     sams.type("Price ($)", "30")

@@ -29,6 +29,12 @@ pub fn Stop.price(self) -> Usd {
 pub data Visit { helper_id: Text, street_id: Text, terms: Terms, stops: List<Stop> = [] }
   where stops.sum(stop => stop.minutes()) <= terms.length
 
+pub type Stage = upcoming | under_way | over
+
+pub fn Visit.stage(self, now: Moment) -> Stage {
+  if now < @terms.starts { :upcoming } else if now < @terms.ends() { :under_way } else { :over }
+}
+
 pub fn Visit.minutes_left(self) -> Int { @terms.length - @stops.sum(stop => stop.minutes()) }
 
 // How many households joined before this one, if it's on the visit.

@@ -1,7 +1,9 @@
 // One helper's quote, as the household sees it.
 import avatar { Avatar }
+import icons { Icon }
 import locale
 import ../../src/answers { Answer }
+import ./choice_row { ChoiceRow }
 import ./wording { dollars }
 
 pub view AnswerCard(answer: Answer) {
@@ -19,5 +21,18 @@ pub view AnswerCard(answer: Answer) {
       </p>
     </div>
     if not answer.note.is_blank() { <p class="prose">"“{answer.note}”"</p> }
+    if answer.choices.is_empty() {
+      <p class="aside">
+        <Icon name={icons.calendar_clock}/>
+        "There's no date for this yet. You can book it once {answer.helper} has a visit to your street with {wording.length(answer.minutes)} free."
+      </p>
+    } else {
+      <ul class="cards">
+        for choice in answer.choices key choice.deal.terms.starts.ms() {
+          when = wording.when(choice.deal.terms)
+          <ChoiceRow choice={choice} label={when}/>
+        }
+      </ul>
+    }
   </li>
 }

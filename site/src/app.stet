@@ -15,6 +15,7 @@ import ./people_screen
 import ./quote_screen
 import ./reset_screens
 import ./sign_in { SignInForm }
+import ./visit_screen
 
 // The page's settings, which an ordinary app leaves as they are.
 const config = site.Config {}

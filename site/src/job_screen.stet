@@ -1,14 +1,15 @@
 // One of a household's own jobs.
 import calls
-import icons
+import icons { Icon }
 import router
 import widgets/dialog
 import widgets/relative_time { RelativeTime }
 import ../../src/answers
-import ../../src/jobs { OurJob }
+import ../../src/jobs { Appointment, OurJob }
 import ./answer_card { AnswerCard }
 import ./parts { Empty }
 import ./shell { Shell }
+import ./wording
 
 view JobScreen(id: Text) at "/jobs/{id}" in Shell {
   live job = await Server.jobs.one(id)
@@ -21,10 +22,12 @@ view JobScreen(id: Text) at "/jobs/{id}" in Shell {
       <h1>{@details.title}</h1>
       <p>"{@details.kind.label} · posted " <RelativeTime at={@job.posted} is_past={true}/></p>
     </hgroup>
-    <JobButtons job={@job}/>
+    if @job.appointment is none { <JobButtons job={@job}/> }
   </header>
   if not @details.description.is_blank() { <p class="prose">{@details.description}</p> }
-  if @quotes.is_empty() {
+  if @job.appointment is some(booked) {
+    <AppointmentCard booked={booked}/>
+  } else if @quotes.is_empty() {
     <Empty icon={icons.hourglass} heading="No quotes yet">
       "Helpers can see this job now. Their answers will appear here."
     </Empty>
@@ -36,6 +39,16 @@ view JobScreen(id: Text) at "/jobs/{id}" in Shell {
       </ul>
     </section>
   }
+}
+
+view AppointmentCard(booked: Appointment) {
+  <div class="card line">
+    <span class="tile"><Icon name={icons.calendar_check}/></span>
+    <div>
+      <strong>"Booked with {booked.helper}"</strong><small>{wording.when(booked.terms)}</small>
+    </div>
+    <a class="button" href="/visits/{booked.visit_id}">"See the visit"</a>
+  </div>
 }
 
 view JobButtons(job: OurJob) {

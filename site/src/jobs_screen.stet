@@ -4,6 +4,7 @@ import widgets/relative_time { RelativeTime }
 import ../../src/jobs { OurJob }
 import ./parts { Empty, KindTile }
 import ./shell { Shell }
+import ./wording
 
 view JobsScreen() at "/jobs" in Shell {
   live ours = await Server.jobs.ours()
@@ -30,7 +31,9 @@ view JobCard(job: OurJob) {
       <a class="cover" href="/jobs/{job.id}">{job.details.title}</a>
       <small>"Posted " <RelativeTime at={job.posted} is_past={true}/></small>
     </div>
-    if job.quote_count == 0 {
+    if job.appointment is some(booked) {
+      <span class="badge primary">"{booked.helper}, {wording.day(booked.terms.starts)}"</span>
+    } else if job.quote_count == 0 {
       <span class="badge">"Waiting for quotes"</span>
     } else {
       <span class="badge warning">{job.quote_count.with_noun("quote", "quotes")}</span>

@@ -1,0 +1,64 @@
+// A visit as everyone on its street sees it. What each household's jobs cost is in bills.stet.
+import server/backend { Now, User }
+import ../share/money { Usd }
+import ../share/terms { Terms }
+import ./access
+import ./account
+import ./households
+import ./state { State }
+import ./streets { Place }
+import ./visit { Stage, Visit }
+
+pub data Sharer {
+  key household_id: Text,
+  name: Text,
+  is_us: Bool,
+  jobs: List<Text>,
+  minutes: Int,
+  share: Usd,
+}
+
+pub data SharedVisit {
+  key id: Text,
+  helper: Text,
+  is_mine: Bool,  // whether the user is its helper
+  place: Place,
+  terms: Terms,
+  stage: Stage,
+  minutes_left: Int,
+  sharers: List<Sharer>,
+}
+
+export query one(user: User, db: State, now: Now, id: Text) -> SharedVisit {
+  shown(db, user, now, id, access.visible_visit(db, user.id, id))
+}
+
+pub fn shown(db: State, user: User, now: Moment, id: Str, visit: Visit) -> SharedVisit {
+  SharedVisit {
+    id,
+    helper: account.name_of(db, visit.helper_id),
+    is_mine: visit.helper_id == user.id,
+    place: streets.place_of(db, visit.street_id),
+    terms: visit.terms,
+    stage: visit.stage(now),
+    minutes_left: visit.minutes_left(),
+    sharers: sharers(db, user, visit),
+  }
+}
+
+fn sharers(db: State, user: User, visit: Visit) -> List<Sharer> {
+  shares = visit.shares()
+  var found = List<Sharer>()
+  for place, stop in visit.stops {
+    found.push(Sharer {
+      household_id: stop.household_id,
+      name: households.name_of(db, stop.household_id),
+      is_us: access.lives_in(db, user.id, stop.household_id),
+      jobs: stop.bookings.map(booking => Text(booking.title)),
+      minutes: stop.minutes(),
+      share: shares[place],
+    })
+  }
+
+  found
+}
