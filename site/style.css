@@ -62,6 +62,15 @@ main.flow { max-width: 68rem }
 .offer > button { margin-inline-start: auto }
 .card.line { padding: 0.85rem 1rem }
 
+.visit { --gap: 1.25rem }
+.visit h3 { font-size: 1.2rem }
+.tile.date { width: 3.1rem; height: 3.1rem; align-content: center; line-height: 1.1 }
+.tile.date span { font-size: 0.7rem; letter-spacing: 0.06em; text-transform: uppercase }
+.tile.date b { font-size: 1.3rem }
+h4 { margin-bottom: 0.5rem; font-family: var(--font-sans); font-size: 0.875rem }
+.fitting { display: flex; flex-wrap: wrap; gap: 0.4rem; margin: 0; padding: 0; list-style: none }
+.fitting li { margin: 0; padding: 0.2rem 0.7rem; border: 1px dashed var(--input); border-radius: 1rem; font-size: 0.85rem }
+
 /* A link that makes its whole card clickable. */
 .cover { color: inherit; font-weight: 600; text-decoration: none }
 .cover::after { content: ""; position: absolute; inset: 0 }

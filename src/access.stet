@@ -45,6 +45,8 @@ pub fn jobs_of(db: State, ours: Home) -> List<(Text, Job)> {
   db.jobs.all_with_key(it => it.household, ours.id).to_list()
 }
 
+pub fn street_jobs(db: State, ours: Home) -> List<(Text, Job)> { db.open_jobs_on(ours.street_id) }
+
 pub fn own_job(db: State, user_id: Str, id: Str) -> Job {
   ours = home(db, user_id)
   if db.jobs.get(id) is some(job) and job.household_id == ours.id { return job }
@@ -99,4 +101,8 @@ pub fn visible_visit(db: State, user_id: Str, id: Str) -> Visit {
   }
 
   fail calls.not_found()
+}
+
+pub fn street_visits(db: State, ours: Home) -> List<(Text, Visit)> {
+  db.visits.all_with_key(it => it.street, ours.street_id).to_list()
 }

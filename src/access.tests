@@ -1,13 +1,16 @@
 import calls { Edit }
 import server/access_test { Customer }
-import server/scenarios { anonymous }
+import server/scenarios { Reply, TestClient, anonymous }
 import server/two_worlds
+import ../share/money { Price }
 import ./account { joined, signed_in }
-import ./booking { book, quoted_job }
+import ./booking { accepting, book, quoted_job }
 import ./helpers { new_helper }
 import ./households { home_details, new_resident }
+import ./jobs { post_job }
 import ./main { play }
 import ./people { invited }
+import ./quotes { send_quote }
 
 // This fails if a user can see or change what's another's, or use what's only for staff. It finds
 // each export by itself. What the app is meant to share is listed here.
@@ -48,6 +51,31 @@ test "neither a neighbor nor a browsing helper can tell a household's number" wi
       () => ann.post_call(Server.households.update(Edit.of(was, home_details("Ann", "47")))),
     )
   })
+}
+
+test "neither a neighbor nor a rival helper can tell a price, quoted or booked" with scenarios {
+  set_time_limit(5m)
+  two_worlds.run(play, worlds => {
+    (ann, bo, sam) = (new_resident("Ann"), new_resident("Bo"), new_helper("Sam"))
+    _ = book(bo, quoted_job(bo, sam, "Shelf", 10))
+    job_ids = [post_job(ann, "Gate"), post_job(ann, "Tap")]
+    _ = worlds.secretly_either(
+      owner: ann,
+      outsiders: [bo, new_helper("Tess")],
+      () => quote_and_book_one(sam, ann, job_ids, 31.00),
+      () => quote_and_book_one(sam, ann, job_ids, 47.00),
+    )
+  })
+}
+
+fn quote_and_book_one(
+  helper: TestClient,
+  resident: TestClient,
+  job_ids: [Text],
+  price: Price,
+) -> Reply {
+  for id in job_ids { send_quote(helper, id, price, 30) }
+  resident.post_call(accepting(resident, job_ids[0]))
 }
 
 // List what a lower role may use after `except`, so that a route that's added later is refused too.

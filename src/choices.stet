@@ -24,9 +24,7 @@ pub fn for_quote(
   if job.visit_id is not none { return choices }
 
   for (_, visit) in db.visits_by(helper_id) {
-    if fits(visit, now, job, quote) {
-      choices.push(on_visit(visit, job, deal_for(job_id, helper_id, quote, visit.terms)))
-    }
+    if on_visit(visit, now, job_id, job, quote) is some(choice) { choices.push(choice) }
   }
 
   choices.sort_by(choice => choice.deal.terms.starts)
@@ -38,22 +36,27 @@ pub fn for_quote(
   choices
 }
 
-// `quote` has to be from the visit's helper.
-pub fn fits(visit: Visit, now: Moment, job: Job, quote: Quote) -> Bool {
-  visit.street_id == job.street_id
-    and visit.stage(now) is :upcoming
-    and quote.minutes <= visit.minutes_left()
-}
-
 fn deal_for(job_id: Str, helper_id: Str, quote: Quote, terms: Terms) -> Deal {
   Deal { job_id, helper_id, price: quote.price, minutes: quote.minutes, terms }
 }
 
-fn on_visit(visit: Visit, job: Job, take deal: Deal) -> Choice {
+// Returns none unless the job could join the visit. `quote` is from the visit's helper.
+fn on_visit(visit: Visit, now: Moment, job_id: Str, job: Job, quote: Quote) -> Choice? {
+  if visit.street_id != job.street_id or not visit.has_room(now, quote.minutes) { return none }
+
+  deal = deal_for(job_id, visit.helper_id, quote, visit.terms)
   share = visit.share_after_joining(job.household_id)
   if visit.place_of(job.household_id) is none {
     Choice { deal, way: :joining, share, households: visit.stops.size + 1 }
   } else {
     Choice { deal, way: :adding, share, households: visit.stops.size }
   }
+}
+
+// The open jobs on the visit's street that its helper has quoted for, and that fit the time left.
+pub fn for_visit(db: State, now: Moment, visit: Visit) -> List<(Job, Choice)> {
+  db.open_jobs_on(visit.street_id).filter_map(((job_id, job)) => {
+    quote = try db.quotes.get((job_id, visit.helper_id))
+    some((job, try on_visit(visit, now, job_id, job, quote)))
+  })
 }

@@ -9,6 +9,7 @@ import ./booking
 import ./helpers
 import ./households
 import ./jobs
+import ./our_street
 import ./people
 import ./quotes
 import ./reset
@@ -32,6 +33,7 @@ pub fn add(edit router: backend.Router) {
   helpers.add_routes(edit router)
   households.add_routes(edit router)
   jobs.add_routes(edit router)
+  our_street.add_routes(edit router)
   people.add_routes(edit router)
   quotes.add_routes(edit router)
   reset.add_routes(edit router)

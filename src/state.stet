@@ -24,6 +24,12 @@ pub data Helper { profile: Profile, since: Moment }
 pub data Street { name: Name, town: Name }
 pub data Household { name: Name, street_id: Text }
 
+pub data HouseholdIndexes { street: store.Index<Text> }
+
+pub HouseholdIndexes is store.Indexes<Text, Household> {
+  fn add_keys(edit self, _id: Text, household: Household) { @street.add(household.street_id) }
+}
+
 // How to find a household and get in.
 pub data Doorstep { number: Name, phone: Phone, directions: Remark }
 
@@ -65,7 +71,7 @@ pub type State {
   pub names: store.Table<Text, UserName> = store.Table(),
   pub helpers: store.Table<Text, Helper> = store.Table(),  // by user id
   pub streets: store.Table<Text, Street> = store.Table(),
-  pub households: store.Table<Text, Household> = store.Table(),
+  pub households: store.Table<Text, Household, store.InMemory, HouseholdIndexes> = store.Table(),
   pub doorsteps: store.Table<Text, Private<Doorstep>> = store.Table(),  // by household id
 
   // This gives the id of each resident's household, by their user id.
@@ -76,6 +82,10 @@ pub type State {
 }
 
 pub State is store.Tables
+
+pub fn State.open_jobs_on(self, street_id: Str) -> List<(Text, Job)> {
+  @jobs.all_with_key(it => it.open_on_street, street_id).to_list()
+}
 
 pub fn State.visits_by(self, helper_id: Str) -> List<(Text, Visit)> {
   @visits.all_with_key(it => it.helper, helper_id).to_list()

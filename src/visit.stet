@@ -37,6 +37,10 @@ pub fn Visit.stage(self, now: Moment) -> Stage {
 
 pub fn Visit.minutes_left(self) -> Int { @terms.length - @stops.sum(stop => stop.minutes()) }
 
+pub fn Visit.has_room(self, now: Moment, minutes: Minutes) -> Bool {
+  @stage(now) is :upcoming and minutes <= @minutes_left()
+}
+
 // How many households joined before this one, if it's on the visit.
 pub fn Visit.place_of(self, household_id: Str) -> Size? {
   claim if result is some(place) {
@@ -51,11 +55,17 @@ pub fn Visit.place_of(self, household_id: Str) -> Size? {
 // Each stop's share of the call-out fee.
 pub fn Visit.shares(self) -> List<Usd> { money.split(@terms.fee, @stops.size) }
 
+// What the households save together, by not each paying the whole fee.
+pub fn Visit.saving(self) -> Usd { Usd(@terms.fee) * max(0, @stops.size - 1) }
+
+// The share of a household that isn't on the visit yet, if it were to join now.
+pub fn Visit.next_share(self) -> Usd { money.share_at(@terms.fee, @stops.size + 1, @stops.size) }
+
 // What the household's share would be if it added a job now.
 pub fn Visit.share_after_joining(self, household_id: Str) -> Usd {
   match @place_of(household_id) {
     some(place) => money.share_at(@terms.fee, @stops.size, place)
-    none => money.share_at(@terms.fee, @stops.size + 1, @stops.size)
+    none => @next_share()
   }
 }
 

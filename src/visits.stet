@@ -4,6 +4,7 @@ import ../share/money { Usd }
 import ../share/terms { Terms }
 import ./access
 import ./account
+import ./choices { Choice }
 import ./households
 import ./state { State }
 import ./streets { Place }
@@ -18,6 +19,15 @@ pub data Sharer {
   share: Usd,
 }
 
+// A job that would fit. Only its own household gets the choice, since that has the price in it.
+pub data Candidate {
+  key job_id: Text,
+  title: Text,
+  household: Text,
+  minutes: Int,
+  our_choice: Choice?,
+}
+
 pub data SharedVisit {
   key id: Text,
   helper: Text,
@@ -27,6 +37,8 @@ pub data SharedVisit {
   stage: Stage,
   minutes_left: Int,
   sharers: List<Sharer>,
+  next_share: Usd?,  // for one more household, if there's room
+  could_join: List<Candidate>,
 }
 
 export query one(user: User, db: State, now: Now, id: Text) -> SharedVisit {
@@ -43,6 +55,8 @@ pub fn shown(db: State, user: User, now: Moment, id: Str, visit: Visit) -> Share
     stage: visit.stage(now),
     minutes_left: visit.minutes_left(),
     sharers: sharers(db, user, visit),
+    next_share: if visit.has_room(now, 1) { visit.next_share() } else { none },
+    could_join: candidates(db, user, now, visit),
   }
 }
 
@@ -61,4 +75,14 @@ fn sharers(db: State, user: User, visit: Visit) -> List<Sharer> {
   }
 
   found
+}
+
+fn candidates(db: State, user: User, now: Moment, visit: Visit) -> List<Candidate> {
+  choices.for_visit(db, now, visit).map(((job, choice)) => Candidate {
+    job_id: choice.deal.job_id,
+    title: job.details.title,
+    household: households.name_of(db, job.household_id),
+    minutes: choice.deal.minutes,
+    our_choice: if access.lives_in(db, user.id, job.household_id) { choice } else { none },
+  })
 }

@@ -17,7 +17,7 @@ test "each household that joins lowers the shares, and the first pays the odd ce
     expect anns.texts(css(".offer")) == ["{slot} $30.00 + $40.00 call-out fee $70.00 Book a visit"]
     anns.click("Book a visit: {slot}")
     anns.click("Confirm")
-    expect anns.texts(css(".houses li")) == ["$40.00 You"]
+    expect anns.texts(css(".houses li")) == ["$40.00 You", "$20.00 Next to join"]
 
     _ = book(bo, quoted_job(bo, sam, "Tap", 15))
     cys = cy.open_tab("/jobs/{quoted_job(cy, sam, "Shelf", 12)}")
@@ -33,7 +33,8 @@ test "each household that joins lowers the shares, and the first pays the odd ce
     bos.click("Confirm")
 
     wait(5s)
-    expect anns.texts(css(".houses li")) == ["$13.34 You", "$13.33 Bo's house", "$13.33 Cy's house"]
+    expect anns.texts(css(".houses li"))
+      == ["$13.34 You", "$13.33 Bo's house", "$13.33 Cy's house", "$10.00 Next to join"]
     expect anns.texts(css(".time p")) == ["1 hr 6 min of 2 hr booked 54 min free"]
     expect anns.attribute(css(".bar .paint-1"), "style") == "width: 20%;"
     expect anns.texts(css(".round li"))

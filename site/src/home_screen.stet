@@ -1,12 +1,30 @@
-// The first screen.
+// The first screen. It's a resident's street, or else a choice of where to begin.
 import icons { Icon }
+import router
 import ../../src/account
+import ../../src/our_street
 import ./shell { Shell }
+import ./street_view { StreetView }
 
 view Home() at "/" in Shell {
   live me = await Server.account.me()
+  live street = await Server.our_street.overview()
 
-  <hgroup><h1>"Welcome, {@me.name}"</h1><p>"What brings you here? You can do both."</p></hgroup>
+  task send_helpers_to_work {
+    run while @me.is_helper and not @me.is_resident
+
+    router.replace("/work")
+  }
+
+  if @street is some(street) {
+    <StreetView street={street}/>
+  } else if not @me.is_helper {
+    <FirstSteps name={@me.name}/>
+  }
+}
+
+view FirstSteps(name: Str) {
+  <hgroup><h1>"Welcome, {name}"</h1><p>"What brings you here? You can do both."</p></hgroup>
   <div class="columns">
     <a class="card choice" href="/household" aria-label="I need a hand">
       <span class="tile"><Icon name={icons.house}/></span>

@@ -18,8 +18,8 @@ pub view Shell(children: view()) in Layout {
     <header>
       <a class="brand" href="/"><Icon name={icons.fence}/>{app_name}</a>
       <nav aria-label="Main">
-        <NavLink href="/" section="" icon={icons.house} label="Start"/>
         if @me.is_resident {
+          <NavLink href="/" section="" icon={icons.house} label="Our street"/>
           <NavLink href="/jobs" section="jobs" icon={icons.clipboard_list} label="Our jobs"/>
         }
         if @me.is_helper {

@@ -28,6 +28,9 @@
 .wall { fill: color-mix(in srgb, var(--paint) 18%, var(--card)) }
 .window { fill: #ffe9a8 }
 
+.vacant { --paint: var(--input); color: var(--muted-foreground) }
+.vacant path { fill: var(--card); stroke-dasharray: 3 2.5; stroke-width: 1 }
+
 @media (max-width: 40rem) {
   .houses li { flex-basis: 25% }
   .house { height: 3rem }

@@ -37,6 +37,11 @@ pub view Houses(visit: SharedVisit) {
         </span>
       </li>
     }
+    if visit.next_share is some(share) {
+      <li class="vacant">
+        <House/><strong>"{dollars(share)} "</strong><span>"Next to join"</span>
+      </li>
+    }
   </ol>
 }
 

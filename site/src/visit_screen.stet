@@ -3,6 +3,7 @@ import locale
 import ../../src/visits { SharedVisit }
 import ./parts { StageBadge }
 import ./shell { Shell }
+import ./visit_card { CouldJoin }
 import ./visit_picture { Houses, TimeBar }
 import ./wording { dollars }
 
@@ -42,5 +43,6 @@ view Sharing(visit: SharedVisit) {
         </li>
       }
     </ol>
+    <CouldJoin candidates={visit.could_join}/>
   </div>
 }

@@ -1,0 +1,44 @@
+// What's happening on a resident's own street.
+import server/backend { Now, User }
+import ../share/job_details { Kind }
+import ../share/money { Usd }
+import ./access
+import ./households
+import ./state { State }
+import ./streets { Place }
+import ./visits { SharedVisit }
+
+pub data WaitingJob { key id: Text, title: Text, kind: Kind, household: Text, is_ours: Bool }
+
+// `saved` is how much more the households would have paid if each had called the helper out alone.
+pub data Overview {
+  place: Place,
+  household_count: Int,
+  saved: Usd,
+  visits: List<SharedVisit>,
+  waiting: List<WaitingJob>,
+}
+
+// Gives none to someone who has no household.
+export query overview(user: User, db: State, now: Now) -> Overview? {
+  home = try access.find_home(db, user.id)
+  all = access.street_visits(db, home).sorted_by(((_, visit)) => visit.terms.starts)
+  current = all.filter(((_, visit)) => visit.stage(now) is :upcoming | :under_way)
+  Overview {
+    place: streets.place_of(db, home.street_id),
+    household_count: db.households.count_by(it => it.street, home.street_id),
+    saved: all.sum(((_, visit)) => visit.saving()),
+    visits: current.map(((id, visit)) => visits.shown(db, user, now, id, visit)),
+    waiting: waiting_jobs(db, home),
+  }
+}
+
+fn waiting_jobs(db: State, home: access.Home) -> List<WaitingJob> {
+  access.street_jobs(db, home).reversed().map(((id, job)) => WaitingJob {
+    id,
+    title: job.details.title,
+    kind: job.details.kind,
+    household: households.name_of(db, job.household_id),
+    is_ours: job.household_id == home.id,
+  })
+}
