@@ -11,9 +11,10 @@
 }
 
 h1 { font-size: 2rem }
-h2 { font-size: 1.3rem }
+h2 { font-family: var(--font-heading); font-size: 1.35rem }
 h1, h2, h3, p, li { overflow-wrap: anywhere }
-main.flow { max-width: 68rem }
+main section { border-top: 1px solid var(--accent) }
+.columns > section:not(.wide) { flex-basis: 19rem }
 .brand { font-family: var(--font-heading); color: var(--primary-text) }
 .form-page { width: 100%; max-width: 38rem; margin-inline: auto; --gap: 1.25rem }
 .columns.fields { --column-width: 10rem; --gap: 1rem }
@@ -34,12 +35,13 @@ main.flow { max-width: 68rem }
   color: var(--primary-text);
 }
 .tile svg { width: 1.3rem; height: 1.3rem }
-.kind-repairs { background: var(--tint-1); color: var(--ink-1) }
-.kind-garden { background: var(--tint-2); color: var(--ink-2) }
-.kind-plumbing { background: var(--tint-3); color: var(--ink-3) }
+.kind-repairs { background: var(--tint-2); color: var(--ink-2) }
+.kind-garden { background: var(--tint-5); color: var(--ink-5) }
+.kind-plumbing { background: var(--tint-1); color: var(--ink-1) }
 .kind-electrical { background: var(--tint-4); color: var(--ink-4) }
-.kind-painting { background: var(--tint-5); color: var(--ink-5) }
-.kind-lifting { background: var(--tint-6); color: var(--ink-6) }
+.kind-painting { background: var(--tint-6); color: var(--ink-6) }
+.kind-other { background: var(--secondary); color: var(--foreground) }
+.kind-lifting { background: var(--tint-3); color: var(--ink-3) }
 
 .cards { display: grid; gap: 0.75rem; margin: 0; padding: 0; list-style: none }
 .cards > li { margin: 0 }
@@ -54,16 +56,17 @@ main.flow { max-width: 68rem }
 .line > div { flex: 1 1 9rem; min-width: 0 }
 .line small { display: block; color: var(--muted-foreground) }
 .line > .avatar { width: 2.6rem; height: 2.6rem; font-size: 0.95rem }
-.figure { font-size: 1.15rem; font-weight: 600; font-variant-numeric: tabular-nums; text-align: end }
+.figure { margin: 0; font-size: 1.15rem; font-weight: 600; font-variant-numeric: tabular-nums; text-align: end }
 .figure small { font-size: 0.85rem; font-weight: 400 }
 .offer { padding: 0.75rem 1rem; border-radius: var(--radius); background: var(--muted) }
 .offer.shared { background: var(--selected) }
 .offer > div { flex-basis: 14rem }
 .offer > button { margin-inline-start: auto }
+.offer > button:not(.primary) { background: var(--card); box-shadow: inset 0 0 0 1px var(--input) }
 .card.line { padding: 0.85rem 1rem }
 
 .visit { --gap: 1.25rem }
-.visit h3 { font-size: 1.2rem }
+.visit h3 { margin: 0; font-size: 1.2rem }
 .tile.date { width: 3.1rem; height: 3.1rem; align-content: center; line-height: 1.1 }
 .tile.date span { font-size: 0.7rem; letter-spacing: 0.06em; text-transform: uppercase }
 .tile.date b { font-size: 1.3rem }

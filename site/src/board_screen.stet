@@ -60,7 +60,7 @@ view OpenJobCard(job: OpenJob) {
     <div>
       <a class="cover" href="/work/{job.id}">{job.details.title}</a>
       <small class="one-line">
-        <RelativeTime at={job.posted} is_past={true}/>
+        "Posted " <RelativeTime at={job.posted} is_past={true}/>
         if not job.details.description.is_blank() { " · {job.details.description}" }
       </small>
     </div>

@@ -5,7 +5,7 @@
 .paint-4 { --paint: #8f66ab }
 .paint-5 { --paint: #c9668d }
 
-.time p { display: flex; justify-content: space-between; gap: 1rem; margin-top: 0.4rem; font-size: 0.875rem }
+.time p { display: flex; justify-content: space-between; gap: 1rem; max-width: none; margin-top: 0.4rem; font-size: 0.875rem }
 .time p span { color: var(--muted-foreground) }
 
 .bar {
