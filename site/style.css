@@ -17,6 +17,7 @@ main section { border-top: 1px solid var(--accent) }
 .columns > section:not(.wide) { flex-basis: 19rem }
 .brand { font-family: var(--font-heading); color: var(--primary-text) }
 .form-page { width: 100%; max-width: 38rem; margin-inline: auto; --gap: 1.25rem }
+.columns.halves { --column-width: 22rem; --gap: 1rem; align-items: start }
 .columns.fields { --column-width: 10rem; --gap: 1rem }
 
 /* A quiet line of explanation, after an icon. */

@@ -4,7 +4,7 @@ import calls
 import server/backend { User }
 import server/private_rows
 import ./state { Doorstep, Helper, Job, Quote, State }
-import ./visit { Visit }
+import ./visit { Stop, Visit }
 
 // ## People
 
@@ -29,7 +29,7 @@ pub fn lives_in(db: State, user_id: Str, household_id: Str) -> Bool {
   db.residents.get(user_id) == household_id
 }
 
-// This is the only way to read a household's number, phone and directions.
+// Only this and `doorstep_on_visit` can read a household's number, phone and directions.
 pub fn doorstep(db: State, user: User, household_id: Str) -> Doorstep? {
   claim if result is not none { db.residents.row(user.id) == household_id }
 
@@ -105,4 +105,23 @@ pub fn visible_visit(db: State, user_id: Str, id: Str) -> Visit {
 
 pub fn street_visits(db: State, ours: Home) -> List<(Text, Visit)> {
   db.visits.all_with_key(it => it.street, ours.street_id).to_list()
+}
+
+pub fn may_see_bill(db: State, user_id: Str, visit: Visit, stop: Stop) -> Bool {
+  visit.helper_id == user_id or lives_in(db, user_id, stop.household_id)
+}
+
+// A helper can find a household from when it books them until it has paid.
+pub fn doorstep_on_visit(db: State, user: User, visit_id: Str, household_id: Str) -> Doorstep? {
+  claim if result is not none {
+    db.visits.row(visit_id) is some(booked)
+      and booked.helper_id == user.id
+      and any stop in booked.stops { stop.household_id == household_id and not stop.is_paid }
+  }
+
+  visit = try db.visits.get(visit_id)
+  place = try visit.place_of(household_id)
+  if visit.helper_id != user.id or visit.stops[place].is_paid { return none }
+  stored = try db.doorsteps.get(household_id)
+  copy try stored.read(private_rows.read_as(household_id))
 }

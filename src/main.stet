@@ -18,7 +18,7 @@ import ./routes
 import ./state { database }
 
 // Only access.stet can look inside a private row, and it claims who it does that for.
-claim never uses private_rows.read_as except [access.doorstep]
+claim never uses private_rows.read_as except [access.doorstep, access.doorstep_on_visit]
 
 fn main() {
   system.private_file_modes()  // so that this machine's other users can't read what it saves

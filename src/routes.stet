@@ -4,6 +4,7 @@ import server/http
 import ./account
 import ./account_mail
 import ./answers
+import ./bills
 import ./board
 import ./booking
 import ./helpers
@@ -28,6 +29,7 @@ pub fn config() -> http.Config {
 pub fn add(edit router: backend.Router) {
   account.add_routes(edit router)
   answers.add_routes(edit router)
+  bills.add_routes(edit router)
   board.add_routes(edit router)
   booking.add_routes(edit router)
   helpers.add_routes(edit router)

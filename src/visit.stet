@@ -55,6 +55,14 @@ pub fn Visit.place_of(self, household_id: Str) -> Size? {
 // Each stop's share of the call-out fee.
 pub fn Visit.shares(self) -> List<Usd> { money.split(@terms.fee, @stops.size) }
 
+// All that the household at this place owes.
+pub fn Visit.total_at(self, place: Size) -> Usd { @stops[place].price() + @shares()[place] }
+
+// When the helper should reach this stop, if they go round in order.
+pub fn Visit.expected_at(self, place: Size) -> Moment {
+  @terms.starts + 1m * @stops[..place].sum(stop => stop.minutes())
+}
+
 // What the households save together, by not each paying the whole fee.
 pub fn Visit.saving(self) -> Usd { Usd(@terms.fee) * max(0, @stops.size - 1) }
 

@@ -1,6 +1,8 @@
 // One visit, for the residents of its street and for its helper.
 import locale
+import ../../src/bills
 import ../../src/visits { SharedVisit }
+import ./bill_card { BillCard }
 import ./parts { StageBadge }
 import ./shell { Shell }
 import ./visit_card { CouldJoin }
@@ -9,18 +11,25 @@ import ./wording { dollars }
 
 view VisitScreen(id: Text) at "/visits/{id}" in Shell {
   live visit = await Server.visits.one(id)
+  live visible_bills = await Server.bills.on_visit(id)
 
   <title>"{@visit.helper} on {@visit.place.name}"</title>
   <header>
     <hgroup>
       <h1>"{@visit.helper} on {@visit.place.name}"</h1><p>{wording.when(@visit.terms)}</p>
     </hgroup>
+    if @visit.is_mine {
+      <p class="figure">"{dollars(@visible_bills.sum(bill => bill.total))} in all"</p>
+    }
     <StageBadge stage={@visit.stage}/>
   </header>
   <div class="columns halves">
-    <div class="stack">
-      <Sharing visit={@visit}/>
-    </div>
+    if not @visible_bills.is_empty() {
+      <div class="stack">
+        for bill in @visible_bills { <BillCard visit={@visit} bill={bill}/> }
+      </div>
+    }
+    <div class="stack"><Sharing visit={@visit}/></div>
   </div>
 }
 

@@ -1,0 +1,53 @@
+import test_tabs { css }
+import server/scenarios { TestClient }
+import ./booking { book, quoted_job }
+import ./helpers { new_helper }
+import ./households { new_resident }
+import ./main { play }
+
+with scenarios
+
+pub data SharedScene {
+  ann: TestClient,
+  bo: TestClient,
+  cy: TestClient,
+  sam: TestClient,
+  visit_id: Text,
+  gate: Text,
+  tap: Text,
+  lamp: Text,
+}
+
+// Sam's visit on Tuesday has a $40 fee. Ann books her gate for $30, Bo his tap for $15 and Cy a
+// shelf for $12. Then Ann adds her lamp for $9. Each job takes a minute for each dollar.
+pub fn shared_visit() -> SharedScene {
+  (ann, bo, cy, sam) =
+    (new_resident("Ann"), new_resident("Bo"), new_resident("Cy"), new_helper("Sam"))
+  (gate, lamp) = (quoted_job(ann, sam, "Gate", 30), quoted_job(ann, sam, "Lamp", 9))
+  (tap, shelf) = (quoted_job(bo, sam, "Tap", 15), quoted_job(cy, sam, "Shelf", 12))
+  visit_id = book(ann, gate)
+  _ = (book(bo, tap), book(cy, shelf), book(ann, lamp))
+  SharedScene { ann, bo, cy, sam, visit_id, gate, tap, lamp }
+}
+
+test "a household sees its own bill, and when to expect the helper" with test_tabs {
+  play(() => {
+    SharedScene { bo, visit_id, .. } = shared_visit()
+    tab = bo.open_tab("/visits/{visit_id}")
+    expect tab.texts(css(".bill .amount"))
+      == ["Tap $15.00", "Share of the call-out fee $13.33", "Total $28.33"]
+    expect tab.texts(css(".contact li")) == ["Around 10:39 AM", "555-0100"]
+    expect new_resident("Di").send(Server.bills.on_visit(visit_id)).is_empty()
+  })
+}
+
+test "the helper sees every bill, and how to find each household" with test_tabs {
+  play(() => {
+    SharedScene { sam, visit_id, .. } = shared_visit()
+    tab = sam.open_tab("/visits/{visit_id}")
+    expect tab.texts(css(".bill .total")) == ["Total $52.34", "Total $28.33", "Total $25.33"]
+    expect tab.texts(css(".contact li"))[..4]
+      == ["Around 10:00 AM", "12 Elm Street", "555-0123", "Ask for Ann."]
+    expect tab.is_visible("$106.00 in all")
+  })
+}
