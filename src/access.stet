@@ -40,7 +40,7 @@ pub fn doorstep(db: State, user: User, household_id: Str) -> Doorstep? {
 
 // ## Jobs
 
-// These come with their ids, oldest first, as the other lists of rows here do.
+// These come with their ids, oldest first.
 pub fn jobs_of(db: State, ours: Home) -> List<(Text, Job)> {
   db.jobs.all_with_key(it => it.household, ours.id).to_list()
 }
@@ -92,7 +92,7 @@ pub fn quotes_on(db: State, user_id: Str, job_id: Str) -> List<(Text, Quote)> {
 }
 
 // ## Visits
-// A visit is seen by its helper, and by everyone who lives on its street.
+// A visit is seen by its helper, and by everyone who lives on its street. Lists are by date.
 
 pub fn visible_visit(db: State, user_id: Str, id: Str) -> Visit {
   if db.visits.get(id) is some(visit)
@@ -104,7 +104,14 @@ pub fn visible_visit(db: State, user_id: Str, id: Str) -> Visit {
 }
 
 pub fn street_visits(db: State, ours: Home) -> List<(Text, Visit)> {
-  db.visits.all_with_key(it => it.street, ours.street_id).to_list()
+  db.visits
+    .all_with_key(it => it.street, ours.street_id)
+    .to_list()
+    .sorted_by(((_, visit)) => visit.terms.starts)
+}
+
+pub fn own_visits(db: State, user_id: Str) -> List<(Text, Visit)> {
+  db.visits_by(user_id).sorted_by(((_, visit)) => visit.terms.starts)
 }
 
 pub fn may_see_bill(db: State, user_id: Str, visit: Visit, stop: Stop) -> Bool {

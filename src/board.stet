@@ -9,14 +9,18 @@ import ./streets { Place }
 
 // `quote` is the helper's own.
 pub data OpenJob { key id: Text, details: JobDetails, posted: Moment, quote: Quote? }
-pub data StreetJobs { key id: Text, place: Place, jobs: List<OpenJob> = [] }
+
+// Time that's still free on one of the helper's visits.
+pub data Gap { key visit_id: Text, starts: Moment, minutes: Int }
+
+pub data StreetJobs { key id: Text, place: Place, gaps: List<Gap> = [], jobs: List<OpenJob> = [] }
 
 // `left_out` counts the jobs that matched, but were too many to send.
 pub data Board { streets: List<StreetJobs>, left_out: Int }
 
 // `usual_offer` is a visit that the helper has offered for another job on the street. If they offer
 // the same one again, the two households can share it.
-pub data Listing { job: OpenJob, place: Place, usual_offer: Terms? }
+pub data Listing { job: OpenJob, place: Place, gaps: List<Gap>, usual_offer: Terms? }
 
 const most_streets = 30
 
@@ -26,27 +30,41 @@ fn shown(db: State, user: User, id: Str, job: Job) -> OpenJob {
 
 export query listing(user: User, db: State, now: Now, id: Text) -> Listing {
   job = access.job_to_quote(db, user.id, id)
-  nearby =
-    access.jobs_to_quote(db, user.id).filter(((_, other)) => other.street_id == job.street_id)
+  nearby = db.open_jobs_on(job.street_id)
   offers = nearby.filter_map(((other_id, _)) => access.own_quote(db, user.id, other_id)?.offer)
   Listing {
     job: shown(db, user, id, job),
     place: streets.place_of(db, job.street_id),
+    gaps: gaps_on(db, user, now, job.street_id),
     usual_offer: offers.filter(offer => offer.starts > now).min_by(offer => offer.starts),
   }
 }
 
-export query search(user: User, db: State, words: Text, kind: Kind?) -> Board {
+export query search(user: User, db: State, now: Now, words: Text, kind: Kind?) -> Board {
   var by_street = Map<Text, StreetJobs>()
   for (id, job) in access.jobs_to_quote(db, user.id).reversed() {
     place = streets.place_of(db, job.street_id)
     if not matches(job, place, words, kind) { continue }
 
-    edit street = by_street.get_or_insert(job.street_id, StreetJobs { id: job.street_id, place })
-    street.jobs.push(shown(db, user, id, job))
+    if not by_street.has(job.street_id) {
+      gaps = gaps_on(db, user, now, job.street_id)
+      by_street[job.street_id] = StreetJobs { id: job.street_id, place, gaps }
+    }
+
+    by_street[job.street_id].jobs.push(shown(db, user, id, job))
   }
 
   best_streets(by_street.values(), most_streets)
+}
+
+fn gaps_on(db: State, user: User, now: Moment, street_id: Str) -> List<Gap> {
+  access.own_visits(db, user.id)
+    .filter(((_, visit)) => visit.street_id == street_id and visit.has_room(now, 1))
+    .map(((visit_id, visit)) => Gap {
+      visit_id,
+      starts: visit.terms.starts,
+      minutes: visit.minutes_left(),
+    })
 }
 
 fn matches(job: Job, place: Place, words: Str, kind: Kind?) -> Bool {
@@ -55,9 +73,9 @@ fn matches(job: Job, place: Place, words: Str, kind: Kind?) -> Bool {
     and words.split(' ').list().all(word => text_search.contains(text, word))
 }
 
-// A street with more jobs makes for a better trip.
+// The best is one that the helper is going to anyway, and then the one with the most jobs.
 fn best_streets(take found: List<StreetJobs>, limit: Size) -> Board {
-  found.sort_by(street => -street.jobs.size)
+  found.sort_by(street => (street.gaps.is_empty(), -street.jobs.size))
   left_out = found[min(limit, found.size)..].sum(street => street.jobs.size)
   found.truncate(limit)
   Board { streets: found, left_out }

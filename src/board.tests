@@ -1,5 +1,6 @@
 import test_tabs { css }
 import server/scenarios
+import ./booking { book, choices_for, quoted_job }
 import ./helpers { Profile, new_helper }
 import ./households { new_resident }
 import ./jobs { post_job }
@@ -23,6 +24,35 @@ test "a helper sees the busiest street first, and narrows the board" with test_t
     expect tab.is_visible("No open jobs")
     tab.type("Search", "")
     expect tab.texts(css(".cover")) == ["Trim the hedge"]
+  })
+}
+
+test "a helper is led to the street that they're already visiting, and quotes for its spare time"
+    with test_tabs {
+  play(() => {
+    (ann, cy, sam) = (new_resident("Ann"), new_resident("Cy", "Oak Lane"), new_helper("Sam"))
+    _ = (post_job(ann, "Gate"), post_job(ann, "Hedge"), book(cy, quoted_job(cy, sam, "Shelf", 70)))
+    (lamp, tab) = (post_job(cy, "Lamp"), sam.open_tab("/work"))
+    expect tab.texts(css("section header"))
+      == ["Oak Lane, Millbrook You're there Tue, Mar 2, with 50 min free", "Elm Street, Millbrook"]
+    tab.click("Lamp")
+    tab.type("Price ($)", "10")
+    tab.type("Minutes needed", "50")
+    tab.click("Send quote")
+    expect choices_for(cy, lamp).map(choice => choice.way) == [:adding]
+
+    tab.click("My visits")
+    expect tab.texts(css("h2, h3")) == ["Coming up", "Oak Lane, Millbrook"]
+    expect tab.texts(css(".fitting li")) == ["Lamp, 50 min (Cy's house)"]
+  })
+}
+
+test "a second quote on a street starts from the visit that the first offered" with test_tabs {
+  play(() => {
+    (ann, sam) = (new_resident("Ann"), new_helper("Sam"))
+    _ = quoted_job(ann, sam, "Gate", 30)
+    tab = sam.open_tab("/work/{post_job(new_resident("Bo"), "Tap")}")
+    expect tab.value("Arriving") == "2027-03-02T10:00" and tab.value("Call-out fee ($)") == "40.00"
   })
 }
 

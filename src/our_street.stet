@@ -22,7 +22,7 @@ pub data Overview {
 // Gives none to someone who has no household.
 export query overview(user: User, db: State, now: Now) -> Overview? {
   home = try access.find_home(db, user.id)
-  all = access.street_visits(db, home).sorted_by(((_, visit)) => visit.terms.starts)
+  all = access.street_visits(db, home)
   current = all.filter(((_, visit)) => visit.stage(now) is :upcoming | :under_way)
   Overview {
     place: streets.place_of(db, home.street_id),

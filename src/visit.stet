@@ -35,6 +35,9 @@ pub fn Visit.stage(self, now: Moment) -> Stage {
   if now < @terms.starts { :upcoming } else if now < @terms.ends() { :under_way } else { :over }
 }
 
+// Whether nothing more is to be done or paid.
+pub fn Visit.is_settled(self) -> Bool { @stops.all(stop => stop.is_paid) }
+
 pub fn Visit.minutes_left(self) -> Int { @terms.length - @stops.sum(stop => stop.minutes()) }
 
 pub fn Visit.has_room(self, now: Moment, minutes: Minutes) -> Bool {

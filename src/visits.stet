@@ -45,6 +45,11 @@ export query one(user: User, db: State, now: Now, id: Text) -> SharedVisit {
   shown(db, user, now, id, access.visible_visit(db, user.id, id))
 }
 
+export query schedule(user: User, db: State, now: Now) -> List<SharedVisit> {
+  unsettled = access.own_visits(db, user.id).filter(((_, visit)) => not visit.is_settled())
+  unsettled.map(((id, visit)) => shown(db, user, now, id, visit))
+}
+
 pub fn shown(db: State, user: User, now: Moment, id: Str, visit: Visit) -> SharedVisit {
   SharedVisit {
     id,

@@ -14,6 +14,7 @@ import ./layout { Layout }
 import ./people_screen
 import ./quote_screen
 import ./reset_screens
+import ./schedule_screen
 import ./sign_in { SignInForm }
 import ./visit_screen
 

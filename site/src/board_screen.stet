@@ -2,7 +2,7 @@
 import icons
 import widgets/relative_time { RelativeTime }
 import ../../share/job_details { Kind }
-import ../../src/board { OpenJob, StreetJobs }
+import ../../src/board { Gap, OpenJob, StreetJobs }
 import ./parts { Empty, KindTile }
 import ./shell { Shell }
 import ./wording { dollars }
@@ -47,11 +47,19 @@ view BoardScreen(edit search: Text = "", edit kind: Kind? = none) at "/work" in 
 
 view StreetSection(street: StreetJobs) {
   <section>
-    <header><h2>"{street.place.name}, {street.place.town}"</h2></header>
+    <header><h2>"{street.place.name}, {street.place.town} "</h2><Gaps gaps={street.gaps}/></header>
     <ul class="cards two-up">
       for job in street.jobs { <OpenJobCard job={job}/> }
     </ul>
   </section>
+}
+
+pub view Gaps(gaps: List<Gap>) {
+  for gap in gaps {
+    <span class="badge primary">
+      "You're there {wording.day(gap.starts)}, with {wording.length(gap.minutes)} free"
+    </span>
+  }
 }
 
 view OpenJobCard(job: OpenJob) {

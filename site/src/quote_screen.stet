@@ -6,6 +6,7 @@ import widgets/toasts
 import ../../share/terms { Terms }
 import ../../src/board { Listing }
 import ../../src/quotes { Request }
+import ./board_screen { Gaps }
 import ./layout { Field, LongField }
 import ./shell { Shell }
 
@@ -23,6 +24,7 @@ view QuoteScreen(id: Text) at "/work/{id}" in Shell {
       </p>
     </hgroup>
     if not @details.description.is_blank() { <p class="prose">{@details.description}</p> }
+    if not @listing.gaps.is_empty() { <div class="row"><Gaps gaps={@listing.gaps}/></div> }
     <QuoteForm listing={@listing}/>
   </div>
 }
@@ -35,7 +37,11 @@ view QuoteForm(listing: Listing) {
     quote: @quote,
   })
 
-  var is_offering = listing.job.quote is none or listing.job.quote?.offer is not none
+  var is_offering = if listing.job.quote is some(sent) {
+    sent.offer is not none
+  } else {
+    listing.gaps.is_empty()
+  }
 
   fn finish(message: Str) {
     toasts.show(message, kind: :success)

@@ -24,6 +24,12 @@ pub view Shell(children: view()) in Layout {
         }
         if @me.is_helper {
           <NavLink href="/work" section="work" icon={icons.hammer} label="Find work"/>
+          <NavLink
+            href="/schedule"
+            section="schedule"
+            icon={icons.calendar_days}
+            label="My visits"
+          />
         }
       </nav>
       <div class="row"><AccountMenu me={@me}/></div>

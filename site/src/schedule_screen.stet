@@ -1,0 +1,33 @@
+// A helper's visits, until each is settled.
+import icons
+import ../../src/visits { SharedVisit }
+import ./parts { Empty }
+import ./shell { Shell }
+import ./visit_card { VisitCard }
+
+view ScheduleScreen() at "/schedule" in Shell {
+  live mine = await Server.visits.schedule()
+
+  <title>"My visits"</title>
+  <h1>"My visits"</h1>
+  if @mine.is_empty() {
+    <Empty icon={icons.calendar_days} heading="Nothing is booked">
+      "A visit appears here when a resident accepts one of your quotes."
+    </Empty>
+  }
+  <VisitGroup heading="To wrap up" group={@mine.filter(visit => visit.stage is not :upcoming)}/>
+  <VisitGroup heading="Coming up" group={@mine.filter(visit => visit.stage is :upcoming)}/>
+}
+
+view VisitGroup(heading: Str, group: List<SharedVisit>) {
+  if not group.is_empty() {
+    <section>
+      <h2>{heading}</h2>
+      <ul class="cards two-up">
+        for visit in group {
+          <VisitCard visit={visit} heading="{visit.place.name}, {visit.place.town}"/>
+        }
+      </ul>
+    </section>
+  }
+}
