@@ -110,6 +110,15 @@ pub fn street_visits(db: State, ours: Home) -> List<(Text, Visit)> {
     .sorted_by(((_, visit)) => visit.terms.starts)
 }
 
+pub fn own_visit(db: State, user_id: Str, id: Str) -> Visit {
+  visit = visible_visit(db, user_id, id)
+  if visit.helper_id != user_id or not db.helpers.has(user_id) {
+    fail calls.forbidden("Only the visit's helper can do that.")
+  }
+
+  visit
+}
+
 pub fn own_visits(db: State, user_id: Str) -> List<(Text, Visit)> {
   db.visits_by(user_id).sorted_by(((_, visit)) => visit.terms.starts)
 }

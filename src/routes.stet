@@ -7,6 +7,7 @@ import ./answers
 import ./bills
 import ./board
 import ./booking
+import ./canceling
 import ./helpers
 import ./households
 import ./jobs
@@ -32,6 +33,7 @@ pub fn add(edit router: backend.Router) {
   bills.add_routes(edit router)
   board.add_routes(edit router)
   booking.add_routes(edit router)
+  canceling.add_routes(edit router)
   helpers.add_routes(edit router)
   households.add_routes(edit router)
   jobs.add_routes(edit router)

@@ -57,10 +57,17 @@ pub data Quote { price: Price, minutes: Minutes, note: Remark = "", offer: Terms
 
 pub Quote is Json
 
+pub data QuoteIndexes { helper: store.Index<Text> }
+
+pub QuoteIndexes is store.Indexes<(Text, Text), Quote> {
+  fn add_keys(edit self, key: (Text, Text), _quote: Quote) { @helper.add(key.1) }
+}
+
 pub data VisitIndexes { helper: store.Index<Text>, street: store.Index<Text> }
 
 pub VisitIndexes is store.Indexes<Text, Visit> {
   fn add_keys(edit self, _id: Text, visit: Visit) {
+    if visit.stops.is_empty() { return }  // A visit that's off is only found by its id.
     @helper.add(visit.helper_id)
     @street.add(visit.street_id)
   }
@@ -77,7 +84,9 @@ pub type State {
   // This gives the id of each resident's household, by their user id.
   pub residents: store.Table<Text, Text> = store.Table(),
   pub jobs: store.Table<Text, Job, store.InMemory, JobIndexes> = store.Table(),
-  pub quotes: store.Table<(Text, Text), Quote> = store.Table(),  // by job id and helper id
+
+  // The key is the job's id and the helper's.
+  pub quotes: store.Table<(Text, Text), Quote, store.InMemory, QuoteIndexes> = store.Table(),
   pub visits: store.Table<Text, Visit, store.InMemory, VisitIndexes> = store.Table(),
 }
 
@@ -85,6 +94,10 @@ pub State is store.Tables
 
 pub fn State.open_jobs_on(self, street_id: Str) -> List<(Text, Job)> {
   @jobs.all_with_key(it => it.open_on_street, street_id).to_list()
+}
+
+pub fn State.reopen(edit self, job_id: Str) {
+  _ = @jobs.update(job_id, job => { job.visit_id = none })
 }
 
 pub fn State.visits_by(self, helper_id: Str) -> List<(Text, Visit)> {
@@ -164,6 +177,12 @@ pub State is saved_state.Stored {
       visit_rules.bookings_are_as_quoted(before, after, tx),
     )
     proved require kept_bookings
+
+    kept_places = tx.keeps_rule(
+      "a job is taken off only by its household, in time",
+      visit_rules.bookings_are_kept(before, after, tx),
+    )
+    proved require kept_places
   }
 
   // These are checked after every change too, and on all the rows when a new release starts.

@@ -25,14 +25,21 @@ pub fn Stop.price(self) -> Usd {
   @bookings.filter(booking => booking.outcome != :not_done).sum(booking => Usd(booking.price))
 }
 
-// The stops are in the order that their households joined.
+// The stops are in the order that their households joined. A visit that has none left is off.
 pub data Visit { helper_id: Text, street_id: Text, terms: Terms, stops: List<Stop> = [] }
   where stops.sum(stop => stop.minutes()) <= terms.length
 
-pub type Stage = upcoming | under_way | over
+pub type Stage = upcoming | under_way | over | called_off
 
 pub fn Visit.stage(self, now: Moment) -> Stage {
+  if @stops.is_empty() { return :called_off }
   if now < @terms.starts { :upcoming } else if now < @terms.ends() { :under_way } else { :over }
+}
+
+pub fn Visit.bookings(self) -> List<Booking> { @stops.flat_map(stop => stop.bookings) }
+
+pub fn Visit.can_be_called_off(self) -> Bool {
+  @stops.all(stop => not stop.is_paid and stop.bookings.all(booking => booking.outcome != :done))
 }
 
 // Whether nothing more is to be done or paid.
@@ -104,4 +111,11 @@ pub fn Visit.add(edit self, household_id: Str, take booking: Booking) -> Bool {
   }
 
   true  // allow(slow-guard): a visit has only a few jobs to add up.
+}
+
+// A household keeps its place for as long as it has a job on the visit.
+pub fn Visit.remove(edit self, household_id: Str, job_id: Str) {
+  place = @place_of(household_id) else return
+  @stops[place].bookings.retain(booking => booking.job_id != job_id)
+  if @stops[place].bookings.is_empty() { _ = @stops.remove(place) }
 }

@@ -28,7 +28,7 @@ pub fn bookings_are_as_quoted(before: State, after: State, tx: Tx) -> Bool {
   after.visits.all_changes(before.visits, (_, was, now) => {
     visit = now else return true
     visit.stops.all(stop => stop.bookings.all(booking => {
-      (was is some(earlier) and was_agreed(earlier, stop.household_id, booking))
+      (was is some(earlier) and has_booking(earlier, stop.household_id, booking))
         or (tx.now < visit.terms.starts
           and lives_in(before, tx.user_id, stop.household_id)
           and was_quoted(before, visit, stop.household_id, booking))
@@ -36,8 +36,21 @@ pub fn bookings_are_as_quoted(before: State, after: State, tx: Tx) -> Bool {
   })
 }
 
-fn was_agreed(earlier: Visit, household_id: Str, booking: Booking) -> Bool {
-  earlier.stops.any(
+// The one exception is a helper who calls off the whole visit.
+pub fn bookings_are_kept(before: State, after: State, tx: Tx) -> Bool {
+  after.visits.all_changes(before.visits, (_, was, now) => {
+    (some(earlier), some(visit)) = (was, now) else return true
+    if visit.stops.is_empty() and tx.user_id == visit.helper_id { return true }
+
+    earlier.stops.all(stop => {
+      (tx.now < visit.terms.starts and lives_in(before, tx.user_id, stop.household_id))
+        or stop.bookings.all(booking => has_booking(visit, stop.household_id, booking))
+    })
+  })
+}
+
+fn has_booking(visit: Visit, household_id: Str, booking: Booking) -> Bool {
+  visit.stops.any(
     stop => stop.household_id == household_id and stop.bookings.any(agreed => {
       agreed.job_id == booking.job_id
         and agreed.price == booking.price
@@ -94,7 +107,8 @@ fn charged_jobs(db: State, visit_id: Str) -> List<Text> {
 pub fn helpers_are_in_one_place(before: State, after: State) -> Bool {
   after.visits.all_changes(before.visits, (id, _, now) => {
     visit = now else return true
-    after.visits_by(visit.helper_id)
-      .all(((other_id, other)) => other_id == id or not other.terms.overlaps(visit.terms))
+    visit.stops.is_empty()
+      or after.visits_by(visit.helper_id)
+        .all(((other_id, other)) => other_id == id or not other.terms.overlaps(visit.terms))
   })
 }

@@ -65,6 +65,18 @@ test "a job is booked only by its household, on its street, in time and as quote
   expect objection_to_visit("sam", visit => { visit.stops[0].bookings[0].price = 99.00 }) == rule
 }
 
+test "a job is taken off only by its household in time, or by calling the visit off" {
+  rule = "a job is taken off only by its household, in time"
+  expect objection(each("ann", "sam"), empty_the_visit) is none
+  expect objection("bo", empty_the_visit) == rule
+  expect objection("ann", after: 24h, empty_the_visit) == rule
+}
+
+fn empty_the_visit(edit db: State) {
+  _ = db.visits.update("first", visit => visit.stops.clear())
+  db.reopen("ann-job")
+}
+
 test "nobody is charged twice, for a job or for the fee" {
   once = "a job is on one visit at a time"
   expect objection("ann", db => force(edit db, "second", "ann")) == once

@@ -35,6 +35,7 @@ pub data SharedVisit {
   place: Place,
   terms: Terms,
   stage: Stage,
+  may_call_off: Bool,
   minutes_left: Int,
   sharers: List<Sharer>,
   next_share: Usd?,  // for one more household, if there's room
@@ -58,6 +59,7 @@ pub fn shown(db: State, user: User, now: Moment, id: Str, visit: Visit) -> Share
     place: streets.place_of(db, visit.street_id),
     terms: visit.terms,
     stage: visit.stage(now),
+    may_call_off: visit.helper_id == user.id and visit.can_be_called_off(),
     minutes_left: visit.minutes_left(),
     sharers: sharers(db, user, visit),
     next_share: if visit.has_room(now, 1) { visit.next_share() } else { none },

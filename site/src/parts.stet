@@ -29,5 +29,6 @@ pub view StageBadge(stage: Stage) {
     :upcoming => <span class="badge primary">"Coming up"</span>
     :under_way => <span class="badge warning">"On the street now"</span>
     :over => <span class="badge">"Over"</span>
+    :called_off => <span class="badge danger">"Called off"</span>
   }
 }

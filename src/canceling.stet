@@ -1,0 +1,57 @@
+// Taking a job off a visit, and calling a whole visit off.
+import calls { Seen }
+import server/backend { Tx }
+import ../share/terms { Terms }
+import ./access
+import ./state { Quote, State }
+import ./visit { Visit }
+
+// The households that a helper saw on a visit when they chose to call it off.
+pub data Roster { visit_id: Text, household_ids: List<Text> }
+
+export mutation take_off(edit db: State, edit tx: Tx, visit_id: Text, job_id: Text) {
+  job = access.own_job(db, tx.user_id, job_id)
+  if job.visit_id != visit_id { fail calls.invalid("That job is no longer on this visit.") }
+
+  var visit = access.visible_visit(db, tx.user_id, visit_id)
+  if tx.now >= visit.terms.starts {
+    fail calls.invalid("The visit has started, so it's too late to take a job off.")
+  }
+
+  visit.remove(job.household_id, job_id)
+  db.visits.put(visit_id, visit)
+  db.reopen(job_id)
+}
+
+export mutation call_off(edit db: State, edit tx: Tx, seen: Seen<Roster>) {
+  visit_id = seen.value.visit_id
+  visit = access.own_visit(db, tx.user_id, visit_id)
+  seen.check_unchanged(Roster {
+    visit_id,
+    household_ids: visit.stops.map(stop => stop.household_id),
+  })
+
+  if not visit.can_be_called_off() {
+    fail calls.invalid("A visit can't be called off once a job is done or a bill is paid.")
+  }
+
+  release_jobs(edit db, visit_id, visit)
+  stop_offering(edit db, tx.user_id, visit.terms)
+}
+
+fn release_jobs(edit db: State, visit_id: Str, visit: Visit) {
+  db.visits.put(visit_id, Visit { ..visit, stops: [] })
+  for booking in visit.bookings() {
+    // One that wasn't done has already been reopened, and may be on another visit by now.
+    if booking.outcome is :planned { db.reopen(booking.job_id) }
+  }
+}
+
+// Without this, a resident could book the very time that the helper has just called off.
+fn stop_offering(edit db: State, helper_id: Str, terms: Terms) {
+  for (key, quote) in db.quotes.all_with_key(it => it.helper, helper_id).to_list() {
+    if quote.offer is some(offer) and offer.overlaps(terms) {
+      db.quotes.put((key.0, helper_id), Quote { ..quote, offer: none })
+    }
+  }
+}

@@ -1,0 +1,83 @@
+import calls { ExportCall }
+import test_tabs { css }
+import server/scenarios { TestClient, wait }
+import ./bills { SharedScene, shared_visit }
+import ./booking { accepting, book, choices_for, quoted_job }
+import ./helpers { new_helper }
+import ./households { new_resident }
+import ./jobs
+import ./main { play }
+import ./visits
+
+with scenarios
+
+pub fn calling_off(helper: TestClient, visit_id: Str) -> ExportCall<()> {
+  household_ids =
+    helper.send(Server.visits.one(visit_id)).sharers.map(sharer => sharer.household_id)
+  Server.canceling.call_off(Seen.of(Roster { visit_id, household_ids }))
+}
+
+test "a household keeps its place until it takes its last job off" with test_tabs {
+  play(() => {
+    SharedScene { ann, visit_id, .. } = shared_visit()
+    tab = ann.open_tab("/visits/{visit_id}")
+    tab.click("Take off: Gate")
+    tab.click("Take it off")
+    expect tab.texts(css(".houses li"))[0] == "$13.34 You"
+
+    tab.click("Take off: Lamp")
+    tab.click("Take it off")
+    expect tab.texts(css(".houses li"))
+      == ["$20.00 Bo's house", "$20.00 Cy's house", "$13.33 Next to join"]
+    expect tab.is_visible("1 hr 33 min free") and tab.count(css(".offer")) == 2
+  })
+}
+
+test "nobody joins at a higher share than they were shown" {
+  play(() => {
+    (SharedScene { bo, sam, visit_id, tap, .. }, di) = (shared_visit(), new_resident("Di"))
+    stale = accepting(di, quoted_job(di, sam, "Door", 10))
+    bo.send(Server.canceling.take_off(visit_id, tap))
+    expect di.send(stale) fails e and e.message.contains("your share has gone up")
+    expect bo.send(Server.canceling.take_off(visit_id, tap)) fails e
+      and e.message == "That job is no longer on this visit."
+  })
+}
+
+test "when the last household leaves, the visit is off and the helper is free" {
+  play(() => {
+    (ann, cy, sam) = (new_resident("Ann"), new_resident("Cy", "Oak Lane"), new_helper("Sam"))
+    (gate, shelf) = (quoted_job(ann, sam, "Gate", 30), quoted_job(cy, sam, "Shelf", 30))
+    visit_id = book(ann, gate)
+    ann.send(Server.canceling.take_off(visit_id, gate))
+    expect ann.send(Server.visits.one(visit_id)).stage is :called_off
+    expect book(cy, shelf) != visit_id
+  })
+}
+
+test "a job is taken off only by its household, and only before the visit starts" {
+  play(() => {
+    SharedScene { ann, bo, sam, visit_id, gate, .. } = shared_visit()
+    taking_off = Server.canceling.take_off(visit_id, gate)
+    expect bo.send(taking_off) fails e and e.kind is :not_found
+    expect sam.send(taking_off) fails e and e.kind is :forbidden
+    wait(25h)
+    expect ann.send(taking_off) fails e and e.message.contains("too late")
+  })
+}
+
+test "a helper calls a visit off, which reopens its jobs but not its time" with test_tabs {
+  play(() => {
+    SharedScene { ann, sam, visit_id, gate, .. } = shared_visit()
+    expect ann.send(calling_off(sam, visit_id)) fails e and e.kind is :forbidden
+
+    tab = sam.open_tab("/visits/{visit_id}")
+    tab.click("Call off")
+    tab.click("Call it off")
+    expect tab.is_visible("This visit is off")
+    expect ann.send(Server.bills.on_visit(visit_id)).is_empty()
+    expect ann.send(Server.jobs.ours()).map(job => (job.appointment is none, job.quote_count))
+      == [(true, 1), (true, 1)]
+    expect choices_for(ann, gate).is_empty()
+  })
+}
