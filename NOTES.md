@@ -42,3 +42,5 @@ Money:
 - Nobody joins a visit at a higher share than they were shown. Two neighbors who accept the same offer end up on one visit.
 - A household keeps its place on a visit while it has any job there. The visit is off when the last one leaves.
 - A helper may call a visit off until a job is done or a bill is paid. Its jobs reopen with their quotes, less the helper's offers of that time.
+- The helper says whether a job was done once the visit starts, and its household may once it's over. The first answer is final. A job that wasn't done costs nothing, and reopens.
+- Only the helper marks a bill paid, once all its jobs have an answer. They then no longer see that household's address.

@@ -4,7 +4,7 @@ import calls
 import server/backend { User }
 import server/private_rows
 import ./state { Doorstep, Helper, Job, Quote, State }
-import ./visit { Stop, Visit }
+import ./visit { Stage, Stop, Visit }
 
 // ## People
 
@@ -125,6 +125,23 @@ pub fn own_visits(db: State, user_id: Str) -> List<(Text, Visit)> {
 
 pub fn may_see_bill(db: State, user_id: Str, visit: Visit, stop: Stop) -> Bool {
   visit.helper_id == user_id or lives_in(db, user_id, stop.household_id)
+}
+
+// Returns none if the user may say whether this stop's jobs were done.
+pub fn why_not_record(db: State, user_id: Str, now: Moment, visit: Visit, stop: Stop) -> Str? {
+  recording_rules(
+    visit.stage(now),
+    is_helper: visit.helper_id == user_id,
+    is_resident: lives_in(db, user_id, stop.household_id),
+  )
+}
+
+// A household gets its turn too, so that a helper who never comes can't keep its job for ever.
+table recording_rules(stage: Stage, is_helper: Bool, is_resident: Bool) -> Str? {
+  _          | false | false => "That isn't your job."
+  :upcoming  | _     | _     => "The visit hasn't started yet."
+  :under_way | false | true  => "Wait until the visit is over."
+  _          | _     | _     => none
 }
 
 // A helper can find a household from when it books them until it has paid.

@@ -1,16 +1,19 @@
 import calls { Edit }
 import server/access_test { Customer }
-import server/scenarios { Reply, TestClient, anonymous }
+import server/scenarios { Reply, TestClient, anonymous, wait }
 import server/two_worlds
 import ../share/money { Price }
+import ../share/terms { Terms }
 import ./account { joined, signed_in }
+import ./bills
 import ./booking { accepting, book, quoted_job }
 import ./helpers { new_helper }
 import ./households { home_details, new_resident }
 import ./jobs { post_job }
 import ./main { play }
 import ./people { invited }
-import ./quotes { send_quote }
+import ./quotes { send_quote, tuesday }
+import ./settling
 
 // This fails if a user can see or change what's another's, or use what's only for staff. It finds
 // each export by itself. What the app is meant to share is listed here.
@@ -90,6 +93,7 @@ fn set_up_users(name: Str) -> Customer {
   (user, signed_out, admin) =
     (new_resident(name, "{name} Street"), joined("old-{name}"), signed_in("admin"))
   helper = new_helper("handy-{name}")
+  finish_a_visit(user, helper, name)
   _ = book(user, quoted_job(user, helper, "Gate of {name}", 30))
   _ = quoted_job(user, helper, "Tap of {name}", 30)
   expect signed_out.post("/_calls/sign_out", "").status() == 204
@@ -102,4 +106,16 @@ fn set_up_users(name: Str) -> Customer {
     refused: [(signed_out, "/_calls/account/me"), (clerk, only_for_admins)],
     leavers: [(leaver, admin.new_call(Server.people.set_disabled(leaver_id, true)))],
   }
+}
+
+// The test can't find the calls that settle a visit by itself, since they only work after its
+// start.
+fn finish_a_visit(resident: TestClient, helper: TestClient, name: Str) {
+  soon = Terms { ..tuesday(), starts: Clock.now() + 1m }
+  job_id = quoted_job(resident, helper, "Lamp of {name}", 30, soon)
+  visit_id = book(resident, job_id)
+  wait(1m)
+  helper.send(Server.settling.record(visit_id, job_id, true))
+  household_id = helper.send(Server.bills.on_visit(visit_id))[0].household_id
+  helper.send(Server.settling.set_paid(visit_id, household_id, true))
 }

@@ -12,6 +12,7 @@ pub data Answer {
   helper: Text,
   about: Text,
   helping_since: Moment,
+  jobs_done: Int,
   price: Price,
   minutes: Minutes,
   note: Text,
@@ -36,9 +37,15 @@ fn shown(db: State, helper_id: Str, quote: Quote, take ways: List<Choice>) -> An
     helper: account.name_of(db, helper_id),
     about: helper.profile.about,
     helping_since: helper.since,
+    jobs_done: jobs_done_by(db, helper_id),
     price: quote.price,
     minutes: quote.minutes,
     note: quote.note,
     choices: ways,
   }
+}
+
+fn jobs_done_by(db: State, helper_id: Str) -> Int {
+  db.visits_by(helper_id)
+    .sum(((_, visit)) => visit.bookings().count(booking => booking.outcome is :done))
 }

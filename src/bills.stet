@@ -1,26 +1,31 @@
 // What each household owes for a visit. Only that household and the helper see it.
-import server/backend { User }
+import server/backend { Now, User }
 import ../share/money { Usd }
 import ./access
 import ./households
 import ./state { State }
 import ./streets
-import ./visit { Booking, Visit }
+import ./visit { Outcome, Visit }
 
 // The helper gets the household's address. The household gets just the helper's phone.
 pub data Contact { address: Text = "", phone: Text = "", directions: Text = "" }
+
+pub data Line { key job_id: Text, title: Text, charge: Usd, outcome: Outcome }
 
 pub data Bill {
   key household_id: Text,
   household: Text,
   expected: Moment,
   contact: Contact,
-  bookings: List<Booking>,
+  lines: List<Line>,
   share: Usd,
   total: Usd,
+  is_final: Bool,
+  is_paid: Bool,
+  may_record: Bool,
 }
 
-export query on_visit(user: User, db: State, id: Text) -> List<Bill> {
+export query on_visit(user: User, db: State, now: Now, id: Text) -> List<Bill> {
   visit = access.visible_visit(db, user.id, id)
   var bills = List<Bill>()
   for place, stop in visit.stops {
@@ -31,9 +36,17 @@ export query on_visit(user: User, db: State, id: Text) -> List<Bill> {
       household: households.name_of(db, stop.household_id),
       expected: visit.expected_at(place),
       contact: contact(db, user, id, visit, stop.household_id),
-      bookings: stop.bookings,
+      lines: stop.bookings.map(it => Line {
+        job_id: it.job_id,
+        title: it.title,
+        charge: it.charge(),
+        outcome: it.outcome,
+      }),
       share: visit.shares()[place],
       total: visit.total_at(place),
+      is_final: stop.is_final(),
+      is_paid: stop.is_paid,
+      may_record: access.why_not_record(db, user.id, now, visit, stop) is none,
     })
   }
 

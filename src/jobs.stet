@@ -8,7 +8,7 @@ import ./account
 import ./quotes
 import ./state { Job, State }
 
-pub data Appointment { visit_id: Text, helper: Text, terms: Terms }
+pub data Appointment { visit_id: Text, helper: Text, terms: Terms, is_done: Bool }
 
 // A job is open until it has an appointment.
 pub data OurJob {
@@ -25,14 +25,20 @@ fn shown(db: State, id: Str, job: Job) -> OurJob {
     details: job.details,
     posted: job.posted,
     quote_count: db.quotes.count_under(id),
-    appointment: appointment_for(db, job),
+    appointment: appointment_for(db, id, job),
   }
 }
 
-fn appointment_for(db: State, job: Job) -> Appointment? {
+fn appointment_for(db: State, id: Str, job: Job) -> Appointment? {
   visit_id = try job.visit_id
   visit = try db.visits.get(visit_id)
-  Appointment { visit_id, helper: account.name_of(db, visit.helper_id), terms: visit.terms }
+  is_done = visit.bookings().any(booking => booking.job_id == id and booking.outcome is :done)
+  Appointment {
+    visit_id,
+    helper: account.name_of(db, visit.helper_id),
+    terms: visit.terms,
+    is_done,
+  }
 }
 
 // Gives the newest first.

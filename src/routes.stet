@@ -15,6 +15,7 @@ import ./our_street
 import ./people
 import ./quotes
 import ./reset
+import ./settling
 import ./state { database }
 import ./streets
 import ./visits
@@ -41,6 +42,7 @@ pub fn add(edit router: backend.Router) {
   people.add_routes(edit router)
   quotes.add_routes(edit router)
   reset.add_routes(edit router)
+  settling.add_routes(edit router)
   streets.add_routes(edit router)
   visits.add_routes(edit router)
   backend.add_sign_out(edit router, database)

@@ -183,6 +183,11 @@ pub State is saved_state.Stored {
       visit_rules.bookings_are_kept(before, after, tx),
     )
     proved require kept_places
+
+    tx.guard_rule(
+      "only the helper says who has paid",
+      visit_rules.payments_are_the_helpers(before, after, tx),
+    )
   }
 
   // These are checked after every change too, and on all the rows when a new release starts.

@@ -15,15 +15,20 @@ pub data Booking {
   outcome: Outcome = :planned,
 }
 
+pub fn Booking.charge(self) -> Usd {
+  if @outcome is :not_done { 0.00 } else { @price }
+}
+
 // One household's part in a visit.
 pub data Stop { household_id: Text, bookings: List<Booking>, is_paid: Bool = false }
 
 pub fn Stop.minutes(self) -> Int { @bookings.sum(booking => booking.minutes) }
 
 // What the household's jobs cost, apart from its share of the fee.
-pub fn Stop.price(self) -> Usd {
-  @bookings.filter(booking => booking.outcome != :not_done).sum(booking => Usd(booking.price))
-}
+pub fn Stop.price(self) -> Usd { @bookings.sum(booking => booking.charge()) }
+
+// Whether its bill can no longer change.
+pub fn Stop.is_final(self) -> Bool { @bookings.all(booking => booking.outcome != :planned) }
 
 // The stops are in the order that their households joined. A visit that has none left is off.
 pub data Visit { helper_id: Text, street_id: Text, terms: Terms, stops: List<Stop> = [] }
@@ -60,6 +65,12 @@ pub fn Visit.place_of(self, household_id: Str) -> Size? {
   }
 
   @stops.find_where(stop => stop.household_id == household_id)
+}
+
+// Returns the place of the job's stop, and its position among that stop's bookings.
+pub fn Visit.find_job(self, job_id: Str) -> (Size, Size)? {
+  place = try @stops.find_where(stop => stop.bookings.any(booking => booking.job_id == job_id))
+  (place, try @stops[place].bookings.find_where(booking => booking.job_id == job_id))
 }
 
 // Each stop's share of the call-out fee.

@@ -68,6 +68,18 @@ fn was_quoted(db: State, visit: Visit, household_id: Str, booking: Booking) -> B
     and quote.minutes == booking.minutes
 }
 
+pub fn payments_are_the_helpers(before: State, after: State, tx: Tx) -> Bool {
+  after.visits.all_changes(
+    before.visits,
+    (_, was, now) => now?.helper_id == tx.user_id or who_has_paid(was) == who_has_paid(now),
+  )
+}
+
+fn who_has_paid(visit: Visit?) -> List<Text> {
+  stops = visit?.stops else return []
+  stops.filter(stop => stop.is_paid).map(stop => stop.household_id)
+}
+
 // ## Invariants
 
 pub fn households_have_one_share(before: State, after: State) -> Bool {

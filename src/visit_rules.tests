@@ -91,3 +91,9 @@ test "a helper is never booked in two places at once" {
   expect objection("bo", db => force(edit db, "second", "bo"))
     == "a helper is never booked in two places at once"
 }
+
+test "only the helper says who has paid" {
+  expect objection_to_visit("sam", visit => { visit.stops[0].is_paid = true }) is none
+  expect objection_to_visit("ann", visit => { visit.stops[0].is_paid = true })
+    == "only the helper says who has paid"
+}

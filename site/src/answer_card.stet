@@ -12,9 +12,7 @@ pub view AnswerCard(answer: Answer) {
       <Avatar name={answer.helper}/>
       <div>
         <strong>{answer.helper}</strong>
-        <small>
-          "Here since {locale.moment_date(answer.helping_since, :month_and_year)}. {answer.about}"
-        </small>
+        <small>"{track_record(answer)} {answer.about}"</small>
       </div>
       <p class="figure">
         "{dollars(answer.price)} " <small>{wording.length(answer.minutes)}</small>
@@ -35,4 +33,10 @@ pub view AnswerCard(answer: Answer) {
       </ul>
     }
   </li>
+}
+
+fn track_record(answer: Answer) -> Text {
+  month = locale.moment_date(answer.helping_since, :month_and_year)
+  if answer.jobs_done == 0 { return "Joined in {month}." }
+  "{answer.jobs_done.with_noun("job", "jobs")} done since {month}."
 }

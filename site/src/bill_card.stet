@@ -3,9 +3,9 @@ import icons { Icon }
 import locale
 import widgets/dialog
 import ../../share/money { Usd }
-import ../../src/bills { Bill }
+import ../../src/bills { Bill, Line }
 import ../../src/canceling
-import ../../src/visit { Booking }
+import ../../src/settling
 import ../../src/visits { SharedVisit }
 import ./wording { dollars }
 
@@ -21,32 +21,95 @@ pub view BillCard(visit: SharedVisit, bill: Bill) {
       <Detail icon={icons.door_open} text={bill.contact.directions}/>
     </ul>
     <ul class="list">
-      for booking in bill.bookings key booking.job_id {
+      for line in bill.lines {
         <li>
-          <Amount label={booking.title} amount={booking.price}/> if visit.stage is :upcoming
-              and not visit.is_mine {
-            <TakeOffButton visit_id={visit.id} booking={booking}/>
-          }
+          <Amount label={line.title} amount={line.charge}/>
+          <LineActions visit={visit} bill={bill} line={line}/>
         </li>
       }
       <li><Amount label="Share of the call-out fee" amount={bill.share}/></li>
       <li class="total"><Amount label="Total" amount={bill.total}/></li>
     </ul>
+    if bill.is_final { <Payment visit={visit} bill={bill}/> }
   </div>
 }
 
-view TakeOffButton(visit_id: Text, booking: Booking) {
+view LineActions(visit: SharedVisit, bill: Bill, line: Line) {
+  match line.outcome {
+    :done => <span class="status success">"Done"</span>
+    :not_done => <span class="status warning">"Not done, so not charged"</span>
+    :planned => {
+      if bill.may_record {
+        <RecordButton visit_id={visit.id} line={line} is_done={true}/>
+        <RecordButton visit_id={visit.id} line={line} is_done={false}/>
+      } else if visit.stage is :upcoming and not visit.is_mine {
+        <TakeOffButton visit_id={visit.id} line={line}/>
+      }
+    }
+  }
+}
+
+view RecordButton(visit_id: Text, line: Line, is_done: Bool) {
+  live verdict = if is_done { "Done" } else { "Not done" }
+  live effect = if is_done {
+    "This can't be changed later."
+  } else {
+    "It comes off the bill, and goes back on the board."
+  }
+
   <button
     class="small"
-    aria-label="Take off: {booking.title}"
+    aria-label="{@verdict}: {line.title}"
     on.click={
       if await dialog.confirm(
-        "Take “{booking.title}” off this visit?",
+        "Mark “{line.title}” as {@verdict.lower_ascii()}?",
+        detail: @effect,
+        accept: "Confirm",
+      ) {
+        await Server.settling.record(visit_id, line.job_id, is_done)
+      }
+    }
+  >
+    {@verdict}
+  </button>
+}
+
+view Payment(visit: SharedVisit, bill: Bill) {
+  live verb = if bill.is_paid { "Mark unpaid" } else { "Mark paid" }
+
+  <div class="row">
+    if bill.is_paid {
+      <span class="badge success">"Paid"</span>
+    } else {
+      <span class="badge warning">"Due"</span>
+    }
+    if visit.is_mine {
+      <button
+        class="end"
+        class.primary={not bill.is_paid}
+        aria-label="{@verb}: {bill.household}"
+        on.click={await Server.settling.set_paid(visit.id, bill.household_id, not bill.is_paid)}
+      >
+        {@verb}
+      </button>
+    } else if not bill.is_paid {
+      <span class="muted">"Pay {visit.helper} directly."</span>
+    }
+  </div>
+}
+
+view TakeOffButton(visit_id: Text, line: Line) {
+  <button
+    class="small"
+    aria-label="Take off: {line.title}"
+    on.click={
+      if await dialog.confirm(
+        "Take “{line.title}” off this visit?",
         detail: "It goes back on the board. If it's your only job here, your neighbors' shares go up.",
         accept: "Take it off",
         decline: "Keep it",
       ) {
-        await Server.canceling.take_off(visit_id, booking.job_id)
+        await Server.canceling.take_off(visit_id, line.job_id)
       }
     }
   >

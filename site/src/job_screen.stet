@@ -45,7 +45,10 @@ view AppointmentCard(booked: Appointment) {
   <div class="card line">
     <span class="tile"><Icon name={icons.calendar_check}/></span>
     <div>
-      <strong>"Booked with {booked.helper}"</strong><small>{wording.when(booked.terms)}</small>
+      <strong>
+        if booked.is_done { "Done by {booked.helper}" } else { "Booked with {booked.helper}" }
+      </strong>
+      <small>{wording.when(booked.terms)}</small>
     </div>
     <a class="button" href="/visits/{booked.visit_id}">"See the visit"</a>
   </div>

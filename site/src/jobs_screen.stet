@@ -19,9 +19,20 @@ view JobsScreen() at "/jobs" in Shell {
       "A sticking gate, a dripping faucet, a shelf to put up: nothing is too small."
     </Empty>
   }
-  <ul class="cards">
-    for job in @ours { <JobCard job={job}/> }
-  </ul>
+  <JobGroup heading="Open" group={@ours.filter(job => job.appointment is none)}/>
+  <JobGroup heading="Booked" group={@ours.filter(job => job.appointment?.is_done == false)}/>
+  <JobGroup heading="Done" group={@ours.filter(job => job.appointment?.is_done == true)}/>
+}
+
+view JobGroup(heading: Str, group: List<OurJob>) {
+  if not group.is_empty() {
+    <section>
+      <h2>{heading}</h2>
+      <ul class="cards two-up">
+        for job in group { <JobCard job={job}/> }
+      </ul>
+    </section>
+  }
 }
 
 view JobCard(job: OurJob) {
