@@ -93,12 +93,13 @@ fn set_up_users(name: Str) -> Customer {
   (user, signed_out, admin) =
     (new_resident(name, "{name} Street"), joined("old-{name}"), signed_in("admin"))
   helper = new_helper("handy-{name}")
-  finish_a_visit(user, helper, name)
-  _ = book(user, quoted_job(user, helper, "Gate of {name}", 30))
-  _ = quoted_job(user, helper, "Tap of {name}", 30)
   expect signed_out.post("/_calls/sign_out", "").status() == 204
   ((clerk, _), (leaver, leaver_id)) =
     (invited("clerk-{name}", :staff), invited("left-{name}", :staff))
+
+  finish_a_visit(user, helper, name)
+  _ = book(user, quoted_job(user, helper, "Gate of {name}", 30))
+  _ = quoted_job(user, helper, "Tap of {name}", 30)
   Customer {
     people: [user, helper],
     staff: [copy admin, copy clerk],  // They may see every user's data.

@@ -42,7 +42,7 @@ test "a helper is led to the street that they're already visiting, and quotes fo
     expect choices_for(cy, lamp).map(choice => choice.way) == [:adding]
 
     tab.click("My visits")
-    expect tab.texts(css("h2, h3")) == ["Coming up", "Oak Lane, Millbrook"]
+    expect tab.texts(css("h2, h3")) == ["Coming up", "Oak Lane, Millbrook", "Earnings"]
     expect tab.texts(css(".fitting li")) == ["Lamp, 50 min (Cy's house)"]
   })
 }

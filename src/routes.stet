@@ -11,6 +11,7 @@ import ./canceling
 import ./helpers
 import ./households
 import ./jobs
+import ./ledger
 import ./our_street
 import ./people
 import ./quotes
@@ -38,6 +39,7 @@ pub fn add(edit router: backend.Router) {
   helpers.add_routes(edit router)
   households.add_routes(edit router)
   jobs.add_routes(edit router)
+  ledger.add_routes(edit router)
   our_street.add_routes(edit router)
   people.add_routes(edit router)
   quotes.add_routes(edit router)

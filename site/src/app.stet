@@ -11,6 +11,7 @@ import ./job_forms
 import ./job_screen
 import ./jobs_screen
 import ./layout { Layout }
+import ./ledger_views
 import ./people_screen
 import ./quote_screen
 import ./reset_screens

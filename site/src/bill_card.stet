@@ -93,7 +93,13 @@ view Payment(visit: SharedVisit, bill: Bill) {
         {@verb}
       </button>
     } else if not bill.is_paid {
-      <span class="muted">"Pay {visit.helper} directly."</span>
+      <span class="muted">
+        if bill.lines.any(line => line.outcome is :done) {
+          "Pay {visit.helper} directly."
+        } else {
+          "You owe this only if {visit.helper} came."
+        }
+      </span>
     }
   </div>
 }

@@ -21,6 +21,7 @@ pub view Shell(children: view()) in Layout {
         if @me.is_resident {
           <NavLink href="/" section="" icon={icons.house} label="Our street"/>
           <NavLink href="/jobs" section="jobs" icon={icons.clipboard_list} label="Our jobs"/>
+          <NavLink href="/bills" section="bills" icon={icons.receipt} label="Bills"/>
         }
         if @me.is_helper {
           <NavLink href="/work" section="work" icon={icons.hammer} label="Find work"/>

@@ -1,0 +1,29 @@
+import test_tabs { css }
+import server/scenarios { wait }
+import ./bills { SharedScene, shared_visit }
+import ./households { new_resident }
+import ./main { play }
+import ./settling
+
+with scenarios
+
+test "both sides see what's planned, due and paid" with test_tabs {
+  play(() => {
+    SharedScene { ann, bo, sam, visit_id, gate, tap, lamp, .. } = shared_visit()
+    wait(27h)
+    for job_id in [gate, tap, lamp] { sam.send(Server.settling.record(visit_id, job_id, true)) }
+    bos_house = copy bo.send(Server.bills.on_visit(visit_id))[0].household_id
+    sam.send(Server.settling.set_paid(visit_id, bos_house, true))
+
+    anns = ann.open_tab("/bills")
+    expect anns.texts(css(".stats div"))
+      == ["Planned $0.00", "Due $52.34", "Paid $0.00", "Saved by sharing $26.66"]
+    expect anns.texts(css("tbody td"))
+      == ["Mar 2, 2027", "Sam", "Gate, Lamp", "$13.34", "$52.34", "Due"]
+
+    sams = sam.open_tab("/schedule")
+    expect sams.texts(css(".stats div")) == ["Planned $25.33", "Due $52.34", "Paid $28.33"]
+    expect sams.texts(css("tbody .badge")) == ["Due", "Paid", "Planned"]
+    expect new_resident("Di").open_tab("/bills").is_visible("No bills yet")
+  })
+}
