@@ -44,3 +44,4 @@ Money:
 - A helper may call a visit off until a job is done or a bill is paid. Its jobs reopen with their quotes, less the helper's offers of that time.
 - The helper says whether a job was done once the visit starts, and its household may once it's over. The first answer is final. A job that wasn't done costs nothing, and reopens.
 - Only the helper marks a bill paid, once all its jobs have an answer. They then no longer see that household's address.
+- A housemate moves in with a code that works once, for a week. Anyone in a household can move anyone out. The last can't leave while a job is booked, and their open jobs go with them.

@@ -4,17 +4,19 @@ import server/backend { Tx, User }
 import server/private_rows { Private }
 import ../share/words { Name, Phone, Remark }
 import ./access
+import ./housemates { Housemate }
 import ./state { Doorstep, Household, State }
 import ./streets { Place }
 
 pub data HomeDetails { name: Name, number: Name, phone: Phone, directions: Remark }
-pub data OurHousehold { place: Place, details: HomeDetails }
+pub data OurHousehold { place: Place, details: HomeDetails, people: List<Housemate> }
 
 export query ours(user: User, db: State) -> OurHousehold? {
   home = try access.find_home(db, user.id)
   OurHousehold {
     place: streets.place_of(db, home.street_id),
     details: try details_of(db, user, home.id),
+    people: housemates.everyone_in(db, user, home),
   }
 }
 

@@ -26,11 +26,17 @@ export query overview(user: User, db: State, now: Now) -> Overview? {
   current = all.filter(((_, visit)) => visit.stage(now) is :upcoming | :under_way)
   Overview {
     place: streets.place_of(db, home.street_id),
-    household_count: db.households.count_by(it => it.street, home.street_id),
+    household_count: household_count(db, home.street_id),
     saved: all.sum(((_, visit)) => visit.saving()),
     visits: current.map(((id, visit)) => visits.shown(db, user, now, id, visit)),
     waiting: waiting_jobs(db, home),
   }
+}
+
+// A household that everyone has left is kept, for the sake of its old bills.
+fn household_count(db: State, street_id: Str) -> Int {
+  ids = db.households.all_with_key(it => it.street, street_id).keys()
+  ids.count(id => not db.residents_of(id).is_empty())
 }
 
 fn waiting_jobs(db: State, home: access.Home) -> List<WaitingJob> {

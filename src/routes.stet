@@ -10,6 +10,7 @@ import ./booking
 import ./canceling
 import ./helpers
 import ./households
+import ./housemates
 import ./jobs
 import ./ledger
 import ./our_street
@@ -38,6 +39,7 @@ pub fn add(edit router: backend.Router) {
   canceling.add_routes(edit router)
   helpers.add_routes(edit router)
   households.add_routes(edit router)
+  housemates.add_routes(edit router)
   jobs.add_routes(edit router)
   ledger.add_routes(edit router)
   our_street.add_routes(edit router)

@@ -19,7 +19,23 @@ pub fn lives_in(db: State, user_id: Str, household_id: Str) -> Bool {
 
 pub fn homes_are_own(before: State, after: State, tx: Tx) -> Bool {
   after.households.all_changes(before.households, (id, _, _) => lives_in(after, tx.user_id, id))
-    and after.doorsteps.all_changes(before.doorsteps, (id, _, _) => lives_in(after, tx.user_id, id))
+    and after.doorsteps.all_changes(
+      before.doorsteps,
+      (id, _, _) => lives_in(before, tx.user_id, id) or lives_in(after, tx.user_id, id),
+    )
+}
+
+// People move only themselves in, and only to a new household or one that has invited someone.
+pub fn moves_are_allowed(before: State, after: State, tx: Tx) -> Bool {
+  after.invitations.all_changes(
+    before.invitations,
+    (id, _, now) => now is none or lives_in(before, tx.user_id, id),
+  )
+    and after.residents.all_old_rows(before.residents, home => lives_in(before, tx.user_id, home))
+    and after.residents.all_changes(before.residents, (id, _, now) => {
+      home = now else return true
+      id == tx.user_id and (not before.households.has(home) or before.invitations.has(home))
+    })
 }
 
 pub fn streets_are_fixed(before: State, after: State) -> Bool {

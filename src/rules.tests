@@ -4,7 +4,7 @@
 import server/private_rows { Private }
 import ../share/job_details { JobDetails }
 import ../share/words { Title }
-import ./state { Doorstep, Helper, Household, Job, Profile, Quote, Street }
+import ./state { Doorstep, Helper, Household, Invitation, Job, Profile, Quote, Street }
 
 // Ann and Bo live on Elm Street, and Cy on Oak Lane. Each has a household and a job, whose ids are
 // like "ann-home" and "ann-job". Sam is a helper.
@@ -86,4 +86,12 @@ test "only a helper can set their quotes" {
   quote = Quote { price: 1.00, minutes: 5, offer: none }
   expect is_allowed("sam", db => db.quotes.put(("ann-job", "sam"), quote))
   expect not is_allowed("ann", db => db.quotes.put(("ann-job", each("sam", "ann")), quote))
+}
+
+test "only a household decides who is in it" {
+  invitation = Invitation { code_hash: [0; 32], expires: Moment.epoch() }
+  user = each("ann", "bo")
+  expect is_allowed(user, db => db.invitations.put("ann-home", invitation)) == (user == "ann")
+  expect is_allowed(user, db => db.residents.remove("ann")) == (user == "ann")
+  expect not is_allowed(each("sam", "ann"), db => db.residents.put("sam", "ann-home"))
 }

@@ -30,6 +30,22 @@ pub HouseholdIndexes is store.Indexes<Text, Household> {
   fn add_keys(edit self, _id: Text, household: Household) { @street.add(household.street_id) }
 }
 
+pub data ResidentIndexes { household: store.Index<Text> }
+
+pub ResidentIndexes is store.Indexes<Text, Text> {
+  fn add_keys(edit self, _user_id: Text, household_id: Text) { @household.add(household_id) }
+}
+
+pub data Invitation { code_hash: [u8; 32], expires: Moment }
+
+pub data InvitationIndexes { code_hash: store.Index<[u8; 32]> }
+
+pub InvitationIndexes is store.Indexes<Text, Invitation> {
+  fn add_keys(edit self, _household_id: Text, invitation: Invitation) {
+    @code_hash.add_unique(invitation.code_hash)
+  }
+}
+
 // How to find a household and get in.
 pub data Doorstep { number: Name, phone: Phone, directions: Remark }
 
@@ -82,7 +98,11 @@ pub type State {
   pub doorsteps: store.Table<Text, Private<Doorstep>> = store.Table(),  // by household id
 
   // This gives the id of each resident's household, by their user id.
-  pub residents: store.Table<Text, Text> = store.Table(),
+  pub residents: store.Table<Text, Text, store.InMemory, ResidentIndexes> = store.Table(),
+
+  // A household has at most one, under its own id.
+  pub invitations: store.Table<Text, Invitation, store.InMemory, InvitationIndexes> = store.Table(),
+
   pub jobs: store.Table<Text, Job, store.InMemory, JobIndexes> = store.Table(),
 
   // The key is the job's id and the helper's.
@@ -91,6 +111,10 @@ pub type State {
 }
 
 pub State is store.Tables
+
+pub fn State.residents_of(self, household_id: Str) -> List<Text> {
+  @residents.all_with_key(it => it.household, household_id).keys()
+}
 
 pub fn State.open_jobs_on(self, street_id: Str) -> List<(Text, Job)> {
   @jobs.all_with_key(it => it.open_on_street, street_id).to_list()
@@ -147,6 +171,11 @@ pub State is saved_state.Stored {
       rules.homes_are_own(before, after, tx),
     )
     proved require kept_homes
+
+    tx.guard_rule(
+      "only a household decides who is in it",
+      rules.moves_are_allowed(before, after, tx),
+    )
 
     kept_streets =
       tx.keeps_rule("a household stays on its street", rules.streets_are_fixed(before, after))

@@ -8,6 +8,7 @@ import widgets/toasts
 import ../../share/words { Name }
 import ../../src/households { HomeDetails, OurHousehold }
 import ../../src/streets { Place }
+import ./housemate_views { Housemates, MoveInForm }
 import ./layout { Field, LongField }
 import ./shell { Shell }
 
@@ -21,12 +22,14 @@ view HouseholdScreen() at "/household" in Shell {
         <h1>"Your household"</h1><p>"{household.place.name}, {household.place.town}"</p>
       </hgroup>
       <HomeEditor details={household.details}/>
+      <Housemates people={household.people}/>
     } else {
       <hgroup>
         <h1>"Where do you live?"</h1>
         <p>"You'll share visits with the households on your street."</p>
       </hgroup>
       <NewHomeForm/>
+      <MoveInForm/>
     }
   </div>
 }
@@ -97,7 +100,7 @@ view HomeEditor(details: HomeDetails) {
 view HomeFields(edit home: Draft<HomeDetails>) {
   <Field
     label="Household name"
-    hint="Your neighbors see this beside your jobs."
+    hint="Your neighbors see this, and so do helpers who visit your street."
     placeholder="The Parkers"
     value={edit @home.name}
     required

@@ -1,0 +1,90 @@
+import tasks
+import test_tabs { css }
+import server/scenarios { TestClient, wait }
+import ./account { joined }
+import ./bills
+import ./booking { accepting, book, quoted_job }
+import ./canceling
+import ./helpers { new_helper }
+import ./households { new_resident }
+import ./jobs
+import ./main { play }
+import ./our_street
+
+with scenarios
+
+pub fn new_housemate(resident: TestClient, name: Str) -> TestClient {
+  housemate = joined(name)
+  housemate.send(Server.housemates.move_in(resident.send(Server.housemates.new_code())))
+  housemate
+}
+
+fn id_of(resident: TestClient) -> Text {
+  copy (resident.send(Server.households.ours()) else never).people.filter(it => it.is_me)[0].id
+}
+
+test "a housemate moves in with a code, and the two pay one share" with test_tabs {
+  play(() => {
+    (ann, al, sam) = (new_resident("Ann"), joined("Al"), new_helper("Sam"))
+    (anns, als) = (ann.open_tab("/household"), al.open_tab("/household"))
+    anns.click("Invite someone")
+    als.type("Household code", anns.value("Their code"))
+    als.click("Move in")
+    expect als.texts(css("h1")) == ["Elm Street"]
+
+    visit_id = book(ann, quoted_job(ann, sam, "Gate", 30))
+    _ = book(al, quoted_job(al, sam, "Lamp", 10))
+    expect sam.send(Server.bills.on_visit(visit_id)).map(bill => (bill.share, bill.total))
+      == [(40.00, 80.00)]
+  })
+}
+
+test "two housemates who book the same job together book it once" {
+  play(() => {
+    ann = new_resident("Ann")
+    (pair, gate) =
+      ([new_housemate(ann, "Al"), copy ann], quoted_job(ann, new_helper("Sam"), "Gate", 30))
+    call = accepting(ann, gate)
+    expect tasks.map_index(2, i => pair[i].post_call(call)).count(reply => reply.status() == 200)
+      == 1
+  })
+}
+
+test "a code works once, for a week, and not after someone is removed" {
+  play(() => {
+    (ann, al, mal) = (new_resident("Ann"), joined("Al"), joined("Mal"))
+    used = ann.send(Server.housemates.new_code())
+    al.send(Server.housemates.move_in(used))
+    expect mal.send(Server.housemates.move_in(used)) fails e
+      and e.message.contains("wrong, used or expired")
+
+    kept = al.send(Server.housemates.new_code())
+    expect new_resident("Bo").send(Server.housemates.move_out(id_of(al))) fails e
+      and e.kind is :not_found
+    ann.send(Server.housemates.move_out(id_of(al)))
+    expect al.send(Server.jobs.ours()) fails e and e.kind is :forbidden
+    expect al.send(Server.housemates.move_in(kept)) fails e and e.kind is :invalid
+
+    stale = ann.send(Server.housemates.new_code())
+    wait(24h * 7)
+    expect al.send(Server.housemates.move_in(stale)) fails e and e.kind is :invalid
+  })
+}
+
+test "the last resident can leave once nothing is booked, and their jobs go too" with test_tabs {
+  play(() => {
+    (ann, bo, sam) = (new_resident("Ann"), new_resident("Bo"), new_helper("Sam"))
+    gate = quoted_job(ann, sam, "Gate", 30)
+    visit_id = book(ann, gate)
+    expect ann.send(Server.housemates.move_out(id_of(ann))) fails e
+      and e.message.contains("still have a job booked")
+
+    ann.send(Server.canceling.take_off(visit_id, gate))
+    tab = ann.open_tab("/household")
+    tab.click("Move out: Ann")
+    tab.click("Confirm")
+    expect tab.is_visible("Where do you live?")
+    street = bo.send(Server.our_street.overview()) else never
+    expect street.household_count == 1 and street.waiting.is_empty()
+  })
+}
