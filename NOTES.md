@@ -45,3 +45,4 @@ Money:
 - The helper says whether a job was done once the visit starts, and its household may once it's over. The first answer is final. A job that wasn't done costs nothing, and reopens.
 - Only the helper marks a bill paid, once all its jobs have an answer. They then no longer see that household's address.
 - A housemate moves in with a code that works once, for a week. Anyone in a household can move anyone out. The last can't leave while a job is booked, and their open jobs go with them.
+- People get an update when their job is quoted for or starts to fit a visit, their share changes or their visit is called off. A helper gets one when a job is booked or taken off. The newest 50 are kept.

@@ -3,7 +3,7 @@
 import calls
 import server/backend { User }
 import server/private_rows
-import ./state { Doorstep, Helper, Job, Quote, State }
+import ./state { Doorstep, Helper, Job, Quote, State, Update }
 import ./visit { Stage, Stop, Visit }
 
 // ## People
@@ -157,4 +157,10 @@ pub fn doorstep_on_visit(db: State, user: User, visit_id: Str, household_id: Str
   if visit.helper_id != user.id or visit.stops[place].is_paid { return none }
   stored = try db.doorsteps.get(household_id)
   copy try stored.read(private_rows.read_as(household_id))
+}
+
+// ## Updates
+
+pub fn own_updates(db: State, user_id: Str) -> List<(Text, Update)> {
+  db.updates.all().under(user_id).map(row => (row.key().1, row.value()))
 }

@@ -9,6 +9,7 @@ import ./bills
 import ./booking { accepting, book, quoted_job }
 import ./helpers { new_helper }
 import ./households { home_details, new_resident }
+import ./housemates { new_housemate }
 import ./jobs { post_job }
 import ./main { play }
 import ./people { invited }
@@ -97,6 +98,7 @@ fn set_up_users(name: Str) -> Customer {
   ((clerk, _), (leaver, leaver_id)) =
     (invited("clerk-{name}", :staff), invited("left-{name}", :staff))
 
+  _ = new_housemate(user, "partner-{name}")
   finish_a_visit(user, helper, name)
   _ = book(user, quoted_job(user, helper, "Gate of {name}", 30))
   _ = quoted_job(user, helper, "Tap of {name}", 30)

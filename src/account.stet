@@ -2,6 +2,7 @@
 import calls
 import server/backend { Password, Session, User }
 import ../share/joining { anyone_may_join }
+import ./access
 import ./account_mail
 import ./roles { Role }
 import ./state { database, State }
@@ -11,7 +12,7 @@ pub type UserName = state.UserName
 pub fn name_of(db: State, user_id: Str) -> Text { db.names.get(user_id) else "" }
 
 // What the page needs to know to offer someone the right screens.
-pub data Me { name: Text, is_resident: Bool, is_helper: Bool, is_staff: Bool }
+pub data Me { name: Text, is_resident: Bool, is_helper: Bool, is_staff: Bool, new_updates: Int }
 
 export query me(user: User, db: State) -> Me {
   Me {
@@ -19,6 +20,7 @@ export query me(user: User, db: State) -> Me {
     is_resident: db.residents.has(user.id),
     is_helper: db.helpers.has(user.id),
     is_staff: user.role >= Role.staff.rank(),
+    new_updates: access.own_updates(db, user.id).count(((_, update)) => update.is_new),
   }
 }
 

@@ -4,7 +4,9 @@ import server/backend { Tx }
 import ../share/money { Price, Usd }
 import ../share/terms { Minutes, Terms }
 import ./access
+import ./news
 import ./state { Job, Quote, State }
+import ./updates
 import ./visit { Booking, Visit }
 
 // What a resident agrees to. It names the visit by its terms, since that may not exist yet. So if
@@ -23,8 +25,8 @@ export mutation accept(edit db: State, edit tx: Tx, seen: Seen<Deal>, share: Usd
   if deal.terms.starts <= tx.now { fail calls.invalid("It's too late to book that visit.") }
 
   existing = db.find_visit(deal.helper_id, job.street_id, deal.terms)
-  var visit = existing?.1 else new_visit(db, deal, quote, job.street_id)
-  if visit.share_after_joining(job.household_id) > share {
+  was = existing?.1 else new_visit(db, deal, quote, job.street_id)
+  if was.share_after_joining(job.household_id) > share {
     fail calls.invalid(
       "A neighbor has left that visit, so your share has gone up. Have another look."
     )
@@ -37,6 +39,7 @@ export mutation accept(edit db: State, edit tx: Tx, seen: Seen<Deal>, share: Usd
     minutes: quote.minutes,
   }
 
+  var visit = copy was
   if not visit.add(job.household_id, booking) {
     left = visit.minutes_left().with_noun("minute", "minutes")
     fail calls.invalid("That visit now has {left} left, and your job needs {quote.minutes}.")
@@ -45,6 +48,8 @@ export mutation accept(edit db: State, edit tx: Tx, seen: Seen<Deal>, share: Usd
   id = existing?.0 else tx.new_id()
   if existing is none { db.visits.insert(id, visit) } else { db.visits.put(id, visit) }
   db.jobs.put(deal.job_id, Job { ..job, visit_id: id })
+  told = news.of_visit(db, tx.now, id, was, visit)
+  updates.deliver(edit db, edit tx, told)
   id
 }
 

@@ -3,7 +3,9 @@ import calls { Seen }
 import server/backend { Tx }
 import ../share/terms { Terms }
 import ./access
+import ./news
 import ./state { Quote, State }
+import ./updates
 import ./visit { Visit }
 
 // The households that a helper saw on a visit when they chose to call it off.
@@ -13,14 +15,17 @@ export mutation take_off(edit db: State, edit tx: Tx, visit_id: Text, job_id: Te
   job = access.own_job(db, tx.user_id, job_id)
   if job.visit_id != visit_id { fail calls.invalid("That job is no longer on this visit.") }
 
-  var visit = access.visible_visit(db, tx.user_id, visit_id)
-  if tx.now >= visit.terms.starts {
+  was = access.visible_visit(db, tx.user_id, visit_id)
+  if tx.now >= was.terms.starts {
     fail calls.invalid("The visit has started, so it's too late to take a job off.")
   }
 
+  var visit = copy was
   visit.remove(job.household_id, job_id)
   db.visits.put(visit_id, visit)
   db.reopen(job_id)
+  told = news.of_visit(db, tx.now, visit_id, was, visit)
+  updates.deliver(edit db, edit tx, told)
 }
 
 export mutation call_off(edit db: State, edit tx: Tx, seen: Seen<Roster>) {
@@ -37,6 +42,8 @@ export mutation call_off(edit db: State, edit tx: Tx, seen: Seen<Roster>) {
 
   release_jobs(edit db, visit_id, visit)
   stop_offering(edit db, tx.user_id, visit.terms)
+  told = news.of_calling_off(db, visit_id, visit)
+  updates.deliver(edit db, edit tx, told)
 }
 
 fn release_jobs(edit db: State, visit_id: Str, visit: Visit) {

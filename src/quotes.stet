@@ -4,7 +4,9 @@ import server/backend { Tx }
 import ../share/job_details { JobDetails }
 import ../share/terms { Terms }
 import ./access
+import ./news
 import ./state { Job, Quote, State }
+import ./updates
 
 // What a helper had in front of them when they quoted: the job, and their quote until then.
 pub data Request { job_id: Text, details: JobDetails, quote: Quote? }
@@ -21,6 +23,8 @@ export mutation send(edit db: State, edit tx: Tx, seen: Seen<Request>, quote: Qu
   }
 
   db.quotes.put((seen.value.job_id, tx.user_id), quote)
+  told = news.of_quote(db, tx.now, seen.value.job_id, job, tx.user_id, quote)
+  updates.deliver(edit db, edit tx, told)
 }
 
 // allow(mass-assignment): the quote that was seen is only compared.

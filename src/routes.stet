@@ -20,6 +20,7 @@ import ./reset
 import ./settling
 import ./state { database }
 import ./streets
+import ./updates
 import ./visits
 
 // To keep one user from filling the server, add `calls_per_tenant` (`stet doc OVERLOAD`).
@@ -48,6 +49,7 @@ pub fn add(edit router: backend.Router) {
   reset.add_routes(edit router)
   settling.add_routes(edit router)
   streets.add_routes(edit router)
+  updates.add_routes(edit router)
   visits.add_routes(edit router)
   backend.add_sign_out(edit router, database)
   router.background(() => account_mail.send_codes(database))

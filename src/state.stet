@@ -89,6 +89,9 @@ pub VisitIndexes is store.Indexes<Text, Visit> {
   }
 }
 
+pub type Subject = job(Text) | visit(Text)
+pub data Update { text: Text, subject: Subject, at: Moment, is_new: Bool = true }
+
 pub type State {
   // By user id. Show these to others, and not email addresses.
   pub names: store.Table<Text, UserName> = store.Table(),
@@ -108,6 +111,7 @@ pub type State {
   // The key is the job's id and the helper's.
   pub quotes: store.Table<(Text, Text), Quote, store.InMemory, QuoteIndexes> = store.Table(),
   pub visits: store.Table<Text, Visit, store.InMemory, VisitIndexes> = store.Table(),
+  pub updates: store.Table<(Text, Text), Update> = store.Table(),  // by user id, and then id
 }
 
 pub State is store.Tables

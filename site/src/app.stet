@@ -17,6 +17,7 @@ import ./quote_screen
 import ./reset_screens
 import ./schedule_screen
 import ./sign_in { SignInForm }
+import ./updates_screen
 import ./visit_screen
 
 // The page's settings, which an ordinary app leaves as they are.

@@ -33,7 +33,7 @@ pub view Shell(children: view()) in Layout {
           />
         }
       </nav>
-      <div class="row"><AccountMenu me={@me}/></div>
+      <div class="row"><Bell count={@me.new_updates}/><AccountMenu me={@me}/></div>
     </header>
     <main class="flow">children()</main>
   </div>
@@ -46,6 +46,13 @@ view NavLink(section: Str, icon: icons.Drawing, label: Str, ...a) {
   <a aria-current={if (router.segments().first() else "") == section { "page" }} ...>
     <Icon name={icon}/>
     {label}
+  </a>
+}
+
+view Bell(count: Int) {
+  <a class="button ghost icon bell" href="/updates" aria-label="Updates, {count} new">
+    <Icon name={icons.bell}/>
+    if count > 0 { <b>"{count}"</b> }
   </a>
 }
 

@@ -1,0 +1,83 @@
+// Works out who should hear about a change, and what to tell them.
+import ./account
+import ./choices
+import ./households
+import ./state { Job, Quote, State, Subject }
+import ./visit { Visit }
+
+pub data News { user_id: Text, text: Text, subject: Subject }
+
+pub fn of_quote(
+  db: State,
+  now: Moment,
+  job_id: Str,
+  job: Job,
+  helper_id: Str,
+  quote: Quote,
+) -> List<News> {
+  var text = "{account.name_of(db, helper_id)} sent a quote for “{job.details.title}”."
+  if choices.for_quote(db, now, job_id, job, helper_id, quote).any(it => it.way is not :starting) {
+    text.add(" It fits a visit that's already coming to your street.")
+  }
+
+  to_household(db, job.household_id, text, :job(job_id))
+}
+
+// Call this once the visit and its jobs are saved. `was` is the visit before one job came or went.
+pub fn of_visit(db: State, now: Moment, id: Str, was: Visit, visit: Visit) -> List<News> {
+  for_helper(id, was, visit)
+    + for_sharers(db, id, was, visit)
+    + for_jobs_that_fit(db, now, id, was, visit)
+}
+
+pub fn of_calling_off(db: State, id: Str, was: Visit) -> List<News> {
+  text = "{account.name_of(db, was.helper_id)}'s visit is off. You owe nothing, and your jobs are open again."
+  was.stops.flat_map(stop => to_household(db, stop.household_id, text, :visit(id)))
+}
+
+fn for_helper(id: Str, was: Visit, visit: Visit) -> List<News> {
+  added = titles_only_in(visit, was).map(title => "“{title}” is booked with you.")
+  removed = titles_only_in(was, visit).map(
+    title => "“{title}” was taken off your visit{if visit.stops.is_empty() { ", so the visit is off" } else { "" }}."
+  )
+  (added + removed).map(text => News { user_id: visit.helper_id, text, subject: :visit(id) })
+}
+
+fn titles_only_in(visit: Visit, other: Visit) -> List<Text> {
+  visit.bookings().filter(it => other.find_job(it.job_id) is none).map(it => Text(it.title))
+}
+
+fn for_sharers(db: State, id: Str, was: Visit, visit: Visit) -> List<News> {
+  var news = List<News>()
+  if visit.stops.size == was.stops.size { return news }
+
+  verb = if visit.stops.size > was.stops.size { "joined" } else { "left" }
+  (helper, shares) = (account.name_of(db, visit.helper_id), visit.shares())
+  for place, stop in visit.stops {
+    if was.place_of(stop.household_id) is none { continue }
+    text = "A neighbor {verb} {helper}'s visit. Your share of the fee is now ${shares[place]}."
+    news.append(to_household(db, stop.household_id, text, :visit(id)))
+  }
+
+  news
+}
+
+// A job starts to fit when the visit is created, or when another job makes room for it.
+fn for_jobs_that_fit(db: State, now: Moment, id: Str, was: Visit, visit: Visit) -> List<News> {
+  var news = List<News>()
+  helper = account.name_of(db, visit.helper_id)
+  for (job, choice) in choices.for_visit(db, now, visit) {
+    if was.has_room(now, choice.deal.minutes) or was.find_job(choice.deal.job_id) is not none {
+      continue
+    }
+
+    text = "{helper} is coming to your street, and has time for “{job.details.title}”."
+    news.append(to_household(db, job.household_id, text, :visit(id)))
+  }
+
+  news
+}
+
+fn to_household(db: State, household_id: Str, text: Str, subject: Subject) -> List<News> {
+  db.residents_of(household_id).map(user_id => News { user_id, text, subject })
+}

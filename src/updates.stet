@@ -1,0 +1,56 @@
+// Each person's list of what others have done that affects them.
+import server/backend { Tx, User }
+import ./access
+import ./news { News }
+import ./state { State, Subject, Update }
+
+pub data ShownUpdate { key id: Text, text: Text, subject: Subject, at: Moment, is_new: Bool }
+
+const most_kept = 50
+
+export query list(user: User, db: State) -> List<ShownUpdate> {
+  access.own_updates(db, user.id).reversed().map(((id, update)) => {
+    ShownUpdate {
+      id,
+      text: update.text,
+      subject: update.subject,
+      at: update.at,
+      is_new: update.is_new,
+    }
+  })
+}
+
+// Any that have come since `newest_id` was shown stay new.
+export mutation mark_read(edit db: State, edit tx: Tx, newest_id: Text) {
+  for (id, update) in access.own_updates(db, tx.user_id) {
+    if update.is_new and id <= newest_id {
+      db.updates.put((tx.user_id, id), Update { ..update, is_new: false })
+    }
+  }
+}
+
+// Nobody is told what they did themselves.
+pub fn deliver(edit db: State, edit tx: Tx, all: [News]) {
+  for news in all {
+    if news.user_id == tx.user_id or repeats_unread(db, news) { continue }
+
+    id = tx.new_id()
+    db.updates.insert((news.user_id, id), Update {
+      text: news.text,
+      subject: news.subject,
+      at: tx.now,
+    })
+
+    if db.updates.count_under(news.user_id) > most_kept {
+      _ = db.updates.remove_range(:under(news.user_id), limit: 1)
+    }
+  }
+}
+
+// A helper who keeps adjusting a quote shouldn't flood its household.
+fn repeats_unread(db: State, news: News) -> Bool {
+  newest = db.updates.all().under(news.user_id).reversed().limit(1).values()
+  newest.any(
+    update => update.is_new and update.text == news.text and update.subject == news.subject
+  )
+}

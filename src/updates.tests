@@ -1,0 +1,77 @@
+import test_tabs { css }
+import server/saved_state
+import server/scenarios { TestClient }
+import ./booking { book, quoted_job }
+import ./canceling { calling_off }
+import ./helpers { new_helper }
+import ./households { new_resident }
+import ./main { play }
+import ./quotes { send_quote }
+
+with scenarios
+
+// Returns what's new, oldest first, and marks it as read.
+fn catch_up(person: TestClient) -> List<Text> {
+  unread = person.send(Server.updates.list()).filter(update => update.is_new)
+  if unread.first() is some(newest) { person.send(Server.updates.mark_read(newest.id)) }
+  unread.reversed().map(update => update.text)
+}
+
+test "each person hears just what affects them" {
+  play(() => {
+    (ann, bo, cy, sam) =
+      (new_resident("Ann"), new_resident("Bo"), new_resident("Cy"), new_helper("Sam"))
+    (gate, tap, _) = (
+      quoted_job(ann, sam, "Gate", 90),
+      quoted_job(bo, sam, "Tap", 30),
+      quoted_job(cy, sam, "Shed", 60),
+    )
+    expect catch_up(ann) == ["Sam sent a quote for “Gate”."]
+    _ = (catch_up(bo), catch_up(cy))
+
+    visit_id = book(ann, gate)
+    expect catch_up(bo) == ["Sam is coming to your street, and has time for “Tap”."]
+    _ = book(bo, tap)
+    expect catch_up(ann) == ["A neighbor joined Sam's visit. Your share of the fee is now $20.00."]
+    expect catch_up(cy).is_empty()
+
+    ann.send(Server.canceling.take_off(visit_id, gate))
+    expect catch_up(bo) == ["A neighbor left Sam's visit. Your share of the fee is now $40.00."]
+    expect catch_up(cy) == ["Sam is coming to your street, and has time for “Shed”."]
+    expect catch_up(sam) == [
+      "“Gate” is booked with you.",
+      "“Tap” is booked with you.",
+      "“Gate” was taken off your visit.",
+    ]
+
+    sam.send(calling_off(sam, visit_id))
+    expect catch_up(bo) == ["Sam's visit is off. You owe nothing, and your jobs are open again."]
+    expect catch_up(ann).is_empty()
+  })
+}
+
+test "the bell counts what's new until it's read, and a changed quote counts once" with test_tabs {
+  play(() => {
+    (ann, sam) = (new_resident("Ann"), new_helper("Sam"))
+    _ = book(ann, quoted_job(ann, sam, "Gate", 30))
+    tap = quoted_job(ann, sam, "Tap", 30)
+    send_quote(sam, tap, 25.00, 30)
+
+    tab = ann.open_tab("/")
+    tab.click("Updates, 2 new")
+    tab.click("Sam sent a quote for “Tap”. It fits a visit that's already coming to your street.")
+    expect tab.address() == "/jobs/{tap}" and tab.is_visible("Updates, 0 new")
+  })
+}
+
+test "only the newest fifty are kept" {
+  var db = State {}, tx = saved_state.fake_tx("sam", Moment.epoch())
+  deliver(edit db, edit tx, List.filled_by(52, n => News {
+    user_id: "ann",
+    text: "{n}",
+    subject: :job("gate"),
+  }))
+
+  kept = db.updates.all().values()
+  expect kept.size == 50 and kept[0].text == "2"
+}
