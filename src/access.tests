@@ -26,6 +26,7 @@ test "each route keeps users apart" with scenarios {
     :shared("/_calls/board/*"),
     :shared("/_calls/quotes/*"),
     :shared("/_calls/streets/suggest"),
+    :shared_input("POST /_calls/housemates/move_in", "code"),  // It works for whoever is given it.
   ])
 }
 
@@ -98,12 +99,12 @@ fn set_up_users(name: Str) -> Customer {
   ((clerk, _), (leaver, leaver_id)) =
     (invited("clerk-{name}", :staff), invited("left-{name}", :staff))
 
-  _ = new_housemate(user, "partner-{name}")
+  partner = new_housemate(user, "partner-{name}")
   finish_a_visit(user, helper, name)
   _ = book(user, quoted_job(user, helper, "Gate of {name}", 30))
   _ = quoted_job(user, helper, "Tap of {name}", 30)
   Customer {
-    people: [user, helper],
+    people: [user, partner, helper],
     staff: [copy admin, copy clerk],  // They may see every user's data.
     staff_only: ["/_calls/people/*"],
     refused: [(signed_out, "/_calls/account/me"), (clerk, only_for_admins)],

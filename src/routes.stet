@@ -20,6 +20,7 @@ import ./reset
 import ./settling
 import ./state { database }
 import ./streets
+import ./update_mail
 import ./updates
 import ./visits
 
@@ -54,6 +55,7 @@ pub fn add(edit router: backend.Router) {
   backend.add_sign_out(edit router, database)
   router.background(() => account_mail.send_codes(database))
   router.background(() => account_mail.send_links(database))
+  router.background(() => update_mail.send_all())
 }
 
 // Says who sent each request.

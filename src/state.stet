@@ -112,6 +112,9 @@ pub type State {
   pub quotes: store.Table<(Text, Text), Quote, store.InMemory, QuoteIndexes> = store.Table(),
   pub visits: store.Table<Text, Visit, store.InMemory, VisitIndexes> = store.Table(),
   pub updates: store.Table<(Text, Text), Update> = store.Table(),  // by user id, and then id
+
+  // When each user who has turned off email did that.
+  pub mail_stopped: store.Table<Text, Moment> = store.Table(),
 }
 
 pub State is store.Tables

@@ -3,6 +3,7 @@ import server/backend { Tx, User }
 import ./access
 import ./news { News }
 import ./state { State, Subject, Update }
+import ./update_mail
 
 pub data ShownUpdate { key id: Text, text: Text, subject: Subject, at: Moment, is_new: Bool }
 
@@ -29,6 +30,12 @@ export mutation mark_read(edit db: State, edit tx: Tx, newest_id: Text) {
   }
 }
 
+export query gets_mail(user: User, db: State) -> Bool { not db.mail_stopped.has(user.id) }
+
+export mutation set_mail(edit db: State, edit tx: Tx, is_on: Bool) {
+  if is_on { db.mail_stopped.remove(tx.user_id) } else { db.mail_stopped.put(tx.user_id, tx.now) }
+}
+
 // Nobody is told what they did themselves.
 pub fn deliver(edit db: State, edit tx: Tx, all: [News]) {
   for news in all {
@@ -41,6 +48,7 @@ pub fn deliver(edit db: State, edit tx: Tx, all: [News]) {
       at: tx.now,
     })
 
+    if not db.mail_stopped.has(news.user_id) { update_mail.queue(edit tx, news.user_id, id) }
     if db.updates.count_under(news.user_id) > most_kept {
       _ = db.updates.remove_range(:under(news.user_id), limit: 1)
     }

@@ -1,6 +1,6 @@
 import test_tabs { css }
 import server/saved_state
-import server/scenarios { TestClient }
+import server/scenarios { TestClient, checkpoint, last_as_reply, wait }
 import ./booking { book, quoted_job }
 import ./canceling { calling_off }
 import ./helpers { new_helper }
@@ -61,6 +61,22 @@ test "the bell counts what's new until it's read, and a changed quote counts onc
     tab.click("Updates, 2 new")
     tab.click("Sam sent a quote for “Tap”. It fits a visit that's already coming to your street.")
     expect tab.address() == "/jobs/{tap}" and tab.is_visible("Updates, 0 new")
+  })
+}
+
+test "an update is mailed with a link, unless that has been turned off" with test_tabs {
+  play(() => {
+    (ann, bo, sam) = (new_resident("Ann"), new_resident("Bo"), new_helper("Sam"))
+    tab = bo.open_tab("/updates")
+    tab.click("Email me too")
+    tab.close()
+
+    since = checkpoint()
+    (gate, _) = (quoted_job(ann, sam, "Gate", 30), quoted_job(bo, sam, "Tap", 30))
+    wait(1m)
+    sent = since.outgoing_calls("MAIL Ann@example.com")
+    expect sent.size == 1 and last_as_reply(sent).contains("https://app.example/jobs/{gate}")
+    expect since.outgoing_calls("MAIL Bo@example.com").is_empty()
   })
 }
 

@@ -7,6 +7,7 @@ import ./shell { Shell }
 
 view UpdatesScreen() at "/updates" in Shell {
   live latest = await Server.updates.list()
+  live gets_mail = await Server.updates.gets_mail()
 
   task mark_as_read {
     restart on @latest
@@ -18,7 +19,18 @@ view UpdatesScreen() at "/updates" in Shell {
 
   <title>"Updates"</title>
   <div class="stack form-page">
-    <h1>"Updates"</h1>
+    <header class="row">
+      <h1>"Updates"</h1>
+      <label class="end">
+        <input
+          type="checkbox"
+          role="switch"
+          checked={@gets_mail}
+          on.change={await Server.updates.set_mail(checked)}
+        />
+        "Email me too"
+      </label>
+    </header>
     if @latest.is_empty() {
       <Empty icon={icons.bell} heading="All quiet">
         "You'll hear about quotes, bookings and changes to your share here."
