@@ -40,18 +40,29 @@ export mutation call_off(edit db: State, edit tx: Tx, seen: Seen<Roster>) {
     fail calls.invalid("A visit can't be called off once a job is done or a bill is paid.")
   }
 
-  release_jobs(edit db, visit_id, visit)
+  cancel(edit db, edit tx, visit_id, visit)
   stop_offering(edit db, tx.user_id, visit.terms)
-  told = news.of_calling_off(db, visit_id, visit)
-  updates.deliver(edit db, edit tx, told)
 }
 
-fn release_jobs(edit db: State, visit_id: Str, visit: Visit) {
+// A helper whose account is disabled can't see their bookings, so nobody should wait in for them.
+pub fn retire_helper(edit db: State, edit tx: Tx, helper_id: Str) {
+  for key in db.quotes.all_with_key(it => it.helper, helper_id).keys() { db.quotes.remove(key) }
+  for id in db.visits.all_with_key(it => it.helper, helper_id).keys() {
+    if db.visits.get(id) is some(visit) and visit.can_be_called_off() {
+      cancel(edit db, edit tx, id, visit)
+    }
+  }
+}
+
+fn cancel(edit db: State, edit tx: Tx, visit_id: Str, visit: Visit) {
   db.visits.put(visit_id, Visit { ..visit, stops: [] })
   for booking in visit.bookings() {
     // One that wasn't done has already been reopened, and may be on another visit by now.
     if booking.outcome is :planned { db.reopen(booking.job_id) }
   }
+
+  told = news.of_calling_off(db, visit_id, visit)
+  updates.deliver(edit db, edit tx, told)
 }
 
 // Without this, a resident could book the very time that the helper has just called off.

@@ -1,12 +1,15 @@
 import calls { ExportCall }
 import test_tabs { css }
 import server/scenarios { TestClient, wait }
+import ./account { signed_in }
+import ./answers
 import ./bills { SharedScene, shared_visit }
 import ./booking { accepting, book, choices_for, quoted_job }
 import ./helpers { new_helper }
 import ./households { new_resident }
 import ./jobs
 import ./main { play }
+import ./people
 import ./visits
 
 with scenarios
@@ -79,5 +82,16 @@ test "a helper calls a visit off, which reopens its jobs but not its time" with 
     expect ann.send(Server.jobs.ours()).map(job => (job.appointment is none, job.quote_count))
       == [(true, 1), (true, 1)]
     expect choices_for(ann, gate).is_empty()
+  })
+}
+
+test "disabling a helper calls off their visits and withdraws their quotes" {
+  play(() => {
+    SharedScene { ann, visit_id, gate, .. } = shared_visit()
+    sam_id = copy ann.send(Server.answers.on_job(gate))[0].helper_id
+    signed_in("admin").send(Server.people.set_disabled(sam_id, true))
+    expect ann.send(Server.visits.one(visit_id)).stage is :called_off
+    job = ann.send(Server.jobs.one(gate))
+    expect job.appointment is none and job.quote_count == 0
   })
 }

@@ -1,6 +1,7 @@
 // The rules that every change to a visit has to follow. `State.rules` names and applies them. That
 // a visit never runs over its length is part of its type.
 import server/saved_state { Tx }
+import ./roles { Role }
 import ./rules { lives_in }
 import ./state { State }
 import ./visit { Booking, Visit }
@@ -36,11 +37,13 @@ pub fn bookings_are_as_quoted(before: State, after: State, tx: Tx) -> Bool {
   })
 }
 
-// The one exception is a helper who calls off the whole visit.
+// The one exception is when the whole visit is called off, by its helper or by staff.
 pub fn bookings_are_kept(before: State, after: State, tx: Tx) -> Bool {
   after.visits.all_changes(before.visits, (_, was, now) => {
     (some(earlier), some(visit)) = (was, now) else return true
-    if visit.stops.is_empty() and tx.user_id == visit.helper_id { return true }
+    if visit.stops.is_empty() and (tx.user_id == visit.helper_id or tx.role >= Role.staff.rank()) {
+      return true
+    }
 
     earlier.stops.all(stop => {
       (tx.now < visit.terms.starts and lives_in(before, tx.user_id, stop.household_id))
