@@ -46,4 +46,4 @@ Money:
 - Only the helper marks a bill paid, once all its jobs have an answer. They then no longer see that household's address.
 - A housemate moves in with a code that works once, for a week. Anyone in a household can move anyone out. The last can't leave while a job is booked, and their open jobs go with them.
 - People get an update when their job is quoted for or starts to fit a visit, their share changes or their visit is called off. A helper gets one when a job is booked or taken off. The newest 50 are kept.
-- Disabling a helper's account withdraws their quotes, and calls off each visit that they could have called off.
+- Disabling a helper's account withdraws their quotes, and calls off their visits that haven't started.

@@ -48,7 +48,7 @@ export mutation call_off(edit db: State, edit tx: Tx, seen: Seen<Roster>) {
 pub fn retire_helper(edit db: State, edit tx: Tx, helper_id: Str) {
   for key in db.quotes.all_with_key(it => it.helper, helper_id).keys() { db.quotes.remove(key) }
   for id in db.visits.all_with_key(it => it.helper, helper_id).keys() {
-    if db.visits.get(id) is some(visit) and visit.can_be_called_off() {
+    if db.visits.get(id) is some(visit) and visit.stage(tx.now) is :upcoming {
       cancel(edit db, edit tx, id, visit)
     }
   }

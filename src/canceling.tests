@@ -85,13 +85,16 @@ test "a helper calls a visit off, which reopens its jobs but not its time" with 
   })
 }
 
-test "disabling a helper calls off their visits and withdraws their quotes" {
+test "disabling a helper withdraws their quotes, and calls off a visit unless it has started" {
   play(() => {
     SharedScene { ann, visit_id, gate, .. } = shared_visit()
     sam_id = copy ann.send(Server.answers.on_job(gate))[0].helper_id
+    has_started = each(false, true)
+    if has_started { wait(25h) }
+
     signed_in("admin").send(Server.people.set_disabled(sam_id, true))
-    expect ann.send(Server.visits.one(visit_id)).stage is :called_off
+    expect (ann.send(Server.visits.one(visit_id)).stage is :called_off) != has_started
     job = ann.send(Server.jobs.one(gate))
-    expect job.appointment is none and job.quote_count == 0
+    expect (job.appointment is none) != has_started and job.quote_count == 0
   })
 }
