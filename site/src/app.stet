@@ -16,9 +16,9 @@ import ./people_screen
 import ./quote_screen
 import ./reset_screens
 import ./schedule_screen
-import ./sign_in { SignInForm }
 import ./updates_screen
 import ./visit_screen
+import ./welcome { Welcome }
 
 // The page's settings, which an ordinary app leaves as they are.
 const config = site.Config {}
@@ -28,7 +28,7 @@ const config = site.Config {}
 view ErrorPage(error: CallError) at else in Layout {
   // If a session has just ended, the layout is already offering a sign-in.
   if error.kind is :signed_out and not Server.session_ended {
-    <main class="flow"><SignInForm/></main>
+    <Welcome/>
   } else {
     <main class="flow form-page">
       <h1>{error.message}</h1>

@@ -1,5 +1,6 @@
 // The two drawings of a visit: its time, and the households that share its fee. A household has the
 // same color in both.
+import ../../share/money { Usd }
 import ../../src/visits { SharedVisit }
 import ./wording { dollars }
 
@@ -27,25 +28,23 @@ pub view TimeBar(visit: SharedVisit) {
 }
 
 pub view Houses(visit: SharedVisit) {
+  <HouseRow
+    shares={visit.sharers.map(sharer => sharer.share)}
+    names={visit.sharers.map(sharer => if sharer.is_us { Text("You") } else { sharer.name })}
+    next_share={visit.next_share}
+  />
+}
+
+pub view HouseRow(shares: List<Usd>, names: List<Text> = [], next_share: Usd? = none) {
   <ol class="houses" aria-label="Shares of the call-out fee">
-    for place, sharer in visit.sharers {
-      <li class="paint-{place % 6}">
-        <House/>
-        <strong>"{dollars(sharer.share)} "</strong>
-        <span>
-          if sharer.is_us { "You" } else { {sharer.name} }
-        </span>
-      </li>
+    for place, share in shares key place {
+      <li class="paint-{place % 6}"><House share={share} name={names.get(place) else ""}/></li>
     }
-    if visit.next_share is some(share) {
-      <li class="vacant">
-        <House/><strong>"{dollars(share)} "</strong><span>"Next to join"</span>
-      </li>
-    }
+    if next_share is some(share) { <li class="vacant"><House share={share} name="Next to join"/></li> }
   </ol>
 }
 
-pub view House() {
+view House(share: Usd, name: Str) {
   <svg class="house" viewBox="0 0 64 56" aria-hidden="true">
     <path class="roof" d="M43 8h6v13h-6z"/>
     <path class="wall" d="M11 25h42v31H11z"/>
@@ -53,4 +52,6 @@ pub view House() {
     <path class="roof" d="M19 37h10v19H19z"/>
     <path class="window" d="M36 35h10v10H36z"/>
   </svg>
+  <strong>"{dollars(share)} "</strong>
+  <span>{name}</span>
 }
