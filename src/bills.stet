@@ -5,12 +5,12 @@ import ./access
 import ./households
 import ./state { State }
 import ./streets
-import ./visit { Outcome, Visit }
+import ./visit { Booking, Outcome, Visit }
 
 // The helper gets the household's address. The household gets just the helper's phone.
 pub data Contact { address: Text = "", phone: Text = "", directions: Text = "" }
 
-pub data Line { key job_id: Text, title: Text, charge: Usd, outcome: Outcome }
+pub data Line { key job_id: Text, title: Text, description: Text, charge: Usd, outcome: Outcome }
 
 pub data Bill {
   key household_id: Text,
@@ -36,12 +36,7 @@ export query on_visit(user: User, db: State, now: Now, id: Text) -> List<Bill> {
       household: households.name_of(db, stop.household_id),
       expected: visit.expected_at(place),
       contact: contact(db, user, id, visit, stop.household_id),
-      lines: stop.bookings.map(it => Line {
-        job_id: it.job_id,
-        title: it.title,
-        charge: it.charge(),
-        outcome: it.outcome,
-      }),
+      lines: stop.bookings.map(booking => line_for(db, booking)),
       share: visit.shares()[place],
       total: visit.total_at(place),
       is_final: stop.is_final(),
@@ -51,6 +46,18 @@ export query on_visit(user: User, db: State, now: Now, id: Text) -> List<Bill> {
   }
 
   bills
+}
+
+// A job that has reopened may since have been changed or removed, so it gets no description.
+fn line_for(db: State, booking: Booking) -> Line {
+  job = if booking.outcome is :not_done { none } else { db.jobs.get(booking.job_id) }
+  Line {
+    job_id: booking.job_id,
+    title: booking.title,
+    description: job?.details.description else "",
+    charge: booking.charge(),
+    outcome: booking.outcome,
+  }
 }
 
 fn contact(db: State, user: User, visit_id: Str, visit: Visit, household_id: Str) -> Contact {

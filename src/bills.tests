@@ -1,9 +1,12 @@
 import test_tabs { css }
 import server/scenarios { TestClient }
+import ../share/job_details { JobDetails }
 import ./booking { book, quoted_job }
 import ./helpers { new_helper }
 import ./households { new_resident }
+import ./jobs
 import ./main { play }
+import ./quotes { send_quote }
 
 with scenarios
 
@@ -49,5 +52,14 @@ test "the helper sees every bill, and how to find each household" with test_tabs
     expect tab.texts(css(".contact li"))[..4]
       == ["Around 10:00 AM", "12 Elm Street", "555-0123", "Ask for Ann."]
     expect tab.is_visible("$106.00 in all")
+  })
+}
+
+test "the helper can still read a job's details once it's booked" with test_tabs {
+  play(() => {
+    (ann, sam) = (new_resident("Ann"), new_helper("Sam"))
+    gate = ann.send(Server.jobs.post(JobDetails { title: "Gate", description: "Bring hinges." }))
+    send_quote(sam, gate, 30.00, 30)
+    expect sam.open_tab("/visits/{book(ann, gate)}").is_visible("Bring hinges.")
   })
 }

@@ -4,11 +4,18 @@ import server/backend { Now, User }
 import ../share/job_details { JobDetails, Kind }
 import ../share/terms { Terms }
 import ./access
+import ./choices
 import ./state { Job, Quote, State }
 import ./streets { Place }
 
-// `quote` is the helper's own.
-pub data OpenJob { key id: Text, details: JobDetails, posted: Moment, quote: Quote? }
+// `quote` is the helper's own. It needs a date if there's no visit on which it could be accepted.
+pub data OpenJob {
+  key id: Text,
+  details: JobDetails,
+  posted: Moment,
+  quote: Quote?,
+  needs_date: Bool = false,
+}
 
 // Time that's still free on one of the helper's visits.
 pub data Gap { key visit_id: Text, starts: Moment, minutes: Int }
@@ -24,8 +31,10 @@ pub data Listing { job: OpenJob, place: Place, gaps: List<Gap>, usual_offer: Ter
 
 const most_streets = 30
 
-fn shown(db: State, user: User, id: Str, job: Job) -> OpenJob {
-  OpenJob { id, details: job.details, posted: job.posted, quote: access.own_quote(db, user.id, id) }
+fn shown(db: State, user: User, now: Moment, id: Str, job: Job) -> OpenJob {
+  quote = access.own_quote(db, user.id, id)
+  needs_date = quote is some(sent) and choices.for_quote(db, now, id, job, user.id, sent).is_empty()
+  OpenJob { id, details: job.details, posted: job.posted, quote, needs_date }
 }
 
 export query listing(user: User, db: State, now: Now, id: Text) -> Listing {
@@ -33,7 +42,7 @@ export query listing(user: User, db: State, now: Now, id: Text) -> Listing {
   nearby = db.open_jobs_on(job.street_id)
   offers = nearby.filter_map(((other_id, _)) => access.own_quote(db, user.id, other_id)?.offer)
   Listing {
-    job: shown(db, user, id, job),
+    job: shown(db, user, now, id, job),
     place: streets.place_of(db, job.street_id),
     gaps: gaps_on(db, user, now, job.street_id),
     usual_offer: offers.filter(offer => offer.starts > now).min_by(offer => offer.starts),
@@ -51,7 +60,7 @@ export query search(user: User, db: State, now: Now, words: Text, kind: Kind?) -
       by_street[job.street_id] = StreetJobs { id: job.street_id, place, gaps }
     }
 
-    by_street[job.street_id].jobs.push(shown(db, user, id, job))
+    by_street[job.street_id].jobs.push(shown(db, user, now, id, job))
   }
 
   best_streets(by_street.values(), most_streets)

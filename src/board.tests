@@ -1,5 +1,5 @@
 import test_tabs { css }
-import server/scenarios
+import server/scenarios { wait }
 import ./booking { book, choices_for, quoted_job }
 import ./helpers { Profile, new_helper }
 import ./households { new_resident }
@@ -53,6 +53,15 @@ test "a second quote on a street starts from the visit that the first offered" w
     _ = quoted_job(ann, sam, "Gate", 30)
     tab = sam.open_tab("/work/{post_job(new_resident("Bo"), "Tap")}")
     expect tab.value("Arriving") == "2027-03-02T10:00" and tab.value("Call-out fee ($)") == "40.00"
+  })
+}
+
+test "a helper sees when a quote's date has passed" with test_tabs {
+  play(() => {
+    sam = new_helper("Sam")
+    _ = quoted_job(new_resident("Ann"), sam, "Gate", 30)
+    wait(25h)
+    expect sam.open_tab("/work").is_visible("Quote needs a date")
   })
 }
 

@@ -72,7 +72,9 @@ view OpenJobCard(job: OpenJob) {
         if not job.details.description.is_blank() { " · {job.details.description}" }
       </small>
     </div>
-    if job.quote is some(quote) {
+    if job.needs_date {
+      <span class="badge warning">"Quote needs a date"</span>
+    } else if job.quote is some(quote) {
       <span class="badge primary">"Quoted {dollars(quote.price)}"</span>
     }
   </li>
