@@ -14,6 +14,7 @@ h1 { font-size: 2rem }
 h2 { font-family: var(--font-heading); font-size: 1.35rem }
 h1, h2, h3, p, li { overflow-wrap: anywhere }
 main section { border-top: 1px solid var(--accent) }
+section .stats > div { padding-top: 0; border-top: 0 }
 .columns > section:not(.wide) { flex-basis: 19rem }
 .brand { font-family: var(--font-heading); color: var(--primary-text) }
 .form-page { width: 100%; max-width: 38rem; margin-inline: auto; --gap: 1.25rem }
@@ -66,7 +67,9 @@ main section { border-top: 1px solid var(--accent) }
 .offer > button:not(.primary) { background: var(--card); box-shadow: inset 0 0 0 1px var(--input) }
 .card.line { padding: 0.85rem 1rem }
 
-.visit { --gap: 1.25rem }
+.round small { white-space: normal }
+hgroup .badge { margin-inline-start: 0.35rem; vertical-align: baseline }
+.visit { --gap: 1.25rem; align-content: start }
 .visit h3 { margin: 0; font-size: 1.2rem }
 .tile.date { width: 3.1rem; height: 3.1rem; align-content: center; line-height: 1.1 }
 .tile.date span { font-size: 0.7rem; letter-spacing: 0.06em; text-transform: uppercase }

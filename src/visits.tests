@@ -38,7 +38,7 @@ test "each household that joins lowers the shares, and the first pays the odd ce
     expect anns.texts(css(".time p")) == ["1 hr 6 min of 2 hr booked 54 min free"]
     expect anns.attribute(css(".bar .paint-1"), "style") == "width: 20%;"
     expect anns.texts(css(".round li"))
-      == ["Ann's house Gate 30 min", "Bo's house Tap and Lamp 24 min", "Cy's house Shelf 12 min"]
+      == ["Ann's house Gate 30 min", "Bo's house Tap · Lamp 24 min", "Cy's house Shelf 12 min"]
   })
 }
 

@@ -26,7 +26,7 @@ view HouseholdScreen() at "/household" in Shell {
     } else {
       <hgroup>
         <h1>"Where do you live?"</h1>
-        <p>"You'll share visits with the households on your street."</p>
+        <p>"You'll share visits with the households on your street. If yours is already here, move in with a code below."</p>
       </hgroup>
       <NewHomeForm/>
       <MoveInForm/>
@@ -75,6 +75,7 @@ view PlaceFields() {
           view row(place) { "{place.name}, {place.town}" }
         </combobox.Combobox>
       </label>
+      <small class="muted">"Leave out your house number here."</small>
     </div>
     <Field label="Town" name="town" value={edit @town} required autocomplete="address-level2"/>
   </div>

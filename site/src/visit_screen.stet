@@ -1,7 +1,6 @@
 // One visit, for the residents of its street and for its helper.
 import calls
 import icons
-import locale
 import widgets/dialog
 import ../../src/bills { Bill }
 import ../../src/canceling { Roster }
@@ -33,9 +32,12 @@ view VisitScreen(id: Text) at "/visits/{id}" in Shell {
     </Empty>
   } else {
     <div class="columns halves">
-      if not @visible_bills.is_empty() {
+      if not @visible_bills.is_empty() or not @visit.could_join.is_empty() {
         <div class="stack">
           for bill in @visible_bills { <BillCard visit={@visit} bill={bill}/> }
+          if not @visit.could_join.is_empty() {
+            <div class="card stack"><h2>"There's room for more"</h2><CouldJoin candidates={@visit.could_join}/></div>
+          }
         </div>
       }
       <div class="stack"><Sharing visit={@visit}/></div>
@@ -85,11 +87,10 @@ view Sharing(visit: SharedVisit) {
     <ol class="list round">
       for sharer in visit.sharers {
         <li>
-          <div>"{sharer.name} " <small>{locale.list(sharer.jobs)}</small></div>
+          <div>"{sharer.name} " <small>{sharer.jobs.join(" · ")}</small></div>
           {wording.length(sharer.minutes)}
         </li>
       }
     </ol>
-    <CouldJoin candidates={visit.could_join}/>
   </div>
 }

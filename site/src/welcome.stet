@@ -13,7 +13,7 @@ pub view Welcome() {
     <p class="brand row"><Icon name={icons.fence}/>{app_name}</p>
     <div class="hero">
       <div class="stack">
-        <h1>"Someone's already coming. Add your odd job."</h1>
+        <h1>"Someone's already coming. "<br/>"Add your odd job."</h1>
         <p class="lead">"When a neighbor books a helper, put your small job on the same visit, and split the call-out fee."</p>
       </div>
       <div class="entrance"><SignInForm/></div>

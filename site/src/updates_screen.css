@@ -1,0 +1,1 @@
+.cover { font-weight: 400 }
