@@ -4,7 +4,8 @@ import server/backend { Tx }
 import ../share/terms { Terms }
 import ./access
 import ./news
-import ./state { Quote, State }
+import ./rules
+import ./state { Job, Quote, State }
 import ./updates
 import ./visit { Visit }
 
@@ -46,8 +47,25 @@ export mutation call_off(edit db: State, edit tx: Tx, seen: Seen<Roster>) {
 
 // A helper whose account is disabled can't see their bookings, so nobody should wait in for them.
 pub fn retire_helper(edit db: State, edit tx: Tx, helper_id: Str) {
-  for key in db.quotes.all_with_key(it => it.helper, helper_id).keys() { db.quotes.remove(key) }
+  spec start = db
+  for key in db.quotes.all_with_key(it => it.helper, helper_id).keys() {
+    invariant rules.only_removes_quotes(start, db)
+
+    db.quotes.remove(key)
+  }
+
   for id in db.visits.all_with_key(it => it.helper, helper_id).keys() {
+    invariant only_reopens_jobs(start, db)
+    invariant every other: Text {
+      db.visits.row(other) == start.visits.row(other)
+        or (start.visits.row(other) is some(was)
+          and db.visits.row(other) is some(off)
+          and off.stops.is_empty()
+          and off.helper_id == was.helper_id
+          and off.street_id == was.street_id
+          and off.terms == was.terms)
+    }
+
     if db.visits.get(id) is some(visit) and visit.stage(tx.now) is :upcoming {
       cancel(edit db, edit tx, id, visit)
     }
@@ -56,7 +74,10 @@ pub fn retire_helper(edit db: State, edit tx: Tx, helper_id: Str) {
 
 fn cancel(edit db: State, edit tx: Tx, visit_id: Str, visit: Visit) {
   db.visits.put(visit_id, Visit { ..visit, stops: [] })
+  spec start = db
   for booking in visit.bookings() {
+    invariant only_reopens_jobs(start, db)
+
     // One that wasn't done has already been reopened, and may be on another visit by now.
     if booking.outcome is :planned { db.reopen(booking.job_id) }
   }
@@ -67,9 +88,21 @@ fn cancel(edit db: State, edit tx: Tx, visit_id: Str, visit: Visit) {
 
 // Without this, a resident could book the very time that the helper has just called off.
 fn stop_offering(edit db: State, helper_id: Str, terms: Terms) {
+  spec start = db
   for (key, quote) in db.quotes.all_with_key(it => it.helper, helper_id).to_list() {
+    invariant every other: (Text, Text) {
+      other.1 == helper_id or db.quotes.row(other) == start.quotes.row(other)
+    }
+
     if quote.offer is some(offer) and offer.overlaps(terms) {
       db.quotes.put((key.0, helper_id), Quote { ..quote, offer: none })
     }
+  }
+}
+
+spec fn only_reopens_jobs(start: State, db: State) -> Bool {
+  every id: Text {
+    db.jobs.row(id) == start.jobs.row(id)
+      or (start.jobs.row(id) is some(job) and db.jobs.row(id) == Job { ..job, visit_id: none })
   }
 }

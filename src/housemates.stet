@@ -7,6 +7,7 @@ import server/backend { After, ShownOnce, Tx, User }
 import ./access { Home }
 import ./account
 import ./quotes
+import ./rules
 import ./state { Invitation, State }
 
 pub data Housemate { key id: Text, name: Text, is_me: Bool }
@@ -66,7 +67,14 @@ fn close(edit db: State, home: Home) {
 
   // A helper who is still owed can go on seeing how to reach them.
   if stops.all(stop => stop.is_paid) { db.doorsteps.remove(home.id) }
+  spec start = db
   for (job_id, job) in access.jobs_of(db, home) {
+    invariant rules.only_removes_quotes(start, db)
+    invariant every id: Text {
+      db.jobs.row(id) == start.jobs.row(id)
+        or (db.jobs.row(id) is none and start.jobs.row(id)?.household_id == home.id)
+    }
+
     if job.visit_id is not none { continue }
     quotes.clear(edit db, job_id)
     db.jobs.remove(job_id)

@@ -63,3 +63,9 @@ pub fn quotes_are_own(before: State, after: State, tx: Tx) -> Bool {
     now is none or (helper_id == tx.user_id and before.helpers.has(helper_id))
   })
 }
+
+pub spec fn only_removes_quotes(start: State, db: State) -> Bool {
+  every key: (Text, Text) {
+    db.quotes.row(key) is none or db.quotes.row(key) == start.quotes.row(key)
+  }
+}

@@ -11,7 +11,9 @@ import ./wording { dollars }
 
 pub view BillCard(visit: SharedVisit, bill: Bill) {
   <div class="card stack bill">
-    <h2>if visit.is_mine { {bill.household} } else { "{visit.helper} at your door" }</h2>
+    <h2>
+      if visit.is_mine { {bill.household} } else { "{visit.helper} at your door" }
+    </h2>
     <ul class="contact">
       <Detail icon={icons.clock} text="Around {locale.moment_time(bill.expected)}"/>
       <Detail icon={icons.map_pin} text={bill.contact.address}/>
@@ -22,7 +24,9 @@ pub view BillCard(visit: SharedVisit, bill: Bill) {
       for line in bill.lines {
         <li>
           <Amount label={line.title} amount={line.charge}/>
-          if not line.description.is_blank() { <p class="description">{line.description}</p> } <LineActions visit={visit} bill={bill} line={line}/>
+          if not line.description.is_blank() {
+            <p class="description">{line.description}</p>
+          } <LineActions visit={visit} bill={bill} line={line}/>
         </li>
       }
       <li><Amount label="Share of the call-out fee" amount={bill.share}/></li>

@@ -26,7 +26,9 @@ view HouseholdScreen() at "/household" in Shell {
     } else {
       <hgroup>
         <h1>"Where do you live?"</h1>
-        <p>"You'll share visits with the households on your street. If yours is already here, move in with a code below."</p>
+        <p>
+          "You'll share visits with the households on your street. If yours is already here, move in with a code below."
+        </p>
       </hgroup>
       <NewHomeForm/>
       <MoveInForm/>

@@ -40,7 +40,9 @@ pub view HouseRow(shares: List<Usd>, names: List<Text> = [], next_share: Usd? = 
     for place, share in shares key place {
       <li class="paint-{place % 6}"><House share={share} name={names.get(place) else ""}/></li>
     }
-    if next_share is some(share) { <li class="vacant"><House share={share} name="Next to join"/></li> }
+    if next_share is some(share) {
+      <li class="vacant"><House share={share} name="Next to join"/></li>
+    }
   </ol>
 }
 

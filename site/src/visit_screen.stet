@@ -36,7 +36,9 @@ view VisitScreen(id: Text) at "/visits/{id}" in Shell {
         <div class="stack">
           for bill in @visible_bills { <BillCard visit={@visit} bill={bill}/> }
           if not @visit.could_join.is_empty() {
-            <div class="card stack"><h2>"There's room for more"</h2><CouldJoin candidates={@visit.could_join}/></div>
+            <div class="card stack">
+              <h2>"There's room for more"</h2><CouldJoin candidates={@visit.could_join}/>
+            </div>
           }
         </div>
       }

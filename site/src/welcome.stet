@@ -14,15 +14,26 @@ pub view Welcome() {
     <div class="hero">
       <div class="stack">
         <h1>"Someone's already coming. "<br/>"Add your odd job."</h1>
-        <p class="lead">"When a neighbor books a helper, put your small job on the same visit, and split the call-out fee."</p>
+        <p class="lead">
+          "When a neighbor books a helper, put your small job on the same visit, and split the call-out fee."
+        </p>
       </div>
       <div class="entrance"><SignInForm/></div>
       <Example/>
     </div>
     <div class="columns">
-      <section><h2>"Post a job"</h2><p>"A gate, a faucet, a shelf. Helpers answer with a price and the minutes they need."</p></section>
-      <section><h2>"Book a visit"</h2><p>"The first quote that's accepted sets the date, the length and the call-out fee."</p></section>
-      <section><h2>"Share the fee"</h2><p>"Neighbors whose jobs fit the time that's left can join, and everyone pays less."</p></section>
+      <section>
+        <h2>"Post a job"</h2>
+        <p>"A gate, a faucet, a shelf. Helpers answer with a price and the minutes they need."</p>
+      </section>
+      <section>
+        <h2>"Book a visit"</h2>
+        <p>"The first quote that's accepted sets the date, the length and the call-out fee."</p>
+      </section>
+      <section>
+        <h2>"Share the fee"</h2>
+        <p>"Neighbors whose jobs fit the time that's left can join, and everyone pays less."</p>
+      </section>
     </div>
   </main>
 }
