@@ -214,11 +214,13 @@ pub State is saved_state.Stored {
     )
     proved require kept_bookings
 
-    kept_places = tx.keeps_rule(
+    kept_removals = tx.keeps_rule(
       "a job is taken off only by its household, in time",
       visit_rules.bookings_are_kept(before, after, tx),
     )
-    proved require kept_places
+    proved require kept_removals
+
+    tx.guard_rule("households stay in the order that they joined", visit_rules.places_are_kept(before, after))
 
     tx.guard_rule(
       "only the helper says who has paid",

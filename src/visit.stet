@@ -74,7 +74,12 @@ pub fn Visit.find_job(self, job_id: Str) -> (Size, Size)? {
 }
 
 // Each stop's share of the call-out fee.
-pub fn Visit.shares(self) -> List<Usd> { money.split(@terms.fee, @stops.size) }
+pub fn Visit.shares(self) -> List<Usd> {
+  claim result.size == @stops.size
+  claim @stops.is_empty() or result.sum(share => share.units) == @terms.fee.units
+
+  money.split(@terms.fee, @stops.size)
+}
 
 // All that the household at this place owes.
 pub fn Visit.total_at(self, place: Size) -> Usd { @stops[place].price() + @shares()[place] }
@@ -100,7 +105,9 @@ pub fn Visit.share_after_joining(self, household_id: Str) -> Usd {
 
 // Returns false if the job doesn't fit.
 pub fn Visit.add(edit self, household_id: Str, take booking: Booking) -> Bool {
-  claim result == (booking.minutes <= old @minutes_left())
+  spec taken = (old @stops).sum(stop => stop.bookings.sum(other => other.minutes))
+  claim result == (taken + booking.minutes <= @terms.length)
+  claim @terms == old @terms
   claim if result {
     @minutes_left() == old @minutes_left() - booking.minutes
   } else {

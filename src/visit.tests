@@ -36,3 +36,36 @@ test "the share that a household is promised is the one that it gets" (
     }
   }
 }
+
+// A job goes on the visit if it isn't there, and otherwise comes off.
+type Toggle = Int where 0 <= it < 12
+
+test "any comings and goings match a plain model" (toggles: List<Toggle>, cents: u8) {
+  var visit = two_hours(), jobs = List<Int>(), queue = List<Int>()
+  visit.terms.fee = Usd.units(cents)
+  for n in toggles {
+    // Job n takes 5n + 5 minutes, and there are four households.
+    home = n % 4
+    if jobs.has(n) {
+      visit.remove("{home}", "{n}")
+      jobs.retain(other => other != n)
+    } else {
+      fits = jobs.sum(other => 5 * other + 5) + 5 * n + 5 <= 120
+      expect visit.add("{home}", job("{n}", 5 * n + 5)) == fits
+      if fits { jobs.push(n) }
+      if not queue.has(home) { queue.push(home) }
+    }
+
+    queue.retain(waiting => jobs.any(other => other % 4 == waiting))
+    expect visit.stops.map(stop => stop.household_id) == queue.map(waiting => "{waiting}")
+    expect visit.shares().map(share => share.units) == deal_out(cents, queue.size)
+  }
+}
+
+// Deals the cents out like cards, starting with the earliest household.
+fn deal_out(cents: Int, households: Size) -> List<Int> {
+  var hands = List.filled(households, 0)
+  if households == 0 { return hands }
+  for cent in 0..cents { hands[cent % households] += 1 }
+  hands
+}

@@ -71,6 +71,16 @@ fn was_quoted(db: State, visit: Visit, household_id: Str, booking: Booking) -> B
     and quote.minutes == booking.minutes
 }
 
+// The order decides who pays the odd cents, so those who stay keep it, and newcomers go after them.
+pub fn places_are_kept(before: State, after: State) -> Bool {
+  after.visits.all_changes(before.visits, (_, was, now) => {
+    (some(earlier), some(visit)) = (was, now) else return true
+    ids = visit.stops.map(stop => stop.household_id)
+    stayed = earlier.stops.map(stop => stop.household_id).filter(id => ids.has(id))
+    ids[..stayed.size] == stayed
+  })
+}
+
 pub fn payments_are_the_helpers(before: State, after: State, tx: Tx) -> Bool {
   after.visits.all_changes(
     before.visits,

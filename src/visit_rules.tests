@@ -92,6 +92,15 @@ test "a helper is never booked in two places at once" {
     == "a helper is never booked in two places at once"
 }
 
+test "a newcomer can't go ahead of those who joined earlier" {
+  jumping_ahead = objection("bo", db => {
+    force(edit db, "first", "bo")
+    _ = db.visits.update("first", visit => visit.stops.reverse())
+  })
+
+  expect jumping_ahead == "households stay in the order that they joined"
+}
+
 test "only the helper says who has paid" {
   expect objection_to_visit("sam", visit => { visit.stops[0].is_paid = true }) is none
   expect objection_to_visit("ann", visit => { visit.stops[0].is_paid = true })
