@@ -7,7 +7,7 @@ import ../share/terms { Terms }
 import ./account { joined, signed_in }
 import ./bills
 import ./booking { accepting, book, quoted_job }
-import ./helpers { new_helper }
+import ./helpers { Profile, new_helper }
 import ./households { home_details, new_resident }
 import ./housemates { new_housemate }
 import ./jobs { post_job }
@@ -94,7 +94,14 @@ const only_for_admins = """
 fn set_up_users(name: Str) -> Customer {
   (user, signed_out, admin) =
     (new_resident(name, "{name} Street"), joined("old-{name}"), signed_in("admin"))
-  helper = new_helper("handy-{name}")
+
+  // These two are neighbors, and each does a job for the other.
+  helper = new_resident("handy-{name}", "{name} Street")
+  for person in [copy user, copy helper] {
+    person.send(Server.helpers.start(Profile { about: "About {name}", phone: "" }))
+  }
+
+  _ = book(helper, quoted_job(helper, user, "Shed of {name}", 30))
   expect signed_out.post("/_calls/sign_out", "").status() == 204
   ((clerk, _), (leaver, leaver_id)) =
     (invited("clerk-{name}", :staff), invited("left-{name}", :staff))
@@ -103,8 +110,11 @@ fn set_up_users(name: Str) -> Customer {
   finish_a_visit(user, helper, name)
   _ = book(user, quoted_job(user, helper, "Gate of {name}", 30))
   _ = quoted_job(user, helper, "Tap of {name}", 30)
+
+  // Changing a password replaces the session's cookie.
+  changed = partner.post_call(Server.account.change_password("a-password", "another-password"))
   Customer {
-    people: [user, partner, helper],
+    people: [user, partner.with_login(changed), helper],
     staff: [copy admin, copy clerk],  // They may see every user's data.
     staff_only: ["/_calls/people/*"],
     refused: [(signed_out, "/_calls/account/me"), (clerk, only_for_admins)],
