@@ -55,10 +55,12 @@ pub fn deliver(edit db: State, edit tx: Tx, all: [News]) {
   }
 }
 
-// A helper who keeps adjusting a quote shouldn't flood its household.
+// A helper who keeps adjusting their quotes shouldn't flood a household. News of a visit is always
+// told, since a share can go down, up and down again.
 fn repeats_unread(db: State, news: News) -> Bool {
-  newest = db.updates.all().under(news.user_id).reversed().limit(1).values()
-  newest.any(
-    update => update.is_new and update.text == news.text and update.subject == news.subject
-  )
+  news.subject is :job(_)
+    and db.updates.all()
+      .under(news.user_id)
+      .values()
+      .any(update => update.is_new and update.text == news.text and update.subject == news.subject)
 }

@@ -55,10 +55,11 @@ test "the bell counts what's new until it's read, and a changed quote counts onc
     (ann, sam) = (new_resident("Ann"), new_helper("Sam"))
     _ = book(ann, quoted_job(ann, sam, "Gate", 30))
     tap = quoted_job(ann, sam, "Tap", 30)
+    _ = quoted_job(ann, sam, "Lamp", 30)
     send_quote(sam, tap, 25.00, 30)
 
     tab = ann.open_tab("/")
-    tab.click("Updates, 2 new")
+    tab.click("Updates, 3 new")
     tab.click("Sam sent a quote for “Tap”. It fits a visit that's already coming to your street.")
     expect tab.address() == "/jobs/{tap}" and tab.is_visible("Updates, 0 new")
   })
