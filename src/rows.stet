@@ -1,0 +1,80 @@
+// The rows in State's tables, and their indexes. A visit has a file of its own.
+part of state
+
+// A form shows the message that follows each `where`.
+pub type UserName = Text
+  where not it.is_blank() and it.char_count() <= 100, "Enter a name of up to 100 characters."
+
+pub data Profile { about: Remark, phone: Phone }
+pub data Helper { profile: Profile, since: Moment }
+
+pub data Street { name: Name, town: Name }
+pub data Household { name: Name, street_id: Text }
+
+pub data HouseholdIndexes { street: store.Index<Text> }
+
+pub HouseholdIndexes is store.Indexes<Text, Household> {
+  fn add_keys(edit self, _id: Text, household: Household) { @street.add(household.street_id) }
+}
+
+pub data ResidentIndexes { household: store.Index<Text> }
+
+pub ResidentIndexes is store.Indexes<Text, Text> {
+  fn add_keys(edit self, _user_id: Text, household_id: Text) { @household.add(household_id) }
+}
+
+pub data Invitation { code_hash: [u8; 32], expires: Moment }
+
+pub data InvitationIndexes { code_hash: store.Index<[u8; 32]> }
+
+pub InvitationIndexes is store.Indexes<Text, Invitation> {
+  fn add_keys(edit self, _household_id: Text, invitation: Invitation) {
+    @code_hash.add_unique(invitation.code_hash)
+  }
+}
+
+// How to find a household and get in.
+pub data Doorstep { number: Name, phone: Phone, directions: Remark }
+
+// A job is open until it has a `visit_id`.
+pub data Job {
+  household_id: Text,
+  street_id: Text,
+  details: JobDetails,
+  posted: Moment,
+  visit_id: Text? = none,
+}
+
+pub data JobIndexes { household: store.Index<Text>, open_on_street: store.Index<Text> }
+
+pub JobIndexes is store.Indexes<Text, Job> {
+  fn add_keys(edit self, _id: Text, job: Job) {
+    @household.add(job.household_id)
+    if job.visit_id is none { @open_on_street.add(job.street_id) }
+  }
+}
+
+// `offer` is the visit that the helper would make for this job. With none, they'll only do it while
+// they're on the street anyway.
+pub data Quote { price: Price, minutes: Minutes, note: Remark = "", offer: Terms? }
+
+pub Quote is Json
+
+pub data QuoteIndexes { helper: store.Index<Text> }
+
+pub QuoteIndexes is store.Indexes<(Text, Text), Quote> {
+  fn add_keys(edit self, key: (Text, Text), _quote: Quote) { @helper.add(key.1) }
+}
+
+pub data VisitIndexes { helper: store.Index<Text>, street: store.Index<Text> }
+
+pub VisitIndexes is store.Indexes<Text, Visit> {
+  fn add_keys(edit self, _id: Text, visit: Visit) {
+    if visit.stops.is_empty() { return }  // A visit that's off is only found by its id.
+    @helper.add(visit.helper_id)
+    @street.add(visit.street_id)
+  }
+}
+
+pub type Subject = job(Text) | visit(Text)
+pub data Update { text: Text, subject: Subject, at: Moment, is_new: Bool = true }
