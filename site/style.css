@@ -15,7 +15,7 @@ h2 { font-family: var(--font-heading); font-size: 1.35rem }
 h1, h2, h3, p, li { overflow-wrap: anywhere }
 main section { border-top: 1px solid var(--accent) }
 section .stats > div { padding-top: 0; border-top: 0 }
-.columns > section:not(.wide) { flex-basis: 19rem }
+.columns > section:not(.wide) { flex-basis: 13rem }
 .brand { font-family: var(--font-heading); color: var(--primary-text) }
 .form-page { width: 100%; max-width: 38rem; margin-inline: auto; --gap: 1.25rem }
 .columns.halves { --column-width: 22rem; --gap: 1rem; align-items: start }
@@ -85,6 +85,7 @@ h4 { margin-bottom: 0.5rem; font-family: var(--font-sans); font-size: 0.875rem }
 .card:has(.cover:hover) { border-color: var(--primary) }
 
 .choice { display: grid; gap: 0.6rem; align-content: start; color: inherit; text-decoration: none }
+.choice > * { margin: 0 }
 .choice:hover { border-color: var(--primary) }
 .choice p { color: var(--muted-foreground) }
 

@@ -2,6 +2,8 @@ import test_tabs { css }
 import server/scenarios { TestClient }
 import ../share/words { Title }
 import ./account { joined }
+import ./booking { book, quoted_job }
+import ./helpers { new_helper }
 import ./households { new_resident }
 import ./main { play }
 
@@ -31,6 +33,20 @@ test "a resident posts a job, corrects it and removes it" with test_tabs {
     tab.click("Remove")
     tab.click("Remove it")
     expect tab.address() == "/jobs" and tab.is_visible("No jobs yet")
+  })
+}
+
+test "the list says where each job stands" with test_tabs {
+  play(() => {
+    (ann, sam) = (new_resident("Ann"), new_helper("Sam"))
+    _ = (
+      post_job(ann, "Hedge"),
+      quoted_job(ann, sam, "Tap", 10),
+      book(ann, quoted_job(ann, sam, "Gate", 30)),
+    )
+    tab = ann.open_tab("/jobs")
+    expect tab.texts(css("h2, .cover")) == ["Open", "Tap", "Hedge", "Booked", "Gate"]
+    expect tab.texts(css(".badge")) == ["1 quote", "Waiting for quotes", "Sam on Tue, Mar 2"]
   })
 }
 

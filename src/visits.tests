@@ -24,6 +24,7 @@ test "each household that joins lowers the shares, and the first pays the odd ce
     expect cys.texts(css(".offer"))
       == ["{slot} $12.00 + $13.33 of the $40.00 fee, split 3 ways $25.33 Join the visit"]
     cys.click("Join the visit: {slot}")
+    expect cys.is_visible("Join the visit for $25.33?")
     cys.click("Confirm")
 
     bos = bo.open_tab("/jobs/{quoted_job(bo, sam, "Lamp", 9)}")

@@ -16,19 +16,19 @@ table verb_for(way: Way) -> Str {
 pub view ChoiceRow(choice: Choice, label: Str) {
   live decision = calls.deciding_on(choice.deal)
   live verb = verb_for(choice.way)
+  live cost = choice.deal.price + if choice.way is :adding { 0.00 } else { choice.share }
 
   <li class="line offer" class.shared={choice.way is not :starting}>
     <div><strong>"{label} "</strong> <small>{arithmetic(choice)}</small></div>
-    <p class="figure">
-      {dollars(choice.deal.price + if choice.way is :adding { 0.00 } else { choice.share })}
-    </p>
+    <p class="figure">{dollars(@cost)}</p>
     <button
       class.primary={choice.way is not :starting}
       aria-label="{@verb}: {label}"
       on.click={
+        // The share may change while they read the question, and they agree to this one.
         share = copy choice.share
         if await dialog.confirm(
-          "{@verb} on {wording.when(choice.deal.terms)}?",
+          "{@verb} for {dollars(@cost)}?",
           detail: promise(choice),
           accept: "Confirm",
         ) {
@@ -58,5 +58,5 @@ fn promise(choice: Choice) -> Text {
     :adding => "Your household already has its share."
   }
 
-  "You'll pay {arithmetic(choice)}. {caveat}"
+  "It's on {wording.when(choice.deal.terms)}. {caveat}"
 }

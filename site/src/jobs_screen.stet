@@ -43,7 +43,7 @@ view JobCard(job: OurJob) {
       <small>"Posted " <RelativeTime at={job.posted} is_past={true}/></small>
     </div>
     if job.appointment is some(booked) {
-      <span class="badge primary">"{booked.helper}, {wording.day(booked.terms.starts)}"</span>
+      <span class="badge primary">"{booked.helper} on {wording.day(booked.terms.starts)}"</span>
     } else if job.quote_count == 0 {
       <span class="badge">"Waiting for quotes"</span>
     } else {

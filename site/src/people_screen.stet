@@ -1,4 +1,5 @@
 // The staff's list of accounts. For anyone else the query is refused, and they get the error page.
+import widgets/dialog
 import ../../src/account
 import ../../src/people { Person }
 import ../../src/roles { Role }
@@ -60,7 +61,18 @@ view PersonRow(person: Person, is_admin: Bool) {
       verb = if person.is_disabled { "Enable" } else { "Disable" }
       <button
         aria-label="{verb} {person.email}"
-        on.click={await Server.people.set_disabled(person.id, not person.is_disabled)}
+        on.click={
+          disabling = not person.is_disabled
+          if not disabling
+              or await dialog.confirm(
+                "Disable {person.name}?",
+                detail: "If they're a helper, their quotes and coming visits are canceled for good.",
+                accept: "Confirm",
+                is_destructive: true,
+              ) {
+            await Server.people.set_disabled(person.id, disabling)
+          }
+        }
       >
         {verb}
       </button>
