@@ -22,6 +22,7 @@ test "both sides see what's planned, due and paid" with test_tabs {
       == ["Mar 2, 2027", "Sam", "Gate, Lamp", "$13.34", "$52.34", "Due"]
 
     sams = sam.open_tab("/schedule")
+    expect sams.texts(css("h2")) == ["To wrap up", "Earnings"]
     expect sams.texts(css(".stats div")) == ["Planned $25.33", "Due $52.34", "Paid $28.33"]
     expect sams.texts(css("tbody .badge")) == ["Due", "Paid", "Planned"]
     expect new_resident("Di").open_tab("/bills").is_visible("No bills yet")

@@ -1,10 +1,12 @@
 import test_tabs { css }
 import server/scenarios { becomes_true, wait }
+import ../share/terms { Terms }
 import ./booking { book, quoted_job }
 import ./helpers { new_helper }
 import ./households { new_resident }
 import ./jobs { post_job }
 import ./main { play }
+import ./quotes { tuesday }
 
 with scenarios
 
@@ -49,6 +51,17 @@ test "a visit takes no more jobs once it has started, and leaves the street when
     expect visit.stage is :under_way and visit.could_join.is_empty() and visit.next_share is none
     wait(2h)
     expect ann.send(Server.our_street.overview())?.visits.size == 0
+  })
+}
+
+test "visits are listed by date, and not by when they were booked" with test_tabs {
+  play(() => {
+    (ann, wednesday) = (new_resident("Ann"), Terms { ..tuesday(), starts: tuesday().starts + 24h })
+    _ = book(ann, quoted_job(ann, new_helper("Sam"), "Gate", 30, wednesday))
+    _ = book(ann, quoted_job(ann, new_helper("Tess"), "Hedge", 120))
+    tab = ann.open_tab("/")
+    expect tab.texts(css("h3, .time strong"))
+      == ["Tess is coming", "Full", "Sam is coming", "1 hr 30 min free"]
   })
 }
 

@@ -101,3 +101,14 @@ test "a neighbor can't quote for a job, or read its quotes" {
     expect bo.send(Server.answers.on_job(gate)) fails e and e.kind is :not_found
   })
 }
+
+test "a job's quotes are listed cheapest first" with test_tabs {
+  play(() => {
+    ann = new_resident("Ann")
+    gate = post_job(ann, "Gate")
+    send_quote(new_helper("Sam"), gate, 30.00, 20, none)
+    send_quote(new_helper("Tess"), gate, 9.00, 75, none)
+    expect ann.open_tab("/jobs/{gate}").texts(css(".figure"))
+      == ["$9.00 1 hr 15 min", "$30.00 20 min"]
+  })
+}
