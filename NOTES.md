@@ -13,7 +13,7 @@ The brief leaves these open. Each says what the app does for now.
 
 ## Rules that always hold
 Who may see and do what:
-- A visitor sees only the welcome page.
+- A visitor sees only the welcome page, and the forms to sign in.
 - A resident belongs to one household, on one street. They see that street's jobs and visits, and no other street's.
 - Only a household posts, edits, removes and books its own jobs. Everyone in it can do all of that.
 - A helper sees the open jobs on every street, and their own visits. Only they can set their quotes. One person can be both a resident and a helper.
@@ -43,7 +43,8 @@ Money:
 - A household keeps its place on a visit while it has any job there. The visit is off when the last one leaves.
 - A helper may call a visit off until a job is done or a bill is paid. Its jobs reopen with their quotes, less the helper's offers of that time.
 - The helper says whether a job was done once the visit starts, and its household may once it's over. The first answer is final. A job that wasn't done costs nothing, and reopens.
-- Only the helper marks a bill paid, once all its jobs have an answer. They then no longer see that household's address.
+- Only the helper marks a bill paid, once all its jobs have an answer. While it's marked paid, they don't see that household's address.
 - A housemate moves in with a code that works once, for a week. Anyone in a household can move anyone out. The last can't leave while a job is booked, and their open jobs go with them.
-- People get an update when their job is quoted for or starts to fit a visit, their share changes or their visit is called off. A helper gets one when a job is booked or taken off. The newest 50 are kept.
+- People get an update when their job is quoted for or starts to fit a visit, their share changes or their visit is called off. A helper gets one when a job is booked or taken off. The newest 50 are kept. Each is mailed too, unless it has been read or they've turned mail off.
 - Disabling a helper's account withdraws their quotes, and calls off their visits that haven't started.
+- A helper's board shows up to 30 streets: first those where they have a visit with time free, and then those with the most open jobs.
