@@ -42,8 +42,8 @@ pub fn share_at(fee: Price, households: Int, place: Size) -> Usd {
   Usd.units(fee.units / households + if place < odd_cents { 1 } else { 0 })
 }
 
-// A share can't always fall, since it may be just a cent or two. It does for any ordinary fee: ten
-// households need one of $1.21.
+// A share can't always fall, since it may be just a cent or two. It does for any ordinary fee:
+// $1.21 is enough for up to eleven households.
 pub proof fn joining_lowers_shares(fee: Price, households: Size, place: Size) {
   require place < households
 
