@@ -57,11 +57,11 @@ test "the first accepted quote creates a visit, which only the jobs that fit can
 
 test "of three residents who go for the last minutes together, just one gets them" {
   play(() => {
+    (ann, sam) = (new_resident("Ann"), new_helper("Sam"))
+    _ = book(ann, quoted_job(ann, sam, "Gate", 90))
+    rivals = ["Bo", "Cy", "Di"].map(name => new_resident(name))
+    tries = rivals.map(rival => accepting(rival, quoted_job(rival, sam, "Tap", 20)))
     simulate(only: [], () => {
-      (ann, sam) = (new_resident("Ann"), new_helper("Sam"))
-      _ = book(ann, quoted_job(ann, sam, "Gate", 90))
-      rivals = ["Bo", "Cy", "Di"].map(name => new_resident(name))
-      tries = rivals.map(rival => accepting(rival, quoted_job(rival, sam, "Tap", 20)))
       replies = tasks.map_index(rivals.size, i => rivals[i].post_call(tries[i]))
       expect replies.count(reply => reply.status() == 200) == 1
       expect replies.count(
