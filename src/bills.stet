@@ -26,6 +26,21 @@ pub data Bill {
 }
 
 export query on_visit(user: User, db: State, now: Now, id: Text) -> List<Bill> {
+  // The helper gets every household's bill, and anyone else gets just their own.
+  claim if succeeds {
+    db.visits.row(id) is some(saved)
+      and every bill in result {
+        any place in 0..saved.stops.size {
+          is_for(db, user.id, saved, place) and is_right(bill, saved, place)
+        }
+      }
+      and every place in 0..saved.stops.size {
+        if is_for(db, user.id, saved, place) {
+          any bill in result { is_right(bill, saved, place) }
+        }
+      }
+  }
+
   visit = access.visible_visit(db, user.id, id)
   var bills = List<Bill>()
   for place, stop in visit.stops {
@@ -46,6 +61,20 @@ export query on_visit(user: User, db: State, now: Now, id: Text) -> List<Bill> {
   }
 
   bills
+}
+
+spec fn is_for(db: State, user_id: Str, visit: Visit, place: Int) -> Bool {
+  visit.helper_id == user_id or db.residents.row(user_id) == visit.stops[place].household_id
+}
+
+// A bill is the household's share plus its jobs that are charged, and its lines add up to that.
+spec fn is_right(bill: Bill, visit: Visit, place: Int) -> Bool {
+  stop = visit.stops[place]
+  bill.household_id == stop.household_id
+    and bill.share == visit.shares()[place]
+    and bill.total.units == bill.share.units + stop.cents_charged()
+    and bill.total.units == bill.share.units + bill.lines.sum(line => line.charge.units)
+    and bill.is_paid == stop.is_paid
 }
 
 // A job that has reopened may since have been changed or removed, so it gets no description.

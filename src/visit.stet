@@ -27,6 +27,11 @@ pub fn Stop.minutes(self) -> Int { @bookings.sum(booking => booking.minutes) }
 // What the household's jobs cost, apart from its share of the fee.
 pub fn Stop.price(self) -> Usd { @bookings.sum(booking => booking.charge()) }
 
+// What claims compare a bill with: the agreed price of each job, unless it wasn't done.
+pub spec fn Stop.cents_charged(self) -> Int {
+  @bookings.sum(booking => if booking.outcome is :not_done { 0 } else { booking.price.units })
+}
+
 // Whether its bill can no longer change.
 pub fn Stop.is_final(self) -> Bool { @bookings.all(booking => booking.outcome != :planned) }
 
@@ -78,11 +83,28 @@ pub fn Visit.shares(self) -> List<Usd> {
   claim result.size == @stops.size
   claim @stops.is_empty() or result.sum(share => share.units) == @terms.fee.units
 
+  // The shares are equal to within a cent, and the odd cents go to the earliest. Only one list of
+  // shares does that and adds up to the fee.
+  claim every later in 0..@stops.size {
+    every earlier in 0..later { 0 <= result[earlier].units - result[later].units <= 1 }
+  }
+
+  claim every share in result { 0 <= share <= @terms.fee }
+
   money.split(@terms.fee, @stops.size)
 }
 
 // All that the household at this place owes.
-pub fn Visit.total_at(self, place: Size) -> Usd { @stops[place].price() + @shares()[place] }
+pub fn Visit.total_at(self, place: Size) -> Usd {
+  claim result.units == @shares()[place].units + @stops[place].cents_charged()
+
+  // Sharing never costs a household more than calling the helper out alone would have.
+  claim 0
+    <= result.units
+    <= @terms.fee.units + @stops[place].bookings.sum(booking => booking.price.units)
+
+  @stops[place].price() + @shares()[place]
+}
 
 // When the helper should reach this stop, if they go round in order.
 pub fn Visit.expected_at(self, place: Size) -> Moment {
