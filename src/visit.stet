@@ -129,7 +129,7 @@ pub fn Visit.share_after_joining(self, household_id: Str) -> Usd {
 pub fn Visit.add(edit self, household_id: Str, take booking: Booking) -> Bool {
   spec taken = (old @stops).sum(stop => stop.bookings.sum(other => other.minutes))
   claim result == (taken + booking.minutes <= @terms.length)
-  claim @terms == old @terms
+  claim @helper_id == old @helper_id and @street_id == old @street_id and @terms == old @terms
   claim if result {
     @minutes_left() == old @minutes_left() - booking.minutes
   } else {
@@ -144,6 +144,20 @@ pub fn Visit.add(edit self, household_id: Str, take booking: Booking) -> Bool {
     @stops[place].household_id == (old @stops)[place].household_id
   }
 
+  // The household gets the share that it was promised, which for a newcomer is `next_share`.
+  claim if result {
+    @place_of(household_id) is some(ours)
+      and @shares()[ours] == old @share_after_joining(household_id)
+      and (ours < (old @stops).size or @shares()[ours] == old @next_share())
+      and identical(@stops[ours].bookings.last(), some(booking))
+  }
+
+  // Nobody who was already on the visit pays more of the fee, or has their jobs changed.
+  claim every place, stop in old @stops {
+    @shares()[place] <= (old @shares())[place]
+      and (stop.household_id == household_id or identical(@stops[place], stop))
+  }
+
   if booking.minutes > @minutes_left() { return false }
   match @place_of(household_id) {
     some(place) => @stops[place].bookings.push(booking)
@@ -155,6 +169,23 @@ pub fn Visit.add(edit self, household_id: Str, take booking: Booking) -> Bool {
 
 // A household keeps its place for as long as it has a job on the visit.
 pub fn Visit.remove(edit self, household_id: Str, job_id: Str) {
+  claim @helper_id == old @helper_id and @street_id == old @street_id and @terms == old @terms
+
+  // Just that job goes, and its minutes are free again. The other stops stay, in the same order.
+  claim if (old @place_of(household_id)) is some(ours) {
+    stop = (old @stops)[ours]
+    kept = stop.bookings.filter(booking => booking.job_id != job_id)
+    next = if kept.is_empty() { ours } else { ours + 1 }
+    @stops.size == (old @stops).size - if kept.is_empty() { 1 } else { 0 }
+      and identical(@stops[..ours], (old @stops)[..ours])
+      and identical(@stops[next..], (old @stops)[ours + 1..])
+      and (kept.is_empty() or identical(@stops[ours], Stop { ..stop, bookings: kept }))
+      and @minutes_left()
+        == old @minutes_left() + stop.minutes() - kept.sum(booking => booking.minutes)
+  } else {
+    identical(self, old self)
+  }
+
   place = @place_of(household_id) else return
   @stops[place].bookings.retain(booking => booking.job_id != job_id)
   if @stops[place].bookings.is_empty() { _ = @stops.remove(place) }

@@ -52,6 +52,13 @@ export query schedule(user: User, db: State, now: Now) -> List<SharedVisit> {
 }
 
 pub fn shown(db: State, user: User, now: Moment, id: Str, visit: Visit) -> SharedVisit {
+  // The street is shown the shares that are on the bills, and the one that a newcomer would get.
+  claim result.sharers.size == visit.stops.size and every place, sharer in result.sharers {
+    sharer.household_id == visit.stops[place].household_id and sharer.share == visit.shares()[place]
+  }
+
+  claim if result.next_share is some(share) { share == visit.next_share() }
+
   SharedVisit {
     id,
     helper: account.name_of(db, visit.helper_id),
