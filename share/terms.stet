@@ -10,7 +10,14 @@ pub fn Terms.ends(self) -> Moment { @starts + 1m * @length }
 
 // One visit may start at the moment when another ends.
 pub fn Terms.overlaps(self, other: Terms) -> Bool {
-  @starts < other.ends() and other.starts < @ends()
+  claim result == any moment: Moment { @covers(moment) and other.covers(moment) }
+
+  later_start = max(@starts, other.starts)
+  later_start - @starts < 1m * @length and later_start - other.starts < 1m * other.length
+}
+
+spec fn Terms.covers(self, moment: Moment) -> Bool {
+  0 <= moment.micros() - @starts.micros() < @length * 60_000_000
 }
 
 test "two visits overlap only if they share some time" {
@@ -18,4 +25,8 @@ test "two visits overlap only if they share some time" {
   expect hour.overlaps(Terms { ..hour, starts: hour.starts + each(-59m, 0m, 59m) })
   expect hour.overlaps(Terms { ..hour, starts: hour.starts + 10m, length: 5 })
   expect not hour.overlaps(Terms { ..hour, starts: hour.starts + each(-60m, 60m) })
+
+  // Its end is clamped to its start.
+  last_of_all = Terms { ..hour, starts: Moment.checked_from_micros(1 << 59) else never }
+  expect last_of_all.overlaps(last_of_all)
 }

@@ -56,6 +56,21 @@ pub fn State.reopen(edit self, job_id: Str) {
 }
 
 pub fn State.visits_by(self, helper_id: Str) -> List<(Text, Visit)> {
+  claim every (id, visit) in result {
+    @visits.row(id) is some(saved)
+      and identical(saved, visit)
+      and visit.helper_id == helper_id
+      and not visit.stops.is_empty()
+  }
+
+  claim every id: Text {
+    if @visits.row(id) is some(saved)
+        and saved.helper_id == helper_id
+        and not saved.stops.is_empty() {
+      any (found_id, found) in result { found_id == id and identical(found, saved) }
+    }
+  }
+
   @visits.all_with_key(it => it.helper, helper_id).to_list()
 }
 
@@ -168,5 +183,17 @@ pub State is saved_state.Stored {
       "a helper is never booked in two places at once",
       visit_rules.helpers_are_in_one_place(before, after),
     )
+
+    // A proof can't follow that guard through a start, where `before` is empty.
+    was_empty = before.visits.size() == 0
+    starts_clear = not was_empty or visit_rules.all_are_clear(after)
+    checks.guard_rule("no saved visits clash", starts_clear)
+    proved require if checks.have_passed() { starts_clear }
+    proved require if was_empty and starts_clear { visit_rules.has_no_clash(after) }
+
+    // So a claim may take it that the saved visits have no clash.
+    proved require if visit_rules.has_no_clash(before) and checks.have_passed() {
+      visit_rules.has_no_clash(after)
+    }
   }
 }

@@ -132,8 +132,52 @@ fn charged_jobs(db: State, visit_id: Str) -> List<Text> {
 pub fn helpers_are_in_one_place(before: State, after: State) -> Bool {
   after.visits.all_changes(before.visits, (id, _, now) => {
     visit = now else return true
-    visit.stops.is_empty()
-      or after.visits_by(visit.helper_id)
-        .all(((other_id, other)) => other_id == id or not other.terms.overlaps(visit.terms))
+    is_clear(after, id, visit)
   })
 }
+
+pub fn all_are_clear(db: State) -> Bool {
+  claim if result { has_no_clash(db) }
+
+  for (id, visit) in db.visits.all().to_list() {
+    if not is_clear(db, id, visit) { return false }
+  }
+
+  true
+}
+
+fn is_clear(db: State, id: Str, visit: Visit) -> Bool {
+  claim if result {
+    every other_id: Text {
+      if other_id != id and db.visits.row(other_id) is some(other) {
+        not clash(visit, other) and not clash(other, visit)
+      }
+    }
+  }
+
+  visit.stops.is_empty()
+    or db.visits_by(visit.helper_id)
+      .all(((other_id, other)) => other_id == id or not other.terms.overlaps(visit.terms))
+}
+
+// What `helpers_are_in_one_place` keeps true of all the visits, by looking at those that changed.
+pub spec fn has_no_clash(db: State) -> Bool {
+  every id: Text {
+    every other_id: Text {
+      if id != other_id
+          and db.visits.row(id) is some(visit)
+          and db.visits.row(other_id) is some(other) {
+        not clash(visit, other)
+      }
+    }
+  }
+}
+
+spec fn clash(visit: Visit, other: Visit) -> Bool {
+  visit.helper_id == other.helper_id
+    and not visit.stops.is_empty()
+    and not other.stops.is_empty()
+    and visit.terms.overlaps(other.terms)
+}
+
+pub proof fn a_new_server_has_no_clash() { claim has_no_clash(State {}) }
