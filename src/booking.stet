@@ -4,10 +4,12 @@ import server/backend { Tx }
 import ../share/money { Price, Usd }
 import ../share/terms { Minutes, Terms }
 import ./access
+import ./fitting
 import ./news
 import ./state { Job, Quote, State }
 import ./updates
 import ./visit { Booking, Visit }
+import ./visit_rules
 
 // What a resident agrees to. It names the visit by its terms, since that may not exist yet. So if
 // two neighbors accept the same offer together, the first creates the visit and the second joins
@@ -17,6 +19,21 @@ pub data Deal { job_id: Text, helper_id: Text, price: Price, minutes: Minutes, t
 // `share` is the part of the fee that the resident was shown. They may get a lower one, but never a
 // higher. Returns the visit's id.
 export mutation accept(edit db: State, edit tx: Tx, seen: Seen<Deal>, share: Usd) -> Text {
+  // It works only for a deal that's on offer, and the share on offer is then the one on the bill.
+  claim if succeeds {
+    billed_share(db, result, seen.value) is some(billed)
+      and billed <= share
+      and fitting.is_on_offer(old db, old tx.now, seen.value, billed)
+  }
+
+  // A resident who accepts what's on offer for their job is never refused, and is billed that
+  // share.
+  claim if visit_rules.has_no_clash(old db)
+      and is_own(old db, old tx.user_id, seen.value)
+      and fitting.is_on_offer(old db, old tx.now, seen.value, share) {
+    succeeds and billed_share(db, result, seen.value) == share
+  }
+
   deal = seen.value
   job = access.own_open_job(db, tx.user_id, deal.job_id)
   quote = db.quotes.get((deal.job_id, deal.helper_id))
@@ -60,4 +77,20 @@ fn new_visit(db: State, deal: Deal, quote: Quote, street_id: Str) -> Visit {
   }
 
   Visit { helper_id: deal.helper_id, street_id, terms: deal.terms }
+}
+
+spec fn is_own(db: State, user_id: Str, deal: Deal) -> Bool {
+  job = db.jobs.row(deal.job_id) else return false
+  db.residents.row(user_id) == job.household_id and db.households.row(job.household_id) is not none
+}
+
+// The share on the household's bill, if its job is booked on this visit and that's the deal's.
+spec fn billed_share(db: State, visit_id: Str, deal: Deal) -> Usd? {
+  job = try db.jobs.row(deal.job_id)
+  visit = try db.visits.row(visit_id)
+  if job.visit_id != visit_id or visit.helper_id != deal.helper_id or visit.terms != deal.terms {
+    return none
+  }
+
+  visit.shares()[try visit.place_of(job.household_id)]
 }

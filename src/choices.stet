@@ -2,6 +2,7 @@
 import ../share/money { Usd }
 import ../share/terms { Terms }
 import ./booking { Deal }
+import ./fitting
 import ./state { Job, Quote, State }
 import ./visit { Visit }
 
@@ -20,20 +21,54 @@ pub fn for_quote(
   helper_id: Str,
   quote: Quote,
 ) -> List<Choice> {
-  var choices = List<Choice>()
-  if job.visit_id is not none { return choices }
+  spec is_saved = db.jobs.row(job_id) == job and db.quotes.row((job_id, helper_id)) == quote
+  claim if is_saved { are_all_on_offer(db, now, job_id, helper_id, result) }
+  claim if is_saved { leave_none_out(db, now, job_id, helper_id, result) }
 
-  for (_, visit) in db.visits_by(helper_id) {
-    if on_visit(visit, now, job_id, job, quote) is some(choice) { choices.push(choice) }
-  }
+  if job.visit_id is not none { return [] }
 
+  var choices = on_visits(db, now, job_id, job, helper_id, quote)
   choices.sort_by(choice => choice.deal.terms.starts)
-  if quote.offer is some(offer) and offer.starts > now and not db.is_busy(helper_id, offer) {
+  if quote.offer is some(offer) and offer.starts > now and quote.minutes <= offer.length and not db.is_busy(helper_id, offer) {
     deal = deal_for(job_id, helper_id, quote, offer)
     choices.push(Choice { deal, way: :starting, share: offer.fee, households: 1 })
   }
 
   choices
+}
+
+pub spec fn are_all_on_offer(db: State, now: Moment, job_id: Str, helper_id: Str, choices: [Choice]) -> Bool {
+  every choice in choices {
+    choice.deal.job_id == job_id and choice.deal.helper_id == helper_id and fitting.is_on_offer(db, now, choice.deal, choice.share)
+  }
+}
+
+pub spec fn leave_none_out(db: State, now: Moment, job_id: Str, helper_id: Str, choices: [Choice]) -> Bool {
+  every deal: Deal {
+    every share: Usd {
+      if deal.job_id == job_id and deal.helper_id == helper_id and fitting.is_on_offer(db, now, deal, share) {
+        any choice in choices { choice.deal == deal and choice.share == share }
+      }
+    }
+  }
+}
+
+fn on_visits(db: State, now: Moment, job_id: Str, job: Job, helper_id: Str, quote: Quote) -> List<Choice> {
+  spec is_saved = db.jobs.row(job_id) == job and db.quotes.row((job_id, helper_id)) == quote and job.visit_id is none
+  claim if is_saved { are_all_on_offer(db, now, job_id, helper_id, result) }
+  claim every id: Text {
+    if is_saved and db.visits.row(id) is some(visit) and visit.helper_id == helper_id {
+      every deal: Deal {
+        every share: Usd {
+          if deal.job_id == job_id and fitting.can_join(db, now, visit, deal, share) {
+            any choice in result { choice.deal == deal and choice.share == share }
+          }
+        }
+      }
+    }
+  }
+
+  db.visits_by(helper_id).filter_map(((_, visit)) => on_visit(visit, now, job_id, job, quote))
 }
 
 fn deal_for(job_id: Str, helper_id: Str, quote: Quote, terms: Terms) -> Deal {
@@ -55,6 +90,17 @@ fn on_visit(visit: Visit, now: Moment, job_id: Str, job: Job, quote: Quote) -> C
 
 // The open jobs on the visit's street that its helper has quoted for, and that fit the time left.
 pub fn for_visit(db: State, now: Moment, visit: Visit) -> List<(Job, Choice)> {
+  claim every (job, choice) in result {
+    db.jobs.row(choice.deal.job_id) == job and fitting.can_join(db, now, visit, choice.deal, choice.share)
+  }
+  claim every deal: Deal {
+    every share: Usd {
+      if fitting.can_join(db, now, visit, deal, share) {
+        any (_, choice) in result { choice.deal == deal and choice.share == share }
+      }
+    }
+  }
+
   db.open_jobs_on(visit.street_id).filter_map(((job_id, job)) => {
     quote = try db.quotes.get((job_id, visit.helper_id))
     some((job, try on_visit(visit, now, job_id, job, quote)))
