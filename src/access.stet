@@ -21,6 +21,10 @@ pub fn find_home(db: State, user_id: Str) -> Home? {
   Home { id, street_id: household.street_id }
 }
 
+pub spec fn street_of(db: State, user_id: Str) -> Text? {
+  db.households.row(try db.residents.row(user_id))?.street_id
+}
+
 pub fn home(db: State, user_id: Str) -> Home {
   find_home(db, user_id) else fail calls.forbidden("Set up your household first.")
 }
@@ -87,8 +91,20 @@ pub fn own_quote(db: State, user_id: Str, job_id: Str) -> Quote? {
 
 // Each quote comes with its helper's id.
 pub fn quotes_on(db: State, user_id: Str, job_id: Str) -> List<(Text, Quote)> {
+  claim if succeeds {
+    every (helper_id, quote) in result { db.quotes.row((job_id, helper_id)) == quote }
+  }
+
+  claim if succeeds {
+    every helper_id: Text {
+      if db.quotes.row((job_id, helper_id)) is not none {
+        any (id, _) in result { id == helper_id }
+      }
+    }
+  }
+
   _ = own_job(db, user_id, job_id)
-  db.quotes.all().under(job_id).map(row => (row.key().1, row.value()))
+  db.quotes.all().under(job_id).to_list().map(((key, quote)) => (key.1, quote))
 }
 
 // ## Visits
@@ -104,6 +120,20 @@ pub fn visible_visit(db: State, user_id: Str, id: Str) -> Visit {
 }
 
 pub fn street_visits(db: State, ours: Home) -> List<(Text, Visit)> {
+  claim every (id, visit) in result {
+    db.visits.row(id) is some(saved)
+      and identical(saved, visit)
+      and visit.street_id == ours.street_id
+  }
+
+  claim every id: Text {
+    if db.visits.row(id) is some(saved)
+        and saved.street_id == ours.street_id
+        and not saved.stops.is_empty() {
+      any (found_id, _) in result { found_id == id }
+    }
+  }
+
   db.visits
     .all_with_key(it => it.street, ours.street_id)
     .to_list()

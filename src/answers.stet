@@ -21,6 +21,27 @@ pub data Answer {
 
 // Gives the cheapest first.
 export query on_job(user: User, db: State, now: Now, id: Text) -> List<Answer> {
+  // Only the job's household sees its quotes.
+  claim if succeeds {
+    db.jobs.row(id) is some(saved) and db.residents.row(user.id) == saved.household_id
+  }
+
+  // It's shown every quote, with just the ways in which that can be accepted.
+  claim if succeeds {
+    every helper_id: Text {
+      if db.quotes.row((id, helper_id)) is not none {
+        any answer in result { answer.helper_id == helper_id }
+      }
+    }
+  }
+
+  claim if succeeds {
+    every answer in result {
+      choices.are_all_on_offer(db, now, id, answer.helper_id, answer.choices)
+        and choices.leave_none_out(db, now, id, answer.helper_id, answer.choices)
+    }
+  }
+
   job = access.own_job(db, user.id, id)
   var answers = access.quotes_on(db, user.id, id).map(((helper_id, quote)) => {
     shown(db, helper_id, quote, choices.for_quote(db, now, id, job, helper_id, quote))

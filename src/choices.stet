@@ -29,7 +29,10 @@ pub fn for_quote(
 
   var choices = on_visits(db, now, job_id, job, helper_id, quote)
   choices.sort_by(choice => choice.deal.terms.starts)
-  if quote.offer is some(offer) and offer.starts > now and quote.minutes <= offer.length and not db.is_busy(helper_id, offer) {
+  if quote.offer is some(offer)
+      and offer.starts > now
+      and quote.minutes <= offer.length
+      and not db.is_busy(helper_id, offer) {
     deal = deal_for(job_id, helper_id, quote, offer)
     choices.push(Choice { deal, way: :starting, share: offer.fee, households: 1 })
   }
@@ -37,24 +40,49 @@ pub fn for_quote(
   choices
 }
 
-pub spec fn are_all_on_offer(db: State, now: Moment, job_id: Str, helper_id: Str, choices: [Choice]) -> Bool {
+pub spec fn are_all_on_offer(
+  db: State,
+  now: Moment,
+  job_id: Str,
+  helper_id: Str,
+  choices: [Choice],
+) -> Bool {
   every choice in choices {
-    choice.deal.job_id == job_id and choice.deal.helper_id == helper_id and fitting.is_on_offer(db, now, choice.deal, choice.share)
+    choice.deal.job_id == job_id
+      and choice.deal.helper_id == helper_id
+      and fitting.is_on_offer(db, now, choice.deal, choice.share)
   }
 }
 
-pub spec fn leave_none_out(db: State, now: Moment, job_id: Str, helper_id: Str, choices: [Choice]) -> Bool {
+pub spec fn leave_none_out(
+  db: State,
+  now: Moment,
+  job_id: Str,
+  helper_id: Str,
+  choices: [Choice],
+) -> Bool {
   every deal: Deal {
     every share: Usd {
-      if deal.job_id == job_id and deal.helper_id == helper_id and fitting.is_on_offer(db, now, deal, share) {
+      if deal.job_id == job_id
+          and deal.helper_id == helper_id
+          and fitting.is_on_offer(db, now, deal, share) {
         any choice in choices { choice.deal == deal and choice.share == share }
       }
     }
   }
 }
 
-fn on_visits(db: State, now: Moment, job_id: Str, job: Job, helper_id: Str, quote: Quote) -> List<Choice> {
-  spec is_saved = db.jobs.row(job_id) == job and db.quotes.row((job_id, helper_id)) == quote and job.visit_id is none
+fn on_visits(
+  db: State,
+  now: Moment,
+  job_id: Str,
+  job: Job,
+  helper_id: Str,
+  quote: Quote,
+) -> List<Choice> {
+  spec is_saved = db.jobs.row(job_id) == job
+    and db.quotes.row((job_id, helper_id)) == quote
+    and job.visit_id is none
   claim if is_saved { are_all_on_offer(db, now, job_id, helper_id, result) }
   claim every id: Text {
     if is_saved and db.visits.row(id) is some(visit) and visit.helper_id == helper_id {
@@ -77,6 +105,11 @@ fn deal_for(job_id: Str, helper_id: Str, quote: Quote, terms: Terms) -> Deal {
 
 // Returns none unless the job could join the visit. `quote` is from the visit's helper.
 fn on_visit(visit: Visit, now: Moment, job_id: Str, job: Job, quote: Quote) -> Choice? {
+  // The page says "no extra call-out fee" only to a household that already has a share.
+  claim if result is some(choice) {
+    (choice.way is :adding) == any stop in visit.stops { stop.household_id == job.household_id }
+  }
+
   if visit.street_id != job.street_id or not visit.has_room(now, quote.minutes) { return none }
 
   deal = deal_for(job_id, visit.helper_id, quote, visit.terms)
@@ -91,8 +124,10 @@ fn on_visit(visit: Visit, now: Moment, job_id: Str, job: Job, quote: Quote) -> C
 // The open jobs on the visit's street that its helper has quoted for, and that fit the time left.
 pub fn for_visit(db: State, now: Moment, visit: Visit) -> List<(Job, Choice)> {
   claim every (job, choice) in result {
-    db.jobs.row(choice.deal.job_id) == job and fitting.can_join(db, now, visit, choice.deal, choice.share)
+    db.jobs.row(choice.deal.job_id) == job
+      and fitting.can_join(db, now, visit, choice.deal, choice.share)
   }
+
   claim every deal: Deal {
     every share: Usd {
       if fitting.can_join(db, now, visit, deal, share) {

@@ -1,7 +1,7 @@
-// When a quote can be accepted, and at what share. This is only for claims. Both the code that shows
-// the choices (choices.stet) and the code that accepts one (booking.stet) are proved to follow it,
-// so a job is shown as fitting exactly when accepting it would work. It doesn't call their helpers
-// for what fits, or one slip would change all three.
+// When a quote can be accepted, and at what share. This is only for claims. Both the code that
+// shows the choices (choices.stet) and the code that accepts one (booking.stet) are proved to
+// follow it, so a job is shown as fitting exactly when accepting it would work. It doesn't call
+// their helpers for what fits, or one slip would change all three.
 import ../share/money { Usd }
 import ../share/terms { Terms }
 import ./booking { Deal }
@@ -9,8 +9,9 @@ import ./state { Job, State }
 import ./visit { Visit }
 
 pub spec fn is_on_offer(db: State, now: Moment, deal: Deal, share: Usd) -> Bool {
-  can_start(db, now, deal, share)
-    or any id: Text { db.visits.row(id) is some(visit) and can_join(db, now, visit, deal, share) }
+  can_start(db, now, deal, share) or any id: Text {
+    db.visits.row(id) is some(visit) and can_join(db, now, visit, deal, share)
+  }
 }
 
 // Whether the job fits a visit that someone has already arranged.

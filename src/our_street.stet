@@ -21,6 +21,14 @@ pub data Overview {
 
 // Gives none to someone who has no household.
 export query overview(user: User, db: State, now: Now) -> Overview? {
+  // A resident is shown every visit that's coming to their street, and none on any other.
+  claim succeeds and match access.street_of(db, user.id) {
+    some(street_id) => result is some(seen)
+      and are_on_street(db, user.id, now, street_id, seen.visits)
+      and leave_none_out(db, now, street_id, seen.visits)
+    none => result is none
+  }
+
   home = try access.find_home(db, user.id)
   all = access.street_visits(db, home)
   current = all.filter(((_, visit)) => visit.stage(now) is :upcoming | :under_way)
@@ -47,4 +55,29 @@ fn waiting_jobs(db: State, home: access.Home) -> List<WaitingJob> {
     household: households.name_of(db, job.household_id),
     is_ours: job.household_id == home.id,
   })
+}
+
+spec fn are_on_street(
+  db: State,
+  user_id: Str,
+  now: Moment,
+  street_id: Str,
+  listed: [SharedVisit],
+) -> Bool {
+  every seen in listed {
+    db.visits.row(seen.id) is some(visit)
+      and visit.street_id == street_id
+      and visits.is_true_to(db, user_id, now, visit, seen)
+  }
+}
+
+spec fn leave_none_out(db: State, now: Moment, street_id: Str, listed: [SharedVisit]) -> Bool {
+  every id: Text {
+    if db.visits.row(id) is some(visit)
+        and visit.street_id == street_id
+        and not visit.stops.is_empty()
+        and now < visit.terms.starts {
+      any seen in listed { seen.id == id }
+    }
+  }
 }

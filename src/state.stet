@@ -51,6 +51,7 @@ pub fn State.open_jobs_on(self, street_id: Str) -> List<(Text, Job)> {
   claim every (id, job) in result {
     @jobs.row(id) == job and job.street_id == street_id and job.visit_id is none
   }
+
   claim every id: Text {
     if @jobs.row(id) is some(saved) and saved.street_id == street_id and saved.visit_id is none {
       any (found_id, found) in result { found_id == id and found == saved }

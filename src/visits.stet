@@ -4,7 +4,9 @@ import ../share/money { Usd }
 import ../share/terms { Terms }
 import ./access
 import ./account
+import ./booking { Deal }
 import ./choices { Choice }
+import ./fitting
 import ./households
 import ./state { State }
 import ./streets { Place }
@@ -43,6 +45,10 @@ pub data SharedVisit {
 }
 
 export query one(user: User, db: State, now: Now, id: Text) -> SharedVisit {
+  claim if succeeds {
+    db.visits.row(id) is some(saved) and is_true_to(db, user.id, now, saved, result)
+  }
+
   shown(db, user, now, id, access.visible_visit(db, user.id, id))
 }
 
@@ -52,12 +58,7 @@ export query schedule(user: User, db: State, now: Now) -> List<SharedVisit> {
 }
 
 pub fn shown(db: State, user: User, now: Moment, id: Str, visit: Visit) -> SharedVisit {
-  // The street is shown the shares that are on the bills, and the one that a newcomer would get.
-  claim result.sharers.size == visit.stops.size and every place, sharer in result.sharers {
-    sharer.household_id == visit.stops[place].household_id and sharer.share == visit.shares()[place]
-  }
-
-  claim if result.next_share is some(share) { share == visit.next_share() }
+  claim result.id == id and is_true_to(db, user.id, now, visit, result)
 
   SharedVisit {
     id,
@@ -92,6 +93,9 @@ fn sharers(db: State, user: User, visit: Visit) -> List<Sharer> {
 }
 
 fn candidates(db: State, user: User, now: Moment, visit: Visit) -> List<Candidate> {
+  claim all_fit(db, user.id, now, visit, result)
+  claim leave_none_out(db, user.id, now, visit, result)
+
   choices.for_visit(db, now, visit).map(((job, choice)) => Candidate {
     job_id: choice.deal.job_id,
     title: job.details.title,
@@ -99,4 +103,56 @@ fn candidates(db: State, user: User, now: Moment, visit: Visit) -> List<Candidat
     minutes: choice.deal.minutes,
     our_choice: if access.lives_in(db, user.id, job.household_id) { choice } else { none },
   })
+}
+
+// The street is shown the shares that are on the bills, the one that a newcomer would get, and just
+// the jobs that fit.
+pub spec fn is_true_to(
+  db: State,
+  user_id: Str,
+  now: Moment,
+  visit: Visit,
+  seen: SharedVisit,
+) -> Bool {
+  seen.sharers.size == visit.stops.size
+    and every place, sharer in seen.sharers {
+      sharer.household_id == visit.stops[place].household_id
+        and sharer.share == visit.shares()[place]
+    }
+    and (seen.next_share is none or seen.next_share == visit.next_share())
+    and all_fit(db, user_id, now, visit, seen.could_join)
+    and leave_none_out(db, user_id, now, visit, seen.could_join)
+}
+
+spec fn all_fit(db: State, user_id: Str, now: Moment, visit: Visit, listed: [Candidate]) -> Bool {
+  every candidate in listed {
+    any choice: Choice {
+      fitting.can_join(db, now, visit, choice.deal, choice.share)
+        and stands_for(db, user_id, candidate, choice.deal, choice.share)
+    }
+  }
+}
+
+spec fn leave_none_out(
+  db: State,
+  user_id: Str,
+  now: Moment,
+  visit: Visit,
+  listed: [Candidate],
+) -> Bool {
+  every deal: Deal {
+    every share: Usd {
+      if fitting.can_join(db, now, visit, deal, share) {
+        any candidate in listed { stands_for(db, user_id, candidate, deal, share) }
+      }
+    }
+  }
+}
+
+// The job's own household is given the deal to accept, and nobody else is given its price.
+spec fn stands_for(db: State, user_id: Str, candidate: Candidate, deal: Deal, share: Usd) -> Bool {
+  job = db.jobs.row(deal.job_id) else return false
+  if candidate.job_id != deal.job_id { return false }
+  if db.residents.row(user_id) != job.household_id { return candidate.our_choice is none }
+  candidate.our_choice is some(choice) and choice.deal == deal and choice.share == share
 }
