@@ -39,9 +39,12 @@ export mutation accept(edit db: State, edit tx: Tx, seen: Seen<Deal>, share: Usd
   quote = db.quotes.get((deal.job_id, deal.helper_id))
     else fail calls.invalid("That quote has been withdrawn.")
   seen.check_unchanged(Deal { ..deal, price: quote.price, minutes: quote.minutes })
-  if deal.terms.starts <= tx.now { fail calls.invalid("It's too late to book that visit.") }
 
   existing = db.find_visit(deal.helper_id, job.street_id, deal.terms)
+  if deal.terms.starts <= tx.now or (existing is some((_, found)) and found.has_begun(tx.now)) {
+    fail calls.invalid("It's too late to book that visit.")
+  }
+
   was = existing?.1 else new_visit(db, deal, quote, job.street_id)
   if was.share_after_joining(job.household_id) > share {
     fail calls.invalid(

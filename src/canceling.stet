@@ -17,7 +17,7 @@ export mutation take_off(edit db: State, edit tx: Tx, visit_id: Text, job_id: Te
   if job.visit_id != visit_id { fail calls.invalid("That job is no longer on this visit.") }
 
   was = access.visible_visit(db, tx.user_id, visit_id)
-  if tx.now >= was.terms.starts {
+  if was.has_begun(tx.now) {
     fail calls.invalid("The visit has started, so it's too late to take a job off.")
   }
 
@@ -59,6 +59,7 @@ pub fn retire_helper(edit db: State, edit tx: Tx, helper_id: Str) {
     invariant every other: Text {
       db.visits.row(other) == start.visits.row(other)
         or (start.visits.row(other) is some(was)
+          and not was.has_begun(tx.now)
           and db.visits.row(other) is some(off)
           and off.stops.is_empty()
           and off.helper_id == was.helper_id
@@ -66,7 +67,7 @@ pub fn retire_helper(edit db: State, edit tx: Tx, helper_id: Str) {
           and off.terms == was.terms)
     }
 
-    if db.visits.get(id) is some(visit) and visit.stage(tx.now) is :upcoming {
+    if db.visits.get(id) is some(visit) and not visit.has_begun(tx.now) {
       cancel(edit db, edit tx, id, visit)
     }
   }

@@ -1,15 +1,17 @@
 import calls { ExportCall }
 import test_tabs { css }
+import server/saved_state
 import server/scenarios { TestClient, wait }
 import ./account { signed_in }
 import ./answers
 import ./bills { SharedScene, shared_visit }
-import ./booking { accepting, book, choices_for, quoted_job }
+import ./booking { Deal, accepting, book, choices_for, quoted_job }
 import ./helpers { new_helper }
 import ./households { new_resident }
 import ./jobs
 import ./main { play }
 import ./people
+import ./visit_rules { booked_sample, offer }
 import ./visits
 
 with scenarios
@@ -97,4 +99,20 @@ test "disabling a helper withdraws their quotes, and calls off a visit unless it
     job = ann.send(Server.jobs.one(gate))
     expect (job.appointment is none) != has_started and job.quote_count == 0
   })
+}
+
+test "putting the clock back doesn't reopen a visit on which a job is done" {
+  var db = booked_sample(:done)
+  day_before = offer().starts - 24h
+  var anns = saved_state.fake_tx("ann", day_before), bos = saved_state.fake_tx("bo", day_before)
+  expect take_off(edit db, edit anns, "first", "ann-job") fails calls.CallError(e)
+    and e.message.contains("too late")
+
+  deal = Deal { job_id: "bo-job", helper_id: "sam", price: 25.00, minutes: 30, terms: offer() }
+  expect booking.accept(edit db, edit bos, Seen.of(deal), 20.00) fails calls.CallError(e)
+    and e.message.contains("too late")
+
+  var admins = saved_state.fake_tx("admin", day_before)
+  retire_helper(edit db, edit admins, "sam")
+  expect db.visits.get("first") == booked_sample(:done).visits.get("first")
 }

@@ -23,6 +23,7 @@ pub spec fn can_join(db: State, now: Moment, visit: Visit, deal: Deal, share: Us
     and visit.street_id == job.street_id
     and visit.terms == deal.terms
     and not visit.stops.is_empty()
+    and is_all_planned(visit)
     and taken + deal.minutes <= deal.terms.length
     and share == visit.share_after_joining(job.household_id)
 }
@@ -51,4 +52,11 @@ spec fn is_still_open(db: State, now: Moment, job: Job, deal: Deal) -> Bool {
     and quote.price == deal.price
     and quote.minutes == deal.minutes
     and now < deal.terms.starts
+}
+
+// This holds of any visit that hasn't started, unless the clock has been put back.
+spec fn is_all_planned(visit: Visit) -> Bool {
+  every stop in visit.stops {
+    not stop.is_paid and every booked in stop.bookings { booked.outcome is :planned }
+  }
 }

@@ -173,6 +173,16 @@ pub State is saved_state.Stored {
       visit_rules.places_are_kept(before, after),
     )
 
+    kept_turns = tx.keeps_rule(
+      "only the helper or the household says whether a job was done, in their turn",
+      visit_rules.answers_are_in_turn(before, after, tx),
+    )
+    proved require kept_turns
+
+    kept_answers =
+      tx.keeps_rule("the first answer is final", visit_rules.answers_are_final(before, after))
+    proved require kept_answers
+
     tx.guard_rule(
       "only the helper says who has paid",
       visit_rules.payments_are_the_helpers(before, after, tx),
@@ -195,11 +205,7 @@ pub State is saved_state.Stored {
     )
 
     // A proof can't follow that guard through a start, where `before` is empty.
-    was_empty = before.visits.size() == 0
-    starts_clear = not was_empty or visit_rules.all_are_clear(after)
-    checks.guard_rule("no saved visits clash", starts_clear)
-    proved require if checks.have_passed() { starts_clear }
-    proved require if was_empty and starts_clear { visit_rules.has_no_clash(after) }
+    if before.visits.size() == 0 { visit_rules.guard_all_visits(after, edit checks) }
 
     // So a claim may take it that the saved visits have no clash.
     proved require if visit_rules.has_no_clash(before) and checks.have_passed() {

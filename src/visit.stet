@@ -46,6 +46,12 @@ pub fn Visit.stage(self, now: Moment) -> Stage {
   if now < @terms.starts { :upcoming } else if now < @terms.ends() { :under_way } else { :over }
 }
 
+// A clock that's put back can't reopen a visit on which a job has an answer, or a bill is paid.
+pub fn Visit.has_begun(self, now: Moment) -> Bool {
+  now >= @terms.starts
+    or @stops.any(stop => stop.is_paid or stop.bookings.any(booking => booking.outcome != :planned))
+}
+
 pub fn Visit.bookings(self) -> List<Booking> { @stops.flat_map(stop => stop.bookings) }
 
 pub fn Visit.can_be_called_off(self) -> Bool {
@@ -58,7 +64,7 @@ pub fn Visit.is_settled(self) -> Bool { @stops.all(stop => stop.is_paid) }
 pub fn Visit.minutes_left(self) -> Int { @terms.length - @stops.sum(stop => stop.minutes()) }
 
 pub fn Visit.has_room(self, now: Moment, minutes: Minutes) -> Bool {
-  @stage(now) is :upcoming and minutes <= @minutes_left()
+  not @stops.is_empty() and not @has_begun(now) and minutes <= @minutes_left()
 }
 
 // How many households joined before this one, if it's on the visit.

@@ -81,6 +81,38 @@ pub fn places_are_kept(before: State, after: State) -> Bool {
   })
 }
 
+// The helper may say whether a job was done once the visit starts, and its household once it's
+// over.
+pub fn answers_are_in_turn(before: State, after: State, tx: Tx) -> Bool {
+  after.visits.all_changes(before.visits, (_, was, now) => {
+    visit = now else return true
+    visit.stops.all(stop => stop.bookings.all(booking => {
+      booking.outcome is :planned
+        or (was is some(earlier) and has_answer(earlier, booking))
+        or (tx.now >= visit.terms.starts and tx.user_id == visit.helper_id)
+        or (tx.now >= visit.terms.ends() and lives_in(before, tx.user_id, stop.household_id))
+    }))
+  })
+}
+
+// Calling a visit off drops the jobs that weren't done along with the rest.
+pub fn answers_are_final(before: State, after: State) -> Bool {
+  after.visits.all_changes(before.visits, (_, was, now) => {
+    (some(earlier), some(visit)) = (was, now) else return true
+    earlier.stops.all(stop => stop.bookings.all(booking => {
+      booking.outcome is :planned
+        or has_answer(visit, booking)
+        or (booking.outcome is :not_done and visit.stops.is_empty())
+    }))
+  })
+}
+
+fn has_answer(visit: Visit, booking: Booking) -> Bool {
+  visit.stops.any(stop => stop.bookings.any(other => {
+    other.job_id == booking.job_id and other.outcome == booking.outcome
+  }))
+}
+
 pub fn payments_are_the_helpers(before: State, after: State, tx: Tx) -> Bool {
   after.visits.all_changes(
     before.visits,
@@ -136,7 +168,13 @@ pub fn helpers_are_in_one_place(before: State, after: State) -> Bool {
   })
 }
 
-pub fn all_are_clear(db: State) -> Bool {
+pub fn guard_all_visits(db: State, edit checks: saved_state.Checks) {
+  claim if checks.have_passed() { has_no_clash(db) }
+
+  checks.guard_rule("no saved visits clash", all_are_clear(db))
+}
+
+fn all_are_clear(db: State) -> Bool {
   claim if result { has_no_clash(db) }
 
   for (id, visit) in db.visits.all().to_list() {

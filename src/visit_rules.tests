@@ -2,9 +2,9 @@
 import ../share/terms { Terms }
 import ./rules { broken_rule, sample }
 import ./state { Quote }
-import ./visit { Stop }
+import ./visit { Outcome, Stop }
 
-fn offer() -> Terms {
+pub fn offer() -> Terms {
   Terms { starts: Moment.epoch() + 24h, length: 120, fee: 40.00 }
 }
 
@@ -27,18 +27,38 @@ fn force(
 }
 
 // Sam has quoted for every job, and Ann's is on the visit "first", which is a day away.
-fn objection(user_id: Str, after: Duration = 0s, make_edit: fn(edit State)) -> Text? {
+pub fn booked_sample(outcome: Outcome = :planned) -> State {
   var db = sample()
   for name in ["ann", "bo", "cy"] {
     db.quotes.put(("{name}-job", "sam"), Quote { price: 25.00, minutes: 30, offer: offer() })
   }
 
-  force(edit db, "first", "ann")
-  broken_rule(db, saved_state.fake_tx(user_id, Moment.epoch() + after), make_edit)
+  force(edit db, "first", "ann", Booking { ..booking_for("ann"), outcome })
+  if outcome is :not_done { db.reopen("ann-job") }
+  db
 }
 
-fn objection_to_visit(user_id: Str, after: Duration = 0s, make_edit: fn(edit Visit)) -> Text? {
-  objection(user_id, after, db => { _ = db.visits.update("first", make_edit) })
+// `answer` is what had been said of Ann's job before the edit.
+fn objection(
+  user_id: Str,
+  after: Duration = 0s,
+  answer: Outcome = :planned,
+  make_edit: fn(edit State),
+) -> Text? {
+  broken_rule(
+    booked_sample(answer),
+    saved_state.fake_tx(user_id, Moment.epoch() + after),
+    make_edit,
+  )
+}
+
+fn objection_to_visit(
+  user_id: Str,
+  after: Duration = 0s,
+  answer: Outcome = :planned,
+  make_edit: fn(edit Visit),
+) -> Text? {
+  objection(user_id, after, answer, db => { _ = db.visits.update("first", make_edit) })
 }
 
 test "a visit's terms are those that were offered, and never change" {
@@ -99,6 +119,38 @@ test "a newcomer can't go ahead of those who joined earlier" {
   })
 
   expect jumping_ahead == "households stay in the order that they joined"
+}
+
+test "the helper answers from the start, the household from the end, and a neighbor never" {
+  rule = "only the helper or the household says whether a job was done, in their turn"
+  outcome = each(Outcome.done, :not_done)
+  (user_id, turn) = each(("sam", 24h), ("ann", 26h))
+  expect objection(user_id, after: turn, db => set_outcome(edit db, outcome)) is none
+  expect objection(user_id, after: turn - 1ms, db => set_outcome(edit db, outcome)) == rule
+  expect objection("bo", after: turn, db => set_outcome(edit db, outcome)) == rule
+}
+
+test "an answer is never changed or taken back, and a job that's done is never called off" {
+  rule = "the first answer is final"
+  for (answer, second) in [
+    (Outcome.done, Outcome.not_done),
+    (:not_done, :done),
+    (:done, :planned),
+    (:not_done, :planned),
+  ] {
+    for user_id in ["sam", "ann"] {
+      expect objection(user_id, 26h, answer, db => set_outcome(edit db, second)) == rule
+    }
+  }
+
+  expect objection("sam", 26h, :done, empty_the_visit) == rule
+  expect objection("sam", 26h, :not_done, empty_the_visit) is none
+}
+
+fn set_outcome(edit db: State, outcome: Outcome) {
+  _ = db.visits.update("first", visit => { visit.stops[0].bookings[0].outcome = outcome })
+  _ = db.jobs.update("ann-job", job => { job.visit_id = "first" })
+  if outcome is :not_done { db.reopen("ann-job") }
 }
 
 test "only the helper says who has paid" {
