@@ -183,10 +183,11 @@ pub State is saved_state.Stored {
       tx.keeps_rule("the first answer is final", visit_rules.answers_are_final(before, after))
     proved require kept_answers
 
-    tx.guard_rule(
+    kept_payments = tx.keeps_rule(
       "only the helper says who has paid",
       visit_rules.payments_are_the_helpers(before, after, tx),
     )
+    proved require kept_payments
   }
 
   // These are checked after every change too, and on all the rows when a new release starts.
@@ -198,6 +199,10 @@ pub State is saved_state.Stored {
     checks.guard_rule(
       "a job is on one visit at a time",
       visit_rules.jobs_are_charged_once(before, after),
+    )
+    checks.guard_rule(
+      "each household on a visit has a job, and no job is listed twice",
+      visit_rules.stops_have_distinct_jobs(before, after),
     )
     checks.guard_rule(
       "a helper is never booked in two places at once",

@@ -37,11 +37,12 @@ pub fn bookings_are_as_quoted(before: State, after: State, tx: Tx) -> Bool {
   })
 }
 
-// The one exception is when the whole visit is called off, by its helper or by staff.
+// The one exception is when the whole visit is called off, by its helper or, in time, by staff.
 pub fn bookings_are_kept(before: State, after: State, tx: Tx) -> Bool {
   after.visits.all_changes(before.visits, (_, was, now) => {
     (some(earlier), some(visit)) = (was, now) else return true
-    if visit.stops.is_empty() and (tx.user_id == visit.helper_id or tx.role >= Role.staff.rank()) {
+    is_staff_in_time = tx.role >= Role.staff.rank() and tx.now < visit.terms.starts
+    if visit.stops.is_empty() and (tx.user_id == visit.helper_id or is_staff_in_time) {
       return true
     }
 
@@ -113,16 +114,28 @@ fn has_answer(visit: Visit, booking: Booking) -> Bool {
   }))
 }
 
+// A bill is marked paid only once all its jobs have an answer, and then can't drop off the visit.
 pub fn payments_are_the_helpers(before: State, after: State, tx: Tx) -> Bool {
-  after.visits.all_changes(
-    before.visits,
-    (_, was, now) => now?.helper_id == tx.user_id or who_has_paid(was) == who_has_paid(now),
-  )
+  after.visits.all_changes(before.visits, (_, was, now) => {
+    visit = now else return false
+    is_helper = visit.helper_id == tx.user_id
+    may_mark = visit.stops.all(stop => {
+      not stop.is_paid
+        or (was is some(earlier) and has_bill(earlier, stop.household_id, is_paid: true))
+        or (is_helper and stop.bookings.all(booking => booking.outcome is :done | :not_done))
+    })
+
+    earlier = was else return may_mark
+    may_mark and earlier.stops.all(stop => {
+      not stop.is_paid
+        or has_bill(visit, stop.household_id, is_paid: true)
+        or (is_helper and has_bill(visit, stop.household_id, is_paid: false))
+    })
+  })
 }
 
-fn who_has_paid(visit: Visit?) -> List<Text> {
-  stops = visit?.stops else return []
-  stops.filter(stop => stop.is_paid).map(stop => stop.household_id)
+fn has_bill(visit: Visit, household_id: Str, is_paid: Bool) -> Bool {
+  visit.stops.any(stop => stop.household_id == household_id and stop.is_paid == is_paid)
 }
 
 // ## Invariants
@@ -133,6 +146,16 @@ pub fn households_have_one_share(before: State, after: State) -> Bool {
     visit => visit.stops.map(stop => stop.household_id),
     ids => Set.of(ids).size == ids.size,
   )
+}
+
+// The rules above find a household by its jobs, and a job by its id. So they would miss a household
+// that was billed a share for no job, or a second answer on a second copy of a job.
+pub fn stops_have_distinct_jobs(before: State, after: State) -> Bool {
+  after.visits.all_changes(before.visits, (_, _, now) => {
+    visit = now else return true
+    ids = visit.bookings().map(booking => booking.job_id)
+    Set.of(ids).size == ids.size and visit.stops.all(stop => not stop.bookings.is_empty())
+  })
 }
 
 // A job names one visit. That one charges for it once, and no other does at all.

@@ -153,8 +153,51 @@ fn set_outcome(edit db: State, outcome: Outcome) {
   if outcome is :not_done { db.reopen("ann-job") }
 }
 
-test "only the helper says who has paid" {
-  expect objection_to_visit("sam", visit => { visit.stops[0].is_paid = true }) is none
-  expect objection_to_visit("ann", visit => { visit.stops[0].is_paid = true })
-    == "only the helper says who has paid"
+test "only the helper says who has paid, and only once their jobs have an answer" {
+  rule = "only the helper says who has paid"
+  expect objection_to_visit("sam", 26h, each(:done, :not_done), mark_paid) is none
+  expect objection_to_visit("ann", 26h, :done, mark_paid) == rule
+  expect objection_to_visit("sam", 26h, :planned, mark_paid) == rule
+}
+
+fn mark_paid(edit visit: Visit) { visit.stops[0].is_paid = true }
+
+test "only the helper marks a bill unpaid, and nobody calls a paid one off" {
+  rule = "only the helper says who has paid"
+  var paid = booked_sample(:not_done)
+  _ = paid.visits.update("first", mark_paid)
+  user_id = each("sam", "ann")
+  unmarking = broken_rule(paid, saved_state.fake_tx(user_id, offer().ends()), db => {
+    _ = db.visits.update("first", visit => { visit.stops[0].is_paid = false })
+  })
+
+  expect unmarking == if user_id == "sam" { none } else { some(rule) }
+  expect broken_rule(paid, saved_state.fake_tx("sam", offer().ends()), empty_the_visit) == rule
+}
+
+test "staff call a visit off only before it starts" {
+  in_time = saved_state.fake_tx("clerk", offer().starts - 1ms, Role.staff.rank())
+  expect broken_rule(booked_sample(), in_time, empty_the_visit) is none
+  late = saved_state.fake_tx("clerk", offer().starts, Role.staff.rank())
+  expect broken_rule(booked_sample(), late, empty_the_visit)
+    == "a job is taken off only by its household, in time"
+}
+
+test "nobody is billed a share for no job, or for a second copy of one that wasn't done" {
+  rule = "each household on a visit has a job, and no job is listed twice"
+  expect objection_to_visit("ann", visit => visit.stops.push(Stop {
+    household_id: "bo-home",
+    bookings: [],
+  })) == rule
+
+  second_answer = objection("sam", 26h, :not_done, db => {
+    _ = db.visits.update("first", visit => visit.stops[0].bookings.push(Booking {
+      ..booking_for("ann"),
+      outcome: :done,
+    }))
+
+    _ = db.jobs.update("ann-job", job => { job.visit_id = "first" })
+  })
+
+  expect second_answer == rule
 }
