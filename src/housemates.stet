@@ -70,9 +70,17 @@ fn close(edit db: State, home: Home) {
   spec start = db
   for (job_id, job) in access.jobs_of(db, home) {
     invariant rules.only_removes_quotes(start, db)
+    invariant every key: (Text, Text) {
+      db.quotes.row(key) == start.quotes.row(key) or start.jobs.row(key.0)?.household_id == home.id
+    }
+
     invariant every id: Text {
       db.jobs.row(id) == start.jobs.row(id)
-        or (db.jobs.row(id) is none and start.jobs.row(id)?.household_id == home.id)
+        or (db.jobs.row(id) is none
+          and start.jobs.row(id) is some(was)
+          and was.household_id == home.id
+          and was.visit_id is none
+          and db.quotes.count_in(:under(id)) == 0)
     }
 
     if job.visit_id is not none { continue }

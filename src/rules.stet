@@ -58,9 +58,22 @@ pub fn jobs_are_own(before: State, after: State, tx: Tx) -> Bool {
   })
 }
 
+// A helper is never held to a price for a job that they didn't see.
+pub fn quotes_match_jobs(before: State, after: State) -> Bool {
+  after.jobs.all_changes(before.jobs, (id, was, now) => {
+    job = was else return true
+    now?.details == job.details or (job.visit_id is none and after.quotes.count_under(id) == 0)
+  })
+}
+
+// A quote also goes when its household changes the job, or staff disable its helper.
 pub fn quotes_are_own(before: State, after: State, tx: Tx) -> Bool {
-  after.quotes.all_changes(before.quotes, ((_, helper_id), _, now) => {
-    now is none or (helper_id == tx.user_id and before.helpers.has(helper_id))
+  after.quotes.all_changes(before.quotes, ((job_id, helper_id), _, now) => {
+    if helper_id == tx.user_id and before.helpers.has(helper_id) { return true }
+    now is none
+      and (tx.role >= Role.staff.rank()
+        or (before.jobs.get(job_id) is some(job)
+          and lives_in(before, tx.user_id, job.household_id)))
   })
 }
 

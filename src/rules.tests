@@ -5,6 +5,7 @@ import server/private_rows { Private }
 import ../share/job_details { JobDetails }
 import ../share/words { Title }
 import ./state { Doorstep, Helper, Household, Invitation, Job, Profile, Quote, Street }
+import ./visit_rules { booked_sample }
 
 // Ann and Bo live on Elm Street, and Cy on Oak Lane. Each has a household and a job, whose ids are
 // like "ann-home" and "ann-job". Sam is a helper.
@@ -86,6 +87,38 @@ test "only a helper can set their quotes" {
   quote = Quote { price: 1.00, minutes: 5, offer: none }
   expect is_allowed("sam", db => db.quotes.put(("ann-job", "sam"), quote))
   expect not is_allowed("ann", db => db.quotes.put(("ann-job", each("sam", "ann")), quote))
+}
+
+fn is_allowed_once_quoted(user_id: Str, role: Int = 0, make_edit: fn(edit State)) -> Bool {
+  var db = sample()
+  db.quotes.put(("ann-job", "sam"), Quote { price: 1.00, minutes: 5, offer: none })
+  broken_rule(db, saved_state.fake_tx(user_id, Moment.epoch(), role), make_edit) is none
+}
+
+fn remove_quote(edit db: State) { db.quotes.remove(("ann-job", "sam")) }
+
+test "a quote is removed only by its helper, its job's household or staff" {
+  expect is_allowed_once_quoted(each("sam", "ann"), remove_quote)
+  expect is_allowed_once_quoted("bo", Role.staff.rank(), remove_quote)
+  expect not is_allowed_once_quoted("bo", remove_quote)
+}
+
+test "a job changes only while it's open, and loses its quotes" {
+  edited = job_for("ann", "elm", title: "Fence")
+  expect is_allowed_once_quoted("ann", db => {
+    db.jobs.put("ann-job", edited)
+    remove_quote(edit db)
+  })
+
+  expect not is_allowed_once_quoted("ann", db => db.jobs.put("ann-job", edited))
+  expect not is_allowed_once_quoted("ann", db => db.jobs.remove("ann-job"))
+
+  once_booked = broken_rule(booked_sample(), saved_state.fake_tx("ann", Moment.epoch()), db => {
+    db.jobs.put("ann-job", Job { ..edited, visit_id: "first" })
+    remove_quote(edit db)
+  })
+
+  expect once_booked == "a job changes only while it's open, and loses its quotes"
 }
 
 test "only a household decides who is in it" {

@@ -127,10 +127,11 @@ pub State is saved_state.Stored {
     )
     proved require kept_homes
 
-    tx.guard_rule(
+    kept_residents = tx.keeps_rule(
       "only a household decides who is in it",
       rules.moves_are_allowed(before, after, tx),
     )
+    proved require kept_residents
 
     kept_streets =
       tx.keeps_rule("a household stays on its street", rules.streets_are_fixed(before, after))
@@ -145,6 +146,12 @@ pub State is saved_state.Stored {
     kept_quotes =
       tx.keeps_rule("only a helper can set their quotes", rules.quotes_are_own(before, after, tx))
     proved require kept_quotes
+
+    kept_details = tx.keeps_rule(
+      "a job changes only while it's open, and loses its quotes",
+      rules.quotes_match_jobs(before, after),
+    )
+    proved require kept_details
 
     kept_terms =
       tx.keeps_rule("a visit's terms never change", visit_rules.terms_are_fixed(before, after))

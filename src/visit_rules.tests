@@ -102,7 +102,9 @@ test "nobody is charged twice, for a job or for the fee" {
   expect objection("ann", db => force(edit db, "second", "ann")) == once
   expect objection_to_visit("ann", visit => visit.stops[0].bookings.push(booking_for("ann")))
     == once
-  expect objection("ann", db => db.jobs.remove("ann-job")) == once
+  expect objection("ann", db => db.reopen("ann-job")) == once
+  expect objection("ann", db => db.jobs.remove("ann-job"))
+    == "a job changes only while it's open, and loses its quotes"
   expect objection("ann", db => force(edit db, "first", "ann"))
     == "a household has one share of a fee"
 }
