@@ -1,19 +1,21 @@
 import calls { Edit }
 import server/access_test { Customer }
-import server/scenarios { Reply, TestClient, anonymous, wait }
+import server/scenarios { Reply, TestClient, anonymous, checkpoint, wait }
 import server/two_worlds
 import ../share/money { Price }
 import ../share/terms { Terms }
-import ./account { joined, signed_in }
+import ./account { joined, mailed_code, signed_in }
 import ./bills
 import ./booking { accepting, book, quoted_job }
+import ./canceling
 import ./helpers { Profile, new_helper }
-import ./households { home_details, new_resident }
+import ./households { HomeDetails, home_details, new_resident }
 import ./housemates { new_housemate }
 import ./jobs { post_job }
 import ./main { play }
 import ./people { invited }
 import ./quotes { send_quote, tuesday }
+import ./reset
 import ./settling
 
 // This fails if a user can see or change what's another's, or use what's only for staff. It finds
@@ -36,26 +38,47 @@ test "only staff can tell what a member's email address is" with scenarios {
   set_time_limit(5m)
   two_worlds.run(play, worlds => {
     (admin, (bo, _)) = (signed_in("admin"), invited("bo"))
+    outsiders = [bo, anonymous()]
+    codes = take_in_lodger(new_resident("Cy"))
     _ = worlds.secretly_either(
       owner: admin,
-      outsiders: [bo, anonymous()],
+      outsiders: outsiders,
       () => admin.post_call(Server.people.invite("Ann", "ann@example.com", :member)),
       () => admin.post_call(Server.people.invite("Ann", "amy@example.com", :member)),
     )
+
+    try_to_get_in(outsiders, codes)
   })
 }
 
-test "neither a neighbor nor a browsing helper can tell a household's number" with scenarios {
+test "no neighbor, browsing helper or admin can tell how to find a household" with scenarios {
   set_time_limit(5m)
   two_worlds.run(play, worlds => {
-    (ann, was) = (new_resident("Ann"), home_details("Ann"))
+    (ann, bo, tess) = (new_resident("Ann"), new_resident("Bo"), new_helper("Tess"))
+    (gate, shelf) = (quoted_job(ann, tess, "Gate", 30), quoted_job(bo, tess, "Shelf", 10))
+    (visit_id, _, _) = (book(ann, gate), book(bo, shelf), post_job(ann, "Tap"))
+    outsiders = [bo, new_helper("Sam"), signed_in("admin")]
+    (codes, was) = (take_in_lodger(ann), home_details("Ann"))
     _ = worlds.secretly_either(
       owner: ann,
-      outsiders: [new_resident("Bo"), new_helper("Sam")],
-      () => ann.post_call(Server.households.update(Edit.of(was, home_details("Ann", "31")))),
-      () => ann.post_call(Server.households.update(Edit.of(was, home_details("Ann", "47")))),
+      outsiders: outsiders,
+      () => ann.post_call(Server.households.update(Edit.of(was, details_at(31)))),
+      () => ann.post_call(Server.households.update(Edit.of(was, details_at(47)))),
     )
+
+    try_to_get_in(outsiders, codes)
+    for outsider in outsiders {
+      _ = outsider.post_call(Server.canceling.take_off(visit_id, gate))
+    }
   })
+}
+
+fn details_at(number: u8) -> HomeDetails {
+  HomeDetails {
+    ..home_details("Ann", "{number}"),
+    phone: "555-01{number}",
+    directions: "The key safe opens with {number}.",
+  }
 }
 
 test "neither a neighbor nor a rival helper can tell a price, quoted or booked" with scenarios {
@@ -64,13 +87,42 @@ test "neither a neighbor nor a rival helper can tell a price, quoted or booked" 
     (ann, bo, sam) = (new_resident("Ann"), new_resident("Bo"), new_helper("Sam"))
     _ = book(bo, quoted_job(bo, sam, "Shelf", 10))
     job_ids = [post_job(ann, "Gate"), post_job(ann, "Tap")]
+    (outsiders, codes) = ([bo, new_helper("Tess")], take_in_lodger(ann))
     _ = worlds.secretly_either(
       owner: ann,
-      outsiders: [bo, new_helper("Tess")],
+      outsiders: outsiders,
       () => quote_and_book_one(sam, ann, job_ids, 31.00),
       () => quote_and_book_one(sam, ann, job_ids, 47.00),
     )
+
+    try_to_get_in(outsiders, codes)
   })
+}
+
+// The two codes by which a lodger got their account and moved in. Neither should work again.
+data UsedCodes { password: Text, household: Text }
+
+fn take_in_lodger(resident: TestClient) -> UsedCodes {
+  since = checkpoint()
+  signed_in("admin").send(Server.people.invite("Lodger", "lodger@example.com", :member))
+  codes = UsedCodes {
+    password: mailed_code("lodger", since),
+    household: resident.send(Server.housemates.new_code()),
+  }
+
+  anonymous().send(Server.reset.set_password(codes.password, "a-password"))
+  signed_in("lodger").send(Server.housemates.move_in(codes.household))
+  codes
+}
+
+// two_worlds can't make up a code, so each outsider tries those that once led into the household.
+fn try_to_get_in(outsiders: [TestClient], codes: UsedCodes) {
+  for outsider in outsiders {
+    expect outsider.send(Server.reset.set_password(codes.password, "a-stolen-password")) fails e
+      and e.kind is :invalid
+    expect outsider.send(Server.housemates.move_in(codes.household)) fails e
+      and e.kind is :invalid | :signed_out
+  }
 }
 
 fn quote_and_book_one(
@@ -106,6 +158,7 @@ fn set_up_users(name: Str) -> Customer {
   ((clerk, _), (leaver, leaver_id)) =
     (invited("clerk-{name}", :staff), invited("left-{name}", :staff))
 
+  leaver.send(Server.housemates.move_in(user.send(Server.housemates.new_code())))
   partner = new_housemate(user, "partner-{name}")
   finish_a_visit(user, helper, name)
   _ = book(user, quoted_job(user, helper, "Gate of {name}", 30))
