@@ -111,6 +111,10 @@ pub fn quotes_on(db: State, user_id: Str, job_id: Str) -> List<(Text, Quote)> {
 // A visit is seen by its helper, and by everyone who lives on its street. Lists are by date.
 
 pub fn visible_visit(db: State, user_id: Str, id: Str) -> Visit {
+  claim succeeds
+    == (db.visits.row(id) is some(saved)
+      and (saved.helper_id == user_id or street_of(db, user_id) == saved.street_id))
+
   if db.visits.get(id) is some(visit)
       and (visit.helper_id == user_id or find_home(db, user_id)?.street_id == visit.street_id) {
     return visit
@@ -153,8 +157,14 @@ pub fn own_visits(db: State, user_id: Str) -> List<(Text, Visit)> {
   db.visits_by(user_id).sorted_by(((_, visit)) => visit.terms.starts)
 }
 
-pub fn may_see_bill(db: State, user_id: Str, visit: Visit, stop: Stop) -> Bool {
-  visit.helper_id == user_id or lives_in(db, user_id, stop.household_id)
+// Returns the places of the stops whose bills the user may see.
+pub fn visible_bills(db: State, user_id: Str, visit: Visit) -> List<Size> {
+  places_for(visit, is_helper: visit.helper_id == user_id, db.residents.get(user_id))
+}
+
+fn places_for(visit: Visit, is_helper: Bool, home_id: Text?) -> List<Size> {
+  places = List.filled_by(visit.stops.size, place => Size(place))
+  places.filter(place => is_helper or home_id == visit.stops[place].household_id)
 }
 
 // Returns none if the user may say whether this stop's jobs were done.

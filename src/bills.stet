@@ -42,25 +42,26 @@ export query on_visit(user: User, db: State, now: Now, id: Text) -> List<Bill> {
   }
 
   visit = access.visible_visit(db, user.id, id)
-  var bills = List<Bill>()
-  for place, stop in visit.stops {
-    if not access.may_see_bill(db, user.id, visit, stop) { continue }
+  places = access.visible_bills(db, user.id, visit)
+  places.map(place => bill_at(db, user, now, id, visit, place))
+}
 
-    bills.push(Bill {
-      household_id: stop.household_id,
-      household: households.name_of(db, stop.household_id),
-      expected: visit.expected_at(place),
-      contact: contact(db, user, id, visit, stop.household_id),
-      lines: stop.bookings.map(booking => line_for(db, booking)),
-      share: visit.shares()[place],
-      total: visit.total_at(place),
-      is_final: stop.is_final(),
-      is_paid: stop.is_paid,
-      may_record: access.why_not_record(db, user.id, now, visit, stop) is none,
-    })
+pub fn bill_at(db: State, user: User, now: Moment, id: Str, visit: Visit, place: Size) -> Bill {
+  claim is_right(result, visit, place)
+
+  stop = visit.stops[place]
+  Bill {
+    household_id: stop.household_id,
+    household: households.name_of(db, stop.household_id),
+    expected: visit.expected_at(place),
+    contact: contact(db, user, id, visit, stop.household_id),
+    lines: stop.bookings.map(booking => line_for(db, booking)),
+    share: visit.shares()[place],
+    total: visit.total_at(place),
+    is_final: stop.is_final(),
+    is_paid: stop.is_paid,
+    may_record: access.why_not_record(db, user.id, now, visit, stop) is none,
   }
-
-  bills
 }
 
 spec fn is_for(db: State, user_id: Str, visit: Visit, place: Int) -> Bool {

@@ -13,12 +13,19 @@ import server/http
 import server/private_rows
 import server/saved_state
 import ./access
+import ./bills
+import ./households
 import ./people
+import ./privacy
 import ./routes
 import ./state { database }
 
 // Only access.stet can look inside a private row, and it claims who it does that for.
 claim never uses private_rows.read_as except [access.doorstep, access.doorstep_on_visit]
+
+// Those are reached only from the exports that privacy.stet proves to keep a doorstep secret.
+claim never uses access.doorstep except [households.ours, households.update]
+claim never uses access.doorstep_on_visit except [bills.on_visit]
 
 fn main() {
   system.private_file_modes()  // so that this machine's other users can't read what it saves
