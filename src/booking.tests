@@ -11,6 +11,7 @@ import ./jobs { post_job }
 import ./main { play }
 import ./quotes { request_for, send_quote, tuesday }
 import ./board
+import ./visits
 
 with scenarios
 
@@ -58,7 +59,7 @@ test "the first accepted quote creates a visit, which only the jobs that fit can
 test "of three residents who go for the last minutes together, just one gets them" {
   play(() => {
     (ann, sam) = (new_resident("Ann"), new_helper("Sam"))
-    _ = book(ann, quoted_job(ann, sam, "Gate", 90))
+    visit_id = book(ann, quoted_job(ann, sam, "Gate", 90))
     rivals = ["Bo", "Cy", "Di"].map(name => new_resident(name))
     tries = rivals.map(rival => accepting(rival, quoted_job(rival, sam, "Tap", 20)))
     simulate(only: [], () => {
@@ -68,6 +69,9 @@ test "of three residents who go for the last minutes together, just one gets the
         reply => reply.contains("now has 10 minutes left, and your job needs 20")
       ) == 2
     })
+
+    shown = ann.send(Server.visits.one(visit_id))
+    expect shown.minutes_left == 10 and shown.sharers.map(sharer => sharer.share) == [20.00, 20.00]
   })
 }
 
