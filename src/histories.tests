@@ -1,0 +1,125 @@
+// It's proved that `accept` takes whatever is on offer, but not that the rules which are only
+// checked will then let it be saved. So this plays out generated histories of a street with the
+// real mutations, and expects that no rule ever objects to one that they allowed.
+import calls { Seen }
+import server/saved_state { Tx }
+import ../share/terms { Terms }
+import ./booking
+import ./canceling { Roster }
+import ./choices
+import ./quotes { Request }
+import ./rules { sample }
+import ./settling
+import ./state { Job, Quote, State }
+import ./visit { Visit }
+
+// Ann has two jobs. Bo is her neighbor, and Cy is on another street.
+table Task | job_id: Str | resident: Str | minutes: Int {
+  gate     | "ann-job"   | "ann"         | 60
+  lamp     | "ann-lamp"  | "ann"         | 30
+  tap      | "bo-job"    | "bo"          | 60
+  shelf    | "cy-job"    | "cy"          | 30
+}
+
+type Hours = Int where 1 <= it <= 4
+
+type Step =
+  | quote(Task, starts_in: Hours)
+  | accept(Task, is_last_choice: Bool)
+  | take_off(Task)
+  | record(Task, is_done: Bool, by_helper: Bool)
+  | set_paid(Task, is_paid: Bool)
+  | call_off(Task)
+  | wait(Hours)
+  | put_clock_back(Hours)
+
+type Street { db: State, now: Moment }
+
+// The steps come in rounds, since one generated list is seldom long enough to reach a bill.
+test "every choice that's shown can be saved, and so can whatever else a mutation allows" (
+  rounds: List<List<Step>>,
+) {
+  var street = Street { db: sample(), now: Clock.now().round_down(1h) }
+  street.db.jobs.put(Task.lamp.job_id, street.job(:gate))
+  for task in Task.all { street.play(:quote(task, 2)) }
+  for step in rounds.flat_map(round => round) {
+    street.play(step) catch _ {
+      // Any other step may come at the wrong time, but this one only accepts what's shown.
+      expect step is not :accept(_, _)
+    }
+  }
+}
+
+fn Street.play(edit self, step: Step) {
+  match step {
+    :quote(task, hours) => @quote(task, @now + 1h * hours)
+    :accept(task, is_last_choice) => @accept(task, is_last_choice)
+    :take_off(task) => {
+      visit_id = @job(task).visit_id else return
+      @change(
+        task.resident,
+        (db, tx) => canceling.take_off(edit db, edit tx, visit_id, task.job_id),
+      )
+    }
+    :record(task, is_done, by_helper) => {
+      visit_id = @job(task).visit_id else return
+      @change(if by_helper { "sam" } else { task.resident }, (db, tx) => {
+        settling.record(edit db, edit tx, visit_id, task.job_id, is_done)
+      })
+    }
+    :set_paid(task, is_paid) => {
+      (visit_id, _) = @latest_visit(task) else return
+      @change("sam", (db, tx) => {
+        settling.set_paid(edit db, edit tx, visit_id, "{task.resident}-home", is_paid)
+      })
+    }
+    :call_off(task) => {
+      (visit_id, visit) = @latest_visit(task) else return
+      roster = Roster { visit_id, household_ids: visit.stops.map(stop => stop.household_id) }
+      @change("sam", (db, tx) => canceling.call_off(edit db, edit tx, Seen.of(roster)))
+    }
+    :wait(hours) => @now += 1h * hours
+    :put_clock_back(hours) => @now -= 1h * hours
+  }
+}
+
+fn Street.quote(edit self, task: Task, starts: Moment) {
+  request = Request {
+    job_id: task.job_id,
+    details: @job(task).details,
+    quote: @db.quotes.get((task.job_id, "sam")),
+  }
+
+  quote = Quote {
+    price: 25.00,
+    minutes: task.minutes,
+    offer: Terms { starts, length: 120, fee: 40.01 },
+  }
+
+  @change("sam", (db, tx) => quotes.send(edit db, edit tx, Seen.of(request), quote))
+}
+
+fn Street.accept(edit self, task: Task, is_last_choice: Bool) {
+  quote = @db.quotes.get((task.job_id, "sam")) else return
+  shown = choices.for_quote(@db, @now, task.job_id, @job(task), "sam", quote)
+  choice = (if is_last_choice { shown.last() } else { shown.first() }) else return
+  @change(task.resident, (db, tx) => {
+    _ = booking.accept(edit db, edit tx, Seen.of(choice.deal), choice.share)
+  })
+}
+
+fn Street.change<E>(edit self, user_id: Str, mutate: fn(edit State, edit Tx) fails E) {
+  @now += 1ms  // Two fake transactions at the same time would make the same ids.
+  var after = copy @db, tx = saved_state.fake_tx(user_id, @now)
+  mutate(edit after, edit tx)
+  saved_state.run_rules(@db, after, edit tx)
+  expect tx.broken_rule.map(rule => "{rule}") == none
+  @db = after
+}
+
+fn Street.job(self, task: Task) -> Job { @db.jobs.get(task.job_id) else never }
+
+// This finds a visit even if the job wasn't done there, and so has reopened.
+fn Street.latest_visit(self, task: Task) -> (Text, Visit)? {
+  @db.visits_by("sam").last_where(((_, visit)) => visit.find_job(task.job_id) is not none)
+}
