@@ -164,6 +164,11 @@ pub fn Visit.add(edit self, household_id: Str, take booking: Booking) -> Bool {
       and (stop.household_id == household_id or identical(@stops[place], stop))
   }
 
+  // A new household lowers every share, unless the fee is only a few cents.
+  claim if @stops.size > (old @stops).size and @terms.fee.units >= @stops.size * @stops.size {
+    every place in 0..(old @stops).size { @shares()[place] < (old @shares())[place] }
+  }
+
   if booking.minutes > @minutes_left() { return false }
   match @place_of(household_id) {
     some(place) => @stops[place].bookings.push(booking)
