@@ -10,6 +10,7 @@ import ./households { new_resident }
 import ./jobs
 import ./main { play }
 import ./our_street
+import ./settling
 
 with scenarios
 
@@ -86,5 +87,24 @@ test "the last resident can leave once nothing is booked, and their jobs go too"
     expect tab.is_visible("Where do you live?")
     street = bo.send(Server.our_street.overview()) else never
     expect street.household_count == 1 and street.waiting.is_empty()
+  })
+}
+
+test "when the last resident leaves, their address is kept only if a helper is still owed" {
+  play(() => {
+    (ann, sam) = (new_resident("Ann"), new_helper("Sam"))
+    gate = quoted_job(ann, sam, "Gate", 30)
+    visit_id = book(ann, gate)
+    wait(26h)
+    sam.send(Server.settling.record(visit_id, gate, true))
+    household_id = copy sam.send(Server.bills.on_visit(visit_id))[0].household_id
+    has_paid = each(false, true)
+    sam.send(Server.settling.set_paid(visit_id, household_id, has_paid))
+
+    ann.send(Server.housemates.move_out(id_of(ann)))
+    sam.send(Server.settling.set_paid(visit_id, household_id, false))
+    [bill] = sam.send(Server.bills.on_visit(visit_id)) else never
+    expect bill.total == 70.00
+    expect bill.contact.address == if has_paid { "" } else { "12 Elm Street" }
   })
 }

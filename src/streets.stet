@@ -62,3 +62,6 @@ test "a street is the same however it's spelled, but only in the same town" {
   expect id_of(Place { name: "Elm Road", town: "Millbrook" }) != elm
   expect id_of(Place { name: "Elm Street", town: "Oakham" }) != elm
 }
+
+expect id_of(Place { name: "St Rd Ave Ln Dr Ct Pl Blvd", town: "Oakham" })
+  == "oakham, street road avenue lane drive court place boulevard"

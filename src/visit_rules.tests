@@ -85,6 +85,19 @@ test "a job is booked only by its household, on its street, in time and as quote
   expect objection_to_visit("sam", visit => { visit.stops[0].bookings[0].price = 99.00 }) == rule
 }
 
+test "nothing is booked without both a job and a quote for it" {
+  var before = booked_sample()
+  if each(false, true) {
+    before.jobs.remove("bo-job")
+  } else {
+    before.quotes.remove(("bo-job", "sam"))
+  }
+
+  tx = saved_state.fake_tx("bo", Moment.epoch())
+  expect broken_rule(before, tx, db => force(edit db, "first", "bo"))
+    == "a job is booked by its household, in time and as quoted"
+}
+
 test "a job is taken off only by its household in time, or by calling the visit off" {
   rule = "a job is taken off only by its household, in time"
   expect objection(each("ann", "sam"), empty_the_visit) is none
@@ -112,6 +125,12 @@ test "nobody is charged twice, for a job or for the fee" {
 test "a helper is never booked in two places at once" {
   expect objection("bo", db => force(edit db, "second", "bo"))
     == "a helper is never booked in two places at once"
+
+  // This is the check that a new release makes when it starts.
+  var saved = booked_sample()
+  expect all_are_clear(saved)
+  force(edit saved, "second", "bo")
+  expect not all_are_clear(saved)
 }
 
 test "a newcomer can't go ahead of those who joined earlier" {
