@@ -27,10 +27,13 @@ Visits:
 - A job joins only a visit on its own street, before that starts, at the price and minutes that the visit's helper quoted.
 - Nobody is charged twice for a job: it's on one visit at a time.
 - A helper is never booked in two places at once.
+- A job is shown as fitting a visit exactly when accepting it would work.
+- The helper says whether a job was done once the visit starts, and its household may once it's over. The first answer is final.
 
 Money:
 - The households on a visit split its call-out fee equally, with odd cents going to the earliest, however many jobs each has.
 - The shares add up to exactly the fee.
+- A bill is the household's share, plus the agreed price of each of its jobs but those that weren't done.
 - A household that joins never raises anyone's share.
 - Once a visit has started, nobody joins or leaves it, so nobody's share goes up.
 
@@ -42,7 +45,8 @@ Money:
 - Nobody joins a visit at a higher share than they were shown. Two neighbors who accept the same offer end up on one visit.
 - A household keeps its place on a visit while it has any job there. The visit is off when the last one leaves.
 - A helper may call a visit off until a job is done or a bill is paid. Its jobs reopen with their quotes, less the helper's offers of that time.
-- The helper says whether a job was done once the visit starts, and its household may once it's over. The first answer is final. A job that wasn't done costs nothing, and reopens.
+- A job that wasn't done costs nothing, and reopens.
+- Nobody joins or leaves a visit once a job on it has an answer, even if the server's clock is then put back to before its start.
 - Only the helper marks a bill paid, once all its jobs have an answer. While it's marked paid, they don't see that household's address.
 - A housemate moves in with a code that works once, for a week. Anyone in a household can move anyone out. The last can't leave while a job is booked, and their open jobs go with them.
 - People get an update when their job is quoted for or starts to fit a visit, their share changes or their visit is called off. A helper gets one when a job is booked or taken off. The newest 50 are kept. Each is mailed too, unless it has been read or they've turned mail off.

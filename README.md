@@ -11,26 +11,41 @@ A household posts a job. Helpers quote a price and the minutes they need, and of
 It starts with no settings and no data. The first two commands need Node 22.15 or later. To try it, create three accounts, each with the code that's printed: two households on one street, and a helper.
 
 ## How sure each rule is
-**Proved** of the arithmetic, in share/money.stet and src/visit.stet:
-- The shares of a fee add up to exactly the fee. They differ by a cent at most, and the earlier places pay the odd cents.
-- One more household never raises a share, and lowers every share unless the fee is tiny. $1.21 is enough for up to eleven households.
-- Adding a job to a visit works exactly when its minutes fit in what's left.
+The proofs are about what the server replies and saves, in calls that don't panic. They trust Stet's store and its sign-in.
+
+**Proved** of shares and bills, in share/money.stet and src/visit.stet, bills.stet and ledger.stet:
+- A visit's shares add up to exactly its fee. They differ by a cent at most, and the earlier households pay the odd cents.
+- A household that joins never raises a share, and lowers every share unless the fee is tiny. $1.21 is enough for up to eleven households.
+- A job is added to a visit exactly when its minutes fit in what's left. Taking one off frees its minutes, and leaves the other jobs and the order of households alone. A household goes with its last job.
+- A bill is the household's share plus the agreed price of each job, less those that weren't done, and its lines add up to that. It's never more than calling the helper out alone would have cost.
+- A visit's helper gets all of its bills, and a household gets just its own. Each row in the lists of spending and earnings is the user's own, with the same share and total. That those two lists miss nothing, and that no list has a row twice, is only tested.
+
+**Proved** of which jobs fit, against one definition in src/fitting.stet:
+- The street and a visit show a job as fitting exactly when `accept` would put it on that visit, and a job's page shows just the choices that `accept` would take. That's for the same data and time, so a neighbor can still get there first.
+- The share that's shown is then the one on the bill. If things have changed meanwhile, the resident joins at no more than the share that they agreed to, or is refused. That the page sends the share that it showed is only tested.
+- A resident's street has every visit that's coming to it, and no other street's.
+- These stop where `accept` returns. That the checks below then let the booking be saved is only tested, on generated histories.
 
 **Proved** of every call that changes saved data, in src/rules.stet and src/visit_rules.stet:
 - A job is booked only by its household, on its own street, before the visit starts, and at the price and minutes that the helper quoted.
 - A visit's time, length and fee are ones that its helper offered, and never change.
-- A job comes off a visit only if its household takes it off before the start, or the helper or staff call the whole visit off.
-- Only a household changes its details, or posts, edits or removes its jobs. Only a helper sets their profile and their quotes. Who may remove a quote is only tested.
+- A job comes off a visit only if its household takes it off before the start, or the whole visit is called off, by its helper or, before the start, by staff.
+- Only the helper says whether a job was done, from the start, or its household, from the end. The first answer is never changed.
+- Only the helper marks a bill paid or unpaid, and paid only once all its jobs have an answer. A visit with a paid bill or a job that's done is never called off.
+- Only a household changes its details, or posts, edits or removes its jobs. A job is edited or removed only while it's open, and then loses its quotes.
+- Only a helper sets their profile and their quotes. Only they, the job's household or staff remove a quote.
+- People move only themselves in, and into an existing household only if it has made an invitation. Only its residents move someone out. That moving in needs the code, in time, is only tested.
+- These say what can't happen. Apart from accepting a quote, that a valid call works is only tested.
 
-It's also proved that a saved address is read only for someone in that household, or for a helper whose visit it's on and hasn't paid for. That each query asks on behalf of its real caller is only tested.
+**Proved** of addresses, in src/privacy.stet: only three calls read a household's saved number, phone and directions. Those make no difference to what the three reply or refuse, unless the caller lives there, or is the helper of a visit that the household is on and hasn't paid for. That no call copies an address elsewhere is only tested.
 
 **Checked on every change,** so that one which breaks them isn't saved:
 - A visit never runs over its length.
-- A job is charged on one visit, a household has one share, and households stay in the order that they joined.
-- A helper's visits don't overlap, and only the helper marks a bill paid.
-- Nobody moves into an existing household that hasn't made an invitation. That they need its code is only tested.
+- A job is charged on one visit, and listed there once. A household on a visit has one share and at least one job, and households stay in the order that they joined.
+- A helper's visits don't overlap. It's proved that this check misses no pair of them.
+- Only staff set someone else's name.
 
-**Only tested:** everything on the page, which jobs are shown as fitting, the totals on bills, updates and their mail, and that prices stay hidden from neighbors and rival helpers. The tests also race residents for the last minutes, send stale and forged calls, lose replies, and crash the server.
+**Only tested:** everything on the page, the helper's board, accounts, how streets are matched, updates and their mail, and that no route gives away a price or an email address. The tests also send stale and forged calls, lose replies, and crash the server. They race residents for the last minutes in about a hundred orders on the bare store, and in eight through the whole server.
 
 ## Finding your way
 - src/ is the server. Start with visit.stet and booking.stet. state.stet has the tables, and access.stet says who may see and do what.
