@@ -11,7 +11,7 @@ A household posts a job. Helpers quote a price and the minutes they need, and of
 It starts with no settings and no data. The first two commands need Node 22.15 or later. To try it, create three accounts, each with the code that's printed: two households on one street, and a helper.
 
 ## How sure each rule is
-The proofs are about what the server replies and saves, in calls that don't panic. They trust Stet's store and its sign-in.
+The proofs are about what the server replies and saves, in calls that don't panic. They trust Stet's store and its sign-in. That a valid call isn't refused is proved of accepting a quote, viewing the street and listing earnings, and only tested of the rest.
 
 **Proved** of shares and bills, in share/money.stet and src/visit.stet, bills.stet and ledger.stet:
 - A visit's shares add up to exactly its fee. They differ by a cent at most, and the earlier households pay the odd cents.
@@ -35,7 +35,6 @@ The proofs are about what the server replies and saves, in calls that don't pani
 - Only a household changes its details, or posts, edits or removes its jobs. A job is edited or removed only while it's open, and then loses its quotes.
 - Only a helper sets their profile and their quotes. Only they, the job's household or staff remove a quote.
 - People move only themselves in, and into an existing household only if it has made an invitation. Only its residents move someone out. That moving in needs the code, in time, is only tested.
-- These say what can't happen. Apart from accepting a quote, that a valid call works is only tested.
 
 **Proved** of addresses, in src/privacy.stet: only three calls read a household's saved number, phone and directions. Those make no difference to what the three reply or refuse, unless the caller lives there, or is the helper of a visit that the household is on and hasn't paid for. That no call copies an address elsewhere is only tested.
 
