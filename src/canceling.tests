@@ -8,7 +8,9 @@ import ./bills { SharedScene, shared_visit }
 import ./booking { Deal, accepting, book, choices_for, quoted_job }
 import ./helpers { new_helper }
 import ./households { new_resident }
+import ./housemates { new_housemate }
 import ./jobs
+import ./ledger
 import ./main { play }
 import ./people
 import ./visit_rules { booked_sample, offer }
@@ -46,6 +48,23 @@ test "nobody joins at a higher share than they were shown" {
     expect di.send(stale) fails e and e.message.contains("your share has gone up")
     expect bo.send(Server.canceling.take_off(visit_id, tap)) fails e
       and e.message == "That job is no longer on this visit."
+  })
+}
+
+test "a job that was shown with no extra fee isn't booked with one" with test_tabs {
+  play(() => {
+    (ann, sam) = (new_resident("Ann"), new_helper("Sam"))
+    (gate, _) = (quoted_job(ann, sam, "Gate", 30), quoted_job(ann, sam, "Lamp", 9))
+    (visit_id, al) = (book(ann, gate), new_housemate(ann, "Al"))
+    tab = ann.open_tab("/")
+    tab.click("Add to the visit: Lamp")
+    expect tab.is_visible("Add to the visit for $9.00?")
+    tab.set_network(:late_request(2s))
+    tab.click("Confirm")
+    al.send(Server.canceling.take_off(visit_id, gate))
+    wait(10s)
+    expect ann.send(Server.ledger.spending()).map(entry => entry.total) == []
+    expect tab.screen().contains("your share has gone up")
   })
 }
 
