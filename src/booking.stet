@@ -19,11 +19,11 @@ pub data Deal { job_id: Text, helper_id: Text, price: Price, minutes: Minutes, t
 // `share` is the part of the fee that the resident was shown. They may get a lower one, but never a
 // higher. Returns the visit's id.
 export mutation accept(edit db: State, edit tx: Tx, seen: Seen<Deal>, share: Usd) -> Text {
-  // It works only for a deal that's on offer, and the share on offer is then the one on the bill.
+  // It works only for a deal that's on offer, and the share on offer is what it adds to the bill.
   claim if succeeds {
-    billed_share(db, result, seen.value) is some(billed)
-      and billed <= share
-      and fitting.is_on_offer(old db, old tx.now, seen.value, billed)
+    added_share(old db, db, result, seen.value) is some(added)
+      and added <= share
+      and fitting.is_on_offer(old db, old tx.now, seen.value, added)
   }
 
   // A resident who accepts what's on offer for their job is never refused, and is billed that
@@ -31,7 +31,7 @@ export mutation accept(edit db: State, edit tx: Tx, seen: Seen<Deal>, share: Usd
   claim if visit_rules.has_no_clash(old db)
       and is_own(old db, old tx.user_id, seen.value)
       and fitting.is_on_offer(old db, old tx.now, seen.value, share) {
-    succeeds and billed_share(db, result, seen.value) == share
+    succeeds and added_share(old db, db, result, seen.value) == share
   }
 
   deal = seen.value
@@ -87,13 +87,17 @@ spec fn is_own(db: State, user_id: Str, deal: Deal) -> Bool {
   db.residents.row(user_id) == job.household_id and db.households.row(job.household_id) is not none
 }
 
-// The share on the household's bill, if its job is booked on this visit and that's the deal's.
-spec fn billed_share(db: State, visit_id: Str, deal: Deal) -> Usd? {
+// How much more of the fee the household owes than it did before, if its job is now booked on this
+// visit and that's the deal's.
+spec fn added_share(before: State, db: State, visit_id: Str, deal: Deal) -> Usd? {
   job = try db.jobs.row(deal.job_id)
   visit = try db.visits.row(visit_id)
   if job.visit_id != visit_id or visit.helper_id != deal.helper_id or visit.terms != deal.terms {
     return none
   }
 
-  visit.shares()[try visit.place_of(job.household_id)]
+  owed = visit.shares()[try visit.place_of(job.household_id)]
+  was = before.visits.row(visit_id) else return owed
+  place = was.place_of(job.household_id) else return owed
+  owed - was.shares()[place]
 }
