@@ -42,7 +42,7 @@ Money:
 - Changing a job clears its quotes. A helper has one quote on a job, and can't quote for their own household.
 - A quote may offer no visit, and then only lets the job join one. A visit that's offered is in the coming year, and lasts at most twelve hours.
 - Amounts are in US dollars, up to $10,000. Times are shown in the device's time zone.
-- Nobody joins a visit at a higher share than they were shown. Two neighbors who accept the same offer end up on one visit.
+- Nobody joins a visit at a higher share than they were shown, and a job that was shown with no extra fee is never booked with one. Two neighbors who accept the same offer end up on one visit.
 - A household keeps its place on a visit while it has any job there. The visit is off when the last one leaves.
 - A helper may call a visit off until a job is done or a bill is paid. Its jobs reopen with their quotes, less the helper's offers of that time.
 - A job that wasn't done costs nothing, and reopens.

@@ -22,7 +22,7 @@ The proofs are about what the server replies and saves, in calls that don't pani
 
 **Proved** of which jobs fit, against one definition in src/fitting.stet:
 - The street and a visit show a job as fitting exactly when `accept` would put it on that visit, and a job's page shows just the choices that `accept` would take. That's for the same data and time, so a neighbor can still get there first.
-- The share that's shown is then the one on the bill. If things have changed meanwhile, the resident joins at no more than the share that they agreed to, or is refused. That the page sends the share that it showed is only tested.
+- The share that's shown is then what's added to the bill, which is nothing for a household that's already on the visit. If things have changed meanwhile, no more is added than the resident agreed to, or they're refused. That the page sends the share that it showed is only tested.
 - A resident's street has every visit that's coming to it, and no other street's.
 - These stop where `accept` returns. That the checks below then let the booking be saved is only tested, on generated histories.
 

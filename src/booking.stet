@@ -16,8 +16,8 @@ import ./visit_rules
 // it.
 pub data Deal { job_id: Text, helper_id: Text, price: Price, minutes: Minutes, terms: Terms }
 
-// `share` is the part of the fee that the resident was shown. They may get a lower one, but never a
-// higher. Returns the visit's id.
+// `share` is how much of the fee the resident was shown that this would add to their bill. It may
+// add less, but never more. Returns the visit's id.
 export mutation accept(edit db: State, edit tx: Tx, seen: Seen<Deal>, share: Usd) -> Text {
   // It works only for a deal that's on offer, and the share on offer is what it adds to the bill.
   claim if succeeds {
@@ -46,10 +46,8 @@ export mutation accept(edit db: State, edit tx: Tx, seen: Seen<Deal>, share: Usd
   }
 
   was = existing?.1 else new_visit(db, deal, quote, job.street_id)
-  if was.share_after_joining(job.household_id) > share {
-    fail calls.invalid(
-      "A neighbor has left that visit, so your share has gone up. Have another look."
-    )
+  if was.extra_share(job.household_id) > share {
+    fail calls.invalid("That visit has changed, so your share has gone up. Have another look.")
   }
 
   booking = Booking {

@@ -9,7 +9,8 @@ import ./visit { Visit }
 // A household that's `adding` a job is already on the visit, so it already has its share.
 pub type Way = starting | joining | adding
 
-// `households` is how many would share the fee, including this one.
+// `share` is how much of the fee this would add to the household's bill. `households` is how many
+// would share the fee, including this one.
 pub data Choice { deal: Deal, way: Way, share: Usd, households: Int }
 
 // The visits that the job could join come first, by date, and then the new one that's on offer.
@@ -113,7 +114,7 @@ fn on_visit(visit: Visit, now: Moment, job_id: Str, job: Job, quote: Quote) -> C
   if visit.street_id != job.street_id or not visit.has_room(now, quote.minutes) { return none }
 
   deal = deal_for(job_id, visit.helper_id, quote, visit.terms)
-  share = visit.share_after_joining(job.household_id)
+  share = visit.extra_share(job.household_id)
   if visit.place_of(job.household_id) is none {
     Choice { deal, way: :joining, share, households: visit.stops.size + 1 }
   } else {

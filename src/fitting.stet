@@ -1,7 +1,7 @@
-// When a quote can be accepted, and at what share. This is only for claims. Both the code that
-// shows the choices (choices.stet) and the code that accepts one (booking.stet) are proved to
-// follow it, so a job is shown as fitting exactly when accepting it would work. It doesn't call
-// their helpers for what fits, or one slip would change all three.
+// When a quote can be accepted, and what share that adds to the bill. This is only for claims. Both
+// the code that shows the choices (choices.stet) and the code that accepts one (booking.stet) are
+// proved to follow it, so a job is shown as fitting exactly when accepting it would work. It
+// doesn't call their helpers for what fits, or one slip would change all three.
 import ../share/money { Usd }
 import ../share/terms { Terms }
 import ./booking { Deal }
@@ -18,6 +18,7 @@ pub spec fn is_on_offer(db: State, now: Moment, deal: Deal, share: Usd) -> Bool 
 pub spec fn can_join(db: State, now: Moment, visit: Visit, deal: Deal, share: Usd) -> Bool {
   job = db.jobs.row(deal.job_id) else return false
   taken = visit.stops.sum(stop => stop.bookings.sum(booked => booked.minutes))
+  has_share = visit.place_of(job.household_id) is not none
   is_still_open(db, now, job, deal)
     and visit.helper_id == deal.helper_id
     and visit.street_id == job.street_id
@@ -25,7 +26,7 @@ pub spec fn can_join(db: State, now: Moment, visit: Visit, deal: Deal, share: Us
     and not visit.stops.is_empty()
     and is_all_planned(visit)
     and taken + deal.minutes <= deal.terms.length
-    and share == visit.share_after_joining(job.household_id)
+    and share == if has_share { 0.00 } else { visit.next_share() }
 }
 
 // Whether it can start the visit that its quote offers.

@@ -123,12 +123,9 @@ pub fn Visit.saving(self) -> Usd { Usd(@terms.fee) * max(0, @stops.size - 1) }
 // The share of a household that isn't on the visit yet, if it were to join now.
 pub fn Visit.next_share(self) -> Usd { money.share_at(@terms.fee, @stops.size + 1, @stops.size) }
 
-// What the household's share would be if it added a job now.
-pub fn Visit.share_after_joining(self, household_id: Str) -> Usd {
-  match @place_of(household_id) {
-    some(place) => money.share_at(@terms.fee, @stops.size, place)
-    none => @next_share()
-  }
+// How much more of the fee the household would owe if it added a job now.
+pub fn Visit.extra_share(self, household_id: Str) -> Usd {
+  if @place_of(household_id) is none { @next_share() } else { 0.00 }
 }
 
 // Returns false if the job doesn't fit.
@@ -150,11 +147,13 @@ pub fn Visit.add(edit self, household_id: Str, take booking: Booking) -> Bool {
     @stops[place].household_id == (old @stops)[place].household_id
   }
 
-  // The household gets the share that it was promised, which for a newcomer is `next_share`.
+  // A newcomer gets the share that it was promised, and any other household keeps its own.
   claim if result {
     @place_of(household_id) is some(ours)
-      and @shares()[ours] == old @share_after_joining(household_id)
-      and (ours < (old @stops).size or @shares()[ours] == old @next_share())
+      and @shares()[ours] == match old @place_of(household_id) {
+        some(place) => (old @shares())[place]
+        none => old @next_share()
+      }
       and identical(@stops[ours].bookings.last(), some(booking))
   }
 

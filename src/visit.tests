@@ -30,7 +30,8 @@ test "the share that a household is promised is the one that it gets" (
   visit.terms.fee = fee
   for joiner in joiners {
     household = "{joiner % 7}"
-    promised = visit.share_after_joining(household)
+    had = visit.place_of(household).map(place => visit.shares()[place]) else 0.00
+    promised = had + visit.extra_share(household)
     if visit.add(household, job("any", 5)) {
       expect visit.shares()[visit.place_of(household) else never] == promised
     }

@@ -16,7 +16,7 @@ table verb_for(way: Way) -> Str {
 pub view ChoiceRow(choice: Choice, label: Str) {
   live decision = calls.deciding_on(choice.deal)
   live verb = verb_for(choice.way)
-  live cost = choice.deal.price + if choice.way is :adding { 0.00 } else { choice.share }
+  live cost = choice.deal.price + choice.share
 
   <li class="line offer" class.shared={choice.way is not :starting}>
     <div><strong>"{label} "</strong> <small>{arithmetic(choice)}</small></div>
