@@ -1,7 +1,7 @@
 import tasks
 import test_tabs { css }
 import server/scenarios { TestClient, wait }
-import ./account { joined }
+import ./account { joined, signed_in }
 import ./bills
 import ./booking { accepting, book, quoted_job }
 import ./canceling
@@ -10,6 +10,7 @@ import ./households { new_resident }
 import ./jobs
 import ./main { play }
 import ./our_street
+import ./people
 import ./settling
 
 with scenarios
@@ -69,6 +70,15 @@ test "a code works once, for a week, and not after someone is removed" {
     stale = ann.send(Server.housemates.new_code())
     wait(24h * 7)
     expect al.send(Server.housemates.move_in(stale)) fails e and e.kind is :invalid
+  })
+}
+
+test "someone whose account is disabled can't come back with a code that they kept" {
+  play(() => {
+    mal = new_housemate(new_resident("Ann"), "Mal")
+    kept = mal.send(Server.housemates.new_code())
+    signed_in("admin").send(Server.people.set_disabled(id_of(mal), true))
+    expect joined("Mal-again").send(Server.housemates.move_in(kept)) fails e and e.kind is :invalid
   })
 }
 
