@@ -10,6 +10,7 @@ import server/compression
 import server/config
 import server/earlier_pages
 import server/http
+import server/members
 import server/private_rows
 import server/saved_state
 import ./access
@@ -26,6 +27,9 @@ claim never uses private_rows.read_as except [access.doorstep, access.doorstep_o
 // Those are reached only from the exports that privacy.stet proves to keep a doorstep secret.
 claim never uses access.doorstep except [households.ours, households.update]
 claim never uses access.doorstep_on_visit except [bills.on_visit]
+
+// So that whoever is disabled also loses their household's code.
+claim never uses members.disable except [people.set_disabled]
 
 fn main() {
   system.private_file_modes()  // so that this machine's other users can't read what it saves

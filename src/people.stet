@@ -88,6 +88,11 @@ export mutation set_disabled(
   id: Text,
   is_disabled: Bool,
 ) {
+  // They can't get back into their household from a new account, with a code that they had kept.
+  claim if succeeds and is_disabled and db.residents.row(id) is some(home) {
+    db.invitations.row(home) is none
+  }
+
   if is_disabled {
     members.disable(edit tx, id, members.as_staff(staff), database)
     canceling.retire_helper(edit db, edit tx, id)

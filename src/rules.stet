@@ -38,6 +38,14 @@ pub fn moves_are_allowed(before: State, after: State, tx: Tx) -> Bool {
     })
 }
 
+// Otherwise they could come back with a code that they had kept.
+pub fn leavers_keep_no_code(before: State, after: State) -> Bool {
+  after.residents.all_changes(before.residents, (_, was, now) => {
+    home = was else return true
+    now == home or not after.invitations.has(home)
+  })
+}
+
 pub fn streets_are_fixed(before: State, after: State) -> Bool {
   after.streets.all_old_rows(before.streets, _ => false)
     and after.households.all_changes(

@@ -128,3 +128,11 @@ test "only a household decides who is in it" {
   expect is_allowed(user, db => db.residents.remove("ann")) == (user == "ann")
   expect not is_allowed(each("sam", "ann"), db => db.residents.put("sam", "ann-home"))
 }
+
+test "a household's code ends when someone leaves it" {
+  var inviting = sample()
+  inviting.invitations.put("ann-home", Invitation { code_hash: [0; 32], expires: Moment.epoch() })
+  tx = saved_state.fake_tx("ann", Moment.epoch())
+  expect broken_rule(inviting, tx, db => db.residents.remove("ann"))
+    == "a household's code ends when someone leaves it"
+}

@@ -133,6 +133,12 @@ pub State is saved_state.Stored {
     )
     proved require kept_residents
 
+    kept_codes = tx.keeps_rule(
+      "a household's code ends when someone leaves it",
+      rules.leavers_keep_no_code(before, after),
+    )
+    proved require kept_codes
+
     kept_streets =
       tx.keeps_rule("a household stays on its street", rules.streets_are_fixed(before, after))
     proved require kept_streets
