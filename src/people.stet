@@ -96,6 +96,7 @@ export mutation set_disabled(
   if is_disabled {
     members.disable(edit tx, id, members.as_staff(staff), database)
     canceling.retire_helper(edit db, edit tx, id)
+    if db.residents.get(id) is some(household_id) { db.invitations.remove(household_id) }
   } else {
     members.enable(edit tx, id, members.as_staff(staff), database)
   }
