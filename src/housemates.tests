@@ -118,3 +118,21 @@ test "when the last resident leaves, their address is kept only if a helper is s
     expect bill.contact.address == if has_paid { "" } else { "12 Elm Street" }
   })
 }
+
+test "an address that was kept for a debt goes once that's paid" {
+  play(() => {
+    (ann, sam) = (new_resident("Ann"), new_helper("Sam"))
+    gate = quoted_job(ann, sam, "Gate", 30)
+    visit_id = book(ann, gate)
+    wait(26h)
+    sam.send(Server.settling.record(visit_id, gate, true))
+    ann.send(Server.housemates.move_out(id_of(ann)))
+
+    household_id = copy sam.send(Server.bills.on_visit(visit_id))[0].household_id
+    for is_paid in [true, false] {
+      sam.send(Server.settling.set_paid(visit_id, household_id, is_paid))
+    }
+
+    expect sam.send(Server.bills.on_visit(visit_id))[0].contact.address == ""
+  })
+}
