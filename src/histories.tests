@@ -2,15 +2,17 @@
 // checked will then let it be saved. So this plays out generated histories of a street with the
 // real mutations, and expects that no rule ever objects to one that they allowed.
 import calls { Seen }
+import server/private_rows { Private }
 import server/saved_state { Tx }
 import ../share/terms { Terms }
 import ./booking
 import ./canceling { Roster }
 import ./choices
+import ./housemates
 import ./quotes { Request }
 import ./rules { sample }
 import ./settling
-import ./state { Job, Quote, State }
+import ./state { Doorstep, Job, Quote, State }
 import ./visit { Visit }
 
 // Ann has two jobs. Bo is her neighbor, and Cy is on another street.
@@ -30,6 +32,7 @@ type Step =
   | record(Task, is_done: Bool, by_helper: Bool)
   | set_paid(Task, is_paid: Bool)
   | call_off(Task)
+  | move_out(Task)
   | wait(Hours)
   | put_clock_back(Hours)
 
@@ -41,7 +44,17 @@ test "every choice that's shown can be saved, and so can whatever else a mutatio
 ) {
   var street = Street { db: sample(), now: Clock.now().round_down(1h) }
   street.db.jobs.put(Task.lamp.job_id, street.job(:gate))
-  for task in Task.all { street.play(:quote(task, 2)) }
+  for task in Task.all {
+    home: Text = "{task.resident}-home"
+    street.db.doorsteps.put(home, Private(home, Doorstep {
+      number: "1",
+      phone: "",
+      directions: "",
+    }))
+
+    street.play(:quote(task, 2))
+  }
+
   for step in rounds.flat_map(round => round) {
     street.play(step) catch _ {
       // Any other step may come at the wrong time, but this one only accepts what's shown.
@@ -78,6 +91,8 @@ fn Street.play(edit self, step: Step) {
       roster = Roster { visit_id, household_ids: visit.stops.map(stop => stop.household_id) }
       @change("sam", (db, tx) => canceling.call_off(edit db, edit tx, Seen.of(roster)))
     }
+    :move_out(task) =>
+      @change(task.resident, (db, tx) => { housemates.move_out(edit db, edit tx, task.resident) })
     :wait(hours) => @now += 1h * hours
     :put_clock_back(hours) => @now -= 1h * hours
   }
@@ -117,7 +132,7 @@ fn Street.change<E>(edit self, user_id: Str, mutate: fn(edit State, edit Tx) fai
   @db = after
 }
 
-fn Street.job(self, task: Task) -> Job { @db.jobs.get(task.job_id) else never }
+fn Street.job(self, task: Task) -> Job { @db.jobs.get(task.job_id) else fail calls.not_found() }
 
 // This finds a visit even if the job wasn't done there, and so has reopened.
 fn Street.latest_visit(self, task: Task) -> (Text, Visit)? {

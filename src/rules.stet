@@ -46,6 +46,18 @@ pub fn leavers_keep_no_code(before: State, after: State) -> Bool {
   })
 }
 
+// This looks at each household that may have lost its last resident, or its last unpaid bill.
+pub fn addresses_are_needed(before: State, after: State) -> Bool {
+  after.residents.all_old_rows(before.residents, home => not is_left_behind(after, home))
+    and after.visits.all_old_rows(before.visits, visit => {
+      visit.stops.all(stop => stop.is_paid or not is_left_behind(after, stop.household_id))
+    })
+}
+
+fn is_left_behind(db: State, household_id: Str) -> Bool {
+  db.doorsteps.has(household_id) and not db.needs_doorstep(household_id)
+}
+
 pub fn streets_are_fixed(before: State, after: State) -> Bool {
   after.streets.all_old_rows(before.streets, _ => false)
     and after.households.all_changes(

@@ -136,3 +136,16 @@ test "a household's code ends when someone leaves it" {
   expect broken_rule(inviting, tx, db => db.residents.remove("ann"))
     == "a household's code ends when someone leaves it"
 }
+
+test "an address is kept only while someone lives there or a helper is owed" {
+  owes = each(false, true)
+  var before = if owes { booked_sample(:done) } else { sample() }
+  before.doorsteps.put("ann-home", Private("ann-home", Doorstep {
+    number: "1",
+    phone: "",
+    directions: "",
+  }))
+
+  tx = saved_state.fake_tx("ann", Moment.epoch())
+  expect (broken_rule(before, tx, db => db.residents.remove("ann")) is none) == owes
+}

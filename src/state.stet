@@ -47,6 +47,16 @@ pub fn State.residents_of(self, household_id: Str) -> List<Text> {
   @residents.all_with_key(it => it.household, household_id).keys()
 }
 
+// A helper who is still owed may need to reach a household that everyone has left.
+pub fn State.needs_doorstep(self, household_id: Str) -> Bool {
+  if not @residents_of(household_id).is_empty() { return true }
+
+  household = @households.get(household_id) else panic("a household is never removed")
+  @visits.all_with_key(it => it.street, household.street_id).values().any(visit => {
+    visit.stops.any(stop => stop.household_id == household_id and not stop.is_paid)
+  })
+}
+
 pub fn State.open_jobs_on(self, street_id: Str) -> List<(Text, Job)> {
   claim every (id, job) in result {
     @jobs.row(id) == job and job.street_id == street_id and job.visit_id is none
@@ -138,6 +148,11 @@ pub State is saved_state.Stored {
       rules.leavers_keep_no_code(before, after),
     )
     proved require kept_codes
+
+    tx.guard_rule(
+      "an address is kept only while someone lives there or a helper is owed",
+      rules.addresses_are_needed(before, after),
+    )
 
     kept_streets =
       tx.keeps_rule("a household stays on its street", rules.streets_are_fixed(before, after))
