@@ -32,7 +32,7 @@ The proofs are about what the server replies and saves, in calls that don't pani
 - A job comes off a visit only if its household takes it off before the start, or the whole visit is called off, by its helper or, before the start, by staff.
 - Only the helper says whether a job was done, from the start, or its household, from the end. The first answer is never changed.
 - Only the helper marks a bill paid or unpaid, and paid only once all its jobs have an answer. A visit with a paid bill or a job that's done is never called off.
-- Only a household changes its details, or posts, edits or removes its jobs. A job is edited or removed only while it's open, and then loses its quotes.
+- Only a household changes its details while anyone lives there, or posts, edits or removes its jobs. A job is edited or removed only while it's open, and then loses its quotes.
 - Only a helper sets their profile and their quotes. Only they, the job's household or staff remove a quote.
 - People move only themselves in, and into an existing household only if it has made an invitation. Only its residents move someone out. That moving in needs the code, in time, is only tested.
 
@@ -42,6 +42,7 @@ The proofs are about what the server replies and saves, in calls that don't pani
 - A visit never runs over its length.
 - A job is charged on one visit, and listed there once. A household on a visit has one share and at least one job, and households stay in the order that they joined.
 - A helper's visits don't overlap. It's proved that this check misses no pair of them.
+- A household's address is removed once nobody lives there and it has no unpaid bill.
 - Only staff set someone else's name.
 
 **Only tested:** everything on the page, the helper's board, accounts, how streets are matched, updates and their mail, and that no route gives away a price or an email address. The tests also send stale and forged calls, lose replies, and crash the server. They race residents for the last minutes in about a hundred orders on the bare store, and in eight through the whole server.

@@ -43,6 +43,15 @@ export mutation call_off(edit db: State, edit tx: Tx, seen: Seen<Roster>) {
 
   cancel(edit db, edit tx, visit_id, visit)
   stop_offering(edit db, tx.user_id, visit.terms)
+  spec start = db
+  for stop in visit.stops {
+    invariant every id: Text {
+      identical(db.doorsteps.row(id), start.doorsteps.row(id))
+        or (db.doorsteps.row(id) is none and not db.is_lived_in(id))
+    }
+
+    db.drop_unneeded_doorstep(stop.household_id)
+  }
 }
 
 // A helper whose account is disabled can't see their bookings, so nobody should wait in for them.

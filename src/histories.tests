@@ -42,6 +42,25 @@ type Street { db: State, now: Moment }
 test "every choice that's shown can be saved, and so can whatever else a mutation allows" (
   rounds: List<List<Step>>,
 ) {
+  var street = quoted_street()
+  for step in rounds.flat_map(round => round) {
+    street.play(step) catch _ {
+      // Any other step may come at the wrong time, but this one only accepts what's shown.
+      expect step is not :accept(_, _)
+    }
+  }
+}
+
+test "an address that was kept for a debt goes when the visit is called off" {
+  var street = quoted_street()
+  steps: [Step] = [:accept(:gate, false), :wait(4), :record(:gate, false, false), :move_out(:gate)]
+  for step in steps { street.play(step) }
+  expect street.db.doorsteps.has("ann-home")
+  street.play(:call_off(:gate))
+  expect not street.db.doorsteps.has("ann-home")
+}
+
+fn quoted_street() -> Street {
   var street = Street { db: sample(), now: Clock.now().round_down(1h) }
   street.db.jobs.put(Task.lamp.job_id, street.job(:gate))
   for task in Task.all {
@@ -55,12 +74,7 @@ test "every choice that's shown can be saved, and so can whatever else a mutatio
     street.play(:quote(task, 2))
   }
 
-  for step in rounds.flat_map(round => round) {
-    street.play(step) catch _ {
-      // Any other step may come at the wrong time, but this one only accepts what's shown.
-      expect step is not :accept(_, _)
-    }
-  }
+  street
 }
 
 fn Street.play(edit self, step: Step) {

@@ -55,6 +55,7 @@ export mutation move_out(edit db: State, edit tx: Tx, id: Text) {
   // Otherwise they could come back with a code that they had kept.
   db.invitations.remove(home.id)
   db.residents.remove(id)
+  db.drop_unneeded_doorstep(home.id)
 }
 
 fn close(edit db: State, home: Home) {
@@ -65,8 +66,6 @@ fn close(edit db: State, home: Home) {
     fail calls.invalid("You still have a job booked. Take it off, or say whether it was done.")
   }
 
-  // A helper who is still owed can go on seeing how to reach them.
-  if stops.all(stop => stop.is_paid) { db.doorsteps.remove(home.id) }
   spec start = db
   for (job_id, job) in access.jobs_of(db, home) {
     invariant rules.only_removes_quotes(start, db)

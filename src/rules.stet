@@ -19,10 +19,11 @@ pub fn lives_in(db: State, user_id: Str, household_id: Str) -> Bool {
 
 pub fn homes_are_own(before: State, after: State, tx: Tx) -> Bool {
   after.households.all_changes(before.households, (id, _, _) => lives_in(after, tx.user_id, id))
-    and after.doorsteps.all_changes(
-      before.doorsteps,
-      (id, _, _) => lives_in(before, tx.user_id, id) or lives_in(after, tx.user_id, id),
-    )
+    and after.doorsteps.all_changes(before.doorsteps, (id, _, now) => {
+      lives_in(before, tx.user_id, id)
+        or lives_in(after, tx.user_id, id)
+        or (now is none and not after.is_lived_in(id))
+    })
 }
 
 // People move only themselves in, and only to a new household or one that has invited someone.

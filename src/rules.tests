@@ -65,6 +65,11 @@ test "only its residents can change a household" {
   user = each("ann", "bo")
   expect is_allowed(user, db => db.households.put("ann-home", renamed)) == (user == "ann")
   expect is_allowed(user, db => db.doorsteps.put("ann-home", doorstep)) == (user == "ann")
+
+  var before = sample()
+  before.doorsteps.put("ann-home", doorstep)
+  tx = saved_state.fake_tx(user, Moment.epoch())
+  expect (broken_rule(before, tx, db => db.doorsteps.remove("ann-home")) is none) == (user == "ann")
 }
 
 test "a household stays on its street" {

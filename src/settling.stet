@@ -38,4 +38,5 @@ export mutation set_paid(
 
   visit.stops[place].is_paid = is_paid
   db.visits.put(visit_id, visit)
+  db.drop_unneeded_doorstep(household_id)
 }

@@ -47,14 +47,22 @@ pub fn State.residents_of(self, household_id: Str) -> List<Text> {
   @residents.all_with_key(it => it.household, household_id).keys()
 }
 
+pub fn State.is_lived_in(self, household_id: Str) -> Bool {
+  @residents.count_by(it => it.household, household_id) > 0
+}
+
 // A helper who is still owed may need to reach a household that everyone has left.
 pub fn State.needs_doorstep(self, household_id: Str) -> Bool {
-  if not @residents_of(household_id).is_empty() { return true }
+  if @is_lived_in(household_id) { return true }
 
   household = @households.get(household_id) else panic("a household is never removed")
   @visits.all_with_key(it => it.street, household.street_id).values().any(visit => {
     visit.stops.any(stop => stop.household_id == household_id and not stop.is_paid)
   })
+}
+
+pub fn State.drop_unneeded_doorstep(edit self, household_id: Str) {
+  if not @needs_doorstep(household_id) { @doorsteps.remove(household_id) }
 }
 
 pub fn State.open_jobs_on(self, street_id: Str) -> List<(Text, Job)> {
