@@ -1,12 +1,15 @@
+import calls { Edit }
 import test_tabs { css }
-import server/scenarios { TestClient }
+import server/scenarios { TestClient, wait }
 import ../share/job_details { JobDetails }
+import ./account { signed_in }
 import ./booking { book, quoted_job }
 import ./helpers { new_helper }
-import ./households { new_resident }
+import ./households { HomeDetails, home_details, new_resident }
 import ./jobs
 import ./main { play }
 import ./quotes { send_quote }
+import ./settling
 
 with scenarios
 
@@ -61,5 +64,22 @@ test "the helper can still read a job's details once it's booked" with test_tabs
     gate = ann.send(Server.jobs.post(JobDetails { title: "Gate", description: "Bring hinges." }))
     send_quote(sam, gate, 30.00, 30)
     expect sam.open_tab("/visits/{book(ann, gate)}").is_visible("Bring hinges.")
+  })
+}
+
+test "a helper from long ago can't read new directions by marking a bill unpaid" {
+  play(() => {
+    SharedScene { bo, sam, visit_id, tap, .. } = shared_visit()
+    household_id = copy bo.send(Server.bills.on_visit(visit_id))[0].household_id
+    wait(27h)
+    sam.send(Server.settling.record(visit_id, tap, true))
+    sam.send(Server.settling.set_paid(visit_id, household_id, true))
+
+    wait(24h * 30)
+    changed = HomeDetails { ..home_details("Bo"), directions: "The key safe opens with 4711." }
+    _ = signed_in("Bo").send(Server.households.update(Edit.of(home_details("Bo"), changed)))
+    snooper = signed_in("Sam")
+    snooper.send(Server.settling.set_paid(visit_id, household_id, false))
+    expect snooper.send(Server.bills.on_visit(visit_id))[1].contact == Contact {}
   })
 }
