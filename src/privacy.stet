@@ -52,8 +52,10 @@ pub fn bills_tell_nothing(
   claim result
 
   // This doesn't ask access.stet, or a mistake there would change the rule along with the code.
+  // It's the helper who says whether a bill is paid, so that alone would set them no limit.
   is_expected = db.visits.get(visit_id) is some(visit)
     and visit.helper_id == user.id
+    and now < visit.terms.ends() + 24h * 30
     and visit.stops.any(stop => stop.household_id == swap.household_id and not stop.is_paid)
   if is_expected { return proof_only(true) }
   before = outcome(() => bills.on_visit(user, db, now, visit_id))
