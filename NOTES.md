@@ -9,6 +9,7 @@ The brief leaves these open. Each says what the app does for now.
 - **Must a second accepted quote join the first visit?** Not if the helper has offered another time. The resident chooses, and sees both prices.
 - **May a household leave?** Yes, until the visit starts. The others' shares then go back up, and the page warns of that before anyone joins.
 - **Is the fee owed if a job wasn't done?** Yes, since it's the charge for showing up. A helper who never came calls the visit off, and then nothing is owed. The app settles no disputes and moves no money.
+- **How long may a helper see an address?** Until they mark the bill paid, and at most 30 days after the visit. Within that time they can mark it unpaid to look again, and they see any changes. A shorter time would be safer, but leaves less in which to chase a bill.
 - **Who checks that someone lives on a street, or is a real helper?** Nobody. So neighbors and browsing helpers never see an address, and staff can disable an account.
 
 ## Rules that always hold
@@ -18,7 +19,7 @@ Who may see and do what:
 - Only a household posts, edits, removes and books its own jobs. Everyone in it can do all of that.
 - A helper sees the open jobs on every street, and their own visits. Only they can set their quotes. One person can be both a resident and a helper.
 - A quote's price is seen only by the helper who gave it and the household that it's for.
-- A household's house number, phone and directions are seen only by the household, and by a helper whose visit it's on.
+- A household's house number, phone and directions are seen only by the household, and by a helper whose visit it's on, until 30 days after that ends.
 - Staff and admins manage accounts. That shows them no more of the board than anyone else sees.
 
 Visits:

@@ -36,7 +36,7 @@ The proofs are about what the server replies and saves, in calls that don't pani
 - Only a helper sets their profile and their quotes. Only they, the job's household or staff remove a quote.
 - People move only themselves in, and into an existing household only if it has made an invitation. Only its residents move someone out. That moving in needs the code, in time, is only tested.
 
-**Proved** of addresses, in src/privacy.stet: only three calls read a household's saved number, phone and directions. Those make no difference to what the three reply or refuse, unless the caller lives there, or is the helper of a visit that the household is on and hasn't paid for. That no call copies an address elsewhere is only tested.
+**Proved** of addresses, in src/privacy.stet: only three calls read a household's saved number, phone and directions. Those make no difference to what the three reply or refuse, unless the caller lives there, or is the helper of a visit that the household is on, hasn't marked its bill paid, and asks before 30 days have passed since the visit's end. That no call copies an address elsewhere is only tested.
 
 **Checked on every change,** so that one which breaks them isn't saved:
 - A visit never runs over its length.

@@ -184,17 +184,21 @@ table recording_rules(stage: Stage, is_helper: Bool, is_resident: Bool) -> Str? 
   _          | _     | _     => none
 }
 
-// A helper can find a household from when it books them until it has paid.
-pub fn doorstep_on_visit(db: State, user: User, visit_id: Str, household_id: Str) -> Doorstep? {
+const time_to_chase_a_bill = 24h * 30
+
+// A helper can find a household from when it books them until it has paid, or their time is up.
+pub fn doorstep_on_visit(db: State, user: User, now: Moment, visit_id: Str, household_id: Str) -> Doorstep? {
   claim if result is not none {
     db.visits.row(visit_id) is some(booked)
       and booked.helper_id == user.id
+      and now < booked.terms.ends() + time_to_chase_a_bill
       and any stop in booked.stops { stop.household_id == household_id and not stop.is_paid }
   }
 
   visit = try db.visits.get(visit_id)
   place = try visit.place_of(household_id)
   if visit.helper_id != user.id or visit.stops[place].is_paid { return none }
+  if now >= visit.terms.ends() + time_to_chase_a_bill { return none }
   stored = try db.doorsteps.get(household_id)
   copy try stored.read(private_rows.read_as(household_id))
 }

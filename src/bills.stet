@@ -54,7 +54,7 @@ pub fn bill_at(db: State, user: User, now: Moment, id: Str, visit: Visit, place:
     household_id: stop.household_id,
     household: households.name_of(db, stop.household_id),
     expected: visit.expected_at(place),
-    contact: contact(db, user, id, visit, stop.household_id),
+    contact: contact(db, user, now, id, visit, stop.household_id),
     lines: stop.bookings.map(booking => line_for(db, booking)),
     share: visit.shares()[place],
     total: visit.total_at(place),
@@ -90,12 +90,19 @@ fn line_for(db: State, booking: Booking) -> Line {
   }
 }
 
-fn contact(db: State, user: User, visit_id: Str, visit: Visit, household_id: Str) -> Contact {
+fn contact(
+  db: State,
+  user: User,
+  now: Moment,
+  visit_id: Str,
+  visit: Visit,
+  household_id: Str,
+) -> Contact {
   if visit.helper_id != user.id {
     return Contact { phone: db.helpers.get(visit.helper_id)?.profile.phone else "" }
   }
 
-  doorstep = access.doorstep_on_visit(db, user, visit_id, household_id) else return Contact {}
+  doorstep = access.doorstep_on_visit(db, user, now, visit_id, household_id) else return Contact {}
   street = streets.place_of(db, visit.street_id).name
   Contact {
     address: "{doorstep.number} {street}",

@@ -83,3 +83,14 @@ test "a helper from long ago can't read new directions by marking a bill unpaid"
     expect snooper.send(Server.bills.on_visit(visit_id))[1].contact == Contact {}
   })
 }
+
+test "a helper who is owed can find the household for 30 days" {
+  play(() => {
+    looking = Server.bills.on_visit(shared_visit().visit_id)
+    wait(26h + 24h * 30)
+    sam = signed_in("Sam")
+    expect sam.send(looking)[0].contact.address == "12 Elm Street"
+    wait(1h)
+    expect sam.send(looking)[0].contact == Contact {}
+  })
+}
