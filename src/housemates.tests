@@ -3,7 +3,7 @@ import test_tabs { css }
 import server/scenarios { TestClient, wait }
 import ./account { joined, signed_in }
 import ./bills
-import ./booking { accepting, book, quoted_job }
+import ./booking { accepting, book, choices_for, quoted_job }
 import ./canceling
 import ./helpers { new_helper }
 import ./households { new_resident }
@@ -49,6 +49,17 @@ test "two housemates who book the same job together book it once" {
     call = accepting(ann, gate)
     expect tasks.map_index(2, i => pair[i].post_call(call)).count(reply => reply.status() == 200)
       == 1
+  })
+}
+
+test "a helper who moves in loses their quotes for that household, and no others" {
+  play(() => {
+    (ann, bo, sam) = (new_resident("Ann"), new_resident("Bo"), new_helper("Sam"))
+    (gate, tap) = (quoted_job(ann, sam, "Gate", 30), quoted_job(bo, sam, "Tap", 30))
+    lamp = quoted_job(ann, new_helper("Tess"), "Lamp", 30)
+    sam.send(Server.housemates.move_in(ann.send(Server.housemates.new_code())))
+    expect choices_for(ann, gate).is_empty()
+    expect choices_for(bo, tap).size == 1 and choices_for(ann, lamp).size == 1
   })
 }
 
