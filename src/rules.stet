@@ -98,6 +98,28 @@ pub fn quotes_are_own(before: State, after: State, tx: Tx) -> Bool {
   })
 }
 
+// A helper could come to have a quote for their own household by sending it, or by moving in.
+pub fn quotes_are_for_others(before: State, after: State) -> Bool {
+  after.quotes.all_changes(
+    before.quotes,
+    (key, was, _) => was is not none or is_for_others(after, key),
+  )
+    and after.residents.all_changes(before.residents, (id, _, now) => {
+      home = now else return true
+      not before.households.has(home)
+        or after.quotes
+          .all_with_key(it => it.helper, id)
+          .keys()
+          .all(key => is_for_others(after, key))
+    })
+}
+
+fn is_for_others(db: State, key: (Text, Text)) -> Bool {
+  (job_id, helper_id) = key
+  job = db.jobs.get(job_id) else return true
+  not lives_in(db, helper_id, job.household_id)
+}
+
 pub spec fn only_removes_quotes(start: State, db: State) -> Bool {
   every key: (Text, Text) {
     db.quotes.row(key) is none or db.quotes.row(key) == start.quotes.row(key)

@@ -96,8 +96,12 @@ test "only a helper can set their quotes" {
 
 fn is_allowed_once_quoted(user_id: Str, role: Int = 0, make_edit: fn(edit State)) -> Bool {
   var db = sample()
-  db.quotes.put(("ann-job", "sam"), Quote { price: 1.00, minutes: 5, offer: none })
+  add_quote(edit db)
   broken_rule(db, saved_state.fake_tx(user_id, Moment.epoch(), role), make_edit) is none
+}
+
+fn add_quote(edit db: State) {
+  db.quotes.put(("ann-job", "sam"), Quote { price: 1.00, minutes: 5, offer: none })
 }
 
 fn remove_quote(edit db: State) { db.quotes.remove(("ann-job", "sam")) }
@@ -154,3 +158,16 @@ test "an address is kept only while someone lives there or a helper is owed" {
   tx = saved_state.fake_tx("ann", Moment.epoch())
   expect (broken_rule(before, tx, db => db.residents.remove("ann")) is none) == owes
 }
+
+test "no helper has a quote for their own household" {
+  var before = sample()
+  before.invitations.put("ann-home", Invitation { code_hash: [0; 32], expires: Moment.epoch() })
+  if each(false, true) { move_sam_in(edit before) } else { add_quote(edit before) }
+  objection = broken_rule(before, saved_state.fake_tx("sam", Moment.epoch()), db => {
+    if db.residents.has("sam") { add_quote(edit db) } else { move_sam_in(edit db) }
+  })
+
+  expect objection == "no helper has a quote for their own household"
+}
+
+fn move_sam_in(edit db: State) { db.residents.put("sam", "ann-home") }

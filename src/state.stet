@@ -176,6 +176,12 @@ pub State is saved_state.Stored {
       tx.keeps_rule("only a helper can set their quotes", rules.quotes_are_own(before, after, tx))
     proved require kept_quotes
 
+    kept_apart = tx.keeps_rule(
+      "no helper has a quote for their own household",
+      rules.quotes_are_for_others(before, after),
+    )
+    proved require kept_apart
+
     kept_details = tx.keeps_rule(
       "a job changes only while it's open, and loses its quotes",
       rules.quotes_match_jobs(before, after),
