@@ -40,7 +40,7 @@ Money:
 
 ## Other rules
 - A street is known by its name and town, ignoring case, punctuation and short forms such as "St".
-- Changing a job clears its quotes. A helper has one quote on a job, and can't quote for their own household.
+- Changing a job clears its quotes. A helper has one quote on a job, and can't quote for their own household. Moving in withdraws any such quotes.
 - A quote may offer no visit, and then only lets the job join one. A visit that's offered is in the coming year, and lasts at most twelve hours.
 - Amounts are in US dollars, up to $10,000. Times are shown in the device's time zone.
 - Nobody joins a visit at a higher share than they were shown, and a job that was shown with no extra fee is never booked with one. Two neighbors who accept the same offer end up on one visit.

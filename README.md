@@ -33,8 +33,8 @@ The proofs are about what the server replies and saves, in calls that don't pani
 - Only the helper says whether a job was done, from the start, or its household, from the end. The first answer is never changed.
 - Only the helper marks a bill paid or unpaid, and paid only once all its jobs have an answer. A visit with a paid bill or a job that's done is never called off.
 - Only a household changes its details while anyone lives there, or posts, edits or removes its jobs. A job is edited or removed only while it's open, and then loses its quotes.
-- Only a helper sets their profile and their quotes. Only they, the job's household or staff remove a quote.
-- People move only themselves in, and into an existing household only if it has made an invitation. Only its residents move someone out. That moving in needs the code, in time, is only tested.
+- Only a helper sets their profile and their quotes. Only they, the job's household or staff remove a quote. A helper can't quote for their own household, or move into one and keep a quote for it.
+- People move only themselves in, and into an existing household only if it has made an invitation. Only its residents move someone out. Its invitation ends when one of them moves out or is disabled. That moving in needs the code, in time, is only tested.
 
 **Proved** of addresses, in src/privacy.stet: only three calls read a household's saved number, phone and directions. Those make no difference to what the three reply or refuse, unless the caller lives there, or is the helper of a visit that the household is on, hasn't marked its bill paid, and asks before 30 days have passed since the visit's end. That no call copies an address elsewhere is only tested.
 

@@ -60,3 +60,20 @@ fn check_free(db: State, helper_id: Str, job: Job, offer: Terms) {
 
 // A quote is for the job as it was described, so it goes when that's changed or removed.
 pub fn clear(edit db: State, job_id: Str) { _ = db.quotes.remove_range(:under(job_id)) }
+
+// A helper can't quote for their own household, so those quotes go when they move in.
+pub fn withdraw_for_home(edit db: State, helper_id: Str, household_id: Str) {
+  claim every key: (Text, Text) {
+    is_for_home = key.1 == helper_id and db.jobs.row(key.0)?.household_id == household_id
+    db.quotes.row(key) == if is_for_home { none } else { (old db).quotes.row(key) }
+  }
+
+  keys = db.quotes.all_with_key(it => it.helper, helper_id).keys().filter(key => db.jobs.get(key.0)?.household_id == household_id)
+  for done, key in keys {
+    invariant every other: (Text, Text) {
+      db.quotes.row(other) == if keys[..done].has(other) { none } else { (old db).quotes.row(other) }
+    }
+
+    db.quotes.remove(key)
+  }
+}

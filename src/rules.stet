@@ -90,7 +90,7 @@ pub fn quotes_match_jobs(before: State, after: State) -> Bool {
 // A quote also goes when its household changes the job, or staff disable its helper.
 pub fn quotes_are_own(before: State, after: State, tx: Tx) -> Bool {
   after.quotes.all_changes(before.quotes, ((job_id, helper_id), _, now) => {
-    if helper_id == tx.user_id and before.helpers.has(helper_id) { return true }
+    if helper_id == tx.user_id and (now is none or before.helpers.has(helper_id)) { return true }
     now is none
       and (tx.role >= Role.staff.rank()
         or (before.jobs.get(job_id) is some(job)
