@@ -1,6 +1,7 @@
 import test_tabs { css }
 import server/scenarios { becomes_true, wait }
 import ../share/terms { Terms }
+import ../share/words { Name }
 import ./booking { book, quoted_job }
 import ./helpers { new_helper }
 import ./households { new_resident }
@@ -67,4 +68,14 @@ test "visits are listed by date, and not by when they were booked" with test_tab
 
 test "someone who is only a helper starts at the board" with test_tabs {
   play(() => { expect new_helper("Sam").open_tab("/").address() == "/work" })
+}
+
+test "neighbors who write their street differently still share its visits" {
+  play(() => {
+    (first, second): (Name, Name) =
+      each(("Saxe-Coburg Place", "Saxe Coburg Place"), ("St Mary's Rd", "Saint Marys Road"))
+    (ann, bo) = (new_resident("Ann", first), new_resident("Bo", second))
+    _ = book(ann, quoted_job(ann, new_helper("Sam"), "Gate", 30))
+    expect bo.send(Server.our_street.overview())?.visits.size == 1
+  })
 }
