@@ -1,0 +1,54 @@
+// What a keyboard, a phone or a paste may put between two words, and inside one.
+const gaps: List<Text> = [
+  " ",
+  "  ",
+  "\t",
+  "\u{a0}",
+  "\u{3000}",
+  ".",
+  ", ",
+  "-",
+  " – ",
+  "/",
+  "_",
+  " (",
+  "; ",
+  "·",
+]
+
+const marks: List<Text> = ["", "'", "’", "‘", "`", "´", "ʼ", "\u{ad}", "\u{200b}"]
+
+table Word | full: Str | short: Str {
+  elm      | "Elm"     | "elm"
+  oak      | "Oak"     | "OAK"
+  ninth    | "9th"     | "9TH"
+  eglise   | "Église"  | "e\u{301}glise"
+  saint    | "Saint"   | "St"
+  road     | "Road"    | "Rd"
+}
+
+data Typed { word: Word, is_short: Bool, gap: u8, mark: u8 }
+type Phrase = (Typed, Typed)
+
+fn Typed.text(self) -> Text {
+  letters = if @is_short { @word.short } else { @word.full }
+  last = letters.size - 1
+  "{letters[..last]}{marks[@mark % marks.size]}{letters[last..]}{gaps[@gap % gaps.size]}"
+}
+
+fn typed_place(name: Phrase, town: Phrase) -> Place {
+  Place { name: name.0.text() + name.1.text(), town: town.0.text() + town.1.text() }
+}
+
+fn plainly(phrase: Phrase) -> Text { "{phrase.0.word.full} {phrase.1.word.full}" }
+
+test "a street is known by its words, however they're typed" (
+  name: Phrase,
+  town: Phrase,
+  other: Phrase,
+) {
+  id = id_of(typed_place(name, town))
+  expect id == id_of(Place { name: plainly(name), town: plainly(town) })
+  expect (id_of(typed_place(other, town)) == id) == (plainly(other) == plainly(name))
+  expect (id_of(typed_place(name, other)) == id) == (plainly(other) == plainly(town))
+}
