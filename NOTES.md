@@ -39,7 +39,7 @@ Money:
 - Once a visit has started, nobody joins or leaves it, so nobody's share goes up.
 
 ## Other rules
-- A street is known by its name and town, ignoring case, punctuation and short forms such as "St".
+- A street is known by its name and town, ignoring case, spacing, punctuation and the short forms St (for Street or Saint), Rd, Ave, Ln, Dr, Ct, Pl and Blvd.
 - Changing a job clears its quotes. A helper has one quote on a job, and can't quote for their own household. Moving in withdraws any such quotes.
 - A quote may offer no visit, and then only lets the job join one. A visit that's offered is in the coming year, and lasts at most twelve hours.
 - Amounts are in US dollars, up to $10,000. Times are shown in the device's time zone.

@@ -9,6 +9,15 @@ pub data Profile { about: Remark, phone: Phone }
 pub data Helper { profile: Profile, since: Moment }
 
 pub data Street { name: Name, town: Name }
+
+pub data StreetIndexes { spelling: store.Index<Text> }
+
+pub StreetIndexes is store.Indexes<Text, Street> {
+  fn add_keys(edit self, _id: Text, street: Street) {
+    @spelling.add(streets.key_of(Place { name: street.name, town: street.town }))
+  }
+}
+
 pub data Household { name: Name, street_id: Text }
 
 pub data HouseholdIndexes { street: store.Index<Text> }

@@ -21,30 +21,37 @@ pub fn place_of(db: State, street_id: Str) -> Place {
   Place { name: street.name, town: street.town }
 }
 
-// Returns the street's id.
+// Returns the street's id. An earlier release may have saved it under another key, or saved two of
+// its spellings as two streets.
 pub fn find_or_add(edit db: State, place: Place) -> Text {
-  id = id_of(place)
-  if not db.streets.has(id) {
-    db.streets.put(id, Street { name: place.name, town: place.town })
+  (key, street) = (key_of(place), Street { name: place.name, town: place.town })
+  known = db.streets.all_with_key(it => it.spelling, key).to_list()
+  if (known.first_where(((_, saved)) => saved == street) else known.first()) is some((id, _)) {
+    return id
   }
 
-  id
+  if not db.streets.has(key) { db.streets.put(key, street) }
+  key
 }
 
 // Neighbors have to land on the same street, however each of them spells it.
-fn id_of(place: Place) -> Text {
-  "{plain_words(place.town).join(" ")}, {plain_words(place.name).map(word => in_full(word)).join(" ")}"
+pub fn key_of(place: Place) -> Text { "{plain_words(place.town)}, {plain_words(place.name)}" }
+
+fn plain_words(text: Str) -> Text {
+  unmarked = unicode.split_where(text, is_inside_word).join("")
+  plain =
+    unicode.split_where(unicode.name_key(unmarked), unicode.is_punctuation_or_symbol).join(" ")
+  unicode.words(plain).map(word => in_full(word)).join(" ")
 }
 
-fn plain_words(text: Str) -> List<Text> {
-  plain =
-    unicode.name_key(text).replace(".", " ").replace(",", " ").replace("'", "").replace("’", "")
-  plain.split(' ').list().filter(word => not word.is_empty()).map(word => Text(word))
+// An apostrophe or an invisible character doesn't end a word.
+fn is_inside_word(c: Char) -> Bool {
+  c is '\'' | '’' | '‘' | '`' | '´' | 'ʼ' or unicode.is_default_ignorable(c)
 }
 
 fn in_full(word: Str) -> Text {
   match word {
-    "st" => "street"
+    "st" | "saint" => "street"  // "St" is short for both, so they have to count as one.
     "rd" => "road"
     "ave" => "avenue"
     "ln" => "lane"
@@ -57,11 +64,11 @@ fn in_full(word: Str) -> Text {
 }
 
 test "a street is the same however it's spelled, but only in the same town" {
-  elm = id_of(Place { name: "Elm Street", town: "Millbrook" })
-  expect id_of(Place { name: each("elm st", " ELM  St. "), town: "millbrook " }) == elm
-  expect id_of(Place { name: "Elm Road", town: "Millbrook" }) != elm
-  expect id_of(Place { name: "Elm Street", town: "Oakham" }) != elm
+  elm = key_of(Place { name: "Elm Street", town: "Millbrook" })
+  expect key_of(Place { name: each("elm st", " ELM  St. "), town: "millbrook " }) == elm
+  expect key_of(Place { name: "Elm Road", town: "Millbrook" }) != elm
+  expect key_of(Place { name: "Elm Street", town: "Oakham" }) != elm
 }
 
-expect id_of(Place { name: "St Rd Ave Ln Dr Ct Pl Blvd", town: "Oakham" })
+expect key_of(Place { name: "St Rd Ave Ln Dr Ct Pl Blvd", town: "Oakham" })
   == "oakham, street road avenue lane drive court place boulevard"

@@ -47,8 +47,22 @@ test "a street is known by its words, however they're typed" (
   town: Phrase,
   other: Phrase,
 ) {
-  id = id_of(typed_place(name, town))
-  expect id == id_of(Place { name: plainly(name), town: plainly(town) })
-  expect (id_of(typed_place(other, town)) == id) == (plainly(other) == plainly(name))
-  expect (id_of(typed_place(name, other)) == id) == (plainly(other) == plainly(town))
+  key = key_of(typed_place(name, town))
+  expect key == key_of(Place { name: plainly(name), town: plainly(town) })
+  expect (key_of(typed_place(other, town)) == key) == (plainly(other) == plainly(name))
+  expect (key_of(typed_place(name, other)) == key) == (plainly(other) == plainly(town))
+}
+
+test "a street that was saved under an older key is still found" {
+  var db = State {}
+  db.streets.put("winston-salem, elm street", Street { name: "Elm St", town: "Winston-Salem" })
+  (hyphened, spaced) = (
+    Place { name: "Elm St", town: "Winston-Salem" },
+    Place { name: "Elm St", town: "Winston Salem" },
+  )
+  expect find_or_add(edit db, spaced) == "winston-salem, elm street"
+
+  db.streets.put("winston salem, elm street", Street { name: "Elm St", town: "Winston Salem" })
+  expect find_or_add(edit db, hyphened) == "winston-salem, elm street"
+  expect find_or_add(edit db, spaced) == "winston salem, elm street"
 }
