@@ -91,3 +91,14 @@ test "a board that's too long says how many jobs it left out" {
   )
   expect board.streets.map(street => street.id) == ["4"] and board.left_out == 5
 }
+
+test "a search that's too long to be real is refused" {
+  play(() => {
+    (sam, long) = (new_helper("Sam"), " ".repeat(10_000))
+    for (path, field) in [("board/search", "words"), ("streets/suggest", "typed")] {
+      expect sam.post("/_calls/{path}", "\{\"{field}\": \"elm\"}").status() == 200
+      expect sam.post("/_calls/{path}", "\{\"{field}\": \"{long}\"}")
+        .contains("Shorten your search.")
+    }
+  })
+}
