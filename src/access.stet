@@ -187,7 +187,13 @@ table recording_rules(stage: Stage, is_helper: Bool, is_resident: Bool) -> Str? 
 const time_to_chase_a_bill = 24h * 30
 
 // A helper can find a household from when it books them until it has paid, or their time is up.
-pub fn doorstep_on_visit(db: State, user: User, now: Moment, visit_id: Str, household_id: Str) -> Doorstep? {
+pub fn doorstep_on_visit(
+  db: State,
+  user: User,
+  now: Moment,
+  visit_id: Str,
+  household_id: Str,
+) -> Doorstep? {
   claim if result is not none {
     db.visits.row(visit_id) is some(booked)
       and booked.helper_id == user.id

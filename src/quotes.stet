@@ -68,10 +68,14 @@ pub fn withdraw_for_home(edit db: State, helper_id: Str, household_id: Str) {
     db.quotes.row(key) == if is_for_home { none } else { (old db).quotes.row(key) }
   }
 
-  keys = db.quotes.all_with_key(it => it.helper, helper_id).keys().filter(key => db.jobs.get(key.0)?.household_id == household_id)
+  keys = db.quotes
+    .all_with_key(it => it.helper, helper_id)
+    .keys()
+    .filter(key => db.jobs.get(key.0)?.household_id == household_id)
   for done, key in keys {
     invariant every other: (Text, Text) {
-      db.quotes.row(other) == if keys[..done].has(other) { none } else { (old db).quotes.row(other) }
+      db.quotes.row(other)
+        == if keys[..done].has(other) { none } else { (old db).quotes.row(other) }
     }
 
     db.quotes.remove(key)
