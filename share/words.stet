@@ -8,3 +8,8 @@ pub type Title = Text
 
 pub type Name = Text
   where not it.is_blank() and it.char_count() <= 60, "Fill this in, with up to 60 characters."
+
+// This many bytes hold any street's name.
+const longest_search = 240
+
+pub type Search = Text where it.size <= longest_search, "Shorten your search."

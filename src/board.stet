@@ -1,10 +1,10 @@
 // The open jobs, as a helper finds them.
-import text_search
 import server/backend { Now, User }
 import ../share/job_details { JobDetails, Kind }
 import ../share/terms { Terms }
 import ./access
 import ./choices
+import ./searching
 import ./state { Job, Quote, State }
 import ./streets { Place }
 
@@ -78,8 +78,7 @@ fn gaps_on(db: State, user: User, now: Moment, street_id: Str) -> List<Gap> {
 
 fn matches(job: Job, place: Place, words: Str, kind: Kind?) -> Bool {
   text = "{job.details.title} {job.details.description} {place.name}, {place.town}"
-  (kind is none or kind == job.details.kind)
-    and words.split(' ').list().all(word => text_search.contains(text, word))
+  (kind is none or kind == job.details.kind) and searching.has_words(text, words)
 }
 
 // The best is one that the helper is going to anyway, and then the one with the most jobs.

@@ -1,8 +1,8 @@
 // The streets that people live on. The first household on each one adds it.
-import text_search
 import unicode
 import server/backend { User }
 import ../share/words { Name }
+import ./searching
 import ./state { State, Street }
 
 pub data Place { name: Name, town: Name }
@@ -11,7 +11,7 @@ const most_suggestions = 8
 
 export query suggest(_user: User, db: State, typed: Text) -> List<Place> {
   var places = db.streets.all().map(row => place_of(db, row.key()))
-  places.retain(place => text_search.contains("{place.name} {place.town}", typed))
+  places.retain(place => searching.has_words("{place.name} {place.town}", typed))
   places.truncate(most_suggestions)
   places
 }
