@@ -13,3 +13,6 @@ pub type Name = Text
 const longest_search = 240
 
 pub type Search = Text where it.size <= longest_search, "Shorten your search."
+
+// A long paste shouldn't put an error in place of the screen that's being searched.
+pub fn as_search(typed: Str) -> Search { Text(typed.first_bytes(longest_search)) }

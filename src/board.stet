@@ -2,6 +2,7 @@
 import server/backend { Now, User }
 import ../share/job_details { JobDetails, Kind }
 import ../share/terms { Terms }
+import ../share/words { Search }
 import ./access
 import ./choices
 import ./searching
@@ -49,7 +50,7 @@ export query listing(user: User, db: State, now: Now, id: Text) -> Listing {
   }
 }
 
-export query search(user: User, db: State, now: Now, words: Text, kind: Kind?) -> Board {
+export query search(user: User, db: State, now: Now, words: Search, kind: Kind?) -> Board {
   var by_street = Map<Text, StreetJobs>()
   for (id, job) in access.jobs_to_quote(db, user.id).reversed() {
     place = streets.place_of(db, job.street_id)
@@ -76,7 +77,7 @@ fn gaps_on(db: State, user: User, now: Moment, street_id: Str) -> List<Gap> {
     })
 }
 
-fn matches(job: Job, place: Place, words: Str, kind: Kind?) -> Bool {
+fn matches(job: Job, place: Place, words: Search, kind: Kind?) -> Bool {
   text = "{job.details.title} {job.details.description} {place.name}, {place.town}"
   (kind is none or kind == job.details.kind) and searching.has_words(text, words)
 }

@@ -22,6 +22,8 @@ test "a helper sees the busiest street first, and narrows the board" with test_t
     expect tab.texts(css(".cover")) == ["Fix the gate"]
     tab.type("Kind of job", "Garden")
     expect tab.is_visible("No open jobs")
+    tab.type("Search", "é".repeat(500))
+    expect tab.is_visible("Try a wider search.")
     tab.type("Search", "")
     expect tab.texts(css(".cover")) == ["Trim the hedge"]
   })

@@ -1,7 +1,7 @@
 // The streets that people live on. The first household on each one adds it.
 import unicode
 import server/backend { User }
-import ../share/words { Name }
+import ../share/words { Name, Search }
 import ./searching
 import ./state { State, Street }
 
@@ -9,7 +9,7 @@ pub data Place { name: Name, town: Name }
 
 const most_suggestions = 8
 
-export query suggest(_user: User, db: State, typed: Text) -> List<Place> {
+export query suggest(_user: User, db: State, typed: Search) -> List<Place> {
   var places = db.streets.all().map(row => place_of(db, row.key()))
   places.retain(place => searching.has_words("{place.name} {place.town}", typed))
   places.truncate(most_suggestions)

@@ -2,13 +2,14 @@
 import icons
 import widgets/relative_time { RelativeTime }
 import ../../share/job_details { Kind }
+import ../../share/words { as_search }
 import ../../src/board { Gap, OpenJob, StreetJobs }
 import ./parts { Empty, KindTile }
 import ./shell { Shell }
 import ./wording { dollars }
 
 view BoardScreen(edit search: Text = "", edit kind: Kind? = none) at "/work" in Shell {
-  live found = await Server.board.search(@search, @kind)
+  live found = await Server.board.search(as_search(@search), @kind)
 
   <title>"Find work"</title>
   <header>

@@ -5,7 +5,7 @@ import icons { Icon }
 import router
 import widgets/combobox
 import widgets/toasts
-import ../../share/words { Name }
+import ../../share/words { Name, as_search }
 import ../../src/households { HomeDetails, OurHousehold }
 import ../../src/streets { Place }
 import ./housemate_views { Housemates, MoveInForm }
@@ -57,7 +57,7 @@ view NewHomeForm() {
 view PlaceFields() {
   var street = ""
   var town = ""
-  live found = Server.streets.suggest(@street)
+  live found = Server.streets.suggest(as_search(@street))
   live known = calls.keep_previous(@found)
 
   <div class="columns fields">
