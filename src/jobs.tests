@@ -6,6 +6,7 @@ import ./booking { book, quoted_job }
 import ./helpers { new_helper }
 import ./households { new_resident }
 import ./main { play }
+import ./settling
 
 with scenarios
 
@@ -77,5 +78,21 @@ test "a neighbor can't open, edit or remove a job" {
 test "posting a job takes a household" {
   play(() => {
     expect post_job(joined("Ann"), "Gate") fails e and e.message == "Set up your household first."
+  })
+}
+
+test "a household may have a hundred jobs to be done, and another once one is" {
+  play(() => {
+    (ann, sam) = (new_resident("Ann"), new_helper("Sam"))
+    gate = quoted_job(ann, sam, "Gate", 30)
+    visit_id = book(ann, gate)
+    for _ in 1..100 { _ = post_job(ann, "Shelf") }
+    expect post_job(ann, "Tap") fails e
+      and e.message == "You already have 100 jobs to be done. Remove one first."
+    _ = post_job(new_resident("Bo"), "Tap")
+
+    scenarios.wait(26h)
+    sam.send(Server.settling.record(visit_id, gate, true))
+    _ = post_job(ann, "Tap")
   })
 }
