@@ -32,12 +32,11 @@ fn shown(db: State, id: Str, job: Job) -> OurJob {
 fn appointment_for(db: State, id: Str, job: Job) -> Appointment? {
   visit_id = try job.visit_id
   visit = try db.visits.get(visit_id)
-  is_done = visit.bookings().any(booking => booking.job_id == id and booking.outcome is :done)
   Appointment {
     visit_id,
     helper: account.name_of(db, visit.helper_id),
     terms: visit.terms,
-    is_done,
+    is_done: db.is_done(id, job),
   }
 }
 

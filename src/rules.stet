@@ -79,6 +79,17 @@ pub fn jobs_are_own(before: State, after: State, tx: Tx) -> Bool {
   })
 }
 
+// Open jobs are sent to every helper, so one household mustn't be able to flood the board.
+pub const most_unfinished_jobs = 100
+
+pub fn jobs_are_few(before: State, after: State) -> Bool {
+  after.jobs.all_new_values(
+    before.jobs,
+    job => job.household_id,
+    id => after.unfinished_jobs(id) <= most_unfinished_jobs,
+  )
+}
+
 // A helper is never held to a price for a job that they didn't see.
 pub fn quotes_match_jobs(before: State, after: State) -> Bool {
   after.jobs.all_changes(before.jobs, (id, was, now) => {

@@ -171,3 +171,10 @@ test "no helper has a quote for their own household" {
 }
 
 fn move_sam_in(edit db: State) { db.residents.put("sam", "ann-home") }
+
+test "a household has only so many jobs to be done" {
+  more = each(99, 100)
+  expect (more == 99) == is_allowed("ann", db => {
+    for n in 0..more { db.jobs.put("{n}", job_for("ann", "elm")) }
+  })
+}

@@ -80,6 +80,18 @@ pub fn State.open_jobs_on(self, street_id: Str) -> List<(Text, Job)> {
   @jobs.all_with_key(it => it.open_on_street, street_id).to_list()
 }
 
+pub fn State.is_done(self, job_id: Str, job: Job) -> Bool {
+  job.visit_id is some(visit_id)
+    and @visits.get(visit_id) is some(visit)
+    and visit.bookings().any(booking => booking.job_id == job_id and booking.outcome is :done)
+}
+
+// Booked jobs count too, since they can reopen.
+pub fn State.unfinished_jobs(self, household_id: Str) -> Int {
+  jobs = @jobs.all_with_key(it => it.household, household_id).to_list()
+  jobs.count(((id, job)) => not @is_done(id, job))
+}
+
 pub fn State.reopen(edit self, job_id: Str) {
   _ = @jobs.update(job_id, job => { job.visit_id = none })
 }
@@ -172,6 +184,8 @@ pub State is saved_state.Stored {
       rules.jobs_are_own(before, after, tx),
     )
     proved require kept_jobs
+
+    tx.guard_rule("a household has only so many jobs to be done", rules.jobs_are_few(before, after))
 
     kept_quotes =
       tx.keeps_rule("only a helper can set their quotes", rules.quotes_are_own(before, after, tx))
