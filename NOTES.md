@@ -40,6 +40,7 @@ Money:
 
 ## Other rules
 - A street is known by its name and town, ignoring case, spacing, punctuation and the short forms St (for Street or Saint), Rd, Ave, Ln, Dr, Ct, Pl and Blvd.
+- A household has at most 100 jobs that are open or booked.
 - Changing a job clears its quotes. A helper has one quote on a job, and can't quote for their own household. Moving in withdraws any such quotes.
 - A quote may offer no visit, and then only lets the job join one. A visit that's offered is in the coming year, and lasts at most twelve hours.
 - Amounts are in US dollars, up to $10,000. Times are shown in the device's time zone.
@@ -52,4 +53,4 @@ Money:
 - A housemate moves in with a code that works once, for a week, and ends if anyone there moves out or is disabled. Anyone in a household can move anyone out. The last can't leave while a job is booked, and their open jobs go with them. So does the address, once no bill of theirs is unpaid.
 - People get an update when their job is quoted for or starts to fit a visit, their share changes or their visit is called off. A helper gets one when a job is booked or taken off. The newest 50 are kept. Each is mailed too, unless it has been read or they've turned mail off.
 - Disabling a helper's account withdraws their quotes, and calls off their visits that haven't started.
-- A helper's board shows up to 30 streets: first those where they have a visit with time free, and then those with the most open jobs.
+- A helper's board shows up to 30 streets: first those where they have a visit with time free, and then those with the most open jobs. A search goes by its first 240 bytes.

@@ -43,6 +43,7 @@ The proofs are about what the server replies and saves, in calls that don't pani
 - A job is charged on one visit, and listed there once. A household on a visit has one share and at least one job, and households stay in the order that they joined.
 - A helper's visits don't overlap. It's proved that this check misses no pair of them.
 - A household's address is removed once nobody lives there and it has no unpaid bill.
+- A household can't post a job while it has 100 to be done.
 - Only staff set someone else's name.
 
 **Only tested:** everything on the page, the helper's board, accounts, how streets are matched, updates and their mail, and that no route gives away a price or an email address. The tests also send stale and forged calls, lose replies, and crash the server. They race residents for the last minutes in about a hundred orders on the bare store, and in eight through the whole server.

@@ -6,6 +6,7 @@ import ../share/terms { Terms }
 import ./access
 import ./account
 import ./quotes
+import ./rules { most_unfinished_jobs }
 import ./state { Job, State }
 
 pub data Appointment { visit_id: Text, helper: Text, terms: Terms, is_done: Bool }
@@ -51,6 +52,10 @@ export query one(user: User, db: State, id: Text) -> OurJob {
 
 export mutation post(edit db: State, edit tx: Tx, details: JobDetails) -> Text {
   home = access.home(db, tx.user_id)
+  if db.unfinished_jobs(home.id) >= most_unfinished_jobs {
+    fail calls.invalid("You already have {most_unfinished_jobs} jobs to be done. Remove one first.")
+  }
+
   id = tx.new_id()
   db.jobs.insert(id, Job {
     household_id: home.id,
