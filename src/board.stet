@@ -68,7 +68,7 @@ export query search(user: User, db: State, now: Now, words: Search, kind: Kind?)
 }
 
 fn gaps_on(db: State, user: User, now: Moment, street_id: Str) -> List<Gap> {
-  access.own_visits(db, user.id)
+  db.coming_visits(user.id, now)
     .filter(((_, visit)) => visit.street_id == street_id and visit.has_room(now, 1))
     .map(((visit_id, visit)) => Gap {
       visit_id,

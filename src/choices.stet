@@ -97,7 +97,8 @@ fn on_visits(
     }
   }
 
-  db.visits_by(helper_id).filter_map(((_, visit)) => on_visit(visit, now, job_id, job, quote))
+  db.coming_visits(helper_id, now)
+    .filter_map(((_, visit)) => on_visit(visit, now, job_id, job, quote))
 }
 
 fn deal_for(job_id: Str, helper_id: Str, quote: Quote, terms: Terms) -> Deal {

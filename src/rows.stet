@@ -75,12 +75,18 @@ pub QuoteIndexes is store.Indexes<(Text, Text), Quote> {
   fn add_keys(edit self, key: (Text, Text), _quote: Quote) { @helper.add(key.1) }
 }
 
-pub data VisitIndexes { helper: store.Index<Text>, street: store.Index<Text> }
+// The start is in microseconds, since a proof can follow a range of numbers but not of Moments.
+pub data VisitIndexes {
+  helper: store.Index<Text>,
+  helper_and_start: store.Index<(Text, Int)>,
+  street: store.Index<Text>,
+}
 
 pub VisitIndexes is store.Indexes<Text, Visit> {
   fn add_keys(edit self, _id: Text, visit: Visit) {
     if visit.stops.is_empty() { return }  // A visit that's off is only found by its id.
     @helper.add(visit.helper_id)
+    @helper_and_start.add((visit.helper_id, visit.terms.starts.micros()))
     @street.add(visit.street_id)
   }
 }

@@ -115,13 +115,50 @@ pub fn State.visits_by(self, helper_id: Str) -> List<(Text, Visit)> {
   @visits.all_with_key(it => it.helper, helper_id).to_list()
 }
 
+// The helper's visits that start from `first` through `last`, by date. Unlike `visits_by`, this
+// doesn't get slower as their history grows.
+fn State.visits_starting(self, helper_id: Str, first: Moment, last: Moment) -> List<(Text, Visit)> {
+  claim every (id, visit) in result {
+    @visits.row(id) is some(saved)
+      and identical(saved, visit)
+      and visit.helper_id == helper_id
+      and not visit.stops.is_empty()
+  }
+
+  claim every id: Text {
+    if @visits.row(id) is some(saved)
+        and saved.helper_id == helper_id
+        and not saved.stops.is_empty()
+        and first <= saved.terms.starts <= last {
+      any (found_id, found) in result { found_id == id and identical(found, saved) }
+    }
+  }
+
+  @visits
+    .all_by(it => it.helper_and_start)
+    .from((helper_id, first.micros()))
+    .through((helper_id, last.micros()))
+    .to_list()
+}
+
+const end_of_time = Moment.checked_from_micros(1 << 59) else never
+
+pub fn State.coming_visits(self, helper_id: Str, now: Moment) -> List<(Text, Visit)> {
+  @visits_starting(helper_id, now, end_of_time)
+}
+
+// These include every visit that overlaps the terms, since none lasts over twelve hours.
+pub fn State.visits_around(self, helper_id: Str, terms: Terms) -> List<(Text, Visit)> {
+  @visits_starting(helper_id, terms.starts - 12h, terms.ends())
+}
+
 pub fn State.find_visit(self, helper_id: Str, street_id: Str, terms: Terms) -> (Text, Visit)? {
-  @visits_by(helper_id)
+  @visits_around(helper_id, terms)
     .first_where(((_, visit)) => visit.street_id == street_id and visit.terms == terms)
 }
 
 pub fn State.is_busy(self, helper_id: Str, terms: Terms) -> Bool {
-  @visits_by(helper_id).any(((_, visit)) => visit.terms.overlaps(terms))
+  @visits_around(helper_id, terms).any(((_, visit)) => visit.terms.overlaps(terms))
 }
 
 pub const database = saved_state.Database<State>.new()

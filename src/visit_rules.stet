@@ -217,7 +217,7 @@ fn is_clear(db: State, id: Str, visit: Visit) -> Bool {
   }
 
   visit.stops.is_empty()
-    or db.visits_by(visit.helper_id)
+    or db.visits_around(visit.helper_id, visit.terms)
       .all(((other_id, other)) => other_id == id or not other.terms.overlaps(visit.terms))
 }
 
