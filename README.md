@@ -18,12 +18,12 @@ The proofs are about what the server replies and saves, in calls that don't pani
 - A household that joins never raises a share, and lowers every share unless the fee is tiny. $1.21 is enough for up to eleven households.
 - A job is added to a visit exactly when its minutes fit in what's left. Taking one off frees its minutes, and leaves the other jobs and the order of households alone. A household goes with its last job.
 - A bill is the household's share plus the agreed price of each job, less those that weren't done, and its lines add up to that. It's never more than calling the helper out alone would have cost.
-- A visit's helper gets all of its bills, and a household gets just its own. Each row in the lists of spending and earnings is the user's own, with the same share and total. That those two lists miss nothing, and that no list has a row twice, is only tested.
+- A visit's helper gets all of its bills, and a household gets just its own. Each row in the lists of spending and earnings is the user's own, with the same share and total, and shown as paid just when it is. A household's list misses none of its visits on its street. That the earnings miss nothing, and that no list has a row twice, is only tested.
 
 **Proved** of which jobs fit, against one definition in src/fitting.stet:
 - The street and a visit show a job as fitting exactly when `accept` would put it on that visit, and a job's page shows just the choices that `accept` would take. That's for the same data and time, so a neighbor can still get there first.
 - The share that's shown is then what's added to the bill, which is nothing for a household that's already on the visit. If things have changed meanwhile, no more is added than the resident agreed to, or they're refused. That the page sends the share that it showed is only tested.
-- A resident's street has every visit that's coming to it, and no other street's.
+- A resident's street has every visit that's coming to it, and no other street's. A visit is shown with its own time, length, fee and free minutes, and a quote with its own price and minutes.
 - These stop where `accept` returns. That the checks below then let the booking be saved is only tested, on generated histories.
 
 **Proved** of every call that changes saved data, in src/rules.stet and src/visit_rules.stet:

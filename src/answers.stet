@@ -26,7 +26,7 @@ export query on_job(user: User, db: State, now: Now, id: Text) -> List<Answer> {
     db.jobs.row(id) is some(saved) and db.residents.row(user.id) == saved.household_id
   }
 
-  // It's shown every quote, with just the ways in which that can be accepted.
+  // It's shown every quote as it was given, with just the ways in which that can be accepted.
   claim if succeeds {
     every helper_id: Text {
       if db.quotes.row((id, helper_id)) is not none {
@@ -37,7 +37,10 @@ export query on_job(user: User, db: State, now: Now, id: Text) -> List<Answer> {
 
   claim if succeeds {
     every answer in result {
-      choices.are_all_on_offer(db, now, id, answer.helper_id, answer.choices)
+      db.quotes.row((id, answer.helper_id)) is some(quote)
+        and answer.price == quote.price
+        and answer.minutes == quote.minutes
+        and choices.are_all_on_offer(db, now, id, answer.helper_id, answer.choices)
         and choices.leave_none_out(db, now, id, answer.helper_id, answer.choices)
     }
   }

@@ -17,6 +17,17 @@ export query spending(user: User, db: State) -> List<Entry> {
     }
   }
 
+  // No bill is left out.
+  claim if succeeds {
+    every id: Text {
+      if db.visits.row(id) is some(saved)
+          and access.street_of(db, user.id) == saved.street_id
+          and any stop in saved.stops { db.residents.row(user.id) == stop.household_id } {
+        any listed in result { listed.visit_id == id }
+      }
+    }
+  }
+
   home = access.home(db, user.id)
   access.street_visits(db, home).reversed().filter_map(((id, visit)) => {
     some(entry_for(id, visit, try visit.place_of(home.id), account.name_of(db, visit.helper_id)))
@@ -64,6 +75,7 @@ spec fn is_right(listed: Entry, visit: Visit, place: Int) -> Bool {
   listed.share == visit.shares()[place]
     and listed.total.units == listed.share.units + visit.stops[place].cents_charged()
     and listed.saved + listed.share == visit.terms.fee
+    and (listed.standing is :paid) == visit.stops[place].is_paid
 }
 
 spec fn is_earned(db: State, helper_id: Str, listed: Entry) -> Bool {

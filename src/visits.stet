@@ -105,8 +105,8 @@ fn candidates(db: State, user: User, now: Moment, visit: Visit) -> List<Candidat
   })
 }
 
-// The street is shown the shares that are on the bills, the one that a newcomer would get, and just
-// the jobs that fit.
+// The street is shown the visit's terms, its free minutes, the shares that are on the bills, the
+// one that a newcomer would get, and just the jobs that fit.
 pub spec fn is_true_to(
   db: State,
   user_id: Str,
@@ -114,7 +114,10 @@ pub spec fn is_true_to(
   visit: Visit,
   seen: SharedVisit,
 ) -> Bool {
-  seen.sharers.size == visit.stops.size
+  taken = visit.stops.sum(stop => stop.bookings.sum(booked => booked.minutes))
+  seen.terms == visit.terms
+    and seen.minutes_left == visit.terms.length - taken
+    and seen.sharers.size == visit.stops.size
     and every place, sharer in seen.sharers {
       sharer.household_id == visit.stops[place].household_id
         and sharer.share == visit.shares()[place]
