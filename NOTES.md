@@ -51,6 +51,6 @@ Money:
 - Nobody joins or leaves a visit once a job on it has an answer, even if the server's clock is then put back to before its start.
 - Only the helper marks a bill paid, once all its jobs have an answer. While it's marked paid, they don't see that household's address.
 - A housemate moves in with a code that works once, for a week, and ends if anyone there moves out or is disabled. Anyone in a household can move anyone out. The last can't leave while a job is booked, and their open jobs go with them. So does the address, once no bill of theirs is unpaid.
-- People get an update when their job is quoted for or starts to fit a visit, their share changes or their visit is called off. A helper gets one when a job is booked or taken off. The newest 50 are kept. Each is mailed too, unless it has been read or they've turned mail off.
+- People get an update when their job is quoted for or fits a visit that's new or has had time freed, their share changes or their visit is called off. A helper gets one when a job is booked or taken off. The newest 50 are kept. Each is mailed too, unless it has been read or they've turned mail off.
 - Disabling a helper's account withdraws their quotes, and calls off their visits that haven't started.
 - A helper's board shows up to 30 streets: first those where they have a visit with time free, and then those with the most open jobs. A search goes by its first 240 bytes.

@@ -36,7 +36,7 @@ The proofs are about what the server replies and saves, in calls that don't pani
 - Only a helper sets their profile and their quotes. Only they, the job's household or staff remove a quote. A helper can't quote for their own household, or move into one and keep a quote for it.
 - People move only themselves in, and into an existing household only if it has made an invitation. Only its residents move someone out. Its invitation ends when one of them moves out or is disabled. That moving in needs the code, in time, is only tested.
 
-**Proved** of addresses, in src/privacy.stet: only three calls read a household's saved number, phone and directions. Those make no difference to what the three reply or refuse, unless the caller lives there, or is the helper of a visit that the household is on, hasn't marked its bill paid, and asks before 30 days have passed since the visit's end. That no call copies an address elsewhere is only tested.
+**Proved** of addresses, in src/privacy.stet: a household's saved number, phone and directions are read only through three calls. Those make no difference to what the three reply or refuse, unless the caller lives there, or is the helper of a visit that the household is on, hasn't marked its bill paid, and asks before 30 days have passed since the visit's end. Other code may use those three, so that no call passes on or copies what they return is only tested.
 
 **Checked on every change,** so that one which breaks them isn't saved:
 - A visit never runs over its length.
@@ -46,7 +46,7 @@ The proofs are about what the server replies and saves, in calls that don't pani
 - A household can't post a job while it has 100 to be done.
 - Only staff set someone else's name.
 
-**Only tested:** everything on the page, the helper's board, accounts, how streets are matched, updates and their mail, and that no route gives away a price or an email address. The tests also send stale and forged calls, lose replies, and crash the server. They race residents for the last minutes in about a hundred orders on the bare store, and in eight through the whole server.
+**Only tested:** everything on the page, the helper's board, accounts, how streets are matched, updates and their mail, that a long history doesn't hold up a start, a booking or the board, and that no route gives away a price or an email address. The tests also send stale and forged calls, lose replies, and crash the server. They race residents for the last minutes in about a hundred orders on the bare store, and in eight through the whole server.
 
 ## Finding your way
 - src/ is the server. Start with visit.stet and booking.stet. state.stet has the tables, and access.stet says who may see and do what.

@@ -24,7 +24,7 @@ import ./state { database }
 // Only access.stet can look inside a private row, and it claims who it does that for.
 claim never uses private_rows.read_as except [access.doorstep, access.doorstep_on_visit]
 
-// Those are reached only from the exports that privacy.stet proves to keep a doorstep secret.
+// Those are reached only through the exports that privacy.stet proves to keep a doorstep secret.
 claim never uses access.doorstep except [households.ours, households.update]
 claim never uses access.doorstep_on_visit except [bills.on_visit]
 

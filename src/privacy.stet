@@ -1,6 +1,6 @@
 // Proves that a household's number, phone and directions make no difference to what an outsider is
-// sent, not even to a refusal. Nothing calls this code. main.stet claims that the three exports
-// here are the only ones that read a doorstep.
+// sent, not even to a refusal. Nothing calls this code. main.stet claims that a doorstep is read
+// only through the three exports here.
 import calls { Edit }
 import server/backend { Now, Tx, User }
 import server/private_rows { Private }
