@@ -7,10 +7,15 @@ The brief leaves these open. Each says what the app does for now.
 - **Who sets a visit's date, length and fee?** The helper offers them with the quote, and the resident agrees to them by accepting it.
 - **Who is shown the jobs that fit?** Both readings are met. A household is shown the visits that its quoted jobs fit, and a visit lists the jobs on the street that fit it.
 - **Must a second accepted quote join the first visit?** Not if the helper has offered another time. The resident chooses, and sees both prices.
-- **May a household leave?** Yes, until the visit starts. The others' shares then go back up, and the page warns of that before anyone joins.
+- **May a household leave?** Yes, until the visit starts. The others' shares then go back up, and the page warns of that before anyone joins. So neighbors who leave in the last minute can leave one household with the whole fee, and no time to follow them. The alternative is an earlier cutoff for leaving.
 - **Is the fee owed if a job wasn't done?** Yes, since it's the charge for showing up. A helper who never came calls the visit off, and then nothing is owed. The app settles no disputes and moves no money.
+- **What if the two sides disagree?** The first answer stands. A helper who never came can mark a job done as the visit starts, and the bill then stays due. A household can mark a finished job not done, if the helper hasn't answered by the visit's end. The other side gets no update, and staff can't correct either. The alternative is to let them contest it.
 - **How long may a helper see an address?** Until they mark the bill paid, and at most 30 days after the visit. Within that time they can mark it unpaid to look again, and they see any changes. A shorter time would be safer, but leaves less in which to chase a bill.
 - **Who checks that someone lives on a street, or is a real helper?** Nobody. So neighbors and browsing helpers never see an address, and staff can disable an account.
+- **Should disabling a household's only resident remove its jobs?** It doesn't, since they may be enabled again. So a fake household's jobs stay on the board, and its bookings keep their minutes unless the helper calls the whole visit off. The alternative is to take them off and close the household.
+- **Should mail be limited?** It isn't. A neighbor who joins and leaves a visit 200 times sends each person on it 400 emails, and pushes out their other updates. The alternative is one email an hour, which would delay news of a visit that's filling up.
+- **How much may one account add?** A household may have 100 jobs to be done. Nothing limits the streets and empty households that someone makes by setting up and leaving, and those are never removed. The alternative is a few moves a day.
+- **When are two streets the same?** When their names and towns match, as below. So "N Main St" and "North Main Street" are two streets, while the Elm Streets of two Springfields are one. The alternative is to ask for a ZIP code, and let staff merge streets.
 
 ## Rules that always hold
 Who may see and do what:
