@@ -10,6 +10,10 @@ A household posts a job. Helpers quote a price and the minutes they need, and of
 
 It starts with no settings and no data. The first two commands need Node 22.15 or later. To try it, create three accounts, each with the code that's printed: two households on one street, and a helper.
 
+## Limits
+- The app can't tell who is truthful about a visit. A helper who never came can still answer first and be owed the fee, and a household can deny a job that was done.
+- Two towns of one name count as one, so the Elm Streets of two Springfields are one street.
+
 ## How sure each rule is
 The proofs are about what the server replies and saves, in calls that don't panic. They trust Stet's store and its sign-in. That a valid call isn't refused is proved of accepting a quote, viewing the street and listing earnings, and only tested of the rest.
 
