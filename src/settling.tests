@@ -1,12 +1,18 @@
 import test_tabs { css }
-import server/scenarios { wait }
+import server/scenarios { TestClient, wait }
+import ../share/money { Usd }
 import ../share/terms { Terms }
 import ./bills { SharedScene, shared_visit }
-import ./booking { book }
+import ./booking { book, quoted_job }
 import ./canceling { calling_off }
+import ./helpers { new_helper }
+import ./households { new_resident }
 import ./jobs
+import ./ledger
 import ./main { play }
 import ./quotes { send_quote, tuesday }
+import ./updates { catch_up }
+import ./visits
 
 with scenarios
 
@@ -75,5 +81,93 @@ test "calling off a missed visit leaves alone a job that has moved to another" {
     thursday = book(ann, gate)
     sam.send(calling_off(sam, visit_id))
     expect ann.send(Server.jobs.one(gate)).appointment?.visit_id == thursday
+  })
+}
+
+data Unanswered {
+  ann: TestClient,
+  bo: TestClient,
+  sam: TestClient,
+  visit_id: Text,
+  gate: Text,
+  tap: Text,
+}
+
+// Sam's visit has a $60 fee. Ann's gate is $20 and Bo's tap is $15. It has ended with no answer.
+fn unanswered_visit() -> Unanswered {
+  (ann, bo, sam) = (new_resident("Ann"), new_resident("Bo"), new_helper("Sam"))
+  gate = quoted_job(ann, sam, "Gate", 20, tuesday(fee: 60.00))
+  tap = quoted_job(bo, sam, "Tap", 15, none)
+  (visit_id, _) = (book(ann, gate), book(bo, tap))
+  wait(28h)
+  _ = (catch_up(ann), catch_up(bo), catch_up(sam))
+  Unanswered { ann, bo, sam, visit_id, gate, tap }
+}
+
+fn totals(person: TestClient, visit_id: Str) -> List<Usd> {
+  person.send(Server.bills.on_visit(visit_id)).map(bill => bill.total)
+}
+
+test "when every household marks its jobs not done, the visit is off and nobody owes" {
+  play(() => {
+    Unanswered { ann, bo, sam, visit_id, gate, tap } = unanswered_visit()
+    ann.send(Server.settling.record(visit_id, gate, false))
+    expect totals(sam, visit_id) == [30.00, 45.00]
+    thursday = Terms { ..tuesday(), starts: tuesday().starts + 48h }
+    send_quote(new_helper("Tom"), gate, 20.00, 20, thursday)
+    with_tom = book(ann, gate)
+    _ = catch_up(ann)
+
+    bo.send(Server.settling.record(visit_id, tap, false))
+    expect totals(ann, visit_id) + totals(bo, visit_id) == []
+    expect sam.send(Server.visits.one(visit_id)).stage is :called_off
+    expect sam.send(Server.ledger.earnings()).is_empty()
+    expect bo.send(Server.jobs.one(tap)).appointment is none
+    expect ann.send(Server.jobs.one(gate)).appointment?.visit_id == with_tom
+
+    why = "visit is off, because every household marked its jobs not done."
+    expect catch_up(ann) == ["Sam's {why} You owe nothing for it."]
+    expect catch_up(bo).is_empty()
+    expect catch_up(sam) == [
+      "Ann's house marked “Gate” not done.",
+      "Bo's house marked “Tap” not done.",
+      "Your {why} Nobody owes you anything for it.",
+    ]
+  })
+}
+
+test "the fee stands if the helper answered for a job" {
+  play(() => {
+    Unanswered { ann, bo, sam, visit_id, gate, tap } = unanswered_visit()
+    sam.send(Server.settling.record(visit_id, gate, false))
+    expect catch_up(ann) == ["Sam marked “Gate” not done."] and catch_up(bo).is_empty()
+    bo.send(Server.settling.record(visit_id, tap, false))
+    expect totals(sam, visit_id) == [30.00, 30.00]
+  })
+}
+
+test "the fee stands if a household says that its job was done, first or last" {
+  play(() => {
+    Unanswered { ann, bo, sam, visit_id, gate, tap } = unanswered_visit()
+    is_first = each(false, true)
+    if is_first { ann.send(Server.settling.record(visit_id, gate, true)) }
+    bo.send(Server.settling.record(visit_id, tap, false))
+    if not is_first { ann.send(Server.settling.record(visit_id, gate, true)) }
+    expect totals(sam, visit_id) == [50.00, 30.00]
+    expect catch_up(sam).has("Ann's house marked “Gate” done.")
+  })
+}
+
+test "the fee stands if a bill was marked paid before the last answer" {
+  play(() => {
+    Unanswered { ann, bo, sam, visit_id, gate, tap } = unanswered_visit()
+    ann.send(Server.settling.record(visit_id, gate, false))
+    household_id = copy ann.send(Server.bills.on_visit(visit_id))[0].household_id
+    sam.send(Server.settling.set_paid(visit_id, household_id, true))
+    bo.send(Server.settling.record(visit_id, tap, false))
+    expect totals(bo, visit_id) == [30.00]
+
+    sam.send(Server.settling.set_paid(visit_id, household_id, false))
+    expect totals(sam, visit_id) == [30.00, 30.00]
   })
 }

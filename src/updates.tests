@@ -11,7 +11,7 @@ import ./quotes { send_quote }
 with scenarios
 
 // Returns what's new, oldest first, and marks it as read.
-fn catch_up(person: TestClient) -> List<Text> {
+pub fn catch_up(person: TestClient) -> List<Text> {
   unread = person.send(Server.updates.list()).filter(update => update.is_new)
   if unread.first() is some(newest) { person.send(Server.updates.mark_read(newest.id)) }
   unread.reversed().map(update => update.text)
