@@ -18,6 +18,7 @@ export mutation record(edit db: State, edit tx: Tx, visit_id: Text, job_id: Text
   }
 
   visit.stops[place].bookings[position].outcome = if is_done { :done } else { :not_done }
+  visit.stops[place].bookings[position].is_households_answer = tx.user_id != visit.helper_id
   db.visits.put(visit_id, visit)
   if not is_done { db.reopen(job_id) }
 }

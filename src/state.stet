@@ -277,6 +277,12 @@ pub State is saved_state.Stored {
       tx.keeps_rule("the first answer is final", visit_rules.answers_are_final(before, after))
     proved require kept_answers
 
+    kept_no_shows = tx.keeps_rule(
+      "a visit is off once every household has marked its jobs not done",
+      visit_rules.no_shows_are_called_off(before, after),
+    )
+    proved require kept_no_shows
+
     kept_payments = tx.keeps_rule(
       "only the helper says who has paid",
       visit_rules.payments_are_the_helpers(before, after, tx),

@@ -6,13 +6,14 @@ import ../share/words { Title }
 pub type Outcome = planned | done | not_done
 
 // A job as it was agreed. It keeps its title, so that a bill still reads well if the job is
-// removed.
+// removed. An answer that was saved without `is_households_answer` counts as the helper's.
 pub data Booking {
   job_id: Text,
   title: Title,
   price: Price,
   minutes: Minutes,
   outcome: Outcome = :planned,
+  is_households_answer: Bool = false,
 }
 
 pub fn Booking.charge(self) -> Usd {

@@ -83,15 +83,20 @@ pub fn places_are_kept(before: State, after: State) -> Bool {
 }
 
 // The helper may say whether a job was done once the visit starts, and its household once it's
-// over.
+// over. Neither can pass an answer off as the other's.
 pub fn answers_are_in_turn(before: State, after: State, tx: Tx) -> Bool {
   after.visits.all_changes(before.visits, (_, was, now) => {
     visit = now else return true
     visit.stops.all(stop => stop.bookings.all(booking => {
       booking.outcome is :planned
         or (was is some(earlier) and has_answer(earlier, booking))
-        or (tx.now >= visit.terms.starts and tx.user_id == visit.helper_id)
-        or (tx.now >= visit.terms.ends() and lives_in(before, tx.user_id, stop.household_id))
+        or if tx.user_id == visit.helper_id {
+          tx.now >= visit.terms.starts and not booking.is_households_answer
+        } else {
+          tx.now >= visit.terms.ends()
+            and lives_in(before, tx.user_id, stop.household_id)
+            and booking.is_households_answer
+        }
     }))
   })
 }
@@ -110,8 +115,30 @@ pub fn answers_are_final(before: State, after: State) -> Bool {
 
 fn has_answer(visit: Visit, booking: Booking) -> Bool {
   visit.stops.any(stop => stop.bookings.any(other => {
-    other.job_id == booking.job_id and other.outcome == booking.outcome
+    other.job_id == booking.job_id
+      and other.outcome == booking.outcome
+      and other.is_households_answer == booking.is_households_answer
   }))
+}
+
+// If a visit is still on after an answer, then something has to suggest that the helper may have
+// come.
+pub fn no_shows_are_called_off(before: State, after: State) -> Bool {
+  after.visits.all_changes(before.visits, (_, was, now) => {
+    (some(earlier), some(visit)) = (was, now) else return true
+    has_no_new_answer = visit.stops.all(stop => stop.bookings.all(booking => {
+      booking.outcome is :planned or has_answer(earlier, booking)
+    }))
+
+    has_no_new_answer
+      or visit.stops.any(
+        stop => stop.is_paid or stop.bookings.any(booking => not is_denied(booking))
+      )
+  })
+}
+
+fn is_denied(booking: Booking) -> Bool {
+  booking.outcome is :not_done and booking.is_households_answer
 }
 
 // A bill is marked paid only once all its jobs have an answer, and then can't drop off the visit.

@@ -146,9 +146,33 @@ test "the helper answers from the start, the household from the end, and a neigh
   rule = "only the helper or the household says whether a job was done, in their turn"
   outcome = each(Outcome.done, :not_done)
   (user_id, turn) = each(("sam", 24h), ("ann", 26h))
-  expect objection(user_id, after: turn, db => set_outcome(edit db, outcome)) is none
-  expect objection(user_id, after: turn - 1ms, db => set_outcome(edit db, outcome)) == rule
-  expect objection("bo", after: turn, db => set_outcome(edit db, outcome)) == rule
+  is_households = user_id == "ann"
+  expect objection_to_answer(user_id, turn, outcome, is_households) is none
+  expect objection_to_answer(user_id, turn, outcome, not is_households) == rule
+  expect objection_to_answer(user_id, turn - 1ms, outcome, is_households) == rule
+  expect objection_to_answer("bo", turn, outcome, is_households) == rule
+}
+
+// The answer is for Ann's job. Bo's is on the visit too, so hers isn't the last.
+fn objection_to_answer(
+  user_id: Str,
+  after: Duration,
+  outcome: Outcome,
+  is_households: Bool,
+) -> Text? {
+  tx = saved_state.fake_tx(user_id, Moment.epoch() + after)
+  broken_rule(shared_sample(), tx, db => set_outcome(edit db, outcome, is_households))
+}
+
+fn shared_sample() -> State {
+  var db = booked_sample()
+  force(edit db, "first", "bo")
+  db
+}
+
+test "a visit can't stay on once every household has marked its jobs not done" {
+  expect objection("ann", 26h, db => set_outcome(edit db, :not_done, is_households: true))
+    == "a visit is off once every household has marked its jobs not done"
 }
 
 test "an answer is never changed or taken back, and a job that's done is never called off" {
@@ -160,7 +184,8 @@ test "an answer is never changed or taken back, and a job that's done is never c
     (:not_done, :planned),
   ] {
     for user_id in ["sam", "ann"] {
-      expect objection(user_id, 26h, answer, db => set_outcome(edit db, second)) == rule
+      expect objection(user_id, 26h, answer, db => set_outcome(edit db, second, user_id == "ann"))
+        == rule
     }
   }
 
@@ -168,8 +193,9 @@ test "an answer is never changed or taken back, and a job that's done is never c
   expect objection("sam", 26h, :not_done, empty_the_visit) is none
 }
 
-fn set_outcome(edit db: State, outcome: Outcome) {
-  _ = db.visits.update("first", visit => { visit.stops[0].bookings[0].outcome = outcome })
+fn set_outcome(edit db: State, outcome: Outcome, is_households: Bool = false) {
+  answered = Booking { ..booking_for("ann"), outcome, is_households_answer: is_households }
+  _ = db.visits.update("first", visit => { visit.stops[0].bookings[0] = answered })
   _ = db.jobs.update("ann-job", job => { job.visit_id = "first" })
   if outcome is :not_done { db.reopen("ann-job") }
 }
