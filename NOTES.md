@@ -18,6 +18,7 @@ Visits:
 - A helper is never booked in two places at once.
 - A job is shown as fitting a visit exactly when accepting it would work.
 - The helper says whether a job was done once the visit starts, and its household may once it's over. The first answer is final. Nobody can contest it, and staff can't correct it.
+- A visit with a job that's done, or a bill that's marked paid, is never called off.
 
 Money:
 - The households on a visit split its call-out fee equally, however many jobs each has. The earliest pay the odd cents, one each, so $10.01 among three is $3.34, $3.34 and $3.33.
@@ -40,9 +41,11 @@ Money:
 - A household keeps its place on a visit while it has any job there. The visit is off when the last one leaves.
 - A helper may call a visit off until a job is done or a bill is paid. Its jobs reopen with their quotes, less the helper's offers of that time.
 - A job that wasn't done costs nothing, and reopens. The share of the fee is still owed, since that's the charge for showing up.
+- When every job on a visit has been marked not done by its own household, and no bill is marked paid, that last answer calls the visit off, and nobody owes anything. Only an answer does that, so marking a bill unpaid afterward doesn't.
+- An answer counts as the helper's if they gave it, even from inside that household, or if it was saved before the app kept who answered.
 - Nobody joins or leaves a visit once a job on it has an answer, even if the server's clock is then put back to before its start.
 - No money moves through the app. Only the helper marks a bill paid, once all its jobs have an answer. While it's marked paid, they don't see that household's address. Within the 30 days they can mark it unpaid to look again, and they see any changes.
 - A housemate moves in with a code that works once, for a week, and ends if anyone there moves out or is disabled. Anyone in a household can move anyone out. The last can't leave while a job is booked, and their open jobs go with them. So does the address, once no bill of theirs is unpaid.
-- People get an update when their job is quoted for or fits a visit that's new or has had time freed, their share changes or their visit is called off. A helper gets one when a job is booked or taken off. The newest 50 are kept. Each is mailed too, unless it has been read or they've turned mail off.
+- People get an update when their job is quoted for or fits a visit that's new or has had time freed, their share changes or their visit is called off. A helper gets one when a job is booked or taken off, or the households' answers call the visit off. Whoever answers for a job, the other side gets one. Nobody is told what they did themselves. The newest 50 are kept. Each is mailed too, unless it has been read or they've turned mail off.
 - Disabling a helper's account withdraws their quotes, and calls off their visits that haven't started.
 - A helper's board shows up to 30 streets: first those where they have a visit with time free, and then those with the most open jobs. A search goes by its first 240 bytes.

@@ -43,6 +43,19 @@ export mutation call_off(edit db: State, edit tx: Tx, seen: Seen<Roster>) {
 
   cancel(edit db, edit tx, visit_id, visit)
   stop_offering(edit db, tx.user_id, visit.terms)
+  drop_unneeded_doorsteps(edit db, visit)
+}
+
+// Each of its jobs has already been reopened, by its answer.
+pub fn call_off_no_show(edit db: State, edit tx: Tx, visit_id: Str, visit: Visit) {
+  db.visits.put(visit_id, Visit { ..visit, stops: [] })
+  drop_unneeded_doorsteps(edit db, visit)
+  told = news.of_no_show(db, visit_id, visit)
+  updates.deliver(edit db, edit tx, told)
+}
+
+// A household that everyone has left may have kept its address just for its bill on this visit.
+fn drop_unneeded_doorsteps(edit db: State, visit: Visit) {
   spec start = db
   for stop in visit.stops {
     invariant every id: Text {

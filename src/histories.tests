@@ -53,11 +53,45 @@ test "every choice that's shown can be saved, and so can whatever else a mutatio
 
 test "an address that was kept for a debt goes when the visit is called off" {
   var street = quoted_street()
-  steps: [Step] = [:accept(:gate, false), :wait(4), :record(:gate, false, false), :move_out(:gate)]
+  steps: [Step] = [:accept(:gate, false), :wait(4), :record(:gate, false, true), :move_out(:gate)]
   for step in steps { street.play(step) }
   expect street.db.doorsteps.has("ann-home")
   street.play(:call_off(:gate))
   expect not street.db.doorsteps.has("ann-home")
+}
+
+test "an address that was kept for a debt goes when a neighbor's answer calls the visit off" {
+  var street = unanswered_street()
+  street.play(:record(:gate, false, false))
+  street.play(:move_out(:gate))
+  expect street.db.doorsteps.has("ann-home")
+  street.play(:record(:tap, false, false))
+  expect not street.db.doorsteps.has("ann-home") and street.db.doorsteps.has("bo-home")
+}
+
+test "an answer that was saved without saying whose it was counts as the helper's" {
+  var street = unanswered_street()
+  (id, _) = street.latest_visit(:gate) else never
+  _ = street.db.visits.update(id, visit => { visit.stops[0].bookings[0].outcome = :not_done })
+  street.db.reopen(Task.gate.job_id)
+  street.play(:record(:tap, false, false))
+  expect street.db.visits.get(id)?.shares() == [20.01, 20.00]
+}
+
+test "a helper who has moved into a household still answers as the helper" {
+  var street = unanswered_street()
+  street.db.residents.put("sam", "ann-home")
+  street.play(:record(:gate, false, true))
+  street.play(:record(:tap, false, false))
+  expect street.latest_visit(:tap) is not none
+}
+
+// Ann's gate and Bo's tap are on a visit that's over.
+fn unanswered_street() -> Street {
+  var street = quoted_street()
+  steps: [Step] = [:accept(:gate, false), :accept(:tap, false), :wait(4)]
+  for step in steps { street.play(step) }
+  street
 }
 
 fn quoted_street() -> Street {

@@ -35,12 +35,31 @@ pub fn of_calling_off(db: State, id: Str, was: Visit) -> List<News> {
   was.stops.flat_map(stop => to_household(db, stop.household_id, text, :visit(id)))
 }
 
+pub fn of_no_show(db: State, id: Str, was: Visit) -> List<News> {
+  why = "visit is off, because every household marked its jobs not done."
+  text = "{account.name_of(db, was.helper_id)}'s {why} You owe nothing for it."
+  was.stops.flat_map(stop => to_household(db, stop.household_id, text, :visit(id)))
+    + [to_helper(id, was, "Your {why} Nobody owes you anything for it.")]
+}
+
+// Tells the other side of the answer for the job at this place and position.
+pub fn of_answer(db: State, id: Str, visit: Visit, place: Size, position: Size) -> List<News> {
+  stop = visit.stops[place]
+  booking = stop.bookings[position]
+  said = "marked “{booking.title}” {if booking.outcome is :done { "done" } else { "not done" }}."
+  if booking.is_households_answer {
+    [to_helper(id, visit, "{households.name_of(db, stop.household_id)} {said}")]
+  } else {
+    to_household(db, stop.household_id, "{account.name_of(db, visit.helper_id)} {said}", :visit(id))
+  }
+}
+
 fn for_helper(id: Str, was: Visit, visit: Visit) -> List<News> {
   added = titles_only_in(visit, was).map(title => "“{title}” is booked with you.")
   removed = titles_only_in(was, visit).map(
     title => "“{title}” was taken off your visit{if visit.stops.is_empty() { ", so the visit is off" } else { "" }}."
   )
-  (added + removed).map(text => News { user_id: visit.helper_id, text, subject: :visit(id) })
+  (added + removed).map(text => to_helper(id, visit, text))
 }
 
 fn titles_only_in(visit: Visit, other: Visit) -> List<Text> {
@@ -76,6 +95,10 @@ fn for_jobs_that_fit(db: State, now: Moment, id: Str, was: Visit, visit: Visit) 
   }
 
   news
+}
+
+fn to_helper(id: Str, visit: Visit, text: Str) -> News {
+  News { user_id: visit.helper_id, text, subject: :visit(id) }
 }
 
 fn to_household(db: State, household_id: Str, text: Str, subject: Subject) -> List<News> {

@@ -2,10 +2,18 @@
 import calls
 import server/backend { Tx }
 import ./access
+import ./canceling
+import ./news
 import ./state { State }
+import ./updates
 
 // A job that wasn't done isn't charged for, and goes back on the board.
 export mutation record(edit db: State, edit tx: Tx, visit_id: Text, job_id: Text, is_done: Bool) {
+  // The rules can't see an answer that went with its visit.
+  claim if succeeds and is_done {
+    db.visits.row(visit_id) is some(saved) and not saved.stops.is_empty()
+  }
+
   var visit = access.visible_visit(db, tx.user_id, visit_id)
   (place, position) =
     visit.find_job(job_id) else fail calls.not_found("That job is no longer on this visit.")
@@ -21,6 +29,11 @@ export mutation record(edit db: State, edit tx: Tx, visit_id: Text, job_id: Text
   visit.stops[place].bookings[position].is_households_answer = tx.user_id != visit.helper_id
   db.visits.put(visit_id, visit)
   if not is_done { db.reopen(job_id) }
+  told = news.of_answer(db, visit_id, visit, place, position)
+  updates.deliver(edit db, edit tx, told)
+  if visit.is_no_show() {
+    canceling.call_off_no_show(edit db, edit tx, visit_id, visit)
+  }
 }
 
 export mutation set_paid(

@@ -1,3 +1,4 @@
+import tasks
 import test_tabs { css }
 import server/scenarios { TestClient, wait }
 import ../share/money { Usd }
@@ -169,5 +170,34 @@ test "the fee stands if a bill was marked paid before the last answer" {
 
     sam.send(Server.settling.set_paid(visit_id, household_id, false))
     expect totals(sam, visit_id) == [30.00, 30.00]
+  })
+}
+
+test "of answers that are sent together, the households' call the visit off unless the helper's won" {
+  play(() => {
+    Unanswered { ann, bo, sam, visit_id, gate, tap } = unanswered_visit()
+    (people, job_ids) = ([ann, bo, copy sam], [gate, copy tap, tap])
+    replies = simulate(only: [], () => tasks.map_index(3, i => {
+      people[i].post_call(Server.settling.record(visit_id, job_ids[i], false))
+    }))
+
+    expect replies.count(reply => reply.status() == 200) == 2
+    expect totals(sam, visit_id).sum() == if replies[2].status() == 200 { 60.00 } else { 0.00 }
+  })
+}
+
+test "the page explains to both sides what calls a visit off" with test_tabs {
+  play(() => {
+    Unanswered { ann, bo, sam, visit_id, tap, .. } = unanswered_visit()
+    (anns, sams) = (ann.open_tab("/visits/{visit_id}"), sam.open_tab("/visits/{visit_id}"))
+    rule = "Once the visit is over, it's called off if every household marks all its jobs not done, and then nobody owes anything."
+    rest = "for any job, any job is done, or a bill is marked paid."
+    expect anns.texts(css("[role=note]")) == ["{rule} The fee stands if Sam answers {rest}"]
+    expect sams.texts(css("[role=note]")) == ["{rule} The fee stands if you answer {rest}"]
+
+    bo.send(Server.settling.record(visit_id, tap, false))
+    anns.click("Not done: Gate")
+    anns.click("Confirm")
+    expect anns.is_visible("This visit is off")
   })
 }

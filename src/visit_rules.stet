@@ -37,12 +37,16 @@ pub fn bookings_are_as_quoted(before: State, after: State, tx: Tx) -> Bool {
   })
 }
 
-// The one exception is when the whole visit is called off, by its helper or, in time, by staff.
+// The one exception is when the whole visit is called off: by its helper, in time by staff, or as a
+// no-show.
 pub fn bookings_are_kept(before: State, after: State, tx: Tx) -> Bool {
   after.visits.all_changes(before.visits, (_, was, now) => {
     (some(earlier), some(visit)) = (was, now) else return true
     is_staff_in_time = tx.role >= Role.staff.rank() and tx.now < visit.terms.starts
-    if visit.stops.is_empty() and (tx.user_id == visit.helper_id or is_staff_in_time) {
+    if visit.stops.is_empty()
+        and (tx.user_id == visit.helper_id
+          or is_staff_in_time
+          or has_last_word(before, tx, earlier)) {
       return true
     }
 
@@ -51,6 +55,20 @@ pub fn bookings_are_kept(before: State, after: State, tx: Tx) -> Bool {
         or stop.bookings.all(booking => has_booking(visit, stop.household_id, booking))
     })
   })
+}
+
+// Whether the visit is over, and lacks only the user's answer for one job to be a no-show.
+fn has_last_word(db: State, tx: Tx, visit: Visit) -> Bool {
+  tx.now >= visit.terms.ends() and visit.stops.any(ours => {
+    lives_in(db, tx.user_id, ours.household_id)
+      and ours.bookings.any(
+        last => last.outcome is :planned and are_others_denied(visit, last.job_id)
+      )
+  })
+}
+
+fn are_others_denied(visit: Visit, job_id: Str) -> Bool {
+  visit.stops.all(stop => stop.bookings.all(other => other.job_id == job_id or is_denied(other)))
 }
 
 fn has_booking(visit: Visit, household_id: Str, booking: Booking) -> Bool {

@@ -175,6 +175,21 @@ test "a visit can't stay on once every household has marked its jobs not done" {
     == "a visit is off once every household has marked its jobs not done"
 }
 
+test "a household calls a visit off only with the last answer, after the others' denials" {
+  (outcome, is_households) = (each(Outcome.planned, :not_done, :done), each(false, true))
+  (user_id, time) = (each("ann", "bo", "cy"), each(offer().ends() - 1ms, offer().ends()))
+  var before = shared_sample()
+  set_outcome(edit before, outcome, is_households)
+  objected = broken_rule(before, saved_state.fake_tx(user_id, time), db => {
+    empty_the_visit(edit db)
+    db.reopen("bo-job")
+  })
+
+  may = outcome is :not_done and is_households and user_id == "bo" and time == offer().ends()
+  expect objected
+    == if may { none } else { some("a job is taken off only by its household, in time") }
+}
+
 test "an answer is never changed or taken back, and a job that's done is never called off" {
   rule = "the first answer is final"
   for (answer, second) in [

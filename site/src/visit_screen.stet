@@ -1,6 +1,6 @@
 // One visit, for the residents of its street and for its helper.
 import calls
-import icons
+import icons { Icon }
 import widgets/dialog
 import ../../src/bills { Bill }
 import ../../src/canceling { Roster }
@@ -34,6 +34,7 @@ view VisitScreen(id: Text) at "/visits/{id}" in Shell {
     <div class="columns halves">
       if not @visible_bills.is_empty() or not @visit.could_join.is_empty() {
         <div class="stack">
+          if @visible_bills.any(bill => is_in_question(bill)) { <NoShowRule visit={@visit}/> }
           for bill in @visible_bills { <BillCard visit={@visit} bill={bill}/> }
           if not @visit.could_join.is_empty() {
             <div class="card stack">
@@ -45,6 +46,21 @@ view VisitScreen(id: Text) at "/visits/{id}" in Shell {
       <div class="stack"><Sharing visit={@visit}/></div>
     </div>
   }
+}
+
+// Whether the user has a job to answer for, or a share that's due for one that wasn't done.
+fn is_in_question(bill: Bill) -> Bool {
+  bill.may_record and not bill.is_paid and bill.lines.any(line => line.outcome is not :done)
+}
+
+view NoShowRule(visit: SharedVisit) {
+  live helper = if visit.is_mine { "you answer" } else { "{visit.helper} answers" }
+
+  <p class="aside" role="note">
+    <Icon name={icons.info}/>
+    "Once the visit is over, it's called off if every household marks all its jobs not done, and then nobody owes anything. "
+    "The fee stands if {@helper} for any job, any job is done, or a bill is marked paid."
+  </p>
 }
 
 view HelperCorner(visit: SharedVisit, all_bills: List<Bill>) {
