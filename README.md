@@ -34,6 +34,7 @@ The proofs are about what the server replies and saves, in calls that don't pani
 - A job is booked only by its household, on its own street, before the visit starts, and at the price and minutes that the helper quoted.
 - A visit's time, length and fee are ones that its helper offered, and never change.
 - A job comes off a visit only if its household takes it off before the start, or the whole visit is called off. That's done by its helper, by staff before the start, or after the end by the household with the last answer, if every other job was marked not done by its own household.
+- Once a visit has started, its households and their shares stay as they are, unless it's called off.
 - Only the helper says whether a job was done, from the start, or its household, from the end. Each answer is saved as that side's, and the first is never changed.
 - An answer that leaves every job marked not done by its own household, and no bill paid, calls the visit off. An answer that a job was done never does.
 - Only the helper marks a bill paid or unpaid, and paid only once all its jobs have an answer. A visit with a paid bill or a job that's done is never called off.

@@ -267,6 +267,12 @@ pub State is saved_state.Stored {
       visit_rules.places_are_kept(before, after),
     )
 
+    kept_shares = tx.keeps_rule(
+      "once a visit has started, nobody's share goes up",
+      visit_rules.shares_are_fixed(before, after, tx),
+    )
+    proved require kept_shares
+
     kept_turns = tx.keeps_rule(
       "only the helper or the household says whether a job was done, in their turn",
       visit_rules.answers_are_in_turn(before, after, tx),

@@ -100,6 +100,16 @@ pub fn places_are_kept(before: State, after: State) -> Bool {
   })
 }
 
+// From the start, each household's share stays as it is, unless the whole visit is called off.
+pub fn shares_are_fixed(before: State, after: State, tx: Tx) -> Bool {
+  after.visits.all_changes(before.visits, (_, was, now) => {
+    (some(earlier), some(visit)) = (was, now) else return true
+    if tx.now < earlier.terms.starts or visit.stops.is_empty() { return true }
+    visit.stops.map(stop => stop.household_id) == earlier.stops.map(stop => stop.household_id)
+      and visit.shares() == earlier.shares()
+  })
+}
+
 // The helper may say whether a job was done once the visit starts, and its household once it's
 // over. Neither can pass an answer off as the other's.
 pub fn answers_are_in_turn(before: State, after: State, tx: Tx) -> Bool {

@@ -142,6 +142,14 @@ test "a newcomer can't go ahead of those who joined earlier" {
   expect jumping_ahead == "households stay in the order that they joined"
 }
 
+// Other rules object first, so this asks the one about shares directly.
+test "once a visit has started, nobody's share goes up" {
+  (early, late) =
+    (saved_state.fake_tx("bo", offer().starts - 1ms), saved_state.fake_tx("bo", offer().starts))
+  expect shares_are_fixed(shared_sample(), booked_sample(), early)
+  expect not shares_are_fixed(shared_sample(), booked_sample(), late)
+}
+
 test "the helper answers from the start, the household from the end, and a neighbor never" {
   rule = "only the helper or the household says whether a job was done, in their turn"
   outcome = each(Outcome.done, :not_done)
