@@ -1,0 +1,130 @@
+// What becomes of a household's jobs when staff disable its residents.
+import server/scenarios { TestClient, wait }
+import ../share/money { Usd }
+import ../share/terms { Terms }
+import ./account { signed_in }
+import ./board
+import ./booking { book, choices_for, quoted_job }
+import ./helpers { new_helper }
+import ./households { new_resident }
+import ./housemates { new_housemate }
+import ./jobs
+import ./ledger
+import ./main { play }
+import ./people { id_of }
+import ./quotes { tuesday }
+import ./settling
+import ./updates { catch_up }
+import ./visits
+
+with scenarios
+
+data FullVisit {
+  ann: TestClient,
+  bo: TestClient,
+  cy: TestClient,
+  di: TestClient,
+  sam: TestClient,
+  visit_id: Text,
+  door: Text,
+}
+
+// Ann, Bo and Cy have 20 minutes each of tomorrow's hour, so there's no room for Di's door. Bo also
+// has an open job, and owes $25 for an earlier visit.
+fn full_visit() -> FullVisit {
+  [ann, bo, cy, di] = ["Ann", "Bo", "Cy", "Di"].map(name => new_resident(name)) else never
+  sam = new_helper("Sam")
+  lamp = quoted_job(bo, sam, "Lamp", 15, Terms {
+    starts: tuesday().starts - 24h,
+    length: 15,
+    fee: 10.00,
+  })
+
+  earlier = book(bo, lamp)
+  wait(2h)
+  sam.send(Server.settling.record(earlier, lamp, true))
+
+  hour = Terms { ..tuesday(fee: 10.01), length: 60 }
+  visit_id = book(ann, quoted_job(ann, sam, "Gate", 20, hour))
+  _ = book(bo, quoted_job(bo, sam, "Tap", 20, none))
+  _ = book(cy, quoted_job(cy, sam, "Shelf", 20, none))
+  (door, _) = (quoted_job(di, sam, "Door", 20, none), quoted_job(bo, sam, "Shed", 20, none))
+  _ = (catch_up(ann), catch_up(bo), catch_up(cy), catch_up(di), catch_up(sam))
+  FullVisit { ann, bo, cy, di, sam, visit_id, door }
+}
+
+fn set_disabled(name: Str, is_disabled: Bool) {
+  admin = signed_in("admin")
+  admin.send(Server.people.set_disabled(id_of(admin, name), is_disabled))
+}
+
+fn FullVisit.shares(self) -> List<Usd> {
+  @sam.send(Server.visits.one(@visit_id)).sharers.map(sharer => sharer.share)
+}
+
+fn FullVisit.on_board(self) -> List<Text> {
+  streets = @sam.send(Server.board.search("", none)).streets
+  streets.flat_map(street => street.jobs).map(job => Text(job.details.title))
+}
+
+fn FullVisit.expect_bo_has_gone(self) {
+  expect @shares() == [5.01, 5.00] and @on_board() == ["Door"]
+  expect catch_up(@ann) == ["A neighbor left Sam's visit. Your share of the fee is now $5.01."]
+  expect catch_up(@cy) == ["A neighbor left Sam's visit. Your share of the fee is now $5.00."]
+  expect catch_up(@di) == ["Sam is coming to your street, and has time for “Door”."]
+  expect catch_up(@sam) == ["“Tap” was taken off your visit."]
+  expect choices_for(@di, @door).map(choice => choice.share) == [3.33]
+
+  set_disabled("Bo", false)
+  bo = signed_in("Bo")
+  expect bo.send(Server.jobs.ours()).map(job => job.details.title) == ["Lamp"]
+  expect bo.send(Server.ledger.spending()).map(it => (it.total, it.standing)) == [(25.00, :due)]
+  expect bo.send(Server.households.ours())?.details.number == "12" and catch_up(bo).is_empty()
+}
+
+test "disabling someone who lives alone frees their minutes and removes their jobs" {
+  play(() => {
+    scene = full_visit()
+    set_disabled("Bo", true)
+    scene.expect_bo_has_gone()
+  })
+}
+
+test "a household keeps its jobs until its last resident is disabled" {
+  play(() => {
+    scene = full_visit()
+    _ = new_housemate(scene.bo, "Bea")
+    set_disabled("Bo", true)
+    expect scene.shares() == [3.34, 3.34, 3.33] and scene.on_board() == ["Shed", "Door"]
+    set_disabled("Bea", true)
+    scene.expect_bo_has_gone()
+  })
+}
+
+test "staff who disable a neighbor hear what that does to their own visit" {
+  play(() => {
+    (scene, admin, name) = (full_visit(), signed_in("admin"), each("Ann", "Sam"))
+    admin.send(Server.people.set_role(id_of(admin, name), :staff))
+    signed_in(name).send(Server.people.set_disabled(id_of(admin, "Bo"), true))
+    scene.expect_bo_has_gone()
+  })
+}
+
+test "a disabled household stays on a visit that has started, and comes off every later one" {
+  play(() => {
+    scene = full_visit()
+    thursday = Terms { ..tuesday(), starts: tuesday().starts + 48h }
+    later = book(scene.bo, quoted_job(scene.bo, scene.sam, "Roof", 30, thursday))
+    _ = book(scene.bo, quoted_job(scene.bo, scene.sam, "Wall", 30, none))
+    wait(tuesday().starts - Clock.now())
+    _ = catch_up(scene.sam)
+
+    set_disabled("Bo", true)
+    expect scene.shares() == [3.34, 3.34, 3.33] and scene.on_board() == ["Door"]
+    expect scene.sam.send(Server.visits.one(later)).stage is :called_off
+    expect catch_up(scene.sam) == [
+      "“Roof” was taken off your visit.",
+      "“Wall” was taken off your visit, so the visit is off.",
+    ]
+  })
+}
