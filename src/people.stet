@@ -13,6 +13,7 @@ import ./account_mail
 import ./canceling
 import ./roles
 import ./roles { Role }
+import ./rules
 import ./state { database, State }
 
 // If the role went to whoever joined first, a stranger could take over a new server. If no admin
@@ -91,6 +92,20 @@ export mutation set_disabled(
   // They can't get back into their household from a new account, with a code that they had kept.
   claim if succeeds and is_disabled and db.residents.row(id) is some(home) {
     db.invitations.row(home) is none
+  }
+
+  // A household that nobody can sign in to has no job on the board, or on a visit that's to come.
+  claim if succeeds
+      and is_disabled
+      and db.residents.row(id) is some(home)
+      and rules.is_shut_out(db, tx.members, home) {
+    every job_id: Text {
+      if db.jobs.row(job_id) is some(job) and job.household_id == home {
+        job.visit_id is some(visit_id)
+          and db.visits.row(visit_id) is some(visit)
+          and visit.has_begun(tx.now)
+      }
+    }
   }
 
   if is_disabled {

@@ -1,5 +1,6 @@
 // The rules that every change to the saved data has to follow. `State.rules` names and applies
 // them.
+import server/members { Members }
 import server/saved_state { Tx }
 import ./roles { Role }
 import ./state { State }
@@ -15,6 +16,12 @@ pub fn profiles_are_own(before: State, after: State, tx: Tx) -> Bool {
 
 pub fn lives_in(db: State, user_id: Str, household_id: Str) -> Bool {
   db.residents.get(user_id) is some(home) and home == household_id
+}
+
+// Whether people live there, and staff have disabled every one of them.
+pub fn is_shut_out(db: State, accounts: Members, household_id: Str) -> Bool {
+  people = db.residents_of(household_id)
+  not people.is_empty() and people.all(id => accounts.get(id)?.disabled == true)
 }
 
 pub fn homes_are_own(before: State, after: State, tx: Tx) -> Bool {

@@ -61,9 +61,11 @@ pub fn Visit.can_be_called_off(self) -> Bool {
 
 // Whether every job was marked not done by its own household, and nobody has paid.
 pub fn Visit.is_no_show(self) -> Bool {
-  @stops.all(stop => not stop.is_paid and stop.bookings.all(booking => {
-    booking.outcome is :not_done and booking.is_households_answer
-  }))
+  @stops.all(
+    stop => not stop.is_paid and stop.bookings.all(booking => {
+      booking.outcome is :not_done and booking.is_households_answer
+    })
+  )
 }
 
 // Whether nothing more is to be done or paid.
