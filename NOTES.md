@@ -4,11 +4,12 @@
 Who may see and do what:
 - A visitor sees only the welcome page, and the forms to sign in.
 - A resident belongs to one household, on one street. They see that street's jobs and visits, and no other street's.
-- Only a household posts, edits, removes and books its own jobs. Everyone in it can do all of that.
+- Only a household posts, edits, removes and books its own jobs. Everyone in it can do all of that. The one exception is that staff remove its jobs by disabling its last resident.
 - A helper sees the open jobs on every street, and their own visits. Only they can set their quotes. One person can be both a resident and a helper.
 - A quote's price is seen only by the helper who gave it and the household that it's for.
 - A household's house number, phone and directions are seen only by the household, and by a helper whose visit it's on, until 30 days after that ends, even if the bill is marked unpaid again.
 - Staff and admins manage accounts. That shows them no more of the board than anyone else sees.
+- Staff take a household's job off a visit only by disabling its last resident or the visit's helper, and only before the start.
 
 Visits:
 - A visit never runs over its length, even if two residents try to take its last minutes together.
@@ -48,4 +49,6 @@ Money:
 - A housemate moves in with a code that works once, for a week, and ends if anyone there moves out or is disabled. Anyone in a household can move anyone out. The last can't leave while a job is booked, and their open jobs go with them. So does the address, once no bill of theirs is unpaid.
 - People get an update when their job is quoted for or fits a visit that's new or has had time freed, their share changes or their visit is called off. A helper gets one when a job is booked or taken off, or the households' answers call the visit off. Whoever answers for a job, the other side gets one. Nobody is told what they did themselves. The newest 50 are kept. Each is mailed too, unless it has been read or they've turned mail off.
 - Disabling a helper's account withdraws their quotes, and calls off their visits that haven't started.
+- Disabling a household's last resident who isn't disabled takes its jobs off the visits that haven't started, with the same updates as if it had done that, even to the staff member. Those jobs and its open ones are removed, with their quotes. Visits that have started and their bills stay, and enabling the person restores no job. Staff are warned first.
+- Only disabling does that. So a disabled household keeps a job that reopens later, and keeps all of them if its last enabled resident moves out, until staff enable one of its residents and disable them again.
 - A helper's board shows up to 30 streets: first those where they have a visit with time free, and then those with the most open jobs. A search goes by its first 240 bytes.

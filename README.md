@@ -33,12 +33,13 @@ The proofs are about what the server replies and saves, in calls that don't pani
 **Proved** of every call that changes saved data, in src/rules.stet and src/visit_rules.stet:
 - A job is booked only by its household, on its own street, before the visit starts, and at the price and minutes that the helper quoted.
 - A visit's time, length and fee are ones that its helper offered, and never change.
-- A job comes off a visit only if its household takes it off before the start, or the whole visit is called off. That's done by its helper, by staff before the start, or after the end by the household with the last answer, if every other job was marked not done by its own household.
+- A job comes off a visit only if it's taken off before the start, by its household or by staff once all its residents are disabled, or if the whole visit is called off. That's done by its helper, by staff before the start once the helper is disabled, or after the end by the household with the last answer, if every other job was marked not done by its own household.
 - Once a visit has started, its households and their shares stay as they are, unless it's called off.
 - Only the helper says whether a job was done, from the start, or its household, from the end. Each answer is saved as that side's, and the first is never changed.
 - An answer that leaves every job marked not done by its own household, and no bill paid, calls the visit off. An answer that a job was done never does.
 - Only the helper marks a bill paid or unpaid, and paid only once all its jobs have an answer. A visit with a paid bill or a job that's done is never called off.
-- Only a household changes its details while anyone lives there, or posts, edits or removes its jobs. A job is edited or removed only while it's open, and then loses its quotes.
+- Only a household changes its details while anyone lives there, or posts, edits or removes its jobs. A job is edited or removed only while it's open, and then loses its quotes. But once all its residents are disabled, staff may remove a job and its quotes, open or not.
+- Disabling the last of them leaves the household no jobs but those on visits that have started. Finding whether they're all disabled is only tested, and that an account which was just disabled reads as disabled is checked on every call.
 - Only a helper sets their profile and their quotes. Only they, the job's household or staff remove a quote. A helper can't quote for their own household, or move into one and keep a quote for it.
 - People move only themselves in, and into an existing household only if it has made an invitation. Only its residents move someone out. Its invitation ends when one of them moves out or is disabled. That moving in needs the code, in time, is only tested.
 

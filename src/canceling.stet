@@ -1,13 +1,15 @@
-// Taking a job off a visit, and calling a whole visit off.
+// Taking a job off a visit, calling a whole visit off, and undoing a disabled account's bookings.
 import calls { Seen }
 import server/backend { Tx }
 import ../share/terms { Terms }
 import ./access
-import ./news
+import ./news { News }
+import ./quotes
 import ./rules
 import ./state { Job, Quote, State }
 import ./updates
-import ./visit { Visit }
+import ./visit { Stop, Visit }
+import ./visit_rules
 
 // The households that a helper saw on a visit when they chose to call it off.
 pub data Roster { visit_id: Text, household_ids: List<Text> }
@@ -21,11 +23,8 @@ export mutation take_off(edit db: State, edit tx: Tx, visit_id: Text, job_id: Te
     fail calls.invalid("The visit has started, so it's too late to take a job off.")
   }
 
-  var visit = copy was
-  visit.remove(job.household_id, job_id)
-  db.visits.put(visit_id, visit)
   db.reopen(job_id)
-  told = news.of_visit(db, tx.now, visit_id, was, visit)
+  told = unbook(edit db, tx.now, visit_id, was, job.household_id, job_id)
   updates.deliver(edit db, edit tx, told)
 }
 
@@ -82,6 +81,7 @@ pub fn retire_helper(edit db: State, edit tx: Tx, helper_id: Str) {
       db.visits.row(other) == start.visits.row(other)
         or (start.visits.row(other) is some(was)
           and not was.has_begun(tx.now)
+          and was.helper_id == helper_id
           and db.visits.row(other) is some(off)
           and off.stops.is_empty()
           and off.helper_id == was.helper_id
@@ -93,6 +93,76 @@ pub fn retire_helper(edit db: State, edit tx: Tx, helper_id: Str) {
       cancel(edit db, edit tx, id, visit)
     }
   }
+}
+
+// A household that nobody can sign in to shouldn't hold a visit's minutes, or a place on the board.
+// Its open jobs go first, or it would be told that they fit the time that its others free.
+pub fn retire_household(edit db: State, edit tx: Tx, household_id: Str) {
+  claim only_removes_jobs(old db, db, household_id)
+  claim rules.only_removes_quotes(old db, db)
+  claim only_unbooks(old db, db, tx.now, household_id)
+  claim identical(tx.members, old tx.members)
+  claim every id: Text {
+    if db.jobs.row(id)?.household_id == household_id { is_gone_or_begun(db, tx.now, id) }
+  }
+
+  spec start = db
+  job_ids = db.jobs.all_with_key(it => it.household, household_id).keys()
+  for done, job_id in job_ids {
+    invariant only_removes_jobs(start, db, household_id)
+    invariant rules.only_removes_quotes(start, db)
+    invariant every id in job_ids[..done] {
+      if db.jobs.row(id) is some(left) { left.visit_id is not none }
+    }
+
+    if db.jobs.get(job_id) is some(job) and job.visit_id is none { remove_job(edit db, job_id) }
+  }
+
+  for done, job_id in job_ids {
+    invariant only_removes_jobs(start, db, household_id)
+    invariant rules.only_removes_quotes(start, db)
+    invariant only_unbooks(start, db, tx.now, household_id)
+    invariant every id in job_ids {
+      if db.jobs.row(id) is some(left) { left.visit_id is not none }
+    }
+
+    invariant every id in job_ids[..done] { is_gone_or_begun(db, tx.now, id) }
+
+    visit_id = db.jobs.get(job_id)?.visit_id else continue
+    was = db.visits.get(visit_id) else panic("a visit is never removed")
+    if was.has_begun(tx.now) { continue }
+
+    remove_job(edit db, job_id)
+    told = unbook(edit db, tx.now, visit_id, was, household_id, job_id)
+
+    // Whoever disabled them may be on the visit too, or be its helper.
+    updates.deliver_to_all(edit db, edit tx, told)
+  }
+}
+
+fn remove_job(edit db: State, job_id: Str) {
+  quotes.clear(edit db, job_id)
+  db.jobs.remove(job_id)
+}
+
+// Saves the visit without the job, and returns the news of that.
+fn unbook(
+  edit db: State,
+  now: Moment,
+  visit_id: Str,
+  was: Visit,
+  household_id: Str,
+  job_id: Str,
+) -> List<News> {
+  claim db.visits.differs_only_at((old db).visits, visit_id)
+  claim if not was.has_begun(now) {
+    db.visits.row(visit_id) is some(saved) and loses_only_jobs_of(was, saved, now, household_id)
+  }
+
+  var visit = copy was
+  visit.remove(household_id, job_id)
+  db.visits.put(visit_id, visit)
+  news.of_visit(db, now, visit_id, was, visit)
 }
 
 fn cancel(edit db: State, edit tx: Tx, visit_id: Str, visit: Visit) {
@@ -128,4 +198,42 @@ spec fn only_reopens_jobs(start: State, db: State) -> Bool {
     db.jobs.row(id) == start.jobs.row(id)
       or (start.jobs.row(id) is some(job) and db.jobs.row(id) == Job { ..job, visit_id: none })
   }
+}
+
+spec fn only_removes_jobs(start: State, db: State, household_id: Str) -> Bool {
+  every id: Text {
+    db.jobs.row(id) == start.jobs.row(id)
+      or (db.jobs.row(id) is none
+        and start.jobs.row(id)?.household_id == household_id
+        and db.quotes.count_in(:under(id)) == 0)
+  }
+}
+
+spec fn is_gone_or_begun(db: State, now: Moment, job_id: Str) -> Bool {
+  job = db.jobs.row(job_id) else return true
+  job.visit_id is some(id) and db.visits.row(id) is some(visit) and visit.has_begun(now)
+}
+
+spec fn only_unbooks(start: State, db: State, now: Moment, household_id: Str) -> Bool {
+  every id: Text {
+    identical(db.visits.row(id), start.visits.row(id))
+      or (start.visits.row(id) is some(was)
+        and db.visits.row(id) is some(visit)
+        and loses_only_jobs_of(was, visit, now, household_id))
+  }
+}
+
+spec fn loses_only_jobs_of(was: Visit, visit: Visit, now: Moment, household_id: Str) -> Bool {
+  visit.helper_id == was.helper_id
+    and visit.street_id == was.street_id
+    and visit.terms == was.terms
+    and visit.stops.size <= was.stops.size
+    and not was.has_begun(now)
+    and not visit.has_begun(now)
+    and every stop in visit.stops { is_all_on(was, stop) }
+    and every stop in was.stops { stop.household_id == household_id or is_all_on(visit, stop) }
+}
+
+spec fn is_all_on(visit: Visit, stop: Stop) -> Bool {
+  every booking in stop.bookings { visit_rules.has_booking(visit, stop.household_id, booking) }
 }

@@ -1,10 +1,12 @@
 // What becomes of a household's jobs when staff disable its residents.
+import tasks
+import test_tabs
 import server/scenarios { TestClient, wait }
 import ../share/money { Usd }
 import ../share/terms { Terms }
 import ./account { signed_in }
 import ./board
-import ./booking { book, choices_for, quoted_job }
+import ./booking { accepting, book, choices_for, quoted_job }
 import ./helpers { new_helper }
 import ./households { new_resident }
 import ./housemates { new_housemate }
@@ -82,10 +84,14 @@ fn FullVisit.expect_bo_has_gone(self) {
   expect bo.send(Server.households.ours())?.details.number == "12" and catch_up(bo).is_empty()
 }
 
-test "disabling someone who lives alone frees their minutes and removes their jobs" {
+test "disabling someone who lives alone frees their minutes and removes their jobs" with test_tabs {
   play(() => {
-    scene = full_visit()
-    set_disabled("Bo", true)
+    (scene, office) = (full_visit(), signed_in("admin").open_tab("/people"))
+    office.click("Disable Bo@example.com")
+    warning = office.screen()
+    expect warning.contains("its open jobs and those on visits that haven't started are removed")
+    expect warning.contains("Enabling them again restores no job.")
+    office.click("Confirm")
     scene.expect_bo_has_gone()
   })
 }
@@ -126,5 +132,19 @@ test "a disabled household stays on a visit that has started, and comes off ever
       "“Roof” was taken off your visit.",
       "“Wall” was taken off your visit, so the visit is off.",
     ]
+  })
+}
+
+test "a booking that's sent as its household is disabled doesn't stay" {
+  play(() => {
+    (bo, sam, admin) = (new_resident("Bo"), new_helper("Sam"), signed_in("admin"))
+    both = [
+      bo.new_call(accepting(bo, quoted_job(bo, sam, "Tap", 20))),
+      admin.new_call(Server.people.set_disabled(id_of(admin, "Bo"), true)),
+    ]
+
+    replies = simulate(only: [], () => tasks.map_index(2, i => both[i].send()))
+    expect replies[1].status() == 200 and sam.send(Server.visits.schedule()).is_empty()
+    expect sam.send(Server.board.search("", none)).streets.is_empty()
   })
 }

@@ -110,8 +110,16 @@ export mutation set_disabled(
 
   if is_disabled {
     members.disable(edit tx, id, members.as_staff(staff), database)
+
+    // The rules depend on this, and `disable` makes no claim of it.
+    if not rules.is_disabled(tx.members, id) { panic("the account should be disabled") }
     canceling.retire_helper(edit db, edit tx, id)
-    if db.residents.get(id) is some(household_id) { db.invitations.remove(household_id) }
+    if db.residents.get(id) is some(household_id) {
+      db.invitations.remove(household_id)
+      if rules.is_shut_out(db, tx.members, household_id) {
+        canceling.retire_household(edit db, edit tx, household_id)
+      }
+    }
   } else {
     members.enable(edit tx, id, members.as_staff(staff), database)
   }

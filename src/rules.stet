@@ -18,10 +18,18 @@ pub fn lives_in(db: State, user_id: Str, household_id: Str) -> Bool {
   db.residents.get(user_id) is some(home) and home == household_id
 }
 
+pub fn is_disabled(accounts: Members, user_id: Str) -> Bool {
+  accounts.get(user_id)?.disabled == true
+}
+
 // Whether people live there, and staff have disabled every one of them.
 pub fn is_shut_out(db: State, accounts: Members, household_id: Str) -> Bool {
   people = db.residents_of(household_id)
-  not people.is_empty() and people.all(id => accounts.get(id)?.disabled == true)
+  not people.is_empty() and people.all(id => is_disabled(accounts, id))
+}
+
+pub fn may_retire(db: State, tx: Tx, household_id: Str) -> Bool {
+  tx.role >= Role.staff.rank() and is_shut_out(db, tx.members, household_id)
 }
 
 pub fn homes_are_own(before: State, after: State, tx: Tx) -> Bool {
@@ -81,7 +89,8 @@ pub fn jobs_are_own(before: State, after: State, tx: Tx) -> Bool {
       and (job.details == old_job.details or lives_in(before, tx.user_id, job.household_id))
     (none, some(job)) => lives_in(before, tx.user_id, job.household_id)
       and before.households.get(job.household_id)?.street_id == job.street_id
-    (some(job), none) => lives_in(before, tx.user_id, job.household_id)
+    (some(job), none) =>
+      lives_in(before, tx.user_id, job.household_id) or may_retire(before, tx, job.household_id)
     (none, none) => true
   })
 }
@@ -97,11 +106,14 @@ pub fn jobs_are_few(before: State, after: State) -> Bool {
   )
 }
 
-// A helper is never held to a price for a job that they didn't see.
-pub fn quotes_match_jobs(before: State, after: State) -> Bool {
+// A helper is never held to a price for a job that they didn't see. Staff take a disabled
+// household's job off its visit and remove it in one change.
+pub fn quotes_match_jobs(before: State, after: State, tx: Tx) -> Bool {
   after.jobs.all_changes(before.jobs, (id, was, now) => {
     job = was else return true
-    now?.details == job.details or (job.visit_id is none and after.quotes.count_under(id) == 0)
+    if now?.details == job.details { return true }
+    after.quotes.count_under(id) == 0
+      and (job.visit_id is none or (now is none and may_retire(before, tx, job.household_id)))
   })
 }
 

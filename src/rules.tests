@@ -4,7 +4,7 @@
 import server/private_rows { Private }
 import ../share/job_details { JobDetails }
 import ../share/words { Title }
-import ./state { Doorstep, Helper, Household, Invitation, Job, Profile, Quote, Street }
+import ./state { Doorstep, Helper, Household, Invitation, Job, Profile, Quote, Street, database }
 import ./visit_rules { booked_sample }
 
 // Ann and Bo live on Elm Street, and Cy on Oak Lane. Each has a household and a job, whose ids are
@@ -41,6 +41,16 @@ pub fn broken_rule(before: State, take tx: Tx, make_edit: fn(edit State)) -> Tex
   make_edit(edit after)
   saved_state.run_rules(before, after, edit tx)
   tx.broken_rule.map(rule => "{rule}")
+}
+
+// Returns its id.
+pub fn new_account(edit tx: Tx, name: Str, is_off: Bool) -> Text {
+  id = members.add_account(edit tx, name, members.no_password(), database).to_member().id
+  if is_off {
+    members.disable(edit tx, id, members.allowed_by_app(), database)
+  }
+
+  id
 }
 
 fn is_allowed(user_id: Str, role: Int = 0, make_edit: fn(edit State)) -> Bool {
@@ -86,6 +96,22 @@ test "only its household can post, edit or remove a job" {
   expect is_allowed(user, db => db.jobs.remove("ann-job")) == (user == "ann")
   expect not is_allowed(user, db => db.jobs.put("ann-job", job_for("bo", "elm")))
   expect not is_allowed(user, db => db.jobs.put("new", job_for("ann", "oak")))
+}
+
+test "staff remove a job only if its household is disabled, and never edit one" {
+  var before = sample(), tx = saved_state.fake_tx("clerk", Moment.epoch(), Role.staff.rank())
+  (is_off, removes) = (each(false, true), each(false, true))
+  before.residents.remove("ann")
+  before.residents.put(new_account(edit tx, "ann", is_off), "ann-home")
+  objection = broken_rule(before, tx, db => {
+    if removes {
+      db.jobs.remove("ann-job")
+    } else {
+      db.jobs.put("ann-job", job_for("ann", "elm", "Fence"))
+    }
+  })
+
+  expect (objection is none) == (is_off and removes)
 }
 
 test "only a helper can set their quotes" {

@@ -236,7 +236,7 @@ pub State is saved_state.Stored {
 
     kept_details = tx.keeps_rule(
       "a job changes only while it's open, and loses its quotes",
-      rules.quotes_match_jobs(before, after),
+      rules.quotes_match_jobs(before, after, tx),
     )
     proved require kept_details
 

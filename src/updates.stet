@@ -38,8 +38,13 @@ export mutation set_mail(edit db: State, edit tx: Tx, is_on: Bool) {
 
 // Nobody is told what they did themselves.
 pub fn deliver(edit db: State, edit tx: Tx, all: [News]) {
+  for_others = all.filter(news => news.user_id != tx.user_id)
+  deliver_to_all(edit db, edit tx, for_others)
+}
+
+pub fn deliver_to_all(edit db: State, edit tx: Tx, all: [News]) {
   for news in all {
-    if news.user_id == tx.user_id or repeats_unread(db, news) { continue }
+    if repeats_unread(db, news) { continue }
 
     id = tx.new_id()
     db.updates.insert((news.user_id, id), Update {

@@ -37,12 +37,15 @@ pub fn bookings_are_as_quoted(before: State, after: State, tx: Tx) -> Bool {
   })
 }
 
-// The one exception is when the whole visit is called off: by its helper, in time by staff, or as a
-// no-show.
+// Until the start, a job may be taken off by its household, or by staff who have disabled all of
+// that. The whole visit may be called off by its helper, in time by staff who have disabled them,
+// or as a no-show.
 pub fn bookings_are_kept(before: State, after: State, tx: Tx) -> Bool {
   after.visits.all_changes(before.visits, (_, was, now) => {
     (some(earlier), some(visit)) = (was, now) else return true
-    is_staff_in_time = tx.role >= Role.staff.rank() and tx.now < visit.terms.starts
+    is_staff_in_time = tx.role >= Role.staff.rank()
+      and tx.now < visit.terms.starts
+      and rules.is_disabled(tx.members, visit.helper_id)
     if visit.stops.is_empty()
         and (tx.user_id == visit.helper_id
           or is_staff_in_time
@@ -51,7 +54,9 @@ pub fn bookings_are_kept(before: State, after: State, tx: Tx) -> Bool {
     }
 
     earlier.stops.all(stop => {
-      (tx.now < visit.terms.starts and lives_in(before, tx.user_id, stop.household_id))
+      (tx.now < visit.terms.starts
+          and (lives_in(before, tx.user_id, stop.household_id)
+            or rules.may_retire(before, tx, stop.household_id)))
         or stop.bookings.all(booking => has_booking(visit, stop.household_id, booking))
     })
   })
@@ -71,7 +76,7 @@ fn are_others_denied(visit: Visit, job_id: Str) -> Bool {
   visit.stops.all(stop => stop.bookings.all(other => other.job_id == job_id or is_denied(other)))
 }
 
-fn has_booking(visit: Visit, household_id: Str, booking: Booking) -> Bool {
+pub fn has_booking(visit: Visit, household_id: Str, booking: Booking) -> Bool {
   visit.stops.any(
     stop => stop.household_id == household_id and stop.bookings.any(agreed => {
       agreed.job_id == booking.job_id

@@ -1,6 +1,6 @@
 // These break each rule about visits on purpose, and check that it's that rule which objects.
 import ../share/terms { Terms }
-import ./rules { broken_rule, sample }
+import ./rules { broken_rule, new_account, sample }
 import ./state { Quote }
 import ./visit { Outcome, Stop }
 
@@ -245,12 +245,34 @@ test "only the helper marks a bill unpaid, and nobody calls a paid one off" {
   expect broken_rule(paid, saved_state.fake_tx("sam", offer().ends()), empty_the_visit) == rule
 }
 
-test "staff call a visit off only before it starts" {
-  in_time = saved_state.fake_tx("clerk", offer().starts - 1ms, Role.staff.rank())
-  expect broken_rule(booked_sample(), in_time, empty_the_visit) is none
-  late = saved_state.fake_tx("clerk", offer().starts, Role.staff.rank())
-  expect broken_rule(booked_sample(), late, empty_the_visit)
-    == "a job is taken off only by its household, in time"
+test "staff call a visit off only before it starts, and only if its helper is disabled" {
+  (time, is_disabled) = (each(offer().starts - 1ms, offer().starts), each(false, true))
+  var before = booked_sample(), tx = saved_state.fake_tx("clerk", time, Role.staff.rank())
+  helper_id = new_account(edit tx, "sam", is_disabled)
+  _ = before.visits.update("first", visit => { visit.helper_id = helper_id })
+
+  may = time < offer().starts and is_disabled
+  expect broken_rule(before, tx, empty_the_visit)
+    == if may { none } else { some("a job is taken off only by its household, in time") }
+}
+
+test "staff take a job off only before the start, and only if its whole household is disabled" {
+  (time, role) = (each(offer().starts - 1ms, offer().starts), each(Role.member, :staff))
+  disabled: List<Bool> = each([], [false], [true], [true, false], [true, true])
+  var before = shared_sample(), tx = saved_state.fake_tx("clerk", time, role.rank())
+  before.residents.remove("ann")
+  for n, is_disabled in disabled {
+    before.residents.put(new_account(edit tx, "ann{n}", is_disabled), "ann-home")
+  }
+
+  objected = broken_rule(before, tx, db => {
+    _ = db.visits.update("first", visit => visit.remove("ann-home", "ann-job"))
+    db.reopen("ann-job")
+  })
+
+  may = time < offer().starts and role is :staff and disabled.has(true) and not disabled.has(false)
+  expect objected
+    == if may { none } else { some("a job is taken off only by its household, in time") }
 }
 
 test "nobody is billed a share for no job, or for a second copy of one that wasn't done" {

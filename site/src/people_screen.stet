@@ -40,6 +40,11 @@ view PeopleScreen() at "/people" in Shell {
   </form>
 }
 
+const disabling_warning =
+  "If they're a helper, their quotes and coming visits are canceled for good. "
+    + "If they're the last in their household who isn't disabled, its open jobs and those on visits that haven't started are removed, with their quotes. "
+    + "Visits that have started and their bills stay. Enabling them again restores no job."
+
 view PersonRow(person: Person, is_admin: Bool) {
   <li tabindex="-1">
     <div>
@@ -66,7 +71,7 @@ view PersonRow(person: Person, is_admin: Bool) {
           if not disabling
               or await dialog.confirm(
                 "Disable {person.name}?",
-                detail: "If they're a helper, their quotes and coming visits are canceled for good.",
+                detail: disabling_warning,
                 accept: "Confirm",
                 is_destructive: true,
               ) {
