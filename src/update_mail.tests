@@ -1,0 +1,79 @@
+import server/scenarios { Checkpoint, OutgoingCall, TestClient, anonymous, checkpoint, wait }
+import ./booking { book, quoted_job }
+import ./canceling { calling_off }
+import ./helpers { new_helper }
+import ./households { new_resident }
+import ./main { play }
+import ./quotes { send_quote }
+import ./reset
+import ./updates
+
+with scenarios
+
+data Flood {
+  ann: TestClient,
+  bo: TestClient,
+  sam: TestClient,
+  visit_id: Text,
+  gate: Text,
+  tap: Text,
+}
+
+// Ann is alone on a visit with a $40 fee, hasn't read about her quote, and has had no mail for an
+// hour. Bo's tap fits the visit.
+fn before_the_flood() -> Flood {
+  (ann, bo, sam) = (new_resident("Ann"), new_resident("Bo"), new_helper("Sam"))
+  (gate, tap) = (quoted_job(ann, sam, "Gate", 30), quoted_job(bo, sam, "Tap", 30, none))
+  visit_id = book(ann, gate)
+  wait(61m)
+  Flood { ann, bo, sam, visit_id, gate, tap }
+}
+
+fn Flood.join_and_leave(self, times: Int) {
+  for _ in 0..times {
+    _ = book(@bo, @tap)
+    wait(10s)
+    @bo.send(Server.canceling.take_off(@visit_id, @tap))
+    wait(10s)
+  }
+}
+
+fn mail_to(name: Str, since: Checkpoint) -> List<OutgoingCall> {
+  since.outgoing_calls("MAIL {name}@example.com")
+}
+
+fn names_the_limit(email: OutgoingCall) -> Bool { email.contains("20 updates in an hour") }
+
+test "a neighbor who joins and leaves 30 times gets nobody more than 20 emails" {
+  play(() => {
+    (flood, since) = (before_the_flood(), checkpoint())
+    flood.join_and_leave(30)
+    for name in ["Ann", "Sam"] {
+      expect mail_to(name, since).size == 20
+      expect mail_to(name, since).find_where(names_the_limit) == 19
+    }
+
+    flood.sam.send(calling_off(flood.sam, flood.visit_id))
+    wait(1m)
+    expect mail_to("Ann", since).size == 21 and mail_to("Ann", since)[20].contains("visit is off")
+    expect not names_the_limit(mail_to("Ann", since)[20])
+    anonymous().send(Server.reset.send_link("Ann@example.com"))
+    wait(2h)
+    expect mail_to("Ann", since).size == 22 and mail_to("Ann", since)[21].contains("/reset#")
+
+    send_quote(flood.sam, flood.gate, 25.00, 30)
+    wait(1m)
+    expect mail_to("Ann", since).size == 23 and mail_to("Ann", since)[22].contains("sent a quote")
+  })
+}
+
+test "a neighbor who joins and leaves 30 times doesn't push other updates out" {
+  play(() => {
+    flood = before_the_flood()
+    flood.join_and_leave(30)
+    expect flood.ann.send(Server.updates.list()).map(update => update.text) == [
+      "A neighbor left Sam's visit. Your share of the fee is now $40.00.",
+      "Sam sent a quote for “Gate”.",
+    ]
+  })
+}
