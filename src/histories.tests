@@ -177,7 +177,16 @@ fn Street.change<E>(edit self, user_id: Str, mutate: fn(edit State, edit Tx) fai
   mutate(edit after, edit tx)
   saved_state.run_rules(@db, after, edit tx)
   expect tx.broken_rule.map(rule => "{rule}") == none
+  expect not has_stale_share(after)
   @db = after
+}
+
+// Whether anyone has two unread updates on their share of one visit.
+fn has_stale_share(db: State) -> Bool {
+  unread = db.updates.all()
+    .to_list()
+    .filter(((_, update)) => update.is_new and update.text.contains("Your share"))
+  Set.of(unread.map(((key, update)) => (key.0, update.subject))).size < unread.size
 }
 
 fn Street.job(self, task: Task) -> Job { @db.jobs.get(task.job_id) else fail calls.not_found() }

@@ -1,4 +1,6 @@
-import server/scenarios { Checkpoint, OutgoingCall, TestClient, anonymous, checkpoint, wait }
+import server/scenarios {
+  Checkpoint, OutgoingCall, TestClient, anonymous, checkpoint, kill, set_peer, start, wait,
+}
 import ./booking { book, quoted_job }
 import ./canceling { calling_off }
 import ./helpers { new_helper }
@@ -76,4 +78,48 @@ test "a neighbor who joins and leaves 30 times doesn't push other updates out" {
       "Sam sent a quote for “Gate”.",
     ]
   })
+}
+
+type Trouble = no_trouble | relay_down | restart
+type Count = Int where 0 <= it <= 15
+type Pause = Int where 1 <= it <= 70
+
+// Ann gets up to 15 updates, and then some minutes pass. It's `fewer` that's drawn, since generated
+// numbers are mostly small.
+data Burst { fewer: Count, minutes: Pause, trouble: Trouble }
+
+test "whenever updates come, no hour has over 20 emails, and the 20th says so" (
+  bursts: [Burst; 4],
+) {
+  set_time_limit(5m)
+  play(() => expect_limit_is_kept(bursts))
+}
+
+test "mail that piles up while the relay is down keeps to the limit when it's back" {
+  play(() => expect_limit_is_kept([Burst { fewer: 0, minutes: 70, trouble: :relay_down }; 3]))
+}
+
+fn expect_limit_is_kept(bursts: [Burst]) {
+  (ann, sam, since) = (new_resident("Ann"), new_helper("Sam"), checkpoint())
+  for burst in bursts {
+    set_peer("smtp", if burst.trouble is :relay_down { :down } else { :ok }, optional: true)
+    for _ in burst.fewer..15 { _ = quoted_job(ann, sam, "Gate", 30) }
+    wait(1m * burst.minutes)
+    if burst.trouble is :restart {
+      kill()
+      start([])
+    }
+  }
+
+  set_peer("smtp", :ok, optional: true)
+  wait(1h)
+  sent = mail_to("Ann", since)
+  expect sent.size >= min(20, bursts.sum(burst => 15 - burst.fewer))
+  for n, email in sent {
+    in_its_hour = sent[..=n].count(other => email.at - other.at < 1h.ms())
+    expect in_its_hour < 20 or (in_its_hour == 20 and names_the_limit(email))
+
+    // An email is written a moment before the relay gets it.
+    expect not names_the_limit(email) or (n >= 19 and email.at - sent[n - 19].at < (1h + 1s).ms())
+  }
 }
