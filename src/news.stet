@@ -2,10 +2,10 @@
 import ./account
 import ./choices
 import ./households
-import ./state { Job, Quote, State, Subject }
+import ./state { Job, Quote, State, Subject, Topic }
 import ./visit { Visit }
 
-pub data News { user_id: Text, text: Text, subject: Subject }
+pub data News { user_id: Text, text: Text, subject: Subject, topic: Topic = :other }
 
 pub fn of_quote(
   db: State,
@@ -32,13 +32,13 @@ pub fn of_visit(db: State, now: Moment, id: Str, was: Visit, visit: Visit) -> Li
 
 pub fn of_calling_off(db: State, id: Str, was: Visit) -> List<News> {
   text = "{account.name_of(db, was.helper_id)}'s visit is off. You owe nothing, and your jobs are open again."
-  was.stops.flat_map(stop => to_household(db, stop.household_id, text, :visit(id)))
+  was.stops.flat_map(stop => to_household(db, stop.household_id, text, :visit(id), :called_off))
 }
 
 pub fn of_no_show(db: State, id: Str, was: Visit) -> List<News> {
   why = "visit is off, because every household marked its jobs not done."
   text = "{account.name_of(db, was.helper_id)}'s {why} You owe nothing for it."
-  was.stops.flat_map(stop => to_household(db, stop.household_id, text, :visit(id)))
+  was.stops.flat_map(stop => to_household(db, stop.household_id, text, :visit(id), :called_off))
     + [to_helper(id, was, "Your {why} Nobody owes you anything for it.")]
 }
 
@@ -75,7 +75,7 @@ fn for_sharers(db: State, id: Str, was: Visit, visit: Visit) -> List<News> {
   for place, stop in visit.stops {
     if was.place_of(stop.household_id) is none { continue }
     text = "A neighbor {verb} {helper}'s visit. Your share of the fee is now ${shares[place]}."
-    news.append(to_household(db, stop.household_id, text, :visit(id)))
+    news.append(to_household(db, stop.household_id, text, :visit(id), :share))
   }
 
   news
@@ -101,6 +101,6 @@ fn to_helper(id: Str, visit: Visit, text: Str) -> News {
   News { user_id: visit.helper_id, text, subject: :visit(id) }
 }
 
-fn to_household(db: State, household_id: Str, text: Str, subject: Subject) -> List<News> {
-  db.residents_of(household_id).map(user_id => News { user_id, text, subject })
+fn to_household(db: State, household_id: Str, text: Str, subject: Subject, topic: Topic = :other) -> List<News> {
+  db.residents_of(household_id).map(user_id => News { user_id, text, subject, topic })
 }

@@ -40,6 +40,9 @@ pub type State {
 
   // When each user who has turned off email did that.
   pub mail_stopped: store.Table<Text, Moment> = store.Table(),
+
+  // When each user was last mailed updates that count toward their limit.
+  pub mailed: store.Table<Text, List<Moment>> = store.Table(),
 }
 
 pub State is store.Tables

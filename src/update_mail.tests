@@ -1,13 +1,15 @@
 import server/scenarios {
   Checkpoint, OutgoingCall, TestClient, anonymous, checkpoint, kill, set_peer, start, wait,
 }
+import ../share/terms { Terms }
 import ./booking { book, quoted_job }
 import ./canceling { calling_off }
 import ./helpers { new_helper }
 import ./households { new_resident }
 import ./main { play }
-import ./quotes { send_quote }
+import ./quotes { send_quote, tuesday }
 import ./reset
+import ./settling
 import ./updates
 
 with scenarios
@@ -122,4 +124,33 @@ fn expect_limit_is_kept(bursts: [Burst]) {
     // An email is written a moment before the relay gets it.
     expect not names_the_limit(email) or (n >= 19 and email.at - sent[n - 19].at < (1h + 1s).ms())
   }
+}
+
+test "a call-off doesn't count toward the limit, and nor does account mail" {
+  play(() => {
+    (flood, since) = (before_the_flood(), checkpoint())
+    flood.sam.send(calling_off(flood.sam, flood.visit_id))
+    anonymous().send(Server.reset.send_link("Ann@example.com"))
+    wait(1m)
+    for _ in 0..21 { _ = quoted_job(flood.ann, flood.sam, "Lamp", 30) }
+    wait(1m)
+    expect mail_to("Ann", since).size == 22
+    expect flood.ann.send(Server.updates.list()).count(it => it.text.contains("Lamp")) == 21
+  })
+}
+
+test "past the limit, a no-show is mailed to the household, but not to the helper" {
+  play(() => {
+    Flood { ann, bo, sam, visit_id, gate, tap } = before_the_flood()
+    _ = book(bo, tap)
+    wait(27h)
+    (since, thursday) = (checkpoint(), Terms { ..tuesday(), starts: tuesday().starts + 48h })
+    for _ in 0..20 { _ = book(ann, quoted_job(ann, sam, "Lamp", 5, thursday)) }
+    wait(1m)
+
+    ann.send(Server.settling.record(visit_id, gate, false))
+    bo.send(Server.settling.record(visit_id, tap, false))
+    wait(1m)
+    expect mail_to("Ann", since).size == 21 and mail_to("Sam", since).size == 20
+  })
 }

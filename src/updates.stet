@@ -45,12 +45,14 @@ pub fn deliver(edit db: State, edit tx: Tx, all: [News]) {
 pub fn deliver_to_all(edit db: State, edit tx: Tx, all: [News]) {
   for news in all {
     if repeats_unread(db, news) { continue }
+    if news.topic is :share { drop_unread_share(edit db, news) }
 
     id = tx.new_id()
     db.updates.insert((news.user_id, id), Update {
       text: news.text,
       subject: news.subject,
       at: tx.now,
+      topic: news.topic,
     })
 
     if not db.mail_stopped.has(news.user_id) { update_mail.queue(edit tx, news.user_id, id) }
@@ -60,12 +62,23 @@ pub fn deliver_to_all(edit db: State, edit tx: Tx, all: [News]) {
   }
 }
 
-// A helper who keeps adjusting their quotes shouldn't flood a household. News of a visit is always
-// told, since a share can go down, up and down again.
+// Only the latest share matters, so a neighbor who comes and goes can't push other news out.
+fn drop_unread_share(edit db: State, news: News) {
+  for (key, update) in db.updates.all().under(news.user_id).to_list() {
+    if update.is_new and update.subject == news.subject and update.is_on_share() {
+      db.updates.remove(key)
+    }
+  }
+}
+
+// A helper who keeps adjusting their quotes shouldn't flood a household. But once its visit is
+// called off, it's waiting for a new one.
 fn repeats_unread(db: State, news: News) -> Bool {
-  news.subject is :job(_)
-    and db.updates.all()
-      .under(news.user_id)
-      .values()
-      .any(update => update.is_new and update.text == news.text and update.subject == news.subject)
+  if news.subject is not :job(_) { return false }
+
+  kept = db.updates.all().under(news.user_id).values()
+  since = kept.find_last_where(update => update.topic == :called_off) else 0
+  kept[since..].any(
+    update => update.is_new and update.text == news.text and update.subject == news.subject
+  )
 }

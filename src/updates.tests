@@ -7,6 +7,7 @@ import ./helpers { new_helper }
 import ./households { new_resident }
 import ./main { play }
 import ./quotes { send_quote }
+import ./state { Topic }
 
 with scenarios
 
@@ -91,4 +92,29 @@ test "only the newest fifty are kept" {
 
   kept = db.updates.all().values()
   expect kept.size == 50 and kept[0].text == "2"
+}
+
+test "a share replaces only that person's unread share of that visit, however old" {
+  var db = State {}, tx = saved_state.fake_tx("bo", Moment.epoch() + 1h)
+  text = "A neighbor joined Sam's visit. Your share of the fee is now $20.00."
+  stale = Update {
+    text,
+    subject: :visit("first"),
+    at: Moment.epoch(),
+    topic: each(some(Topic.share), none),
+  }
+
+  others = [
+    (("ann", "read"), Update { ..stale, is_new: false }),
+    (("ann", "elsewhere"), Update { ..stale, subject: :visit("second") }),
+    (("ann", "fits"), Update { ..stale, text: "Sam is coming to your street.", topic: none }),
+    (("cy", "stale"), copy stale),
+  ]
+
+  db.updates.put(("ann", "stale"), stale)
+  for ((user_id, id), update) in others { db.updates.put((user_id, id), update) }
+  deliver(edit db, edit tx, [
+    News { user_id: "ann", text, subject: :visit("first"), topic: :share },
+  ])
+  expect not db.updates.has(("ann", "stale")) and db.updates.size() == others.size + 1
 }
