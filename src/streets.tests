@@ -66,3 +66,28 @@ test "a street that was saved under an older key is still found" {
   expect find_or_add(edit db, hyphened) == "winston-salem, elm street"
   expect find_or_add(edit db, spaced) == "winston salem, elm street"
 }
+
+fn in_millbrook(edit db: State, name: Name) -> Text {
+  find_or_add(edit db, Place { name, town: "Millbrook" })
+}
+
+test "a street that's already saved is found by a short form, or by its name in full" {
+  var db = State {}
+  db.streets.put("millbrook, north elm street", Street {
+    name: "North Elm Street",
+    town: "Millbrook",
+  })
+
+  db.streets.put("millbrook, oak ter", Street { name: "Oak Ter", town: "Millbrook" })
+  expect in_millbrook(edit db, "N. Elm St") == "millbrook, north elm street"
+  expect in_millbrook(edit db, "Oak Terrace") == "millbrook, oak ter"
+}
+
+test "streets that differ by a direction, or are named by a letter, are apart" {
+  var db = State {}
+  for name in ["S Elm St", "N Elm St", "Elm St", "N Street", "North Street"] {
+    _ = in_millbrook(edit db, name)
+  }
+
+  expect db.streets.size() == 5
+}
