@@ -18,17 +18,31 @@ const gaps: List<Text> = [
 
 const marks: List<Text> = ["", "'", "’", "‘", "`", "´", "ʼ", "\u{ad}", "\u{200b}"]
 
-table Word | full: Str | short: Str {
-  elm      | "Elm"     | "elm"
-  oak      | "Oak"     | "OAK"
-  ninth    | "9th"     | "9TH"
-  eglise   | "Église"  | "e\u{301}glise"
-  saint    | "Saint"   | "St"
-  road     | "Road"    | "Rd"
+table Word  | full: Str   | short: Str {
+  elm       | "Elm"       | "elm"
+  oak       | "Oak"       | "OAK"
+  ninth     | "9th"       | "9TH"
+  eglise    | "Église"    | "e\u{301}glise"
+  saint     | "Saint"     | "St"
+  road      | "Road"      | "Rd"
+  avenue    | "Avenue"    | "Ave"
+  lane      | "Lane"      | "Ln"
+  drive     | "Drive"     | "Dr"
+  court     | "Court"     | "Ct"
+  place     | "Place"     | "Pl"
+  boulevard | "Boulevard" | "Blvd"
+  terrace   | "Terrace"   | "Ter"
+  circle    | "Circle"    | "Cir"
+  parkway   | "Parkway"   | "Pkwy"
+  highway   | "Highway"   | "Hwy"
+  north     | "North"     | "N"
+  south     | "South"     | "S"
+  east      | "East"      | "E"
+  west      | "West"      | "W"
 }
 
 data Typed { word: Word, is_short: Bool, gap: u8, mark: u8 }
-type Phrase = (Typed, Typed)
+type Phrase = List<Typed> where 1 <= it.size <= 4
 
 fn Typed.text(self) -> Text {
   letters = if @is_short { @word.short } else { @word.full }
@@ -37,10 +51,21 @@ fn Typed.text(self) -> Text {
 }
 
 fn typed_place(name: Phrase, town: Phrase) -> Place {
-  Place { name: name.0.text() + name.1.text(), town: town.0.text() + town.1.text() }
+  Place { name: name.map(it => it.text()).join(""), town: town.map(it => it.text()).join("") }
 }
 
-fn plainly(phrase: Phrase) -> Text { "{phrase.0.word.full} {phrase.1.word.full}" }
+// What a phrase means. A letter is a direction only if it begins a street's name of three words or
+// more.
+fn plainly(phrase: Phrase, is_street: Bool) -> Text {
+  var words = List<Text>()
+  for n, typed in phrase {
+    is_letter = typed.is_short and typed.word.short.size == 1
+    is_direction = is_street and n == 0 and phrase.size >= 3
+    words.push(if is_letter and not is_direction { typed.word.short } else { typed.word.full })
+  }
+
+  words.join(" ")
+}
 
 test "a street is known by its words, however they're typed" (
   name: Phrase,
@@ -48,10 +73,17 @@ test "a street is known by its words, however they're typed" (
   other: Phrase,
 ) {
   key = key_of(typed_place(name, town))
-  expect key == key_of(Place { name: plainly(name), town: plainly(town) })
-  expect (key_of(typed_place(other, town)) == key) == (plainly(other) == plainly(name))
-  expect (key_of(typed_place(name, other)) == key) == (plainly(other) == plainly(town))
+  meant = Place { name: plainly(name, is_street: true), town: plainly(town, is_street: false) }
+  expect key == key_of(meant)
+  for rival in [copy other, spelled_out(name), spelled_out(town)] {
+    expect (key_of(typed_place(rival, town)) == key)
+      == (plainly(rival, is_street: true) == meant.name)
+    expect (key_of(typed_place(name, rival)) == key)
+      == (plainly(rival, is_street: false) == meant.town)
+  }
 }
+
+fn spelled_out(phrase: Phrase) -> Phrase { phrase.map(typed => Typed { ..typed, is_short: false }) }
 
 test "a street that was saved under an older key is still found" {
   var db = State {}
