@@ -22,26 +22,38 @@ pub fn place_of(db: State, street_id: Str) -> Place {
 }
 
 // Returns the street's id. An earlier release may have saved it under another key, or saved two of
-// its spellings as two streets.
+// its spellings as two streets. Each of those keeps the spellings that led to it then.
 pub fn find_or_add(edit db: State, place: Place) -> Text {
   (key, street) = (key_of(place), Street { name: place.name, town: place.town })
   known = db.streets.all_with_key(it => it.spelling, key).to_list()
-  if (known.first_where(((_, saved)) => saved == street) else known.first()) is some((id, _)) {
-    return id
-  }
+  closest = known.first_where(((_, saved)) => saved == street)
+    else known.first_where(((_, saved)) => has_same_plain_words(saved, street))
+    else known.first()
+  if closest is some((id, _)) { return id }
 
   if not db.streets.has(key) { db.streets.put(key, street) }
   key
 }
 
 // Neighbors have to land on the same street, however each of them spells it.
-pub fn key_of(place: Place) -> Text { "{plain_words(place.town)}, {plain_words(place.name)}" }
+pub fn key_of(place: Place) -> Text {
+  town = plain_words(place.town).map(word => rarer_in_full(word))
+  var name = plain_words(place.name).map(word => rarer_in_full(word))
+  if name.size >= 3 { name[0] = direction_in_full(name[0]) }  // "N Street" is named by a letter.
+  "{town.join(" ")}, {name.join(" ")}"
+}
 
-fn plain_words(text: Str) -> Text {
+fn has_same_plain_words(one: Street, other: Street) -> Bool {
+  plain_words(one.name) == plain_words(other.name)
+    and plain_words(one.town) == plain_words(other.town)
+}
+
+// Streets were once matched by these alone, so a new short form belongs in `key_of`.
+fn plain_words(text: Str) -> List<Text> {
   unmarked = unicode.split_where(text, is_inside_word).join("")
   plain =
     unicode.split_where(unicode.name_key(unmarked), unicode.is_punctuation_or_symbol).join(" ")
-  unicode.words(plain).map(word => in_full(word)).join(" ")
+  unicode.words(plain).map(word => in_full(word))
 }
 
 // An apostrophe or an invisible character doesn't end a word.
@@ -59,6 +71,26 @@ fn in_full(word: Str) -> Text {
     "ct" => "court"
     "pl" => "place"
     "blvd" => "boulevard"
+    else => Text(word)
+  }
+}
+
+fn rarer_in_full(word: Str) -> Text {
+  match word {
+    "ter" => "terrace"
+    "cir" => "circle"
+    "pkwy" => "parkway"
+    "hwy" => "highway"
+    else => Text(word)
+  }
+}
+
+fn direction_in_full(word: Str) -> Text {
+  match word {
+    "n" => "north"
+    "s" => "south"
+    "e" => "east"
+    "w" => "west"
     else => Text(word)
   }
 }

@@ -123,3 +123,22 @@ test "streets that differ by a direction, or are named by a letter, are apart" {
 
   expect db.streets.size() == 5
 }
+
+test "each short form stands for its own word, and no other" {
+  var db = State {}
+  for word in Word.all {
+    expect in_millbrook(edit db, "{word.short} Elm St")
+      == in_millbrook(edit db, "{word.full} Elm St")
+  }
+
+  expect db.streets.size() == Word.all.size
+}
+
+test "streets that were saved apart each keep the spellings that led to them" {
+  var db = State {}
+  db.streets.put("millbrook, n elm street", Street { name: "N Elm St", town: "Millbrook" })
+  db.streets.put("millbrook, north elm street", Street { name: "North Elm St", town: "Millbrook" })
+  expect in_millbrook(edit db, "n. elm street") == "millbrook, n elm street"
+  expect in_millbrook(edit db, "north elm street") == "millbrook, north elm street"
+  expect db.streets.size() == 2
+}
