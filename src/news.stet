@@ -101,6 +101,12 @@ fn to_helper(id: Str, visit: Visit, text: Str) -> News {
   News { user_id: visit.helper_id, text, subject: :visit(id) }
 }
 
-fn to_household(db: State, household_id: Str, text: Str, subject: Subject, topic: Topic = :other) -> List<News> {
+fn to_household(
+  db: State,
+  household_id: Str,
+  text: Str,
+  subject: Subject,
+  topic: Topic = :other,
+) -> List<News> {
   db.residents_of(household_id).map(user_id => News { user_id, text, subject, topic })
 }

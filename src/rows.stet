@@ -96,10 +96,17 @@ pub type Subject = job(Text) | visit(Text)
 // `share` and `called_off` are news for a household, and never for the visit's helper.
 pub type Topic = share | called_off | other
 
-pub data Update { text: Text, subject: Subject, at: Moment, is_new: Bool = true, topic: Topic? = none }
+pub data Update {
+  text: Text,
+  subject: Subject,
+  at: Moment,
+  is_new: Bool = true,
+  topic: Topic? = none,
+}
 
 // An update that was saved without a topic is known by the wording of that time.
 pub fn Update.is_on_share(self) -> Bool {
-  topic = @topic else return @text.starts_with("A neighbor ") and @text.contains("Your share of the fee is now")
+  topic = @topic
+    else return @text.starts_with("A neighbor ") and @text.contains("Your share of the fee is now")
   topic is :share
 }
