@@ -50,7 +50,7 @@ Money:
 - A housemate moves in with a code that works once, for a week, and ends if anyone there moves out or is disabled. Anyone in a household can move anyone out. The last can't leave while a job is booked, and their open jobs go with them. So does the address, once no bill of theirs is unpaid.
 - People get an update when their job is quoted for or fits a visit that's new or has had time freed, their share changes or their visit is called off. A helper gets one when a job is booked or taken off, or the households' answers call the visit off. Whoever answers for a job, the other side gets one. Nobody is told what they did themselves. The newest 50 are kept.
 - An update on a household's share replaces that person's unread one on their share of the same visit. A changed quote isn't told again while the same update is unread, unless they've since been told that a visit is called off.
-- An update is mailed too, unless it has been read or replaced, or they've turned mail off. A person is mailed at most 20 in any hour, counted as they're sent. The rest are never mailed, and the email that reaches the limit says so.
+- An update is mailed too, unless it has been read or replaced, or they've turned mail off. A person is mailed at most 20 in any hour, counted as they're sent. One that's repeated because its sending was cut short counts once. The rest are never mailed, and the email that reaches the limit says so.
 - Account mail, and telling a household that its visit is called off, neither count toward that limit nor are held back by it. Telling the helper does count.
 - Disabling a helper's account withdraws their quotes, and calls off their visits that haven't started.
 - Disabling a household's last resident who isn't disabled takes its jobs off the visits that haven't started, with the same updates as if it had done that, even to the staff member. Those jobs and its open ones are removed, with their quotes. Visits that have started and their bills stay, and enabling the person restores no job. Staff are warned first.

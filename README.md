@@ -39,7 +39,7 @@ The proofs are about what the server replies and saves, in calls that don't pani
 - An answer that leaves every job marked not done by its own household, and no bill paid, calls the visit off. An answer that a job was done never does.
 - Only the helper marks a bill paid or unpaid, and paid only once all its jobs have an answer. A visit with a paid bill or a job that's done is never called off.
 - Only a household changes its details while anyone lives there, or posts, edits or removes its jobs. A job is edited or removed only while it's open, and then loses its quotes. But once all its residents are disabled, staff may remove a job and its quotes, open or not.
-- Disabling the last of them leaves the household no jobs but those on visits that have started. Finding whether they're all disabled is only tested, and that an account which was just disabled reads as disabled is checked on every call.
+- Disabling a household's last resident leaves it no jobs but those on visits that have started (src/people.stet). Finding whether all its residents are disabled is only tested, here and above. That an account which was just disabled reads as disabled is checked on every call.
 - Only a helper sets their profile and their quotes. Only they, the job's household or staff remove a quote. A helper can't quote for their own household, or move into one and keep a quote for it.
 - People move only themselves in, and into an existing household only if it has made an invitation. Only its residents move someone out. Its invitation ends when one of them moves out or is disabled. That moving in needs the code, in time, is only tested.
 

@@ -37,9 +37,9 @@ pub fn bookings_are_as_quoted(before: State, after: State, tx: Tx) -> Bool {
   })
 }
 
-// Until the start, a job may be taken off by its household, or by staff who have disabled all of
-// that. The whole visit may be called off by its helper, in time by staff who have disabled them,
-// or as a no-show.
+// Until the start, a job may be taken off by its household, or by staff once its residents are all
+// disabled. The whole visit may be called off by its helper, in time by staff once the helper is
+// disabled, or as a no-show.
 pub fn bookings_are_kept(before: State, after: State, tx: Tx) -> Bool {
   after.visits.all_changes(before.visits, (_, was, now) => {
     (some(earlier), some(visit)) = (was, now) else return true
