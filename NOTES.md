@@ -5,15 +5,18 @@ Who may see and do what:
 - A visitor sees only the welcome page, and the forms to sign in.
 - A resident belongs to one household, on one street. They see that street's jobs and visits, and no other street's.
 - Only a household posts, edits, removes and books its own jobs. Everyone in it can do all of that. The one exception is that staff remove its jobs by disabling its last resident.
-- A helper sees the open jobs on every street, and their own visits. Only they can set their quotes. One person can be both a resident and a helper.
+- A helper sees the open jobs on every street, and their own visits. Only they can set their quotes, though a household's answer that moves their visit ends their offers of its old time. One person can be both a resident and a helper.
 - A quote's price is seen only by the helper who gave it and the household that it's for.
 - A household's house number, phone and directions are seen only by the household, and by a helper whose visit it's on, until 30 days after that ends, even if the bill is marked unpaid again.
+- A household's answer to a proposed time is seen only by that household and the visit's helper.
 - Staff and admins manage accounts. That shows them no more of the board than anyone else sees.
 - Staff take a household's job off a visit only by disabling its last resident or the visit's helper, and only before the start.
 
 Visits:
 - A visit never runs over its length, even if two residents try to take its last minutes together.
-- A visit's helper, street, date, length and call-out fee never change.
+- A visit's helper, street, length and call-out fee never change. Its date changes only by a move, to the time that its helper proposed.
+- A household is never booked at a time that it didn't agree to.
+- A visit that has started never moves, and a move changes no price, minutes, length or fee.
 - A job joins only a visit on its own street, before that starts, at the price and minutes that the visit's helper quoted.
 - Nobody is charged twice for a job: it's on one visit at a time.
 - A helper is never booked in two places at once.
@@ -42,6 +45,14 @@ Money:
 - A household may leave a visit until it starts, even if that leaves one neighbor with the whole fee. The page warns of that before anyone joins.
 - A household keeps its place on a visit while it has any job there. The visit is off when the last one leaves.
 - A helper may call a visit off until a job is done or a bill is paid. Its jobs reopen with their quotes, less the helper's offers of that time.
+- Until a visit starts, its helper may propose a different start in the coming year. That may overlap the visit's own time or an offer, but no other visit or proposal of theirs.
+- A visit has one proposal at most. Proposing again replaces it and clears the answers, even for the same time. It ends if it's withdrawn, the visit moves or is off, or either start arrives.
+- While a proposal is open, the visit stands at its old time, and no other visit with that helper can be offered or booked over the new one. Earlier offers of that time come back if it ends without a move.
+- Everyone who sees a visit sees its proposal. Neighbors may still join. If a proposal came, changed or went since they were shown the visit, they're asked to look again.
+- Any resident says yes or no for their household, and may change that while the proposal is open. A household that joins or rejoins has no answer, and one that adds a job keeps its own. An answer to a time that's no longer proposed is refused, and so is withdrawing one.
+- An answer that leaves every household saying yes moves the visit at once. Otherwise only the helper moves it, once at least one has said yes, and only if who comes along, who stays behind and the helper's total are as they were shown.
+- Those who said yes keep their jobs and their order, and split the fee. The others come off and owe nothing, and their jobs reopen with their quotes. The helper's offers that overlap the old time go. The visit keeps its link, and may be moved again.
+- The street's page and a household's jobs show that its answer is wanted, until it has said yes or no. The helper's list of visits shows how many have said yes.
 - A job that wasn't done costs nothing, and reopens. The share of the fee is still owed, since that's the charge for showing up.
 - When every job on a visit has been marked not done by its own household, and no bill is marked paid, that last answer calls the visit off, and nobody owes anything. Only an answer does that, so marking a bill unpaid afterward doesn't.
 - An answer counts as the helper's if they gave it, even from inside that household, or if it was saved before the app kept who answered.
@@ -49,9 +60,11 @@ Money:
 - No money moves through the app. Only the helper marks a bill paid, once all its jobs have an answer. While it's marked paid, they don't see that household's address. Within the 30 days they can mark it unpaid to look again, and they see any changes.
 - A housemate moves in with a code that works once, for a week, and ends if anyone there moves out or is disabled. Anyone in a household can move anyone out. The last can't leave while a job is booked, and their open jobs go with them. So does the address, once no bill of theirs is unpaid.
 - People get an update when their job is quoted for or fits a visit that's new or has had time freed, their share changes or their visit is called off. A helper gets one when a job is booked or taken off, or the households' answers call the visit off. Whoever answers for a job, the other side gets one. Nobody is told what they did themselves. The newest 50 are kept.
-- An update on a household's share replaces that person's unread one on their share of the same visit. A changed quote isn't told again while the same update is unread, unless they've since been told that a visit is called off.
+- A visit's households get an update when a time is proposed or withdrawn, and when it moves, with them or without. The helper gets one for each answer, and another if that moves it. A household that stays behind isn't told that its jobs fit. Nobody is told when a proposal runs out.
+- An update on a proposal replaces that person's unread one on a proposal for the same visit. For the helper, that goes household by household. An update on a move replaces none, and is never replaced.
+- An update on a household's share replaces that person's unread one on their share of the same visit. A changed quote isn't told again while the same update is unread, unless they've since been told that a visit is called off, or has moved without them.
 - An update is mailed too, unless it has been read or replaced, or they've turned mail off. A person is mailed at most 20 in any hour, counted as they're sent. One that's repeated because its sending was cut short counts once. The rest are never mailed, and the email that reaches the limit says so.
-- Account mail, and telling a household that its visit is called off, neither count toward that limit nor are held back by it. Telling the helper does count.
+- Account mail, and telling a household that its visit is called off or has moved, neither count toward that limit nor are held back by it. Telling the helper does count.
 - Disabling a helper's account withdraws their quotes, and calls off their visits that haven't started.
 - Disabling a household's last resident who isn't disabled takes its jobs off the visits that haven't started, with the same updates as if it had done that, even to the staff member. Those jobs and its open ones are removed, with their quotes. Visits that have started and their bills stay, and enabling the person restores no job. Staff are warned first.
 - Only disabling does that. So a disabled household keeps a job that reopens later, and keeps all of them if its last enabled resident moves out, until staff enable one of its residents and disable them again.
