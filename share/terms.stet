@@ -8,6 +8,8 @@ pub data Terms { starts: Moment, length: Minutes, fee: Price }
 
 pub fn Terms.ends(self) -> Moment { @starts + 1m * @length }
 
+pub fn Terms.at(self, starts: Moment) -> Terms { Terms { ..self, starts } }
+
 // One visit may start at the moment when another ends.
 pub fn Terms.overlaps(self, other: Terms) -> Bool {
   claim result == any moment: Moment { @covers(moment) and other.covers(moment) }

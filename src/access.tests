@@ -14,6 +14,7 @@ import ./housemates { new_housemate }
 import ./jobs { post_job }
 import ./main { play }
 import ./people { invited }
+import ./proposals { thursday }
 import ./quotes { send_quote, tuesday }
 import ./reset
 import ./settling
@@ -161,7 +162,7 @@ fn set_up_users(name: Str) -> Customer {
   leaver.send(Server.housemates.move_in(user.send(Server.housemates.new_code())))
   partner = new_housemate(user, "partner-{name}")
   finish_a_visit(user, helper, name)
-  _ = book(user, quoted_job(user, helper, "Gate of {name}", 30))
+  propose_a_time(helper, book(user, quoted_job(user, helper, "Gate of {name}", 30)))
   _ = quoted_job(user, helper, "Tap of {name}", 30)
 
   // Changing a password replaces the session's cookie.
@@ -185,4 +186,11 @@ fn finish_a_visit(resident: TestClient, helper: TestClient, name: Str) {
   helper.send(Server.settling.record(visit_id, job_id, true))
   household_id = helper.send(Server.bills.on_visit(visit_id))[0].household_id
   helper.send(Server.settling.set_paid(visit_id, household_id, true))
+}
+
+// Nor can it find those that have to name the time that's proposed.
+fn propose_a_time(helper: TestClient, visit_id: Str) {
+  helper.send(Server.proposals.propose(visit_id, thursday()))
+  helper.send(Server.proposals.withdraw(visit_id, thursday()))
+  helper.send(Server.proposals.propose(visit_id, thursday()))
 }

@@ -13,6 +13,10 @@ pub data Request { job_id: Text, details: JobDetails, quote: Quote? }
 
 const furthest_ahead = 24h * 365
 
+pub fn is_in_coming_year(starts: Moment, now: Moment) -> Bool {
+  now < starts <= now + furthest_ahead
+}
+
 // This replaces any quote that the helper has already given for the job.
 // allow(mass-assignment): all of a quote is the helper's to set.
 export mutation send(edit db: State, edit tx: Tx, seen: Seen<Request>, quote: Quote) {
@@ -42,7 +46,7 @@ fn job_as_seen(db: State, helper_id: Str, seen: Seen<Request>) -> Job {
 }
 
 fn check_offer(offer: Terms, quote: Quote, now: Moment) {
-  if not (now < offer.starts <= now + furthest_ahead) {
+  if not is_in_coming_year(offer.starts, now) {
     fail calls.invalid("Choose a time in the coming year.", field: "offer.starts")
   }
 

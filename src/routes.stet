@@ -15,6 +15,7 @@ import ./jobs
 import ./ledger
 import ./our_street
 import ./people
+import ./proposals
 import ./quotes
 import ./reset
 import ./settling
@@ -46,6 +47,7 @@ pub fn add(edit router: backend.Router) {
   ledger.add_routes(edit router)
   our_street.add_routes(edit router)
   people.add_routes(edit router)
+  proposals.add_routes(edit router)
   quotes.add_routes(edit router)
   reset.add_routes(edit router)
   settling.add_routes(edit router)

@@ -11,6 +11,7 @@ import ../share/job_details { JobDetails }
 import ../share/money { Price }
 import ../share/terms { Minutes, Terms }
 import ../share/words { Name, Phone, Remark }
+import ./move_rules
 import ./roles { Role }
 import ./rules
 import ./streets { Place }
@@ -160,8 +161,10 @@ pub fn State.find_visit(self, helper_id: Str, street_id: Str, terms: Terms) -> (
     .first_where(((_, visit)) => visit.street_id == street_id and visit.terms == terms)
 }
 
-pub fn State.is_busy(self, helper_id: Str, terms: Terms) -> Bool {
-  @visits_around(helper_id, terms).any(((_, visit)) => visit.terms.overlaps(terms))
+// `apart_from` is the id of a visit that doesn't count.
+pub fn State.is_busy(self, helper_id: Str, terms: Terms, apart_from: Str? = none) -> Bool {
+  @visits_around(helper_id, terms)
+    .any(((id, visit)) => apart_from != id and visit.terms.overlaps(terms))
 }
 
 pub const database = saved_state.Database<State>.new()
@@ -246,6 +249,12 @@ pub State is saved_state.Stored {
     kept_terms =
       tx.keeps_rule("a visit's terms never change", visit_rules.terms_are_fixed(before, after))
     proved require kept_terms
+
+    kept_proposals = tx.keeps_rule(
+      "only its helper proposes a time for a visit",
+      move_rules.proposals_are_the_helpers(before, after, tx),
+    )
+    proved require kept_proposals
 
     kept_offers = tx.keeps_rule(
       "a visit is one that its helper offered",

@@ -37,8 +37,14 @@ pub spec fn Stop.cents_charged(self) -> Int {
 pub fn Stop.is_final(self) -> Bool { @bookings.all(booking => booking.outcome != :planned) }
 
 // The stops are in the order that their households joined. A visit that has none left is off.
-pub data Visit { helper_id: Text, street_id: Text, terms: Terms, stops: List<Stop> = [] }
-  where stops.sum(stop => stop.minutes()) <= terms.length
+// `proposed` stays after it has run out, so ask `proposal` whether there is one.
+pub data Visit {
+  helper_id: Text,
+  street_id: Text,
+  terms: Terms,
+  stops: List<Stop> = [],
+  proposed: Moment? = none,
+} where stops.sum(stop => stop.minutes()) <= terms.length
 
 pub type Stage = upcoming | under_way | over | called_off
 
@@ -51,6 +57,14 @@ pub fn Visit.stage(self, now: Moment) -> Stage {
 pub fn Visit.has_begun(self, now: Moment) -> Bool {
   now >= @terms.starts
     or @stops.any(stop => stop.is_paid or stop.bookings.any(booking => booking.outcome != :planned))
+}
+
+pub fn Visit.can_move(self, now: Moment) -> Bool { not @stops.is_empty() and not @has_begun(now) }
+
+// The terms that its helper proposes moving it to, until either start arrives or it's off.
+pub fn Visit.proposal(self, now: Moment) -> Terms? {
+  starts = try @proposed
+  if now < starts and @can_move(now) { @terms.at(starts) } else { none }
 }
 
 pub fn Visit.bookings(self) -> List<Booking> { @stops.flat_map(stop => stop.bookings) }

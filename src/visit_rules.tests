@@ -172,7 +172,7 @@ fn objection_to_answer(
   broken_rule(shared_sample(), tx, db => set_outcome(edit db, outcome, is_households))
 }
 
-fn shared_sample() -> State {
+pub fn shared_sample() -> State {
   var db = booked_sample()
   force(edit db, "first", "bo")
   db

@@ -36,8 +36,10 @@ pub data SharedVisit {
   is_mine: Bool,  // whether the user is its helper
   place: Place,
   terms: Terms,
+  proposal: Terms?,
   stage: Stage,
   may_call_off: Bool,
+  may_propose: Bool,
   minutes_left: Int,
   sharers: List<Sharer>,
   next_share: Usd?,  // for one more household, if there's room
@@ -66,8 +68,10 @@ pub fn shown(db: State, user: User, now: Moment, id: Str, visit: Visit) -> Share
     is_mine: visit.helper_id == user.id,
     place: streets.place_of(db, visit.street_id),
     terms: visit.terms,
+    proposal: visit.proposal(now),
     stage: visit.stage(now),
     may_call_off: visit.helper_id == user.id and visit.can_be_called_off(),
+    may_propose: visit.helper_id == user.id and visit.can_move(now),
     minutes_left: visit.minutes_left(),
     sharers: sharers(db, user, visit),
     next_share: if visit.has_room(now, 1) { visit.next_share() } else { none },
@@ -105,8 +109,8 @@ fn candidates(db: State, user: User, now: Moment, visit: Visit) -> List<Candidat
   })
 }
 
-// The street is shown the visit's terms, its free minutes, the shares that are on the bills, the
-// one that a newcomer would get, and just the jobs that fit.
+// The street is shown the visit's terms, any proposal, its free minutes, the shares that are on the
+// bills, the one that a newcomer would get, and just the jobs that fit.
 pub spec fn is_true_to(
   db: State,
   user_id: Str,
@@ -116,6 +120,7 @@ pub spec fn is_true_to(
 ) -> Bool {
   taken = visit.stops.sum(stop => stop.bookings.sum(booked => booked.minutes))
   seen.terms == visit.terms
+    and seen.proposal == visit.proposal(now)
     and seen.minutes_left == visit.terms.length - taken
     and seen.sharers.size == visit.stops.size
     and every place, sharer in seen.sharers {

@@ -3,6 +3,7 @@ import locale
 import ../../src/visits { Candidate, SharedVisit }
 import ./choice_row { ChoiceRow }
 import ./parts { StageBadge }
+import ./proposal_views { ProposalNote }
 import ./visit_picture { Houses, TimeBar }
 import ./wording { dollars }
 
@@ -16,6 +17,7 @@ pub view VisitCard(visit: SharedVisit, heading: Str) {
       </div>
       if visit.stage is not :upcoming { <StageBadge stage={visit.stage}/> }
     </div>
+    if visit.proposal is some(proposal) { <ProposalNote visit={visit} proposal={proposal}/> }
     <Houses visit={visit}/>
     <TimeBar visit={visit}/>
     <CouldJoin candidates={visit.could_join}/>

@@ -7,6 +7,7 @@ import ../../src/canceling { Roster }
 import ../../src/visits { SharedVisit }
 import ./bill_card { BillCard }
 import ./parts { Empty, StageBadge }
+import ./proposal_views { ProposalCard, ProposeButton }
 import ./shell { Shell }
 import ./visit_card { CouldJoin }
 import ./visit_picture { Houses, TimeBar }
@@ -31,6 +32,7 @@ view VisitScreen(id: Text) at "/visits/{id}" in Shell {
       "Its jobs went back on the board, and nobody owes anything."
     </Empty>
   } else {
+    if @visit.proposal is some(proposal) { <ProposalCard visit={@visit} proposal={proposal}/> }
     <div class="columns halves">
       if not @visible_bills.is_empty() or not @visit.could_join.is_empty() {
         <div class="stack">
@@ -71,6 +73,7 @@ view HelperCorner(visit: SharedVisit, all_bills: List<Bill>) {
 
   <div class="row">
     <p class="figure">"{dollars(all_bills.sum(bill => bill.total))} in all"</p>
+    if visit.may_propose { <ProposeButton visit={visit}/> }
     if visit.may_call_off {
       <button
         on.click={

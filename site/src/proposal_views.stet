@@ -1,0 +1,62 @@
+// A new time that a helper has proposed for a visit.
+import icons { Icon }
+import widgets/dialog
+import ../../share/terms { Terms }
+import ../../src/proposals
+import ../../src/visits { SharedVisit }
+import ./layout { Field }
+import ./wording
+
+pub view ProposeButton(visit: SharedVisit) {
+  var is_open = false
+
+  <button on.click={@is_open = true}>
+    if visit.proposal is none { "Propose a new time" } else { "Propose another time" }
+  </button>
+  if @is_open {
+    <dialog.Dialog aria-label="Propose a new time" on.close={@is_open = false}>
+      <form
+        on.submit={
+          await Server.proposals.propose(visit.id, form)
+          @is_open = false
+        }
+      >
+        <h2>"Propose a new time"</h2>
+        <p>
+          "The length and the fee stay as they are. The new time is held for this visit while the households answer."
+        </p>
+        <Field label="New start" name="starts" type="datetime-local" required/>
+        <footer>
+          <button type="button" on.click={@is_open = false}>"Cancel"</button>
+          <button class="primary">"Propose"</button>
+        </footer>
+      </form>
+    </dialog.Dialog>
+  }
+}
+
+pub view ProposalCard(visit: SharedVisit, proposal: Terms) {
+  <div class="card stack proposal">
+    <div class="line">
+      <span class="tile"><Icon name={icons.calendar_clock}/></span>
+      <div>
+        <h2>"Proposed: {wording.when(proposal)}"</h2>
+        <small>"Unless it moves, the visit stays on {wording.when(visit.terms)}."</small>
+      </div>
+    </div>
+    if visit.is_mine {
+      <div class="row">
+        <button on.click={await Server.proposals.withdraw(visit.id, proposal.starts)}>
+          "Withdraw the proposal"
+        </button>
+      </div>
+    }
+  </div>
+}
+
+// For a visit in a list.
+pub view ProposalNote(visit: SharedVisit, proposal: Terms) {
+  <p class="row proposal">
+    <span>"{visit.helper} proposes moving to {wording.when(proposal)}. "</span>
+  </p>
+}

@@ -1,0 +1,41 @@
+// Moving a visit to another time, with its households' agreement.
+import calls
+import server/backend { Tx }
+import ./access
+import ./quotes
+import ./state { State }
+import ./visit { Visit }
+
+// This replaces any time that's already proposed.
+export mutation propose(edit db: State, edit tx: Tx, visit_id: Text, starts: Moment) {
+  visit = access.own_visit(db, tx.user_id, visit_id)
+  if not visit.can_move(tx.now) {
+    fail calls.invalid("A visit can't be moved once it has started, or is off.")
+  }
+
+  if not quotes.is_in_coming_year(starts, tx.now) {
+    fail calls.invalid("Choose a time in the coming year.", field: "starts")
+  }
+
+  if starts == visit.terms.starts {
+    fail calls.invalid("The visit is already at that time.", field: "starts")
+  }
+
+  if db.is_busy(visit.helper_id, visit.terms.at(starts), apart_from: visit_id) {
+    fail calls.invalid("You already have a visit at that time.", field: "starts")
+  }
+
+  db.visits.put(visit_id, Visit { ..visit, proposed: starts })
+}
+
+export mutation withdraw(edit db: State, edit tx: Tx, visit_id: Text, starts: Moment) {
+  visit = access.own_visit(db, tx.user_id, visit_id)
+  check_proposed(visit, tx.now, starts)
+  db.visits.put(visit_id, Visit { ..visit, proposed: none })
+}
+
+fn check_proposed(visit: Visit, now: Moment, starts: Moment) {
+  if visit.proposal(now)?.starts != starts {
+    fail calls.invalid("That time is no longer proposed.")
+  }
+}

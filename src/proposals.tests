@@ -1,0 +1,150 @@
+import calls { ExportCall }
+import test_tabs { css }
+import server/scenarios { TestClient, wait }
+import ../share/terms { Terms }
+import ./account { signed_in }
+import ./booking { book, quoted_job }
+import ./canceling { calling_off }
+import ./helpers { new_helper }
+import ./households { new_resident }
+import ./main { play }
+import ./quotes { tuesday }
+import ./visits { SharedVisit }
+
+with scenarios
+
+pub data RainyDay {
+  ann: TestClient,
+  bo: TestClient,
+  cy: TestClient,
+  di: TestClient,
+  sam: TestClient,
+  visit_id: Text,
+  gate: Text,
+  tap: Text,
+}
+
+// Sam's visit on Tuesday has a $40.01 fee. Ann books her gate for $30, Bo his tap for $15 and Cy a
+// shelf for $12. Each job takes a minute for each dollar. Di is their neighbor.
+pub fn rainy_day() -> RainyDay {
+  [ann, bo, cy, di] = ["Ann", "Bo", "Cy", "Di"].map(name => new_resident(name)) else never
+  sam = new_helper("Sam")
+  gate = quoted_job(ann, sam, "Gate", 30, tuesday(fee: 40.01))
+  (tap, shelf) = (quoted_job(bo, sam, "Tap", 15, none), quoted_job(cy, sam, "Shelf", 12, none))
+  visit_id = book(ann, gate)
+  _ = (book(bo, tap), book(cy, shelf))
+  RainyDay { ann, bo, cy, di, sam, visit_id, gate, tap }
+}
+
+// At 2:00 PM.
+pub fn thursday() -> Moment { tuesday().starts + 52h }
+
+const tuesday_slot = "Tue, Mar 2, 10:00 AM – 12:00 PM"
+const thursday_slot = "Thu, Mar 4, 2:00 PM – 4:00 PM"
+const not_proposed = "That time is no longer proposed."
+
+pub fn RainyDay.proposing(self, starts: Moment = thursday()) -> ExportCall<()> {
+  Server.proposals.propose(@visit_id, starts)
+}
+
+pub fn RainyDay.propose(self, starts: Moment = thursday()) { @sam.send(@proposing(starts)) }
+
+pub fn RainyDay.withdrawing(self) -> ExportCall<()> {
+  Server.proposals.withdraw(@visit_id, thursday())
+}
+
+fn RainyDay.seen_by(self, person: TestClient) -> SharedVisit {
+  person.send(Server.visits.one(@visit_id))
+}
+
+// Returns the id of another visit of Sam's, on Thursday at 4:00 PM.
+fn RainyDay.book_oak_street(self) -> Text {
+  (flo, terms) = (new_resident("Flo", "Oak Street"), tuesday().at(thursday() + 2h))
+  book(flo, quoted_job(flo, @sam, "Roof", 30, terms))
+}
+
+test "a helper proposes a time and withdraws it, and the street sees both" with test_tabs {
+  play(() => {
+    day = rainy_day()
+    (sams, dis) = (day.sam.open_tab("/visits/{day.visit_id}"), day.di.open_tab("/"))
+    sams.click("Propose a new time")
+    sams.type("New start", "2027-03-02T10:00")
+    sams.click("Propose")
+    expect sams.is_visible("The visit is already at that time.")
+    sams.type("New start", "2027-03-04T14:00")
+    sams.click("Propose")
+    expect sams.is_visible("Proposed: {thursday_slot}")
+    expect sams.is_visible("Unless it moves, the visit stays on {tuesday_slot}.")
+    wait(5s)
+    expect dis.texts(css(".proposal")) == ["Sam proposes moving to {thursday_slot}."]
+
+    sams.click("Withdraw the proposal")
+    wait(5s)
+    expect sams.count(css(".proposal")) == 0 and dis.count(css(".proposal")) == 0
+  })
+}
+
+test "a proposal is for another time in the coming year, and may overlap only its own visit" {
+  play(() => {
+    day = rainy_day()
+    _ = day.book_oak_street()
+    for (starts, refusal) in [
+      (thursday() + 1m, "You already have a visit at that time."),
+      (tuesday().starts, "The visit is already at that time."),
+      (Clock.now() - 24h, "Choose a time in the coming year."),
+      (Clock.now() + 24h * 366, "Choose a time in the coming year."),
+    ] {
+      expect day.propose(starts) fails e and e.message == refusal
+    }
+
+    for starts in [tuesday().starts + 1h, thursday()] {
+      day.propose(starts)
+      expect day.seen_by(day.di).proposal == Terms { starts, length: 120, fee: 40.01 }
+      expect day.seen_by(day.di).terms == tuesday(fee: 40.01)
+    }
+  })
+}
+
+test "only the visit's helper proposes or withdraws" {
+  play(() => {
+    day = rainy_day()
+    day.propose()
+    for call in [day.proposing(thursday() + 24h), day.withdrawing()] {
+      expect day.ann.send(call) fails e and e.kind is :forbidden
+      expect signed_in("admin").send(call) fails e and e.kind is :not_found
+    }
+
+    tess = new_helper("Tess")
+    expect tess.send(day.proposing()) fails e and e.kind is :not_found
+    expect tess.send(day.withdrawing()) fails e and e.kind is :not_found
+  })
+}
+
+test "a proposal ends when the visit starts or is off, and there can't then be another" {
+  play(() => {
+    day = rainy_day()
+    day.propose()
+    if each(false, true) {
+      day.sam.send(calling_off(day.sam, day.visit_id))
+    } else {
+      wait(tuesday().starts - Clock.now())
+    }
+
+    expect day.seen_by(day.ann).proposal is none
+    expect day.sam.send(day.withdrawing()) fails e and e.message == not_proposed
+    expect day.propose() fails e
+      and e.message == "A visit can't be moved once it has started, or is off."
+  })
+}
+
+test "a proposal for an earlier time ends when that comes, and leaves the visit where it was" {
+  play(() => {
+    (day, monday) = (rainy_day(), tuesday().starts - 24h)
+    day.propose(monday)
+    wait(monday - 1s - Clock.now())
+    expect day.seen_by(day.ann).proposal?.starts == monday
+    wait(1s)
+    seen = day.seen_by(day.ann)
+    expect seen.proposal is none and seen.stage is :upcoming and seen.terms == tuesday(fee: 40.01)
+  })
+}
