@@ -45,7 +45,7 @@ export mutation accept(edit db: State, edit tx: Tx, seen: Seen<Deal>, share: Usd
     fail calls.invalid("It's too late to book that visit.")
   }
 
-  was = existing?.1 else new_visit(db, deal, quote, job.street_id)
+  was = existing?.1 else new_visit(db, tx.now, deal, quote, job.street_id)
   if was.extra_share(job.household_id) > share {
     fail calls.invalid("That visit has changed, so your share has gone up. Have another look.")
   }
@@ -71,10 +71,14 @@ export mutation accept(edit db: State, edit tx: Tx, seen: Seen<Deal>, share: Usd
   id
 }
 
-fn new_visit(db: State, deal: Deal, quote: Quote, street_id: Str) -> Visit {
+fn new_visit(db: State, now: Moment, deal: Deal, quote: Quote, street_id: Str) -> Visit {
   if quote.offer != deal.terms { fail calls.invalid("That visit is no longer on offer.") }
   if db.is_busy(deal.helper_id, deal.terms) {
     fail calls.invalid("That helper now has another visit at that time.")
+  }
+
+  if db.is_held(deal.helper_id, deal.terms, now) {
+    fail calls.invalid("That helper is holding that time for another visit.")
   }
 
   Visit { helper_id: deal.helper_id, street_id, terms: deal.terms }

@@ -33,7 +33,8 @@ pub fn for_quote(
   if quote.offer is some(offer)
       and offer.starts > now
       and quote.minutes <= offer.length
-      and not db.is_busy(helper_id, offer) {
+      and not db.is_busy(helper_id, offer)
+      and not db.is_held(helper_id, offer, now) {
     deal = deal_for(job_id, helper_id, quote, offer)
     choices.push(Choice { deal, way: :starting, share: offer.fee, households: 1 })
   }

@@ -35,6 +35,7 @@ pub spec fn can_start(db: State, now: Moment, deal: Deal, share: Usd) -> Bool {
   is_still_open(db, now, job, deal)
     and db.quotes.row((deal.job_id, deal.helper_id))?.offer == deal.terms
     and is_free(db, deal.helper_id, deal.terms)
+    and is_not_held(db, now, deal.helper_id, deal.terms)
     and deal.minutes <= deal.terms.length
     and share == deal.terms.fee
 }
@@ -45,6 +46,21 @@ pub spec fn is_free(db: State, helper_id: Str, terms: Terms) -> Bool {
       visit.stops.is_empty() or not visit.terms.overlaps(terms)
     }
   }
+}
+
+spec fn is_not_held(db: State, now: Moment, helper_id: Str, terms: Terms) -> Bool {
+  every id: Text {
+    if db.visits.row(id) is some(visit) and visit.helper_id == helper_id and open_proposal(visit, now) is some(starts) {
+      not Terms { ..visit.terms, starts }.overlaps(terms)
+    }
+  }
+}
+
+// A proposal ends when its visit is off, or either start arrives.
+pub spec fn open_proposal(visit: Visit, now: Moment) -> Moment? {
+  starts = try visit.proposed
+  is_in_time = now < starts and now < visit.terms.starts and is_all_planned(visit)
+  if is_in_time and not visit.stops.is_empty() { starts } else { none }
 }
 
 spec fn is_still_open(db: State, now: Moment, job: Job, deal: Deal) -> Bool {

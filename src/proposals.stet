@@ -21,8 +21,9 @@ export mutation propose(edit db: State, edit tx: Tx, visit_id: Text, starts: Mom
     fail calls.invalid("The visit is already at that time.", field: "starts")
   }
 
-  if db.is_busy(visit.helper_id, visit.terms.at(starts), apart_from: visit_id) {
-    fail calls.invalid("You already have a visit at that time.", field: "starts")
+  terms = visit.terms.at(starts)
+  if quotes.why_not_free(db, tx.now, visit.helper_id, terms, apart_from: visit_id) is some(reason) {
+    fail calls.invalid(reason, field: "starts")
   }
 
   db.visits.put(visit_id, Visit { ..visit, proposed: starts })

@@ -1,14 +1,15 @@
 import calls { ExportCall }
+import tasks
 import test_tabs { css }
 import server/scenarios { TestClient, wait }
 import ../share/terms { Terms }
 import ./account { signed_in }
-import ./booking { book, quoted_job }
+import ./booking { accepting, book, choices_for, quoted_job }
 import ./canceling { calling_off }
 import ./helpers { new_helper }
 import ./households { new_resident }
 import ./main { play }
-import ./quotes { tuesday }
+import ./quotes { send_quote, tuesday }
 import ./visits { SharedVisit }
 
 with scenarios
@@ -146,5 +147,69 @@ test "a proposal for an earlier time ends when that comes, and leaves the visit 
     wait(1s)
     seen = day.seen_by(day.ann)
     expect seen.proposal is none and seen.stage is :upcoming and seen.terms == tuesday(fee: 40.01)
+  })
+}
+
+// Sam has offered Ed, on Ash Street, a visit on Thursday from 1:00 to 3:00 PM for this job.
+fn RainyDay.offer_to_ed(self) -> (TestClient, Text) {
+  ed = new_resident("Ed", "Ash Street")
+  fence = quoted_job(ed, @sam, "Fence", 30, tuesday().at(thursday() - 1h))
+  (ed, fence)
+}
+
+test "an offer over a proposed time is neither shown nor accepted, until the proposal ends" {
+  play(() => {
+    day = rainy_day()
+    (ed, fence) = day.offer_to_ed()
+    booking_ed = accepting(ed, fence)
+    day.propose()
+    expect choices_for(ed, fence).is_empty()
+    expect ed.send(booking_ed) fails e
+      and e.message == "That helper is holding that time for another visit."
+
+    match each("withdrawn", "replaced", "called off", "started") {
+      "withdrawn" => day.sam.send(day.withdrawing())
+      "replaced" => day.propose(thursday() + 1h)
+      "called off" => day.sam.send(calling_off(day.sam, day.visit_id))
+      else => wait(tuesday().starts - Clock.now())
+    }
+
+    expect book(ed, fence) != day.visit_id
+  })
+}
+
+test "a proposed time can't be offered, or proposed for another visit" {
+  play(() => {
+    (day, held) = (rainy_day(), "You've proposed moving a visit to that time.")
+    (oak_visit, door) = (day.book_oak_street(), quoted_job(day.di, day.sam, "Door", 20, none))
+    day.propose()
+    for starts in [thursday(), thursday() - 119m] {
+      expect send_quote(day.sam, door, 20.00, 20, tuesday(fee: 40.01).at(starts)) fails e
+        and e.message == held
+      expect day.sam.send(Server.proposals.propose(oak_visit, starts)) fails e and e.message == held
+    }
+
+    send_quote(day.sam, door, 20.00, 20, tuesday().at(thursday() - 2h))
+    day.sam.send(Server.proposals.propose(oak_visit, thursday() - 2h))
+  })
+}
+
+test "a visit can still be offered and joined while its own proposal overlaps it" {
+  play(() => {
+    day = rainy_day()
+    day.propose(tuesday().starts + 1h)
+    expect book(day.di, quoted_job(day.di, day.sam, "Door", 20, tuesday(fee: 40.01)))
+      == day.visit_id
+  })
+}
+
+test "of a booking and a proposal that overlap and are sent together, exactly one works" {
+  play(() => {
+    day = rainy_day()
+    (ed, fence) = day.offer_to_ed()
+    both = [ed.new_call(accepting(ed, fence)), day.sam.new_call(day.proposing())]
+    replies = simulate(only: [], () => tasks.map_index(2, i => both[i].send()))
+    expect replies.count(reply => reply.status() == 200) == 1
+    expect (day.seen_by(day.ann).proposal is none) == (replies[0].status() == 200)
   })
 }

@@ -23,7 +23,12 @@ export mutation send(edit db: State, edit tx: Tx, seen: Seen<Request>, quote: Qu
   job = job_as_seen(db, tx.user_id, seen)
   if quote.offer is some(offer) {
     check_offer(offer, quote, tx.now)
-    check_free(db, tx.user_id, job, offer)
+
+    // A helper may go on offering a visit that a neighbor has since booked.
+    if db.find_visit(tx.user_id, job.street_id, offer) is none
+        and why_not_free(db, tx.now, tx.user_id, offer) is some(reason) {
+      fail calls.invalid(reason, field: "offer.starts")
+    }
   }
 
   db.quotes.put((seen.value.job_id, tx.user_id), quote)
@@ -55,11 +60,20 @@ fn check_offer(offer: Terms, quote: Quote, now: Moment) {
   }
 }
 
-// A helper may go on offering a visit that a neighbor has since booked.
-fn check_free(db: State, helper_id: Str, job: Job, offer: Terms) {
-  if db.is_busy(helper_id, offer) and db.find_visit(helper_id, job.street_id, offer) is none {
-    fail calls.invalid("You already have a visit at that time.", field: "offer.starts")
+// Returns none if the helper can offer or propose that time. `apart_from` is the visit to be moved.
+pub fn why_not_free(
+  db: State,
+  now: Moment,
+  helper_id: Str,
+  terms: Terms,
+  apart_from: Str? = none,
+) -> Text? {
+  if db.is_busy(helper_id, terms, apart_from) { return "You already have a visit at that time." }
+  if db.is_held(helper_id, terms, now, apart_from) {
+    return "You've proposed moving a visit to that time."
   }
+
+  none
 }
 
 // A quote is for the job as it was described, so it goes when that's changed or removed.

@@ -75,10 +75,11 @@ pub QuoteIndexes is store.Indexes<(Text, Text), Quote> {
   fn add_keys(edit self, key: (Text, Text), _quote: Quote) { @helper.add(key.1) }
 }
 
-// The start is in microseconds, since a proof can follow a range of numbers but not of Moments.
+// A start is in microseconds, since a proof can follow a range of numbers but not of Moments.
 pub data VisitIndexes {
   helper: store.Index<Text>,
   helper_and_start: store.Index<(Text, Int)>,
+  helper_and_proposed: store.Index<(Text, Int)>,
   street: store.Index<Text>,
 }
 
@@ -88,6 +89,7 @@ pub VisitIndexes is store.Indexes<Text, Visit> {
     @helper.add(visit.helper_id)
     @helper_and_start.add((visit.helper_id, visit.terms.starts.micros()))
     @street.add(visit.street_id)
+    if visit.proposed is some(starts) { @helper_and_proposed.add((visit.helper_id, starts.micros())) }
   }
 }
 

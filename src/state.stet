@@ -167,6 +167,16 @@ pub fn State.is_busy(self, helper_id: Str, terms: Terms, apart_from: Str? = none
     .any(((id, visit)) => apart_from != id and visit.terms.overlaps(terms))
 }
 
+// Whether some of that time is held for a visit that the helper proposes to move.
+pub fn State.is_held(self, helper_id: Str, terms: Terms, now: Moment, apart_from: Str? = none) -> Bool {
+  @visits
+    .all_by(it => it.helper_and_proposed)
+    .from((helper_id, (terms.starts - 12h).micros()))
+    .through((helper_id, terms.ends().micros()))
+    .to_list()
+    .any(((id, visit)) => apart_from != id and visit.proposal(now) is some(held) and held.overlaps(terms))
+}
+
 pub const database = saved_state.Database<State>.new()
 
 // Users sign in with an email address that they've shown is theirs. Their session is in a cookie.
