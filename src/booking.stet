@@ -13,8 +13,15 @@ import ./visit_rules
 
 // What a resident agrees to. It names the visit by its terms, since that may not exist yet. So if
 // two neighbors accept the same offer together, the first creates the visit and the second joins
-// it.
-pub data Deal { job_id: Text, helper_id: Text, price: Price, minutes: Minutes, terms: Terms }
+// it. `proposed` is the start that they were shown its helper wants to move it to.
+pub data Deal {
+  job_id: Text,
+  helper_id: Text,
+  price: Price,
+  minutes: Minutes,
+  terms: Terms,
+  proposed: Moment? = none,
+}
 
 // `share` is how much of the fee the resident was shown that this would add to their bill. It may
 // add less, but never more. Returns the visit's id.
@@ -46,6 +53,7 @@ export mutation accept(edit db: State, edit tx: Tx, seen: Seen<Deal>, share: Usd
   }
 
   was = existing?.1 else new_visit(db, tx.now, deal, quote, job.street_id)
+  seen.check_unchanged(Deal { ..deal, proposed: was.proposal(tx.now)?.starts })
   if was.extra_share(job.household_id) > share {
     fail calls.invalid("That visit has changed, so your share has gone up. Have another look.")
   }

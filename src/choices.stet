@@ -35,7 +35,7 @@ pub fn for_quote(
       and quote.minutes <= offer.length
       and not db.is_busy(helper_id, offer)
       and not db.is_held(helper_id, offer, now) {
-    deal = deal_for(job_id, helper_id, quote, offer)
+    deal = deal_for(job_id, helper_id, quote, offer, proposed: none)
     choices.push(Choice { deal, way: :starting, share: offer.fee, households: 1 })
   }
 
@@ -102,8 +102,8 @@ fn on_visits(
     .filter_map(((_, visit)) => on_visit(visit, now, job_id, job, quote))
 }
 
-fn deal_for(job_id: Str, helper_id: Str, quote: Quote, terms: Terms) -> Deal {
-  Deal { job_id, helper_id, price: quote.price, minutes: quote.minutes, terms }
+fn deal_for(job_id: Str, helper_id: Str, quote: Quote, terms: Terms, proposed: Moment?) -> Deal {
+  Deal { job_id, helper_id, price: quote.price, minutes: quote.minutes, terms, proposed }
 }
 
 // Returns none unless the job could join the visit. `quote` is from the visit's helper.
@@ -115,7 +115,7 @@ fn on_visit(visit: Visit, now: Moment, job_id: Str, job: Job, quote: Quote) -> C
 
   if visit.street_id != job.street_id or not visit.has_room(now, quote.minutes) { return none }
 
-  deal = deal_for(job_id, visit.helper_id, quote, visit.terms)
+  deal = deal_for(job_id, visit.helper_id, quote, visit.terms, visit.proposal(now)?.starts)
   share = visit.extra_share(job.household_id)
   if visit.place_of(job.household_id) is none {
     Choice { deal, way: :joining, share, households: visit.stops.size + 1 }

@@ -23,6 +23,7 @@ pub spec fn can_join(db: State, now: Moment, visit: Visit, deal: Deal, share: Us
     and visit.helper_id == deal.helper_id
     and visit.street_id == job.street_id
     and visit.terms == deal.terms
+    and deal.proposed == open_proposal(visit, now)
     and not visit.stops.is_empty()
     and is_all_planned(visit)
     and taken + deal.minutes <= deal.terms.length
@@ -34,6 +35,7 @@ pub spec fn can_start(db: State, now: Moment, deal: Deal, share: Usd) -> Bool {
   job = db.jobs.row(deal.job_id) else return false
   is_still_open(db, now, job, deal)
     and db.quotes.row((deal.job_id, deal.helper_id))?.offer == deal.terms
+    and deal.proposed is none
     and is_free(db, deal.helper_id, deal.terms)
     and is_not_held(db, now, deal.helper_id, deal.terms)
     and deal.minutes <= deal.terms.length

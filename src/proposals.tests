@@ -213,3 +213,30 @@ test "of a booking and a proposal that overlap and are sent together, exactly on
     expect (day.seen_by(day.ann).proposal is none) == (replies[0].status() == 200)
   })
 }
+
+test "a neighbor is shown the proposal before they confirm joining" with test_tabs {
+  play(() => {
+    day = rainy_day()
+    day.propose()
+    tab = day.di.open_tab("/jobs/{quoted_job(day.di, day.sam, "Door", 20, none)}")
+    tab.click("Join the visit: {tuesday_slot}")
+    expect tab.has_text(css("dialog"), "It's on {tuesday_slot}.")
+    expect tab.has_text(css("dialog"), "The helper proposes moving it to {thursday_slot}.")
+    tab.click("Confirm")
+    expect tab.is_visible("Proposed: {thursday_slot}")
+    expect tab.texts(css(".bill .amount"))
+      == ["Door $20.00", "Share of the call-out fee $10.00", "Total $30.00"]
+  })
+}
+
+test "nobody joins a visit with a proposal that they weren't shown" {
+  play(() => {
+    day = rainy_day()
+    door = quoted_job(day.di, day.sam, "Door", 20, none)
+    if each(false, true) { day.propose(thursday() + 24h) }
+    stale = accepting(day.di, door)
+    day.propose()
+    expect day.di.send(stale) fails e and e.code == "changed_elsewhere"
+    expect book(day.di, door) == day.visit_id
+  })
+}

@@ -120,7 +120,8 @@ pub spec fn is_true_to(
 ) -> Bool {
   taken = visit.stops.sum(stop => stop.bookings.sum(booked => booked.minutes))
   seen.terms == visit.terms
-    and seen.proposal == fitting.open_proposal(visit, now).map(starts => Terms { ..visit.terms, starts })
+    and seen.proposal
+      == fitting.open_proposal(visit, now).map(starts => Terms { ..visit.terms, starts })
     and seen.minutes_left == visit.terms.length - taken
     and seen.sharers.size == visit.stops.size
     and every place, sharer in seen.sharers {

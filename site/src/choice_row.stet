@@ -58,5 +58,11 @@ fn promise(choice: Choice) -> Text {
     :adding => "Your household already has its share."
   }
 
-  "It's on {wording.when(choice.deal.terms)}. {caveat}"
+  var text = "It's on {wording.when(choice.deal.terms)}. {caveat}"
+  if choice.deal.proposed is some(starts) {
+    text.add(" The helper proposes moving it to {wording.when(choice.deal.terms.at(starts))}.")
+    text.add(" If it moves and your household hasn't said yes, you come off it and owe nothing.")
+  }
+
+  text
 }
