@@ -4,7 +4,7 @@ import calls
 import server/backend { User }
 import server/private_rows
 import ./state { Doorstep, Helper, Job, Quote, State, Update }
-import ./visit { Stage, Stop, Visit }
+import ./visit { Stage, Stop, Visit, YesOrNo }
 
 // ## People
 
@@ -165,6 +165,21 @@ pub fn visible_bills(db: State, user_id: Str, visit: Visit) -> List<Size> {
 fn places_for(visit: Visit, is_helper: Bool, home_id: Text?) -> List<Size> {
   places = List.filled_by(visit.stops.size, place => Size(place))
   places.filter(place => is_helper or home_id == visit.stops[place].household_id)
+}
+
+// Anyone who lives in a household on the visit may answer a proposal for it.
+pub fn own_place(db: State, user_id: Str, visit: Visit) -> Size {
+  visit.place_of(home(db, user_id).id)
+    else fail calls.forbidden("Your household isn't on this visit.")
+}
+
+// Only that household and the helper see its answer.
+pub fn visible_reply(db: State, user_id: Str, visit: Visit, stop: Stop) -> YesOrNo? {
+  if visit.helper_id == user_id or lives_in(db, user_id, stop.household_id) {
+    stop.reply
+  } else {
+    none
+  }
 }
 
 // Returns none if the user may say whether this stop's jobs were done.

@@ -1,7 +1,8 @@
-import calls { Edit }
+import calls { Edit, Seen }
 import server/access_test { Customer }
 import server/scenarios { Reply, TestClient, anonymous, checkpoint, wait }
 import server/two_worlds
+import ../share/job_details { JobDetails }
 import ../share/money { Price }
 import ../share/terms { Terms }
 import ./account { joined, mailed_code, signed_in }
@@ -14,7 +15,7 @@ import ./housemates { new_housemate }
 import ./jobs { post_job }
 import ./main { play }
 import ./people { invited }
-import ./proposals { thursday }
+import ./proposals { rainy_day, thursday }
 import ./quotes { send_quote, tuesday }
 import ./reset
 import ./settling
@@ -100,6 +101,29 @@ test "neither a neighbor nor a rival helper can tell a price, quoted or booked" 
   })
 }
 
+test "no neighbor, on the visit or not, can tell how a household answered a proposal"
+    with scenarios {
+  set_time_limit(5m)
+  two_worlds.run(play, worlds => {
+    day = rainy_day()
+    (outsiders, codes) = ([copy day.bo, copy day.di], take_in_lodger(day.ann))
+    day.propose()
+    _ = worlds.secretly_either(
+      owner: day.ann,
+      outsiders: outsiders,
+      () => day.ann.post_call(day.answering(:yes)),
+      () => day.ann.post_call(day.answering(:no)),
+    )
+
+    try_to_get_in(outsiders, codes)
+    for outsider in outsiders {
+      _ = outsider.post_call(day.answering(:yes))
+      _ = outsider.post_call(Server.canceling.take_off(day.visit_id, day.gate))
+      _ = outsider.post_call(Server.jobs.remove(day.gate, Seen.of(JobDetails { title: "Gate" })))
+    }
+  })
+}
+
 // The two codes by which a lodger got their account and moved in. Neither should work again.
 data UsedCodes { password: Text, household: Text }
 
@@ -162,7 +186,7 @@ fn set_up_users(name: Str) -> Customer {
   leaver.send(Server.housemates.move_in(user.send(Server.housemates.new_code())))
   partner = new_housemate(user, "partner-{name}")
   finish_a_visit(user, helper, name)
-  propose_a_time(helper, book(user, quoted_job(user, helper, "Gate of {name}", 30)))
+  propose_a_time(user, helper, book(user, quoted_job(user, helper, "Gate of {name}", 30)))
   _ = quoted_job(user, helper, "Tap of {name}", 30)
 
   // Changing a password replaces the session's cookie.
@@ -189,8 +213,9 @@ fn finish_a_visit(resident: TestClient, helper: TestClient, name: Str) {
 }
 
 // Nor can it find those that have to name the time that's proposed.
-fn propose_a_time(helper: TestClient, visit_id: Str) {
+fn propose_a_time(resident: TestClient, helper: TestClient, visit_id: Str) {
   helper.send(Server.proposals.propose(visit_id, thursday()))
+  resident.send(Server.proposals.answer(visit_id, Seen.of(thursday()), :no))
   helper.send(Server.proposals.withdraw(visit_id, thursday()))
   helper.send(Server.proposals.propose(visit_id, thursday()))
 }

@@ -52,7 +52,9 @@ pub spec fn is_free(db: State, helper_id: Str, terms: Terms) -> Bool {
 
 spec fn is_not_held(db: State, now: Moment, helper_id: Str, terms: Terms) -> Bool {
   every id: Text {
-    if db.visits.row(id) is some(visit) and visit.helper_id == helper_id and open_proposal(visit, now) is some(starts) {
+    if db.visits.row(id) is some(visit)
+        and visit.helper_id == helper_id
+        and open_proposal(visit, now) is some(starts) {
       not Terms { ..visit.terms, starts }.overlaps(terms)
     }
   }

@@ -1,10 +1,10 @@
 // Moving a visit to another time, with its households' agreement.
-import calls
+import calls { Seen }
 import server/backend { Tx }
 import ./access
 import ./quotes
 import ./state { State }
-import ./visit { Visit }
+import ./visit { Visit, YesOrNo }
 
 // This replaces any time that's already proposed.
 export mutation propose(edit db: State, edit tx: Tx, visit_id: Text, starts: Moment) {
@@ -26,13 +26,28 @@ export mutation propose(edit db: State, edit tx: Tx, visit_id: Text, starts: Mom
     fail calls.invalid(reason, field: "starts")
   }
 
-  db.visits.put(visit_id, Visit { ..visit, proposed: starts })
+  db.visits.put(visit_id, visit.with_proposed(starts))
 }
 
 export mutation withdraw(edit db: State, edit tx: Tx, visit_id: Text, starts: Moment) {
   visit = access.own_visit(db, tx.user_id, visit_id)
   check_proposed(visit, tx.now, starts)
-  db.visits.put(visit_id, Visit { ..visit, proposed: none })
+  db.visits.put(visit_id, visit.with_proposed(none))
+}
+
+// `seen` is the start that the household was asked about.
+export mutation answer(
+  edit db: State,
+  edit tx: Tx,
+  visit_id: Text,
+  seen: Seen<Moment>,
+  reply: YesOrNo,
+) {
+  var visit = access.visible_visit(db, tx.user_id, visit_id)
+  check_proposed(visit, tx.now, seen.value)
+  place = access.own_place(db, tx.user_id, visit)
+  visit.stops[place].reply = reply
+  db.visits.put(visit_id, visit)
 }
 
 fn check_proposed(visit: Visit, now: Moment, starts: Moment) {

@@ -1,13 +1,14 @@
 import calls { ExportCall }
 import tasks
 import test_tabs { css }
-import server/scenarios { TestClient, wait }
+import server/scenarios { TestClient, kill, start, wait }
 import ../share/terms { Terms }
 import ./account { signed_in }
 import ./booking { accepting, book, choices_for, quoted_job }
 import ./canceling { calling_off }
 import ./helpers { new_helper }
 import ./households { new_resident }
+import ./housemates { new_housemate }
 import ./main { play }
 import ./quotes { send_quote, tuesday }
 import ./visits { SharedVisit }
@@ -52,6 +53,14 @@ pub fn RainyDay.propose(self, starts: Moment = thursday()) { @sam.send(@proposin
 
 pub fn RainyDay.withdrawing(self) -> ExportCall<()> {
   Server.proposals.withdraw(@visit_id, thursday())
+}
+
+pub fn RainyDay.answering(self, reply: YesOrNo, starts: Moment = thursday()) -> ExportCall<()> {
+  Server.proposals.answer(@visit_id, Seen.of(starts), reply)
+}
+
+fn RainyDay.replies_seen_by(self, person: TestClient) -> List<YesOrNo?> {
+  @seen_by(person).sharers.map(sharer => sharer.reply)
 }
 
 fn RainyDay.seen_by(self, person: TestClient) -> SharedVisit {
@@ -133,6 +142,7 @@ test "a proposal ends when the visit starts or is off, and there can't then be a
 
     expect day.seen_by(day.ann).proposal is none
     expect day.sam.send(day.withdrawing()) fails e and e.message == not_proposed
+    expect day.ann.send(day.answering(:yes)) fails e and e.message == not_proposed
     expect day.propose() fails e
       and e.message == "A visit can't be moved once it has started, or is off."
   })
@@ -238,5 +248,73 @@ test "nobody joins a visit with a proposal that they weren't shown" {
     day.propose()
     expect day.di.send(stale) fails e and e.code == "changed_elsewhere"
     expect book(day.di, door) == day.visit_id
+  })
+}
+
+test "a household answers, is warned of its share, and may change its mind" with test_tabs {
+  play(() => {
+    day = rainy_day()
+    day.propose()
+    [anns, als, sams, dis] = [
+      copy day.ann,
+      new_housemate(day.ann, "Al"),
+      copy day.sam,
+      copy day.di,
+    ].map(person => person.open_tab("/visits/{day.visit_id}")) else never
+    expect anns.has_text(css(".proposal"), "your share of the fee rises if neighbors stay behind")
+    anns.click("No")
+    day.bo.send(day.answering(:yes))
+    wait(5s)
+    expect als.texts(css("[aria-pressed=true]")) == ["No"]
+    expect sams.texts(css(".replies li"))
+      == ["Ann's house Said no", "Bo's house Said yes", "Cy's house No answer yet"]
+
+    als.click("Yes")
+    wait(5s)
+    expect anns.texts(css("[aria-pressed=true]")) == ["Yes"]
+    expect sams.texts(css(".replies li"))[0] == "Ann's house Said yes"
+    expect dis.is_visible("Proposed: {thursday_slot}") and dis.count(css(".proposal button")) == 0
+  })
+}
+
+test "an answer outlasts a restart, and only its household and the helper see it" {
+  play(() => {
+    day = rainy_day()
+    day.propose()
+    day.ann.send(day.answering(:no))
+    expect day.di.send(day.answering(:yes)) fails e
+      and e.message == "Your household isn't on this visit."
+    expect day.sam.send(day.answering(:yes)) fails e and e.kind is :forbidden
+    kill()
+    start([])
+    expect day.seen_by(day.di).proposal?.starts == thursday()
+    expect day.replies_seen_by(each(day.ann, day.sam)) == [some(:no), none, none]
+    expect day.replies_seen_by(each(day.bo, day.di)) == [none, none, none]
+  })
+}
+
+test "proposing again clears the answers, and refuses one to the time before" {
+  play(() => {
+    (day, friday) = (rainy_day(), thursday() + 24h)
+    day.propose()
+    for _ in 0..2 {
+      day.ann.send(day.answering(:yes, day.seen_by(day.ann).proposal?.starts else never))
+      day.propose(friday)
+      expect day.replies_seen_by(day.sam) == [none, none, none]
+    }
+
+    expect day.bo.send(day.answering(:yes)) fails e and e.message == not_proposed
+    expect day.sam.send(day.withdrawing()) fails e and e.message == not_proposed
+  })
+}
+
+test "a household that rejoins has no answer, and one that adds a job keeps its own" {
+  play(() => {
+    day = rainy_day()
+    day.propose()
+    for person in [copy day.ann, copy day.bo] { person.send(day.answering(:yes)) }
+    day.ann.send(Server.canceling.take_off(day.visit_id, day.gate))
+    _ = (book(day.ann, day.gate), book(day.bo, quoted_job(day.bo, day.sam, "Lamp", 9, none)))
+    expect day.replies_seen_by(day.sam) == [some(:yes), none, none]
   })
 }

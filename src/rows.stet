@@ -89,7 +89,9 @@ pub VisitIndexes is store.Indexes<Text, Visit> {
     @helper.add(visit.helper_id)
     @helper_and_start.add((visit.helper_id, visit.terms.starts.micros()))
     @street.add(visit.street_id)
-    if visit.proposed is some(starts) { @helper_and_proposed.add((visit.helper_id, starts.micros())) }
+    if visit.proposed is some(starts) {
+      @helper_and_proposed.add((visit.helper_id, starts.micros()))
+    }
   }
 }
 

@@ -168,13 +168,23 @@ pub fn State.is_busy(self, helper_id: Str, terms: Terms, apart_from: Str? = none
 }
 
 // Whether some of that time is held for a visit that the helper proposes to move.
-pub fn State.is_held(self, helper_id: Str, terms: Terms, now: Moment, apart_from: Str? = none) -> Bool {
+pub fn State.is_held(
+  self,
+  helper_id: Str,
+  terms: Terms,
+  now: Moment,
+  apart_from: Str? = none,
+) -> Bool {
   @visits
     .all_by(it => it.helper_and_proposed)
     .from((helper_id, (terms.starts - 12h).micros()))
     .through((helper_id, terms.ends().micros()))
     .to_list()
-    .any(((id, visit)) => apart_from != id and visit.proposal(now) is some(held) and held.overlaps(terms))
+    .any(
+      ((id, visit)) => apart_from != id
+        and visit.proposal(now) is some(held)
+        and held.overlaps(terms)
+    )
 }
 
 pub const database = saved_state.Database<State>.new()
@@ -265,6 +275,12 @@ pub State is saved_state.Stored {
       move_rules.proposals_are_the_helpers(before, after, tx),
     )
     proved require kept_proposals
+
+    kept_replies = tx.keeps_rule(
+      "only a household answers for itself, and for the time that's proposed",
+      move_rules.replies_are_own(before, after, tx),
+    )
+    proved require kept_replies
 
     kept_offers = tx.keeps_rule(
       "a visit is one that its helper offered",

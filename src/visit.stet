@@ -20,8 +20,16 @@ pub fn Booking.charge(self) -> Usd {
   if @outcome is :not_done { 0.00 } else { @price }
 }
 
+// A household's answer to the time that's proposed.
+pub type YesOrNo = yes | no
+
 // One household's part in a visit.
-pub data Stop { household_id: Text, bookings: List<Booking>, is_paid: Bool = false }
+pub data Stop {
+  household_id: Text,
+  bookings: List<Booking>,
+  is_paid: Bool = false,
+  reply: YesOrNo? = none,
+}
 
 pub fn Stop.minutes(self) -> Int { @bookings.sum(booking => booking.minutes) }
 
@@ -65,6 +73,11 @@ pub fn Visit.can_move(self, now: Moment) -> Bool { not @stops.is_empty() and not
 pub fn Visit.proposal(self, now: Moment) -> Terms? {
   starts = try @proposed
   if now < starts and @can_move(now) { @terms.at(starts) } else { none }
+}
+
+// The replies go too, since they were to the time that was proposed before.
+pub fn Visit.with_proposed(self, proposed: Moment?) -> Visit {
+  Visit { ..self, proposed, stops: @stops.map(stop => Stop { ..stop, reply: none }) }
 }
 
 pub fn Visit.bookings(self) -> List<Booking> { @stops.flat_map(stop => stop.bookings) }

@@ -10,7 +10,7 @@ import ./fitting
 import ./households
 import ./state { State }
 import ./streets { Place }
-import ./visit { Stage, Visit }
+import ./visit { Stage, Visit, YesOrNo }
 
 pub data Sharer {
   key household_id: Text,
@@ -19,6 +19,7 @@ pub data Sharer {
   jobs: List<Text>,
   minutes: Int,
   share: Usd,
+  reply: YesOrNo?,  // to an open proposal, if the user may see it
 }
 
 // A job that would fit. Only its own household gets the choice, since that has the price in it.
@@ -73,14 +74,14 @@ pub fn shown(db: State, user: User, now: Moment, id: Str, visit: Visit) -> Share
     may_call_off: visit.helper_id == user.id and visit.can_be_called_off(),
     may_propose: visit.helper_id == user.id and visit.can_move(now),
     minutes_left: visit.minutes_left(),
-    sharers: sharers(db, user, visit),
+    sharers: sharers(db, user, now, visit),
     next_share: if visit.has_room(now, 1) { visit.next_share() } else { none },
     could_join: candidates(db, user, now, visit),
   }
 }
 
-fn sharers(db: State, user: User, visit: Visit) -> List<Sharer> {
-  shares = visit.shares()
+fn sharers(db: State, user: User, now: Moment, visit: Visit) -> List<Sharer> {
+  (shares, is_proposed) = (visit.shares(), visit.proposal(now) is not none)
   var found = List<Sharer>()
   for place, stop in visit.stops {
     found.push(Sharer {
@@ -90,6 +91,7 @@ fn sharers(db: State, user: User, visit: Visit) -> List<Sharer> {
       jobs: stop.bookings.map(booking => Text(booking.title)),
       minutes: stop.minutes(),
       share: shares[place],
+      reply: if is_proposed { access.visible_reply(db, user.id, visit, stop) } else { none },
     })
   }
 
@@ -127,10 +129,18 @@ pub spec fn is_true_to(
     and every place, sharer in seen.sharers {
       sharer.household_id == visit.stops[place].household_id
         and sharer.share == visit.shares()[place]
+        and sharer.reply == reply_for(db, user_id, now, visit, place)
     }
     and (seen.next_share is none or seen.next_share == visit.next_share())
     and all_fit(db, user_id, now, visit, seen.could_join)
     and leave_none_out(db, user_id, now, visit, seen.could_join)
+}
+
+// A household's answer is shown to its residents and the helper, and to nobody else.
+spec fn reply_for(db: State, user_id: Str, now: Moment, visit: Visit, place: Int) -> YesOrNo? {
+  stop = visit.stops[place]
+  may_see = user_id == visit.helper_id or db.residents.row(user_id) == stop.household_id
+  if may_see and fitting.open_proposal(visit, now) is not none { stop.reply } else { none }
 }
 
 spec fn all_fit(db: State, user_id: Str, now: Moment, visit: Visit, listed: [Candidate]) -> Bool {

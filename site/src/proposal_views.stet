@@ -1,8 +1,10 @@
 // A new time that a helper has proposed for a visit.
+import calls
 import icons { Icon }
 import widgets/dialog
 import ../../share/terms { Terms }
 import ../../src/proposals
+import ../../src/visit { YesOrNo }
 import ../../src/visits { SharedVisit }
 import ./layout { Field }
 import ./wording
@@ -44,7 +46,15 @@ pub view ProposalCard(visit: SharedVisit, proposal: Terms) {
         <small>"Unless it moves, the visit stays on {wording.when(visit.terms)}."</small>
       </div>
     </div>
+    if visit.sharers.first_where(sharer => sharer.is_us) is some(ours) {
+      <OurAnswer visit_id={visit.id} starts={proposal.starts} reply={ours.reply}/>
+    }
     if visit.is_mine {
+      <ul class="list replies">
+        for sharer in visit.sharers {
+          <li><div>"{sharer.name} "</div><ReplyBadge reply={sharer.reply}/></li>
+        }
+      </ul>
       <div class="row">
         <button on.click={await Server.proposals.withdraw(visit.id, proposal.starts)}>
           "Withdraw the proposal"
@@ -52,6 +62,37 @@ pub view ProposalCard(visit: SharedVisit, proposal: Terms) {
       </div>
     }
   </div>
+}
+
+view OurAnswer(visit_id: Text, starts: Moment, reply: YesOrNo?) {
+  live decision = calls.deciding_on(starts)
+
+  <div class="row">
+    <strong>"Can your household do the new time?"</strong>
+    <div class="segmented">
+      for choice in YesOrNo.all {
+        <button
+          aria-pressed={reply == choice}
+          on.click={await Server.proposals.answer(visit_id, @decision.seen, choice)}
+        >
+          if choice is :yes { "Yes" } else { "No" }
+        </button>
+      }
+    </div>
+  </div>
+  <p class="aside" role="note">
+    <Icon name={icons.info}/>
+    "If you say yes, your share of the fee rises if neighbors stay behind. "
+    "If it moves and you haven't said yes, your jobs reopen and you owe nothing."
+  </p>
+}
+
+view ReplyBadge(reply: YesOrNo?) {
+  match reply {
+    some(:yes) => <span class="badge success">"Said yes"</span>
+    some(:no) => <span class="badge danger">"Said no"</span>
+    none => <span class="badge">"No answer yet"</span>
+  }
 }
 
 // For a visit in a list.
