@@ -179,8 +179,8 @@ fn cancel(edit db: State, edit tx: Tx, visit_id: Str, visit: Visit) {
   updates.deliver(edit db, edit tx, told)
 }
 
-// Without this, a resident could book the very time that the helper has just called off.
-fn stop_offering(edit db: State, helper_id: Str, terms: Terms) {
+// Without this, a resident could book the very time that the helper has just called off, or left.
+pub fn stop_offering(edit db: State, helper_id: Str, terms: Terms) {
   spec start = db
   for (key, quote) in db.quotes.all_with_key(it => it.helper, helper_id).to_list() {
     invariant every other: (Text, Text) {

@@ -4,10 +4,47 @@ import ./rules { lives_in }
 import ./state { State }
 import ./visit { Visit, YesOrNo }
 
+// It's moved by its helper, or by a household on it.
+pub fn moves_are_as_proposed(before: State, after: State, tx: Tx) -> Bool {
+  after.visits.all_changes(before.visits, (_, was, now) => {
+    (some(earlier), some(visit)) = (was, now) else return true
+    if not has_moved(earlier, visit) { return true }
+    earlier.proposed == visit.terms.starts
+      and visit.proposed is none
+      and tx.now < earlier.terms.starts
+      and tx.now < visit.terms.starts
+      and earlier.stops.all(
+        stop => not stop.is_paid and stop.bookings.all(booking => booking.outcome is :planned)
+      )
+      and not visit.stops.is_empty()
+      and (tx.user_id == visit.helper_id
+        or earlier.stops.any(stop => lives_in(before, tx.user_id, stop.household_id)))
+  })
+}
+
+// The last yes is never saved, since it moves the visit. `proposals.answer` claims that it's a yes.
+pub fn moves_are_agreed(before: State, after: State, tx: Tx) -> Bool {
+  after.visits.all_changes(before.visits, (_, was, now) => {
+    (some(earlier), some(visit)) = (was, now) else return true
+    not has_moved(earlier, visit) or visit.stops.all(stop => earlier.stops.any(agreed => {
+      agreed.household_id == stop.household_id
+        and agreed.bookings == stop.bookings
+        and (agreed.reply == :yes or lives_in(before, tx.user_id, stop.household_id))
+    }))
+  })
+}
+
+pub fn has_moved(earlier: Visit, visit: Visit) -> Bool {
+  visit.terms.starts != earlier.terms.starts
+}
+
+// A move ends the proposal too.
 pub fn proposals_are_the_helpers(before: State, after: State, tx: Tx) -> Bool {
   after.visits.all_changes(before.visits, (_, was, now) => {
     visit = now else return true
-    visit.proposed == was?.proposed or tx.user_id == visit.helper_id
+    visit.proposed == was?.proposed
+      or tx.user_id == visit.helper_id
+      or (was is some(earlier) and has_moved(earlier, visit))
   })
 }
 

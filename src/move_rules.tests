@@ -1,6 +1,8 @@
 // These break each rule about moving on purpose, and check that it's that rule which objects.
 import server/saved_state
+import ../share/money { Usd }
 import ./rules { broken_rule }
+import ./state { Quote }
 import ./visit_rules { offer, shared_sample }
 
 fn new_start() -> Moment { offer().starts + 48h }
@@ -40,3 +42,54 @@ test "only a household answers for itself, and its answer doesn't outlast the ti
 }
 
 fn say_yes(edit visit: Visit) { visit.stops[0].reply = :yes }
+
+// Moves everyone, whatever they said.
+fn move_all(edit visit: Visit) {
+  visit = visit.with_proposed(none)
+  visit.terms.starts = new_start()
+}
+
+test "a visit moves only to the time that's proposed, before either start" {
+  rule = "a visit moves only before it starts, to the time that's proposed"
+  var agreed = proposed_sample(:yes, :yes)
+  expect objection(agreed, each("sam", "bo"), move_all) is none
+  expect objection(agreed, "cy", move_all) == rule
+  expect objection(shared_sample(), "sam", move_all) == rule
+  expect objection(agreed, "sam", visit => { visit = visit.moved_to(new_start() + 1m) }) == rule
+
+  proposed = each(new_start(), offer().starts - 1h)
+  _ = agreed.visits.update("first", visit => { visit.proposed = proposed })
+  too_late = broken_rule(agreed, saved_state.fake_tx("sam", min(proposed, offer().starts)), db => {
+    _ = db.visits.update("first", visit => { visit = visit.moved_to(proposed) })
+  })
+
+  expect too_late == rule
+}
+
+test "a household is moved only if it says yes, and with its jobs as they were" {
+  rule = "a household is moved only if it says yes, and with its jobs as they were"
+  undecided = proposed_sample(:yes, each(some(YesOrNo.no), none))
+  expect objection(undecided, "bo", move_all) is none
+  expect objection(undecided, each("sam", "ann"), move_all) == rule
+
+  dearer = objection(proposed_sample(:yes, :yes), "sam", visit => {
+    move_all(edit visit)
+    visit.stops[0].bookings[0].price = 26.00
+  })
+
+  expect dearer == rule
+}
+
+test "a household ends a helper's offer only by moving a visit away from that time" {
+  (moves, overlaps, price) = (each(false, true), each(false, true), Usd.units(each(2500, 100)))
+  var before = proposed_sample(anns: :yes)
+  offered = offer().at(if overlaps { offer().ends() - 1m } else { offer().ends() })
+  before.quotes.put(("cy-job", "sam"), Quote { price: 25.00, minutes: 30, offer: offered })
+  objected = broken_rule(before, saved_state.fake_tx("bo", Moment.epoch()), db => {
+    if moves { _ = db.visits.update("first", move_all) }
+    db.quotes.put(("cy-job", "sam"), Quote { price, minutes: 30, offer: none })
+  })
+
+  may = moves and overlaps and price == 25.00
+  expect objected == if may { none } else { some("only a helper can set their quotes") }
+}

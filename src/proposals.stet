@@ -2,6 +2,7 @@
 import calls { Seen }
 import server/backend { Tx }
 import ./access
+import ./canceling
 import ./quotes
 import ./state { State }
 import ./visit { Visit, YesOrNo }
@@ -47,7 +48,23 @@ export mutation answer(
   check_proposed(visit, tx.now, seen.value)
   place = access.own_place(db, tx.user_id, visit)
   visit.stops[place].reply = reply
+  if visit.stops.all(stop => stop.reply == :yes) {
+    carry_out(edit db, visit_id, visit, seen.value)
+  } else {
+    db.visits.put(visit_id, visit)
+  }
+}
+
+fn carry_out(edit db: State, visit_id: Str, was: Visit, starts: Moment) {
+  visit = was.moved_to(starts)
+
+  // The time was held, unless the proposal ran out and the clock has since been put back.
+  if db.is_busy(visit.helper_id, visit.terms, apart_from: visit_id) {
+    fail calls.invalid("The helper now has another visit at that time.")
+  }
+
   db.visits.put(visit_id, visit)
+  canceling.stop_offering(edit db, was.helper_id, was.terms)
 }
 
 fn check_proposed(visit: Visit, now: Moment, starts: Moment) {

@@ -41,8 +41,8 @@ pub fn rainy_day() -> RainyDay {
 // At 2:00 PM.
 pub fn thursday() -> Moment { tuesday().starts + 52h }
 
-const tuesday_slot = "Tue, Mar 2, 10:00 AM – 12:00 PM"
-const thursday_slot = "Thu, Mar 4, 2:00 PM – 4:00 PM"
+pub const tuesday_slot = "Tue, Mar 2, 10:00 AM – 12:00 PM"
+pub const thursday_slot = "Thu, Mar 4, 2:00 PM – 4:00 PM"
 const not_proposed = "That time is no longer proposed."
 
 pub fn RainyDay.proposing(self, starts: Moment = thursday()) -> ExportCall<()> {
@@ -63,7 +63,7 @@ fn RainyDay.replies_seen_by(self, person: TestClient) -> List<YesOrNo?> {
   @seen_by(person).sharers.map(sharer => sharer.reply)
 }
 
-fn RainyDay.seen_by(self, person: TestClient) -> SharedVisit {
+pub fn RainyDay.seen_by(self, person: TestClient) -> SharedVisit {
   person.send(Server.visits.one(@visit_id))
 }
 

@@ -2,8 +2,9 @@
 // them.
 import server/members { Members }
 import server/saved_state { Tx }
+import ../share/terms { Terms }
 import ./roles { Role }
-import ./state { State }
+import ./state { Quote, State }
 
 pub fn names_are_own(before: State, after: State, tx: Tx) -> Bool {
   tx.role >= Role.staff.rank()
@@ -117,14 +118,25 @@ pub fn quotes_match_jobs(before: State, after: State, tx: Tx) -> Bool {
   })
 }
 
-// A quote also goes when its household changes the job, or staff disable its helper.
+// A quote also goes when its household changes the job, or staff disable its helper. It loses its
+// offer when a visit moves away from that time, which a household's answer can bring about.
 pub fn quotes_are_own(before: State, after: State, tx: Tx) -> Bool {
-  after.quotes.all_changes(before.quotes, ((job_id, helper_id), _, now) => {
+  after.quotes.all_changes(before.quotes, ((job_id, helper_id), was, now) => {
     if helper_id == tx.user_id and (now is none or before.helpers.has(helper_id)) { return true }
+    if was is some(quote) and quote.offer is some(offer) and now == Quote { ..quote, offer: none } {
+      return is_vacated(before, after, helper_id, offer)
+    }
+
     now is none
       and (tx.role >= Role.staff.rank()
         or (before.jobs.get(job_id) is some(job)
           and lives_in(before, tx.user_id, job.household_id)))
+  })
+}
+
+fn is_vacated(before: State, after: State, helper_id: Str, offer: Terms) -> Bool {
+  before.visits_around(helper_id, offer).any(((id, visit)) => {
+    visit.terms.overlaps(offer) and after.visits.get(id)?.terms.starts != visit.terms.starts
   })
 }
 

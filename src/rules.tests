@@ -4,7 +4,7 @@
 import server/private_rows { Private }
 import ../share/job_details { JobDetails }
 import ../share/words { Title }
-import ./state { Doorstep, Helper, Household, Invitation, Job, Profile, Quote, Street, database }
+import ./state { Doorstep, Helper, Household, Invitation, Job, Profile, Street, database }
 import ./visit_rules { booked_sample }
 
 // Ann and Bo live on Elm Street, and Cy on Oak Lane. Each has a household and a job, whose ids are

@@ -267,8 +267,20 @@ pub State is saved_state.Stored {
     proved require kept_details
 
     kept_terms =
-      tx.keeps_rule("a visit's terms never change", visit_rules.terms_are_fixed(before, after))
+      tx.keeps_rule("a visit's helper, street, length and fee never change", visit_rules.terms_are_fixed(before, after))
     proved require kept_terms
+
+    kept_dates = tx.keeps_rule(
+      "a visit moves only before it starts, to the time that's proposed",
+      move_rules.moves_are_as_proposed(before, after, tx),
+    )
+    proved require kept_dates
+
+    kept_consent = tx.keeps_rule(
+      "a household is moved only if it says yes, and with its jobs as they were",
+      move_rules.moves_are_agreed(before, after, tx),
+    )
+    proved require kept_consent
 
     kept_proposals = tx.keeps_rule(
       "only its helper proposes a time for a visit",

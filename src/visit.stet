@@ -80,6 +80,12 @@ pub fn Visit.with_proposed(self, proposed: Moment?) -> Visit {
   Visit { ..self, proposed, stops: @stops.map(stop => Stop { ..stop, reply: none }) }
 }
 
+// The visit as it would be at the new time, with just the households that have said yes.
+pub fn Visit.moved_to(self, starts: Moment) -> Visit {
+  coming = @stops.filter(stop => stop.reply == :yes)
+  Visit { ..self, terms: @terms.at(starts), stops: coming }.with_proposed(none)
+}
+
 pub fn Visit.bookings(self) -> List<Booking> { @stops.flat_map(stop => stop.bookings) }
 
 pub fn Visit.can_be_called_off(self) -> Bool {

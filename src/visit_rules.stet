@@ -6,13 +6,15 @@ import ./rules { lives_in }
 import ./state { State }
 import ./visit { Booking, Visit }
 
+// move_rules.stet says when its start may change.
 pub fn terms_are_fixed(before: State, after: State) -> Bool {
   after.visits.all_changes(before.visits, (_, was, now) => {
     earlier = was else return true
     now is some(visit)
       and visit.helper_id == earlier.helper_id
       and visit.street_id == earlier.street_id
-      and visit.terms == earlier.terms
+      and visit.terms.length == earlier.terms.length
+      and visit.terms.fee == earlier.terms.fee
   })
 }
 

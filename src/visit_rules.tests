@@ -61,8 +61,9 @@ fn objection_to_visit(
   objection(user_id, after, answer, db => { _ = db.visits.update("first", make_edit) })
 }
 
-test "a visit's terms are those that were offered, and never change" {
-  fixed = "a visit's terms never change"
+test "a visit's terms are those that were offered, and only its start ever changes" {
+  fixed = "a visit's helper, street, length and fee never change"
+  expect objection_to_visit("sam", visit => { visit.terms.length = 121 }) == fixed
   expect objection_to_visit("sam", visit => { visit.terms.fee = 41.00 }) == fixed
   expect objection_to_visit("sam", visit => { visit.helper_id = "tess" }) == fixed
   expect objection("sam", db => db.visits.remove("first")) == fixed

@@ -1,0 +1,106 @@
+// What happens when a visit moves. proposals.tests has what comes before that.
+import test_tabs { css }
+import server/scenarios { TestClient, becomes_true, wait }
+import ../share/money { Usd }
+import ./account { signed_in }
+import ./bills
+import ./booking { book, choices_for, quoted_job }
+import ./canceling
+import ./households { new_resident }
+import ./main { play }
+import ./proposals { RainyDay, rainy_day, thursday, thursday_slot, tuesday_slot }
+import ./quotes { tuesday }
+import ./settling
+
+with scenarios
+
+fn say_yes(day: RainyDay, people: [TestClient], starts: Moment = thursday()) {
+  for person in people { person.send(day.answering(:yes, starts)) }
+}
+
+fn starts_of(day: RainyDay) -> Moment { day.seen_by(day.sam).terms.starts }
+
+fn totals(day: RainyDay) -> List<Usd> {
+  day.sam.send(Server.bills.on_visit(day.visit_id)).map(bill => bill.total)
+}
+
+test "the last yes moves the visit, and every rule then goes by its new time" with test_tabs {
+  play(() => {
+    day = rainy_day()
+    day.propose()
+    day.bo.send(day.answering(:no))
+    say_yes(day, [day.ann, day.bo])
+    expect starts_of(day) == tuesday().starts
+    say_yes(day, [day.cy])
+    expect totals(day) == [43.34, 28.34, 25.33]
+    tab = day.bo.open_tab("/visits/{day.visit_id}")
+    expect tab.has_text(css("hgroup"), thursday_slot) and tab.count(css(".proposal")) == 0
+    expect tab.is_visible("Around 2:30 PM")
+    tab.close()
+
+    wait(tuesday().starts + 30m - Clock.now())
+    expect day.sam.send(Server.settling.record(day.visit_id, day.gate, true)) fails e
+      and e.message == "The visit hasn't started yet."
+    day.bo.send(Server.canceling.take_off(day.visit_id, day.tap))
+
+    wait(thursday() + 2h + 24h * 30 - 1m - Clock.now())
+    (sam, looking) = (signed_in("Sam"), Server.bills.on_visit(day.visit_id))
+    expect sam.send(looking)[0].contact.address == "12 Elm Street"
+    wait(1m)
+    expect sam.send(looking)[0].contact.address == ""
+  })
+}
+
+test "a visit can be moved again, even to a time that overlaps its own" {
+  play(() => {
+    day = rainy_day()
+    for starts in [thursday(), thursday() - 1h, tuesday().starts] {
+      day.propose(starts)
+      say_yes(day, [day.cy, day.bo], starts)
+      expect starts_of(day) != starts
+      say_yes(day, [day.ann], starts)
+      expect starts_of(day) == starts and totals(day) == [43.34, 28.34, 25.33]
+    }
+  })
+}
+
+test "a move ends just the helper's offers that overlap the old time, and keeps their quotes" {
+  play(() => {
+    (day, ed) = (rainy_day(), new_resident("Ed", "Ash Street"))
+    door = quoted_job(day.di, day.sam, "Door", 20, tuesday(fee: 40.01))
+    fence = quoted_job(ed, day.sam, "Fence", 30, tuesday().at(tuesday().ends()))
+    day.propose()
+    say_yes(day, [day.ann, day.bo, day.cy])
+    expect choices_for(day.di, door).map(it => (it.deal.terms.starts, it.deal.price, it.way))
+      == [(thursday(), 20.00, :joining)]
+    expect book(ed, fence) != day.visit_id
+  })
+}
+
+test "someone who confirms the old time is refused, and is then shown the new one" with test_tabs {
+  play(() => {
+    day = rainy_day()
+    _ = quoted_job(day.di, day.sam, "Door", 20, tuesday(fee: 40.01))
+    day.propose()
+    say_yes(day, [day.ann, day.bo])
+    tab = day.di.open_tab("/")
+    tab.click("Join the visit: Door")
+    expect tab.has_text(css("dialog"), "It's on {tuesday_slot}.")
+    if each(false, true) {
+      say_yes(day, [day.cy])
+      wait(5s)
+      tab.click("Confirm")
+      expect tab.screen().contains("changed")
+    } else {
+      tab.set_network(:late_request(2s))
+      tab.click("Confirm")
+      say_yes(day, [day.cy])
+      expect becomes_true(10s, () => tab.is_visible("That visit is no longer on offer."))
+    }
+
+    wait(10s)
+    expect totals(day) == [43.34, 28.34, 25.33]
+    tab.click("Join the visit: Door")
+    expect tab.has_text(css("dialog"), "It's on {thursday_slot}.")
+  })
+}
