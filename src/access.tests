@@ -19,6 +19,7 @@ import ./proposals { rainy_day, thursday }
 import ./quotes { send_quote, tuesday }
 import ./reset
 import ./settling
+import ./visits
 
 // This fails if a user can see or change what's another's, or use what's only for staff. It finds
 // each export by itself. What the app is meant to share is listed here.
@@ -186,7 +187,7 @@ fn set_up_users(name: Str) -> Customer {
   leaver.send(Server.housemates.move_in(user.send(Server.housemates.new_code())))
   partner = new_housemate(user, "partner-{name}")
   finish_a_visit(user, helper, name)
-  propose_a_time(user, helper, book(user, quoted_job(user, helper, "Gate of {name}", 30)))
+  move_a_visit(user, helper, name)
   _ = quoted_job(user, helper, "Tap of {name}", 30)
 
   // Changing a password replaces the session's cookie.
@@ -212,10 +213,17 @@ fn finish_a_visit(resident: TestClient, helper: TestClient, name: Str) {
   helper.send(Server.settling.set_paid(visit_id, household_id, true))
 }
 
-// Nor can it find those that have to name the time that's proposed.
-fn propose_a_time(resident: TestClient, helper: TestClient, visit_id: Str) {
+// Nor can it find those that have to name the time that's proposed. A neighbor who doesn't answer
+// keeps the resident's yes from moving the visit.
+fn move_a_visit(resident: TestClient, helper: TestClient, name: Str) {
+  visit_id = book(resident, quoted_job(resident, helper, "Gate of {name}", 30))
+  neighbor = new_resident("next-{name}", "{name} Street")
+  _ = book(neighbor, quoted_job(neighbor, helper, "Wall of {name}", 30))
   helper.send(Server.proposals.propose(visit_id, thursday()))
-  resident.send(Server.proposals.answer(visit_id, Seen.of(thursday()), :no))
   helper.send(Server.proposals.withdraw(visit_id, thursday()))
   helper.send(Server.proposals.propose(visit_id, thursday()))
+  resident.send(Server.proposals.answer(visit_id, Seen.of(thursday()), :yes))
+  shown = helper.send(Server.visits.one(visit_id)).possible_move else never
+  helper.send(Server.proposals.move(Seen.of(shown)))
+  helper.send(Server.proposals.propose(visit_id, thursday() + 24h))
 }

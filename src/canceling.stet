@@ -167,16 +167,19 @@ fn unbook(
 
 fn cancel(edit db: State, edit tx: Tx, visit_id: Str, visit: Visit) {
   db.visits.put(visit_id, Visit { ..visit, stops: [] })
+  reopen_jobs(edit db, visit.stops)
+  told = news.of_calling_off(db, visit_id, visit)
+  updates.deliver(edit db, edit tx, told)
+}
+
+pub fn reopen_jobs(edit db: State, stops: [Stop]) {
   spec start = db
-  for booking in visit.bookings() {
+  for booking in stops.flat_map(stop => stop.bookings) {
     invariant only_reopens_jobs(start, db)
 
     // One that wasn't done has already been reopened, and may be on another visit by now.
     if booking.outcome is :planned { db.reopen(booking.job_id) }
   }
-
-  told = news.of_calling_off(db, visit_id, visit)
-  updates.deliver(edit db, edit tx, told)
 }
 
 // Without this, a resident could book the very time that the helper has just called off, or left.

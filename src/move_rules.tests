@@ -93,3 +93,24 @@ test "a household ends a helper's offer only by moving a visit away from that ti
   may = moves and overlaps and price == 25.00
   expect objected == if may { none } else { some("only a helper can set their quotes") }
 }
+
+test "only a helper who moves a visit leaves a household behind, and not one that said yes" {
+  (user_id, bos, moves) =
+    (each("sam", "ann"), each(some(YesOrNo.yes), some(YesOrNo.no), none), each(false, true))
+  objected = broken_rule(
+    proposed_sample(:yes, bos),
+    saved_state.fake_tx(user_id, Moment.epoch()),
+    db => {
+      _ = db.visits.update("first", visit => {
+        visit.remove("bo-home", "bo-job")
+        if moves { move_all(edit visit) }
+      })
+
+      db.reopen("bo-job")
+    },
+  )
+
+  may = user_id == "sam" and moves and bos != :yes
+  expect objected
+    == if may { none } else { some("a job is taken off only by its household, in time") }
+}

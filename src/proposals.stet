@@ -1,11 +1,35 @@
 // Moving a visit to another time, with its households' agreement.
 import calls { Seen }
 import server/backend { Tx }
+import ../share/money { Usd }
 import ./access
 import ./canceling
 import ./quotes
 import ./state { State }
 import ./visit { Visit, YesOrNo }
+
+// What a helper is shown before they move a visit. The lists are of households' ids, and `total` is
+// what all the bills would then come to.
+pub data Move {
+  visit_id: Text,
+  starts: Moment,
+  coming: List<Text>,
+  staying: List<Text>,
+  total: Usd,
+}
+
+// Returns none until a household has said yes to an open proposal.
+pub fn possible_move(visit_id: Str, visit: Visit, now: Moment) -> Move? {
+  moved = visit.moved_to((try visit.proposal(now)).starts)
+  if moved.stops.is_empty() { return none }
+  Move {
+    visit_id,
+    starts: moved.terms.starts,
+    coming: moved.stops.map(stop => stop.household_id),
+    staying: visit.staying_behind().map(stop => stop.household_id),
+    total: moved.stops.sum(stop => stop.price()) + moved.terms.fee,
+  }
+}
 
 // This replaces any time that's already proposed.
 export mutation propose(edit db: State, edit tx: Tx, visit_id: Text, starts: Moment) {
@@ -55,6 +79,16 @@ export mutation answer(
   }
 }
 
+export mutation move(edit db: State, edit tx: Tx, seen: Seen<Move>) {
+  (visit_id, starts) = (seen.value.visit_id, seen.value.starts)
+  visit = access.own_visit(db, tx.user_id, visit_id)
+  check_proposed(visit, tx.now, starts)
+  current =
+    possible_move(visit_id, visit, tx.now) else fail calls.invalid("No household has said yes.")
+  seen.check_unchanged(current, "Who comes along, or your total, has changed. Have another look.")
+  carry_out(edit db, visit_id, visit, starts)
+}
+
 fn carry_out(edit db: State, visit_id: Str, was: Visit, starts: Moment) {
   visit = was.moved_to(starts)
 
@@ -64,6 +98,7 @@ fn carry_out(edit db: State, visit_id: Str, was: Visit, starts: Moment) {
   }
 
   db.visits.put(visit_id, visit)
+  canceling.reopen_jobs(edit db, was.staying_behind())
   canceling.stop_offering(edit db, was.helper_id, was.terms)
 }
 

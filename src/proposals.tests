@@ -59,6 +59,11 @@ pub fn RainyDay.answering(self, reply: YesOrNo, starts: Moment = thursday()) -> 
   Server.proposals.answer(@visit_id, Seen.of(starts), reply)
 }
 
+// Returns the call for the move that Sam is shown now, which can be sent later.
+pub fn RainyDay.moving(self) -> ExportCall<()> {
+  Server.proposals.move(Seen.of(@seen_by(@sam).possible_move else panic("nobody has said yes")))
+}
+
 fn RainyDay.replies_seen_by(self, person: TestClient) -> List<YesOrNo?> {
   @seen_by(person).sharers.map(sharer => sharer.reply)
 }
@@ -115,18 +120,17 @@ test "a proposal is for another time in the coming year, and may overlap only it
   })
 }
 
-test "only the visit's helper proposes or withdraws" {
+test "only the visit's helper proposes, withdraws or moves" {
   play(() => {
     day = rainy_day()
     day.propose()
-    for call in [day.proposing(thursday() + 24h), day.withdrawing()] {
+    day.ann.send(day.answering(:yes))
+    (admin, tess) = (signed_in("admin"), new_helper("Tess"))
+    for call in [day.proposing(thursday() + 24h), day.withdrawing(), day.moving()] {
       expect day.ann.send(call) fails e and e.kind is :forbidden
-      expect signed_in("admin").send(call) fails e and e.kind is :not_found
+      expect admin.send(call) fails e and e.kind is :not_found
+      expect tess.send(call) fails e and e.kind is :not_found
     }
-
-    tess = new_helper("Tess")
-    expect tess.send(day.proposing()) fails e and e.kind is :not_found
-    expect tess.send(day.withdrawing()) fails e and e.kind is :not_found
   })
 }
 

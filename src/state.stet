@@ -266,8 +266,10 @@ pub State is saved_state.Stored {
     )
     proved require kept_details
 
-    kept_terms =
-      tx.keeps_rule("a visit's helper, street, length and fee never change", visit_rules.terms_are_fixed(before, after))
+    kept_terms = tx.keeps_rule(
+      "a visit's helper, street, length and fee never change",
+      visit_rules.terms_are_fixed(before, after),
+    )
     proved require kept_terms
 
     kept_dates = tx.keeps_rule(

@@ -86,6 +86,8 @@ pub fn Visit.moved_to(self, starts: Moment) -> Visit {
   Visit { ..self, terms: @terms.at(starts), stops: coming }.with_proposed(none)
 }
 
+pub fn Visit.staying_behind(self) -> List<Stop> { @stops.filter(stop => stop.reply != :yes) }
+
 pub fn Visit.bookings(self) -> List<Booking> { @stops.flat_map(stop => stop.bookings) }
 
 pub fn Visit.can_be_called_off(self) -> Bool {

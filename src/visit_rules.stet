@@ -1,6 +1,7 @@
 // The rules that every change to a visit has to follow. `State.rules` names and applies them. That
 // a visit never runs over its length is part of its type.
 import server/saved_state { Tx }
+import ./move_rules
 import ./roles { Role }
 import ./rules { lives_in }
 import ./state { State }
@@ -41,7 +42,7 @@ pub fn bookings_are_as_quoted(before: State, after: State, tx: Tx) -> Bool {
 
 // Until the start, a job may be taken off by its household, or by staff once its residents are all
 // disabled. The whole visit may be called off by its helper, in time by staff once the helper is
-// disabled, or as a no-show.
+// disabled, or as a no-show. A helper who moves it leaves behind those who haven't said yes.
 pub fn bookings_are_kept(before: State, after: State, tx: Tx) -> Bool {
   after.visits.all_changes(before.visits, (_, was, now) => {
     (some(earlier), some(visit)) = (was, now) else return true
@@ -59,6 +60,9 @@ pub fn bookings_are_kept(before: State, after: State, tx: Tx) -> Bool {
       (tx.now < visit.terms.starts
           and (lives_in(before, tx.user_id, stop.household_id)
             or rules.may_retire(before, tx, stop.household_id)))
+        or (tx.user_id == visit.helper_id
+          and move_rules.has_moved(earlier, visit)
+          and stop.reply != :yes)
         or stop.bookings.all(booking => has_booking(visit, stop.household_id, booking))
     })
   })

@@ -8,6 +8,7 @@ import ./booking { Deal }
 import ./choices { Choice }
 import ./fitting
 import ./households
+import ./proposals { Move }
 import ./state { State }
 import ./streets { Place }
 import ./visit { Stage, Visit, YesOrNo }
@@ -41,6 +42,7 @@ pub data SharedVisit {
   stage: Stage,
   may_call_off: Bool,
   may_propose: Bool,
+  possible_move: Move?,  // only for its helper, since it tells who has said yes
   minutes_left: Int,
   sharers: List<Sharer>,
   next_share: Usd?,  // for one more household, if there's room
@@ -73,6 +75,11 @@ pub fn shown(db: State, user: User, now: Moment, id: Str, visit: Visit) -> Share
     stage: visit.stage(now),
     may_call_off: visit.helper_id == user.id and visit.can_be_called_off(),
     may_propose: visit.helper_id == user.id and visit.can_move(now),
+    possible_move: if visit.helper_id == user.id {
+      proposals.possible_move(id, visit, now)
+    } else {
+      none
+    },
     minutes_left: visit.minutes_left(),
     sharers: sharers(db, user, now, visit),
     next_share: if visit.has_room(now, 1) { visit.next_share() } else { none },
@@ -124,6 +131,7 @@ pub spec fn is_true_to(
   seen.terms == visit.terms
     and seen.proposal
       == fitting.open_proposal(visit, now).map(starts => Terms { ..visit.terms, starts })
+    and (seen.possible_move is none or user_id == visit.helper_id)
     and seen.minutes_left == visit.terms.length - taken
     and seen.sharers.size == visit.stops.size
     and every place, sharer in seen.sharers {

@@ -1,13 +1,13 @@
 // A new time that a helper has proposed for a visit.
-import calls
+import calls { Seen }
 import icons { Icon }
 import widgets/dialog
 import ../../share/terms { Terms }
-import ../../src/proposals
+import ../../src/proposals { Move }
 import ../../src/visit { YesOrNo }
 import ../../src/visits { SharedVisit }
 import ./layout { Field }
-import ./wording
+import ./wording { dollars }
 
 pub view ProposeButton(visit: SharedVisit) {
   var is_open = false
@@ -56,12 +56,37 @@ pub view ProposalCard(visit: SharedVisit, proposal: Terms) {
         }
       </ul>
       <div class="row">
+        if visit.possible_move is some(move) { <MoveButton visit={visit} move={move}/> }
         <button on.click={await Server.proposals.withdraw(visit.id, proposal.starts)}>
           "Withdraw the proposal"
         </button>
       </div>
     }
   </div>
+}
+
+view MoveButton(visit: SharedVisit, move: Move) {
+  <button
+    class="primary"
+    on.click={
+      // Answers keep coming while they watch. They agree to what the question says.
+      shown = copy move
+      if await dialog.confirm(
+        "Move this visit to {wording.when(visit.terms.at(shown.starts))}?",
+        detail: "Coming along: {names(visit, shown.coming)}. Staying behind: {names(visit, shown.staying)}. Your new total is {dollars(shown.total)}.",
+        accept: "Move it",
+      ) {
+        await Server.proposals.move(Seen.of(shown))
+      }
+    }
+  >
+    "Move the visit"
+  </button>
+}
+
+fn names(visit: SharedVisit, household_ids: [Text]) -> Text {
+  named = visit.sharers.filter(sharer => household_ids.has(sharer.household_id))
+  if named.is_empty() { "nobody" } else { named.map(sharer => sharer.name).join(", ") }
 }
 
 view OurAnswer(visit_id: Text, starts: Moment, reply: YesOrNo?) {
