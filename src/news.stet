@@ -3,7 +3,7 @@ import ./account
 import ./choices
 import ./households
 import ./state { Job, Quote, State, Subject, Topic }
-import ./visit { Visit }
+import ./visit { Visit, YesOrNo }
 
 pub data News { user_id: Text, text: Text, subject: Subject, topic: Topic = :other }
 
@@ -32,13 +32,13 @@ pub fn of_visit(db: State, now: Moment, id: Str, was: Visit, visit: Visit) -> Li
 
 pub fn of_calling_off(db: State, id: Str, was: Visit) -> List<News> {
   text = "{account.name_of(db, was.helper_id)}'s visit is off. You owe nothing, and your jobs are open again."
-  was.stops.flat_map(stop => to_household(db, stop.household_id, text, :visit(id), :called_off))
+  to_all_on(db, id, was, text, :called_off)
 }
 
 pub fn of_no_show(db: State, id: Str, was: Visit) -> List<News> {
   why = "visit is off, because every household marked its jobs not done."
   text = "{account.name_of(db, was.helper_id)}'s {why} You owe nothing for it."
-  was.stops.flat_map(stop => to_household(db, stop.household_id, text, :visit(id), :called_off))
+  to_all_on(db, id, was, text, :called_off)
     + [to_helper(id, was, "Your {why} Nobody owes you anything for it.")]
 }
 
@@ -52,6 +52,36 @@ pub fn of_answer(db: State, id: Str, visit: Visit, place: Size, position: Size) 
   } else {
     to_household(db, stop.household_id, "{account.name_of(db, visit.helper_id)} {said}", :visit(id))
   }
+}
+
+pub fn of_proposing(db: State, id: Str, visit: Visit) -> List<News> {
+  text = "{account.name_of(db, visit.helper_id)} proposes moving your visit to a new time. Please say yes or no."
+  to_all_on(db, id, visit, text, :proposal)
+}
+
+pub fn of_withdrawing(db: State, id: Str, visit: Visit) -> List<News> {
+  text = "{account.name_of(db, visit.helper_id)} has withdrawn the proposed time, so your visit stays as it is."
+  to_all_on(db, id, visit, text, :proposal)
+}
+
+pub fn of_reply(db: State, id: Str, visit: Visit, household_id: Str, reply: YesOrNo) -> List<News> {
+  text = "{households.name_of(db, household_id)} said {reply.name} to the new time."
+  [to_helper(id, visit, text, :reply(household_id))]
+}
+
+// Call this once the visit and its jobs are saved.
+pub fn of_moving(db: State, now: Moment, id: Str, was: Visit, visit: Visit) -> List<News> {
+  moved = "{account.name_of(db, visit.helper_id)}'s visit has moved to the new time"
+  without = "{moved} without you. You owe nothing, and your jobs are open again."
+  left_behind = was.staying_behind()
+    .flat_map(stop => to_household(db, stop.household_id, without, :visit(id), :called_off))
+  fitting = for_jobs_that_fit(db, now, id, was, visit)
+    .filter(news => not left_behind.any(told => told.user_id == news.user_id))
+  to_all_on(db, id, visit, "{moved}, and your jobs with it.", :moved)
+    + left_behind
+    + [to_helper(id, visit, "Your visit has moved to the new time.")]
+    + for_sharers(db, id, was, visit)
+    + fitting
 }
 
 fn for_helper(id: Str, was: Visit, visit: Visit) -> List<News> {
@@ -97,8 +127,12 @@ fn for_jobs_that_fit(db: State, now: Moment, id: Str, was: Visit, visit: Visit) 
   news
 }
 
-fn to_helper(id: Str, visit: Visit, text: Str) -> News {
-  News { user_id: visit.helper_id, text, subject: :visit(id) }
+fn to_helper(id: Str, visit: Visit, text: Str, topic: Topic = :other) -> News {
+  News { user_id: visit.helper_id, text, subject: :visit(id), topic }
+}
+
+fn to_all_on(db: State, id: Str, visit: Visit, text: Str, topic: Topic) -> List<News> {
+  visit.stops.flat_map(stop => to_household(db, stop.household_id, text, :visit(id), topic))
 }
 
 fn to_household(

@@ -4,8 +4,10 @@ import server/backend { Tx }
 import ../share/money { Usd }
 import ./access
 import ./canceling
+import ./news
 import ./quotes
 import ./state { State }
+import ./updates
 import ./visit { Visit, YesOrNo }
 
 // What a helper is shown before they move a visit. The lists are of households' ids, and `total` is
@@ -52,12 +54,16 @@ export mutation propose(edit db: State, edit tx: Tx, visit_id: Text, starts: Mom
   }
 
   db.visits.put(visit_id, visit.with_proposed(starts))
+  told = news.of_proposing(db, visit_id, visit)
+  updates.deliver(edit db, edit tx, told)
 }
 
 export mutation withdraw(edit db: State, edit tx: Tx, visit_id: Text, starts: Moment) {
   visit = access.own_visit(db, tx.user_id, visit_id)
   check_proposed(visit, tx.now, starts)
   db.visits.put(visit_id, visit.with_proposed(none))
+  told = news.of_withdrawing(db, visit_id, visit)
+  updates.deliver(edit db, edit tx, told)
 }
 
 // `seen` is the start that the household was asked about.
@@ -72,8 +78,10 @@ export mutation answer(
   check_proposed(visit, tx.now, seen.value)
   place = access.own_place(db, tx.user_id, visit)
   visit.stops[place].reply = reply
+  told = news.of_reply(db, visit_id, visit, visit.stops[place].household_id, reply)
+  updates.deliver(edit db, edit tx, told)
   if visit.stops.all(stop => stop.reply == :yes) {
-    carry_out(edit db, visit_id, visit, seen.value)
+    carry_out(edit db, edit tx, visit_id, visit, seen.value)
   } else {
     db.visits.put(visit_id, visit)
   }
@@ -86,10 +94,10 @@ export mutation move(edit db: State, edit tx: Tx, seen: Seen<Move>) {
   current =
     possible_move(visit_id, visit, tx.now) else fail calls.invalid("No household has said yes.")
   seen.check_unchanged(current, "Who comes along, or your total, has changed. Have another look.")
-  carry_out(edit db, visit_id, visit, starts)
+  carry_out(edit db, edit tx, visit_id, visit, starts)
 }
 
-fn carry_out(edit db: State, visit_id: Str, was: Visit, starts: Moment) {
+fn carry_out(edit db: State, edit tx: Tx, visit_id: Str, was: Visit, starts: Moment) {
   visit = was.moved_to(starts)
 
   // The time was held, unless the proposal ran out and the clock has since been put back.
@@ -100,6 +108,8 @@ fn carry_out(edit db: State, visit_id: Str, was: Visit, starts: Moment) {
   db.visits.put(visit_id, visit)
   canceling.reopen_jobs(edit db, was.staying_behind())
   canceling.stop_offering(edit db, was.helper_id, was.terms)
+  told = news.of_moving(db, tx.now, visit_id, was, visit)
+  updates.deliver(edit db, edit tx, told)
 }
 
 fn check_proposed(visit: Visit, now: Moment, starts: Moment) {

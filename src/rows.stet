@@ -97,8 +97,9 @@ pub VisitIndexes is store.Indexes<Text, Visit> {
 
 pub type Subject = job(Text) | visit(Text)
 
-// `share` and `called_off` are news for a household, and never for the visit's helper.
-pub type Topic = share | called_off | other
+// `reply` is news for the visit's helper, and the others that are named are only for a household.
+// To one that stays behind, a visit that moves is `called_off`.
+pub type Topic = share | called_off | other | proposal | reply(household_id: Text) | moved
 
 pub data Update {
   text: Text,
@@ -109,8 +110,7 @@ pub data Update {
 }
 
 // An update that was saved without a topic is known by the wording of that time.
-pub fn Update.is_on_share(self) -> Bool {
-  topic = @topic
-    else return @text.starts_with("A neighbor ") and @text.contains("Your share of the fee is now")
-  topic is :share
+pub fn Update.is_on(self, topic: Topic) -> Bool {
+  if @topic is not none { return @topic == topic }
+  topic is :share and @text.starts_with("A neighbor ") and @text.contains("Your share of the fee is now")
 }

@@ -43,7 +43,7 @@ fn send_if_due(mailer: Mailer, site_url: Href, job: jobs.Job<Letter>) -> Bool {
   member = database.members().get(user_id) else return false
   if not update.is_new or member.disabled { return false }
 
-  counts = update.topic != :called_off
+  counts = update.topic is not some(:called_off | :moved)
   left = most_per_hour - mailed_in_last_hour(database.state(), user_id, Clock.now()).size
   if counts and left <= 0 { return false }
 
@@ -74,7 +74,7 @@ fn send(mailer: Mailer, site_url: Href, to: Str, update: Update, key: Str, is_la
   if is_last {
     text.add("You've reached the limit of {most_per_hour} updates in an hour by email.\n")
     text.add(
-      "For now, any more are only in the app, unless your household's visit is called off.\n\n"
+      "For now, any more are only in the app, unless your household's visit is called off or moves.\n\n"
     )
   }
 

@@ -7,6 +7,7 @@ import ./canceling { calling_off }
 import ./helpers { new_helper }
 import ./households { new_resident }
 import ./main { play }
+import ./proposals { rainy_day }
 import ./quotes { send_quote, tuesday }
 import ./reset
 import ./settling
@@ -152,5 +153,28 @@ test "past the limit, a no-show is mailed to the household, but not to the helpe
     bo.send(Server.settling.record(visit_id, tap, false))
     wait(1m)
     expect mail_to("Ann", since).size == 21 and mail_to("Sam", since).size == 20
+  })
+}
+
+test "past the limit, a household is mailed a move but no proposal, and the helper neither" {
+  play(() => {
+    (day, comes_along) = (rainy_day(), each(false, true))
+    wait(61m)
+    since = checkpoint()
+    for _ in 0..20 {
+      _ = book(day.bo, quoted_job(day.bo, day.sam, "Lamp", 1, none))
+    }
+
+    wait(1m)
+    day.propose()
+    wait(1m)
+    expect mail_to("Bo", since).size == 20 and mail_to("Ann", since)[0].contains("proposes moving")
+
+    day.bo.send(day.answering(if comes_along { :yes } else { :no }))
+    for person in [copy day.ann, copy day.cy] { person.send(day.answering(:yes)) }
+    if not comes_along { day.sam.send(day.moving()) }
+    wait(1m)
+    expect mail_to("Bo", since).size == 21 and mail_to("Bo", since)[20].contains("has moved")
+    expect mail_to("Sam", since).size == 20
   })
 }

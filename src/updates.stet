@@ -45,7 +45,7 @@ pub fn deliver(edit db: State, edit tx: Tx, all: [News]) {
 pub fn deliver_to_all(edit db: State, edit tx: Tx, all: [News]) {
   for news in all {
     if repeats_unread(db, news) { continue }
-    if news.topic is :share { drop_unread_share(edit db, news) }
+    if news.topic is :share | :proposal | :reply(_) { drop_unread(edit db, news) }
 
     id = tx.new_id()
     db.updates.insert((news.user_id, id), Update {
@@ -62,10 +62,11 @@ pub fn deliver_to_all(edit db: State, edit tx: Tx, all: [News]) {
   }
 }
 
-// Only the latest share matters, so a neighbor who comes and goes can't push other news out.
-fn drop_unread_share(edit db: State, news: News) {
+// Only the latest on its topic matters, so someone who keeps changing their mind can't push other
+// news out.
+fn drop_unread(edit db: State, news: News) {
   for (key, update) in db.updates.all().under(news.user_id).to_list() {
-    if update.is_new and update.subject == news.subject and update.is_on_share() {
+    if update.is_new and update.subject == news.subject and update.is_on(news.topic) {
       db.updates.remove(key)
     }
   }

@@ -5,7 +5,9 @@ import ./booking { book, quoted_job }
 import ./canceling { calling_off }
 import ./helpers { new_helper }
 import ./households { new_resident }
+import ./housemates { new_housemate }
 import ./main { play }
+import ./proposals { RainyDay, rainy_day, thursday }
 import ./quotes { send_quote }
 import ./state { Topic }
 
@@ -117,4 +119,101 @@ test "a share replaces only that person's unread share of that visit, however ol
     News { user_id: "ann", text, subject: :visit("first"), topic: :share },
   ])
   expect not db.updates.has(("ann", "stale")) and db.updates.size() == others.size + 1
+}
+
+const proposed = "Sam proposes moving your visit to a new time. Please say yes or no."
+const moved = "Sam's visit has moved to the new time, and your jobs with it."
+
+fn catch_everyone_up(day: RainyDay) -> List<List<Text>> {
+  [day.ann, day.bo, day.cy, day.di, day.sam].map(person => catch_up(person))
+}
+
+test "everyone hears of a proposal and of the move, but for what they did themselves" {
+  play(() => {
+    day = rainy_day()
+    cys_partner = new_housemate(day.cy, "Cat")
+    _ = catch_everyone_up(day)
+    day.propose()
+    expect catch_everyone_up(day) == [[proposed], [proposed], [proposed], [], []]
+    day.ann.send(day.answering(:yes))
+    day.bo.send(day.answering(:no))
+    expect catch_everyone_up(day) == [
+      [],
+      [],
+      [],
+      [],
+      ["Ann's house said yes to the new time.", "Bo's house said no to the new time."],
+    ]
+
+    day.bo.send(day.answering(:yes))
+    _ = catch_up(day.sam)
+    day.cy.send(day.answering(:yes))
+    expect catch_everyone_up(day) == [
+      [moved],
+      [moved],
+      [],
+      [],
+      ["Cy's house said yes to the new time.", "Your visit has moved to the new time."],
+    ]
+
+    expect catch_up(cys_partner) == [proposed, moved]
+  })
+}
+
+test "a move tells of shares and freed minutes, but not to a household that stays behind" {
+  play(() => {
+    day = rainy_day()
+    _ = (
+      quoted_job(day.di, day.sam, "Door", 70, none),
+      quoted_job(day.ann, day.sam, "Shed", 70, none),
+    )
+    day.propose()
+    for person in [copy day.bo, copy day.cy] { person.send(day.answering(:yes)) }
+    _ = catch_everyone_up(day)
+    day.sam.send(day.moving())
+    expect catch_everyone_up(day) == [
+      [
+        "Sam's visit has moved to the new time without you. You owe nothing, and your jobs are open again.",
+      ],
+      [moved, "A neighbor left Sam's visit. Your share of the fee is now $20.01."],
+      [moved, "A neighbor left Sam's visit. Your share of the fee is now $20.00."],
+      ["Sam is coming to your street, and has time for “Door”."],
+      [],
+    ]
+  })
+}
+
+test "an update on a proposal replaces an unread one, and for the helper, that household's" {
+  play(() => {
+    day = rainy_day()
+    _ = catch_everyone_up(day)
+    day.propose(thursday() + 24h)
+    day.propose()
+    expect catch_up(day.cy) == [proposed]
+    day.ann.send(day.answering(:yes))
+    day.bo.send(day.answering(:yes))
+    day.ann.send(day.answering(:no))
+    day.sam.send(day.withdrawing())
+    withdrawn = "Sam has withdrawn the proposed time, so your visit stays as it is."
+    expect catch_everyone_up(day) == [
+      [withdrawn],
+      [withdrawn],
+      [withdrawn],
+      [],
+      ["Bo's house said yes to the new time.", "Ann's house said no to the new time."],
+    ]
+
+    expect day.cy.send(Server.updates.list())[..2].map(it => it.text) == [withdrawn, proposed]
+  })
+}
+
+test "a later proposal doesn't replace the news of a move" {
+  play(() => {
+    day = rainy_day()
+    _ = catch_up(day.ann)
+    day.propose()
+    for person in [copy day.ann, copy day.bo, copy day.cy] { person.send(day.answering(:yes)) }
+    day.propose(thursday() + 24h)
+    expect catch_up(day.ann) == [moved, proposed]
+  })
 }
