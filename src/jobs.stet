@@ -1,6 +1,6 @@
 // A household's own jobs.
 import calls { Edit, Seen }
-import server/backend { Tx, User }
+import server/backend { Now, Tx, User }
 import ../share/job_details { JobDetails }
 import ../share/terms { Terms }
 import ./access
@@ -9,7 +9,14 @@ import ./quotes
 import ./rules { most_unfinished_jobs }
 import ./state { Job, State }
 
-pub data Appointment { visit_id: Text, helper: Text, terms: Terms, is_done: Bool }
+pub data Appointment {
+  visit_id: Text,
+  helper: Text,
+  terms: Terms,
+  is_done: Bool,
+  proposal: Terms?,
+  needs_answer: Bool,
+}
 
 // A job is open until it has an appointment.
 pub data OurJob {
@@ -20,34 +27,40 @@ pub data OurJob {
   appointment: Appointment?,
 }
 
-fn shown(db: State, id: Str, job: Job) -> OurJob {
+fn shown(db: State, now: Moment, id: Str, job: Job) -> OurJob {
   OurJob {
     id,
     details: job.details,
     posted: job.posted,
     quote_count: db.quotes.count_under(id),
-    appointment: appointment_for(db, id, job),
+    appointment: appointment_for(db, now, id, job),
   }
 }
 
-fn appointment_for(db: State, id: Str, job: Job) -> Appointment? {
+fn appointment_for(db: State, now: Moment, id: Str, job: Job) -> Appointment? {
   visit_id = try job.visit_id
   visit = try db.visits.get(visit_id)
+  proposal = visit.proposal(now)
   Appointment {
     visit_id,
     helper: account.name_of(db, visit.helper_id),
     terms: visit.terms,
     is_done: db.is_done(id, job),
+    proposal,
+    needs_answer: proposal is not none
+      and visit.stops.any(stop => stop.household_id == job.household_id and stop.reply is none),
   }
 }
 
 // Gives the newest first.
-export query ours(user: User, db: State) -> List<OurJob> {
-  access.jobs_of(db, access.home(db, user.id)).reversed().map(((id, job)) => shown(db, id, job))
+export query ours(user: User, db: State, now: Now) -> List<OurJob> {
+  access.jobs_of(db, access.home(db, user.id))
+    .reversed()
+    .map(((id, job)) => shown(db, now, id, job))
 }
 
-export query one(user: User, db: State, id: Text) -> OurJob {
-  shown(db, id, access.own_job(db, user.id, id))
+export query one(user: User, db: State, now: Now, id: Text) -> OurJob {
+  shown(db, now, id, access.own_job(db, user.id, id))
 }
 
 export mutation post(edit db: State, edit tx: Tx, details: JobDetails) -> Text {

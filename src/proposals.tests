@@ -322,3 +322,25 @@ test "a household that rejoins has no answer, and one that adds a job keeps its 
     expect day.replies_seen_by(day.sam) == [some(:yes), none, none]
   })
 }
+
+test "a household sees that its answer is wanted, and the helper how many said yes" with test_tabs {
+  play(() => {
+    (day, wanted) = (rainy_day(), "Your answer is wanted")
+    anns = ["/", "/jobs", "/jobs/{day.gate}"].map(path => day.ann.open_tab(path))
+    (sams, dis) = (day.sam.open_tab("/schedule"), day.di.open_tab("/"))
+    expect not anns.any(tab => tab.is_visible(wanted))
+    day.propose()
+    day.bo.send(day.answering(:yes))
+    wait(5s)
+    expect anns.all(tab => tab.is_visible(wanted))
+      and anns[2].is_visible("Proposed: {thursday_slot}")
+
+    reply = each(YesOrNo.yes, :no)
+    day.ann.send(day.answering(reply))
+    wait(5s)
+    expect not anns.any(tab => tab.is_visible(wanted))
+    expect sams.texts(css(".proposal strong"))
+      == ["{if reply is :yes { 2 } else { 1 }} of 3 said yes."]
+    expect dis.texts(css(".proposal")) == ["Sam proposes moving to {thursday_slot}."]
+  })
+}

@@ -49,7 +49,9 @@ view AppointmentCard(booked: Appointment) {
         if booked.is_done { "Done by {booked.helper}" } else { "Booked with {booked.helper}" }
       </strong>
       <small>{wording.when(booked.terms)}</small>
+      if booked.proposal is some(proposal) { <small>"Proposed: {wording.when(proposal)}"</small> }
     </div>
+    if booked.needs_answer { <span class="badge warning">"Your answer is wanted"</span> }
     <a class="button" href="/visits/{booked.visit_id}">"See the visit"</a>
   </div>
 }

@@ -26,6 +26,7 @@ pub view ProposeButton(visit: SharedVisit) {
         <h2>"Propose a new time"</h2>
         <p>
           "The length and the fee stay as they are. The new time is held for this visit while the households answer."
+          if visit.proposal is not none { " This replaces your proposal, and clears its answers." }
         </p>
         <Field label="New start" name="starts" type="datetime-local" required/>
         <footer>
@@ -122,7 +123,13 @@ view ReplyBadge(reply: YesOrNo?) {
 
 // For a visit in a list.
 pub view ProposalNote(visit: SharedVisit, proposal: Terms) {
+  live agreed = visit.sharers.count(sharer => sharer.reply == :yes)
+
   <p class="row proposal">
     <span>"{visit.helper} proposes moving to {wording.when(proposal)}. "</span>
+    if visit.is_mine { <strong>"{@agreed} of {visit.sharers.size} said yes. "</strong> }
+    if visit.sharers.any(sharer => sharer.is_us and sharer.reply is none) {
+      <a class="button small primary end" href="/visits/{visit.id}">"Your answer is wanted"</a>
+    }
   </p>
 }
