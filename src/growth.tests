@@ -8,7 +8,8 @@ import ./state { Job, Quote, State, Street }
 import ./visit { Booking, Stop, Visit }
 import ./visit_rules
 
-// Sam has made a visit to Elm Street every four hours, up to the epoch.
+// Sam has made a visit to Elm Street every four hours, up to the epoch. Each has a proposal that
+// ran out.
 fn with_long_history() -> State {
   var db = sample()
   booking = Booking { job_id: "gone", title: "Gate", price: 25.00, minutes: 30, outcome: :not_done }
@@ -17,6 +18,7 @@ fn with_long_history() -> State {
       helper_id: "sam",
       street_id: "elm",
       terms: Terms { starts: Moment.epoch() - 4h * n, length: 120, fee: 40.00 },
+      proposed: Moment.epoch() - 4h * n + 1h,
       stops: [Stop { household_id: "ann-home", bookings: [booking], is_paid: true }],
     })
   }
@@ -36,7 +38,7 @@ test "quoting and booking look only at the visits around that time" {
   db = with_long_history()
   for (id, visit) in db.visits.all().to_list() {
     expect db.find_visit("sam", "elm", visit.terms)?.0 == id
-    expect db.is_busy("sam", visit.terms)
+    expect db.is_busy("sam", visit.terms) and not db.is_held("sam", visit.terms, Moment.epoch())
     expect not db.is_busy("sam", Terms { ..visit.terms, starts: visit.terms.ends() })
   }
 }

@@ -9,11 +9,12 @@ import ./booking
 import ./canceling { Roster }
 import ./choices
 import ./housemates
+import ./proposals
 import ./quotes { Request }
 import ./rules { sample }
 import ./settling
 import ./state { Doorstep, Job, Quote, State }
-import ./visit { Visit }
+import ./visit { Visit, YesOrNo }
 
 // Ann has two jobs. Bo is her neighbor, and Cy is on another street.
 table Task | job_id: Str | resident: Str | minutes: Int {
@@ -32,11 +33,17 @@ type Step =
   | record(Task, is_done: Bool, by_helper: Bool)
   | set_paid(Task, is_paid: Bool)
   | call_off(Task)
+  | propose(Task, starts_in: Hours)
+  | withdraw(Task)
+  | answer(Task, YesOrNo)
+  | move(Task)
   | move_out(Task)
   | wait(Hours)
   | put_clock_back(Hours)
 
-type Street { db: State, now: Moment }
+// `agreed` is kept apart from the server's data. It has each visit, household and start that a
+// resident has booked, or has last said yes to.
+type Street { db: State, now: Moment, agreed: Set<(Text, Text, Moment)> = Set() }
 
 // The steps come in rounds, since one generated list is seldom long enough to reach a bill.
 test "every choice that's shown can be saved, and so can whatever else a mutation allows" (
@@ -49,6 +56,38 @@ test "every choice that's shown can be saved, and so can whatever else a mutatio
       expect step is not :accept(_, _)
     }
   }
+}
+
+// Few of those histories get as far as a move, so these begin with a proposal that Ann agrees to.
+test "whatever follows a proposal, nobody is booked at a time that they didn't agree to" (
+  rounds: List<List<Step>>,
+  starts_in: Hours,
+) {
+  var street = quoted_street()
+  opening: [Step] = [
+    :accept(:gate, false),
+    :accept(:tap, false),
+    :propose(:gate, starts_in),
+    :answer(:gate, :yes),
+  ]
+  for step in opening + rounds.flat_map(round => round) {
+    street.play(step) catch _ { expect step is not :accept(_, _) }
+    for (id, visit) in street.db.visits.all().to_list() {
+      expect visit.stops.all(stop => street.agreed.has((id, stop.household_id, visit.terms.starts)))
+    }
+  }
+}
+
+test "putting the clock back doesn't let a visit move onto a time that has since been booked" {
+  var street = quoted_street()
+  steps: [Step] = [
+    :accept(:gate, false), :propose(:gate, 4), :wait(2), :quote(:shelf, 3), :accept(:shelf, false),
+    :put_clock_back(1),
+  ]
+
+  for step in steps { street.play(step) }
+  expect street.play(:answer(:gate, :yes)) fails calls.CallError(e)
+    and e.message == "The helper now has another visit at that time."
 }
 
 test "an address that was kept for a debt goes when the visit is called off" {
@@ -139,6 +178,21 @@ fn Street.play(edit self, step: Step) {
       roster = Roster { visit_id, household_ids: visit.stops.map(stop => stop.household_id) }
       @change("sam", (db, tx) => canceling.call_off(edit db, edit tx, Seen.of(roster)))
     }
+    :propose(task, hours) => {
+      (visit_id, starts) = (@job(task).visit_id else return, @now + 1h * hours)
+      @change("sam", (db, tx) => proposals.propose(edit db, edit tx, visit_id, starts))
+    }
+    :withdraw(task) => {
+      (visit_id, visit) = @latest_visit(task) else return
+      starts = visit.proposed else return
+      @change("sam", (db, tx) => proposals.withdraw(edit db, edit tx, visit_id, starts))
+    }
+    :answer(task, reply) => @answer(task, reply)
+    :move(task) => {
+      (visit_id, visit) = @latest_visit(task) else return
+      shown = proposals.possible_move(visit_id, visit, @now) else return
+      @change("sam", (db, tx) => proposals.move(edit db, edit tx, Seen.of(shown)))
+    }
     :move_out(task) =>
       @change(task.resident, (db, tx) => { housemates.move_out(edit db, edit tx, task.resident) })
     :wait(hours) => @now += 1h * hours
@@ -169,6 +223,21 @@ fn Street.accept(edit self, task: Task, is_last_choice: Bool) {
   @change(task.resident, (db, tx) => {
     _ = booking.accept(edit db, edit tx, Seen.of(choice.deal), choice.share)
   })
+
+  _ = @agreed.add(
+    (@job(task).visit_id else never, "{task.resident}-home", choice.deal.terms.starts)
+  )
+}
+
+fn Street.answer(edit self, task: Task, reply: YesOrNo) {
+  (visit_id, visit) = @latest_visit(task) else return
+  starts = visit.proposed else return
+  @change(
+    task.resident,
+    (db, tx) => proposals.answer(edit db, edit tx, visit_id, Seen.of(starts), reply),
+  )
+  agreement: (Text, Text, Moment) = (visit_id, "{task.resident}-home", starts)
+  _ = if reply is :yes { @agreed.add(agreement) } else { @agreed.swap_remove(agreement) }
 }
 
 fn Street.change<E>(edit self, user_id: Str, mutate: fn(edit State, edit Tx) fails E) {
