@@ -3,6 +3,7 @@ import calls { Seen }
 import server/backend { Tx }
 import ../share/terms { Terms }
 import ./access
+import ./move_rules
 import ./news { News }
 import ./quotes
 import ./rules
@@ -86,7 +87,8 @@ pub fn retire_helper(edit db: State, edit tx: Tx, helper_id: Str) {
           and off.stops.is_empty()
           and off.helper_id == was.helper_id
           and off.street_id == was.street_id
-          and off.terms == was.terms)
+          and off.terms == was.terms
+          and off.proposed == was.proposed)
     }
 
     if db.visits.get(id) is some(visit) and not visit.has_begun(tx.now) {
@@ -173,6 +175,8 @@ fn cancel(edit db: State, edit tx: Tx, visit_id: Str, visit: Visit) {
 }
 
 pub fn reopen_jobs(edit db: State, stops: [Stop]) {
+  claim only_reopens_jobs(old db, db)
+
   spec start = db
   for booking in stops.flat_map(stop => stop.bookings) {
     invariant only_reopens_jobs(start, db)
@@ -184,11 +188,11 @@ pub fn reopen_jobs(edit db: State, stops: [Stop]) {
 
 // Without this, a resident could book the very time that the helper has just called off, or left.
 pub fn stop_offering(edit db: State, helper_id: Str, terms: Terms) {
+  claim only_ends_offers(old db, db, helper_id, terms)
+
   spec start = db
   for (key, quote) in db.quotes.all_with_key(it => it.helper, helper_id).to_list() {
-    invariant every other: (Text, Text) {
-      other.1 == helper_id or db.quotes.row(other) == start.quotes.row(other)
-    }
+    invariant only_ends_offers(start, db, helper_id, terms)
 
     if quote.offer is some(offer) and offer.overlaps(terms) {
       db.quotes.put((key.0, helper_id), Quote { ..quote, offer: none })
@@ -196,7 +200,18 @@ pub fn stop_offering(edit db: State, helper_id: Str, terms: Terms) {
   }
 }
 
-spec fn only_reopens_jobs(start: State, db: State) -> Bool {
+pub spec fn only_ends_offers(start: State, db: State, helper_id: Str, terms: Terms) -> Bool {
+  every key: (Text, Text) {
+    db.quotes.row(key) == start.quotes.row(key)
+      or (key.1 == helper_id
+        and start.quotes.row(key) is some(quote)
+        and quote.offer is some(offer)
+        and offer.overlaps(terms)
+        and db.quotes.row(key) == Quote { ..quote, offer: none })
+  }
+}
+
+pub spec fn only_reopens_jobs(start: State, db: State) -> Bool {
   every id: Text {
     db.jobs.row(id) == start.jobs.row(id)
       or (start.jobs.row(id) is some(job) and db.jobs.row(id) == Job { ..job, visit_id: none })
@@ -230,13 +245,17 @@ spec fn loses_only_jobs_of(was: Visit, visit: Visit, now: Moment, household_id: 
   visit.helper_id == was.helper_id
     and visit.street_id == was.street_id
     and visit.terms == was.terms
+    and visit.proposed == was.proposed
     and visit.stops.size <= was.stops.size
     and not was.has_begun(now)
     and not visit.has_begun(now)
     and every stop in visit.stops { is_all_on(was, stop) }
+    and every stop in visit.stops {
+      if stop.reply is some(reply) { move_rules.has_replied(was, stop.household_id, reply) }
+    }
     and every stop in was.stops { stop.household_id == household_id or is_all_on(visit, stop) }
 }
 
-spec fn is_all_on(visit: Visit, stop: Stop) -> Bool {
+pub spec fn is_all_on(visit: Visit, stop: Stop) -> Bool {
   every booking in stop.bookings { visit_rules.has_booking(visit, stop.household_id, booking) }
 }

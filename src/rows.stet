@@ -112,5 +112,7 @@ pub data Update {
 // An update that was saved without a topic is known by the wording of that time.
 pub fn Update.is_on(self, topic: Topic) -> Bool {
   if @topic is not none { return @topic == topic }
-  topic is :share and @text.starts_with("A neighbor ") and @text.contains("Your share of the fee is now")
+  topic is :share
+    and @text.starts_with("A neighbor ")
+    and @text.contains("Your share of the fee is now")
 }

@@ -135,6 +135,14 @@ pub fn quotes_are_own(before: State, after: State, tx: Tx) -> Bool {
 }
 
 fn is_vacated(before: State, after: State, helper_id: Str, offer: Terms) -> Bool {
+  claim result == any id: Text {
+    before.visits.row(id) is some(visit)
+      and visit.helper_id == helper_id
+      and not visit.stops.is_empty()
+      and visit.terms.overlaps(offer)
+      and after.visits.row(id)?.terms.starts != visit.terms.starts
+  }
+
   before.visits_around(helper_id, offer).any(((id, visit)) => {
     visit.terms.overlaps(offer) and after.visits.get(id)?.terms.starts != visit.terms.starts
   })

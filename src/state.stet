@@ -163,6 +163,14 @@ pub fn State.find_visit(self, helper_id: Str, street_id: Str, terms: Terms) -> (
 
 // `apart_from` is the id of a visit that doesn't count.
 pub fn State.is_busy(self, helper_id: Str, terms: Terms, apart_from: Str? = none) -> Bool {
+  claim result == any id: Text {
+    apart_from != id
+      and @visits.row(id) is some(visit)
+      and visit.helper_id == helper_id
+      and not visit.stops.is_empty()
+      and visit.terms.overlaps(terms)
+  }
+
   @visits_around(helper_id, terms)
     .any(((id, visit)) => apart_from != id and visit.terms.overlaps(terms))
 }
@@ -175,16 +183,40 @@ pub fn State.is_held(
   now: Moment,
   apart_from: Str? = none,
 ) -> Bool {
+  claim result == any id: Text {
+    apart_from != id
+      and @visits.row(id) is some(visit)
+      and visit.helper_id == helper_id
+      and visit.proposal(now) is some(held)
+      and held.overlaps(terms)
+  }
+
+  @visits_proposed(helper_id, terms.starts - 12h, terms.ends()).any(((id, visit)) => {
+    apart_from != id and visit.proposal(now) is some(held) and held.overlaps(terms)
+  })
+}
+
+// The helper's visits with a proposed start from `first` through `last`, even if it has run out.
+fn State.visits_proposed(self, helper_id: Str, first: Moment, last: Moment) -> List<(Text, Visit)> {
+  claim every (id, visit) in result {
+    @visits.row(id) is some(saved) and identical(saved, visit) and visit.helper_id == helper_id
+  }
+
+  claim every id: Text {
+    if @visits.row(id) is some(saved)
+        and saved.helper_id == helper_id
+        and not saved.stops.is_empty()
+        and saved.proposed is some(starts)
+        and first <= starts <= last {
+      any (found_id, found) in result { found_id == id and identical(found, saved) }
+    }
+  }
+
   @visits
     .all_by(it => it.helper_and_proposed)
-    .from((helper_id, (terms.starts - 12h).micros()))
-    .through((helper_id, terms.ends().micros()))
+    .from((helper_id, first.micros()))
+    .through((helper_id, last.micros()))
     .to_list()
-    .any(
-      ((id, visit)) => apart_from != id
-        and visit.proposal(now) is some(held)
-        and held.overlaps(terms)
-    )
 }
 
 pub const database = saved_state.Database<State>.new()

@@ -2,6 +2,7 @@
 import ../share/money { Price, Usd }
 import ../share/terms { Minutes, Terms }
 import ../share/words { Title }
+import ./fitting
 
 pub type Outcome = planned | done | not_done
 
@@ -34,7 +35,11 @@ pub data Stop {
 pub fn Stop.minutes(self) -> Int { @bookings.sum(booking => booking.minutes) }
 
 // What the household's jobs cost, apart from its share of the fee.
-pub fn Stop.price(self) -> Usd { @bookings.sum(booking => booking.charge()) }
+pub fn Stop.price(self) -> Usd {
+  claim result.units == @cents_charged()
+
+  @bookings.sum(booking => booking.charge())
+}
 
 // What claims compare a bill with: the agreed price of each job, unless it wasn't done.
 pub spec fn Stop.cents_charged(self) -> Int {
@@ -71,6 +76,8 @@ pub fn Visit.can_move(self, now: Moment) -> Bool { not @stops.is_empty() and not
 
 // The terms that its helper proposes moving it to, until either start arrives or it's off.
 pub fn Visit.proposal(self, now: Moment) -> Terms? {
+  claim result == fitting.open_proposal(self, now).map(starts => Terms { ..@terms, starts })
+
   starts = try @proposed
   if now < starts and @can_move(now) { @terms.at(starts) } else { none }
 }
@@ -82,6 +89,26 @@ pub fn Visit.with_proposed(self, proposed: Moment?) -> Visit {
 
 // The visit as it would be at the new time, with just the households that have said yes.
 pub fn Visit.moved_to(self, starts: Moment) -> Visit {
+  claim result.helper_id == @helper_id and result.street_id == @street_id
+  claim result.terms == Terms { ..@terms, starts } and result.proposed is none
+
+  // They keep their order and their jobs, and nobody else comes.
+  claim result.stops.map(stop => stop.household_id)
+    == @stops.filter(stop => stop.reply == :yes).map(stop => stop.household_id)
+  claim every stop in result.stops {
+    any agreed in @stops {
+      agreed.reply == :yes and identical(stop, Stop { ..agreed, reply: none })
+    }
+  }
+
+  claim every agreed in @stops {
+    if agreed.reply == :yes {
+      any stop in result.stops { identical(stop, Stop { ..agreed, reply: none }) }
+    }
+  }
+
+  claim if every stop in @stops { stop.reply == :yes } { result.stops.size == @stops.size }
+
   coming = @stops.filter(stop => stop.reply == :yes)
   Visit { ..self, terms: @terms.at(starts), stops: coming }.with_proposed(none)
 }
@@ -178,6 +205,7 @@ pub fn Visit.add(edit self, household_id: Str, take booking: Booking) -> Bool {
   spec taken = (old @stops).sum(stop => stop.bookings.sum(other => other.minutes))
   claim result == (taken + booking.minutes <= @terms.length)
   claim @helper_id == old @helper_id and @street_id == old @street_id and @terms == old @terms
+  claim @proposed == old @proposed
   claim if result {
     @minutes_left() == old @minutes_left() - booking.minutes
   } else {
@@ -225,6 +253,7 @@ pub fn Visit.add(edit self, household_id: Str, take booking: Booking) -> Bool {
 // A household keeps its place for as long as it has a job on the visit.
 pub fn Visit.remove(edit self, household_id: Str, job_id: Str) {
   claim @helper_id == old @helper_id and @street_id == old @street_id and @terms == old @terms
+  claim @proposed == old @proposed
 
   // Just that job goes, and its minutes are free again. The other stops stay, in the same order.
   claim if (old @place_of(household_id)) is some(ours) {

@@ -88,6 +88,13 @@ pub fn shown(db: State, user: User, now: Moment, id: Str, visit: Visit) -> Share
 }
 
 fn sharers(db: State, user: User, now: Moment, visit: Visit) -> List<Sharer> {
+  claim result.size == visit.stops.size
+  claim every place, sharer in result {
+    sharer.household_id == visit.stops[place].household_id
+      and sharer.share == visit.shares()[place]
+      and sharer.reply == reply_for(db, user.id, now, visit, place)
+  }
+
   (shares, is_proposed) = (visit.shares(), visit.proposal(now) is not none)
   var found = List<Sharer>()
   for place, stop in visit.stops {

@@ -70,13 +70,14 @@ view MoveButton(visit: SharedVisit, move: Move) {
   <button
     class="primary"
     on.click={
-      // Answers keep coming while they watch. They agree to what the question says.
+      // An answer may come while they read the question, and they agree to this move.
       shown = copy move
       if await dialog.confirm(
         "Move this visit to {wording.when(visit.terms.at(shown.starts))}?",
         detail: "Coming along: {names(visit, shown.coming)}. Staying behind: {names(visit, shown.staying)}. Your new total is {dollars(shown.total)}.",
         accept: "Move it",
       ) {
+        // allow(unchecked-edit): the question spells it out, and the server refuses any other.
         await Server.proposals.move(Seen.of(shown))
       }
     }
@@ -127,7 +128,9 @@ pub view ProposalNote(visit: SharedVisit, proposal: Terms) {
 
   <p class="row proposal">
     <span>"{visit.helper} proposes moving to {wording.when(proposal)}. "</span>
-    if visit.is_mine { <strong>"{@agreed} of {visit.sharers.size} said yes. "</strong> }
+    if visit.is_mine {
+      <strong>"{@agreed} of {visit.sharers.size} said yes. "</strong>
+    }
     if visit.sharers.any(sharer => sharer.is_us and sharer.reply is none) {
       <a class="button small primary end" href="/visits/{visit.id}">"Your answer is wanted"</a>
     }
