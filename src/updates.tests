@@ -8,7 +8,7 @@ import ./households { new_resident }
 import ./housemates { new_housemate }
 import ./main { play }
 import ./proposals { RainyDay, rainy_day, thursday }
-import ./quotes { send_quote }
+import ./quotes { send_quote, tuesday }
 import ./state { Topic }
 
 with scenarios
@@ -215,5 +215,16 @@ test "a later proposal doesn't replace the news of a move" {
     for person in [copy day.ann, copy day.bo, copy day.cy] { person.send(day.answering(:yes)) }
     day.propose(thursday() + 24h)
     expect catch_up(day.ann) == [moved, proposed]
+  })
+}
+
+test "a household that stayed behind hears of a new quote, even with the first unread" {
+  play(() => {
+    day = rainy_day()
+    day.propose()
+    day.bo.send(day.answering(:yes))
+    day.sam.send(day.moving())
+    send_quote(day.sam, day.gate, 30.00, 120, tuesday().at(thursday() + 24h))
+    expect catch_up(day.ann).count(text => text == "Sam sent a quote for “Gate”.") == 2
   })
 }
