@@ -2,7 +2,7 @@
 
 An odd jobs board where neighbors add small tasks to a visit that someone has already arranged, and share the call-out fee.
 
-A household posts a job. Helpers quote a price and the minutes they need, and offer a visit: a time, a length and a call-out fee. Accepting a quote creates the visit, and the neighbors whose quoted jobs fit its spare time are told that they can join. Afterward the helper records what was done and who has paid. No money moves through the app. NOTES.md has the rules.
+A household posts a job. Helpers quote a price and the minutes they need, and offer a visit: a time, a length and a call-out fee. Accepting a quote creates the visit, and the neighbors whose quoted jobs fit its spare time are told that they can join. The helper can propose another time, and the visit moves with the households that say yes. Afterward the helper records what was done and who has paid. No money moves through the app. NOTES.md has the rules.
 
     stet run --watch    # serves it at http://127.0.0.1:8081, and prints the mail that it would send
     stet test           # runs the tests
@@ -27,27 +27,37 @@ The proofs are about what the server replies and saves, in calls that don't pani
 **Proved** of which jobs fit, against one definition in src/fitting.stet:
 - The street and a visit show a job as fitting exactly when `accept` would put it on that visit, and a job's page shows just the choices that `accept` would take. That's for the same data and time, so a neighbor can still get there first.
 - The share that's shown is then what's added to the bill, which is nothing for a household that's already on the visit. If things have changed meanwhile, no more is added than the resident agreed to, or they're refused. That the page sends the share that it showed is only tested.
-- A resident's street has every visit that's coming to it, and no other street's. A visit is shown with its own time, length, fee and free minutes, and a quote with its own price and minutes.
+- No new visit is shown or booked over a time that's held by a proposal. Nobody is put on a visit at any time but the one that they confirmed, or on one with a proposal that their choice didn't name. That the page's question spells out both is only tested.
+- A resident's street has every visit that's coming to it, and no other street's. A visit is shown with its own time, length, fee, free minutes and open proposal, and a quote with its own price and minutes.
 - These stop where `accept` returns. That the checks below then let the booking be saved is only tested, on generated histories.
 
 **Proved** of every call that changes saved data, in src/rules.stet and src/visit_rules.stet:
 - A job is booked only by its household, on its own street, before the visit starts, and at the price and minutes that the helper quoted.
-- A visit's time, length and fee are ones that its helper offered, and never change.
-- A job comes off a visit only if it's taken off before the start, by its household or by staff once all its residents are disabled, or if the whole visit is called off. That's done by its helper, by staff before the start once the helper is disabled, or after the end by the household with the last answer, if every other job was marked not done by its own household.
+- A visit begins with a time, length and fee that its helper offered. Its helper, street, length and fee never change, and its time changes only by a move (below).
+- A job comes off a visit only if it's taken off before the start, by its household or by staff once all its residents are disabled, if its helper moves the visit and its household hasn't said yes, or if the whole visit is called off. Calling off is done by its helper, by staff before the start once the helper is disabled, or after the end by the household with the last answer, if every other job was marked not done by its own household.
 - Once a visit has started, its households and their shares stay as they are, unless it's called off.
 - Only the helper says whether a job was done, from the start, or its household, from the end. Each answer is saved as that side's, and the first is never changed.
 - An answer that leaves every job marked not done by its own household, and no bill paid, calls the visit off. An answer that a job was done never does.
 - Only the helper marks a bill paid or unpaid, and paid only once all its jobs have an answer. A visit with a paid bill or a job that's done is never called off.
 - Only a household changes its details while anyone lives there, or posts, edits or removes its jobs. A job is edited or removed only while it's open, and then loses its quotes. But once all its residents are disabled, staff may remove a job and its quotes, open or not.
 - Disabling a household's last resident leaves it no jobs but those on visits that have started (src/people.stet). Finding whether all its residents are disabled is only tested, here and above. That an account which was just disabled reads as disabled is checked on every call.
-- Only a helper sets their profile and their quotes. Only they, the job's household or staff remove a quote. A helper can't quote for their own household, or move into one and keep a quote for it.
+- Only a helper sets their profile and their quotes, except that moving a visit may end their offers that overlap its old time. Only they, the job's household or staff remove a quote. A helper can't quote for their own household, or move into one and keep a quote for it.
 - People move only themselves in, and into an existing household only if it has made an invitation. Only its residents move someone out. Its invitation ends when one of them moves out or is disabled. That moving in needs the code, in time, is only tested.
+
+**Proved** of moving a visit, in src/move_rules.stet and src/proposals.stet:
+- A visit moves only to the time that its helper proposed, before either start, and never once a job has an answer or a bill is paid. Those who come along keep their jobs, prices and minutes.
+- A household comes along only if it has said yes. Only its residents give its answer, while the proposal is open, and no answer is carried over to another proposal.
+- An answer moves the visit exactly when it leaves every household saying yes, and then nobody stays behind.
+- The helper's move takes just the households that said yes, in the order that they joined. The time, who comes, who stays and the total are those in the helper's request. That the page sends what it showed is only tested.
+- A time that's proposed overlaps no other visit or open proposal of that helper's, and a move never puts them in two places at once.
+- On a visit's page and the street's, a household's answer is sent to its residents and the helper, and to nobody else. That no other route gives it away is only tested.
+- It's only tested that a proposal is for a different time in the coming year, that a held time can't be offered, and that every offer of the old time goes.
 
 **Proved** of addresses, in src/privacy.stet: a household's saved number, phone and directions are read only through three calls. Those make no difference to what the three reply or refuse, unless the caller lives there, or is the helper of a visit that the household is on, hasn't marked its bill paid, and asks before 30 days have passed since the visit's end. Other code may use those three, so that no call passes on or copies what they return is only tested.
 
 **Checked on every change,** so that one which breaks them isn't saved:
 - A visit never runs over its length.
-- A job is charged on one visit, and listed there once. A household on a visit has one share and at least one job, and households stay in the order that they joined.
+- A job is charged on one visit, and listed there once. One that comes off reopens or is removed. A household on a visit has one share and at least one job, and households stay in the order that they joined.
 - A helper's visits don't overlap. It's proved that this check misses no pair of them.
 - A household's address is removed once nobody lives there and it has no unpaid bill.
 - A household can't post a job while it has 100 to be done.
@@ -58,7 +68,7 @@ The proofs are about what the server replies and saves, in calls that don't pani
 ## Finding your way
 - src/ is the server. Start with visit.stet and booking.stet. state.stet has the tables, and access.stet says who may see and do what.
 - site/src/ is the page, and share/ is what both sides use.
-- The page uses Stet's look, icons, data_table, dialog, toasts, menus and combobox. The job lists and a single bill aren't data tables, since they're cards and a receipt, with no columns to sort. There are no tabs or tooltips, since each screen is short enough to show everything, and no uploads, since jobs have no photos.
+- The page uses Stet's look, icons, data_table, dialog, toasts, menus and combobox. The job lists, a single bill and the answers to a proposal aren't data tables, since they're cards, a receipt and a list in the order of joining, with no columns to sort. There are no tabs or tooltips, since each screen is short enough to show everything, and no uploads, since jobs have no photos.
 
 ## Putting it online
 Stet's pages are experimental.
