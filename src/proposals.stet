@@ -123,6 +123,8 @@ export mutation answer(
   check_proposed(visit, tx.now, seen.value)
   place = access.own_place(db, tx.user_id, visit)
   visit.stops[place].reply = reply
+
+  // The rule on bookings needs to know that an answer adds none, even if it moves the visit.
   prove (old db).visits.row(visit_id) is some(was)
     and every stop in visit.stops { canceling.is_all_on(was, stop) }
   told = news.of_reply(db, visit_id, visit, visit.stops[place].household_id, reply)
