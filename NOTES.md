@@ -23,9 +23,12 @@ Visits:
 - A job is shown as fitting a visit exactly when accepting it would work.
 - The helper says whether a job was done once the visit starts, and its household may once it's over. The first answer is final. Nobody can contest it, and staff can't correct it.
 - A visit with a job that's done, or a bill that's marked paid, is never called off.
+- Every household on a visit is in its round exactly once, and nobody else is.
+- A household's "Around" time is the visit's start plus the minutes of the households ahead of it.
+- Only the visit's helper sets the order of its round, and only before the start.
 
 Money:
-- The households on a visit split its call-out fee equally, however many jobs each has. The earliest pay the odd cents, one each, so $10.01 among three is $3.34, $3.34 and $3.33.
+- The households on a visit split its call-out fee equally, however many jobs each has. The earliest to join pay the odd cents, one each, whatever the order of the round. So $10.01 among three is $3.34, $3.34 and $3.33.
 - The shares add up to exactly the fee.
 - A bill is the household's share, plus the agreed price of each of its jobs but those that weren't done.
 - A household that joins never raises anyone's share.
@@ -40,10 +43,13 @@ Money:
 - The helper offers a visit's date, length and fee with the quote, and the resident agrees to them by accepting it. If the job also fits a visit that's already coming, the resident sees both prices and chooses.
 - A household is shown the visits that its quoted jobs fit, and a visit lists the jobs on its street that fit it.
 - A quote may offer no visit, and then only lets the job join one. A visit that's offered is in the coming year, and lasts at most twelve hours.
-- Amounts are in US dollars, up to $10,000. Times are shown in the device's time zone.
+- Amounts are in US dollars, up to $10,000. Times are shown in the device's time zone. A date stays on one line, and so does a time of day.
 - Nobody joins a visit at a higher share than they were shown, and a job that was shown with no extra fee is never booked with one. Two neighbors who accept the same offer end up on one visit.
 - A household may leave a visit until it starts, even if that leaves one neighbor with the whole fee. The page warns of that before anyone joins.
 - A household keeps its place on a visit while it has any job there. The visit is off when the last one leaves.
+- A round is in the order of joining until its helper sets another, which nobody has to agree to and which clears no answer to a proposal. A household that joins or rejoins goes last, and one that adds a job keeps its turn. When households leave, or the visit moves, the rest keep their order.
+- A new order takes effect when the helper saves it, and not at each drag. It's refused if the households, or the order in which they joined, have changed since the helper was shown them. A change to their jobs, or to the round in another tab, doesn't refuse it.
+- The "Around" times, the helper's cards, the bar and the list of minutes follow the round. The houses with their shares, and the answers to a proposal, stay in the order of joining. A household has the same color in the bar as its house.
 - A helper may call a visit off until a job is done or a bill is paid. Its jobs reopen with their quotes, less the helper's offers of that time.
 - Until a visit starts, its helper may propose a different start in the coming year. That may overlap the visit's own time or an offer, but no other visit or proposal of theirs.
 - A visit has one proposal at most. Proposing again replaces it and clears the answers, even for the same time. It ends if it's withdrawn, the visit moves or is off, or either start arrives.
@@ -62,7 +68,8 @@ Money:
 - People get an update when their job is quoted for or fits a visit that's new or has had time freed, their share changes or their visit is called off. A helper gets one when a job is booked or taken off, or the households' answers call the visit off. Whoever answers for a job, the other side gets one. Nobody is told what they did themselves. The newest 50 are kept.
 - A visit's households get an update when a time is proposed or withdrawn, and when it moves, with them or without. The helper gets one for each answer, and another if that moves it. A household that stays behind isn't told that its jobs fit. Nobody is told when a proposal runs out.
 - An update on a proposal replaces that person's unread one on a proposal for the same visit. For the helper, that goes household by household. An update on a move replaces none, and is never replaced.
-- An update on a household's share replaces that person's unread one on their share of the same visit. A changed quote isn't told again while the same update is unread, unless they've since been told that a visit is called off, or has moved without them.
+- A household gets an update, which doesn't name the time, when its "Around" time changes by a new order or by a neighbor's job coming or going. A move gives none, even if households ahead of it stay behind.
+- An update on a household's share replaces that person's unread one on their share of the same visit, and one on its time does the same for their time. A changed quote isn't told again while the same update is unread, unless they've since been told that a visit is called off, or has moved without them.
 - An update is mailed too, unless it has been read or replaced, or they've turned mail off. A person is mailed at most 20 in any hour, counted as they're sent. One that's repeated because its sending was cut short counts once. The rest are never mailed, and the email that reaches the limit says so.
 - Account mail, and telling a household that its visit is called off or has moved, neither count toward that limit nor are held back by it. Telling the helper does count.
 - Disabling a helper's account withdraws their quotes, and calls off their visits that haven't started.
