@@ -24,12 +24,14 @@ pub fn Booking.charge(self) -> Usd {
 // A household's answer to the time that's proposed.
 pub type YesOrNo = yes | no
 
-// One household's part in a visit.
+// One household's part in a visit. It has a `turn` if the helper has set an order since it joined.
+// Those who leave take their turns with them, so there may be gaps.
 pub data Stop {
   household_id: Text,
   bookings: List<Booking>,
   is_paid: Bool = false,
   reply: YesOrNo? = none,
+  turn: Size? = none,
 }
 
 pub fn Stop.minutes(self) -> Int { @bookings.sum(booking => booking.minutes) }
@@ -49,7 +51,8 @@ pub spec fn Stop.cents_charged(self) -> Int {
 // Whether its bill can no longer change.
 pub fn Stop.is_final(self) -> Bool { @bookings.all(booking => booking.outcome != :planned) }
 
-// The stops are in the order that their households joined. A visit that has none left is off.
+// The stops are in the order that their households joined, which decides who pays the odd cents.
+// `round` gives the order that the helper takes them in. A visit that has no stops left is off.
 // `proposed` stays after it has run out, so ask `proposal` whether there is one.
 pub data Visit {
   helper_id: Text,
@@ -184,9 +187,28 @@ pub fn Visit.total_at(self, place: Size) -> Usd {
   @stops[place].price() + @shares()[place]
 }
 
-// When the helper should reach this stop, if they go round in order.
+fn Visit.places(self) -> List<Size> { List.filled_by(@stops.size, place => Size(place)) }
+
+// The lowest goes first. Those who have no turn go last, in the order that they joined.
+fn Visit.rank(self, place: Size) -> (Int, Size) { (@stops[place].turn else Int.max_value(), place) }
+
+// The stops' places, in the order that the helper goes round.
+pub fn Visit.round(self) -> List<Size> { @places().sorted_by(place => @rank(place)) }
+
+// Returns none unless `household_ids` has each household on the visit once, and no other.
+pub fn Visit.in_order(self, household_ids: [Text]) -> Visit? {
+  if household_ids.sorted() != @stops.map(stop => stop.household_id).sorted() { return none }
+  stops = @stops.map(stop => Stop { ..stop, turn: household_ids.find(stop.household_id) })
+  Visit { ..self, stops }
+}
+
+fn Visit.minutes_ahead_of(self, place: Size) -> Int {
+  @places().sum(other => if @rank(other) < @rank(place) { @stops[other].minutes() } else { 0 })
+}
+
+// When the helper should reach this stop.
 pub fn Visit.expected_at(self, place: Size) -> Moment {
-  @terms.starts + 1m * @stops[..place].sum(stop => stop.minutes())
+  @terms.starts + 1m * @minutes_ahead_of(place)
 }
 
 // What the households save together, by not each paying the whole fee.

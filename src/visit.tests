@@ -1,3 +1,5 @@
+import random
+
 fn two_hours() -> Visit {
   terms = Terms { starts: Moment.epoch(), length: 120, fee: 40.00 }
   Visit { helper_id: "sam", street_id: "elm", terms }
@@ -69,4 +71,60 @@ fn deal_out(cents: Int, households: Size) -> List<Int> {
   if households == 0 { return hands }
   for cent in 0..cents { hands[cent % households] += 1 }
   hands
+}
+
+fn Visit.names_in_round(self) -> List<Text> { @round().map(place => @stops[place].household_id) }
+
+test "an order has to name each household once, and no other" {
+  var visit = two_hours()
+  for household in ["ann", "bo", "cy"] { expect visit.add(household, job("any", 10)) }
+  expect visit.in_order(["cy", "ann", "bo"])?.names_in_round() == ["cy", "ann", "bo"]
+  for order in ["", "cy ann", "cy bo bo", "cy ann bo bo", "cy ann di", "cy ann bo di"] {
+    expect visit.in_order(order.words().list().map(name => Text(name))) is none
+  }
+}
+
+// `move` leaves one household behind, if it's on the visit.
+type RoundStep = toggle(Toggle) | shuffle(seed: u8) | move(without: Toggle)
+
+test "a round and its times match a plain queue, whoever comes or goes" (steps: List<RoundStep>) {
+  var visit = two_hours(), jobs = List<Int>(), queue = List<Text>()
+  opening: [RoundStep] = [:toggle(0), :toggle(1), :toggle(2)]
+  for step in opening + steps {
+    match step {
+      // Job n takes n + 1 minutes, and there are five households.
+      :toggle(n) if jobs.has(n) => {
+        visit.remove("{n % 5}", "{n}")
+        jobs.retain(other => other != n)
+      }
+      :toggle(n) => {
+        expect visit.add("{n % 5}", job("{n}", n + 1))
+        jobs.push(n)
+        if not queue.has("{n % 5}") { queue.push("{n % 5}") }
+      }
+      :shuffle(seed) => {
+        var rng = random.new(seed)
+        rng.shuffle(edit queue)
+        visit = visit.in_order(queue) else panic("that's the visit's households")
+      }
+      :move(n) => {
+        for edit stop in visit.stops {
+          if stop.household_id != "{n % 5}" { stop.reply = :yes }
+        }
+
+        visit = visit.moved_to(visit.terms.starts + 24h)
+        jobs.retain(other => other % 5 != n % 5)
+      }
+    }
+
+    queue.retain(home => jobs.any(n => "{n % 5}" == home))
+    expect visit.names_in_round() == queue
+    var clock = visit.terms.starts
+    for home in queue {
+      expect visit.expected_at(visit.place_of(home) else never) == clock
+      for n in jobs {
+        if "{n % 5}" == home { clock += 1m * (n + 1) }
+      }
+    }
+  }
 }
