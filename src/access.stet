@@ -157,14 +157,13 @@ pub fn own_visits(db: State, user_id: Str) -> List<(Text, Visit)> {
   db.visits_by(user_id).sorted_by(((_, visit)) => visit.terms.starts)
 }
 
-// Returns the places of the stops whose bills the user may see.
+// Returns the places of the stops whose bills the user may see, in the order of the round.
 pub fn visible_bills(db: State, user_id: Str, visit: Visit) -> List<Size> {
   places_for(visit, is_helper: visit.helper_id == user_id, db.residents.get(user_id))
 }
 
 fn places_for(visit: Visit, is_helper: Bool, home_id: Text?) -> List<Size> {
-  places = List.filled_by(visit.stops.size, place => Size(place))
-  places.filter(place => is_helper or home_id == visit.stops[place].household_id)
+  visit.round().filter(place => is_helper or home_id == visit.stops[place].household_id)
 }
 
 // Anyone who lives in a household on the visit may answer a proposal for it.

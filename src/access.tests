@@ -8,7 +8,7 @@ import ../share/terms { Terms }
 import ./account { joined, mailed_code, signed_in }
 import ./bills
 import ./booking { accepting, book, quoted_job }
-import ./canceling
+import ./canceling { Roster }
 import ./helpers { Profile, new_helper }
 import ./households { HomeDetails, home_details, new_resident }
 import ./housemates { new_housemate }
@@ -18,6 +18,7 @@ import ./people { invited }
 import ./proposals { rainy_day, thursday }
 import ./quotes { send_quote, tuesday }
 import ./reset
+import ./rounds
 import ./settling
 import ./visits
 
@@ -213,12 +214,15 @@ fn finish_a_visit(resident: TestClient, helper: TestClient, name: Str) {
   helper.send(Server.settling.set_paid(visit_id, household_id, true))
 }
 
-// Nor can it find those that have to name the time that's proposed. A neighbor who doesn't answer
-// keeps the resident's yes from moving the visit.
+// Nor can it find those that have to name the households, or the time that's proposed. A neighbor
+// who doesn't answer keeps the resident's yes from moving the visit.
 fn move_a_visit(resident: TestClient, helper: TestClient, name: Str) {
   visit_id = book(resident, quoted_job(resident, helper, "Gate of {name}", 30))
   neighbor = new_resident("next-{name}", "{name} Street")
   _ = book(neighbor, quoted_job(neighbor, helper, "Wall of {name}", 30))
+  household_ids = helper.send(Server.visits.one(visit_id)).sharers.map(it => it.household_id)
+  roster = Roster { visit_id, household_ids }
+  helper.send(Server.rounds.set_order(Seen.of(roster), household_ids.reversed()))
   helper.send(Server.proposals.propose(visit_id, thursday()))
   helper.send(Server.proposals.withdraw(visit_id, thursday()))
   helper.send(Server.proposals.propose(visit_id, thursday()))

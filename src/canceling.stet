@@ -12,7 +12,7 @@ import ./updates
 import ./visit { Stop, Visit }
 import ./visit_rules
 
-// The households that a helper saw on a visit when they chose to call it off.
+// The households that a helper saw on a visit when they chose to call it off, or chose its order.
 pub data Roster { visit_id: Text, household_ids: List<Text> }
 
 export mutation take_off(edit db: State, edit tx: Tx, visit_id: Text, job_id: Text) {

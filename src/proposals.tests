@@ -2,6 +2,7 @@ import calls { ExportCall }
 import tasks
 import test_tabs { css }
 import server/scenarios { TestClient, kill, start, wait }
+import ../share/money { Price }
 import ../share/terms { Terms }
 import ./account { signed_in }
 import ./booking { accepting, book, choices_for, quoted_job }
@@ -26,12 +27,12 @@ pub data RainyDay {
   tap: Text,
 }
 
-// Sam's visit on Tuesday has a $40.01 fee. Ann books her gate for $30, Bo his tap for $15 and Cy a
-// shelf for $12. Each job takes a minute for each dollar. Di is their neighbor.
-pub fn rainy_day() -> RainyDay {
+// On Sam's visit on Tuesday, Ann books her gate for $30, Bo his tap for $15 and Cy a shelf for $12.
+// Each job takes a minute for each dollar. Di is their neighbor.
+pub fn rainy_day(fee: Price = 40.01) -> RainyDay {
   [ann, bo, cy, di] = ["Ann", "Bo", "Cy", "Di"].map(name => new_resident(name)) else never
   sam = new_helper("Sam")
-  gate = quoted_job(ann, sam, "Gate", 30, tuesday(fee: 40.01))
+  gate = quoted_job(ann, sam, "Gate", 30, tuesday(fee))
   (tap, shelf) = (quoted_job(bo, sam, "Tap", 15, none), quoted_job(cy, sam, "Shelf", 12, none))
   visit_id = book(ann, gate)
   _ = (book(bo, tap), book(cy, shelf))

@@ -18,6 +18,7 @@ import ./people
 import ./proposals
 import ./quotes
 import ./reset
+import ./rounds
 import ./settling
 import ./state { database }
 import ./streets
@@ -50,6 +51,7 @@ pub fn add(edit router: backend.Router) {
   proposals.add_routes(edit router)
   quotes.add_routes(edit router)
   reset.add_routes(edit router)
+  rounds.add_routes(edit router)
   settling.add_routes(edit router)
   streets.add_routes(edit router)
   updates.add_routes(edit router)

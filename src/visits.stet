@@ -44,7 +44,8 @@ pub data SharedVisit {
   may_propose: Bool,
   possible_move: Move?,  // only for its helper, since it tells who has said yes
   minutes_left: Int,
-  sharers: List<Sharer>,
+  sharers: List<Sharer>,  // in the order that they joined
+  round: List<Size>,  // their places in that list, in the order that the helper takes them
   next_share: Usd?,  // for one more household, if there's room
   could_join: List<Candidate>,
 }
@@ -82,6 +83,7 @@ pub fn shown(db: State, user: User, now: Moment, id: Str, visit: Visit) -> Share
     },
     minutes_left: visit.minutes_left(),
     sharers: sharers(db, user, now, visit),
+    round: visit.round(),
     next_share: if visit.has_room(now, 1) { visit.next_share() } else { none },
     could_join: candidates(db, user, now, visit),
   }

@@ -9,7 +9,8 @@ pub view TimeBar(visit: SharedVisit) {
 
   <div class="time">
     <div class="bar" aria-hidden="true">
-      for place, sharer in visit.sharers {
+      for place in visit.round {
+        sharer = visit.sharers[place]
         <span
           class="paint-{place % 6}"
           style.width="{F64(100 * sharer.minutes) / F64(visit.terms.length)}%"

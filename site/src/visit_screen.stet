@@ -106,7 +106,8 @@ view Sharing(visit: SharedVisit) {
     <h2>"The time"</h2>
     <TimeBar visit={visit}/>
     <ol class="list round">
-      for sharer in visit.sharers {
+      for place in visit.round {
+        sharer = visit.sharers[place]
         <li>
           <div>"{sharer.name} " <small>{sharer.jobs.join(" · ")}</small></div>
           {wording.length(sharer.minutes)}

@@ -1,0 +1,24 @@
+// Choosing the order in which a helper goes round a visit's households.
+import calls { Seen }
+import server/backend { Tx }
+import ./access
+import ./canceling { Roster }
+import ./state { State }
+
+// `order` has the id of each household on the visit, starting with the first to be called on.
+export mutation set_order(edit db: State, edit tx: Tx, seen: Seen<Roster>, order: List<Text>) {
+  visit_id = seen.value.visit_id
+  was = access.own_visit(db, tx.user_id, visit_id)
+  if not was.can_move(tx.now) {
+    fail calls.invalid("The order can't be changed once the visit has started, or is off.")
+  }
+
+  seen.check_unchanged(
+    Roster { visit_id, household_ids: was.stops.map(stop => stop.household_id) },
+    "The households on this visit have changed. Have another look.",
+  )
+
+  visit = was.in_order(order)
+    else fail calls.invalid("The order has to have each household on the visit once, and no other.")
+  db.visits.put(visit_id, visit)
+}
