@@ -351,6 +351,12 @@ pub State is saved_state.Stored {
       visit_rules.places_are_kept(before, after),
     )
 
+    kept_rounds = tx.keeps_rule(
+      "only its helper sets the order of a round, before the start",
+      visit_rules.turns_are_the_helpers(before, after, tx),
+    )
+    proved require kept_rounds
+
     kept_shares = tx.keeps_rule(
       "once a visit has started, nobody's share goes up",
       visit_rules.shares_are_fixed(before, after, tx),

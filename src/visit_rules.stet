@@ -5,7 +5,7 @@ import ./move_rules
 import ./roles { Role }
 import ./rules { lives_in }
 import ./state { State }
-import ./visit { Booking, Visit }
+import ./visit { Booking, Stop, Visit }
 
 // move_rules.stet says when its start may change.
 pub fn terms_are_fixed(before: State, after: State) -> Bool {
@@ -109,6 +109,21 @@ pub fn places_are_kept(before: State, after: State) -> Bool {
     stayed = earlier.stops.map(stop => stop.household_id).filter(id => ids.has(id))
     ids[..stayed.size] == stayed
   })
+}
+
+// Unless the helper sets an order in time, those who stay keep their turns, and a newcomer has
+// none.
+pub fn turns_are_the_helpers(before: State, after: State, tx: Tx) -> Bool {
+  after.visits.all_changes(before.visits, (_, was, now) => {
+    (some(earlier), some(visit)) = (was, now) else return true
+    (tx.user_id == earlier.helper_id and not earlier.has_begun(tx.now)) or visit.stops.all(stop => {
+      has_turn(earlier, stop) or (stop.turn is none and earlier.place_of(stop.household_id) is none)
+    })
+  })
+}
+
+pub fn has_turn(visit: Visit, stop: Stop) -> Bool {
+  visit.stops.any(other => other.turn == stop.turn and other.household_id == stop.household_id)
 }
 
 // From the start, each household's share stays as it is, unless the whole visit is called off.

@@ -151,6 +151,33 @@ test "once a visit has started, nobody's share goes up" {
   expect not shares_are_fixed(shared_sample(), booked_sample(), late)
 }
 
+const round_rule = "only its helper sets the order of a round, before the start"
+
+test "only its helper gives or takes away a turn, and only before the start" {
+  (user_id, time) = (each("sam", "ann", "bo"), each(offer().starts - 1ms, offer().starts))
+  (was, turn): (Size?, Size?) = each((none, some(0)), (some(0), some(1)), (some(0), none))
+  var before = shared_sample()
+  _ = before.visits.update("first", visit => { visit.stops[1].turn = was })
+  objected = broken_rule(before, saved_state.fake_tx(user_id, time), db => {
+    _ = db.visits.update("first", visit => { visit.stops[1].turn = turn })
+  })
+
+  expect objected
+    == if user_id == "sam" and time < offer().starts { none } else { some(round_rule) }
+}
+
+test "a household can't join at the front of the round" {
+  expect objection("bo", db => {
+    force(edit db, "first", "bo")
+    _ = db.visits.update("first", visit => { visit.stops[1].turn = 0 })
+  }) == round_rule
+}
+
+test "a clock that's put back doesn't reopen the order once a job has an answer" {
+  expect objection_to_visit("sam", answer: :done, visit => { visit.stops[0].turn = 0 })
+    == round_rule
+}
+
 test "the helper answers from the start, the household from the end, and a neighbor never" {
   rule = "only the helper or the household says whether a job was done, in their turn"
   outcome = each(Outcome.done, :not_done)
