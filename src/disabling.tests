@@ -16,7 +16,7 @@ import ./main { play }
 import ./people { id_of }
 import ./quotes { tuesday }
 import ./settling
-import ./updates { catch_up }
+import ./updates { catch_up, retimed }
 import ./visits
 
 with scenarios
@@ -72,7 +72,8 @@ fn FullVisit.on_board(self) -> List<Text> {
 fn FullVisit.expect_bo_has_gone(self) {
   expect @shares() == [5.01, 5.00] and @on_board() == ["Door"]
   expect catch_up(@ann) == ["A neighbor left Sam's visit. Your share of the fee is now $5.01."]
-  expect catch_up(@cy) == ["A neighbor left Sam's visit. Your share of the fee is now $5.00."]
+  expect catch_up(@cy)
+    == ["A neighbor left Sam's visit. Your share of the fee is now $5.00.", retimed]
   expect catch_up(@di) == ["Sam is coming to your street, and has time for “Door”."]
   expect catch_up(@sam) == ["“Tap” was taken off your visit."]
   expect choices_for(@di, @door).map(choice => choice.share) == [3.33]

@@ -27,7 +27,23 @@ pub fn of_quote(
 pub fn of_visit(db: State, now: Moment, id: Str, was: Visit, visit: Visit) -> List<News> {
   for_helper(id, was, visit)
     + for_sharers(db, id, was, visit)
+    + of_times(db, id, was, visit)
     + for_jobs_that_fit(db, now, id, was, visit)
+}
+
+// Tells the households that were already on the visit, and that the helper will now reach earlier
+// or later.
+pub fn of_times(db: State, id: Str, was: Visit, visit: Visit) -> List<News> {
+  var news = List<News>()
+  text = "{account.name_of(db, visit.helper_id)} now expects to reach you at a different time. See the visit for when."
+  for place, stop in visit.stops {
+    old_place = was.place_of(stop.household_id) else continue
+    if visit.expected_at(place) != was.expected_at(old_place) {
+      news.append(to_household(db, stop.household_id, text, :visit(id), :time))
+    }
+  }
+
+  news
 }
 
 pub fn of_calling_off(db: State, id: Str, was: Visit) -> List<News> {

@@ -3,7 +3,9 @@ import calls { Seen }
 import server/backend { Tx }
 import ./access
 import ./canceling { Roster }
+import ./news
 import ./state { State }
+import ./updates
 
 // `order` has the id of each household on the visit, starting with the first to be called on.
 export mutation set_order(edit db: State, edit tx: Tx, seen: Seen<Roster>, order: List<Text>) {
@@ -21,4 +23,6 @@ export mutation set_order(edit db: State, edit tx: Tx, seen: Seen<Roster>, order
   visit = was.in_order(order)
     else fail calls.invalid("The order has to have each household on the visit once, and no other.")
   db.visits.put(visit_id, visit)
+  told = news.of_times(db, visit_id, was, visit)
+  updates.deliver(edit db, edit tx, told)
 }

@@ -99,7 +99,7 @@ pub type Subject = job(Text) | visit(Text)
 
 // `reply` is news for the visit's helper, and the others that are named are only for a household.
 // To one that stays behind, a visit that moves is `called_off`.
-pub type Topic = share | called_off | other | proposal | reply(household_id: Text) | moved
+pub type Topic = share | called_off | other | proposal | reply(household_id: Text) | moved | time
 
 pub data Update {
   text: Text,

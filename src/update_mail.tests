@@ -10,8 +10,9 @@ import ./main { play }
 import ./proposals { rainy_day }
 import ./quotes { send_quote, tuesday }
 import ./reset
+import ./rounds { elm_street, times }
 import ./settling
-import ./updates
+import ./updates { catch_up, retimed }
 
 with scenarios
 
@@ -176,5 +177,25 @@ test "past the limit, a household is mailed a move but no proposal, and the help
     wait(1m)
     expect mail_to("Bo", since).size == 21 and mail_to("Bo", since)[20].contains("has moved")
     expect mail_to("Sam", since).size == 20
+  })
+}
+
+// Nobody has set an order, so the visit is just as one that was saved before there were turns.
+test "an update on a time counts toward the limit, and isn't mailed past it" {
+  play(() => {
+    day = elm_street()
+    wait(61m)
+    since = checkpoint()
+    for _ in 0..20 { _ = quoted_job(day.bo, day.sam, "Lamp", 1, none) }
+    wait(1m)
+    _ = book(day.ann, quoted_job(day.ann, day.sam, "Shed", 40, none))
+    wait(1m)
+    expect times(day) == "Ann 10:00, Bo 11:10, Cy 11:25"
+    expect mail_to("Bo", since).size == 20 and catch_up(day.bo).last() == retimed
+    expect mail_to("Cy", since).size == 1 and mail_to("Cy", since)[0].contains("a different time")
+
+    for _ in 0..20 { _ = quoted_job(day.cy, day.sam, "Lamp", 1, none) }
+    wait(1m)
+    expect mail_to("Cy", since).size == 20
   })
 }

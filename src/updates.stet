@@ -45,7 +45,7 @@ pub fn deliver(edit db: State, edit tx: Tx, all: [News]) {
 pub fn deliver_to_all(edit db: State, edit tx: Tx, all: [News]) {
   for news in all {
     if repeats_unread(db, news) { continue }
-    if news.topic is :share | :proposal | :reply(_) { drop_unread(edit db, news) }
+    if news.topic is :share | :time | :proposal | :reply(_) { drop_unread(edit db, news) }
 
     id = tx.new_id()
     db.updates.insert((news.user_id, id), Update {

@@ -1,6 +1,7 @@
 import test_tabs { css }
 import server/saved_state
 import server/scenarios { TestClient, checkpoint, last_as_reply, wait }
+import ../share/terms { Terms }
 import ./booking { book, quoted_job }
 import ./canceling { calling_off }
 import ./helpers { new_helper }
@@ -9,6 +10,7 @@ import ./housemates { new_housemate }
 import ./main { play }
 import ./proposals { RainyDay, rainy_day, thursday }
 import ./quotes { send_quote, tuesday }
+import ./rounds { elm_street, set_round, times }
 import ./state { Topic }
 
 with scenarios
@@ -39,7 +41,8 @@ test "each person hears just what affects them" {
     expect catch_up(cy).is_empty()
 
     ann.send(Server.canceling.take_off(visit_id, gate))
-    expect catch_up(bo) == ["A neighbor left Sam's visit. Your share of the fee is now $40.00."]
+    expect catch_up(bo)
+      == ["A neighbor left Sam's visit. Your share of the fee is now $40.00.", retimed]
     expect catch_up(cy) == ["Sam is coming to your street, and has time for “Shed”."]
     expect catch_up(sam) == [
       "“Gate” is booked with you.",
@@ -226,5 +229,90 @@ test "a household that stayed behind hears of a new quote, even with the first u
     day.sam.send(day.moving())
     send_quote(day.sam, day.gate, 30.00, 120, tuesday().at(thursday() + 24h))
     expect catch_up(day.ann).count(text => text == "Sam sent a quote for “Gate”.") == 2
+  })
+}
+
+pub const retimed = "Sam now expects to reach you at a different time. See the visit for when."
+
+// How many unread updates on their time Ann, Bo, Cy, Di and Sam each had.
+fn read_times(day: RainyDay) -> List<Int> {
+  catch_everyone_up(day).map(texts => Int(texts.count(text => text == retimed)))
+}
+
+test "a new order is told to everyone in each household whose time it changes" {
+  play(() => {
+    day = elm_street()
+    cys_partner = new_housemate(day.cy, "Cat")
+    _ = catch_everyone_up(day)
+    set_round(day, "Cy Ann Bo")
+    expect catch_everyone_up(day) == [[retimed], [retimed], [retimed], [], []]
+    expect cys_partner.send(Server.updates.list()).map(it => (it.text, it.subject))
+      == [(retimed, :visit(day.visit_id))]
+  })
+}
+
+test "a time that stays isn't told, and an update on a time replaces an unread one" {
+  play(() => {
+    day = elm_street()
+    _ = catch_everyone_up(day)
+    set_round(day, "Ann Cy Bo")
+    expect times(day) == "Ann 10:00, Cy 10:30, Bo 10:42"
+    lists = [day.ann, day.bo, day.cy].map(person => person.send(Server.updates.list()))
+    expect lists.map(list => list.count(update => update.is_new)) == [0, 1, 1]
+    set_round(day, "Ann Cy Bo")
+    expect [day.ann, day.bo, day.cy].map(person => person.send(Server.updates.list())) == lists
+
+    expect catch_up(day.bo) == [retimed]
+    set_round(day, "Cy Ann Bo")
+    expect times(day) == "Cy 10:00, Ann 10:12, Bo 10:42"
+    expect catch_everyone_up(day) == [[retimed], [], [retimed], [], []]
+  })
+}
+
+test "a job that comes or goes is told to the households after its own" {
+  play(() => {
+    day = elm_street()
+    set_round(day, "Cy Ann Bo")
+    _ = catch_everyone_up(day)
+    _ = book(day.di, quoted_job(day.di, day.sam, "Door", 20, none))
+    expect read_times(day) == [0, 0, 0, 0, 0]
+    lamp = quoted_job(day.cy, day.sam, "Lamp", 10, none)
+    _ = book(day.cy, lamp)
+    expect read_times(day) == [1, 1, 0, 1, 0]
+    day.ann.send(Server.canceling.take_off(day.visit_id, day.gate))
+    expect read_times(day) == [0, 1, 0, 1, 0]
+    _ = book(day.ann, day.gate)
+    expect read_times(day) == [0, 0, 0, 0, 0]
+    day.cy.send(Server.canceling.take_off(day.visit_id, lamp))
+    expect read_times(day) == [1, 1, 0, 1, 0]
+  })
+}
+
+test "an update on a time replaces none on a share, a proposal or another visit" {
+  play(() => {
+    (day, later) = (elm_street(), Terms { ..tuesday(), starts: thursday() + 24h, length: 240 })
+
+    // These jobs don't fit what's left of Tuesday, so they go on the later visit.
+    _ = book(day.di, quoted_job(day.di, day.sam, "Roof", 70, later))
+    _ = book(day.cy, quoted_job(day.cy, day.sam, "Shed", 70, none))
+    _ = catch_up(day.cy)
+    _ = book(day.di, quoted_job(day.di, day.sam, "Wall", 70, none))
+    day.propose()
+    day.bo.send(Server.canceling.take_off(day.visit_id, day.tap))
+    set_round(day, "Cy Ann")
+    left = "A neighbor left Sam's visit. Your share of the fee is now $30.00."
+    expect catch_up(day.cy) == [retimed, proposed, left, retimed]
+  })
+}
+
+test "a move gives no update on a time, even if someone ahead stays behind" {
+  play(() => {
+    day = elm_street()
+    day.propose()
+    for person in [copy day.bo, copy day.cy] { person.send(day.answering(:yes)) }
+    set_round(day, "Cy Ann Bo")
+    _ = catch_everyone_up(day)
+    day.sam.send(day.moving())
+    expect read_times(day) == [0, 0, 0, 0, 0]
   })
 }
