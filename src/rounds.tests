@@ -1,7 +1,7 @@
 import calls { ExportCall }
 import tasks
-import test_tabs { css }
-import server/scenarios { TestClient, kill, start, wait }
+import test_tabs { BrowserTab, css }
+import server/scenarios { becomes_true, kill, start, wait }
 import ./account { signed_in }
 import ./bills
 import ./booking { accepting, book, quoted_job }
@@ -185,5 +185,88 @@ test "answers to a proposal outlast a new order, and the order outlasts the move
     expect times(day) == "Cy 14:00, Bo 14:12"
     _ = book(day.ann, day.gate)
     expect times(day) == "Cy 14:00, Bo 14:12, Ann 14:27"
+  })
+}
+
+fn choosing(day: RainyDay) -> BrowserTab {
+  tab = day.sam.open_tab("/visits/{day.visit_id}")
+  tab.click("Change the order")
+  tab
+}
+
+fn move_cy_first_by_keys(tab: BrowserTab) {
+  tab.focus(css(".turns li:nth-child(3) button"))
+  for key in ["space", "up", "up", "space"] { tab.press(key) }
+}
+
+fn listed(tab: BrowserTab) -> Text { tab.texts(css(".turn strong")).join(", ") }
+
+test "a helper chooses an order by keyboard, and nothing changes until they save" with test_tabs {
+  play(() => {
+    day = elm_street()
+    tab = choosing(day)
+    expect tab.texts(css(".turn"))[0] == "Ann's house 12 Elm Street Gate 30 min"
+    move_cy_first_by_keys(tab)
+    expect listed(tab) == "Cy's house, Ann's house, Bo's house" and times(day) == as_joined
+    tab.click("Cancel")
+    tab.click("Change the order")
+    expect listed(tab) == "Ann's house, Bo's house, Cy's house"
+
+    move_cy_first_by_keys(tab)
+    tab.click("Save the order")
+    expect tab.count(css("dialog")) == 0 and times(day) == "Cy 10:00, Ann 10:12, Bo 10:42"
+    expect tab.texts(css(".bill h2")) == ["Cy's house", "Ann's house", "Bo's house"]
+    tab.click("Change the order")
+    expect listed(tab) == "Cy's house, Ann's house, Bo's house"
+  })
+}
+
+test "a helper chooses an order by tapping on a phone" with test_tabs {
+  play(() => {
+    day = elm_street()
+    tab = choosing(day)
+    tab.resize(390, 800)
+    tab.tap(css(".turns li:nth-child(3) button"))
+    tab.tap(css(".turn strong", text: "Ann's house"))
+    tab.tap("Save the order")
+    expect times(day) == "Cy 10:00, Ann 10:12, Bo 10:42"
+  })
+}
+
+test "a helper is refused if someone joins while they choose, and is shown all four"
+    with test_tabs {
+  play(() => {
+    day = elm_street()
+    (door, tab) = (quoted_job(day.di, day.sam, "Door", 20, none), choosing(day))
+    move_cy_first_by_keys(tab)
+    if each(false, true) {
+      _ = book(day.di, door)
+      wait(5s)
+      tab.click("Save the order")
+      expect tab.screen().contains("changed")
+    } else {
+      tab.set_network(:late_request(2s))
+      tab.click("Save the order")
+      _ = book(day.di, door)
+      expect becomes_true(10s, () => tab.is_visible(changed))
+      tab.set_network(:ok)
+    }
+
+    wait(10s)
+    expect times(day) == "{as_joined}, Di 10:57"
+    expect listed(tab) == "Cy's house, Ann's house, Bo's house, Di's house"
+    tab.click("Save the order")
+    expect times(day) == "Cy 10:00, Ann 10:12, Bo 10:42, Di 10:57"
+  })
+}
+
+test "only the helper is offered the order, and only before the start" with test_tabs {
+  play(() => {
+    day = elm_street()
+    anns = day.ann.open_tab("/visits/{day.visit_id}")
+    expect not anns.is_visible("Change the order")
+    anns.close()
+    wait(tuesday().starts - Clock.now())
+    expect not day.sam.open_tab("/visits/{day.visit_id}").is_visible("Change the order")
   })
 }

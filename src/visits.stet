@@ -42,11 +42,12 @@ pub data SharedVisit {
   stage: Stage,
   may_call_off: Bool,
   may_propose: Bool,
+  may_set_order: Bool,
   possible_move: Move?,  // only for its helper, since it tells who has said yes
   minutes_left: Int,
   sharers: List<Sharer>,  // in the order that they joined
-  round: List<Size>,  // their places in that list, in the order that the helper takes them
-  next_share: Usd?,  // for one more household, if there's room
+  round: List<Size>,      // their places in that list, in the order that the helper takes them
+  next_share: Usd?,       // for one more household, if there's room
   could_join: List<Candidate>,
 }
 
@@ -76,6 +77,7 @@ pub fn shown(db: State, user: User, now: Moment, id: Str, visit: Visit) -> Share
     stage: visit.stage(now),
     may_call_off: visit.helper_id == user.id and visit.can_be_called_off(),
     may_propose: visit.helper_id == user.id and visit.can_move(now),
+    may_set_order: visit.helper_id == user.id and visit.can_move(now),
     possible_move: if visit.helper_id == user.id {
       proposals.possible_move(id, visit, now)
     } else {

@@ -3,11 +3,12 @@ import calls
 import icons { Icon }
 import widgets/dialog
 import ../../src/bills { Bill }
-import ../../src/canceling { Roster }
+import ../../src/canceling
 import ../../src/visits { SharedVisit }
 import ./bill_card { BillCard }
 import ./parts { Empty, StageBadge }
 import ./proposal_views { ProposalCard, ProposeButton }
+import ./round_views { OrderButton, roster_of }
 import ./shell { Shell }
 import ./visit_card { CouldJoin }
 import ./visit_picture { Houses, TimeBar }
@@ -66,13 +67,11 @@ view NoShowRule(visit: SharedVisit) {
 }
 
 view HelperCorner(visit: SharedVisit, all_bills: List<Bill>) {
-  live decision = calls.deciding_on(Roster {
-    visit_id: visit.id,
-    household_ids: visit.sharers.map(sharer => sharer.household_id),
-  })
+  live decision = calls.deciding_on(roster_of(visit))
 
   <div class="row">
     <p class="figure">"{dollars(all_bills.sum(bill => bill.total))} in all"</p>
+    if visit.may_set_order { <OrderButton visit={visit} all_bills={all_bills}/> }
     if visit.may_propose { <ProposeButton visit={visit}/> }
     if visit.may_call_off {
       <button

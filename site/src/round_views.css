@@ -1,0 +1,2 @@
+.turn { flex: 1; flex-wrap: nowrap; min-width: 0; padding-block: 0.25rem }
+.turn > span { flex: none }
