@@ -38,7 +38,7 @@ test "the last yes moves the visit, and every rule then goes by its new time" wi
     expect totals(day) == [43.34, 28.34, 25.33]
     tab = day.bo.open_tab("/visits/{day.visit_id}")
     expect tab.has_text(css("hgroup"), thursday_slot) and tab.count(css(".proposal")) == 0
-    expect tab.is_visible("Around 2:30 PM")
+    expect tab.is_visible("Around 2:30\u{a0}PM")
     tab.close()
 
     wait(tuesday().starts + 30m - Clock.now())

@@ -42,8 +42,12 @@ pub fn rainy_day(fee: Price = 40.01) -> RainyDay {
 // At 2:00 PM.
 pub fn thursday() -> Moment { tuesday().starts + 52h }
 
-pub const tuesday_slot = "Tue, Mar 2, 10:00 AM – 12:00 PM"
-pub const thursday_slot = "Thu, Mar 4, 2:00 PM – 4:00 PM"
+// A line can break only at a plain space, so not within a date or a time of day.
+pub const tuesday_slot = "Tue,\u{a0}Mar\u{a0}2, 10:00\u{a0}AM – 12:00\u{a0}PM"
+pub const thursday_slot = "Thu,\u{a0}Mar\u{a0}4, 2:00\u{a0}PM – 4:00\u{a0}PM"
+
+// `texts` reads every kind of space as a plain one.
+const proposal_note = "Sam proposes moving to Thu, Mar 4, 2:00 PM – 4:00 PM."
 const not_proposed = "That time is no longer proposed."
 
 pub fn RainyDay.proposing(self, starts: Moment = thursday()) -> ExportCall<()> {
@@ -92,7 +96,7 @@ test "a helper proposes a time and withdraws it, and the street sees both" with 
     expect sams.is_visible("Proposed: {thursday_slot}")
     expect sams.is_visible("Unless it moves, the visit stays on {tuesday_slot}.")
     wait(5s)
-    expect dis.texts(css(".proposal")) == ["Sam proposes moving to {thursday_slot}."]
+    expect dis.texts(css(".proposal")) == [proposal_note]
 
     sams.click("Withdraw the proposal")
     wait(5s)
@@ -342,6 +346,6 @@ test "a household sees that its answer is wanted, and the helper how many said y
     expect not anns.any(tab => tab.is_visible(wanted))
     expect sams.texts(css(".proposal strong"))
       == ["{if reply is :yes { 2 } else { 1 }} of 3 said yes."]
-    expect dis.texts(css(".proposal")) == ["Sam proposes moving to {thursday_slot}."]
+    expect dis.texts(css(".proposal")) == [proposal_note]
   })
 }

@@ -51,7 +51,7 @@ test "the times, the cards, the bar and the list follow the order, even after a 
 
     address: Text = "/visits/{day.visit_id}"
     for (person, time) in [(day.cy, "10:00"), (day.ann, "10:12"), (day.bo, "10:42")] {
-      expect person.open_tab(address).is_visible("Around {time} AM")
+      expect person.open_tab(address).is_visible("Around {time}\u{a0}AM")
     }
 
     expect day.sam.open_tab(address).texts(css(".bill h2"))

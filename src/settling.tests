@@ -38,7 +38,7 @@ test "a job that isn't done comes off the bill and reopens, but the share stays"
     anns.click("Our jobs")
     expect anns.texts(css("h2, .cover")) == ["Open", "Lamp", "Done", "Gate"]
     anns.click("Lamp")
-    expect anns.is_visible("1 job done since March 2027. Sam mends things.")
+    expect anns.is_visible("1 job done since March\u{a0}2027. Sam mends things.")
   })
 }
 

@@ -4,6 +4,7 @@ import ./booking { book, quoted_job }
 import ./helpers { new_helper }
 import ./households { new_resident }
 import ./main { play }
+import ./proposals { tuesday_slot }
 
 with scenarios
 
@@ -15,7 +16,7 @@ test "each household that joins lowers the shares, and the first pays the odd ce
       (new_resident("Ann"), new_resident("Bo"), new_resident("Cy"), new_helper("Sam"))
     anns = ann.open_tab("/jobs/{quoted_job(ann, sam, "Gate", 30)}")
     expect anns.texts(css(".offer")) == ["{slot} $30.00 + $40.00 call-out fee $70.00 Book a visit"]
-    anns.click("Book a visit: {slot}")
+    anns.click("Book a visit: {tuesday_slot}")
     anns.click("Confirm")
     expect anns.texts(css(".houses li")) == ["$40.00 You", "$20.00 Next to join"]
 
@@ -23,14 +24,14 @@ test "each household that joins lowers the shares, and the first pays the odd ce
     cys = cy.open_tab("/jobs/{quoted_job(cy, sam, "Shelf", 12)}")
     expect cys.texts(css(".offer"))
       == ["{slot} $12.00 + $13.33 of the $40.00 fee, split 3 ways $25.33 Join the visit"]
-    cys.click("Join the visit: {slot}")
+    cys.click("Join the visit: {tuesday_slot}")
     expect cys.is_visible("Join the visit for $25.33?")
     cys.click("Confirm")
 
     bos = bo.open_tab("/jobs/{quoted_job(bo, sam, "Lamp", 9)}")
     expect bos.texts(css(".offer"))
       == ["{slot} $9.00, and no extra call-out fee $9.00 Add to the visit"]
-    bos.click("Add to the visit: {slot}")
+    bos.click("Add to the visit: {tuesday_slot}")
     bos.click("Confirm")
 
     wait(5s)
@@ -48,7 +49,7 @@ test "a resident whose neighbor beats them to the last minutes is told so" with 
     (ann, bo, sam) = (new_resident("Ann"), new_resident("Bo"), new_helper("Sam"))
     _ = book(ann, quoted_job(ann, sam, "Gate", 90))
     tab = bo.open_tab("/jobs/{quoted_job(bo, sam, "Tap", 30)}")
-    tab.click("Join the visit: {slot}")
+    tab.click("Join the visit: {tuesday_slot}")
     tab.set_network(:late_request(2s))
     tab.click("Confirm")
     _ = book(ann, quoted_job(ann, sam, "Lamp", 29))

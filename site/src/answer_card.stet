@@ -36,7 +36,7 @@ pub view AnswerCard(answer: Answer) {
 }
 
 fn track_record(answer: Answer) -> Text {
-  month = locale.moment_date(answer.helping_since, :month_and_year)
+  month = wording.on_one_line(locale.moment_date(answer.helping_since, :month_and_year))
   if answer.jobs_done == 0 { return "Joined in {month}." }
   "{answer.jobs_done.with_noun("job", "jobs")} done since {month}."
 }

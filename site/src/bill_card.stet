@@ -1,6 +1,5 @@
 // One household's part in a visit, for that household or for the helper.
 import icons { Icon }
-import locale
 import widgets/dialog
 import ../../share/money { Usd }
 import ../../src/bills { Bill, Line }
@@ -15,7 +14,7 @@ pub view BillCard(visit: SharedVisit, bill: Bill) {
       if visit.is_mine { {bill.household} } else { "{visit.helper} at your door" }
     </h2>
     <ul class="contact">
-      <Detail icon={icons.clock} text="Around {locale.moment_time(bill.expected)}"/>
+      <Detail icon={icons.clock} text="Around {wording.time_of_day(bill.expected)}"/>
       <Detail icon={icons.map_pin} text={bill.contact.address}/>
       <Detail icon={icons.phone} text={bill.contact.phone}/>
       <Detail icon={icons.door_open} text={bill.contact.directions}/>

@@ -62,7 +62,7 @@ view LedgerTable(entries: List<Entry>, other_side: Str) {
     view cell(row, field) {
       match field {
         "date" => <a class="row-link" href="/visits/{row.visit_id}">
-          {locale.moment_date(row.date)}
+          {wording.on_one_line(locale.moment_date(row.date))}
         </a>
         "share" => "{dollars(row.share)}"
         "total" => "{dollars(row.total)}"

@@ -5,12 +5,17 @@ import ../../share/terms { Terms }
 
 pub fn dollars(amount: Usd) -> Text { locale.money_minor(amount.units, "USD") }
 
+// This is done in the text and not by a style, so that it also holds in a dialog's question.
+pub fn on_one_line(text: Str) -> Text { text.replace(" ", "\u{a0}") }
+
 pub fn day(at: Moment) -> Text {
-  "{locale.moment_date(at, :short_weekday)}, {locale.moment_date(at, :month_and_day)}"
+  on_one_line("{locale.moment_date(at, :short_weekday)}, {locale.moment_date(at, :month_and_day)}")
 }
 
+pub fn time_of_day(at: Moment) -> Text { on_one_line(locale.moment_time(at)) }
+
 pub fn when(terms: Terms) -> Text {
-  "{day(terms.starts)}, {locale.moment_time(terms.starts)} – {locale.moment_time(terms.ends())}"
+  "{day(terms.starts)}, {time_of_day(terms.starts)} – {time_of_day(terms.ends())}"
 }
 
 pub fn length(minutes: Int) -> Text {
