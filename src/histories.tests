@@ -11,6 +11,7 @@ import ./choices
 import ./housemates
 import ./proposals
 import ./quotes { Request }
+import ./rounds
 import ./rules { sample }
 import ./settling
 import ./state { Doorstep, Job, Quote, State }
@@ -33,6 +34,7 @@ type Step =
   | record(Task, is_done: Bool, by_helper: Bool)
   | set_paid(Task, is_paid: Bool)
   | call_off(Task)
+  | reverse_round(Task)
   | propose(Task, starts_in: Hours)
   | withdraw(Task)
   | answer(Task, YesOrNo)
@@ -75,6 +77,19 @@ test "whatever follows a proposal, nobody is booked at a time that they didn't a
     for (id, visit) in street.db.visits.all().to_list() {
       expect visit.stops.all(stop => street.agreed.has((id, stop.household_id, visit.terms.starts)))
     }
+  }
+}
+
+// These begin with Bo ahead of Ann, though she joined first.
+test "whatever follows a new order, just those whose time changes are told" (
+  batches: List<List<Step>>,
+) {
+  var street = quoted_street()
+  opening: [Step] = [:accept(:lamp, false), :accept(:tap, false), :reverse_round(:tap)]
+  for step in opening { street.play(step) }
+  expect told_of_time(street.db, street.now) == ["ann", "bo"]
+  for step in batches.flat_map(batch => batch) {
+    street.play(step) catch _ { expect step is not :accept(_, _) }
   }
 }
 
@@ -178,6 +193,12 @@ fn Street.play(edit self, step: Step) {
       roster = Roster { visit_id, household_ids: visit.stops.map(stop => stop.household_id) }
       @change("sam", (db, tx) => canceling.call_off(edit db, edit tx, Seen.of(roster)))
     }
+    :reverse_round(task) => {
+      (visit_id, visit) = @latest_visit(task) else return
+      roster = Roster { visit_id, household_ids: visit.stops.map(stop => stop.household_id) }
+      order = visit.round().reversed().map(place => visit.stops[place].household_id)
+      @change("sam", (db, tx) => rounds.set_order(edit db, edit tx, Seen.of(roster), order))
+    }
     :propose(task, hours) => {
       (visit_id, starts) = (@job(task).visit_id else return, @now + 1h * hours)
       @change("sam", (db, tx) => proposals.propose(edit db, edit tx, visit_id, starts))
@@ -247,7 +268,42 @@ fn Street.change<E>(edit self, user_id: Str, mutate: fn(edit State, edit Tx) fai
   saved_state.run_rules(@db, after, edit tx)
   expect tx.broken_rule.map(rule => "{rule}") == none
   expect not has_stale_share(after)
+  expect told_of_time(after, tx.now) == retimed(@db, after)
   @db = after
+}
+
+// Who got an update on their time in the change at `now`.
+fn told_of_time(db: State, now: Moment) -> List<Text> {
+  told =
+    db.updates.all().to_list().filter(((_, update)) => update.at == now and update.is_on(:time))
+  told.map(((key, _)) => key.0).sorted()
+}
+
+// The residents whom the helper will now reach at another time, on a visit that hasn't moved.
+fn retimed(before: State, after: State) -> List<Text> {
+  var residents = List<Text>()
+  for (id, visit) in after.visits.all().to_list() {
+    was = before.visits.get(id) else continue
+    if was.terms != visit.terms { continue }
+    earlier = timetable(was)
+    for home, minute in timetable(visit) {
+      if earlier.get(home) is some(old_minute) and old_minute != minute {
+        residents.append(after.residents_of(home))
+      }
+    }
+  }
+
+  residents.sorted()
+}
+
+fn timetable(visit: Visit) -> Map<Text, Int> {
+  var minutes = Map<Text, Int>(), clock = 0
+  for place in visit.round() {
+    minutes[visit.stops[place].household_id] = clock
+    clock += visit.stops[place].minutes()
+  }
+
+  minutes
 }
 
 // Whether anyone has two unread updates on their share of one visit.
