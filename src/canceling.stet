@@ -135,7 +135,12 @@ pub fn retire_household(edit db: State, edit tx: Tx, household_id: Str) {
     if was.has_begun(tx.now) { continue }
 
     remove_job(edit db, job_id)
-    told = unbook(edit db, tx.now, visit_id, was, household_id, job_id)
+    var told = unbook(edit db, tx.now, visit_id, was, household_id, job_id)
+
+    // Its neighbors hear of their times once, with its last job, and not for each of a hundred.
+    if db.visits.get(visit_id)?.place_of(household_id) is not none {
+      told.retain(item => item.topic != :time)
+    }
 
     // Whoever disabled them may be on the visit too, or be its helper.
     updates.deliver_to_all(edit db, edit tx, told)

@@ -15,6 +15,7 @@ import ./ledger
 import ./main { play }
 import ./people { id_of }
 import ./quotes { tuesday }
+import ./rounds { elm_street, set_round, times }
 import ./settling
 import ./updates { catch_up, retimed }
 import ./visits
@@ -133,6 +134,22 @@ test "a disabled household stays on a visit that has started, and comes off ever
       "“Roof” was taken off your visit.",
       "“Wall” was taken off your visit, so the visit is off.",
     ]
+  })
+}
+
+test "those after a disabled household hear of their time once, however many jobs it had" {
+  play(() => {
+    day = elm_street()
+    for title in ["Lamp", "Shed"] {
+      _ = book(day.ann, quoted_job(day.ann, day.sam, title, 5, none))
+    }
+
+    set_round(day, "Cy Ann Bo")
+    _ = (catch_up(day.bo), catch_up(day.cy))
+    set_disabled("Ann", true)
+    left = "A neighbor left Sam's visit. Your share of the fee is now $30.00."
+    expect times(day) == "Cy 10:00, Bo 10:12"
+    expect catch_up(day.bo) == [left, retimed] and catch_up(day.cy) == [left]
   })
 }
 
