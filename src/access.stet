@@ -163,6 +163,8 @@ pub fn visible_bills(db: State, user_id: Str, visit: Visit) -> List<Size> {
 }
 
 fn places_for(visit: Visit, is_helper: Bool, home_id: Text?) -> List<Size> {
+  claim if is_helper { result == visit.round() }
+
   visit.round().filter(place => is_helper or home_id == visit.stops[place].household_id)
 }
 

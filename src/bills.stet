@@ -41,6 +41,12 @@ export query on_visit(user: User, db: State, now: Now, id: Text) -> List<Bill> {
       }
   }
 
+  // The helper's are in the order of the round.
+  claim if succeeds and db.visits.row(id) is some(saved) and saved.helper_id == user.id {
+    result.map(bill => bill.household_id)
+      == saved.round().map(place => saved.stops[place].household_id)
+  }
+
   visit = access.visible_visit(db, user.id, id)
   places = access.visible_bills(db, user.id, visit)
   places.map(place => bill_at(db, user, now, id, visit, place))
@@ -76,6 +82,7 @@ spec fn is_right(bill: Bill, visit: Visit, place: Int) -> Bool {
     and bill.total.units == bill.share.units + stop.cents_charged()
     and bill.total.units == bill.share.units + bill.lines.sum(line => line.charge.units)
     and bill.is_paid == stop.is_paid
+    and visit.is_time_of(place, bill.expected)
 }
 
 // A job that has reopened may since have been changed or removed, so it gets no description.

@@ -255,6 +255,7 @@ spec fn loses_only_jobs_of(was: Visit, visit: Visit, now: Moment, household_id: 
     and not was.has_begun(now)
     and not visit.has_begun(now)
     and every stop in visit.stops { is_all_on(was, stop) }
+    and every stop in visit.stops { visit_rules.has_turn(was, stop) }
     and every stop in visit.stops {
       if stop.reply is some(reply) { move_rules.has_replied(was, stop.household_id, reply) }
     }

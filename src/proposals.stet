@@ -167,6 +167,11 @@ export mutation move(edit db: State, edit tx: Tx, seen: Seen<Move>) {
     possible_move(visit_id, visit, tx.now) else fail calls.invalid("No household has said yes.")
   seen.check_unchanged(current, "Who comes along, or your total, has changed. Have another look.")
   carry_out(edit db, edit tx, visit_id, visit, starts)
+
+  // The rule on bookings needs to know that a move adds none.
+  prove (old db).visits.row(visit_id) is some(was)
+    and db.visits.row(visit_id) is some(saved)
+    and every stop in saved.stops { canceling.is_all_on(was, stop) }
 }
 
 fn carry_out(edit db: State, edit tx: Tx, visit_id: Str, was: Visit, starts: Moment) {

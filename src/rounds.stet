@@ -9,6 +9,16 @@ import ./updates
 
 // `order` has the id of each household on the visit, starting with the first to be called on.
 export mutation set_order(edit db: State, edit tx: Tx, seen: Seen<Roster>, order: List<Text>) {
+  // The round is then as the helper asked, with just the households that they were shown. The
+  // visit's time, its bills and the answers to a proposal are as they were.
+  claim if succeeds {
+    (old db).visits.row(seen.value.visit_id) is some(earlier)
+      and db.visits.row(seen.value.visit_id) is some(saved)
+      and earlier.stops.map(stop => stop.household_id) == seen.value.household_ids
+      and is_permutation(order, seen.value.household_ids)
+      and saved.is_reordering_of(earlier, order)
+  }
+
   visit_id = seen.value.visit_id
   was = access.own_visit(db, tx.user_id, visit_id)
   if not was.can_move(tx.now) {

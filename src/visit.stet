@@ -193,13 +193,55 @@ fn Visit.places(self) -> List<Size> { List.filled_by(@stops.size, place => Size(
 fn Visit.rank(self, place: Size) -> (Int, Size) { (@stops[place].turn else Int.max_value(), place) }
 
 // The stops' places, in the order that the helper goes round.
-pub fn Visit.round(self) -> List<Size> { @places().sorted_by(place => @rank(place)) }
+pub fn Visit.round(self) -> List<Size> {
+  claim @is_round(result)
+
+  @places().sorted_by(place => @rank(place))
+}
+
+// What claims compare a round with: it has each stop once and nothing else, with those ahead first.
+pub spec fn Visit.is_round(self, places: [Size]) -> Bool {
+  places.size == @stops.size
+    and every place in places { place < @stops.size }
+    and every place in 0..@stops.size {
+      any listed in places { listed == place }
+    }
+    and every later in 0..places.size {
+      every earlier in 0..later { @is_ahead(places[earlier], places[later]) }
+    }
+}
+
+// Whether the helper goes to the stop at `place` before the one at `other`. Those that they put in
+// order come first, and then the rest as they joined.
+pub spec fn Visit.is_ahead(self, place: Int, other: Int) -> Bool {
+  match (@stops[place].turn, @stops[other].turn) {
+    (some(turn), some(others)) => turn < others or (turn == others and place < other)
+    (some(_), none) => true
+    (none, some(_)) => false
+    (none, none) => place < other
+  }
+}
 
 // Returns none unless `household_ids` has each household on the visit once, and no other.
 pub fn Visit.in_order(self, household_ids: [Text]) -> Visit? {
+  claim (result is not none) == is_permutation(household_ids, @stops.map(stop => stop.household_id))
+  claim if result is some(ordered) { ordered.is_reordering_of(self, household_ids) }
+
   if household_ids.sorted() != @stops.map(stop => stop.household_id).sorted() { return none }
   stops = @stops.map(stop => Stop { ..stop, turn: household_ids.find(stop.household_id) })
   Visit { ..self, stops }
+}
+
+// The round is in the order of `household_ids`, and nothing but the turns has changed.
+pub spec fn Visit.is_reordering_of(self, was: Visit, household_ids: [Text]) -> Bool {
+  identical(self, Visit { ..was, stops: @stops })
+    and @stops.size == was.stops.size
+    and every place, stop in @stops {
+      identical(stop, Stop { ..was.stops[place], turn: stop.turn })
+        and stop.turn is some(turn)
+        and turn < household_ids.size
+        and household_ids[turn] == stop.household_id
+    }
 }
 
 fn Visit.minutes_ahead_of(self, place: Size) -> Int {
@@ -208,7 +250,31 @@ fn Visit.minutes_ahead_of(self, place: Size) -> Int {
 
 // When the helper should reach this stop.
 pub fn Visit.expected_at(self, place: Size) -> Moment {
+  claim @is_time_of(place, result)
+
   @terms.starts + 1m * @minutes_ahead_of(place)
+}
+
+// What claims compare an "Around" time with: the start, plus the minutes of the households ahead.
+// No Moment is later than 2^59 microseconds.
+pub spec fn Visit.is_time_of(self, place: Int, time: Moment) -> Bool {
+  time.micros() == min(@terms.starts.micros() + @wait_for(place) * 60_000_000, 1 << 59)
+}
+
+spec fn Visit.wait_for(self, place: Int) -> Int {
+  range_list(0, @stops.size)
+    .sum(other => if @is_ahead(other, place) { @stops[other].minutes() } else { 0 })
+}
+
+// The helper is never expected at two doors at once, or to work outside the visit's own time.
+pub proof fn times_are_apart(visit: Visit, place: Size, other: Size) {
+  require place < visit.stops.size and other < visit.stops.size
+
+  spec done = visit.wait_for(place) + visit.stops[place].minutes()
+  claim 0 <= visit.wait_for(place) and done <= visit.terms.length
+  claim place == other
+    or done <= visit.wait_for(other)
+    or visit.wait_for(other) + visit.stops[other].minutes() <= visit.wait_for(place)
 }
 
 // What the households save together, by not each paying the whole fee.
@@ -240,6 +306,12 @@ pub fn Visit.add(edit self, household_id: Str, take booking: Booking) -> Bool {
     == (old @stops).size + if result and (old @place_of(household_id)) is none { 1 } else { 0 }
   claim every place in 0..(old @stops).size {
     @stops[place].household_id == (old @stops)[place].household_id
+  }
+
+  // Everyone keeps their turn in the round, and a newcomer goes last.
+  claim every place, stop in old @stops { @stops[place].turn == stop.turn }
+  claim if @stops.size > (old @stops).size {
+    every place in 0..(old @stops).size { @is_ahead(place, (old @stops).size) }
   }
 
   // A newcomer gets the share that it was promised, and any other household keeps its own.
@@ -294,5 +366,11 @@ pub fn Visit.remove(edit self, household_id: Str, job_id: Str) {
 
   place = @place_of(household_id) else return
   @stops[place].bookings.retain(booking => booking.job_id != job_id)
+
+  // Without this, the claim on the minutes that are freed needs a long search.
+  prove @stops.sum(stop => stop.minutes())
+    == (old @stops).sum(stop => stop.minutes())
+      - (old @stops)[place].minutes()
+      + @stops[place].minutes()
   if @stops[place].bookings.is_empty() { _ = @stops.remove(place) }
 }

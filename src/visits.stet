@@ -129,8 +129,8 @@ fn candidates(db: State, user: User, now: Moment, visit: Visit) -> List<Candidat
   })
 }
 
-// The street is shown the visit's terms, any proposal, its free minutes, the shares that are on the
-// bills, the one that a newcomer would get, and just the jobs that fit.
+// The street is shown the visit's terms, any proposal, its free minutes, its round, the shares that
+// are on the bills, the one that a newcomer would get, and just the jobs that fit.
 pub spec fn is_true_to(
   db: State,
   user_id: Str,
@@ -150,6 +150,7 @@ pub spec fn is_true_to(
         and sharer.share == visit.shares()[place]
         and sharer.reply == reply_for(db, user_id, now, visit, place)
     }
+    and visit.is_round(seen.round)
     and (seen.next_share is none or seen.next_share == visit.next_share())
     and all_fit(db, user_id, now, visit, seen.could_join)
     and leave_none_out(db, user_id, now, visit, seen.could_join)
