@@ -221,6 +221,16 @@ test "a helper chooses an order by keyboard, and nothing changes until they save
   })
 }
 
+test "Escape puts back a household that's being moved, and keeps the rest of the order"
+    with test_tabs {
+  play(() => {
+    tab = choosing(elm_street())
+    move_cy_first_by_keys(tab)
+    for key in ["space", "down", "escape"] { tab.press(key) }
+    expect listed(tab) == "Cy's house, Ann's house, Bo's house"
+  })
+}
+
 test "a helper chooses an order by tapping on a phone" with test_tabs {
   play(() => {
     day = elm_street()
