@@ -2,7 +2,7 @@
 
 An odd jobs board where neighbors add small tasks to a visit that someone has already arranged, and share the call-out fee.
 
-A household posts a job. Helpers quote a price and the minutes they need, and offer a visit: a time, a length and a call-out fee. Accepting a quote creates the visit, and the neighbors whose quoted jobs fit its spare time are told that they can join. The helper can propose another time, and the visit moves with the households that say yes. Afterward the helper records what was done and who has paid. No money moves through the app. NOTES.md has the rules.
+A household posts a job. Helpers quote a price and the minutes they need, and offer a visit: a time, a length and a call-out fee. Accepting a quote creates the visit, and the neighbors whose quoted jobs fit its spare time are told that they can join. The helper chooses the order of the round, and each household is shown when to expect them. The helper can also propose another time, and the visit moves with the households that say yes. Afterward the helper records what was done and who has paid. No money moves through the app. NOTES.md has the rules.
 
     stet run --watch    # serves it at http://127.0.0.1:8081, and prints the mail that it would send
     stet test           # runs the tests
@@ -18,9 +18,9 @@ It starts with no settings and no data. The first two commands need Node 22.15 o
 The proofs are about what the server replies and saves, in calls that don't panic. They trust Stet's store and its sign-in. That a valid call isn't refused is proved of accepting a quote, viewing the street and listing earnings, and only tested of the rest.
 
 **Proved** of shares and bills, in share/money.stet and src/visit.stet, bills.stet and ledger.stet:
-- A visit's shares add up to exactly its fee. They differ by a cent at most, and the earlier households pay the odd cents.
+- A visit's shares add up to exactly its fee. They differ by a cent at most, and the households that joined earlier pay the odd cents.
 - A household that joins never raises a share, and lowers every share unless the fee is tiny. $1.21 is enough for up to eleven households.
-- A job is added to a visit exactly when its minutes fit in what's left. Taking one off frees its minutes, and leaves the other jobs and the order of households alone. A household goes with its last job.
+- A job is added to a visit exactly when its minutes fit in what's left. Taking one off frees its minutes, and leaves the other jobs and the order of joining alone. A household goes with its last job.
 - A bill is the household's share plus the agreed price of each job, less those that weren't done, and its lines add up to that. It's never more than calling the helper out alone would have cost.
 - A visit's helper gets all of its bills, and a household gets just its own. Each row in the lists of spending and earnings is the user's own, with the same share and total, and shown as paid just when it is. A household's list misses none of its visits on its street. That the earnings miss nothing, and that no list has a row twice, is only tested.
 
@@ -53,6 +53,13 @@ The proofs are about what the server replies and saves, in calls that don't pani
 - On a visit's page and the street's, a household's answer is sent to its residents and the helper, and to nobody else. That no other route gives it away is only tested.
 - It's only tested that a proposal is for a different time in the coming year, that a held time can't be offered, and that every offer of the old time goes.
 
+**Proved** of the order of a round, in src/visit.stet, rounds.stet and visit_rules.stet:
+- The round that's sent with a visit has each of its households exactly once, and nobody else. Those that the helper put in order come first, in that order, and then the rest as they joined. The helper's bills are sent in the same order. That no household is saved on a visit twice is checked on every change.
+- The "Around" time on a bill is the visit's start plus the minutes of the households ahead. No two households' minutes overlap, and all lie within the visit.
+- Only the visit's helper sets or changes a household's turn, and only before the start. A household that joins goes last, and adding a job, leaving or moving keeps the others' turns.
+- An order is saved only if it has each household once and no other, and those are the households that the helper's request says they were shown. It changes nothing else on the visit, so the time, the bills and the answers to a proposal stay.
+- It's only tested that the page draws the round in that order, and that just those whose time changes are told.
+
 **Proved** of addresses, in src/privacy.stet: a household's saved number, phone and directions are read only through three calls. Those make no difference to what the three reply or refuse, unless the caller lives there, or is the helper of a visit that the household is on, hasn't marked its bill paid, and asks before 30 days have passed since the visit's end. Other code may use those three, so that no call passes on or copies what they return is only tested.
 
 **Checked on every change,** so that one which breaks them isn't saved:
@@ -68,7 +75,7 @@ The proofs are about what the server replies and saves, in calls that don't pani
 ## Finding your way
 - src/ is the server. Start with visit.stet and booking.stet. state.stet has the tables, and access.stet says who may see and do what.
 - site/src/ is the page, and share/ is what both sides use.
-- The page uses Stet's look, icons, data_table, dialog, toasts, menus and combobox. The job lists, a single bill and the answers to a proposal aren't data tables, since they're cards, a receipt and a list in the order of joining, with no columns to sort. There are no tabs or tooltips, since each screen is short enough to show everything, and no uploads, since jobs have no photos.
+- The page uses Stet's look, icons, data_table, sortable, dialog, toasts, menus and combobox. The job lists, a single bill, the round and the answers to a proposal aren't data tables, since they're cards, a receipt and lists in a set order, with no columns to sort. There are no tabs or tooltips, since each screen is short enough to show everything, and no uploads, since jobs have no photos.
 
 ## Putting it online
 Stet's pages are experimental.
