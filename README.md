@@ -15,26 +15,31 @@ It starts with no settings and no data. The first two commands need Node 22.15 o
 - Two towns of one name count as one, so the Elm Streets of two Springfields are one street.
 
 ## How sure each rule is
-The proofs are about what the server replies and saves, in calls that don't panic. They trust Stet's store and its sign-in. That a valid call isn't refused is proved of accepting a quote, viewing the street and listing earnings, and only tested of the rest.
+The proofs are about what the server replies and saves, in calls that don't panic. They trust Stet's store and its sign-in. Three gaps apply to the proved rules below:
+- That a valid call isn't refused is proved of accepting a quote, viewing the street and listing earnings, and only tested of the rest.
+- A rule on who may change something doesn't say that the change is the one they asked for. So it's only tested that a quote is saved at the price that its helper sent, and that the job marked done or the bill marked paid is the one they chose.
+- Working out when a visit ends is only tested. That time decides when a household may say whether a job was done, and when the helper stops seeing its address.
 
 **Proved** of shares and bills, in share/money.stet and src/visit.stet, bills.stet and ledger.stet:
 - A visit's shares add up to exactly its fee. They differ by a cent at most, and the households that joined earlier pay the odd cents.
 - A household that joins never raises a share, and lowers every share unless the fee is tiny. $1.21 is enough for up to eleven households.
-- A job is added to a visit exactly when its minutes fit in what's left. Taking one off frees its minutes, and leaves the other jobs and the order of joining alone. A household goes with its last job.
+- A visit has room for a job exactly when its minutes fit in what's left. Taking a job off frees its minutes, and leaves the other jobs and the order of joining alone. A household goes with its last job.
 - A bill is the household's share plus the agreed price of each job, less those that weren't done, and its lines add up to that. It's never more than calling the helper out alone would have cost.
 - A visit's helper gets all of its bills, and a household gets just its own. Each row in the lists of spending and earnings is the user's own, with the same share and total, and shown as paid just when it is. A household's list misses none of its visits on its street. That the earnings miss nothing, and that no list has a row twice, is only tested.
 
 **Proved** of which jobs fit, against one definition in src/fitting.stet:
 - The street and a visit show a job as fitting exactly when `accept` would put it on that visit, and a job's page shows just the choices that `accept` would take. That's for the same data and time, so a neighbor can still get there first.
-- The share that's shown is then what's added to the bill, which is nothing for a household that's already on the visit. If things have changed meanwhile, no more is added than the resident agreed to, or they're refused. That the page sends the share that it showed is only tested.
+- Booking adds the share that was shown to the bill, or no share if the household is already on the visit. If things have changed meanwhile, it adds no more than the resident agreed to, or they're refused. The share can still rise later, if neighbors leave. That the page sends the share that it showed is only tested.
 - No new visit is shown or booked over a time that's held by a proposal. Nobody is put on a visit at any time but the one that they confirmed, or on one with a proposal that their choice didn't name. That the page's question spells out both is only tested.
-- A resident's street has every visit that's coming to it, and no other street's. A visit is shown with its own time, length, fee, free minutes and open proposal, and a quote with its own price and minutes.
-- These stop where `accept` returns. That the checks below then let the booking be saved is only tested, on generated histories.
+- A resident's street has every visit that's coming to it, and no other street's. There and on its own page, a visit has the right time, length, fee, free minutes and open proposal. The dates shown with a household's jobs, in the lists of bills and in the helper's list of visits are only tested.
+- A job's page shows each quote with its saved price and minutes.
+- A booking that `accept` takes still has to pass the checks on every change, below. That it always does is only tested, on generated histories.
 
 **Proved** of every call that changes saved data, in src/rules.stet and src/visit_rules.stet:
 - A job is booked only by its household, on its own street, before the visit starts, and at the price and minutes that the helper quoted.
 - A visit begins with a time, length and fee that its helper offered. Its helper, street, length and fee never change, and its time changes only by a move (below).
-- A job comes off a visit only if it's taken off before the start, by its household or by staff once all its residents are disabled, if its helper moves the visit and its household hasn't said yes, or if the whole visit is called off. Calling off is done by its helper, by staff before the start once the helper is disabled, or after the end by the household with the last answer, if every other job was marked not done by its own household.
+- Unless the whole visit is called off, a job comes off it only before the start. Its household may take it off, and so may staff once all its residents are disabled. It also comes off if the helper moves the visit and its household hasn't said yes.
+- A visit is called off only by its helper, by staff, or by a household's answer. For staff, that has to be before the start, with the helper disabled. For a household, it has to be after the end, with every other job marked not done by its own household.
 - Once a visit has started, its households and their shares stay as they are, unless it's called off.
 - Only the helper says whether a job was done, from the start, or its household, from the end. Each answer is saved as that side's, and the first is never changed.
 - An answer that leaves every job marked not done by its own household, and no bill paid, calls the visit off. An answer that a job was done never does.
@@ -54,13 +59,13 @@ The proofs are about what the server replies and saves, in calls that don't pani
 - It's only tested that a proposal is for a different time in the coming year, that a held time can't be offered, and that every offer of the old time goes.
 
 **Proved** of the order of a round, in src/visit.stet, rounds.stet and visit_rules.stet:
-- The round that's sent with a visit has each of its households exactly once, and nobody else. Those that the helper put in order come first, in that order, and then the rest as they joined. The helper's bills are sent in the same order. That no household is saved on a visit twice is checked on every change.
+- A visit's round has each of its households exactly once, and nobody else. Those that the helper put in order come first, in that order, and then the rest as they joined. The helper's bills are sent in the same order. That no household is saved on a visit twice is checked on every change.
 - The "Around" time on a bill is the visit's start plus the minutes of the households ahead. No two households' minutes overlap, and all lie within the visit.
 - Only the visit's helper sets or changes a household's turn, and only before the start. A household that joins goes last, and adding a job, leaving or moving keeps the others' turns.
 - An order is saved only if it has each household once and no other, and those are the households that the helper's request says they were shown. It changes nothing else on the visit, so the time, the bills and the answers to a proposal stay.
 - It's only tested that the page draws the round in that order, and that just those whose time changes are told.
 
-**Proved** of addresses, in src/privacy.stet: a household's saved number, phone and directions are read only through three calls. Those make no difference to what the three reply or refuse, unless the caller lives there, or is the helper of a visit that the household is on, hasn't marked its bill paid, and asks before 30 days have passed since the visit's end. Other code may use those three, so that no call passes on or copies what they return is only tested.
+**Proved** of addresses, in src/privacy.stet: only three calls read a household's number, phone and directions: viewing the household, editing it, and viewing a visit's bills. They reveal nothing of those details except to its residents, and to the helper of a visit that it's on. The helper can see them only while its bill isn't marked paid, and until 30 days after the visit ends. It's only tested that no other call passes on or copies what those three return.
 
 **Checked on every change,** so that one which breaks them isn't saved:
 - A visit never runs over its length.
