@@ -1,9 +1,10 @@
 import calls { Edit }
-import test_tabs { css }
+import test_tabs { BrowserTab, css }
 import time
-import server/scenarios { TestClient, becomes_true }
+import server/scenarios { TestClient, becomes_true, wait }
 import ../share/money { Price }
 import ../share/terms { Minutes, Terms }
+import ./booking { book, choices_for, quoted_job }
 import ./helpers { new_helper }
 import ./households { new_resident }
 import ./jobs { post_job }
@@ -110,5 +111,66 @@ test "a job's quotes are listed cheapest first" with test_tabs {
     send_quote(new_helper("Tess"), gate, 9.00, 75, none)
     expect ann.open_tab("/jobs/{gate}").texts(css(".figure"))
       == ["$9.00 1 hr 15 min", "$30.00 20 min"]
+  })
+}
+
+data OpenForm {
+  ann: TestClient,
+  bo: TestClient,
+  sam: TestClient,
+  gate: Text,
+  tap: Text,
+  tab: BrowserTab,
+}
+
+// Sam has offered Ann March 2 for a $60 fee, and Cy March 9 for $10. He opens Bo's job, and types
+// his price and minutes.
+fn open_form() -> OpenForm {
+  (ann, bo, sam) = (new_resident("Ann"), new_resident("Bo"), new_helper("Sam"))
+  gate = quoted_job(ann, sam, "Gate", 30, tuesday(60.00))
+  next_week = tuesday(10.00).at(tuesday().starts + 24h * 7)
+  _ = quoted_job(new_resident("Cy"), sam, "Shelf", 12, next_week)
+  tap = post_job(bo, "Tap")
+  tab = sam.open_tab("/work/{tap}")
+  tab.type("Price ($)", "15.00")
+  tab.type("Minutes needed", "15")
+  OpenForm { ann, bo, sam, gate, tap, tab }
+}
+
+fn offered(tab: BrowserTab) -> List<Text> {
+  ["Arriving", "Minutes you can stay", "Call-out fee ($)"].map(label => tab.value(label))
+}
+
+test "an open form keeps its offer when the job that it came from is booked or removed"
+    with test_tabs {
+  play(() => {
+    OpenForm { ann, bo, gate, tap, tab, .. } = open_form()
+    is_booked = each(true, false)
+    if is_booked {
+      _ = book(ann, gate)
+    } else {
+      ann.send(Server.jobs.remove(gate, Seen.of(JobDetails { title: "Gate" })))
+    }
+
+    wait(5s)
+    expect offered(tab) == ["2027-03-02T10:00", "120", "60.00"]
+    tab.click("Send quote")
+    [choice] = choices_for(bo, tap) else panic("Bo should have one choice")
+    expect choice.deal.terms == tuesday(60.00)
+    expect (choice.way, choice.deal.price + choice.share)
+      == if is_booked { (:joining, 45.00) } else { (:starting, 75.00) }
+  })
+}
+
+test "a form whose offer now clashes with a visit is refused, and stays as it was" with test_tabs {
+  play(() => {
+    OpenForm { ann, bo, gate, tap, tab, .. } = open_form()
+    tab.type("Minutes you can stay", "180")
+    _ = book(ann, gate)
+    wait(5s)
+    tab.click("Send quote")
+    expect tab.is_visible("You already have a visit at that time.")
+    expect offered(tab) == ["2027-03-02T10:00", "180", "60.00"]
+    expect bo.send(Server.answers.on_job(tap)).is_empty()
   })
 }
