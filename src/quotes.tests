@@ -2,7 +2,7 @@ import calls { Edit }
 import test_tabs { BrowserTab, css }
 import time
 import server/scenarios { TestClient, becomes_true, wait }
-import ../share/money { Price }
+import ../share/money { Price, Usd }
 import ../share/terms { Minutes, Terms }
 import ./booking { book, choices_for, quoted_job }
 import ./helpers { new_helper }
@@ -11,6 +11,8 @@ import ./jobs { post_job }
 import ./main { play }
 import ./board
 import ./answers
+import ./canceling
+import ./proposals { thursday }
 
 with scenarios
 
@@ -173,4 +175,113 @@ test "a form whose offer now clashes with a visit is refused, and stays as it wa
     expect offered(tab) == ["2027-03-02T10:00", "180", "60.00"]
     expect bo.send(Server.answers.on_job(tap)).is_empty()
   })
+}
+
+// Sam's form is for the tap. The gate and the shelf are a neighbor's.
+type Task = gate | shelf | tap
+type Deed = books | takes_off | edits | removes | says_yes
+type Deeds = List<(Task, Deed)> where it.size <= 5
+
+test "whatever the residents do, a form stays as the helper saw it, and is saved so or not at all" (
+  deeds: Deeds,
+  has_quoted: Bool,
+  has_proposed: Bool,
+) with test_tabs {
+  set_time_limit(5m)
+  play(() => expect_form_is_kept(deeds, has_quoted, has_proposed))
+}
+
+test "a form stays as it was when its quote is cleared, or loses its offer to a move"
+    with test_tabs {
+  deed: (Task, Deed) = each((Task.tap, Deed.edits), (Task.gate, Deed.says_yes))
+  play(() => expect_form_is_kept([deed], has_quoted: true, has_proposed: true))
+}
+
+fn expect_form_is_kept(deeds: [(Task, Deed)], has_quoted: Bool, has_proposed: Bool) {
+  (ann, bo, sam) = (new_resident("Ann"), new_resident("Bo"), new_helper("Sam"))
+  ids = [
+    quoted_job(ann, sam, "Gate", 30, tuesday(60.00)),
+    quoted_job(ann, sam, "Shelf", 12, tuesday(10.00).at(tuesday().starts + 24h * 7)),
+    post_job(bo, "Tap"),
+  ]
+
+  tap = ids[Int(Task.tap)]
+  if has_quoted {
+    first = Quote { price: 20.00, minutes: 25, note: "With a washer.", offer: tuesday(60.00) }
+    sam.send(Server.quotes.send(request_for(sam, tap), first))
+  }
+
+  if has_proposed {
+    sam.send(Server.proposals.propose(book(ann, ids[0]), thursday()))
+  }
+
+  tab = sam.open_tab("/work/{tap}")
+  if not has_quoted {
+    tab.type("Price ($)", "15.00")
+    tab.type("Minutes needed", "15")
+  }
+
+  seen = on_form(tab)
+  for (task, deed) in deeds {
+    // His form goes when its own job does.
+    if task is :tap and deed is :books | :removes { continue }
+    act(if task is :tap { bo } else { ann }, ids[Int(task)], deed) catch _ { continue }
+    wait(5s)
+    expect on_form(tab) == seen
+  }
+
+  // The first press is stopped if the job or its quote has changed.
+  earlier = request_for(sam, tap).value.quote
+  for _ in 0..2 {
+    tab.click(css("form .primary"))
+    saved = request_for(sam, tap).value.quote
+    if tab.address() == "/work" {
+      expect saved == seen
+      return
+    }
+
+    expect saved == earlier and on_form(tab) == seen
+  }
+
+  expect tab.is_visible("You already have a visit at that time.")
+}
+
+fn on_form(tab: BrowserTab) -> Quote? {
+  var quote = Quote {
+    price: try Price.of(try Usd.read(tab.value("Price ($)"))),
+    minutes: try Minutes.of(try tab.value("Minutes needed").to_int()),
+    note: tab.value("Note"),
+    offer: none,
+  }
+
+  if tab.is_checked("Offer a new visit") {
+    [starts, length, fee] = offered(tab) else never
+    quote.offer = Terms {
+      starts: try time.parse("{starts}:00Z"),
+      length: try Minutes.of(try length.to_int()),
+      fee: try Price.of(try Usd.read(fee)),
+    }
+  }
+
+  quote
+}
+
+// This fails or does nothing if it isn't the time for that deed.
+fn act(resident: TestClient, job_id: Str, deed: Deed) {
+  job = resident.send(Server.jobs.one(job_id))
+  match deed {
+    :books => if not choices_for(resident, job_id).is_empty() { _ = book(resident, job_id) }
+    :takes_off => {
+      resident.send(Server.canceling.take_off(job.appointment?.visit_id else return, job_id))
+    }
+    :edits => {
+      changed = JobDetails { ..job.details, description: "{job.details.description}More. " }
+      _ = resident.send(Server.jobs.update(job_id, Edit.of(job.details, changed)))
+    }
+    :removes => resident.send(Server.jobs.remove(job_id, Seen.of(job.details)))
+    :says_yes => {
+      visit_id = job.appointment?.visit_id else return
+      resident.send(Server.proposals.answer(visit_id, Seen.of(thursday()), :yes))
+    }
+  }
 }
