@@ -20,6 +20,7 @@ Visits:
 - A job joins only a visit on its own street, before that starts, at the price and minutes that the visit's helper quoted.
 - Nobody is charged twice for a job: it's on one visit at a time.
 - A helper is never booked in two places at once.
+- A quote is saved only as the helper saw it on pressing the button, and a form that closes as if saved was saved.
 - A job is shown as fitting a visit exactly when accepting it would work.
 - The helper says whether a job was done once the visit starts, and its household may once it's over. The first answer is final. Nobody can contest it, and staff can't correct it.
 - A visit with a job that's done, or a bill that's marked paid, is never called off.
@@ -41,6 +42,7 @@ Money:
 - A household has at most 100 jobs that are open or booked. Nothing limits the streets and empty households that one account makes, and those are never removed.
 - Changing a job clears its quotes. A helper has one quote on a job, and can't quote for their own household. Moving in withdraws any such quotes.
 - The helper offers a visit's date, length and fee with the quote, and the resident agrees to them by accepting it. If the job also fits a visit that's already coming, the resident sees both prices and chooses.
+- A quote's form opens with the helper's quote. If that offers no visit, it has the earliest one to come that they've offered for an open job on the street. Nothing that another person does changes a field after that. If the job or the saved quote changes, the next press is stopped once.
 - A household is shown the visits that its quoted jobs fit, and a visit lists the jobs on its street that fit it.
 - A quote may offer no visit, and then only lets the job join one. A visit that's offered is in the coming year, and lasts at most twelve hours.
 - Amounts are in US dollars, up to $10,000. Times are shown in the device's time zone. A date stays on one line, and so does a time of day.

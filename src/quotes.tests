@@ -177,6 +177,24 @@ test "a form whose offer now clashes with a visit is refused, and stays as it wa
   })
 }
 
+test "a form shows the helper's own change from another tab, and stops the next press"
+    with test_tabs {
+  play(() => {
+    sam = new_helper("Sam")
+    gate = quoted_job(new_resident("Ann"), sam, "Gate", 30)
+    tab = sam.open_tab("/work/{gate}")
+    tab.type("Note", "With hinges.")
+    send_quote(sam, gate, 50.00, 30, tuesday(60.00))
+    wait(5s)
+    shown = Quote { price: 50.00, minutes: 30, note: "With hinges.", offer: tuesday(60.00) }
+    expect on_form(tab) == shown
+    tab.click("Update quote")
+    expect request_for(sam, gate).value.quote == Quote { ..shown, note: "" }
+    tab.click("Update quote")
+    expect request_for(sam, gate).value.quote == shown
+  })
+}
+
 // Sam's form is for the tap. The gate and the shelf are a neighbor's.
 type Task = gate | shelf | tap
 type Deed = books | takes_off | edits | removes | says_yes

@@ -43,6 +43,19 @@ view QuoteForm(listing: Listing) {
     listing.gaps.is_empty()
   }
 
+  // The fields are filled in from these and not from the listing, which changes as residents book,
+  // edit a job or agree to a move.
+  var last_sent = listing.job.quote
+  var offer = listing.job.quote?.offer else listing.usual_offer
+
+  // Others can only take a quote or its offer away. Any other change is the helper's own, from
+  // another tab, and they should see it before they save over it.
+  task follow_own_changes {
+    restart on @quote
+
+    if @quote is some(sent) { (@last_sent, @offer) = (sent, sent.offer else @offer) }
+  }
+
   fn finish(message: Str) {
     toasts.show(message, kind: :success)
     router.return_to("/work")
@@ -57,21 +70,21 @@ view QuoteForm(listing: Listing) {
   >
     <h2>"Your quote"</h2>
     <div class="columns fields">
-      <Field label="Price ($)" name="price" inputmode="decimal" value={@quote?.price} required/>
+      <Field label="Price ($)" name="price" inputmode="decimal" value={@last_sent?.price} required/>
       <Field
         label="Minutes needed"
         name="minutes"
         inputmode="numeric"
-        value={@quote?.minutes}
+        value={@last_sent?.minutes}
         required
       />
     </div>
-    <LongField label="Note" name="note" placeholder="What the price includes" value={@quote?.note}/>
+    <LongField label="Note" name="note" placeholder="What the price includes" value={@last_sent?.note}/>
     <label>
       <input type="checkbox" role="switch" checked={edit @is_offering}/>"Offer a new visit"
     </label>
     if @is_offering {
-      <OfferFields offer={@quote?.offer else listing.usual_offer}/>
+      <OfferFields offer={@offer}/>
     } else {
       <p class="aside">
         "This job can then only join a visit that you're making to the street anyway."
