@@ -1,3 +1,9 @@
+import server/scenarios
+import ./account { joined }
+import ./households { home_details }
+import ./main { play }
+import ./our_street
+
 // What a keyboard, a phone or a paste may put between two words, and inside one.
 const gaps: List<Text> = [
   " ",
@@ -141,4 +147,61 @@ test "streets that were saved apart each keep the spellings that led to them" {
   expect in_millbrook(edit db, "n. elm street") == "millbrook, n elm street"
   expect in_millbrook(edit db, "north elm street") == "millbrook, north elm street"
   expect db.streets.size() == 2
+}
+
+fn place(name: Name, town: Name = "Millbrook") -> Place { Place { name, town } }
+
+// How many households the second finds on its street.
+fn households_found(first: Place, second: Place) -> Int {
+  (ann, bo) = (joined("Ann"), joined("Bo"))
+  ann.send(Server.households.set_up(first, home_details("Ann")))
+  bo.send(Server.households.set_up(second, home_details("Bo")))
+  bo.send(Server.our_street.overview())?.household_count else panic("Bo has set up")
+}
+
+test "neighbors who space or punctuate a name differently are on one street" with scenarios {
+  (one, other) = each(
+    (place("Elm Street", "Washington, D.C."), place("Elm Street", "Washington DC")),
+    (place("J.F.K. Blvd"), place("JFK Blvd")),
+    (place("N.W. 5th St"), place("NW 5th St")),
+    (place("O'Neil Ave"), place("O Neil Ave")),
+    (place("Mc Donald Ave"), place("McDonald Ave")),
+    (place("N. Main St"), place("North Main Street")),
+    (place("S. K Street"), place("South K Street")),
+    (place("N.W. 5th St"), place("North W 5th St")),
+    (place("W. O'Neil Ave"), place("West O Neil Ave")),
+  )
+  (first, second) = if each(false, true) { (other, one) } else { (one, other) }
+  play(() => { expect households_found(first, second) == 2 })
+}
+
+test "streets whose names are only alike stay two" with scenarios {
+  (first, second) = each(
+    (place("N Street"), place("North Street")),
+    (place("N Ash St"), place("Nash St")),
+    (place("Elm St"), place("Elm Rd")),
+    (place("NW 5th St"), place("NE 5th St")),
+    (place("Elm St", "Oak Hill"), place("Hill Elm St", "Oak")),
+  )
+  play(() => { expect households_found(first, second) == 1 })
+}
+
+test "streets that were saved apart by their spacing keep their spellings, and others are found" {
+  var db = State {}
+  for (id, name) in [
+    ("millbrook, j f k boulevard", "J.F.K. Blvd"),
+    ("millbrook, jfk boulevard", "JFK Blvd"),
+    ("millbrook, mc donald avenue", "Mc Donald Ave"),
+    ("millbrook, north o neil terrace", "N O Neil Ter"),
+    ("millbrook, north oneil terrace", "N O'Neil Ter"),
+  ] {
+    db.streets.put(id, Street { name, town: "Millbrook" })
+  }
+
+  expect in_millbrook(edit db, "J.F.K. Blvd") == "millbrook, j f k boulevard"
+  expect in_millbrook(edit db, "JFK Blvd") == "millbrook, jfk boulevard"
+  expect in_millbrook(edit db, "North O-Neil Terrace") == "millbrook, north o neil terrace"
+  expect in_millbrook(edit db, "North ONeil Terrace") == "millbrook, north oneil terrace"
+  expect in_millbrook(edit db, "McDonald Ave") == "millbrook, mc donald avenue"
+  expect db.streets.size() == 5
 }
