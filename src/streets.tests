@@ -91,6 +91,50 @@ test "a street is known by its words, however they're typed" (
 
 fn spelled_out(phrase: Phrase) -> Phrase { phrase.map(typed => Typed { ..typed, is_short: false }) }
 
+// Names that people write with and without gaps. No part of one is a short form, and the street's
+// first letter is a direction only in NW and SE.
+table Lettered | street: Str | town: Str {
+  jfk          | "JFK"       | "WashingtonDC"
+  oneil        | "ONeil"     | "LaSalle"
+  mcdonald     | "McDonald"  | "NewYorkNY"
+  northwest    | "NW"        | "NW"
+  southeast    | "SE"        | "ElPaso"
+}
+
+// Each is the gap after a letter, if there is one.
+type Cuts = [u8?; 12]
+
+fn cut_up(letters: Str, cuts: Cuts) -> Text {
+  var text = ""
+  for n in 0..letters.size {
+    text.add(letters[n..n + 1])
+    if cuts[n] is some(gap) { text.add(gaps[gap % gaps.size]) }
+  }
+
+  text
+}
+
+data Spelling { street: Lettered, town: Lettered, street_cuts: Cuts, town_cuts: Cuts, kind: Typed }
+
+fn Spelling.place(self) -> Place {
+  Place {
+    name: "{cut_up(@street.street, @street_cuts)} 5th {@kind.text()}",
+    town: cut_up(@town.town, @town_cuts),
+  }
+}
+
+test "a street is known by its letters, wherever the gaps fall" (one: Spelling, other: Spelling) {
+  for rival in [
+    Spelling { ..other, street: one.street, town: one.town, kind: one.kind },
+    Spelling { ..other, town: one.town, kind: one.kind },
+    Spelling { ..other, street: one.street, kind: one.kind },
+  ] {
+    var db = State {}
+    is_shared = find_or_add(edit db, one.place()) == find_or_add(edit db, rival.place())
+    expect is_shared == (rival.street == one.street and rival.town == one.town)
+  }
+}
+
 test "a street that was saved under an older key is still found" {
   var db = State {}
   db.streets.put("winston-salem, elm street", Street { name: "Elm St", town: "Winston-Salem" })
