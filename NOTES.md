@@ -37,8 +37,8 @@ Money:
 
 ## Other rules
 - Nobody checks that someone lives on a street, or is a real helper.
-- A street is known by its name and town, ignoring case, spacing, punctuation and the short forms St (for Street or Saint), Rd, Ave, Ln, Dr, Ct, Pl, Blvd, Ter, Cir, Pkwy and Hwy. N, S, E and W count as North, South, East and West only as the first word of a street's name that has three words or more.
-- Streets that were already saved apart stay apart, and each keeps the spellings that led to it.
+- A street is known by the letters and digits of its name and of its town, once short forms are spelled out, whatever the case, spacing and punctuation. The short forms are the whole words St (for Street or Saint), Rd, Ave, Ln, Dr, Ct, Pl, Blvd, Ter, Cir, Pkwy and Hwy. N, S, E and W count as North, South, East and West only as the first word of a street's name that has three words or more. A leading NE, NW, SE or SW counts as its two letters, set apart.
+- Streets that were already saved apart stay apart, and each keeps the spellings that led to it. A spelling that led to neither goes to the same one of them every time.
 - A household has at most 100 jobs that are open or booked. Nothing limits the streets and empty households that one account makes, and those are never removed.
 - Changing a job clears its quotes. A helper has one quote on a job, and can't quote for their own household. Moving in withdraws any such quotes.
 - The helper offers a visit's date, length and fee with the quote, and the resident agrees to them by accepting it. If the job also fits a visit that's already coming, the resident sees both prices and chooses.

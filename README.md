@@ -13,6 +13,9 @@ It starts with no settings and no data. The first two commands need Node 22.15 o
 ## Limits
 - The app can't tell who is truthful about a visit. A helper who never came can still answer first and be owed the fee, and a household can deny a job that was done.
 - Two towns of one name count as one, so the Elm Streets of two Springfields are one street.
+- Streets are matched by spelling out their short forms, and then dropping all spacing and punctuation.
+  - That still splits two spellings if a gap makes or breaks a short form: "E.B. White Rd" and "EB White Rd" (the E reads as East), "St. John Ave" and "StJohn Ave", or "D.R. Horton Way" and "DR Horton Way". It also splits "N Broadway" and "North Broadway", "NW 5th St" and "Northwest 5th St", "5th St" and "Fifth St", and names that differ by an accent.
+  - It wrongly joins streets that differ only by a gap: "Green Wood Ln" and "Greenwood Ln", "Oak Park Way" and "Oak Pkwy", "Road 1.5" and "Road 15", or "S Park" and "Spark". It also joins "E Street NW" and "East Street NW".
 
 ## How sure each rule is
 The proofs are about what the server replies and saves, in calls that don't panic. They trust Stet's store and its sign-in. Three gaps apply to the proved rules below:

@@ -24,31 +24,42 @@ pub fn place_of(db: State, street_id: Str) -> Place {
 // Returns the street's id. An earlier release may have saved it under another key, or saved two of
 // its spellings as two streets. Each of those keeps the spellings that led to it then.
 pub fn find_or_add(edit db: State, place: Place) -> Text {
-  (key, street) = (key_of(place), Street { name: place.name, town: place.town })
-  known = db.streets.all_with_key(it => it.spelling, key).to_list()
-  closest = known.first_where(((_, saved)) => saved == street)
-    else known.first_where(((_, saved)) => has_same_plain_words(saved, street))
+  key = key_of(place)
+  known = db.streets.all_with_key(it => it.spelling, key).keys()
+  closest = known.first_where(id => place_of(db, id) == place)
+    else known.first_where(id => has_same_plain_words(place_of(db, id), place))
+    else known.first_where(id => full_words(place_of(db, id)) == full_words(place))
     else known.first()
-  if closest is some((id, _)) { return id }
+  if closest is some(id) { return id }
 
-  if not db.streets.has(key) { db.streets.put(key, street) }
+  if not db.streets.has(key) {
+    db.streets.put(key, Street { name: place.name, town: place.town })
+  }
+
   key
 }
 
-// Neighbors have to land on the same street, however each of them spells it.
+// Neighbors have to land on the same street, however each of them spells it. So this is its words
+// in full, with no gaps between them.
 pub fn key_of(place: Place) -> Text {
-  town = plain_words(place.town).map(word => rarer_in_full(word))
-  var name = plain_words(place.name).map(word => rarer_in_full(word))
-  if name.size >= 3 { name[0] = direction_in_full(name[0]) }  // "N Street" is named by a letter.
-  "{town.join(" ")}, {name.join(" ")}"
+  var (name, town) = full_words(place)
+  if name.size >= 2 { name[0] = quadrant_in_full(name[0]) }
+  "{town.join("")}, {name.join("")}"
 }
 
-fn has_same_plain_words(one: Street, other: Street) -> Bool {
+// The words of its name, and of its town. Streets were once matched by these, gaps and all.
+fn full_words(place: Place) -> (List<Text>, List<Text>) {
+  var name = plain_words(place.name).map(word => rarer_in_full(word))
+  if name.size >= 3 { name[0] = direction_in_full(name[0]) }  // "N Street" is named by a letter.
+  (name, plain_words(place.town).map(word => rarer_in_full(word)))
+}
+
+fn has_same_plain_words(one: Place, other: Place) -> Bool {
   plain_words(one.name) == plain_words(other.name)
     and plain_words(one.town) == plain_words(other.town)
 }
 
-// Streets were once matched by these alone, so a new short form belongs in `key_of`.
+// Streets were first matched by these alone, so a new short form belongs in `key_of`.
 fn plain_words(text: Str) -> List<Text> {
   unmarked = unicode.split_where(text, is_inside_word).join("")
   plain =
@@ -95,6 +106,15 @@ fn direction_in_full(word: Str) -> Text {
   }
 }
 
+// These have to come out as "N.W." and the rest do, where only the first letter is a direction.
+fn quadrant_in_full(word: Str) -> Text {
+  if word is "ne" | "nw" | "se" | "sw" {
+    direction_in_full(word[..1]) + word[1..]
+  } else {
+    Text(word)
+  }
+}
+
 test "a street is the same however it's spelled, but only in the same town" {
   elm = key_of(Place { name: "Elm Street", town: "Millbrook" })
   expect key_of(Place { name: each("elm st", " ELM  St. "), town: "millbrook " }) == elm
@@ -103,4 +123,4 @@ test "a street is the same however it's spelled, but only in the same town" {
 }
 
 expect key_of(Place { name: "St Rd Ave Ln Dr Ct Pl Blvd", town: "Oakham" })
-  == "oakham, street road avenue lane drive court place boulevard"
+  == "oakham, streetroadavenuelanedrivecourtplaceboulevard"

@@ -249,3 +249,27 @@ test "streets that were saved apart by their spacing keep their spellings, and o
   expect in_millbrook(edit db, "McDonald Ave") == "millbrook, mc donald avenue"
   expect db.streets.size() == 5
 }
+
+test "what README.md says is still split, or wrongly joined" {
+  for (one, other) in [
+    ("E.B. White Rd", "EB White Rd"),
+    ("St. John Ave", "StJohn Ave"),
+    ("D.R. Horton Way", "DR Horton Way"),
+    ("N Broadway", "North Broadway"),
+    ("NW 5th St", "Northwest 5th St"),
+    ("5th St", "Fifth St"),
+    ("Église St", "Eglise St"),
+  ] {
+    expect key_of(place(one)) != key_of(place(other))
+  }
+
+  for (one, other) in [
+    ("Green Wood Ln", "Greenwood Ln"),
+    ("Oak Park Way", "Oak Pkwy"),
+    ("Road 1.5", "Road 15"),
+    ("S Park", "Spark"),
+    ("E Street NW", "East Street NW"),
+  ] {
+    expect key_of(place(one)) == key_of(place(other))
+  }
+}
