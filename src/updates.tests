@@ -1,15 +1,21 @@
+import calls { Edit }
 import test_tabs { css }
 import server/saved_state
-import server/scenarios { TestClient, checkpoint, last_as_reply, wait }
+import server/scenarios {
+  Checkpoint, TestClient, anonymous, as_user, checkpoint, last_as_reply, wait,
+}
+import ../share/job_details { JobDetails }
 import ../share/terms { Terms }
+import ./account { mailed_code }
 import ./booking { book, quoted_job }
 import ./canceling { calling_off }
-import ./helpers { new_helper }
+import ./helpers { Profile, new_helper }
 import ./households { new_resident }
 import ./housemates { new_housemate }
+import ./jobs { post_job }
 import ./main { play }
 import ./proposals { RainyDay, rainy_day, thursday }
-import ./quotes { send_quote, tuesday }
+import ./quotes { request_for, send_quote, tuesday }
 import ./rounds { elm_street, set_round, times }
 import ./state { Topic }
 
@@ -68,6 +74,46 @@ test "the bell counts what's new until it's read, and a changed quote counts onc
     tab.click("Updates, 3 new")
     tab.click("Sam sent a quote for “Tap”. It fits a visit that's already coming to your street.")
     expect tab.address() == "/jobs/{tap}" and tab.is_visible("Updates, 0 new")
+  })
+}
+
+fn another_sam() -> TestClient {
+  since = checkpoint()
+  _ = anonymous().post_call(Server.account.join("Sam", "sam2@example.com", "a-password", none))
+  code = mailed_code("sam2", since)
+  joining = Server.account.join("Sam", "sam2@example.com", "a-password", code)
+  sam = as_user("sam2").with_login(anonymous().post_call(joining))
+  sam.send(Server.helpers.start(Profile { about: "", phone: "" }))
+  sam
+}
+
+// How many updates Ann has, and how many emails she has had.
+fn told(ann: TestClient, since: Checkpoint) -> (Int, Int) {
+  wait(1m)
+  (ann.send(Server.updates.list()).size, since.outgoing_calls("MAIL Ann@example.com").size)
+}
+
+test "each helper's first quote on a job as it now reads is told, though nothing has been read" {
+  play(() => {
+    (ann, sam, other_sam) = (new_resident("Ann"), new_helper("Sam"), another_sam())
+    (gate, since) = (post_job(ann, "Gate"), checkpoint())
+    send_quote(sam, gate, 30.00, 30)
+    expect told(ann, since) == (1, 1)
+    send_quote(sam, gate, 35.00, 30)
+    expect told(ann, since) == (1, 1)
+
+    rotten = JobDetails { title: "Gate", description: "The post is rotten too." }
+    _ = ann.send(Server.jobs.update(gate, Edit.of(JobDetails { title: "Gate" }, rotten)))
+    wait(3h)
+    send_quote(sam, gate, 80.00, 30)
+    expect told(ann, since) == (2, 2)
+    send_quote(sam, gate, 75.00, 30)
+    sam.send(Server.quotes.withdraw(request_for(sam, gate)))
+    send_quote(sam, gate, 75.00, 30)
+    expect told(ann, since) == (2, 2)
+
+    send_quote(other_sam, gate, 10.00, 30)
+    expect told(ann, since) == (3, 3)
   })
 }
 
