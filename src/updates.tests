@@ -1,4 +1,4 @@
-import calls { Edit }
+import calls { Edit, Seen }
 import test_tabs { css }
 import server/saved_state
 import server/scenarios {
@@ -8,16 +8,18 @@ import ../share/job_details { JobDetails }
 import ../share/terms { Terms }
 import ./account { mailed_code }
 import ./booking { book, quoted_job }
-import ./canceling { calling_off }
+import ./canceling { calling_off, retire_helper }
 import ./helpers { Profile, new_helper }
 import ./households { new_resident }
 import ./housemates { new_housemate }
 import ./jobs { post_job }
 import ./main { play }
 import ./proposals { RainyDay, rainy_day, thursday }
-import ./quotes { request_for, send_quote, tuesday }
+import ./quotes { Request, request_for, send_quote, tuesday }
 import ./rounds { elm_street, set_round, times }
-import ./state { Topic }
+import ./roles { Role }
+import ./rules { sample }
+import ./state { Quote, Topic }
 
 with scenarios
 
@@ -115,6 +117,94 @@ test "each helper's first quote on a job as it now reads is told, though nothing
     send_quote(other_sam, gate, 10.00, 30)
     expect told(ann, since) == (3, 3)
   })
+}
+
+// Both helpers are named Sam, and both of the household's jobs are called "Gate".
+type Sam = first_sam | second_sam
+type Gate = front | back
+type Resident = ann | al
+
+type Step =
+  | quote(Sam, Gate)
+  | withdraw(Sam, Gate)
+  | disable(Sam)
+  | save(Gate, is_changed: Bool)
+  | read(Resident)
+
+test "a first quote is always told, and a later one only if the job has no unread quote" (
+  batches: List<List<Step>>,
+) {
+  var db = sample(), now = Clock.now()
+  db.residents.put("al", "ann-home")
+  for gate in Gate.all { db.jobs.put(gate.name, db.jobs.get("ann-job") else never) }
+  for sam in Sam.all {
+    db.helpers.put(sam.name, db.helpers.get("sam") else never)
+    db.names.put(sam.name, "Sam")
+  }
+
+  var quoted = List<(Sam, Gate)>(), unread = List<(Resident, Gate)>()
+  for step in batches.flat_map(batch => batch) {
+    now += 1ms
+    take_step(edit db, now, step)
+    var due = List<Resident>()
+    match step {
+      :quote(sam, gate) => {
+        due = Resident.all.filter(who => not quoted.has((sam, gate)) or not unread.has((who, gate)))
+        quoted.push((sam, gate))
+        unread.append(due.map(who => (who, gate)))
+      }
+      :save(gate, true) => quoted.retain(it => it.1 != gate)
+      :read(who) => unread.retain(it => it.0 != who)
+      else => {}
+    }
+
+    for who in Resident.all {
+      fresh = db.updates.all().under(who.name).values().count(update => update.at == now)
+      expect fresh == due.count(it => it == who)
+    }
+  }
+}
+
+fn take_step(edit db: State, now: Moment, step: Step) {
+  before = copy db
+  var tx = match step {
+    :quote(sam, _) | :withdraw(sam, _) => saved_state.fake_tx(sam.name, now)
+    :disable(_) => saved_state.fake_tx("clerk", now, Role.staff.rank())
+    :save(_, _) => saved_state.fake_tx("ann", now)
+    :read(who) => saved_state.fake_tx(who.name, now)
+  }
+
+  match step {
+    :quote(sam, gate) => {
+      quote = Quote { price: 30.00, minutes: 30, offer: none }
+      quotes.send(edit db, edit tx, as_seen(before, sam, gate), quote)
+    }
+    :withdraw(sam, gate) => quotes.withdraw(edit db, edit tx, as_seen(before, sam, gate))
+    :disable(sam) => retire_helper(edit db, edit tx, sam.name)
+    :save(gate, is_changed) => {
+      was = copy (before.jobs.get(gate.name) else never).details
+      details = if is_changed {
+        JobDetails { ..was, description: "As of {now}." }
+      } else {
+        copy was
+      }
+
+      _ = jobs.update(edit db, edit tx, gate.name, Edit.of(was, details))
+    }
+    :read(who) => {
+      (newest_id, _) = access.own_updates(before, who.name).last() else return
+      mark_read(edit db, edit tx, newest_id)
+    }
+  }
+
+  saved_state.run_rules(before, db, edit tx)
+  expect tx.broken_rule.map(rule => "{rule}") == none
+}
+
+fn as_seen(db: State, sam: Sam, gate: Gate) -> Seen<Request> {
+  job = db.jobs.get(gate.name) else never
+  quote = db.quotes.get((gate.name, sam.name))
+  Seen.of(Request { job_id: gate.name, details: job.details, quote })
 }
 
 test "an update is mailed with a link, unless that has been turned off" with test_tabs {
