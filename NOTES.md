@@ -20,6 +20,7 @@ Visits:
 - A job joins only a visit on its own street, before that starts, at the price and minutes that the visit's helper quoted.
 - Nobody is charged twice for a job: it's on one visit at a time.
 - A helper is never booked in two places at once.
+- A household is told of each helper's first quote on a job as it now reads, whatever is unread.
 - A quote is saved only as the helper saw it on pressing the button, and a form that closes as if saved was saved.
 - A job is shown as fitting a visit exactly when accepting it would work.
 - The helper says whether a job was done once the visit starts, and its household may once it's over. The first answer is final. Nobody can contest it, and staff can't correct it.
@@ -71,7 +72,7 @@ Money:
 - A visit's households get an update when a time is proposed or withdrawn, and when it moves, with them or without. The helper gets one for each answer, and another if that moves it. A household that stays behind isn't told that its jobs fit. Nobody is told when a proposal runs out.
 - An update on a proposal replaces that person's unread one on a proposal for the same visit. For the helper, that goes household by household. An update on a move replaces none, and is never replaced.
 - A household gets an update, which doesn't name the time, when its "Around" time changes by a new order or by a neighbor's job coming or going. A move gives none, even if households ahead of it stay behind.
-- An update on a household's share replaces that person's unread one on their share of the same visit, and one on its time does the same for their time. A changed quote isn't told again while the same update is unread, unless they've since been told that a visit is called off, or has moved without them.
+- An update on a household's share replaces that person's unread one on their share of the same visit, and one on its time does the same for their time. A quote that's changed, or withdrawn and sent again, isn't told while an update with the same words is unread, unless they've since been told that a visit is called off, or has moved without them. If it was withdrawn before the app kept a record of that, the next one counts as a first quote.
 - An update is mailed too, unless it has been read or replaced, or they've turned mail off. A person is mailed at most 20 in any hour, counted as they're sent. One that's repeated because its sending was cut short counts once. The rest are never mailed, and the email that reaches the limit says so.
 - Account mail, and telling a household that its visit is called off or has moved, neither count toward that limit nor are held back by it. Telling the helper does count.
 - Disabling a helper's account withdraws their quotes, and calls off their visits that haven't started.

@@ -73,7 +73,7 @@ pub fn retire_helper(edit db: State, edit tx: Tx, helper_id: Str) {
   for key in db.quotes.all_with_key(it => it.helper, helper_id).keys() {
     invariant rules.only_removes_quotes(start, db)
 
-    db.quotes.remove(key)
+    quotes.take_back(edit db, tx.now, key)
   }
 
   for id in db.visits.all_with_key(it => it.helper, helper_id).keys() {
@@ -228,7 +228,8 @@ spec fn only_removes_jobs(start: State, db: State, household_id: Str) -> Bool {
     db.jobs.row(id) == start.jobs.row(id)
       or (db.jobs.row(id) is none
         and start.jobs.row(id)?.household_id == household_id
-        and db.quotes.count_in(:under(id)) == 0)
+        and db.quotes.count_in(:under(id)) == 0
+        and db.withdrawn.count_in(:under(id)) == 0)
   }
 }
 

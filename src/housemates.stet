@@ -41,7 +41,7 @@ export mutation move_in(edit db: State, edit tx: Tx, code: Text) {
   if found is some((household_id, invitation)) and tx.now < invitation.expires {
     db.invitations.remove(household_id)
     db.residents.insert(tx.user_id, household_id)
-    quotes.withdraw_for_home(edit db, tx.user_id, household_id)
+    quotes.withdraw_for_home(edit db, tx.now, tx.user_id, household_id)
   } else {
     fail calls.invalid("That code is wrong, used or expired. Ask for a new one.", field: "code")
   }

@@ -5,7 +5,14 @@ import ./households
 import ./state { Job, Quote, State, Subject, Topic }
 import ./visit { Visit, YesOrNo }
 
-pub data News { user_id: Text, text: Text, subject: Subject, topic: Topic = :other }
+// `is_revision` marks a quote from a helper who had already quoted for the job as it now reads.
+pub data News {
+  user_id: Text,
+  text: Text,
+  subject: Subject,
+  topic: Topic = :other,
+  is_revision: Bool = false,
+}
 
 pub fn of_quote(
   db: State,
@@ -14,13 +21,14 @@ pub fn of_quote(
   job: Job,
   helper_id: Str,
   quote: Quote,
+  is_revision: Bool,
 ) -> List<News> {
   var text = "{account.name_of(db, helper_id)} sent a quote for “{job.details.title}”."
   if choices.for_quote(db, now, job_id, job, helper_id, quote).any(it => it.way is not :starting) {
     text.add(" It fits a visit that's already coming to your street.")
   }
 
-  to_household(db, job.household_id, text, :job(job_id))
+  to_household(db, job.household_id, text, :job(job_id)).map(news => News { ..news, is_revision })
 }
 
 // Call this once the visit and its jobs are saved. `was` is the visit before one job came or went.

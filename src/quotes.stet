@@ -31,15 +31,23 @@ export mutation send(edit db: State, edit tx: Tx, seen: Seen<Request>, quote: Qu
     }
   }
 
-  db.quotes.put((seen.value.job_id, tx.user_id), quote)
-  told = news.of_quote(db, tx.now, seen.value.job_id, job, tx.user_id, quote)
+  key: (Text, Text) = (seen.value.job_id, tx.user_id)
+  is_revision = db.quotes.has(key) or db.withdrawn.has(key)
+  db.quotes.put(key, quote)
+  told = news.of_quote(db, tx.now, seen.value.job_id, job, tx.user_id, quote, is_revision)
   updates.deliver(edit db, edit tx, told)
 }
 
 // allow(mass-assignment): the quote that was seen is only compared.
 export mutation withdraw(edit db: State, edit tx: Tx, seen: Seen<Request>) {
   _ = job_as_seen(db, tx.user_id, seen)
-  db.quotes.remove((seen.value.job_id, tx.user_id))
+  take_back(edit db, tx.now, (seen.value.job_id, tx.user_id))
+}
+
+// The helper's next quote for the job then doesn't count as their first.
+pub fn take_back(edit db: State, now: Moment, key: (Text, Text)) {
+  if db.quotes.has(key) { db.withdrawn.put(key, now) }
+  db.quotes.remove(key)
 }
 
 fn job_as_seen(db: State, helper_id: Str, seen: Seen<Request>) -> Job {
@@ -77,10 +85,13 @@ pub fn why_not_free(
 }
 
 // A quote is for the job as it was described, so it goes when that's changed or removed.
-pub fn clear(edit db: State, job_id: Str) { _ = db.quotes.remove_range(:under(job_id)) }
+pub fn clear(edit db: State, job_id: Str) {
+  _ = db.quotes.remove_range(:under(job_id))
+  _ = db.withdrawn.remove_range(:under(job_id))
+}
 
 // A helper can't quote for their own household, so those quotes go when they move in.
-pub fn withdraw_for_home(edit db: State, helper_id: Str, household_id: Str) {
+pub fn withdraw_for_home(edit db: State, now: Moment, helper_id: Str, household_id: Str) {
   claim every key: (Text, Text) {
     is_for_home = key.1 == helper_id and db.jobs.row(key.0)?.household_id == household_id
     db.quotes.row(key) == if is_for_home { none } else { (old db).quotes.row(key) }
@@ -96,6 +107,6 @@ pub fn withdraw_for_home(edit db: State, helper_id: Str, household_id: Str) {
         == if keys[..done].has(other) { none } else { (old db).quotes.row(other) }
     }
 
-    db.quotes.remove(key)
+    take_back(edit db, now, key)
   }
 }

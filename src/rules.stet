@@ -107,13 +107,15 @@ pub fn jobs_are_few(before: State, after: State) -> Bool {
   )
 }
 
-// A helper is never held to a price for a job that they didn't see. Staff take a disabled
-// household's job off its visit and remove it in one change.
+// A helper is never held to a price for a job that they didn't see, and their next quote for it
+// counts as their first. Staff take a disabled household's job off its visit and remove it in one
+// change.
 pub fn quotes_match_jobs(before: State, after: State, tx: Tx) -> Bool {
   after.jobs.all_changes(before.jobs, (id, was, now) => {
     job = was else return true
     if now?.details == job.details { return true }
     after.quotes.count_under(id) == 0
+      and after.withdrawn.count_under(id) == 0
       and (job.visit_id is none or (now is none and may_retire(before, tx, job.household_id)))
   })
 }

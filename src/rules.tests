@@ -4,6 +4,7 @@
 import server/private_rows { Private }
 import ../share/job_details { JobDetails }
 import ../share/words { Title }
+import ./quotes
 import ./state { Doorstep, Helper, Household, Invitation, Job, Profile, Street, database }
 import ./visit_rules { booked_sample }
 
@@ -147,6 +148,11 @@ test "a job changes only while it's open, and loses its quotes" {
 
   expect not is_allowed_once_quoted("ann", db => db.jobs.put("ann-job", edited))
   expect not is_allowed_once_quoted("ann", db => db.jobs.remove("ann-job"))
+
+  expect not is_allowed_once_quoted("ann", db => {
+    db.jobs.put("ann-job", edited)
+    quotes.take_back(edit db, Moment.epoch(), ("ann-job", "sam"))
+  })
 
   once_booked = broken_rule(booked_sample(), saved_state.fake_tx("ann", Moment.epoch()), db => {
     db.jobs.put("ann-job", Job { ..edited, visit_id: "first" })

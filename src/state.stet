@@ -36,6 +36,9 @@ pub type State {
 
   // The key is the job's id and the helper's.
   pub quotes: store.Table<(Text, Text), Quote, store.InMemory, QuoteIndexes> = store.Table(),
+
+  // When a quote for the job as it now reads was last withdrawn, under the same key.
+  pub withdrawn: store.Table<(Text, Text), Moment> = store.Table(),
   pub visits: store.Table<Text, Visit, store.InMemory, VisitIndexes> = store.Table(),
   pub updates: store.Table<(Text, Text), Update> = store.Table(),  // by user id, and then id
 

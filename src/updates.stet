@@ -75,7 +75,7 @@ fn drop_unread(edit db: State, news: News) {
 // A helper who keeps adjusting their quotes shouldn't flood a household. But once its visit is
 // called off, it's waiting for a new one.
 fn repeats_unread(db: State, news: News) -> Bool {
-  if news.subject is not :job(_) { return false }
+  if not news.is_revision { return false }
 
   kept = db.updates.all().under(news.user_id).values()
   since = kept.find_last_where(update => update.topic == :called_off) else 0

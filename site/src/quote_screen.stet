@@ -79,7 +79,12 @@ view QuoteForm(listing: Listing) {
         required
       />
     </div>
-    <LongField label="Note" name="note" placeholder="What the price includes" value={@last_sent?.note}/>
+    <LongField
+      label="Note"
+      name="note"
+      placeholder="What the price includes"
+      value={@last_sent?.note}
+    />
     <label>
       <input type="checkbox" role="switch" checked={edit @is_offering}/>"Offer a new visit"
     </label>
