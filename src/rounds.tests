@@ -199,7 +199,13 @@ fn move_cy_first_by_keys(tab: BrowserTab) {
   for key in ["space", "up", "up", "space"] { tab.press(key) }
 }
 
-fn listed(tab: BrowserTab) -> Text { tab.texts(css(".turn strong")).join(", ") }
+// From top to bottom, once the rows have stopped sliding. During a move, that's not the markup's
+// order.
+fn listed(tab: BrowserTab) -> Text {
+  wait(1s)
+  names = tab.texts(css(".turn strong"))
+  names.sorted_by(name => tab.bounding_box(css(".turn strong", text: name)).y).join(", ")
+}
 
 test "a helper chooses an order by keyboard, and nothing changes until they save" with test_tabs {
   play(() => {
@@ -218,6 +224,18 @@ test "a helper chooses an order by keyboard, and nothing changes until they save
     expect tab.texts(css(".bill h2")) == ["Cy's house", "Ann's house", "Bo's house"]
     tab.click("Change the order")
     expect listed(tab) == "Cy's house, Ann's house, Bo's house"
+  })
+}
+
+test "the order on the screen is saved, even if a household hasn't been put down" with test_tabs {
+  play(() => {
+    day = elm_street()
+    tab = choosing(day)
+    tab.click(css(".turns li:nth-child(3) button"))
+    for key in ["up", "up"] { tab.press(key) }
+    expect listed(tab) == "Cy's house, Ann's house, Bo's house"
+    if each(false, true) { tab.tap("Save the order") } else { tab.click("Save the order") }
+    expect tab.count(css("dialog")) == 0 and times(day) == "Cy 10:00, Ann 10:12, Bo 10:42"
   })
 }
 
