@@ -239,6 +239,69 @@ test "the order on the screen is saved, even if a household hasn't been put down
   })
 }
 
+type Row = Int where 1 <= it <= 3
+type Arrow = up | down
+
+// `lift` presses a row's handle, and then some arrow keys.
+type Gesture =
+  | lift(Row, Hand, arrows: [Arrow; 2])
+  | arrow(Arrow)
+  | put_down
+  | leave_list
+  | choose_place(Row, is_touch: Bool)
+  | drag(from: Row, to: Row)
+
+type Hand = mouse | finger | keyboard
+type Gestures = List<Gesture> where 1 <= it.size <= 4
+
+fn press_with(tab: BrowserTab, hand: Hand, target: Str) {
+  match hand {
+    :mouse => tab.click(target)
+    :finger => tab.tap(target)
+    :keyboard => tab.press_in(target, "enter")
+  }
+}
+
+fn make(tab: BrowserTab, gesture: Gesture) {
+  match gesture {
+    :lift(row, hand, arrows) => {
+      press_with(tab, hand, css(".turns li:nth-child({row}) button"))
+      for arrow in arrows { tab.press(arrow.name) }
+    }
+    :arrow(arrow) => tab.press(arrow.name)
+    :put_down => if tab.count(css(".turns :focus")) > 0 { tab.press("space") }
+    :leave_list => tab.press("tab")
+    :choose_place(row, is_touch) => {
+      press_with(
+        tab,
+        if is_touch { :finger } else { :mouse },
+        css(".turns li:nth-child({row}) strong"),
+      )
+    }
+    :drag(from, to) =>
+      tab.drag(css(".turns li:nth-child({from})"), css(".turns li:nth-child({to})"))
+  }
+
+  wait(1s)
+}
+
+test "however a helper moves the households, the order that they see on saving is the round" (
+  gestures: Gestures,
+  hand: Hand,
+) with test_tabs {
+  set_time_limit(10m)
+  play(() => {
+    day = elm_street()
+    tab = choosing(day)
+    for gesture in gestures { make(tab, gesture) }
+    if hand is :keyboard { tab.focus("Save the order") }
+    seen = listed(tab)
+    press_with(tab, hand, "Save the order")
+    cards = day.sam.send(Server.bills.on_visit(day.visit_id))
+    expect tab.count(css("dialog")) == 0 and cards.map(bill => bill.household).join(", ") == seen
+  })
+}
+
 test "Escape puts back a household that's being moved, and keeps the rest of the order"
     with test_tabs {
   play(() => {
