@@ -21,7 +21,7 @@ Visits:
 - Nobody is charged twice for a job: it's on one visit at a time.
 - A helper is never booked in two places at once.
 - A household is told of each helper's first quote on a job as it now reads, whatever is unread.
-- A quote is saved only as the helper saw it on pressing the button, and a form that closes as if saved was saved.
+- A quote or an order is saved only as the helper saw it on pressing the button, and a form that closes as if saved was saved.
 - A job is shown as fitting a visit exactly when accepting it would work.
 - The helper says whether a job was done once the visit starts, and its household may once it's over. The first answer is final. Nobody can contest it, and staff can't correct it.
 - A visit with a job that's done, or a bill that's marked paid, is never called off.
@@ -51,7 +51,7 @@ Money:
 - A household may leave a visit until it starts, even if that leaves one neighbor with the whole fee. The page warns of that before anyone joins.
 - A household keeps its place on a visit while it has any job there. The visit is off when the last one leaves.
 - A round is in the order of joining until its helper sets another, which nobody has to agree to and which clears no answer to a proposal. A household that joins or rejoins goes last, and one that adds a job keeps its turn. When households leave, or the visit moves, the rest keep their order.
-- A new order takes effect when the helper saves it, and not at each drag. It's refused if the households, or the order in which they joined, have changed since the helper was shown them. A change to their jobs, or to the round in another tab, doesn't refuse it.
+- A new order takes effect when the helper saves it, and not at each drag. A household that's still being moved is saved where it's shown. Escape, Tab or a click elsewhere puts it back. An order is refused if the households, or the order in which they joined, have changed since the helper was shown them. A change to their jobs, or to the round in another tab, doesn't refuse it.
 - The "Around" times, the helper's cards, the bar and the list of minutes follow the round. The houses with their shares, and the answers to a proposal, stay in the order of joining. A household has the same color in the bar as its house.
 - A helper may call a visit off until a job is done or a bill is paid. Its jobs reopen with their quotes, less the helper's offers of that time.
 - Until a visit starts, its helper may propose a different start in the coming year. That may overlap the visit's own time or an offer, but no other visit or proposal of theirs.

@@ -231,15 +231,73 @@ test "the order on the screen is saved, even if a household hasn't been put down
   play(() => {
     day = elm_street()
     tab = choosing(day)
-    tab.click(css(".turns li:nth-child(3) button"))
+    tab.click("Move Cy's house")
     for key in ["up", "up"] { tab.press(key) }
     expect listed(tab) == "Cy's house, Ann's house, Bo's house"
-    if each(false, true) { tab.tap("Save the order") } else { tab.click("Save the order") }
+    press_with(tab, each(Hand.mouse, Hand.finger, Hand.keyboard), "Save the order")
     expect tab.count(css("dialog")) == 0 and times(day) == "Cy 10:00, Ann 10:12, Bo 10:42"
   })
 }
 
-type Row = Int where 1 <= it <= 3
+test "doing just what the dialog says gives the round, by keyboard, mouse or finger"
+    with test_tabs {
+  play(() => {
+    day = elm_street()
+    tab = choosing(day)
+    (cys_handle, first_row) = ("Move Cy's house", css(".turn strong", text: "Ann's house"))
+    expect tab.has_text(css("dialog"), "press Space, use the arrow keys, and press Space again")
+    match each(Hand.keyboard, Hand.mouse, Hand.finger) {
+      :keyboard => {
+        tab_to(tab, cys_handle)
+        for key in ["space", "up", "up", "space"] { tab.press(key) }
+        tab_to(tab, "Save the order")
+        tab.press("enter")
+      }
+      :mouse => {
+        if each(false, true) {
+          tab.drag(cys_handle, first_row)
+        } else {
+          for target in [cys_handle, first_row] { tab.click(target) }
+        }
+
+        tab.click("Save the order")
+      }
+      :finger => {
+        tab.finger_down(cys_handle, 10.0, 10.0)
+        for y in [60.0, 5.0] { tab.finger_move(css(".turns"), 10.0, y) }
+        tab.finger_up()
+        tab.tap("Save the order")
+      }
+    }
+
+    expect times(day) == "Cy 10:00, Ann 10:12, Bo 10:42"
+  })
+}
+
+fn tab_to(tab: BrowserTab, target: Str) {
+  for _ in 0..5 {
+    if not tab.is_focused(target) { tab.press("tab") }
+  }
+}
+
+test "Cancel saves nothing, even during a move" with test_tabs {
+  play(() => {
+    day = elm_street()
+    tab = choosing(day)
+    make(tab, :lift(:cy, :mouse, [:up, :up]))
+    tab.click("Cancel")
+    expect tab.count(css("dialog")) == 0 and times(day) == as_joined
+  })
+}
+
+// A move adds a row for its gap, so rows are found by name.
+table Row | label: Str {
+  ann     | "Ann's house"
+  bo      | "Bo's house"
+  cy      | "Cy's house"
+}
+
+type Position = Int where 1 <= it <= 3
 type Arrow = up | down
 
 // `lift` presses a row's handle, and then some arrow keys.
@@ -249,7 +307,7 @@ type Gesture =
   | put_down
   | leave_list
   | choose_place(Row, is_touch: Bool)
-  | drag(from: Row, to: Row)
+  | drag(from: Position, to: Position)
 
 type Hand = mouse | finger | keyboard
 type Gestures = List<Gesture> where 1 <= it.size <= 4
@@ -265,21 +323,21 @@ fn press_with(tab: BrowserTab, hand: Hand, target: Str) {
 fn make(tab: BrowserTab, gesture: Gesture) {
   match gesture {
     :lift(row, hand, arrows) => {
-      press_with(tab, hand, css(".turns li:nth-child({row}) button"))
+      press_with(tab, hand, "Move {row.label}")
       for arrow in arrows { tab.press(arrow.name) }
     }
     :arrow(arrow) => tab.press(arrow.name)
     :put_down => if tab.count(css(".turns :focus")) > 0 { tab.press("space") }
     :leave_list => tab.press("tab")
-    :choose_place(row, is_touch) => {
-      press_with(
-        tab,
-        if is_touch { :finger } else { :mouse },
-        css(".turns li:nth-child({row}) strong"),
-      )
+    :choose_place(row, is_touch) =>
+      press_with(tab, if is_touch { :finger } else { :mouse }, css(".turn strong", text: row.label))
+    :drag(from, to) => {
+      height = tab.bounding_box(css(".turns")).height / 3.0
+      tab.point_at(css(".turns"), 100.0, height * (F64(from) - 0.5))
+      tab.pointer_down()
+      tab.point_at(css(".turns"), 110.0, height * (F64(to) - 0.5))
+      tab.pointer_up()
     }
-    :drag(from, to) =>
-      tab.drag(css(".turns li:nth-child({from})"), css(".turns li:nth-child({to})"))
   }
 
   wait(1s)
@@ -289,12 +347,11 @@ test "however a helper moves the households, the order that they see on saving i
   gestures: Gestures,
   hand: Hand,
 ) with test_tabs {
-  set_time_limit(10m)
+  set_time_limit(2m)
   play(() => {
     day = elm_street()
     tab = choosing(day)
     for gesture in gestures { make(tab, gesture) }
-    if hand is :keyboard { tab.focus("Save the order") }
     seen = listed(tab)
     press_with(tab, hand, "Save the order")
     cards = day.sam.send(Server.bills.on_visit(day.visit_id))

@@ -1,6 +1,6 @@
 // Where a helper chooses the order of a visit's round.
 import calls
-import extra/sortable { Sortable }
+import extra/sortable
 import widgets/dialog
 import ../../src/bills { Bill }
 import ../../src/canceling { Roster }
@@ -29,10 +29,22 @@ view OrderDialog(visit: SharedVisit, all_bills: List<Bill>, on.close) {
     .sorted_by(sharer => @chosen.find(sharer.household_id) else @chosen.size)
   live order = @rows.map(sharer => sharer.household_id)
   live decision = calls.deciding_on(roster_of(visit))
+  live board = sortable.board(
+    [@rows],
+    sharer => sharer.household_id,
+    sharer => sharer.name,
+    on.move: move(value),
+  )
 
   fn move(change: sortable.Move<Text>) {
     @chosen = @order
     change.apply(edit @chosen, id => copy id)
+  }
+
+  // A household that hasn't been put down is already shown in its new place. The board puts it back
+  // at a click elsewhere, before the button hears of that, so this has to run sooner.
+  fn finish_move() {
+    if @board.planned is some(change) { move(change) }
   }
 
   <dialog.Dialog aria-label="Change the order" on.close={on.close()}>
@@ -44,22 +56,18 @@ view OrderDialog(visit: SharedVisit, all_bills: List<Bill>, on.close) {
     >
       <h2>"Change the order"</h2>
       <p>
-        "Drag a household, or press its handle and then tap its new place or use the arrow keys. "
-        "Those whose time changes are told."
+        "Drag a household by its handle, or press the handle and then click or tap its new place. "
+        "By keyboard, Tab to the handle, press Space, use the arrow keys, and press Space again. "
+        "Then press “Save the order”. Those whose time changes are told."
       </p>
-      <Sortable
-        class="turns"
-        items={@rows}
-        id={sharer => sharer.household_id}
-        name={sharer => sharer.name}
-        label="Order of the round"
-        on.move={move(value)}
-      >
+      <sortable.Column class="turns" board={@board} index={0} label="Order of the round">
         view row(sharer) { <Turn sharer={sharer} all_bills={all_bills}/> }
-      </Sortable>
+      </sortable.Column>
       <footer>
         <button type="button" on.click={on.close()}>"Cancel"</button>
-        <button class="primary">"Save the order"</button>
+        <button class="primary" on.pointerdown={finish_move()} on.focus={finish_move()}>
+          "Save the order"
+        </button>
       </footer>
     </form>
   </dialog.Dialog>
