@@ -1,8 +1,9 @@
 import test_tabs { css }
 import server/scenarios { wait }
+import ./account { joined }
 import ./booking { book, choices_for, quoted_job }
 import ./helpers { Profile, new_helper }
-import ./households { new_resident }
+import ./households { home_details, new_resident }
 import ./jobs { post_job }
 import ./main { play }
 
@@ -26,6 +27,52 @@ test "a helper sees the busiest street first, and narrows the board" with test_t
     expect tab.is_visible("Try a wider search.")
     tab.type("Search", "")
     expect tab.texts(css(".cover")) == ["Trim the hedge"]
+  })
+}
+
+test "a street that's saved as Elm St is found by its name in full" with test_tabs {
+  play(() => {
+    _ = (post_job(new_resident("Ann", "Elm St"), "Gate"), post_job(new_resident("Bo"), "Tap"))
+    sams = new_helper("Sam").open_tab("/work")
+    for (search, titles) in [
+      ("Elm Street", "Tap Gate"),
+      ("Elm St.", "Tap Gate"),
+      ("Elm Street Millbrook", "Tap Gate"),
+      ("tap Elm Street", "Tap"),
+      ("Elm Road", ""),
+      ("tree", ""),
+      ("?", ""),
+    ] {
+      sams.type("Search", search)
+      expect sams.texts(css(".cover")).join(" ") == titles
+    }
+
+    cys = joined("Cy").open_tab("/household")
+    for size in 3..="Elm Street".size {
+      cys.type("Street", "Elm Street"[..size])
+      expect cys.texts(css("[role=option]")) == ["Elm St, Millbrook"]
+    }
+  })
+}
+
+test "the board and a newcomer both find a street by another of its spellings" {
+  (name, town, search) = each(
+    ("O’Neil Ave", "Millbrook", "O’Neil Avenue"),
+    ("Oak Ter", "Millbrook", "Oak Terrace"),
+    ("North Main Street", "Millbrook", "N. Main St"),
+    ("J.F.K. Blvd", "Millbrook", "JFK Boulevard"),
+    ("Elm Street", "Washington, D.C.", "Elm Street Washington DC"),
+    ("N. Main St", "St. Louis", "main street, saint louis"),
+    ("Oak Park Way", "Millbrook", "Oak Pkwy"),
+    ("NW 5th St", "Millbrook", "North W 5th St"),
+    ("Église St", "Millbrook", "eglise street"),
+  )
+  play(() => {
+    (ann, sam, place) = (joined("Ann"), new_helper("Sam"), Place { name, town })
+    ann.send(Server.households.set_up(place, home_details("Ann")))
+    _ = (post_job(ann, "Tap"), post_job(new_resident("Bo", "Ash Lane"), "Gate"))
+    expect sam.send(Server.board.search(search, none)).streets.map(it => it.place) == [copy place]
+    expect sam.send(Server.streets.suggest(search)) == [copy place]
   })
 }
 
