@@ -1,8 +1,14 @@
+import text_search
+import server/backend
+import server/saved_state
 import server/scenarios
 import ./account { joined }
+import ./board
 import ./households { home_details }
 import ./main { play }
 import ./our_street
+import ./rules { sample }
+import ./state { Job }
 
 // What a keyboard, a phone or a paste may put between two words, and inside one.
 const gaps: List<Text> = [
@@ -272,4 +278,80 @@ test "what README.md says is still split, or wrongly joined" {
   ] {
     expect key_of(place(one)) == key_of(place(other))
   }
+}
+
+// The street has the open job "Gate". Returns its id too.
+fn with_job_on(saved: Place) -> (State, Text) {
+  var db = sample()
+  id = find_or_add(edit db, saved)
+  db.jobs.put("gate", Job { ..db.jobs.get("ann-job") else never, street_id: id })
+  (db, id)
+}
+
+fn is_on_board(db: State, id: Str, typed: Search) -> Bool {
+  now = saved_state.fake_tx("sam", Moment.epoch()).now
+  board.search(backend.fake_user("sam"), db, now, typed, none).streets.any(it => it.id == id)
+}
+
+fn is_offered(db: State, id: Str, typed: Search) -> Bool {
+  suggest(backend.fake_user("di"), db, typed).has(place_of(db, id))
+}
+
+fn expect_found_by(saved: Place, typed: Place) {
+  var (db, id) = with_job_on(saved)
+  if find_or_add(edit db, typed) != id { return }
+
+  expect is_on_board(db, id, "gate {typed.name}")
+    and is_on_board(db, id, "{typed.town} {typed.name} gate")
+  expect not is_on_board(db, id, "{typed.name} tap") and not is_offered(db, id, "{typed.name} tap")
+  var so_far = ""
+  for letter in "{typed.name} {typed.town}".chars {
+    so_far.push_char(letter)
+    if plain_words(so_far).is_empty() { continue }
+    expect is_on_board(db, id, so_far) and is_offered(db, id, so_far)
+  }
+}
+
+test "a street is found, letter by letter, by any words that would put a household on it" (
+  name: Phrase,
+  town: Phrase,
+  styles: [Typed; 4],
+) {
+  (first, second) =
+    (typed_place(name, town), typed_place(restyled(name, styles), restyled(town, styles)))
+  expect_found_by(first, second)
+  expect_found_by(second, first)
+}
+
+fn restyled(phrase: Phrase, styles: [Typed; 4]) -> Phrase {
+  List.filled_by(phrase.size, n => Typed { ..styles[n], word: phrase[n].word })
+}
+
+test "a street is found, letter by letter, wherever the gaps fall" (
+  one: Spelling,
+  other: Spelling,
+) {
+  kind = Typed { ..other.kind, word: one.kind.word }
+  expect_found_by(
+    one.place(),
+    Spelling { ..other, street: one.street, town: one.town, kind }.place(),
+  )
+}
+
+test "a street is found by any parts of its name and town as they were written" (
+  name: Phrase,
+  town: Phrase,
+  parts: [(u8, u8); 3],
+) {
+  saved = typed_place(name, town)
+  letters = text_search.fold("{saved.name} {saved.town}").chars.list()
+  var typed = ""
+  for (skipped, size) in parts {
+    from = Int(skipped) % letters.size
+    for letter in letters[from..min(from + Int(size % 8), letters.size)] { typed.push_char(letter) }
+    typed.add(" ")
+  }
+
+  (db, id) = with_job_on(saved)
+  expect is_on_board(db, id, typed) and is_offered(db, id, typed)
 }
