@@ -20,6 +20,7 @@ Visits:
 - A job joins only a visit on its own street, before that starts, at the price and minutes that the visit's helper quoted.
 - Nobody is charged twice for a job: it's on one visit at a time.
 - A helper is never booked in two places at once.
+- A street that has open jobs is found by every spelling that would put a household on it.
 - A household is told of each helper's first quote on a job as it now reads, whatever is unread.
 - A quote or an order is saved only as the helper saw it on pressing the button, and a form that closes as if saved was saved.
 - A job is shown as fitting a visit exactly when accepting it would work.
@@ -79,3 +80,4 @@ Money:
 - Disabling a household's last resident who isn't disabled takes its jobs off the visits that haven't started, with the same updates as if it had done that, even to the staff member. Those jobs and its open ones are removed, with their quotes. Visits that have started and their bills stay, and enabling the person restores no job. Staff are warned first.
 - Only disabling does that. So a disabled household keeps a job that reopens later, and keeps all of them if its last enabled resident moves out, until staff enable one of its residents and disable them again.
 - A helper's board shows up to 30 streets: first those where they have a visit with time free, and then those with the most open jobs. A search goes by its first 240 bytes.
+- A search finds a job or a street that has each of its words, in any order, ignoring case and accents. A word counts if it's anywhere in the text as that was written, or if it spells, or begins to spell, a word of the street or its town in any way that counts as that street. Someone who is setting up is offered up to 8 streets, first those that are written as they typed.

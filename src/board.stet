@@ -51,10 +51,15 @@ export query listing(user: User, db: State, now: Now, id: Text) -> Listing {
 }
 
 export query search(user: User, db: State, now: Now, words: Search, kind: Kind?) -> Board {
-  var by_street = Map<Text, StreetJobs>()
+  terms = searching.terms_of(words)
+  var by_street = Map<Text, StreetJobs>(), other_words = Map<Text, Search>()
   for (id, job) in access.jobs_to_quote(db, user.id).reversed() {
     place = streets.place_of(db, job.street_id)
-    if not matches(job, place, words, kind) { continue }
+    if not other_words.has(job.street_id) {
+      other_words[job.street_id] = searching.without_street(terms, place)
+    }
+
+    if not matches(job, place, other_words[job.street_id], kind) { continue }
 
     if not by_street.has(job.street_id) {
       gaps = gaps_on(db, user, now, job.street_id)

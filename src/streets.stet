@@ -9,9 +9,22 @@ pub data Place { name: Name, town: Name }
 
 const most_suggestions = 8
 
+// Those that are written as it was typed come first.
 export query suggest(_user: User, db: State, typed: Search) -> List<Place> {
-  var places = db.streets.all().map(row => place_of(db, row.key()))
-  places.retain(place => searching.has_words("{place.name} {place.town}", typed))
+  terms = searching.terms_of(typed)
+  var as_typed = List<Place>(), respelled = List<Place>()
+  for row in db.streets.all() {
+    place = place_of(db, row.key())
+    text: Text = "{place.name} {place.town}"
+    if searching.has_words(text, typed) {
+      as_typed.push(place)
+    } else if as_typed.size + respelled.size < most_suggestions
+        and searching.has_words(text, searching.without_street(terms, place)) {
+      respelled.push(place)
+    }
+  }
+
+  var places = as_typed + respelled
   places.truncate(most_suggestions)
   places
 }
@@ -42,16 +55,22 @@ pub fn find_or_add(edit db: State, place: Place) -> Text {
 // Neighbors have to land on the same street, however each of them spells it. So this is its words
 // in full, with no gaps between them.
 pub fn key_of(place: Place) -> Text {
-  var (name, town) = full_words(place)
-  if name.size >= 2 { name[0] = quadrant_in_full(name[0]) }
+  (name, town) = key_words(place)
   "{town.join("")}, {name.join("")}"
 }
 
-// The words of its name, and of its town. Streets were once matched by these, gaps and all.
+// The words of its name, and of its town.
+pub fn key_words(place: Place) -> (List<Text>, List<Text>) {
+  var (name, town) = full_words(place)
+  if name.size >= 2 { name[0] = in_full(name[0], :quadrant) }
+  (name, town)
+}
+
+// Streets were once matched by these, gaps and all.
 fn full_words(place: Place) -> (List<Text>, List<Text>) {
-  var name = plain_words(place.name).map(word => rarer_in_full(word))
-  if name.size >= 3 { name[0] = direction_in_full(name[0]) }  // "N Street" is named by a letter.
-  (name, plain_words(place.town).map(word => rarer_in_full(word)))
+  var name = plain_words(place.name).map(word => in_full(word, :rarer))
+  if name.size >= 3 { name[0] = in_full(name[0], :direction) }  // "N Street" is named by a letter.
+  (name, plain_words(place.town).map(word => in_full(word, :rarer)))
 }
 
 fn has_same_plain_words(one: Place, other: Place) -> Bool {
@@ -59,12 +78,15 @@ fn has_same_plain_words(one: Place, other: Place) -> Bool {
     and plain_words(one.town) == plain_words(other.town)
 }
 
-// Streets were first matched by these alone, so a new short form belongs in `key_of`.
-fn plain_words(text: Str) -> List<Text> {
+// Streets were first matched by these alone.
+fn plain_words(text: Str) -> List<Text> { words_of(text).map(word => in_full(word, :common)) }
+
+// In lower case, and with no punctuation.
+pub fn words_of(text: Str) -> List<Text> {
   unmarked = unicode.split_where(text, is_inside_word).join("")
   plain =
     unicode.split_where(unicode.name_key(unmarked), unicode.is_punctuation_or_symbol).join(" ")
-  unicode.words(plain).map(word => in_full(word))
+  unicode.words(plain).map(word => Text(word))
 }
 
 // An apostrophe or an invisible character doesn't end a word.
@@ -72,47 +94,42 @@ fn is_inside_word(c: Char) -> Bool {
   c is '\'' | '’' | '‘' | '`' | '´' | 'ʼ' or unicode.is_default_ignorable(c)
 }
 
-fn in_full(word: Str) -> Text {
-  match word {
-    "st" | "saint" => "street"  // "St" is short for both, so they have to count as one.
-    "rd" => "road"
-    "ave" => "avenue"
-    "ln" => "lane"
-    "dr" => "drive"
-    "ct" => "court"
-    "pl" => "place"
-    "blvd" => "boulevard"
-    else => Text(word)
-  }
+// The first three kinds say how earlier releases matched streets, so add no short form to those.
+type FormKind = common | rarer | direction | quadrant
+
+// "St" is short for both Street and Saint, so they have to count as one. A quadrant has to come out
+// as "N.W." does, where only the first letter is a direction.
+table ShortForm | kind: FormKind | full: Str {
+  st            | :common        | "street"
+  saint         | :common        | "street"
+  rd            | :common        | "road"
+  ave           | :common        | "avenue"
+  ln            | :common        | "lane"
+  dr            | :common        | "drive"
+  ct            | :common        | "court"
+  pl            | :common        | "place"
+  blvd          | :common        | "boulevard"
+  ter           | :rarer         | "terrace"
+  cir           | :rarer         | "circle"
+  pkwy          | :rarer         | "parkway"
+  hwy           | :rarer         | "highway"
+  n             | :direction     | "north"
+  s             | :direction     | "south"
+  e             | :direction     | "east"
+  w             | :direction     | "west"
+  ne            | :quadrant      | "northe"
+  nw            | :quadrant      | "northw"
+  se            | :quadrant      | "southe"
+  sw            | :quadrant      | "southw"
 }
 
-fn rarer_in_full(word: Str) -> Text {
-  match word {
-    "ter" => "terrace"
-    "cir" => "circle"
-    "pkwy" => "parkway"
-    "hwy" => "highway"
-    else => Text(word)
-  }
+fn in_full(word: Str, kind: FormKind) -> Text {
+  Text(if ShortForm.from_name(word) is some(form) and form.kind == kind { form.full } else { word })
 }
 
-fn direction_in_full(word: Str) -> Text {
-  match word {
-    "n" => "north"
-    "s" => "south"
-    "e" => "east"
-    "w" => "west"
-    else => Text(word)
-  }
-}
-
-// These have to come out as "N.W." and the rest do, where only the first letter is a direction.
-fn quadrant_in_full(word: Str) -> Text {
-  if word is "ne" | "nw" | "se" | "sw" {
-    direction_in_full(word[..1]) + word[1..]
-  } else {
-    Text(word)
-  }
+// What a word may stand for if it's a short form, or the start of one.
+pub fn full_forms_of(word: Str) -> List<Text> {
+  ShortForm.all.filter(form => form.name.starts_with(word)).map(form => Text(form.full))
 }
 
 test "a street is the same however it's spelled, but only in the same town" {

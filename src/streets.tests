@@ -355,3 +355,23 @@ test "a street is found by any parts of its name and town as they were written" 
   (db, id) = with_job_on(saved)
   expect is_on_board(db, id, typed) and is_offered(db, id, typed)
 }
+
+test "a street that's spelled another way doesn't push out one that's written as it was typed" {
+  var db = State {}
+  for n in 0..8 { _ = find_or_add(edit db, place("Elm St", "Town {n}")) }
+  _ = find_or_add(edit db, place("Elm Street", "Zion"))
+  offered = suggest(backend.fake_user("di"), db, "Elm Street")
+  expect offered.size == 8 and offered[0].town == "Zion" and offered[1].town == "Town 0"
+}
+
+test "a search ignores punctuation by itself only beside the street's name" {
+  (db, id) = with_job_on(place("Elm St"))
+  expect is_on_board(db, id, "Elm - Street") and not is_on_board(db, id, "gate -")
+  (unnamed, its_id) = with_job_on(place("???"))
+  expect is_on_board(unnamed, its_id, "- -")
+}
+
+test "a search that can be read in very many ways is still quick" {
+  (db, id) = with_job_on(place("St ".repeat(20), "St ".repeat(20)))
+  expect is_on_board(db, id, "s. ".repeat(80))
+}
