@@ -80,7 +80,8 @@ fn close(edit db: State, home: Home) {
           and start.jobs.row(id) is some(was)
           and was.household_id == home.id
           and was.visit_id is none
-          and db.quotes.count_in(:under(id)) == 0)
+          and db.quotes.count_in(:under(id)) == 0
+          and db.withdrawn.count_in(:under(id)) == 0)
     }
 
     if job.visit_id is not none { continue }

@@ -39,7 +39,8 @@ pub fn without_street(terms: [Term], place: Place) -> Search {
   for term in terms {
     var is_spelled = not term.words.is_empty()
     for readings in term.words {
-      ends = ends_of(readings, letters, starts + ends)
+      ends.extend(starts)
+      ends = ends_of(readings, letters, ends)
       if ends.is_empty() { is_spelled = false }
     }
 
