@@ -79,5 +79,5 @@ Money:
 - Disabling a helper's account withdraws their quotes, and calls off their visits that haven't started.
 - Disabling a household's last resident who isn't disabled takes its jobs off the visits that haven't started, with the same updates as if it had done that, even to the staff member. Those jobs and its open ones are removed, with their quotes. Visits that have started and their bills stay, and enabling the person restores no job. Staff are warned first.
 - Only disabling does that. So a disabled household keeps a job that reopens later, and keeps all of them if its last enabled resident moves out, until staff enable one of its residents and disable them again.
-- A helper's board shows up to 30 streets: first those where they have a visit with time free, and then those with the most open jobs. A search goes by its first 240 bytes.
+- A helper's board shows up to 30 of the streets that match, however they're spelled: first those where they have a visit with time free, and then those with the most open jobs. It counts the jobs on the rest. A search goes by its first 240 bytes.
 - A search finds a job or a street that has each of its words, in any order, ignoring case and accents. A word counts if it's anywhere in the text as that was written, or if it spells, or begins to spell, a word of the street or its town in any way that counts as that street. Someone who is setting up is offered up to 8 streets, first those that are written as they typed.

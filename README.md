@@ -78,7 +78,7 @@ The proofs are about what the server replies and saves, in calls that don't pani
 - A household can't post a job while it has 100 to be done.
 - Only staff set someone else's name.
 
-**Only tested:** everything on the page, the helper's board, accounts, how streets are matched, updates and their mail with its hourly limit, that a long history doesn't hold up a start, a booking or the board, and that no route gives away a price or an email address. The tests also send stale and forged calls, lose replies, and crash the server. They race residents for the last minutes in about a hundred orders on the bare store, and in eight through the whole server.
+**Only tested:** everything on the page, the helper's board, accounts, how streets are matched and searched for, updates and their mail with its hourly limit, that a long history doesn't hold up a start, a booking or the board, and that no route gives away a price or an email address. Generated cases check that a quote or an order is saved as the helper saw it, that a street is found by each spelling that leads to it, and that a first quote is told. The tests also send stale and forged calls, lose replies, and crash the server. They race residents for the last minutes in about a hundred orders on the bare store, and in eight through the whole server.
 
 ## Finding your way
 - src/ is the server. Start with visit.stet and booking.stet. state.stet has the tables, and access.stet says who may see and do what.

@@ -53,6 +53,6 @@ test "a helper's board looks only at the visits to come" {
   }
 
   now = saved_state.fake_tx("sam", Moment.epoch()).now
-  found = board.search(backend.fake_user("sam"), db, now, "", none)
+  found = board.search(backend.fake_user("sam"), db, now, each("", "A St."), none)
   expect found.streets.size == 30
 }
