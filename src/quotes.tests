@@ -195,6 +195,21 @@ test "a form shows the helper's own change from another tab, and stops the next 
   })
 }
 
+test "a price that's still on the form isn't sent for an edited job without a warning"
+    with test_tabs {
+  play(() => {
+    (ann, sam) = (new_resident("Ann"), new_helper("Sam"))
+    gate = quoted_job(ann, sam, "Gate", 30)
+    tab = sam.open_tab("/work/{gate}")
+    act(ann, gate, :edits)
+    wait(5s)
+    tab.click(css("form .primary"))
+    expect request_for(sam, gate).value.quote is none and tab.screen().contains("changed")
+    tab.click(css("form .primary"))
+    expect request_for(sam, gate).value.quote?.price == 30.00
+  })
+}
+
 // Sam's form is for the tap. The gate and the shelf are a neighbor's.
 type Task = gate | shelf | tap
 type Deed = books | takes_off | edits | removes | says_yes
