@@ -5,21 +5,24 @@ import server/two_worlds
 import ../share/job_details { JobDetails }
 import ../share/money { Price }
 import ../share/terms { Terms }
-import ./account { joined, mailed_code, signed_in }
+import ./account
 import ./bills
-import ./booking { accepting, book, quoted_job }
 import ./canceling { Roster }
-import ./helpers { Profile, new_helper }
-import ./households { HomeDetails, home_details, new_resident }
-import ./housemates { new_housemate }
-import ./jobs { post_job }
+import ./helpers { Profile }
+import ./households { HomeDetails }
+import ./housemates
+import ./jobs
 import ./main { play }
-import ./people { invited }
-import ./proposals { rainy_day, thursday }
-import ./quotes { send_quote, tuesday }
+import ./people
+import ./proposals { rainy_day }
 import ./reset
 import ./rounds
 import ./settling
+import ./testing/cast {
+  home_details, invited, joined, mailed_code, new_helper, new_housemate, new_resident, signed_in,
+}
+import ./testing/dates { thursday, tuesday }
+import ./testing/steps { accepting, book, post_job, quoted_job, send_quote }
 import ./visits
 
 // This fails if a user can see or change what's another's, or use what's only for staff. It finds

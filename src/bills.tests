@@ -2,14 +2,12 @@ import calls { Edit }
 import test_tabs { css }
 import server/scenarios { TestClient, wait }
 import ../share/job_details { JobDetails }
-import ./account { signed_in }
-import ./booking { book, quoted_job }
-import ./helpers { new_helper }
-import ./households { HomeDetails, home_details, new_resident }
+import ./households { HomeDetails }
 import ./jobs
 import ./main { play }
-import ./quotes { send_quote }
 import ./settling
+import ./testing/cast { home_details, new_helper, new_resident, signed_in }
+import ./testing/steps { book, quoted_job, send_quote }
 
 with scenarios
 

@@ -1,11 +1,11 @@
 import test_tabs { css }
 import server/scenarios { wait }
-import ./account { joined }
-import ./booking { book, choices_for, quoted_job }
-import ./helpers { Profile, new_helper }
-import ./households { home_details, new_resident }
-import ./jobs { post_job }
+import ./helpers { Profile }
+import ./households
+import ./jobs
 import ./main { play }
+import ./testing/cast { home_details, joined, new_helper, new_resident }
+import ./testing/steps { book, choices_for, post_job, quoted_job }
 
 with scenarios
 

@@ -2,46 +2,16 @@ import calls { Edit, ExportCall }
 import tasks
 import server/scenarios { TestClient, wait }
 import ../share/job_details { JobDetails }
-import ../share/words { Title }
-import ./answers
-import ./choices { Choice }
-import ./helpers { new_helper }
-import ./households { new_resident }
-import ./jobs { post_job }
-import ./main { play }
-import ./quotes { request_for, send_quote, tuesday }
 import ./board
+import ./jobs
+import ./main { play }
+import ./quotes
+import ./testing/cast { new_helper, new_resident }
+import ./testing/dates { tuesday }
+import ./testing/steps { accepting, book, choices_for, quoted_job, request_for, send_quote }
 import ./visits
 
 with scenarios
-
-// Posts a job, has the helper quote a dollar a minute for it, and returns its id.
-pub fn quoted_job(
-  resident: TestClient,
-  helper: TestClient,
-  title: Title,
-  minutes: Minutes,
-  offer: Terms? = tuesday(),
-) -> Text {
-  id = post_job(resident, title)
-  send_quote(helper, id, Usd.units(minutes * 100), minutes, offer)
-  id
-}
-
-pub fn choices_for(resident: TestClient, job_id: Str) -> List<Choice> {
-  resident.send(Server.answers.on_job(job_id)).flat_map(answer => answer.choices)
-}
-
-// Returns the call for the first choice that the resident has now, which can be sent later.
-pub fn accepting(resident: TestClient, job_id: Str) -> ExportCall<Text> {
-  choice = copy choices_for(resident, job_id)[0]
-  Server.booking.accept(Seen.of(choice.deal), choice.share)
-}
-
-// Returns the visit's id.
-pub fn book(resident: TestClient, job_id: Str) -> Text {
-  resident.send(accepting(resident, job_id))
-}
 
 test "the first accepted quote creates a visit, which only the jobs that fit can join" {
   play(() => {

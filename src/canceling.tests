@@ -2,27 +2,19 @@ import calls { ExportCall }
 import test_tabs { css }
 import server/saved_state
 import server/scenarios { TestClient, wait }
-import ./account { signed_in }
 import ./answers
 import ./bills { SharedScene, shared_visit }
-import ./booking { Deal, accepting, book, choices_for, quoted_job }
-import ./helpers { new_helper }
-import ./households { new_resident }
-import ./housemates { new_housemate }
+import ./booking { Deal }
 import ./jobs
 import ./ledger
 import ./main { play }
 import ./people
+import ./testing/cast { new_helper, new_housemate, new_resident, signed_in }
+import ./testing/steps { accepting, book, calling_off, choices_for, quoted_job }
 import ./visit_rules { booked_sample, offer }
 import ./visits
 
 with scenarios
-
-pub fn calling_off(helper: TestClient, visit_id: Str) -> ExportCall<()> {
-  household_ids =
-    helper.send(Server.visits.one(visit_id)).sharers.map(sharer => sharer.household_id)
-  Server.canceling.call_off(Seen.of(Roster { visit_id, household_ids }))
-}
 
 test "a household keeps its place until it takes its last job off" with test_tabs {
   play(() => {

@@ -4,20 +4,17 @@ import test_tabs
 import server/scenarios { TestClient, wait }
 import ../share/money { Usd }
 import ../share/terms { Terms }
-import ./account { signed_in }
 import ./board
-import ./booking { accepting, book, choices_for, quoted_job }
-import ./helpers { new_helper }
-import ./households { new_resident }
-import ./housemates { new_housemate }
+import ./households
 import ./jobs
 import ./ledger
 import ./main { play }
-import ./people { id_of }
-import ./quotes { tuesday }
+import ./people
 import ./rounds { elm_street, set_round, times }
 import ./settling
-import ./updates { catch_up, retimed }
+import ./testing/cast { id_of, new_helper, new_housemate, new_resident, signed_in }
+import ./testing/dates { tuesday }
+import ./testing/steps { accepting, book, catch_up, choices_for, quoted_job, retimed }
 import ./visits
 
 with scenarios

@@ -1,15 +1,9 @@
 import test_tabs
 import server/scenarios { TestClient }
-import ./account { joined }
 import ./main { play }
+import ./testing/cast { joined, new_helper }
 
 with scenarios
-
-pub fn new_helper(name: Str) -> TestClient {
-  helper = joined(name)
-  helper.send(Server.helpers.start(Profile { about: "{name} mends things.", phone: "555-0100" }))
-  helper
-}
 
 test "someone becomes a helper, and later changes their profile" with test_tabs {
   play(() => {

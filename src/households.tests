@@ -1,22 +1,9 @@
 import test_tabs { css }
 import server/scenarios { TestClient }
-import ./account { joined }
 import ./main { play }
+import ./testing/cast { home_details, joined, new_resident }
 
 with scenarios
-
-// The household is called "Ann's house", or the like.
-pub fn new_resident(name: Str, street: Name = "Elm Street") -> TestClient {
-  resident = joined(name)
-  resident.send(
-    Server.households.set_up(Place { name: street, town: "Millbrook" }, home_details(name))
-  )
-  resident
-}
-
-pub fn home_details(name: Str, number: Name = "12") -> HomeDetails {
-  HomeDetails { name: "{name}'s house", number, phone: "555-0123", directions: "Ask for {name}." }
-}
 
 test "a newcomer picks their neighbors' street, and later corrects their number" with test_tabs {
   play(() => {

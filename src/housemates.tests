@@ -1,25 +1,18 @@
 import tasks
 import test_tabs { css }
 import server/scenarios { TestClient, wait }
-import ./account { joined, signed_in }
 import ./bills
-import ./booking { accepting, book, choices_for, quoted_job }
 import ./canceling
-import ./helpers { new_helper }
-import ./households { new_resident }
+import ./households
 import ./jobs
 import ./main { play }
 import ./our_street
 import ./people
 import ./settling
+import ./testing/cast { joined, new_helper, new_housemate, new_resident, signed_in }
+import ./testing/steps { accepting, book, choices_for, quoted_job }
 
 with scenarios
-
-pub fn new_housemate(resident: TestClient, name: Str) -> TestClient {
-  housemate = joined(name)
-  housemate.send(Server.housemates.move_in(resident.send(Server.housemates.new_code())))
-  housemate
-}
 
 fn id_of(resident: TestClient) -> Text {
   copy (resident.send(Server.households.ours()) else never).people.filter(it => it.is_me)[0].id

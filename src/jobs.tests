@@ -1,18 +1,11 @@
 import test_tabs { css }
 import server/scenarios { TestClient }
-import ../share/words { Title }
-import ./account { joined }
-import ./booking { book, quoted_job }
-import ./helpers { new_helper }
-import ./households { new_resident }
 import ./main { play }
 import ./settling
+import ./testing/cast { joined, new_helper, new_resident }
+import ./testing/steps { book, post_job, quoted_job }
 
 with scenarios
-
-pub fn post_job(resident: TestClient, title: Title) -> Text {
-  resident.send(Server.jobs.post(JobDetails { title }))
-}
 
 test "a resident posts a job, corrects it and removes it" with test_tabs {
   play(() => {

@@ -1,9 +1,9 @@
 import test_tabs { css }
 import server/scenarios { wait }
 import ./bills { SharedScene, shared_visit }
-import ./households { new_resident }
 import ./main { play }
 import ./settling
+import ./testing/cast { new_resident }
 
 with scenarios
 

@@ -3,17 +3,16 @@ import tasks
 import test_tabs { css }
 import server/scenarios { TestClient, becomes_true, wait }
 import ../share/money { Usd }
-import ./account { signed_in }
 import ./bills
-import ./booking { book, choices_for, quoted_job }
 import ./canceling
-import ./households { new_resident }
 import ./jobs
 import ./ledger
 import ./main { play }
-import ./proposals { RainyDay, rainy_day, thursday, thursday_slot, tuesday_slot }
-import ./quotes { tuesday }
+import ./proposals { RainyDay, rainy_day }
 import ./settling
+import ./testing/cast { new_resident, signed_in }
+import ./testing/dates { thursday, thursday_slot, tuesday, tuesday_slot }
+import ./testing/steps { book, choices_for, quoted_job }
 
 with scenarios
 

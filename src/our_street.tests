@@ -2,12 +2,10 @@ import test_tabs { css }
 import server/scenarios { becomes_true, wait }
 import ../share/terms { Terms }
 import ../share/words { Name }
-import ./booking { book, quoted_job }
-import ./helpers { new_helper }
-import ./households { new_resident }
-import ./jobs { post_job }
 import ./main { play }
-import ./quotes { tuesday }
+import ./testing/cast { new_helper, new_resident }
+import ./testing/dates { tuesday }
+import ./testing/steps { book, post_job, quoted_job }
 
 with scenarios
 

@@ -4,14 +4,10 @@ import test_tabs { css }
 import server/scenarios { TestClient, kill, start, wait }
 import ../share/money { Price }
 import ../share/terms { Terms }
-import ./account { signed_in }
-import ./booking { accepting, book, choices_for, quoted_job }
-import ./canceling { calling_off }
-import ./helpers { new_helper }
-import ./households { new_resident }
-import ./housemates { new_housemate }
 import ./main { play }
-import ./quotes { send_quote, tuesday }
+import ./testing/cast { new_helper, new_housemate, new_resident, signed_in }
+import ./testing/dates { thursday, thursday_slot, tuesday, tuesday_slot }
+import ./testing/steps { accepting, book, calling_off, choices_for, quoted_job, send_quote }
 import ./visits { SharedVisit }
 
 with scenarios
@@ -38,13 +34,6 @@ pub fn rainy_day(fee: Price = 40.01) -> RainyDay {
   _ = (book(bo, tap), book(cy, shelf))
   RainyDay { ann, bo, cy, di, sam, visit_id, gate, tap }
 }
-
-// At 2:00 PM.
-pub fn thursday() -> Moment { tuesday().starts + 52h }
-
-// A line can break only at a plain space, so not within a date or a time of day.
-pub const tuesday_slot = "Tue,\u{a0}Mar\u{a0}2, 10:00\u{a0}AM – 12:00\u{a0}PM"
-pub const thursday_slot = "Thu,\u{a0}Mar\u{a0}4, 2:00\u{a0}PM – 4:00\u{a0}PM"
 
 // `texts` reads every kind of space as a plain one.
 const proposal_note = "Sam proposes moving to Thu, Mar 4, 2:00 PM – 4:00 PM."

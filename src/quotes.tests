@@ -4,37 +4,16 @@ import time
 import server/scenarios { TestClient, becomes_true, wait }
 import ../share/money { Price, Usd }
 import ../share/terms { Minutes, Terms }
-import ./booking { book, choices_for, quoted_job }
-import ./helpers { new_helper }
-import ./households { new_resident }
-import ./jobs { post_job }
-import ./main { play }
-import ./board
 import ./answers
 import ./canceling
-import ./proposals { thursday }
+import ./jobs
+import ./main { play }
+import ./proposals
+import ./testing/cast { new_helper, new_resident }
+import ./testing/dates { thursday, tuesday }
+import ./testing/steps { book, choices_for, post_job, quoted_job, request_for, send_quote }
 
 with scenarios
-
-// A scene starts on Monday morning, so this visit is a day away.
-pub fn tuesday(fee: Price = 40.00) -> Terms {
-  Terms { starts: time.parse("2027-03-02T10:00:00Z") else never, length: 120, fee }
-}
-
-pub fn request_for(helper: TestClient, job_id: Str) -> Seen<Request> {
-  job = helper.send(Server.board.listing(job_id)).job
-  Seen.of(Request { job_id, details: job.details, quote: job.quote })
-}
-
-pub fn send_quote(
-  helper: TestClient,
-  job_id: Str,
-  price: Price,
-  minutes: Minutes,
-  offer: Terms? = tuesday(),
-) {
-  helper.send(Server.quotes.send(request_for(helper, job_id), Quote { price, minutes, offer }))
-}
 
 test "a helper quotes, changes the price and withdraws, and the resident sees each" with test_tabs {
   play(() => {

@@ -2,14 +2,12 @@ import calls { ExportCall }
 import tasks
 import test_tabs { BrowserTab, css }
 import server/scenarios { becomes_true, kill, start, wait }
-import ./account { signed_in }
 import ./bills
-import ./booking { accepting, book, quoted_job }
-import ./canceling { calling_off }
-import ./helpers { new_helper }
 import ./main { play }
 import ./proposals { RainyDay, rainy_day }
-import ./quotes { tuesday }
+import ./testing/cast { new_helper, signed_in }
+import ./testing/dates { tuesday }
+import ./testing/steps { accepting, book, calling_off, quoted_job }
 
 with scenarios
 

@@ -4,15 +4,12 @@ import server/scenarios { TestClient, wait }
 import ../share/money { Usd }
 import ../share/terms { Terms }
 import ./bills { SharedScene, shared_visit }
-import ./booking { book, quoted_job }
-import ./canceling { calling_off }
-import ./helpers { new_helper }
-import ./households { new_resident }
 import ./jobs
 import ./ledger
 import ./main { play }
-import ./quotes { send_quote, tuesday }
-import ./updates { catch_up }
+import ./testing/cast { new_helper, new_resident }
+import ./testing/dates { tuesday }
+import ./testing/steps { book, calling_off, catch_up, quoted_job, send_quote }
 import ./visits
 
 with scenarios

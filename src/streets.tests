@@ -2,13 +2,13 @@ import text_search
 import server/backend
 import server/saved_state
 import server/scenarios
-import ./account { joined }
 import ./board
-import ./households { home_details }
+import ./households
 import ./main { play }
 import ./our_street
 import ./rules { sample }
 import ./state { Job }
+import ./testing/cast { home_details, joined }
 
 // What a keyboard, a phone or a paste may put between two words, and inside one.
 const gaps: List<Text> = [

@@ -2,17 +2,16 @@ import server/scenarios {
   Checkpoint, OutgoingCall, TestClient, anonymous, checkpoint, kill, set_peer, start, wait,
 }
 import ../share/terms { Terms }
-import ./booking { book, quoted_job }
-import ./canceling { calling_off }
-import ./helpers { new_helper }
-import ./households { new_resident }
+import ./canceling
 import ./main { play }
 import ./proposals { rainy_day }
-import ./quotes { send_quote, tuesday }
 import ./reset
 import ./rounds { elm_street, times }
 import ./settling
-import ./updates { catch_up, retimed }
+import ./testing/cast { new_helper, new_resident }
+import ./testing/dates { tuesday }
+import ./testing/steps { book, calling_off, catch_up, quoted_job, retimed, send_quote }
+import ./updates
 
 with scenarios
 

@@ -6,29 +6,24 @@ import server/scenarios {
 }
 import ../share/job_details { JobDetails }
 import ../share/terms { Terms }
-import ./account { mailed_code }
-import ./booking { book, quoted_job }
-import ./canceling { calling_off, retire_helper }
-import ./helpers { Profile, new_helper }
-import ./households { new_resident }
-import ./housemates { new_housemate }
-import ./jobs { post_job }
+import ./account
+import ./canceling { retire_helper }
+import ./helpers { Profile }
+import ./jobs
 import ./main { play }
-import ./proposals { RainyDay, rainy_day, thursday }
-import ./quotes { Request, request_for, send_quote, tuesday }
-import ./rounds { elm_street, set_round, times }
+import ./proposals { RainyDay, rainy_day }
+import ./quotes { Request }
 import ./roles { Role }
+import ./rounds { elm_street, set_round, times }
 import ./rules { sample }
 import ./state { Quote, Topic }
+import ./testing/cast { mailed_code, new_helper, new_housemate, new_resident }
+import ./testing/dates { thursday, tuesday }
+import ./testing/steps {
+  book, calling_off, catch_up, post_job, quoted_job, request_for, retimed, send_quote,
+}
 
 with scenarios
-
-// Returns what's new, oldest first, and marks it as read.
-pub fn catch_up(person: TestClient) -> List<Text> {
-  unread = person.send(Server.updates.list()).filter(update => update.is_new)
-  if unread.first() is some(newest) { person.send(Server.updates.mark_read(newest.id)) }
-  unread.reversed().map(update => update.text)
-}
 
 test "each person hears just what affects them" {
   play(() => {
@@ -367,8 +362,6 @@ test "a household that stayed behind hears of a new quote, even with the first u
     expect catch_up(day.ann).count(text => text == "Sam sent a quote for “Gate”.") == 2
   })
 }
-
-pub const retimed = "Sam now expects to reach you at a different time. See the visit for when."
 
 // How many unread updates on their time Ann, Bo, Cy, Di and Sam each had.
 fn read_times(day: RainyDay) -> List<Int> {

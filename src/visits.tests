@@ -1,10 +1,9 @@
 import test_tabs { css }
 import server/scenarios { anonymous, becomes_true, kill, start, wait }
-import ./booking { book, quoted_job }
-import ./helpers { new_helper }
-import ./households { new_resident }
 import ./main { play }
-import ./proposals { tuesday_slot }
+import ./testing/cast { new_helper, new_resident }
+import ./testing/dates { tuesday_slot }
+import ./testing/steps { book, quoted_job }
 
 with scenarios
 
