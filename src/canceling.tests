@@ -10,8 +10,8 @@ import ./ledger
 import ./main { play }
 import ./people
 import ./testing/cast { new_helper, new_housemate, new_resident, signed_in }
+import ./testing/samples { booked_sample, offer }
 import ./testing/steps { accepting, book, calling_off, choices_for, quoted_job }
-import ./visit_rules { booked_sample, offer }
 import ./visits
 
 with scenarios

@@ -3,8 +3,8 @@ import server/backend
 import server/saved_state
 import ../share/terms { Terms }
 import ./board
-import ./rules { sample }
 import ./state { Job, Quote, State, Street }
+import ./testing/samples { sample }
 import ./visit { Booking, Stop, Visit }
 import ./visit_rules
 

@@ -12,9 +12,9 @@ import ./housemates
 import ./proposals
 import ./quotes { Request }
 import ./rounds
-import ./rules { sample }
 import ./settling
 import ./state { Doorstep, Job, Quote, State }
+import ./testing/samples { sample }
 import ./visit { Visit, YesOrNo }
 
 // Ann has two jobs. Bo is her neighbor, and Cy is on another street.

@@ -1,9 +1,8 @@
 // These break each rule about moving on purpose, and check that it's that rule which objects.
 import server/saved_state
 import ../share/money { Usd }
-import ./rules { broken_rule }
 import ./state { Quote }
-import ./visit_rules { offer, shared_sample }
+import ./testing/samples { broken_rule, offer, shared_sample }
 
 fn new_start() -> Moment { offer().starts + 48h }
 

@@ -2,57 +2,9 @@
 // would notice if a rule were weakened or removed.
 
 import server/private_rows { Private }
-import ../share/job_details { JobDetails }
-import ../share/words { Title }
 import ./quotes
 import ./state { Doorstep, Helper, Household, Invitation, Job, Profile, Street, database }
-import ./visit_rules { booked_sample }
-
-// Ann and Bo live on Elm Street, and Cy on Oak Lane. Each has a household and a job, whose ids are
-// like "ann-home" and "ann-job". Sam is a helper.
-pub fn sample() -> State {
-  var db = State {}
-  db.helpers.put("sam", Helper {
-    profile: Profile { about: "Joiner", phone: "" },
-    since: Moment.epoch(),
-  })
-
-  for (name, street_id) in [("ann", "elm"), ("bo", "elm"), ("cy", "oak")] {
-    db.streets.put(street_id, Street { name: "A street", town: "A town" })
-    db.households.put("{name}-home", Household { name: "A home", street_id })
-    db.residents.put(name, "{name}-home")
-    db.jobs.put("{name}-job", job_for(name, street_id))
-  }
-
-  db
-}
-
-fn job_for(name: Str, street_id: Str, title: Title = "Gate") -> Job {
-  Job {
-    household_id: "{name}-home",
-    street_id,
-    details: JobDetails { title },
-    posted: Moment.epoch(),
-  }
-}
-
-// Returns the name of the first rule that the edit breaks.
-pub fn broken_rule(before: State, take tx: Tx, make_edit: fn(edit State)) -> Text? {
-  var after = copy before
-  make_edit(edit after)
-  saved_state.run_rules(before, after, edit tx)
-  tx.broken_rule.map(rule => "{rule}")
-}
-
-// Returns its id.
-pub fn new_account(edit tx: Tx, name: Str, is_off: Bool) -> Text {
-  id = members.add_account(edit tx, name, members.no_password(), database).to_member().id
-  if is_off {
-    members.disable(edit tx, id, members.allowed_by_app(), database)
-  }
-
-  id
-}
+import ./testing/samples { booked_sample, broken_rule, job_for, new_account, sample }
 
 fn is_allowed(user_id: Str, role: Int = 0, make_edit: fn(edit State)) -> Bool {
   broken_rule(sample(), saved_state.fake_tx(user_id, Moment.epoch(), role), make_edit) is none

@@ -6,9 +6,9 @@ import ./board
 import ./households
 import ./main { play }
 import ./our_street
-import ./rules { sample }
 import ./state { Job }
 import ./testing/cast { home_details, joined }
+import ./testing/samples { sample }
 
 // What a keyboard, a phone or a paste may put between two words, and inside one.
 const gaps: List<Text> = [

@@ -15,10 +15,10 @@ import ./proposals { RainyDay, rainy_day }
 import ./quotes { Request }
 import ./roles { Role }
 import ./rounds { elm_street, set_round, times }
-import ./rules { sample }
 import ./state { Quote, Topic }
 import ./testing/cast { mailed_code, new_helper, new_housemate, new_resident }
 import ./testing/dates { thursday, tuesday }
+import ./testing/samples { sample }
 import ./testing/steps {
   book, calling_off, catch_up, post_job, quoted_job, request_for, retimed, send_quote,
 }

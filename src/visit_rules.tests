@@ -1,42 +1,10 @@
 // These break each rule about visits on purpose, and check that it's that rule which objects.
 import ../share/terms { Terms }
-import ./rules { broken_rule, new_account, sample }
 import ./state { Quote }
+import ./testing/samples {
+  booked_sample, booking_for, broken_rule, force, new_account, offer, shared_sample,
+}
 import ./visit { Outcome, Stop }
-
-pub fn offer() -> Terms {
-  Terms { starts: Moment.epoch() + 24h, length: 120, fee: 40.00 }
-}
-
-fn booking_for(name: Str) -> Booking {
-  Booking { job_id: "{name}-job", title: "Gate", price: 25.00, minutes: 30 }
-}
-
-// Books someone's job with none of the checks that accepting a quote makes.
-fn force(
-  edit db: State,
-  visit_id: Str,
-  name: Str,
-  booking: Booking? = none,
-  terms: Terms = offer(),
-) {
-  var visit = db.visits.get(visit_id) else Visit { helper_id: "sam", street_id: "elm", terms }
-  visit.stops.push(Stop { household_id: "{name}-home", bookings: [booking else booking_for(name)] })
-  db.visits.put(visit_id, visit)
-  _ = db.jobs.update("{name}-job", job => { job.visit_id = visit_id })
-}
-
-// Sam has quoted for every job, and Ann's is on the visit "first", which is a day away.
-pub fn booked_sample(outcome: Outcome = :planned) -> State {
-  var db = sample()
-  for name in ["ann", "bo", "cy"] {
-    db.quotes.put(("{name}-job", "sam"), Quote { price: 25.00, minutes: 30, offer: offer() })
-  }
-
-  force(edit db, "first", "ann", Booking { ..booking_for("ann"), outcome })
-  if outcome is :not_done { db.reopen("ann-job") }
-  db
-}
 
 // `answer` is what had been said of Ann's job before the edit.
 fn objection(
@@ -198,12 +166,6 @@ fn objection_to_answer(
 ) -> Text? {
   tx = saved_state.fake_tx(user_id, Moment.epoch() + after)
   broken_rule(shared_sample(), tx, db => set_outcome(edit db, outcome, is_households))
-}
-
-pub fn shared_sample() -> State {
-  var db = booked_sample()
-  force(edit db, "first", "bo")
-  db
 }
 
 test "a visit can't stay on once every household has marked its jobs not done" {
