@@ -14,7 +14,7 @@ import ./housemates
 import ./jobs
 import ./main { play }
 import ./people
-import ./proposals { rainy_day }
+import ./proposals
 import ./reset
 import ./rounds
 import ./settling
@@ -22,6 +22,7 @@ import ./testing/cast {
   home_details, invited, joined, mailed_code, new_helper, new_housemate, new_resident, signed_in,
 }
 import ./testing/dates { thursday, tuesday }
+import ./testing/scene { visit_for_three }
 import ./testing/steps { accepting, book, post_job, quoted_job, send_quote }
 import ./visits
 
@@ -110,21 +111,21 @@ test "no neighbor, on the visit or not, can tell how a household answered a prop
     with scenarios {
   set_time_limit(5m)
   two_worlds.run(play, worlds => {
-    day = rainy_day()
-    (outsiders, codes) = ([copy day.bo, copy day.di], take_in_lodger(day.ann))
-    day.propose()
+    scene = visit_for_three()
+    (outsiders, codes) = ([copy scene.bo, copy scene.di], take_in_lodger(scene.ann))
+    scene.propose()
     _ = worlds.secretly_either(
-      owner: day.ann,
+      owner: scene.ann,
       outsiders: outsiders,
-      () => day.ann.post_call(day.answering(:yes)),
-      () => day.ann.post_call(day.answering(:no)),
+      () => scene.ann.post_call(scene.answering(:yes)),
+      () => scene.ann.post_call(scene.answering(:no)),
     )
 
     try_to_get_in(outsiders, codes)
     for outsider in outsiders {
-      _ = outsider.post_call(day.answering(:yes))
-      _ = outsider.post_call(Server.canceling.take_off(day.visit_id, day.gate))
-      _ = outsider.post_call(Server.jobs.remove(day.gate, Seen.of(JobDetails { title: "Gate" })))
+      _ = outsider.post_call(scene.answering(:yes))
+      _ = outsider.post_call(Server.canceling.take_off(scene.visit_id, scene.gate))
+      _ = outsider.post_call(Server.jobs.remove(scene.gate, Seen.of(JobDetails { title: "Gate" })))
     }
   })
 }

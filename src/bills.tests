@@ -7,47 +7,25 @@ import ./jobs
 import ./main { play }
 import ./settling
 import ./testing/cast { home_details, new_helper, new_resident, signed_in }
-import ./testing/steps { book, quoted_job, send_quote }
+import ./testing/scene { Scene, visit_with_four_jobs }
+import ./testing/steps { book, send_quote }
 
 with scenarios
 
-pub data SharedScene {
-  ann: TestClient,
-  bo: TestClient,
-  cy: TestClient,
-  sam: TestClient,
-  visit_id: Text,
-  gate: Text,
-  tap: Text,
-  lamp: Text,
-}
-
-// Sam's visit on Tuesday has a $40 fee. Ann books her gate for $30, Bo his tap for $15 and Cy a
-// shelf for $12. Then Ann adds her lamp for $9. Each job takes a minute for each dollar.
-pub fn shared_visit() -> SharedScene {
-  (ann, bo, cy, sam) =
-    (new_resident("Ann"), new_resident("Bo"), new_resident("Cy"), new_helper("Sam"))
-  (gate, lamp) = (quoted_job(ann, sam, "Gate", 30), quoted_job(ann, sam, "Lamp", 9))
-  (tap, shelf) = (quoted_job(bo, sam, "Tap", 15), quoted_job(cy, sam, "Shelf", 12))
-  visit_id = book(ann, gate)
-  _ = (book(bo, tap), book(cy, shelf), book(ann, lamp))
-  SharedScene { ann, bo, cy, sam, visit_id, gate, tap, lamp }
-}
-
 test "a household sees its own bill, and when to expect the helper" with test_tabs {
   play(() => {
-    SharedScene { bo, visit_id, .. } = shared_visit()
+    Scene { bo, di, visit_id, .. } = visit_with_four_jobs()
     tab = bo.open_tab("/visits/{visit_id}")
     expect tab.texts(css(".bill .amount"))
       == ["Tap $15.00", "Share of the call-out fee $13.33", "Total $28.33"]
     expect tab.texts(css(".contact li")) == ["Around 10:39 AM", "555-0100"]
-    expect new_resident("Di").send(Server.bills.on_visit(visit_id)).is_empty()
+    expect di.send(Server.bills.on_visit(visit_id)).is_empty()
   })
 }
 
 test "the helper sees every bill, and how to find each household" with test_tabs {
   play(() => {
-    SharedScene { sam, visit_id, .. } = shared_visit()
+    Scene { sam, visit_id, .. } = visit_with_four_jobs()
     tab = sam.open_tab("/visits/{visit_id}")
     expect tab.texts(css(".bill .total")) == ["Total $52.34", "Total $28.33", "Total $25.33"]
     expect tab.texts(css(".contact li"))[..4]
@@ -67,7 +45,7 @@ test "the helper can still read a job's details once it's booked" with test_tabs
 
 test "a helper from long ago can't read new directions by marking a bill unpaid" {
   play(() => {
-    SharedScene { bo, sam, visit_id, tap, .. } = shared_visit()
+    Scene { bo, sam, visit_id, tap, .. } = visit_with_four_jobs()
     household_id = copy bo.send(Server.bills.on_visit(visit_id))[0].household_id
     wait(27h)
     sam.send(Server.settling.record(visit_id, tap, true))
@@ -84,7 +62,7 @@ test "a helper from long ago can't read new directions by marking a bill unpaid"
 
 test "a helper who is owed can find the household for 30 days" {
   play(() => {
-    looking = Server.bills.on_visit(shared_visit().visit_id)
+    looking = Server.bills.on_visit(visit_with_four_jobs().visit_id)
     wait(26h + 24h * 30)
     sam = signed_in("Sam")
     expect sam.send(looking)[0].contact.address == "12 Elm Street"

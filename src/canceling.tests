@@ -3,7 +3,7 @@ import test_tabs { css }
 import server/saved_state
 import server/scenarios { TestClient, wait }
 import ./answers
-import ./bills { SharedScene, shared_visit }
+import ./bills
 import ./booking { Deal }
 import ./jobs
 import ./ledger
@@ -11,6 +11,7 @@ import ./main { play }
 import ./people
 import ./testing/cast { new_helper, new_housemate, new_resident, signed_in }
 import ./testing/samples { booked_sample, offer }
+import ./testing/scene { Scene, visit_with_four_jobs }
 import ./testing/steps { accepting, book, calling_off, choices_for, quoted_job }
 import ./visits
 
@@ -18,7 +19,7 @@ with scenarios
 
 test "a household keeps its place until it takes its last job off" with test_tabs {
   play(() => {
-    SharedScene { ann, visit_id, .. } = shared_visit()
+    Scene { ann, visit_id, .. } = visit_with_four_jobs()
     tab = ann.open_tab("/visits/{visit_id}")
     tab.click("Take off: Gate")
     tab.click("Take it off")
@@ -34,7 +35,7 @@ test "a household keeps its place until it takes its last job off" with test_tab
 
 test "nobody joins at a higher share than they were shown" {
   play(() => {
-    (SharedScene { bo, sam, visit_id, tap, .. }, di) = (shared_visit(), new_resident("Di"))
+    Scene { bo, di, sam, visit_id, tap, .. } = visit_with_four_jobs()
     stale = accepting(di, quoted_job(di, sam, "Door", 10))
     bo.send(Server.canceling.take_off(visit_id, tap))
     expect di.send(stale) fails e and e.message.contains("your share has gone up")
@@ -73,7 +74,7 @@ test "when the last household leaves, the visit is off and the helper is free" {
 
 test "a job is taken off only by its household, and only before the visit starts" {
   play(() => {
-    SharedScene { ann, bo, sam, visit_id, gate, .. } = shared_visit()
+    Scene { ann, bo, sam, visit_id, gate, .. } = visit_with_four_jobs()
     taking_off = Server.canceling.take_off(visit_id, gate)
     expect bo.send(taking_off) fails e and e.kind is :not_found
     expect sam.send(taking_off) fails e and e.kind is :forbidden
@@ -84,7 +85,7 @@ test "a job is taken off only by its household, and only before the visit starts
 
 test "a helper calls a visit off, which reopens its jobs but not its time" with test_tabs {
   play(() => {
-    SharedScene { ann, sam, visit_id, gate, .. } = shared_visit()
+    Scene { ann, sam, visit_id, gate, .. } = visit_with_four_jobs()
     expect ann.send(calling_off(sam, visit_id)) fails e and e.kind is :forbidden
 
     tab = sam.open_tab("/visits/{visit_id}")
@@ -100,7 +101,7 @@ test "a helper calls a visit off, which reopens its jobs but not its time" with 
 
 test "disabling a helper withdraws their quotes, and calls off a visit unless it has started" {
   play(() => {
-    SharedScene { ann, visit_id, gate, .. } = shared_visit()
+    Scene { ann, visit_id, gate, .. } = visit_with_four_jobs()
     sam_id = copy ann.send(Server.answers.on_job(gate))[0].helper_id
     has_started = each(false, true)
     if has_started { wait(25h) }

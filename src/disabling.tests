@@ -10,10 +10,10 @@ import ./jobs
 import ./ledger
 import ./main { play }
 import ./people
-import ./rounds { elm_street, set_round, times }
 import ./settling
 import ./testing/cast { id_of, new_helper, new_housemate, new_resident, signed_in }
 import ./testing/dates { tuesday }
+import ./testing/scene { visit_for_three }
 import ./testing/steps { accepting, book, catch_up, choices_for, quoted_job, retimed }
 import ./visits
 
@@ -136,17 +136,17 @@ test "a disabled household stays on a visit that has started, and comes off ever
 
 test "those after a disabled household hear of their time once, however many jobs it had" {
   play(() => {
-    day = elm_street()
+    scene = visit_for_three(fee: 60.00)
     for title in ["Lamp", "Shed"] {
-      _ = book(day.ann, quoted_job(day.ann, day.sam, title, 5, none))
+      _ = book(scene.ann, quoted_job(scene.ann, scene.sam, title, 5, none))
     }
 
-    set_round(day, "Cy Ann Bo")
-    _ = (catch_up(day.bo), catch_up(day.cy))
+    scene.set_round("Cy Ann Bo")
+    _ = (catch_up(scene.bo), catch_up(scene.cy))
     set_disabled("Ann", true)
     left = "A neighbor left Sam's visit. Your share of the fee is now $30.00."
-    expect times(day) == "Cy 10:00, Bo 10:12"
-    expect catch_up(day.bo) == [left, retimed] and catch_up(day.cy) == [left]
+    expect scene.times() == "Cy 10:00, Bo 10:12"
+    expect catch_up(scene.bo) == [left, retimed] and catch_up(scene.cy) == [left]
   })
 }
 

@@ -1,15 +1,16 @@
 import test_tabs { css }
 import server/scenarios { wait }
-import ./bills { SharedScene, shared_visit }
+import ./bills
 import ./main { play }
 import ./settling
-import ./testing/cast { new_resident }
+import ./testing/scene { Scene, visit_with_four_jobs }
 
 with scenarios
 
 test "both sides see what's planned, due and paid" with test_tabs {
   play(() => {
-    SharedScene { ann, bo, sam, visit_id, gate, tap, lamp, .. } = shared_visit()
+    Scene { ann, bo, di, sam, visit_id, gate, tap, .. } = visit_with_four_jobs()
+    lamp = copy ann.send(Server.bills.on_visit(visit_id))[0].lines[1].job_id
     wait(27h)
     for job_id in [gate, tap, lamp] { sam.send(Server.settling.record(visit_id, job_id, true)) }
     bos_house = copy bo.send(Server.bills.on_visit(visit_id))[0].household_id
@@ -25,6 +26,6 @@ test "both sides see what's planned, due and paid" with test_tabs {
     expect sams.texts(css("h2")) == ["To wrap up", "Earnings"]
     expect sams.texts(css(".stats div")) == ["Planned $25.33", "Due $52.34", "Paid $28.33"]
     expect sams.texts(css("tbody .badge")) == ["Due", "Paid", "Planned"]
-    expect new_resident("Di").open_tab("/bills").is_visible("No bills yet")
+    expect di.open_tab("/bills").is_visible("No bills yet")
   })
 }

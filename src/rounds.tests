@@ -4,57 +4,34 @@ import test_tabs { BrowserTab, css }
 import server/scenarios { becomes_true, kill, start, wait }
 import ./bills
 import ./main { play }
-import ./proposals { RainyDay, rainy_day }
 import ./testing/cast { new_helper, signed_in }
 import ./testing/dates { tuesday }
+import ./testing/scene { Scene, visit_for_three }
 import ./testing/steps { accepting, book, calling_off, quoted_job }
 
 with scenarios
-
-// Sam's visit is on Tuesday at 10:00. Ann (30 minutes), Bo (15) and Cy (12) joined in that order.
-pub fn elm_street() -> RainyDay { rainy_day(fee: 60.00) }
-
-// Returns the call for the households that Sam is shown now, which can be sent later. A name that
-// isn't among them is sent as it is.
-pub fn ordering(day: RainyDay, names: Str) -> ExportCall<()> {
-  sharers = day.seen_by(day.sam).sharers
-  roster = Roster { visit_id: day.visit_id, household_ids: sharers.map(it => it.household_id) }
-  order = names.words().list().map(name => {
-    sharers.first_where(sharer => sharer.name == "{name}'s house")?.household_id else Text(name)
-  })
-
-  Server.rounds.set_order(Seen.of(roster), order)
-}
-
-pub fn set_round(day: RainyDay, names: Str) { day.sam.send(ordering(day, names)) }
-
-// Sam's cards, each with its time on a 24-hour clock.
-pub fn times(day: RainyDay) -> Text {
-  cards = day.sam.send(Server.bills.on_visit(day.visit_id))
-  cards.map(bill => "{bill.household.cut('\'').0} {"{bill.expected}"[11..16]}").join(", ")
-}
 
 const as_joined = "Ann 10:00, Bo 10:30, Cy 10:45"
 
 test "the times, the cards, the bar and the list follow the order, even after a restart"
     with test_tabs {
   play(() => {
-    day = elm_street()
-    expect times(day) == as_joined
-    set_round(day, "Cy Ann Bo")
+    scene = visit_for_three(fee: 60.00)
+    expect scene.times() == as_joined
+    scene.set_round("Cy Ann Bo")
     if each(false, true) {
       kill()
       start([])
     }
 
-    address: Text = "/visits/{day.visit_id}"
-    for (person, time) in [(day.cy, "10:00"), (day.ann, "10:12"), (day.bo, "10:42")] {
+    address: Text = "/visits/{scene.visit_id}"
+    for (person, time) in [(scene.cy, "10:00"), (scene.ann, "10:12"), (scene.bo, "10:42")] {
       expect person.open_tab(address).is_visible("Around {time}\u{a0}AM")
     }
 
-    expect day.sam.open_tab(address).texts(css(".bill h2"))
+    expect scene.sam.open_tab(address).texts(css(".bill h2"))
       == ["Cy's house", "Ann's house", "Bo's house"]
-    dis = day.di.open_tab(address)
+    dis = scene.di.open_tab(address)
     expect dis.texts(css(".round li"))
       == ["Cy's house Shelf 12 min", "Ann's house Gate 30 min", "Bo's house Tap 15 min"]
 
@@ -71,52 +48,53 @@ test "the times, the cards, the bar and the list follow the order, even after a 
 
 test "the odd cents stay with those who joined first" {
   play(() => {
-    day = rainy_day(fee: 40.01)
-    set_round(day, "Cy Bo Ann")
-    expect day.sam.send(Server.bills.on_visit(day.visit_id)).map(bill => (bill.share, bill.total))
+    scene = visit_for_three(fee: 40.01)
+    scene.set_round("Cy Bo Ann")
+    expect scene.sam.send(Server.bills.on_visit(scene.visit_id))
+        .map(bill => (bill.share, bill.total))
       == [(13.33, 25.33), (13.34, 28.34), (13.34, 43.34)]
   })
 }
 
 test "a household that joins or rejoins goes last, and one that adds a job keeps its turn" {
   play(() => {
-    day = elm_street()
-    set_round(day, "Cy Ann Bo")
-    _ = book(day.di, quoted_job(day.di, day.sam, "Door", 20, none))
-    expect times(day) == "Cy 10:00, Ann 10:12, Bo 10:42, Di 10:57"
-    _ = book(day.cy, quoted_job(day.cy, day.sam, "Lamp", 10, none))
-    expect times(day) == "Cy 10:00, Ann 10:22, Bo 10:52, Di 11:07"
-    day.ann.send(Server.canceling.take_off(day.visit_id, day.gate))
-    expect times(day) == "Cy 10:00, Bo 10:22, Di 10:37"
-    _ = book(day.ann, day.gate)
-    expect times(day) == "Cy 10:00, Bo 10:22, Di 10:37, Ann 10:57"
+    scene = visit_for_three(fee: 60.00)
+    scene.set_round("Cy Ann Bo")
+    _ = book(scene.di, quoted_job(scene.di, scene.sam, "Door", 20, none))
+    expect scene.times() == "Cy 10:00, Ann 10:12, Bo 10:42, Di 10:57"
+    _ = book(scene.cy, quoted_job(scene.cy, scene.sam, "Lamp", 10, none))
+    expect scene.times() == "Cy 10:00, Ann 10:22, Bo 10:52, Di 11:07"
+    scene.ann.send(Server.canceling.take_off(scene.visit_id, scene.gate))
+    expect scene.times() == "Cy 10:00, Bo 10:22, Di 10:37"
+    _ = book(scene.ann, scene.gate)
+    expect scene.times() == "Cy 10:00, Bo 10:22, Di 10:37, Ann 10:57"
   })
 }
 
 test "an order that leaves a household out, repeats one or has a stranger is refused" {
   play(() => {
-    day = elm_street()
-    elsewhere = book(day.di, quoted_job(day.di, new_helper("Tess"), "Roof", 20))
-    di = copy day.di.send(Server.bills.on_visit(elsewhere))[0].household_id
+    scene = visit_for_three(fee: 60.00)
+    elsewhere = book(scene.di, quoted_job(scene.di, new_helper("Tess"), "Roof", 20))
+    di = copy scene.di.send(Server.bills.on_visit(elsewhere))[0].household_id
     for names in ["", "Cy Ann", "Cy Bo Bo", "Cy Bo Ann Bo", "Cy Ann {di}", "Cy Ann Bo {di}"] {
-      expect day.sam.send(ordering(day, names)) fails e
+      expect scene.sam.send(scene.ordering(names)) fails e
         and e.message == "The order has to have each household on the visit once, and no other."
     }
 
-    expect times(day) == as_joined
+    expect scene.times() == as_joined
   })
 }
 
 test "only the visit's helper sets the order" {
   play(() => {
-    day = elm_street()
-    call = ordering(day, "Cy Ann Bo")
-    expect day.ann.send(call) fails e and e.kind is :forbidden
+    scene = visit_for_three(fee: 60.00)
+    call = scene.ordering("Cy Ann Bo")
+    expect scene.ann.send(call) fails e and e.kind is :forbidden
     for outsider in [new_helper("Tess"), signed_in("admin")] {
       expect outsider.send(call) fails e and e.kind is :not_found
     }
 
-    expect times(day) == as_joined
+    expect scene.times() == as_joined
   })
 }
 
@@ -124,21 +102,21 @@ const too_late = "The order can't be changed once the visit has started, or is o
 
 test "the order can be set until the start, and not from then" {
   play(() => {
-    day = elm_street()
+    scene = visit_for_three(fee: 60.00)
     wait(tuesday().starts - 5s - Clock.now())
-    set_round(day, "Cy Ann Bo")
-    late = ordering(day, "Ann Bo Cy")
+    scene.set_round("Cy Ann Bo")
+    late = scene.ordering("Ann Bo Cy")
     wait(tuesday().starts - Clock.now())
-    expect day.sam.send(late) fails e and e.message == too_late
-    expect times(day) == "Cy 10:00, Ann 10:12, Bo 10:42"
+    expect scene.sam.send(late) fails e and e.message == too_late
+    expect scene.times() == "Cy 10:00, Ann 10:12, Bo 10:42"
   })
 }
 
 test "a visit that's off has no order to set" {
   play(() => {
-    day = elm_street()
-    day.sam.send(calling_off(day.sam, day.visit_id))
-    expect day.sam.send(ordering(day, "")) fails e and e.message == too_late
+    scene = visit_for_three(fee: 60.00)
+    scene.sam.send(calling_off(scene.sam, scene.visit_id))
+    expect scene.sam.send(scene.ordering("")) fails e and e.message == too_late
   })
 }
 
@@ -146,48 +124,51 @@ const changed = "The households on this visit have changed. Have another look."
 
 test "an order is refused if a household has come or gone since, but not if a job has" {
   play(() => {
-    day = elm_street()
-    stale = ordering(day, "Cy Ann Bo")
-    _ = book(day.ann, quoted_job(day.ann, day.sam, "Lamp", 9, none))
-    day.sam.send(stale)
+    scene = visit_for_three(fee: 60.00)
+    stale = scene.ordering("Cy Ann Bo")
+    _ = book(scene.ann, quoted_job(scene.ann, scene.sam, "Lamp", 9, none))
+    scene.sam.send(stale)
     if each(false, true) {
-      _ = book(day.di, quoted_job(day.di, day.sam, "Door", 20, none))
+      _ = book(scene.di, quoted_job(scene.di, scene.sam, "Door", 20, none))
     } else {
-      day.bo.send(Server.canceling.take_off(day.visit_id, day.tap))
+      scene.bo.send(Server.canceling.take_off(scene.visit_id, scene.tap))
     }
 
-    expect day.sam.send(stale) fails e and e.message == changed
+    expect scene.sam.send(stale) fails e and e.message == changed
   })
 }
 
 test "a household that joins as the order is set is last, whichever comes first" {
   play(() => {
-    day = elm_street()
-    door = quoted_job(day.di, day.sam, "Door", 20, none)
-    both = [day.sam.new_call(ordering(day, "Cy Ann Bo")), day.di.new_call(accepting(day.di, door))]
+    scene = visit_for_three(fee: 60.00)
+    door = quoted_job(scene.di, scene.sam, "Door", 20, none)
+    both = [
+      scene.sam.new_call(scene.ordering("Cy Ann Bo")),
+      scene.di.new_call(accepting(scene.di, door)),
+    ]
     replies = simulate(only: [], () => tasks.map_index(2, i => both[i].send()))
     ahead = if replies[0].status() == 200 { "Cy 10:00, Ann 10:12, Bo 10:42" } else { as_joined }
-    expect times(day) == "{ahead}, Di 10:57"
+    expect scene.times() == "{ahead}, Di 10:57"
   })
 }
 
 test "answers to a proposal outlast a new order, and the order outlasts the move" {
   play(() => {
-    day = elm_street()
-    day.propose()
-    for person in [copy day.bo, copy day.cy] { person.send(day.answering(:yes)) }
-    shown_before = day.moving()
-    set_round(day, "Cy Ann Bo")
-    expect day.seen_by(day.sam).sharers.map(sharer => sharer.reply) == [none, :yes, :yes]
-    day.sam.send(shown_before)
-    expect times(day) == "Cy 14:00, Bo 14:12"
-    _ = book(day.ann, day.gate)
-    expect times(day) == "Cy 14:00, Bo 14:12, Ann 14:27"
+    scene = visit_for_three(fee: 60.00)
+    scene.propose()
+    for person in [copy scene.bo, copy scene.cy] { person.send(scene.answering(:yes)) }
+    shown_before = scene.moving()
+    scene.set_round("Cy Ann Bo")
+    expect scene.seen_by(scene.sam).sharers.map(sharer => sharer.reply) == [none, :yes, :yes]
+    scene.sam.send(shown_before)
+    expect scene.times() == "Cy 14:00, Bo 14:12"
+    _ = book(scene.ann, scene.gate)
+    expect scene.times() == "Cy 14:00, Bo 14:12, Ann 14:27"
   })
 }
 
-fn choosing(day: RainyDay) -> BrowserTab {
-  tab = day.sam.open_tab("/visits/{day.visit_id}")
+fn choosing(scene: Scene) -> BrowserTab {
+  tab = scene.sam.open_tab("/visits/{scene.visit_id}")
   tab.click("Change the order")
   tab
 }
@@ -207,18 +188,18 @@ fn listed(tab: BrowserTab) -> Text {
 
 test "a helper chooses an order by keyboard, and nothing changes until they save" with test_tabs {
   play(() => {
-    day = elm_street()
-    tab = choosing(day)
+    scene = visit_for_three(fee: 60.00)
+    tab = choosing(scene)
     expect tab.texts(css(".turn"))[0] == "Ann's house 12 Elm Street Gate 30 min"
     move_cy_first_by_keys(tab)
-    expect listed(tab) == "Cy's house, Ann's house, Bo's house" and times(day) == as_joined
+    expect listed(tab) == "Cy's house, Ann's house, Bo's house" and scene.times() == as_joined
     tab.click("Cancel")
     tab.click("Change the order")
     expect listed(tab) == "Ann's house, Bo's house, Cy's house"
 
     move_cy_first_by_keys(tab)
     tab.click("Save the order")
-    expect tab.count(css("dialog")) == 0 and times(day) == "Cy 10:00, Ann 10:12, Bo 10:42"
+    expect tab.count(css("dialog")) == 0 and scene.times() == "Cy 10:00, Ann 10:12, Bo 10:42"
     expect tab.texts(css(".bill h2")) == ["Cy's house", "Ann's house", "Bo's house"]
     tab.click("Change the order")
     expect listed(tab) == "Cy's house, Ann's house, Bo's house"
@@ -227,21 +208,21 @@ test "a helper chooses an order by keyboard, and nothing changes until they save
 
 test "the order on the screen is saved, even if a household hasn't been put down" with test_tabs {
   play(() => {
-    day = elm_street()
-    tab = choosing(day)
+    scene = visit_for_three(fee: 60.00)
+    tab = choosing(scene)
     tab.click("Move Cy's house")
     for key in ["up", "up"] { tab.press(key) }
     expect listed(tab) == "Cy's house, Ann's house, Bo's house"
     press_with(tab, each(Hand.mouse, Hand.finger, Hand.keyboard), "Save the order")
-    expect tab.count(css("dialog")) == 0 and times(day) == "Cy 10:00, Ann 10:12, Bo 10:42"
+    expect tab.count(css("dialog")) == 0 and scene.times() == "Cy 10:00, Ann 10:12, Bo 10:42"
   })
 }
 
 test "doing just what the dialog says gives the round, by keyboard, mouse or finger"
     with test_tabs {
   play(() => {
-    day = elm_street()
-    tab = choosing(day)
+    scene = visit_for_three(fee: 60.00)
+    tab = choosing(scene)
     (cys_handle, first_row) = ("Move Cy's house", css(".turn strong", text: "Ann's house"))
     expect tab.has_text(css("dialog"), "press Space, use the arrow keys, and press Space again")
     match each(Hand.keyboard, Hand.mouse, Hand.finger) {
@@ -268,7 +249,7 @@ test "doing just what the dialog says gives the round, by keyboard, mouse or fin
       }
     }
 
-    expect times(day) == "Cy 10:00, Ann 10:12, Bo 10:42"
+    expect scene.times() == "Cy 10:00, Ann 10:12, Bo 10:42"
   })
 }
 
@@ -280,11 +261,11 @@ fn tab_to(tab: BrowserTab, target: Str) {
 
 test "Cancel saves nothing, even during a move" with test_tabs {
   play(() => {
-    day = elm_street()
-    tab = choosing(day)
+    scene = visit_for_three(fee: 60.00)
+    tab = choosing(scene)
     make(tab, :lift(:cy, :mouse, [:up, :up]))
     tab.click("Cancel")
-    expect tab.count(css("dialog")) == 0 and times(day) == as_joined
+    expect tab.count(css("dialog")) == 0 and scene.times() == as_joined
   })
 }
 
@@ -347,12 +328,12 @@ test "however a helper moves the households, the order that they see on saving i
 ) with test_tabs {
   set_time_limit(2m)
   play(() => {
-    day = elm_street()
-    tab = choosing(day)
+    scene = visit_for_three(fee: 60.00)
+    tab = choosing(scene)
     for gesture in gestures { make(tab, gesture) }
     seen = listed(tab)
     press_with(tab, hand, "Save the order")
-    cards = day.sam.send(Server.bills.on_visit(day.visit_id))
+    cards = scene.sam.send(Server.bills.on_visit(scene.visit_id))
     expect tab.count(css("dialog")) == 0 and cards.map(bill => bill.household).join(", ") == seen
   })
 }
@@ -360,7 +341,7 @@ test "however a helper moves the households, the order that they see on saving i
 test "Escape puts back a household that's being moved, and keeps the rest of the order"
     with test_tabs {
   play(() => {
-    tab = choosing(elm_street())
+    tab = choosing(visit_for_three(fee: 60.00))
     move_cy_first_by_keys(tab)
     for key in ["space", "down", "escape"] { tab.press(key) }
     expect listed(tab) == "Cy's house, Ann's house, Bo's house"
@@ -369,50 +350,50 @@ test "Escape puts back a household that's being moved, and keeps the rest of the
 
 test "a helper chooses an order by tapping on a phone" with test_tabs {
   play(() => {
-    day = elm_street()
-    tab = choosing(day)
+    scene = visit_for_three(fee: 60.00)
+    tab = choosing(scene)
     tab.resize(390, 800)
     tab.tap(css(".turns li:nth-child(3) button"))
     tab.tap(css(".turn strong", text: "Ann's house"))
     tab.tap("Save the order")
-    expect times(day) == "Cy 10:00, Ann 10:12, Bo 10:42"
+    expect scene.times() == "Cy 10:00, Ann 10:12, Bo 10:42"
   })
 }
 
 test "a helper is refused if someone joins while they choose, and is shown all four"
     with test_tabs {
   play(() => {
-    day = elm_street()
-    (door, tab) = (quoted_job(day.di, day.sam, "Door", 20, none), choosing(day))
+    scene = visit_for_three(fee: 60.00)
+    (door, tab) = (quoted_job(scene.di, scene.sam, "Door", 20, none), choosing(scene))
     move_cy_first_by_keys(tab)
     if each(false, true) {
-      _ = book(day.di, door)
+      _ = book(scene.di, door)
       wait(5s)
       tab.click("Save the order")
       expect tab.screen().contains("changed")
     } else {
       tab.set_network(:late_request(2s))
       tab.click("Save the order")
-      _ = book(day.di, door)
+      _ = book(scene.di, door)
       expect becomes_true(10s, () => tab.is_visible(changed))
       tab.set_network(:ok)
     }
 
     wait(10s)
-    expect times(day) == "{as_joined}, Di 10:57"
+    expect scene.times() == "{as_joined}, Di 10:57"
     expect listed(tab) == "Cy's house, Ann's house, Bo's house, Di's house"
     tab.click("Save the order")
-    expect times(day) == "Cy 10:00, Ann 10:12, Bo 10:42, Di 10:57"
+    expect scene.times() == "Cy 10:00, Ann 10:12, Bo 10:42, Di 10:57"
   })
 }
 
 test "only the helper is offered the order, and only before the start" with test_tabs {
   play(() => {
-    day = elm_street()
-    anns = day.ann.open_tab("/visits/{day.visit_id}")
+    scene = visit_for_three(fee: 60.00)
+    anns = scene.ann.open_tab("/visits/{scene.visit_id}")
     expect not anns.is_visible("Change the order")
     anns.close()
     wait(tuesday().starts - Clock.now())
-    expect not day.sam.open_tab("/visits/{day.visit_id}").is_visible("Change the order")
+    expect not scene.sam.open_tab("/visits/{scene.visit_id}").is_visible("Change the order")
   })
 }

@@ -3,12 +3,13 @@ import test_tabs { css }
 import server/scenarios { TestClient, wait }
 import ../share/money { Usd }
 import ../share/terms { Terms }
-import ./bills { SharedScene, shared_visit }
+import ./bills
 import ./jobs
 import ./ledger
 import ./main { play }
 import ./testing/cast { new_helper, new_resident }
 import ./testing/dates { tuesday }
+import ./testing/scene { Scene, visit_with_four_jobs }
 import ./testing/steps { book, calling_off, catch_up, quoted_job, send_quote }
 import ./visits
 
@@ -16,7 +17,7 @@ with scenarios
 
 test "a job that isn't done comes off the bill and reopens, but the share stays" with test_tabs {
   play(() => {
-    SharedScene { ann, sam, visit_id, .. } = shared_visit()
+    Scene { ann, sam, visit_id, .. } = visit_with_four_jobs()
     wait(26h)
     sams = sam.open_tab("/visits/{visit_id}")
     for button in ["Done: Gate", "Confirm", "Not done: Lamp", "Confirm", "Mark paid: Ann's house"] {
@@ -41,7 +42,7 @@ test "a job that isn't done comes off the bill and reopens, but the share stays"
 
 test "the helper records a job once the visit starts, and its household once it's over" {
   play(() => {
-    SharedScene { ann, bo, sam, visit_id, gate, .. } = shared_visit()
+    Scene { ann, bo, sam, visit_id, gate, .. } = visit_with_four_jobs()
     not_done = Server.settling.record(visit_id, gate, false)
     expect sam.send(not_done) fails e and e.message == "The visit hasn't started yet."
     wait(26h)
@@ -56,7 +57,7 @@ test "the helper records a job once the visit starts, and its household once it'
 
 test "only the helper marks a bill paid, and only once it's final" {
   play(() => {
-    SharedScene { bo, sam, visit_id, tap, .. } = shared_visit()
+    Scene { bo, sam, visit_id, tap, .. } = visit_with_four_jobs()
     paying = Server.settling.set_paid(
       visit_id,
       bo.send(Server.bills.on_visit(visit_id))[0].household_id,
@@ -72,7 +73,7 @@ test "only the helper marks a bill paid, and only once it's final" {
 
 test "calling off a missed visit leaves alone a job that has moved to another" {
   play(() => {
-    SharedScene { ann, sam, visit_id, gate, .. } = shared_visit()
+    Scene { ann, sam, visit_id, gate, .. } = visit_with_four_jobs()
     wait(28h)
     ann.send(Server.settling.record(visit_id, gate, false))
     send_quote(sam, gate, 30.00, 30, Terms { ..tuesday(), starts: tuesday().starts + 48h })

@@ -4,12 +4,11 @@ import server/scenarios {
 import ../share/terms { Terms }
 import ./canceling
 import ./main { play }
-import ./proposals { rainy_day }
 import ./reset
-import ./rounds { elm_street, times }
 import ./settling
 import ./testing/cast { new_helper, new_resident }
 import ./testing/dates { tuesday }
+import ./testing/scene { visit_for_three }
 import ./testing/steps { book, calling_off, catch_up, quoted_job, retimed, send_quote }
 import ./updates
 
@@ -158,21 +157,21 @@ test "past the limit, a no-show is mailed to the household, but not to the helpe
 
 test "past the limit, a household is mailed a move but no proposal, and the helper neither" {
   play(() => {
-    (day, comes_along) = (rainy_day(), each(false, true))
+    (scene, comes_along) = (visit_for_three(), each(false, true))
     wait(61m)
     since = checkpoint()
     for _ in 0..20 {
-      _ = book(day.bo, quoted_job(day.bo, day.sam, "Lamp", 1, none))
+      _ = book(scene.bo, quoted_job(scene.bo, scene.sam, "Lamp", 1, none))
     }
 
     wait(1m)
-    day.propose()
+    scene.propose()
     wait(1m)
     expect mail_to("Bo", since).size == 20 and mail_to("Ann", since)[0].contains("proposes moving")
 
-    day.bo.send(day.answering(if comes_along { :yes } else { :no }))
-    for person in [copy day.ann, copy day.cy] { person.send(day.answering(:yes)) }
-    if not comes_along { day.sam.send(day.moving()) }
+    scene.bo.send(scene.answering(if comes_along { :yes } else { :no }))
+    for person in [copy scene.ann, copy scene.cy] { person.send(scene.answering(:yes)) }
+    if not comes_along { scene.sam.send(scene.moving()) }
     wait(1m)
     expect mail_to("Bo", since).size == 21 and mail_to("Bo", since)[20].contains("has moved")
     expect mail_to("Sam", since).size == 20
@@ -182,18 +181,18 @@ test "past the limit, a household is mailed a move but no proposal, and the help
 // Nobody has set an order, so the visit is just as one that was saved before there were turns.
 test "an update on a time counts toward the limit, and isn't mailed past it" {
   play(() => {
-    day = elm_street()
+    scene = visit_for_three(fee: 60.00)
     wait(61m)
     since = checkpoint()
-    for _ in 0..20 { _ = quoted_job(day.bo, day.sam, "Lamp", 1, none) }
+    for _ in 0..20 { _ = quoted_job(scene.bo, scene.sam, "Lamp", 1, none) }
     wait(1m)
-    _ = book(day.ann, quoted_job(day.ann, day.sam, "Shed", 40, none))
+    _ = book(scene.ann, quoted_job(scene.ann, scene.sam, "Shed", 40, none))
     wait(1m)
-    expect times(day) == "Ann 10:00, Bo 11:10, Cy 11:25"
-    expect mail_to("Bo", since).size == 20 and catch_up(day.bo).last() == retimed
+    expect scene.times() == "Ann 10:00, Bo 11:10, Cy 11:25"
+    expect mail_to("Bo", since).size == 20 and catch_up(scene.bo).last() == retimed
     expect mail_to("Cy", since).size == 1 and mail_to("Cy", since)[0].contains("a different time")
 
-    for _ in 0..20 { _ = quoted_job(day.cy, day.sam, "Lamp", 1, none) }
+    for _ in 0..20 { _ = quoted_job(scene.cy, scene.sam, "Lamp", 1, none) }
     wait(1m)
     expect mail_to("Cy", since).size == 20
   })

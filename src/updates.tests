@@ -11,14 +11,13 @@ import ./canceling { retire_helper }
 import ./helpers { Profile }
 import ./jobs
 import ./main { play }
-import ./proposals { RainyDay, rainy_day }
 import ./quotes { Request }
 import ./roles { Role }
-import ./rounds { elm_street, set_round, times }
 import ./state { Quote, Topic }
 import ./testing/cast { mailed_code, new_helper, new_housemate, new_resident }
 import ./testing/dates { thursday, tuesday }
 import ./testing/samples { sample }
+import ./testing/scene { Scene, visit_for_three }
 import ./testing/steps {
   book, calling_off, catch_up, post_job, quoted_job, request_for, retimed, send_quote,
 }
@@ -258,20 +257,20 @@ test "a share replaces only that person's unread share of that visit, however ol
 const proposed = "Sam proposes moving your visit to a new time. Please say yes or no."
 const moved = "Sam's visit has moved to the new time, and your jobs with it."
 
-fn catch_everyone_up(day: RainyDay) -> List<List<Text>> {
-  [day.ann, day.bo, day.cy, day.di, day.sam].map(person => catch_up(person))
+fn catch_everyone_up(scene: Scene) -> List<List<Text>> {
+  [scene.ann, scene.bo, scene.cy, scene.di, scene.sam].map(person => catch_up(person))
 }
 
 test "everyone hears of a proposal and of the move, but for what they did themselves" {
   play(() => {
-    day = rainy_day()
-    cys_partner = new_housemate(day.cy, "Cat")
-    _ = catch_everyone_up(day)
-    day.propose()
-    expect catch_everyone_up(day) == [[proposed], [proposed], [proposed], [], []]
-    day.ann.send(day.answering(:yes))
-    day.bo.send(day.answering(:no))
-    expect catch_everyone_up(day) == [
+    scene = visit_for_three()
+    cys_partner = new_housemate(scene.cy, "Cat")
+    _ = catch_everyone_up(scene)
+    scene.propose()
+    expect catch_everyone_up(scene) == [[proposed], [proposed], [proposed], [], []]
+    scene.ann.send(scene.answering(:yes))
+    scene.bo.send(scene.answering(:no))
+    expect catch_everyone_up(scene) == [
       [],
       [],
       [],
@@ -279,10 +278,10 @@ test "everyone hears of a proposal and of the move, but for what they did themse
       ["Ann's house said yes to the new time.", "Bo's house said no to the new time."],
     ]
 
-    day.bo.send(day.answering(:yes))
-    _ = catch_up(day.sam)
-    day.cy.send(day.answering(:yes))
-    expect catch_everyone_up(day) == [
+    scene.bo.send(scene.answering(:yes))
+    _ = catch_up(scene.sam)
+    scene.cy.send(scene.answering(:yes))
+    expect catch_everyone_up(scene) == [
       [moved],
       [moved],
       [],
@@ -296,16 +295,16 @@ test "everyone hears of a proposal and of the move, but for what they did themse
 
 test "a move tells of shares and freed minutes, but not to a household that stays behind" {
   play(() => {
-    day = rainy_day()
+    scene = visit_for_three()
     _ = (
-      quoted_job(day.di, day.sam, "Door", 70, none),
-      quoted_job(day.ann, day.sam, "Shed", 70, none),
+      quoted_job(scene.di, scene.sam, "Door", 70, none),
+      quoted_job(scene.ann, scene.sam, "Shed", 70, none),
     )
-    day.propose()
-    for person in [copy day.bo, copy day.cy] { person.send(day.answering(:yes)) }
-    _ = catch_everyone_up(day)
-    day.sam.send(day.moving())
-    expect catch_everyone_up(day) == [
+    scene.propose()
+    for person in [copy scene.bo, copy scene.cy] { person.send(scene.answering(:yes)) }
+    _ = catch_everyone_up(scene)
+    scene.sam.send(scene.moving())
+    expect catch_everyone_up(scene) == [
       [
         "Sam's visit has moved to the new time without you. You owe nothing, and your jobs are open again.",
       ],
@@ -319,17 +318,17 @@ test "a move tells of shares and freed minutes, but not to a household that stay
 
 test "an update on a proposal replaces an unread one, and for the helper, that household's" {
   play(() => {
-    day = rainy_day()
-    _ = catch_everyone_up(day)
-    day.propose(thursday() + 24h)
-    day.propose()
-    expect catch_up(day.cy) == [proposed]
-    day.ann.send(day.answering(:yes))
-    day.bo.send(day.answering(:yes))
-    day.ann.send(day.answering(:no))
-    day.sam.send(day.withdrawing())
+    scene = visit_for_three()
+    _ = catch_everyone_up(scene)
+    scene.propose(thursday() + 24h)
+    scene.propose()
+    expect catch_up(scene.cy) == [proposed]
+    scene.ann.send(scene.answering(:yes))
+    scene.bo.send(scene.answering(:yes))
+    scene.ann.send(scene.answering(:no))
+    scene.sam.send(scene.withdrawing())
     withdrawn = "Sam has withdrawn the proposed time, so your visit stays as it is."
-    expect catch_everyone_up(day) == [
+    expect catch_everyone_up(scene) == [
       [withdrawn],
       [withdrawn],
       [withdrawn],
@@ -337,111 +336,116 @@ test "an update on a proposal replaces an unread one, and for the helper, that h
       ["Bo's house said yes to the new time.", "Ann's house said no to the new time."],
     ]
 
-    expect day.cy.send(Server.updates.list())[..2].map(it => it.text) == [withdrawn, proposed]
+    expect scene.cy.send(Server.updates.list())[..2].map(it => it.text) == [withdrawn, proposed]
   })
 }
 
 test "a later proposal doesn't replace the news of a move" {
   play(() => {
-    day = rainy_day()
-    _ = catch_up(day.ann)
-    day.propose()
-    for person in [copy day.ann, copy day.bo, copy day.cy] { person.send(day.answering(:yes)) }
-    day.propose(thursday() + 24h)
-    expect catch_up(day.ann) == [moved, proposed]
+    scene = visit_for_three()
+    _ = catch_up(scene.ann)
+    scene.propose()
+    for person in [copy scene.ann, copy scene.bo, copy scene.cy] {
+      person.send(scene.answering(:yes))
+    }
+
+    scene.propose(thursday() + 24h)
+    expect catch_up(scene.ann) == [moved, proposed]
   })
 }
 
 test "a household that stayed behind hears of a new quote, even with the first unread" {
   play(() => {
-    day = rainy_day()
-    day.propose()
-    day.bo.send(day.answering(:yes))
-    day.sam.send(day.moving())
-    send_quote(day.sam, day.gate, 30.00, 120, tuesday().at(thursday() + 24h))
-    expect catch_up(day.ann).count(text => text == "Sam sent a quote for “Gate”.") == 2
+    scene = visit_for_three()
+    scene.propose()
+    scene.bo.send(scene.answering(:yes))
+    scene.sam.send(scene.moving())
+    send_quote(scene.sam, scene.gate, 30.00, 120, tuesday().at(thursday() + 24h))
+    expect catch_up(scene.ann).count(text => text == "Sam sent a quote for “Gate”.") == 2
   })
 }
 
 // How many unread updates on their time Ann, Bo, Cy, Di and Sam each had.
-fn read_times(day: RainyDay) -> List<Int> {
-  catch_everyone_up(day).map(texts => Int(texts.count(text => text == retimed)))
+fn read_times(scene: Scene) -> List<Int> {
+  catch_everyone_up(scene).map(texts => Int(texts.count(text => text == retimed)))
 }
 
 test "a new order is told to everyone in each household whose time it changes" {
   play(() => {
-    day = elm_street()
-    cys_partner = new_housemate(day.cy, "Cat")
-    _ = catch_everyone_up(day)
-    set_round(day, "Cy Ann Bo")
-    expect catch_everyone_up(day) == [[retimed], [retimed], [retimed], [], []]
+    scene = visit_for_three(fee: 60.00)
+    cys_partner = new_housemate(scene.cy, "Cat")
+    _ = catch_everyone_up(scene)
+    scene.set_round("Cy Ann Bo")
+    expect catch_everyone_up(scene) == [[retimed], [retimed], [retimed], [], []]
     expect cys_partner.send(Server.updates.list()).map(it => (it.text, it.subject))
-      == [(retimed, :visit(day.visit_id))]
+      == [(retimed, :visit(scene.visit_id))]
   })
 }
 
 test "a time that stays isn't told, and an update on a time replaces an unread one" {
   play(() => {
-    day = elm_street()
-    _ = catch_everyone_up(day)
-    set_round(day, "Ann Cy Bo")
-    expect times(day) == "Ann 10:00, Cy 10:30, Bo 10:42"
-    lists = [day.ann, day.bo, day.cy].map(person => person.send(Server.updates.list()))
+    scene = visit_for_three(fee: 60.00)
+    _ = catch_everyone_up(scene)
+    scene.set_round("Ann Cy Bo")
+    expect scene.times() == "Ann 10:00, Cy 10:30, Bo 10:42"
+    lists = [scene.ann, scene.bo, scene.cy].map(person => person.send(Server.updates.list()))
     expect lists.map(list => list.count(update => update.is_new)) == [0, 1, 1]
-    set_round(day, "Ann Cy Bo")
-    expect [day.ann, day.bo, day.cy].map(person => person.send(Server.updates.list())) == lists
+    scene.set_round("Ann Cy Bo")
+    expect [scene.ann, scene.bo, scene.cy].map(person => person.send(Server.updates.list()))
+      == lists
 
-    expect catch_up(day.bo) == [retimed]
-    set_round(day, "Cy Ann Bo")
-    expect times(day) == "Cy 10:00, Ann 10:12, Bo 10:42"
-    expect catch_everyone_up(day) == [[retimed], [], [retimed], [], []]
+    expect catch_up(scene.bo) == [retimed]
+    scene.set_round("Cy Ann Bo")
+    expect scene.times() == "Cy 10:00, Ann 10:12, Bo 10:42"
+    expect catch_everyone_up(scene) == [[retimed], [], [retimed], [], []]
   })
 }
 
 test "a job that comes or goes is told to the households after its own" {
   play(() => {
-    day = elm_street()
-    set_round(day, "Cy Ann Bo")
-    _ = catch_everyone_up(day)
-    _ = book(day.di, quoted_job(day.di, day.sam, "Door", 20, none))
-    expect read_times(day) == [0, 0, 0, 0, 0]
-    lamp = quoted_job(day.cy, day.sam, "Lamp", 10, none)
-    _ = book(day.cy, lamp)
-    expect read_times(day) == [1, 1, 0, 1, 0]
-    day.ann.send(Server.canceling.take_off(day.visit_id, day.gate))
-    expect read_times(day) == [0, 1, 0, 1, 0]
-    _ = book(day.ann, day.gate)
-    expect read_times(day) == [0, 0, 0, 0, 0]
-    day.cy.send(Server.canceling.take_off(day.visit_id, lamp))
-    expect read_times(day) == [1, 1, 0, 1, 0]
+    scene = visit_for_three(fee: 60.00)
+    scene.set_round("Cy Ann Bo")
+    _ = catch_everyone_up(scene)
+    _ = book(scene.di, quoted_job(scene.di, scene.sam, "Door", 20, none))
+    expect read_times(scene) == [0, 0, 0, 0, 0]
+    lamp = quoted_job(scene.cy, scene.sam, "Lamp", 10, none)
+    _ = book(scene.cy, lamp)
+    expect read_times(scene) == [1, 1, 0, 1, 0]
+    scene.ann.send(Server.canceling.take_off(scene.visit_id, scene.gate))
+    expect read_times(scene) == [0, 1, 0, 1, 0]
+    _ = book(scene.ann, scene.gate)
+    expect read_times(scene) == [0, 0, 0, 0, 0]
+    scene.cy.send(Server.canceling.take_off(scene.visit_id, lamp))
+    expect read_times(scene) == [1, 1, 0, 1, 0]
   })
 }
 
 test "an update on a time replaces none on a share, a proposal or another visit" {
   play(() => {
-    (day, later) = (elm_street(), Terms { ..tuesday(), starts: thursday() + 24h, length: 240 })
+    (scene, later) =
+      (visit_for_three(fee: 60.00), Terms { ..tuesday(), starts: thursday() + 24h, length: 240 })
 
     // These jobs don't fit what's left of Tuesday, so they go on the later visit.
-    _ = book(day.di, quoted_job(day.di, day.sam, "Roof", 70, later))
-    _ = book(day.cy, quoted_job(day.cy, day.sam, "Shed", 70, none))
-    _ = catch_up(day.cy)
-    _ = book(day.di, quoted_job(day.di, day.sam, "Wall", 70, none))
-    day.propose()
-    day.bo.send(Server.canceling.take_off(day.visit_id, day.tap))
-    set_round(day, "Cy Ann")
+    _ = book(scene.di, quoted_job(scene.di, scene.sam, "Roof", 70, later))
+    _ = book(scene.cy, quoted_job(scene.cy, scene.sam, "Shed", 70, none))
+    _ = catch_up(scene.cy)
+    _ = book(scene.di, quoted_job(scene.di, scene.sam, "Wall", 70, none))
+    scene.propose()
+    scene.bo.send(Server.canceling.take_off(scene.visit_id, scene.tap))
+    scene.set_round("Cy Ann")
     left = "A neighbor left Sam's visit. Your share of the fee is now $30.00."
-    expect catch_up(day.cy) == [retimed, proposed, left, retimed]
+    expect catch_up(scene.cy) == [retimed, proposed, left, retimed]
   })
 }
 
 test "a move gives no update on a time, even if someone ahead stays behind" {
   play(() => {
-    day = elm_street()
-    day.propose()
-    for person in [copy day.bo, copy day.cy] { person.send(day.answering(:yes)) }
-    set_round(day, "Cy Ann Bo")
-    _ = catch_everyone_up(day)
-    day.sam.send(day.moving())
-    expect read_times(day) == [0, 0, 0, 0, 0]
+    scene = visit_for_three(fee: 60.00)
+    scene.propose()
+    for person in [copy scene.bo, copy scene.cy] { person.send(scene.answering(:yes)) }
+    scene.set_round("Cy Ann Bo")
+    _ = catch_everyone_up(scene)
+    scene.sam.send(scene.moving())
+    expect read_times(scene) == [0, 0, 0, 0, 0]
   })
 }
