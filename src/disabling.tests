@@ -13,44 +13,29 @@ import ./people
 import ./settling
 import ./testing/cast { id_of, new_helper, new_housemate, new_resident, signed_in }
 import ./testing/dates { tuesday }
-import ./testing/scene { visit_for_three }
+import ./testing/scene { Scene, visit_for_one, visit_for_three }
 import ./testing/steps { accepting, book, catch_up, choices_for, quoted_job, retimed }
 import ./visits
 
 with scenarios
 
-data FullVisit {
-  ann: TestClient,
-  bo: TestClient,
-  cy: TestClient,
-  di: TestClient,
-  sam: TestClient,
-  visit_id: Text,
-  door: Text,
-}
-
 // Ann, Bo and Cy have 20 minutes each of tomorrow's hour, so there's no room for Di's door. Bo also
 // has an open job, and owes $25 for an earlier visit.
-fn full_visit() -> FullVisit {
-  [ann, bo, cy, di] = ["Ann", "Bo", "Cy", "Di"].map(name => new_resident(name)) else never
-  sam = new_helper("Sam")
-  lamp = quoted_job(bo, sam, "Lamp", 15, Terms {
-    starts: tuesday().starts - 24h,
-    length: 15,
-    fee: 10.00,
-  })
+fn full_visit() -> Scene {
+  hour = Terms { ..tuesday(fee: 10.01), length: 60 }
+  scene = visit_for_one(hour, gate_minutes: 20, tap_minutes: 20)
+  Scene { bo, cy, di, sam, tap, .. } = scene
+  _ = (book(bo, tap), book(cy, quoted_job(cy, sam, "Shelf", 20, none)))
 
+  monday = Terms { starts: tuesday().starts - 24h, length: 15, fee: 10.00 }
+  lamp = quoted_job(bo, sam, "Lamp", 15, monday)
   earlier = book(bo, lamp)
   wait(2h)
   sam.send(Server.settling.record(earlier, lamp, true))
 
-  hour = Terms { ..tuesday(fee: 10.01), length: 60 }
-  visit_id = book(ann, quoted_job(ann, sam, "Gate", 20, hour))
-  _ = book(bo, quoted_job(bo, sam, "Tap", 20, none))
-  _ = book(cy, quoted_job(cy, sam, "Shelf", 20, none))
-  (door, _) = (quoted_job(di, sam, "Door", 20, none), quoted_job(bo, sam, "Shed", 20, none))
-  _ = (catch_up(ann), catch_up(bo), catch_up(cy), catch_up(di), catch_up(sam))
-  FullVisit { ann, bo, cy, di, sam, visit_id, door }
+  _ = (quoted_job(di, sam, "Door", 20, none), quoted_job(bo, sam, "Shed", 20, none))
+  _ = scene.catch_everyone_up()
+  scene
 }
 
 fn set_disabled(name: Str, is_disabled: Bool) {
@@ -58,23 +43,24 @@ fn set_disabled(name: Str, is_disabled: Bool) {
   admin.send(Server.people.set_disabled(id_of(admin, name), is_disabled))
 }
 
-fn FullVisit.shares(self) -> List<Usd> {
-  @sam.send(Server.visits.one(@visit_id)).sharers.map(sharer => sharer.share)
+fn shares(scene: Scene) -> List<Usd> {
+  scene.seen_by(scene.sam).sharers.map(sharer => sharer.share)
 }
 
-fn FullVisit.on_board(self) -> List<Text> {
-  streets = @sam.send(Server.board.search("", none)).streets
+fn on_board(scene: Scene) -> List<Text> {
+  streets = scene.sam.send(Server.board.search("", none)).streets
   streets.flat_map(street => street.jobs).map(job => Text(job.details.title))
 }
 
-fn FullVisit.expect_bo_has_gone(self) {
-  expect @shares() == [5.01, 5.00] and @on_board() == ["Door"]
-  expect catch_up(@ann) == ["A neighbor left Sam's visit. Your share of the fee is now $5.01."]
-  expect catch_up(@cy)
+fn expect_bo_has_gone(scene: Scene) {
+  expect shares(scene) == [5.01, 5.00] and on_board(scene) == ["Door"]
+  expect catch_up(scene.ann) == ["A neighbor left Sam's visit. Your share of the fee is now $5.01."]
+  expect catch_up(scene.cy)
     == ["A neighbor left Sam's visit. Your share of the fee is now $5.00.", retimed]
-  expect catch_up(@di) == ["Sam is coming to your street, and has time for “Door”."]
-  expect catch_up(@sam) == ["“Tap” was taken off your visit."]
-  expect choices_for(@di, @door).map(choice => choice.share) == [3.33]
+  expect catch_up(scene.di) == ["Sam is coming to your street, and has time for “Door”."]
+  expect catch_up(scene.sam) == ["“Tap” was taken off your visit."]
+  [door] = scene.di.send(Server.jobs.ours()) else panic("Di has one job")
+  expect choices_for(scene.di, door.id).map(choice => choice.share) == [3.33]
 
   set_disabled("Bo", false)
   bo = signed_in("Bo")
@@ -91,7 +77,7 @@ test "disabling someone who lives alone frees their minutes and removes their jo
     expect warning.contains("its open jobs and those on visits that haven't started are removed")
     expect warning.contains("Enabling them again restores no job.")
     office.click("Confirm")
-    scene.expect_bo_has_gone()
+    expect_bo_has_gone(scene)
   })
 }
 
@@ -100,9 +86,9 @@ test "a household keeps its jobs until its last resident is disabled" {
     scene = full_visit()
     _ = new_housemate(scene.bo, "Bea")
     set_disabled("Bo", true)
-    expect scene.shares() == [3.34, 3.34, 3.33] and scene.on_board() == ["Shed", "Door"]
+    expect shares(scene) == [3.34, 3.34, 3.33] and on_board(scene) == ["Shed", "Door"]
     set_disabled("Bea", true)
-    scene.expect_bo_has_gone()
+    expect_bo_has_gone(scene)
   })
 }
 
@@ -111,7 +97,7 @@ test "staff who disable a neighbor hear what that does to their own visit" {
     (scene, admin, name) = (full_visit(), signed_in("admin"), each("Ann", "Sam"))
     admin.send(Server.people.set_role(id_of(admin, name), :staff))
     signed_in(name).send(Server.people.set_disabled(id_of(admin, "Bo"), true))
-    scene.expect_bo_has_gone()
+    expect_bo_has_gone(scene)
   })
 }
 
@@ -125,7 +111,7 @@ test "a disabled household stays on a visit that has started, and comes off ever
     _ = catch_up(scene.sam)
 
     set_disabled("Bo", true)
-    expect scene.shares() == [3.34, 3.34, 3.33] and scene.on_board() == ["Door"]
+    expect shares(scene) == [3.34, 3.34, 3.33] and on_board(scene) == ["Door"]
     expect scene.sam.send(Server.visits.one(later)).stage is :called_off
     expect catch_up(scene.sam) == [
       "“Roof” was taken off your visit.",

@@ -11,6 +11,7 @@ import ./main { play }
 import ./proposals
 import ./testing/cast { new_helper, new_resident }
 import ./testing/dates { thursday, tuesday }
+import ./testing/scene { Scene, before_any_quote }
 import ./testing/steps { book, choices_for, post_job, quoted_job, request_for, send_quote }
 
 with scenarios
@@ -95,27 +96,17 @@ test "a job's quotes are listed cheapest first" with test_tabs {
   })
 }
 
-data OpenForm {
-  ann: TestClient,
-  bo: TestClient,
-  sam: TestClient,
-  gate: Text,
-  tap: Text,
-  tab: BrowserTab,
-}
-
 // Sam has offered Ann March 2 for a $60 fee, and Cy March 9 for $10. He opens Bo's job, and types
 // his price and minutes.
-fn open_form() -> OpenForm {
-  (ann, bo, sam) = (new_resident("Ann"), new_resident("Bo"), new_helper("Sam"))
-  gate = quoted_job(ann, sam, "Gate", 30, tuesday(60.00))
+fn open_form() -> (Scene, BrowserTab) {
+  scene = before_any_quote()
+  send_quote(scene.sam, scene.gate, 30.00, 30, tuesday(60.00))
   next_week = tuesday(10.00).at(tuesday().starts + 24h * 7)
-  _ = quoted_job(new_resident("Cy"), sam, "Shelf", 12, next_week)
-  tap = post_job(bo, "Tap")
-  tab = sam.open_tab("/work/{tap}")
+  _ = quoted_job(scene.cy, scene.sam, "Shelf", 12, next_week)
+  tab = scene.sam.open_tab("/work/{scene.tap}")
   tab.type("Price ($)", "15.00")
   tab.type("Minutes needed", "15")
-  OpenForm { ann, bo, sam, gate, tap, tab }
+  (scene, tab)
 }
 
 fn offered(tab: BrowserTab) -> List<Text> {
@@ -125,7 +116,7 @@ fn offered(tab: BrowserTab) -> List<Text> {
 test "an open form keeps its offer when the job that it came from is booked or removed"
     with test_tabs {
   play(() => {
-    OpenForm { ann, bo, gate, tap, tab, .. } = open_form()
+    (Scene { ann, bo, gate, tap, .. }, tab) = open_form()
     is_booked = each(true, false)
     if is_booked {
       _ = book(ann, gate)
@@ -145,7 +136,7 @@ test "an open form keeps its offer when the job that it came from is booked or r
 
 test "a form whose offer now clashes with a visit is refused, and stays as it was" with test_tabs {
   play(() => {
-    OpenForm { ann, bo, gate, tap, tab, .. } = open_form()
+    (Scene { ann, bo, gate, tap, .. }, tab) = open_form()
     tab.type("Minutes you can stay", "180")
     _ = book(ann, gate)
     wait(5s)

@@ -7,10 +7,10 @@ import ./bills
 import ./jobs
 import ./ledger
 import ./main { play }
-import ./testing/cast { new_helper, new_resident }
+import ./testing/cast { new_helper }
 import ./testing/dates { tuesday }
-import ./testing/scene { Scene, visit_with_four_jobs }
-import ./testing/steps { book, calling_off, catch_up, quoted_job, send_quote }
+import ./testing/scene { Scene, visit_for_one, visit_with_four_jobs }
+import ./testing/steps { book, calling_off, catch_up, send_quote }
 import ./visits
 
 with scenarios
@@ -83,24 +83,13 @@ test "calling off a missed visit leaves alone a job that has moved to another" {
   })
 }
 
-data Unanswered {
-  ann: TestClient,
-  bo: TestClient,
-  sam: TestClient,
-  visit_id: Text,
-  gate: Text,
-  tap: Text,
-}
-
 // Sam's visit has a $60 fee. Ann's gate is $20 and Bo's tap is $15. It has ended with no answer.
-fn unanswered_visit() -> Unanswered {
-  (ann, bo, sam) = (new_resident("Ann"), new_resident("Bo"), new_helper("Sam"))
-  gate = quoted_job(ann, sam, "Gate", 20, tuesday(fee: 60.00))
-  tap = quoted_job(bo, sam, "Tap", 15, none)
-  (visit_id, _) = (book(ann, gate), book(bo, tap))
+fn unanswered_visit() -> Scene {
+  scene = visit_for_one(tuesday(fee: 60.00), gate_minutes: 20)
+  _ = book(scene.bo, scene.tap)
   wait(28h)
-  _ = (catch_up(ann), catch_up(bo), catch_up(sam))
-  Unanswered { ann, bo, sam, visit_id, gate, tap }
+  _ = scene.catch_everyone_up()
+  scene
 }
 
 fn totals(person: TestClient, visit_id: Str) -> List<Usd> {
@@ -109,7 +98,7 @@ fn totals(person: TestClient, visit_id: Str) -> List<Usd> {
 
 test "when every household marks its jobs not done, the visit is off and nobody owes" {
   play(() => {
-    Unanswered { ann, bo, sam, visit_id, gate, tap } = unanswered_visit()
+    Scene { ann, bo, sam, visit_id, gate, tap, .. } = unanswered_visit()
     ann.send(Server.settling.record(visit_id, gate, false))
     expect totals(sam, visit_id) == [30.00, 45.00]
     thursday = Terms { ..tuesday(), starts: tuesday().starts + 48h }
@@ -137,7 +126,7 @@ test "when every household marks its jobs not done, the visit is off and nobody 
 
 test "the fee stands if the helper answered for a job" {
   play(() => {
-    Unanswered { ann, bo, sam, visit_id, gate, tap } = unanswered_visit()
+    Scene { ann, bo, sam, visit_id, gate, tap, .. } = unanswered_visit()
     sam.send(Server.settling.record(visit_id, gate, false))
     expect catch_up(ann) == ["Sam marked “Gate” not done."] and catch_up(bo).is_empty()
     bo.send(Server.settling.record(visit_id, tap, false))
@@ -147,7 +136,7 @@ test "the fee stands if the helper answered for a job" {
 
 test "the fee stands if a household says that its job was done, first or last" {
   play(() => {
-    Unanswered { ann, bo, sam, visit_id, gate, tap } = unanswered_visit()
+    Scene { ann, bo, sam, visit_id, gate, tap, .. } = unanswered_visit()
     is_first = each(false, true)
     if is_first { ann.send(Server.settling.record(visit_id, gate, true)) }
     bo.send(Server.settling.record(visit_id, tap, false))
@@ -159,7 +148,7 @@ test "the fee stands if a household says that its job was done, first or last" {
 
 test "the fee stands if a bill was marked paid before the last answer" {
   play(() => {
-    Unanswered { ann, bo, sam, visit_id, gate, tap } = unanswered_visit()
+    Scene { ann, bo, sam, visit_id, gate, tap, .. } = unanswered_visit()
     ann.send(Server.settling.record(visit_id, gate, false))
     household_id = copy ann.send(Server.bills.on_visit(visit_id))[0].household_id
     sam.send(Server.settling.set_paid(visit_id, household_id, true))
@@ -173,7 +162,7 @@ test "the fee stands if a bill was marked paid before the last answer" {
 
 test "of answers that are sent together, the households' call the visit off unless the helper's won" {
   play(() => {
-    Unanswered { ann, bo, sam, visit_id, gate, tap } = unanswered_visit()
+    Scene { ann, bo, sam, visit_id, gate, tap, .. } = unanswered_visit()
     (people, job_ids) = ([ann, bo, copy sam], [gate, copy tap, tap])
     replies = simulate(only: [], () => tasks.map_index(3, i => {
       people[i].post_call(Server.settling.record(visit_id, job_ids[i], false))
@@ -186,7 +175,7 @@ test "of answers that are sent together, the households' call the visit off unle
 
 test "the page explains to both sides what calls a visit off" with test_tabs {
   play(() => {
-    Unanswered { ann, bo, sam, visit_id, tap, .. } = unanswered_visit()
+    Scene { ann, bo, sam, visit_id, tap, .. } = unanswered_visit()
     (anns, sams) = (ann.open_tab("/visits/{visit_id}"), sam.open_tab("/visits/{visit_id}"))
     rule = "Once the visit is over, it's called off if every household marks all its jobs not done, and then nobody owes anything."
     rest = "for any job, any job is done, or a bill is marked paid."

@@ -8,36 +8,25 @@ import ./reset
 import ./settling
 import ./testing/cast { new_helper, new_resident }
 import ./testing/dates { tuesday }
-import ./testing/scene { visit_for_three }
+import ./testing/scene { Scene, visit_for_one, visit_for_three }
 import ./testing/steps { book, calling_off, catch_up, quoted_job, retimed, send_quote }
 import ./updates
 
 with scenarios
 
-data Flood {
-  ann: TestClient,
-  bo: TestClient,
-  sam: TestClient,
-  visit_id: Text,
-  gate: Text,
-  tap: Text,
-}
-
 // Ann is alone on a visit with a $40 fee, hasn't read about her quote, and has had no mail for an
 // hour. Bo's tap fits the visit.
-fn before_the_flood() -> Flood {
-  (ann, bo, sam) = (new_resident("Ann"), new_resident("Bo"), new_helper("Sam"))
-  (gate, tap) = (quoted_job(ann, sam, "Gate", 30), quoted_job(bo, sam, "Tap", 30, none))
-  visit_id = book(ann, gate)
+fn before_the_flood() -> Scene {
+  scene = visit_for_one(tap_minutes: 30)
   wait(61m)
-  Flood { ann, bo, sam, visit_id, gate, tap }
+  scene
 }
 
-fn Flood.join_and_leave(self, times: Int) {
+fn join_and_leave(scene: Scene, times: Int) {
   for _ in 0..times {
-    _ = book(@bo, @tap)
+    _ = book(scene.bo, scene.tap)
     wait(10s)
-    @bo.send(Server.canceling.take_off(@visit_id, @tap))
+    scene.bo.send(Server.canceling.take_off(scene.visit_id, scene.tap))
     wait(10s)
   }
 }
@@ -50,14 +39,14 @@ fn names_the_limit(email: OutgoingCall) -> Bool { email.contains("20 updates in 
 
 test "a neighbor who joins and leaves 30 times gets nobody more than 20 emails" {
   play(() => {
-    (flood, since) = (before_the_flood(), checkpoint())
-    flood.join_and_leave(30)
+    (scene, since) = (before_the_flood(), checkpoint())
+    join_and_leave(scene, 30)
     for name in ["Ann", "Sam"] {
       expect mail_to(name, since).size == 20
       expect mail_to(name, since).find_where(names_the_limit) == 19
     }
 
-    flood.sam.send(calling_off(flood.sam, flood.visit_id))
+    scene.sam.send(calling_off(scene.sam, scene.visit_id))
     wait(1m)
     expect mail_to("Ann", since).size == 21 and mail_to("Ann", since)[20].contains("visit is off")
     expect not names_the_limit(mail_to("Ann", since)[20])
@@ -65,7 +54,7 @@ test "a neighbor who joins and leaves 30 times gets nobody more than 20 emails" 
     wait(2h)
     expect mail_to("Ann", since).size == 22 and mail_to("Ann", since)[21].contains("/reset#")
 
-    send_quote(flood.sam, flood.gate, 25.00, 30)
+    send_quote(scene.sam, scene.gate, 25.00, 30)
     wait(1m)
     expect mail_to("Ann", since).size == 23 and mail_to("Ann", since)[22].contains("sent a quote")
   })
@@ -73,9 +62,9 @@ test "a neighbor who joins and leaves 30 times gets nobody more than 20 emails" 
 
 test "a neighbor who joins and leaves 30 times doesn't push other updates out" {
   play(() => {
-    flood = before_the_flood()
-    flood.join_and_leave(30)
-    expect flood.ann.send(Server.updates.list()).map(update => update.text) == [
+    scene = before_the_flood()
+    join_and_leave(scene, 30)
+    expect scene.ann.send(Server.updates.list()).map(update => update.text) == [
       "A neighbor left Sam's visit. Your share of the fee is now $40.00.",
       "Sam sent a quote for “Gate”.",
     ]
@@ -128,20 +117,20 @@ fn expect_limit_is_kept(bursts: [Burst]) {
 
 test "a call-off doesn't count toward the limit, and nor does account mail" {
   play(() => {
-    (flood, since) = (before_the_flood(), checkpoint())
-    flood.sam.send(calling_off(flood.sam, flood.visit_id))
+    (scene, since) = (before_the_flood(), checkpoint())
+    scene.sam.send(calling_off(scene.sam, scene.visit_id))
     anonymous().send(Server.reset.send_link("Ann@example.com"))
     wait(1m)
-    for _ in 0..21 { _ = quoted_job(flood.ann, flood.sam, "Lamp", 30) }
+    for _ in 0..21 { _ = quoted_job(scene.ann, scene.sam, "Lamp", 30) }
     wait(1m)
     expect mail_to("Ann", since).size == 22
-    expect flood.ann.send(Server.updates.list()).count(it => it.text.contains("Lamp")) == 21
+    expect scene.ann.send(Server.updates.list()).count(it => it.text.contains("Lamp")) == 21
   })
 }
 
 test "past the limit, a no-show is mailed to the household, but not to the helper" {
   play(() => {
-    Flood { ann, bo, sam, visit_id, gate, tap } = before_the_flood()
+    Scene { ann, bo, sam, visit_id, gate, tap, .. } = before_the_flood()
     _ = book(bo, tap)
     wait(27h)
     (since, thursday) = (checkpoint(), Terms { ..tuesday(), starts: tuesday().starts + 48h })

@@ -257,20 +257,16 @@ test "a share replaces only that person's unread share of that visit, however ol
 const proposed = "Sam proposes moving your visit to a new time. Please say yes or no."
 const moved = "Sam's visit has moved to the new time, and your jobs with it."
 
-fn catch_everyone_up(scene: Scene) -> List<List<Text>> {
-  [scene.ann, scene.bo, scene.cy, scene.di, scene.sam].map(person => catch_up(person))
-}
-
 test "everyone hears of a proposal and of the move, but for what they did themselves" {
   play(() => {
     scene = visit_for_three()
     cys_partner = new_housemate(scene.cy, "Cat")
-    _ = catch_everyone_up(scene)
+    _ = scene.catch_everyone_up()
     scene.propose()
-    expect catch_everyone_up(scene) == [[proposed], [proposed], [proposed], [], []]
+    expect scene.catch_everyone_up() == [[proposed], [proposed], [proposed], [], []]
     scene.ann.send(scene.answering(:yes))
     scene.bo.send(scene.answering(:no))
-    expect catch_everyone_up(scene) == [
+    expect scene.catch_everyone_up() == [
       [],
       [],
       [],
@@ -281,7 +277,7 @@ test "everyone hears of a proposal and of the move, but for what they did themse
     scene.bo.send(scene.answering(:yes))
     _ = catch_up(scene.sam)
     scene.cy.send(scene.answering(:yes))
-    expect catch_everyone_up(scene) == [
+    expect scene.catch_everyone_up() == [
       [moved],
       [moved],
       [],
@@ -302,9 +298,9 @@ test "a move tells of shares and freed minutes, but not to a household that stay
     )
     scene.propose()
     for person in [copy scene.bo, copy scene.cy] { person.send(scene.answering(:yes)) }
-    _ = catch_everyone_up(scene)
+    _ = scene.catch_everyone_up()
     scene.sam.send(scene.moving())
-    expect catch_everyone_up(scene) == [
+    expect scene.catch_everyone_up() == [
       [
         "Sam's visit has moved to the new time without you. You owe nothing, and your jobs are open again.",
       ],
@@ -319,7 +315,7 @@ test "a move tells of shares and freed minutes, but not to a household that stay
 test "an update on a proposal replaces an unread one, and for the helper, that household's" {
   play(() => {
     scene = visit_for_three()
-    _ = catch_everyone_up(scene)
+    _ = scene.catch_everyone_up()
     scene.propose(thursday() + 24h)
     scene.propose()
     expect catch_up(scene.cy) == [proposed]
@@ -328,7 +324,7 @@ test "an update on a proposal replaces an unread one, and for the helper, that h
     scene.ann.send(scene.answering(:no))
     scene.sam.send(scene.withdrawing())
     withdrawn = "Sam has withdrawn the proposed time, so your visit stays as it is."
-    expect catch_everyone_up(scene) == [
+    expect scene.catch_everyone_up() == [
       [withdrawn],
       [withdrawn],
       [withdrawn],
@@ -367,16 +363,16 @@ test "a household that stayed behind hears of a new quote, even with the first u
 
 // How many unread updates on their time Ann, Bo, Cy, Di and Sam each had.
 fn read_times(scene: Scene) -> List<Int> {
-  catch_everyone_up(scene).map(texts => Int(texts.count(text => text == retimed)))
+  scene.catch_everyone_up().map(texts => Int(texts.count(text => text == retimed)))
 }
 
 test "a new order is told to everyone in each household whose time it changes" {
   play(() => {
     scene = visit_for_three(fee: 60.00)
     cys_partner = new_housemate(scene.cy, "Cat")
-    _ = catch_everyone_up(scene)
+    _ = scene.catch_everyone_up()
     scene.set_round("Cy Ann Bo")
-    expect catch_everyone_up(scene) == [[retimed], [retimed], [retimed], [], []]
+    expect scene.catch_everyone_up() == [[retimed], [retimed], [retimed], [], []]
     expect cys_partner.send(Server.updates.list()).map(it => (it.text, it.subject))
       == [(retimed, :visit(scene.visit_id))]
   })
@@ -385,7 +381,7 @@ test "a new order is told to everyone in each household whose time it changes" {
 test "a time that stays isn't told, and an update on a time replaces an unread one" {
   play(() => {
     scene = visit_for_three(fee: 60.00)
-    _ = catch_everyone_up(scene)
+    _ = scene.catch_everyone_up()
     scene.set_round("Ann Cy Bo")
     expect scene.times() == "Ann 10:00, Cy 10:30, Bo 10:42"
     lists = [scene.ann, scene.bo, scene.cy].map(person => person.send(Server.updates.list()))
@@ -397,7 +393,7 @@ test "a time that stays isn't told, and an update on a time replaces an unread o
     expect catch_up(scene.bo) == [retimed]
     scene.set_round("Cy Ann Bo")
     expect scene.times() == "Cy 10:00, Ann 10:12, Bo 10:42"
-    expect catch_everyone_up(scene) == [[retimed], [], [retimed], [], []]
+    expect scene.catch_everyone_up() == [[retimed], [], [retimed], [], []]
   })
 }
 
@@ -405,7 +401,7 @@ test "a job that comes or goes is told to the households after its own" {
   play(() => {
     scene = visit_for_three(fee: 60.00)
     scene.set_round("Cy Ann Bo")
-    _ = catch_everyone_up(scene)
+    _ = scene.catch_everyone_up()
     _ = book(scene.di, quoted_job(scene.di, scene.sam, "Door", 20, none))
     expect read_times(scene) == [0, 0, 0, 0, 0]
     lamp = quoted_job(scene.cy, scene.sam, "Lamp", 10, none)
@@ -444,7 +440,7 @@ test "a move gives no update on a time, even if someone ahead stays behind" {
     scene.propose()
     for person in [copy scene.bo, copy scene.cy] { person.send(scene.answering(:yes)) }
     scene.set_round("Cy Ann Bo")
-    _ = catch_everyone_up(scene)
+    _ = scene.catch_everyone_up()
     scene.sam.send(scene.moving())
     expect read_times(scene) == [0, 0, 0, 0, 0]
   })

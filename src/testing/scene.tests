@@ -11,7 +11,7 @@ import ../visit { YesOrNo }
 import ../visits { SharedVisit }
 import ./cast { new_helper, new_resident }
 import ./dates { thursday, tuesday }
-import ./steps { book, post_job, quoted_job, send_quote }
+import ./steps { book, catch_up, post_job, quoted_job, send_quote }
 
 // Ann, Bo, Cy and Di are neighbors on Elm Street, and Sam is a helper. `gate` is the id of Ann's
 // job, and `tap` of Bo's. `visit_id` is empty until Ann has booked.
@@ -64,8 +64,15 @@ pub fn visit_with_four_jobs() -> Scene {
   scene
 }
 
+// ## What people see
+
 pub fn Scene.seen_by(self, person: TestClient) -> SharedVisit {
   person.send(Server.visits.one(@visit_id))
+}
+
+// Returns what was new to Ann, Bo, Cy, Di and Sam.
+pub fn Scene.catch_everyone_up(self) -> List<List<Text>> {
+  [@ann, @bo, @cy, @di, @sam].map(person => catch_up(person))
 }
 
 // ## Proposing a time
