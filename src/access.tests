@@ -21,7 +21,7 @@ import ./settling
 import ./testing/cast {
   home_details, invited, joined, mailed_code, new_helper, new_housemate, new_resident, signed_in,
 }
-import ./testing/dates { thursday, tuesday }
+import ./testing/dates { thursday_at_two, tuesday }
 import ./testing/scene { visit_for_three }
 import ./testing/steps { accepting, book, post_job, quoted_job, send_quote }
 import ./visits
@@ -227,11 +227,11 @@ fn move_a_visit(resident: TestClient, helper: TestClient, name: Str) {
   household_ids = helper.send(Server.visits.one(visit_id)).sharers.map(it => it.household_id)
   roster = Roster { visit_id, household_ids }
   helper.send(Server.rounds.set_order(Seen.of(roster), household_ids.reversed()))
-  helper.send(Server.proposals.propose(visit_id, thursday()))
-  helper.send(Server.proposals.withdraw(visit_id, thursday()))
-  helper.send(Server.proposals.propose(visit_id, thursday()))
-  resident.send(Server.proposals.answer(visit_id, Seen.of(thursday()), :yes))
+  helper.send(Server.proposals.propose(visit_id, thursday_at_two()))
+  helper.send(Server.proposals.withdraw(visit_id, thursday_at_two()))
+  helper.send(Server.proposals.propose(visit_id, thursday_at_two()))
+  resident.send(Server.proposals.answer(visit_id, Seen.of(thursday_at_two()), :yes))
   shown = helper.send(Server.visits.one(visit_id)).possible_move else never
   helper.send(Server.proposals.move(Seen.of(shown)))
-  helper.send(Server.proposals.propose(visit_id, thursday() + 24h))
+  helper.send(Server.proposals.propose(visit_id, thursday_at_two() + 24h))
 }

@@ -12,7 +12,7 @@ import ./main { play }
 import ./people
 import ./settling
 import ./testing/cast { id_of, new_helper, new_housemate, new_resident, signed_in }
-import ./testing/dates { tuesday }
+import ./testing/dates { thursday_at_ten, tuesday }
 import ./testing/scene { Scene, visit_for_one, visit_for_three }
 import ./testing/steps { accepting, book, catch_up, choices_for, quoted_job, retimed }
 import ./visits
@@ -104,8 +104,7 @@ test "staff who disable a neighbor hear what that does to their own visit" {
 test "a disabled household stays on a visit that has started, and comes off every later one" {
   play(() => {
     scene = full_visit()
-    thursday = Terms { ..tuesday(), starts: tuesday().starts + 48h }
-    later = book(scene.bo, quoted_job(scene.bo, scene.sam, "Roof", 30, thursday))
+    later = book(scene.bo, quoted_job(scene.bo, scene.sam, "Roof", 30, thursday_at_ten()))
     _ = book(scene.bo, quoted_job(scene.bo, scene.sam, "Wall", 30, none))
     wait(tuesday().starts - Clock.now())
     _ = catch_up(scene.sam)

@@ -268,7 +268,7 @@ fn Street.change<E>(edit self, user_id: Str, mutate: fn(edit State, edit Tx) fai
   saved_state.run_rules(@db, after, edit tx)
   expect tx.broken_rule.map(rule => "{rule}") == none
   expect not has_stale_share(after)
-  expect told_of_time(after, tx.now) == retimed(@db, after)
+  expect told_of_time(after, tx.now) == reached_at_another_time(@db, after)
   @db = after
 }
 
@@ -280,7 +280,7 @@ fn told_of_time(db: State, now: Moment) -> List<Text> {
 }
 
 // The residents whom the helper will now reach at another time, on a visit that hasn't moved.
-fn retimed(before: State, after: State) -> List<Text> {
+fn reached_at_another_time(before: State, after: State) -> List<Text> {
   var residents = List<Text>()
   for (id, visit) in after.visits.all().to_list() {
     was = before.visits.get(id) else continue

@@ -14,7 +14,8 @@ import ./testing/steps { accepting, book, choices_for, quoted_job }
 
 with scenarios
 
-fn id_of(resident: TestClient) -> Text {
+// As their household's own page gives it.
+fn housemate_id(resident: TestClient) -> Text {
   copy (resident.send(Server.households.ours()) else never).people.filter(it => it.is_me)[0].id
 }
 
@@ -65,9 +66,9 @@ test "a code works once, for a week, and not after someone is removed" {
       and e.message.contains("wrong, used or expired")
 
     kept = al.send(Server.housemates.new_code())
-    expect new_resident("Bo").send(Server.housemates.move_out(id_of(al))) fails e
+    expect new_resident("Bo").send(Server.housemates.move_out(housemate_id(al))) fails e
       and e.kind is :not_found
-    ann.send(Server.housemates.move_out(id_of(al)))
+    ann.send(Server.housemates.move_out(housemate_id(al)))
     expect al.send(Server.jobs.ours()) fails e and e.kind is :forbidden
     expect al.send(Server.housemates.move_in(kept)) fails e and e.kind is :invalid
 
@@ -81,7 +82,7 @@ test "someone whose account is disabled can't come back with a code that they ke
   play(() => {
     mal = new_housemate(new_resident("Ann"), "Mal")
     kept = mal.send(Server.housemates.new_code())
-    signed_in("admin").send(Server.people.set_disabled(id_of(mal), true))
+    signed_in("admin").send(Server.people.set_disabled(housemate_id(mal), true))
     expect joined("Mal-again").send(Server.housemates.move_in(kept)) fails e and e.kind is :invalid
   })
 }
@@ -91,7 +92,7 @@ test "the last resident can leave once nothing is booked, and their jobs go too"
     (ann, bo, sam) = (new_resident("Ann"), new_resident("Bo"), new_helper("Sam"))
     gate = quoted_job(ann, sam, "Gate", 30)
     visit_id = book(ann, gate)
-    expect ann.send(Server.housemates.move_out(id_of(ann))) fails e
+    expect ann.send(Server.housemates.move_out(housemate_id(ann))) fails e
       and e.message.contains("still have a job booked")
 
     ann.send(Server.canceling.take_off(visit_id, gate))
@@ -115,7 +116,7 @@ test "when the last resident leaves, their address is kept only if a helper is s
     has_paid = each(false, true)
     sam.send(Server.settling.set_paid(visit_id, household_id, has_paid))
 
-    ann.send(Server.housemates.move_out(id_of(ann)))
+    ann.send(Server.housemates.move_out(housemate_id(ann)))
     sam.send(Server.settling.set_paid(visit_id, household_id, false))
     [bill] = sam.send(Server.bills.on_visit(visit_id)) else never
     expect bill.total == 70.00
@@ -130,7 +131,7 @@ test "an address that was kept for a debt goes once that's paid" {
     visit_id = book(ann, gate)
     wait(26h)
     sam.send(Server.settling.record(visit_id, gate, true))
-    ann.send(Server.housemates.move_out(id_of(ann)))
+    ann.send(Server.housemates.move_out(housemate_id(ann)))
 
     household_id = copy sam.send(Server.bills.on_visit(visit_id))[0].household_id
     for is_paid in [true, false] {

@@ -2,7 +2,6 @@
 import tasks
 import test_tabs { css }
 import server/scenarios { TestClient, becomes_true, wait }
-import ../share/money { Usd }
 import ./bills
 import ./canceling
 import ./jobs
@@ -10,21 +9,17 @@ import ./ledger
 import ./main { play }
 import ./settling
 import ./testing/cast { new_resident, signed_in }
-import ./testing/dates { thursday, thursday_slot, tuesday, tuesday_slot }
+import ./testing/dates { thursday_at_two, thursday_slot, tuesday, tuesday_slot }
 import ./testing/scene { Scene, visit_for_three }
-import ./testing/steps { book, choices_for, quoted_job }
+import ./testing/steps { book, choices_for, quoted_job, totals }
 
 with scenarios
 
-fn say_yes(scene: Scene, people: [TestClient], starts: Moment = thursday()) {
+fn say_yes(scene: Scene, people: [TestClient], starts: Moment = thursday_at_two()) {
   for person in people { person.send(scene.answering(:yes, starts)) }
 }
 
 fn starts_of(scene: Scene) -> Moment { scene.seen_by(scene.sam).terms.starts }
-
-fn totals(scene: Scene) -> List<Usd> {
-  scene.sam.send(Server.bills.on_visit(scene.visit_id)).map(bill => bill.total)
-}
 
 test "the last yes moves the visit, and every rule then goes by its new time" with test_tabs {
   play(() => {
@@ -34,7 +29,7 @@ test "the last yes moves the visit, and every rule then goes by its new time" wi
     say_yes(scene, [scene.ann, scene.bo])
     expect starts_of(scene) == tuesday().starts
     say_yes(scene, [scene.cy])
-    expect totals(scene) == [43.34, 28.34, 25.33]
+    expect totals(scene.sam, scene.visit_id) == [43.34, 28.34, 25.33]
     tab = scene.bo.open_tab("/visits/{scene.visit_id}")
     expect tab.has_text(css("hgroup"), thursday_slot) and tab.count(css(".proposal")) == 0
     expect tab.is_visible("Around 2:30\u{a0}PM")
@@ -45,7 +40,7 @@ test "the last yes moves the visit, and every rule then goes by its new time" wi
       and e.message == "The visit hasn't started yet."
     scene.bo.send(Server.canceling.take_off(scene.visit_id, scene.tap))
 
-    wait(thursday() + 2h + 24h * 30 - 1m - Clock.now())
+    wait(thursday_at_two() + 2h + 24h * 30 - 1m - Clock.now())
     (sam, looking) = (signed_in("Sam"), Server.bills.on_visit(scene.visit_id))
     expect sam.send(looking)[0].contact.address == "12 Elm Street"
     wait(1m)
@@ -56,12 +51,13 @@ test "the last yes moves the visit, and every rule then goes by its new time" wi
 test "a visit can be moved again, even to a time that overlaps its own" {
   play(() => {
     scene = visit_for_three()
-    for starts in [thursday(), thursday() - 1h, tuesday().starts] {
+    for starts in [thursday_at_two(), thursday_at_two() - 1h, tuesday().starts] {
       scene.propose(starts)
       say_yes(scene, [scene.cy, scene.bo], starts)
       expect starts_of(scene) != starts
       say_yes(scene, [scene.ann], starts)
-      expect starts_of(scene) == starts and totals(scene) == [43.34, 28.34, 25.33]
+      expect starts_of(scene) == starts
+        and totals(scene.sam, scene.visit_id) == [43.34, 28.34, 25.33]
     }
   })
 }
@@ -74,7 +70,7 @@ test "a move ends just the helper's offers that overlap the old time, and keeps 
     scene.propose()
     say_yes(scene, [scene.ann, scene.bo, scene.cy])
     expect choices_for(scene.di, door).map(it => (it.deal.terms.starts, it.deal.price, it.way))
-      == [(thursday(), 20.00, :joining)]
+      == [(thursday_at_two(), 20.00, :joining)]
     expect book(ed, fence) != scene.visit_id
   })
 }
@@ -101,7 +97,7 @@ test "someone who confirms the old time is refused, and is then shown the new on
     }
 
     wait(10s)
-    expect totals(scene) == [43.34, 28.34, 25.33]
+    expect totals(scene.sam, scene.visit_id) == [43.34, 28.34, 25.33]
     tab.click("Join the visit: Door")
     expect tab.has_text(css("dialog"), "It's on {thursday_slot}.")
   })
@@ -129,7 +125,7 @@ test "a helper moves a visit without a household, which may then join it again" 
     expect scene.ann.send(Server.ledger.spending()).is_empty()
     expect scene.ann.send(Server.jobs.one(scene.gate)).appointment is none
     expect choices_for(scene.ann, scene.gate).map(it => (it.deal.terms.starts, it.share))
-      == [(thursday(), 13.33)]
+      == [(thursday_at_two(), 13.33)]
     expect book(scene.ann, scene.gate) == scene.visit_id
     expect scene.seen_by(scene.ann).sharers.map(it => "{it.name} {it.share}")
       == ["Bo's house 13.34", "Cy's house 13.34", "Ann's house 13.33"]
@@ -167,9 +163,9 @@ test "a yes that was cleared or taken back lets nobody move the visit" {
     expect scene.sam.send(stale) fails e and e.message == "No household has said yes."
 
     say_yes(scene, [scene.ann])
-    scene.propose(thursday() + 24h)
+    scene.propose(thursday_at_two() + 24h)
     expect scene.seen_by(scene.sam).possible_move is none
-    say_yes(scene, [scene.ann], thursday() + 24h)
+    say_yes(scene, [scene.ann], thursday_at_two() + 24h)
     expect scene.sam.send(stale) fails e and e.message == "That time is no longer proposed."
   })
 }
@@ -185,7 +181,8 @@ test "a newcomer is waited for, and their leaving doesn't move the visit" {
     scene.di.send(Server.canceling.take_off(scene.visit_id, door))
     expect starts_of(scene) == tuesday().starts
     scene.sam.send(scene.moving())
-    expect starts_of(scene) == thursday() and totals(scene) == [43.34, 28.34, 25.33]
+    expect starts_of(scene) == thursday_at_two()
+      and totals(scene.sam, scene.visit_id) == [43.34, 28.34, 25.33]
   })
 }
 
@@ -197,7 +194,8 @@ test "a visit that starts before it's moved goes ahead with everyone" {
     late = scene.moving()
     wait(tuesday().starts - Clock.now())
     expect scene.sam.send(late) fails e and e.message == "That time is no longer proposed."
-    expect scene.seen_by(scene.sam).stage is :under_way and totals(scene) == [43.34, 28.34, 25.33]
+    expect scene.seen_by(scene.sam).stage is :under_way
+      and totals(scene.sam, scene.visit_id) == [43.34, 28.34, 25.33]
   })
 }
 
@@ -209,7 +207,7 @@ test "a household that says no as the helper moves the visit is either moved or 
     both = [scene.sam.new_call(scene.moving()), scene.bo.new_call(scene.answering(:no))]
     replies = simulate(only: [], () => tasks.map_index(2, i => both[i].send()))
     expect replies.count(reply => reply.status() == 200) == 1
-    expect (starts_of(scene) == thursday()) == (replies[0].status() == 200)
+    expect (starts_of(scene) == thursday_at_two()) == (replies[0].status() == 200)
   })
 }
 
@@ -220,6 +218,7 @@ test "three households that say yes together move the visit" {
     all = [scene.ann, scene.bo, scene.cy].map(person => person.new_call(scene.answering(:yes)))
     replies = simulate(only: [], () => tasks.map_index(3, i => all[i].send()))
     expect replies.all(reply => reply.status() == 200)
-    expect starts_of(scene) == thursday() and totals(scene) == [43.34, 28.34, 25.33]
+    expect starts_of(scene) == thursday_at_two()
+      and totals(scene.sam, scene.visit_id) == [43.34, 28.34, 25.33]
   })
 }

@@ -5,7 +5,7 @@ import server/scenarios { TestClient, kill, start, wait }
 import ../share/terms { Terms }
 import ./main { play }
 import ./testing/cast { new_helper, new_housemate, new_resident, signed_in }
-import ./testing/dates { thursday, thursday_slot, tuesday, tuesday_slot }
+import ./testing/dates { thursday_at_two, thursday_slot, tuesday, tuesday_slot }
 import ./testing/scene { Scene, visit_for_three }
 import ./testing/steps { accepting, book, calling_off, choices_for, quoted_job, send_quote }
 
@@ -21,7 +21,7 @@ fn replies_seen_by(scene: Scene, person: TestClient) -> List<YesOrNo?> {
 
 // Returns the id of another visit of Sam's, on Thursday at 4:00 PM.
 fn book_oak_street(scene: Scene) -> Text {
-  (flo, terms) = (new_resident("Flo", "Oak Street"), tuesday().at(thursday() + 2h))
+  (flo, terms) = (new_resident("Flo", "Oak Street"), tuesday().at(thursday_at_two() + 2h))
   book(flo, quoted_job(flo, scene.sam, "Roof", 30, terms))
 }
 
@@ -51,7 +51,7 @@ test "a proposal is for another time in the coming year, and may overlap only it
     scene = visit_for_three()
     _ = book_oak_street(scene)
     for (starts, refusal) in [
-      (thursday() + 1m, "You already have a visit at that time."),
+      (thursday_at_two() + 1m, "You already have a visit at that time."),
       (tuesday().starts, "The visit is already at that time."),
       (Clock.now() - 24h, "Choose a time in the coming year."),
       (Clock.now() + 24h * 366, "Choose a time in the coming year."),
@@ -59,7 +59,7 @@ test "a proposal is for another time in the coming year, and may overlap only it
       expect scene.propose(starts) fails e and e.message == refusal
     }
 
-    for starts in [tuesday().starts + 1h, thursday()] {
+    for starts in [tuesday().starts + 1h, thursday_at_two()] {
       scene.propose(starts)
       expect scene.seen_by(scene.di).proposal == Terms { starts, length: 120, fee: 40.01 }
       expect scene.seen_by(scene.di).terms == tuesday(fee: 40.01)
@@ -73,7 +73,7 @@ test "only the visit's helper proposes, withdraws or moves" {
     scene.propose()
     scene.ann.send(scene.answering(:yes))
     (admin, tess) = (signed_in("admin"), new_helper("Tess"))
-    for call in [scene.proposing(thursday() + 24h), scene.withdrawing(), scene.moving()] {
+    for call in [scene.proposing(thursday_at_two() + 24h), scene.withdrawing(), scene.moving()] {
       expect scene.ann.send(call) fails e and e.kind is :forbidden
       expect admin.send(call) fails e and e.kind is :not_found
       expect tess.send(call) fails e and e.kind is :not_found
@@ -114,7 +114,7 @@ test "a proposal for an earlier time ends when that comes, and leaves the visit 
 // Sam has offered Ed, on Ash Street, a visit on Thursday from 1:00 to 3:00 PM for this job.
 fn offer_to_ed(scene: Scene) -> (TestClient, Text) {
   ed = new_resident("Ed", "Ash Street")
-  fence = quoted_job(ed, scene.sam, "Fence", 30, tuesday().at(thursday() - 1h))
+  fence = quoted_job(ed, scene.sam, "Fence", 30, tuesday().at(thursday_at_two() - 1h))
   (ed, fence)
 }
 
@@ -130,7 +130,7 @@ test "an offer over a proposed time is neither shown nor accepted, until the pro
 
     match each("withdrawn", "replaced", "called off", "started") {
       "withdrawn" => scene.sam.send(scene.withdrawing())
-      "replaced" => scene.propose(thursday() + 1h)
+      "replaced" => scene.propose(thursday_at_two() + 1h)
       "called off" => scene.sam.send(calling_off(scene.sam, scene.visit_id))
       else => wait(tuesday().starts - Clock.now())
     }
@@ -144,15 +144,15 @@ test "a proposed time can't be offered, or proposed for another visit" {
     (scene, held) = (visit_for_three(), "You've proposed moving a visit to that time.")
     (oak_visit, door) = (book_oak_street(scene), quoted_job(scene.di, scene.sam, "Door", 20, none))
     scene.propose()
-    for starts in [thursday(), thursday() - 119m] {
+    for starts in [thursday_at_two(), thursday_at_two() - 119m] {
       expect send_quote(scene.sam, door, 20.00, 20, tuesday(fee: 40.01).at(starts)) fails e
         and e.message == held
       expect scene.sam.send(Server.proposals.propose(oak_visit, starts)) fails e
         and e.message == held
     }
 
-    send_quote(scene.sam, door, 20.00, 20, tuesday().at(thursday() - 2h))
-    scene.sam.send(Server.proposals.propose(oak_visit, thursday() - 2h))
+    send_quote(scene.sam, door, 20.00, 20, tuesday().at(thursday_at_two() - 2h))
+    scene.sam.send(Server.proposals.propose(oak_visit, thursday_at_two() - 2h))
   })
 }
 
@@ -195,7 +195,7 @@ test "nobody joins a visit with a proposal that they weren't shown" {
   play(() => {
     scene = visit_for_three()
     door = quoted_job(scene.di, scene.sam, "Door", 20, none)
-    if each(false, true) { scene.propose(thursday() + 24h) }
+    if each(false, true) { scene.propose(thursday_at_two() + 24h) }
     stale = accepting(scene.di, door)
     scene.propose()
     expect scene.di.send(stale) fails e and e.code == "changed_elsewhere"
@@ -239,7 +239,7 @@ test "an answer outlasts a restart, and only its household and the helper see it
     expect scene.sam.send(scene.answering(:yes)) fails e and e.kind is :forbidden
     kill()
     start([])
-    expect scene.seen_by(scene.di).proposal?.starts == thursday()
+    expect scene.seen_by(scene.di).proposal?.starts == thursday_at_two()
     expect replies_seen_by(scene, each(scene.ann, scene.sam)) == [some(:no), none, none]
     expect replies_seen_by(scene, each(scene.bo, scene.di)) == [none, none, none]
   })
@@ -247,7 +247,7 @@ test "an answer outlasts a restart, and only its household and the helper see it
 
 test "proposing again clears the answers, and refuses one to the time before" {
   play(() => {
-    (scene, friday) = (visit_for_three(), thursday() + 24h)
+    (scene, friday) = (visit_for_three(), thursday_at_two() + 24h)
     scene.propose()
     for _ in 0..2 {
       scene.ann.send(scene.answering(:yes, scene.seen_by(scene.ann).proposal?.starts else never))

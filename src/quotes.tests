@@ -10,7 +10,7 @@ import ./jobs
 import ./main { play }
 import ./proposals
 import ./testing/cast { new_helper, new_resident }
-import ./testing/dates { thursday, tuesday }
+import ./testing/dates { thursday_at_two, tuesday }
 import ./testing/scene { Scene, before_any_quote }
 import ./testing/steps { book, choices_for, post_job, quoted_job, request_for, send_quote }
 
@@ -215,7 +215,7 @@ fn expect_form_is_kept(deeds: [(Task, Deed)], has_quoted: Bool, has_proposed: Bo
   }
 
   if has_proposed {
-    sam.send(Server.proposals.propose(book(ann, ids[0]), thursday()))
+    sam.send(Server.proposals.propose(book(ann, ids[0]), thursday_at_two()))
   }
 
   tab = sam.open_tab("/work/{tap}")
@@ -284,7 +284,7 @@ fn act(resident: TestClient, job_id: Str, deed: Deed) {
     :removes => resident.send(Server.jobs.remove(job_id, Seen.of(job.details)))
     :says_yes => {
       visit_id = job.appointment?.visit_id else return
-      resident.send(Server.proposals.answer(visit_id, Seen.of(thursday()), :yes))
+      resident.send(Server.proposals.answer(visit_id, Seen.of(thursday_at_two()), :yes))
     }
   }
 }

@@ -1,16 +1,14 @@
 import tasks
 import test_tabs { css }
 import server/scenarios { TestClient, wait }
-import ../share/money { Usd }
-import ../share/terms { Terms }
 import ./bills
 import ./jobs
 import ./ledger
 import ./main { play }
 import ./testing/cast { new_helper }
-import ./testing/dates { tuesday }
+import ./testing/dates { thursday_at_ten, tuesday }
 import ./testing/scene { Scene, visit_for_one, visit_with_four_jobs }
-import ./testing/steps { book, calling_off, catch_up, send_quote }
+import ./testing/steps { book, calling_off, catch_up, send_quote, totals }
 import ./visits
 
 with scenarios
@@ -76,10 +74,10 @@ test "calling off a missed visit leaves alone a job that has moved to another" {
     Scene { ann, sam, visit_id, gate, .. } = visit_with_four_jobs()
     wait(28h)
     ann.send(Server.settling.record(visit_id, gate, false))
-    send_quote(sam, gate, 30.00, 30, Terms { ..tuesday(), starts: tuesday().starts + 48h })
-    thursday = book(ann, gate)
+    send_quote(sam, gate, 30.00, 30, thursday_at_ten())
+    later = book(ann, gate)
     sam.send(calling_off(sam, visit_id))
-    expect ann.send(Server.jobs.one(gate)).appointment?.visit_id == thursday
+    expect ann.send(Server.jobs.one(gate)).appointment?.visit_id == later
   })
 }
 
@@ -92,17 +90,12 @@ fn unanswered_visit() -> Scene {
   scene
 }
 
-fn totals(person: TestClient, visit_id: Str) -> List<Usd> {
-  person.send(Server.bills.on_visit(visit_id)).map(bill => bill.total)
-}
-
 test "when every household marks its jobs not done, the visit is off and nobody owes" {
   play(() => {
     Scene { ann, bo, sam, visit_id, gate, tap, .. } = unanswered_visit()
     ann.send(Server.settling.record(visit_id, gate, false))
     expect totals(sam, visit_id) == [30.00, 45.00]
-    thursday = Terms { ..tuesday(), starts: tuesday().starts + 48h }
-    send_quote(new_helper("Tom"), gate, 20.00, 20, thursday)
+    send_quote(new_helper("Tom"), gate, 20.00, 20, thursday_at_ten())
     with_tom = book(ann, gate)
     _ = catch_up(ann)
 

@@ -1,13 +1,12 @@
 import server/scenarios {
   Checkpoint, OutgoingCall, TestClient, anonymous, checkpoint, kill, set_peer, start, wait,
 }
-import ../share/terms { Terms }
 import ./canceling
 import ./main { play }
 import ./reset
 import ./settling
 import ./testing/cast { new_helper, new_resident }
-import ./testing/dates { tuesday }
+import ./testing/dates { thursday_at_ten }
 import ./testing/scene { Scene, visit_for_one, visit_for_three }
 import ./testing/steps { book, calling_off, catch_up, quoted_job, retimed, send_quote }
 import ./updates
@@ -133,8 +132,11 @@ test "past the limit, a no-show is mailed to the household, but not to the helpe
     Scene { ann, bo, sam, visit_id, gate, tap, .. } = before_the_flood()
     _ = book(bo, tap)
     wait(27h)
-    (since, thursday) = (checkpoint(), Terms { ..tuesday(), starts: tuesday().starts + 48h })
-    for _ in 0..20 { _ = book(ann, quoted_job(ann, sam, "Lamp", 5, thursday)) }
+    since = checkpoint()
+    for _ in 0..20 {
+      _ = book(ann, quoted_job(ann, sam, "Lamp", 5, thursday_at_ten()))
+    }
+
     wait(1m)
 
     ann.send(Server.settling.record(visit_id, gate, false))

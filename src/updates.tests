@@ -6,16 +6,14 @@ import server/scenarios {
 }
 import ../share/job_details { JobDetails }
 import ../share/terms { Terms }
-import ./account
 import ./canceling { retire_helper }
-import ./helpers { Profile }
 import ./jobs
 import ./main { play }
 import ./quotes { Request }
 import ./roles { Role }
 import ./state { Quote, Topic }
-import ./testing/cast { mailed_code, new_helper, new_housemate, new_resident }
-import ./testing/dates { thursday, tuesday }
+import ./testing/cast { new_helper, new_housemate, new_resident }
+import ./testing/dates { thursday_at_two, tuesday }
 import ./testing/samples { sample }
 import ./testing/scene { Scene, visit_for_three }
 import ./testing/steps {
@@ -73,16 +71,6 @@ test "the bell counts what's new until it's read, and a changed quote counts onc
   })
 }
 
-fn another_sam() -> TestClient {
-  since = checkpoint()
-  _ = anonymous().post_call(Server.account.join("Sam", "sam2@example.com", "a-password", none))
-  code = mailed_code("sam2", since)
-  joining = Server.account.join("Sam", "sam2@example.com", "a-password", code)
-  sam = as_user("sam2").with_login(anonymous().post_call(joining))
-  sam.send(Server.helpers.start(Profile { about: "", phone: "" }))
-  sam
-}
-
 // How many updates Ann has, and how many emails she has had.
 fn told(ann: TestClient, since: Checkpoint) -> (Int, Int) {
   wait(1m)
@@ -91,7 +79,8 @@ fn told(ann: TestClient, since: Checkpoint) -> (Int, Int) {
 
 test "each helper's first quote on a job as it now reads is told, though nothing has been read" {
   play(() => {
-    (ann, sam, other_sam) = (new_resident("Ann"), new_helper("Sam"), another_sam())
+    (ann, sam, other_sam) =
+      (new_resident("Ann"), new_helper("Sam"), new_helper("sam2", shown_as: "Sam"))
     (gate, since) = (post_job(ann, "Gate"), checkpoint())
     send_quote(sam, gate, 30.00, 30)
     expect told(ann, since) == (1, 1)
@@ -316,7 +305,7 @@ test "an update on a proposal replaces an unread one, and for the helper, that h
   play(() => {
     scene = visit_for_three()
     _ = scene.catch_everyone_up()
-    scene.propose(thursday() + 24h)
+    scene.propose(thursday_at_two() + 24h)
     scene.propose()
     expect catch_up(scene.cy) == [proposed]
     scene.ann.send(scene.answering(:yes))
@@ -345,7 +334,7 @@ test "a later proposal doesn't replace the news of a move" {
       person.send(scene.answering(:yes))
     }
 
-    scene.propose(thursday() + 24h)
+    scene.propose(thursday_at_two() + 24h)
     expect catch_up(scene.ann) == [moved, proposed]
   })
 }
@@ -356,7 +345,7 @@ test "a household that stayed behind hears of a new quote, even with the first u
     scene.propose()
     scene.bo.send(scene.answering(:yes))
     scene.sam.send(scene.moving())
-    send_quote(scene.sam, scene.gate, 30.00, 120, tuesday().at(thursday() + 24h))
+    send_quote(scene.sam, scene.gate, 30.00, 120, tuesday().at(thursday_at_two() + 24h))
     expect catch_up(scene.ann).count(text => text == "Sam sent a quote for “Gate”.") == 2
   })
 }
@@ -418,8 +407,10 @@ test "a job that comes or goes is told to the households after its own" {
 
 test "an update on a time replaces none on a share, a proposal or another visit" {
   play(() => {
-    (scene, later) =
-      (visit_for_three(fee: 60.00), Terms { ..tuesday(), starts: thursday() + 24h, length: 240 })
+    (scene, later) = (
+      visit_for_three(fee: 60.00),
+      Terms { ..tuesday(), starts: thursday_at_two() + 24h, length: 240 },
+    )
 
     // These jobs don't fit what's left of Tuesday, so they go on the later visit.
     _ = book(scene.di, quoted_job(scene.di, scene.sam, "Roof", 70, later))

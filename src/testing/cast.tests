@@ -16,15 +16,18 @@ import ../streets { Place }
 
 // `Server.FILE.NAME(…)` makes the call that the page would. A client's `send` sends it and returns
 // the result, or fails as it would on the page. `post_call` returns the whole reply.
-pub fn joined(name: Str) -> TestClient {
-  if not anyone_may_join { return invited(name).0 }
+
+// Their email address is made from `name`, so two people of one name need `shown_as`.
+pub fn joined(name: Str, shown_as: Str? = none) -> TestClient {
+  if not anyone_may_join { return invited(name, shown_as: shown_as).0 }
   since = checkpoint()
-  _ = post_join(name, none)
-  as_user(name).with_login(post_join(name, mailed_code(name, since)))
+  _ = post_join(name, none, shown_as)
+  as_user(name).with_login(post_join(name, mailed_code(name, since), shown_as))
 }
 
-pub fn post_join(name: Str, code: Text?) -> Reply {
-  anonymous().post_call(Server.account.join(name, "{name}@example.com", "a-password", code))
+pub fn post_join(name: Str, code: Text?, shown_as: Str? = none) -> Reply {
+  anonymous()
+    .post_call(Server.account.join(shown_as else name, "{name}@example.com", "a-password", code))
 }
 
 // Returns the code in the newest mail to them, which starts with that or with a link that ends in
@@ -49,9 +52,9 @@ pub fn sign_in_by_form(tab: BrowserTab, name: Str, password: Str) {
 }
 
 // Returns someone whom the admin has invited, and their account's id.
-pub fn invited(name: Str, role: Role = :member) -> (TestClient, Text) {
+pub fn invited(name: Str, role: Role = :member, shown_as: Str? = none) -> (TestClient, Text) {
   (admin, since) = (signed_in("admin"), checkpoint())
-  admin.send(Server.people.invite(name, "{name}@example.com", role))
+  admin.send(Server.people.invite(shown_as else name, "{name}@example.com", role))
   anonymous().send(Server.reset.set_password(mailed_code(name, since), "a-password"))
   (signed_in(name), id_of(admin, name))
 }
@@ -80,8 +83,8 @@ pub fn new_housemate(resident: TestClient, name: Str) -> TestClient {
   housemate
 }
 
-pub fn new_helper(name: Str) -> TestClient {
-  helper = joined(name)
+pub fn new_helper(name: Str, shown_as: Str? = none) -> TestClient {
+  helper = joined(name, shown_as)
   helper.send(Server.helpers.start(Profile { about: "{name} mends things.", phone: "555-0100" }))
   helper
 }

@@ -8,8 +8,11 @@ pub fn tuesday(fee: Price = 40.00) -> Terms {
   Terms { starts: time.parse("2027-03-02T10:00:00Z") else never, length: 120, fee }
 }
 
-// At 2:00 PM.
-pub fn thursday() -> Moment { tuesday().starts + 52h }
+// The same visit, two days later.
+pub fn thursday_at_ten() -> Terms { tuesday().at(tuesday().starts + 48h) }
+
+// The start that a scene proposes, unless it names another.
+pub fn thursday_at_two() -> Moment { tuesday().starts + 52h }
 
 // A line can break only at a plain space, so not within a date or a time of day.
 pub const tuesday_slot = "Tue,\u{a0}Mar\u{a0}2, 10:00\u{a0}AM – 12:00\u{a0}PM"

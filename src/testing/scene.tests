@@ -10,7 +10,7 @@ import ../rounds
 import ../visit { YesOrNo }
 import ../visits { SharedVisit }
 import ./cast { new_helper, new_resident }
-import ./dates { thursday, tuesday }
+import ./dates { thursday_at_two, tuesday }
 import ./steps { book, catch_up, post_job, quoted_job, send_quote }
 
 // Ann, Bo, Cy and Di are neighbors on Elm Street, and Sam is a helper. `gate` is the id of Ann's
@@ -77,17 +77,17 @@ pub fn Scene.catch_everyone_up(self) -> List<List<Text>> {
 
 // ## Proposing a time
 
-pub fn Scene.proposing(self, starts: Moment = thursday()) -> ExportCall<()> {
+pub fn Scene.proposing(self, starts: Moment = thursday_at_two()) -> ExportCall<()> {
   Server.proposals.propose(@visit_id, starts)
 }
 
-pub fn Scene.propose(self, starts: Moment = thursday()) { @sam.send(@proposing(starts)) }
+pub fn Scene.propose(self, starts: Moment = thursday_at_two()) { @sam.send(@proposing(starts)) }
 
 pub fn Scene.withdrawing(self) -> ExportCall<()> {
-  Server.proposals.withdraw(@visit_id, thursday())
+  Server.proposals.withdraw(@visit_id, thursday_at_two())
 }
 
-pub fn Scene.answering(self, reply: YesOrNo, starts: Moment = thursday()) -> ExportCall<()> {
+pub fn Scene.answering(self, reply: YesOrNo, starts: Moment = thursday_at_two()) -> ExportCall<()> {
   Server.proposals.answer(@visit_id, Seen.of(starts), reply)
 }
 

@@ -7,6 +7,7 @@ import ../../share/money { Price, Usd }
 import ../../share/terms { Minutes, Terms }
 import ../../share/words { Title }
 import ../answers
+import ../bills
 import ../board
 import ../booking
 import ../canceling { Roster }
@@ -69,6 +70,11 @@ pub fn calling_off(helper: TestClient, visit_id: Str) -> ExportCall<()> {
   household_ids =
     helper.send(Server.visits.one(visit_id)).sharers.map(sharer => sharer.household_id)
   Server.canceling.call_off(Seen.of(Roster { visit_id, household_ids }))
+}
+
+// The total of each bill on the visit that they're shown.
+pub fn totals(person: TestClient, visit_id: Str) -> List<Usd> {
+  person.send(Server.bills.on_visit(visit_id)).map(bill => bill.total)
 }
 
 // Returns what's new, oldest first, and marks it as read.
