@@ -34,6 +34,22 @@ test "the helper sees every bill, and how to find each household" with test_tabs
   })
 }
 
+test "a bill says to pay if a job was done, and otherwise only if the helper came" with test_tabs {
+  play(() => {
+    Scene { ann, bo, sam, visit_id, tap, .. } = visit_with_four_jobs()
+    wait(28h)
+    for line in ann.send(Server.bills.on_visit(visit_id))[0].lines {
+      sam.send(Server.settling.record(visit_id, line.job_id, true))
+    }
+
+    sam.send(Server.settling.record(visit_id, tap, false))
+    (anns, bos) = (ann.open_tab("/visits/{visit_id}"), bo.open_tab("/visits/{visit_id}"))
+    expect anns.texts(css(".bill .total, .bill .muted")) == ["Total $52.34", "Pay Sam directly."]
+    expect bos.texts(css(".bill .total, .bill .muted"))
+      == ["Total $13.33", "You owe this only if Sam came."]
+  })
+}
+
 test "the helper can still read a job's details once it's booked" with test_tabs {
   play(() => {
     (ann, sam) = (new_resident("Ann"), new_helper("Sam"))

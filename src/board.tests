@@ -141,6 +141,23 @@ test "a board that's too long says how many jobs it left out" {
   expect board.streets.map(street => street.id) == ["4"] and board.left_out == 5
 }
 
+test "the board shows 30 streets, and a search finds one that it left out" with test_tabs {
+  play(() => {
+    for n in 1..=31 {
+      resident = new_resident("Ann{n}", "Road {n}")
+      _ = post_job(resident, "Gate")
+      if n <= 30 { _ = post_job(resident, "Tap") }
+    }
+
+    tab = new_helper("Sam").open_tab("/work")
+    expect tab.count(css("h2")) == 30 and not tab.texts(css("h2")).has("Road 31, Millbrook")
+    expect tab.is_visible("Search for your town to find 1 more job.")
+    tab.type("Search", "Rd 31")
+    expect tab.texts(css("h2")) == ["Road 31, Millbrook"]
+    expect not tab.screen().contains("Search for your town")
+  })
+}
+
 test "a search that's too long to be real is refused" {
   play(() => {
     (sam, long) = (new_helper("Sam"), " ".repeat(10_000))

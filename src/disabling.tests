@@ -47,13 +47,13 @@ fn shares(scene: Scene) -> List<Usd> {
   scene.seen_by(scene.sam).sharers.map(sharer => sharer.share)
 }
 
-fn on_board(scene: Scene) -> List<Text> {
-  streets = scene.sam.send(Server.board.search("", none)).streets
+fn on_board(helper: TestClient) -> List<Text> {
+  streets = helper.send(Server.board.search("", none)).streets
   streets.flat_map(street => street.jobs).map(job => Text(job.details.title))
 }
 
 fn expect_bo_has_gone(scene: Scene) {
-  expect shares(scene) == [5.01, 5.00] and on_board(scene) == ["Door"]
+  expect shares(scene) == [5.01, 5.00] and on_board(scene.sam) == ["Door"]
   expect catch_up(scene.ann) == ["A neighbor left Sam's visit. Your share of the fee is now $5.01."]
   expect catch_up(scene.cy)
     == ["A neighbor left Sam's visit. Your share of the fee is now $5.00.", retimed]
@@ -86,7 +86,7 @@ test "a household keeps its jobs until its last resident is disabled" {
     scene = full_visit()
     _ = new_housemate(scene.bo, "Bea")
     set_disabled("Bo", true)
-    expect shares(scene) == [3.34, 3.34, 3.33] and on_board(scene) == ["Shed", "Door"]
+    expect shares(scene) == [3.34, 3.34, 3.33] and on_board(scene.sam) == ["Shed", "Door"]
     set_disabled("Bea", true)
     expect_bo_has_gone(scene)
   })
@@ -110,12 +110,29 @@ test "a disabled household stays on a visit that has started, and comes off ever
     _ = catch_up(scene.sam)
 
     set_disabled("Bo", true)
-    expect shares(scene) == [3.34, 3.34, 3.33] and on_board(scene) == ["Door"]
+    expect shares(scene) == [3.34, 3.34, 3.33] and on_board(scene.sam) == ["Door"]
     expect scene.sam.send(Server.visits.one(later)).stage is :called_off
     expect catch_up(scene.sam) == [
       "“Roof” was taken off your visit.",
       "“Wall” was taken off your visit, so the visit is off.",
     ]
+  })
+}
+
+test "a job that reopens after its household was disabled stays until it's disabled again" {
+  play(() => {
+    (ann, sam) = (new_resident("Ann"), new_helper("Sam"))
+    gate = quoted_job(ann, sam, "Gate", 30)
+    visit_id = book(ann, gate)
+    wait(26h)
+    set_disabled("Ann", true)
+    sam.send(Server.settling.record(visit_id, gate, false))
+    expect on_board(sam) == ["Gate"]
+
+    set_disabled("Ann", false)
+    set_disabled("Ann", true)
+    expect on_board(sam).is_empty()
+    expect sam.send(Server.ledger.earnings()).map(it => (it.total, it.standing)) == [(40.00, :due)]
   })
 }
 

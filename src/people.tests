@@ -1,5 +1,5 @@
-import test_tabs { open_tab }
-import server/scenarios { TestClient, anonymous, checkpoint }
+import test_tabs { css }
+import server/scenarios { TestClient, anonymous, checkpoint, wait }
 import ./main { play }
 import ./people
 import ./reset
@@ -24,6 +24,26 @@ test "an admin invites someone as staff, demotes them, and disables them"
     office.click("Disable ann@example.com")
     office.click("Confirm")
     expect ann.send(Server.people.list()) fails e and e.kind is :signed_out
+  })
+}
+
+test "deleting someone who is invited ends their link, and they can be invited again"
+    with scenarios, test_tabs {
+  play(() => {
+    (admin, since) = (signed_in("admin"), checkpoint())
+    inviting = Server.people.invite("ann", "ann@example.com", :member)
+    admin.send(inviting)
+    (first_link, office) = (mailed_code("ann", since), admin.open_tab("/people"))
+    office.click("Delete ann@example.com")
+    expect office.texts(css("main li")) == ["Admin (admin@example.com) admin"]
+    expect anonymous().send(Server.reset.set_password(first_link, "a-password")) fails e
+      and e.kind is :invalid
+
+    wait(11m)
+    later = checkpoint()
+    admin.send(inviting)
+    anonymous().send(Server.reset.set_password(mailed_code("ann", later), "a-password"))
+    expect signed_in("ann").send(Server.account.me()).name == "ann"
   })
 }
 

@@ -6,7 +6,7 @@ import ./bills
 import ./main { play }
 import ./testing/cast { new_helper, signed_in }
 import ./testing/dates { tuesday }
-import ./testing/scene { Scene, visit_for_three }
+import ./testing/scene { Scene, visit_for_one, visit_for_three }
 import ./testing/steps { accepting, book, calling_off, quoted_job }
 
 with scenarios
@@ -395,5 +395,19 @@ test "only the helper is offered the order, and only before the start" with test
     anns.close()
     wait(tuesday().starts - Clock.now())
     expect not scene.sam.open_tab("/visits/{scene.visit_id}").is_visible("Change the order")
+  })
+}
+
+test "the order is offered only while there are two households to put in order" with test_tabs {
+  play(() => {
+    Scene { bo, sam, visit_id, tap, .. } = visit_for_one()
+    tab = sam.open_tab("/visits/{visit_id}")
+    expect tab.is_visible("Propose a new time") and not tab.is_visible("Change the order")
+    _ = book(bo, tap)
+    wait(5s)
+    expect tab.is_visible("Change the order")
+    bo.send(Server.canceling.take_off(visit_id, tap))
+    wait(5s)
+    expect tab.is_visible("Propose a new time") and not tab.is_visible("Change the order")
   })
 }

@@ -71,6 +71,18 @@ test "the bell counts what's new until it's read, and a changed quote counts onc
   })
 }
 
+test "an update that comes after the list was shown isn't marked read with it" {
+  play(() => {
+    (ann, sam) = (new_resident("Ann"), new_helper("Sam"))
+    gate = quoted_job(ann, sam, "Gate", 30)
+    [shown] = ann.send(Server.updates.list()) else panic("Ann has one update")
+    tap = quoted_job(ann, sam, "Tap", 15)
+    ann.send(Server.updates.mark_read(shown.id))
+    expect ann.send(Server.updates.list()).map(update => (update.subject, update.is_new))
+      == [(:job(tap), true), (:job(gate), false)]
+  })
+}
+
 // How many updates Ann has, and how many emails she has had.
 fn told(ann: TestClient, since: Checkpoint) -> (Int, Int) {
   wait(1m)
@@ -322,6 +334,17 @@ test "an update on a proposal replaces an unread one, and for the helper, that h
     ]
 
     expect scene.cy.send(Server.updates.list())[..2].map(it => it.text) == [withdrawn, proposed]
+  })
+}
+
+test "nobody is told when a proposal runs out" {
+  play(() => {
+    (scene, monday_at_eleven) = (visit_for_three(), tuesday().starts - 23h)
+    scene.propose(monday_at_eleven)
+    expect scene.catch_everyone_up()[0].last() == proposed
+    wait(monday_at_eleven + 5m - Clock.now())
+    expect scene.seen_by(each(scene.ann, scene.sam)).proposal is none
+    expect scene.catch_everyone_up() == [[], [], [], [], []]
   })
 }
 
