@@ -7,7 +7,7 @@ import ../share/money { Price }
 import ../share/terms { Terms }
 import ./account
 import ./bills
-import ./canceling { Roster }
+import ./canceling
 import ./helpers { Profile }
 import ./households { HomeDetails }
 import ./housemates
@@ -24,6 +24,7 @@ import ./testing/cast {
 import ./testing/dates { thursday_at_two, tuesday }
 import ./testing/scene { visit_for_three }
 import ./testing/steps { accepting, book, post_job, quoted_job, send_quote }
+import ./visit { Roster }
 import ./visits
 
 // This fails if a user can see or change what's another's, or use what's only for staff. It finds

@@ -3,17 +3,15 @@ import calls { Seen }
 import server/backend { Tx }
 import ../share/terms { Terms }
 import ./access
+import ./jobs
 import ./move_rules
 import ./news { News }
 import ./quotes
 import ./rules
 import ./state { Job, Quote, State }
 import ./updates
-import ./visit { Stop, Visit }
+import ./visit { Roster, Visit }
 import ./visit_rules
-
-// The households that a helper saw on a visit when they chose to call it off, or chose its order.
-pub data Roster { visit_id: Text, household_ids: List<Text> }
 
 export mutation take_off(edit db: State, edit tx: Tx, visit_id: Text, job_id: Text) {
   job = access.own_job(db, tx.user_id, job_id)
@@ -32,17 +30,13 @@ export mutation take_off(edit db: State, edit tx: Tx, visit_id: Text, job_id: Te
 export mutation call_off(edit db: State, edit tx: Tx, seen: Seen<Roster>) {
   visit_id = seen.value.visit_id
   visit = access.own_visit(db, tx.user_id, visit_id)
-  seen.check_unchanged(Roster {
-    visit_id,
-    household_ids: visit.stops.map(stop => stop.household_id),
-  })
-
+  seen.check_unchanged(visit.roster(visit_id))
   if not visit.can_be_called_off() {
     fail calls.invalid("A visit can't be called off once a job is done or a bill is paid.")
   }
 
   cancel(edit db, edit tx, visit_id, visit)
-  stop_offering(edit db, tx.user_id, visit.terms)
+  quotes.stop_offering(edit db, tx.user_id, visit.terms)
   drop_unneeded_doorsteps(edit db, visit)
 }
 
@@ -77,7 +71,7 @@ pub fn retire_helper(edit db: State, edit tx: Tx, helper_id: Str) {
   }
 
   for id in db.visits.all_with_key(it => it.helper, helper_id).keys() {
-    invariant only_reopens_jobs(start, db)
+    invariant jobs.only_reopens_jobs(start, db)
     invariant every other: Text {
       db.visits.row(other) == start.visits.row(other)
         or (start.visits.row(other) is some(was)
@@ -117,7 +111,9 @@ pub fn retire_household(edit db: State, edit tx: Tx, household_id: Str) {
       if db.jobs.row(id) is some(left) { left.visit_id is not none }
     }
 
-    if db.jobs.get(job_id) is some(job) and job.visit_id is none { remove_job(edit db, job_id) }
+    if db.jobs.get(job_id) is some(job) and job.visit_id is none {
+      jobs.remove_with_quotes(edit db, job_id)
+    }
   }
 
   for done, job_id in job_ids {
@@ -134,7 +130,7 @@ pub fn retire_household(edit db: State, edit tx: Tx, household_id: Str) {
     was = db.visits.get(visit_id) else panic("a visit is never removed")
     if was.has_begun(tx.now) { continue }
 
-    remove_job(edit db, job_id)
+    jobs.remove_with_quotes(edit db, job_id)
     var told = unbook(edit db, tx.now, visit_id, was, household_id, job_id)
 
     // Its neighbors hear of their times once, with its last job, and not for each of a hundred.
@@ -145,11 +141,6 @@ pub fn retire_household(edit db: State, edit tx: Tx, household_id: Str) {
     // Whoever disabled them may be on the visit too, or be its helper.
     updates.deliver_to_all(edit db, edit tx, told)
   }
-}
-
-fn remove_job(edit db: State, job_id: Str) {
-  quotes.clear(edit db, job_id)
-  db.jobs.remove(job_id)
 }
 
 // Saves the visit without the job, and returns the news of that.
@@ -174,53 +165,9 @@ fn unbook(
 
 fn cancel(edit db: State, edit tx: Tx, visit_id: Str, visit: Visit) {
   db.visits.put(visit_id, Visit { ..visit, stops: [] })
-  reopen_jobs(edit db, visit.stops)
+  jobs.reopen_all(edit db, visit.stops)
   told = news.of_calling_off(db, visit_id, visit)
   updates.deliver(edit db, edit tx, told)
-}
-
-pub fn reopen_jobs(edit db: State, stops: [Stop]) {
-  claim only_reopens_jobs(old db, db)
-
-  spec start = db
-  for booking in stops.flat_map(stop => stop.bookings) {
-    invariant only_reopens_jobs(start, db)
-
-    // One that wasn't done has already been reopened, and may be on another visit by now.
-    if booking.outcome is :planned { db.reopen(booking.job_id) }
-  }
-}
-
-// Without this, a resident could book the very time that the helper has just called off, or left.
-pub fn stop_offering(edit db: State, helper_id: Str, terms: Terms) {
-  claim only_ends_offers(old db, db, helper_id, terms)
-
-  spec start = db
-  for (key, quote) in db.quotes.all_with_key(it => it.helper, helper_id).to_list() {
-    invariant only_ends_offers(start, db, helper_id, terms)
-
-    if quote.offer is some(offer) and offer.overlaps(terms) {
-      db.quotes.put((key.0, helper_id), Quote { ..quote, offer: none })
-    }
-  }
-}
-
-pub spec fn only_ends_offers(start: State, db: State, helper_id: Str, terms: Terms) -> Bool {
-  every key: (Text, Text) {
-    db.quotes.row(key) == start.quotes.row(key)
-      or (key.1 == helper_id
-        and start.quotes.row(key) is some(quote)
-        and quote.offer is some(offer)
-        and offer.overlaps(terms)
-        and db.quotes.row(key) == Quote { ..quote, offer: none })
-  }
-}
-
-pub spec fn only_reopens_jobs(start: State, db: State) -> Bool {
-  every id: Text {
-    db.jobs.row(id) == start.jobs.row(id)
-      or (start.jobs.row(id) is some(job) and db.jobs.row(id) == Job { ..job, visit_id: none })
-  }
 }
 
 spec fn only_removes_jobs(start: State, db: State, household_id: Str) -> Bool {
@@ -255,14 +202,12 @@ spec fn loses_only_jobs_of(was: Visit, visit: Visit, now: Moment, household_id: 
     and visit.stops.size <= was.stops.size
     and not was.has_begun(now)
     and not visit.has_begun(now)
-    and every stop in visit.stops { is_all_on(was, stop) }
+    and every stop in visit.stops { visit_rules.is_all_on(was, stop) }
     and every stop in visit.stops { visit_rules.has_turn(was, stop) }
     and every stop in visit.stops {
       if stop.reply is some(reply) { move_rules.has_replied(was, stop.household_id, reply) }
     }
-    and every stop in was.stops { stop.household_id == household_id or is_all_on(visit, stop) }
-}
-
-pub spec fn is_all_on(visit: Visit, stop: Stop) -> Bool {
-  every booking in stop.bookings { visit_rules.has_booking(visit, stop.household_id, booking) }
+    and every stop in was.stops {
+      stop.household_id == household_id or visit_rules.is_all_on(visit, stop)
+    }
 }

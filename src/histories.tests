@@ -6,7 +6,7 @@ import server/private_rows { Private }
 import server/saved_state { Tx }
 import ../share/terms { Terms }
 import ./booking
-import ./canceling { Roster }
+import ./canceling
 import ./choices
 import ./housemates
 import ./proposals
@@ -15,7 +15,7 @@ import ./rounds
 import ./settling
 import ./state { Doorstep, Job, Quote, State }
 import ./testing/samples { sample }
-import ./visit { Visit, YesOrNo }
+import ./visit { Roster, Visit, YesOrNo }
 
 // Ann has two jobs. Bo is her neighbor, and Cy is on another street.
 table Task | job_id: Str | resident: Str | minutes: Int {

@@ -6,6 +6,7 @@ import server/auth
 import server/backend { After, ShownOnce, Tx, User }
 import ./access { Home }
 import ./account
+import ./jobs
 import ./quotes
 import ./rules
 import ./state { Invitation, State }
@@ -84,8 +85,6 @@ fn close(edit db: State, home: Home) {
           and db.withdrawn.count_in(:under(id)) == 0)
     }
 
-    if job.visit_id is not none { continue }
-    quotes.clear(edit db, job_id)
-    db.jobs.remove(job_id)
+    if job.visit_id is none { jobs.remove_with_quotes(edit db, job_id) }
   }
 }

@@ -8,6 +8,7 @@ import ./account
 import ./quotes
 import ./rules { most_unfinished_jobs }
 import ./state { Job, State }
+import ./visit { Stop }
 
 pub data Appointment {
   visit_id: Text,
@@ -96,6 +97,30 @@ export mutation update(
 export mutation remove(edit db: State, edit tx: Tx, id: Text, seen: Seen<JobDetails>) {
   job = access.own_open_job(db, tx.user_id, id)
   seen.check_unchanged(job.details)
+  remove_with_quotes(edit db, id)
+}
+
+pub fn remove_with_quotes(edit db: State, id: Str) {
   quotes.clear(edit db, id)
   db.jobs.remove(id)
+}
+
+// Puts the jobs of households that have come off a visit back on the board.
+pub fn reopen_all(edit db: State, stops: [Stop]) {
+  claim only_reopens_jobs(old db, db)
+
+  spec start = db
+  for booking in stops.flat_map(stop => stop.bookings) {
+    invariant only_reopens_jobs(start, db)
+
+    // One that wasn't done has already been reopened, and may be on another visit by now.
+    if booking.outcome is :planned { db.reopen(booking.job_id) }
+  }
+}
+
+pub spec fn only_reopens_jobs(start: State, db: State) -> Bool {
+  every id: Text {
+    db.jobs.row(id) == start.jobs.row(id)
+      or (start.jobs.row(id) is some(job) and db.jobs.row(id) == Job { ..job, visit_id: none })
+  }
 }

@@ -4,8 +4,8 @@ import server/backend { Tx }
 import ../share/money { Usd }
 import ../share/terms { Terms }
 import ./access
-import ./canceling
 import ./fitting
+import ./jobs
 import ./news
 import ./quotes
 import ./state { State }
@@ -126,7 +126,7 @@ export mutation answer(
 
   // The rule on bookings needs to know that an answer adds none, even if it moves the visit.
   prove (old db).visits.row(visit_id) is some(was)
-    and every stop in visit.stops { canceling.is_all_on(was, stop) }
+    and every stop in visit.stops { visit_rules.is_all_on(was, stop) }
   told = news.of_reply(db, visit_id, visit, visit.stops[place].household_id, reply)
   updates.deliver(edit db, edit tx, told)
   if visit.stops.all(stop => stop.reply == :yes) {
@@ -138,7 +138,7 @@ export mutation answer(
     carry_out(edit db, edit tx, visit_id, visit, seen.value)
     prove (old db).visits.row(visit_id) is some(was)
       and db.visits.row(visit_id) is some(saved)
-      and every stop in saved.stops { canceling.is_all_on(was, stop) }
+      and every stop in saved.stops { visit_rules.is_all_on(was, stop) }
   } else {
     db.visits.put(visit_id, visit)
   }
@@ -171,7 +171,7 @@ export mutation move(edit db: State, edit tx: Tx, seen: Seen<Move>) {
   // The rule on bookings needs to know that a move adds none.
   prove (old db).visits.row(visit_id) is some(was)
     and db.visits.row(visit_id) is some(saved)
-    and every stop in saved.stops { canceling.is_all_on(was, stop) }
+    and every stop in saved.stops { visit_rules.is_all_on(was, stop) }
 }
 
 fn carry_out(edit db: State, edit tx: Tx, visit_id: Str, was: Visit, starts: Moment) {
@@ -182,8 +182,8 @@ fn carry_out(edit db: State, edit tx: Tx, visit_id: Str, was: Visit, starts: Mom
 
   claim if succeeds { starts != was.terms.starts }
   claim if visit_rules.has_no_clash(old db) { visit_rules.has_no_clash(db) }
-  claim canceling.only_reopens_jobs(old db, db)
-  claim canceling.only_ends_offers(old db, db, was.helper_id, was.terms)
+  claim jobs.only_reopens_jobs(old db, db)
+  claim quotes.only_ends_offers(old db, db, was.helper_id, was.terms)
 
   if starts == was.terms.starts { panic("a visit's own start is never proposed") }
   visit = was.moved_to(starts)
@@ -194,8 +194,8 @@ fn carry_out(edit db: State, edit tx: Tx, visit_id: Str, was: Visit, starts: Mom
   }
 
   db.visits.put(visit_id, visit)
-  canceling.reopen_jobs(edit db, was.staying_behind())
-  canceling.stop_offering(edit db, was.helper_id, was.terms)
+  jobs.reopen_all(edit db, was.staying_behind())
+  quotes.stop_offering(edit db, was.helper_id, was.terms)
   told = news.of_moving(db, tx.now, visit_id, was, visit)
   updates.deliver(edit db, edit tx, told)
 }

@@ -3,6 +3,7 @@ import tasks
 import test_tabs { css }
 import server/scenarios { TestClient, kill, start, wait }
 import ../share/terms { Terms }
+import ./canceling
 import ./main { play }
 import ./testing/cast { new_helper, new_housemate, new_resident, signed_in }
 import ./testing/dates { thursday_at_two, thursday_slot, tuesday, tuesday_slot }

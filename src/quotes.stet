@@ -110,3 +110,28 @@ pub fn withdraw_for_home(edit db: State, now: Moment, helper_id: Str, household_
     take_back(edit db, now, key)
   }
 }
+
+// Without this, a resident could book the very time that the helper has just called off, or left.
+pub fn stop_offering(edit db: State, helper_id: Str, terms: Terms) {
+  claim only_ends_offers(old db, db, helper_id, terms)
+
+  spec start = db
+  for (key, quote) in db.quotes.all_with_key(it => it.helper, helper_id).to_list() {
+    invariant only_ends_offers(start, db, helper_id, terms)
+
+    if quote.offer is some(offer) and offer.overlaps(terms) {
+      db.quotes.put((key.0, helper_id), Quote { ..quote, offer: none })
+    }
+  }
+}
+
+pub spec fn only_ends_offers(start: State, db: State, helper_id: Str, terms: Terms) -> Bool {
+  every key: (Text, Text) {
+    db.quotes.row(key) == start.quotes.row(key)
+      or (key.1 == helper_id
+        and start.quotes.row(key) is some(quote)
+        and quote.offer is some(offer)
+        and offer.overlaps(terms)
+        and db.quotes.row(key) == Quote { ..quote, offer: none })
+  }
+}

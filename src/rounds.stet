@@ -2,10 +2,10 @@
 import calls { Seen }
 import server/backend { Tx }
 import ./access
-import ./canceling { Roster }
 import ./news
 import ./state { State }
 import ./updates
+import ./visit { Roster }
 
 // `order` has the id of each household on the visit, starting with the first to be called on.
 export mutation set_order(edit db: State, edit tx: Tx, seen: Seen<Roster>, order: List<Text>) {
@@ -26,7 +26,7 @@ export mutation set_order(edit db: State, edit tx: Tx, seen: Seen<Roster>, order
   }
 
   seen.check_unchanged(
-    Roster { visit_id, household_ids: was.stops.map(stop => stop.household_id) },
+    was.roster(visit_id),
     "The households on this visit have changed. Have another look.",
   )
 

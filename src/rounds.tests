@@ -3,6 +3,7 @@ import tasks
 import test_tabs { BrowserTab, css }
 import server/scenarios { becomes_true, kill, start, wait }
 import ./bills
+import ./canceling
 import ./main { play }
 import ./testing/cast { new_helper, signed_in }
 import ./testing/dates { tuesday }

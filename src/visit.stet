@@ -62,6 +62,14 @@ pub data Visit {
   proposed: Moment? = none,
 } where stops.sum(stop => stop.minutes()) <= terms.length
 
+// The households that a helper saw on a visit when they chose to call it off, or chose its order.
+// They're in the order that they joined.
+pub data Roster { visit_id: Text, household_ids: List<Text> }
+
+pub fn Visit.roster(self, visit_id: Str) -> Roster {
+  Roster { visit_id, household_ids: @stops.map(stop => stop.household_id) }
+}
+
 pub type Stage = upcoming | under_way | over | called_off
 
 pub fn Visit.stage(self, now: Moment) -> Stage {

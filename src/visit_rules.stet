@@ -92,6 +92,11 @@ pub fn has_booking(visit: Visit, household_id: Str, booking: Booking) -> Bool {
   )
 }
 
+// Whether the visit has each of that stop's jobs, as it was agreed.
+pub spec fn is_all_on(visit: Visit, stop: Stop) -> Bool {
+  every booking in stop.bookings { has_booking(visit, stop.household_id, booking) }
+}
+
 fn was_quoted(db: State, visit: Visit, household_id: Str, booking: Booking) -> Bool {
   job = db.jobs.get(booking.job_id) else return false
   quote = db.quotes.get((booking.job_id, visit.helper_id)) else return false

@@ -3,8 +3,8 @@ import calls
 import extra/sortable
 import widgets/dialog
 import ../../src/bills { Bill }
-import ../../src/canceling { Roster }
 import ../../src/rounds
+import ../../src/visit { Roster }
 import ../../src/visits { SharedVisit, Sharer }
 import ./wording
 

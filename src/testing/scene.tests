@@ -4,10 +4,9 @@ import server/scenarios { TestClient }
 import ../../share/money { Price, Usd }
 import ../../share/terms { Minutes, Terms }
 import ../bills
-import ../canceling { Roster }
 import ../proposals
 import ../rounds
-import ../visit { YesOrNo }
+import ../visit { Roster, YesOrNo }
 import ../visits { SharedVisit }
 import ./cast { new_helper, new_resident }
 import ./dates { thursday_at_two, tuesday }

@@ -10,12 +10,13 @@ import ../answers
 import ../bills
 import ../board
 import ../booking
-import ../canceling { Roster }
+import ../canceling
 import ../choices { Choice }
 import ../jobs
 import ../quotes { Request }
 import ../state { Quote }
 import ../updates
+import ../visit { Roster }
 import ../visits
 import ./dates { tuesday }
 
