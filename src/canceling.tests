@@ -1,15 +1,14 @@
-import calls { ExportCall }
+import calls
 import test_tabs { css }
 import server/saved_state
-import server/scenarios { TestClient, wait }
-import ./answers
+import server/scenarios { wait }
 import ./bills
 import ./booking { Deal }
+import ./disabling
 import ./jobs
 import ./ledger
 import ./main { play }
-import ./people
-import ./testing/cast { new_helper, new_housemate, new_resident, signed_in }
+import ./testing/cast { new_helper, new_housemate, new_resident }
 import ./testing/samples { booked_sample, offer }
 import ./testing/scene { Scene, visit_with_four_jobs }
 import ./testing/steps { accepting, book, calling_off, choices_for, quoted_job }
@@ -99,20 +98,6 @@ test "a helper calls a visit off, which reopens its jobs but not its time" with 
   })
 }
 
-test "disabling a helper withdraws their quotes, and calls off a visit unless it has started" {
-  play(() => {
-    Scene { ann, visit_id, gate, .. } = visit_with_four_jobs()
-    sam_id = copy ann.send(Server.answers.on_job(gate))[0].helper_id
-    has_started = each(false, true)
-    if has_started { wait(25h) }
-
-    signed_in("admin").send(Server.people.set_disabled(sam_id, true))
-    expect (ann.send(Server.visits.one(visit_id)).stage is :called_off) != has_started
-    job = ann.send(Server.jobs.one(gate))
-    expect (job.appointment is none) != has_started and job.quote_count == 0
-  })
-}
-
 test "putting the clock back doesn't reopen a visit on which a job is done" {
   var db = booked_sample(:done)
   day_before = offer().starts - 24h
@@ -125,6 +110,6 @@ test "putting the clock back doesn't reopen a visit on which a job is done" {
     and e.message.contains("too late")
 
   var admins = saved_state.fake_tx("admin", day_before)
-  retire_helper(edit db, edit admins, "sam")
+  disabling.retire_helper(edit db, edit admins, "sam")
   expect db.visits.get("first") == booked_sample(:done).visits.get("first")
 }

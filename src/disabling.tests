@@ -1,9 +1,9 @@
-// What becomes of a household's jobs when staff disable its residents.
 import tasks
 import test_tabs
 import server/scenarios { TestClient, wait }
 import ../share/money { Usd }
 import ../share/terms { Terms }
+import ./answers
 import ./board
 import ./households
 import ./jobs
@@ -13,7 +13,7 @@ import ./people
 import ./settling
 import ./testing/cast { id_of, new_helper, new_housemate, new_resident, signed_in }
 import ./testing/dates { thursday_at_ten, tuesday }
-import ./testing/scene { Scene, visit_for_one, visit_for_three }
+import ./testing/scene { Scene, visit_for_one, visit_for_three, visit_with_four_jobs }
 import ./testing/steps { accepting, book, catch_up, choices_for, quoted_job, retimed }
 import ./visits
 
@@ -67,6 +67,20 @@ fn expect_bo_has_gone(scene: Scene) {
   expect bo.send(Server.jobs.ours()).map(job => job.details.title) == ["Lamp"]
   expect bo.send(Server.ledger.spending()).map(it => (it.total, it.standing)) == [(25.00, :due)]
   expect bo.send(Server.households.ours())?.details.number == "12" and catch_up(bo).is_empty()
+}
+
+test "disabling a helper withdraws their quotes, and calls off a visit unless it has started" {
+  play(() => {
+    Scene { ann, visit_id, gate, .. } = visit_with_four_jobs()
+    sam_id = copy ann.send(Server.answers.on_job(gate))[0].helper_id
+    has_started = each(false, true)
+    if has_started { wait(25h) }
+
+    signed_in("admin").send(Server.people.set_disabled(sam_id, true))
+    expect (ann.send(Server.visits.one(visit_id)).stage is :called_off) != has_started
+    job = ann.send(Server.jobs.one(gate))
+    expect (job.appointment is none) != has_started and job.quote_count == 0
+  })
 }
 
 test "disabling someone who lives alone frees their minutes and removes their jobs" with test_tabs {

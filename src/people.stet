@@ -10,7 +10,7 @@ import server/password_reset
 import ./account
 import ./account { UserName }
 import ./account_mail
-import ./canceling
+import ./disabling
 import ./roles
 import ./roles { Role }
 import ./rules
@@ -113,11 +113,11 @@ export mutation set_disabled(
 
     // The rules depend on this, and `disable` makes no claim of it.
     if not rules.is_disabled(tx.members, id) { panic("the account should be disabled") }
-    canceling.retire_helper(edit db, edit tx, id)
+    disabling.retire_helper(edit db, edit tx, id)
     if db.residents.get(id) is some(household_id) {
       db.invitations.remove(household_id)
       if rules.is_shut_out(db, tx.members, household_id) {
-        canceling.retire_household(edit db, edit tx, household_id)
+        disabling.retire_household(edit db, edit tx, household_id)
       }
     }
   } else {

@@ -1,12 +1,11 @@
 import calls { Edit, Seen }
-import test_tabs { css }
+import test_tabs
 import server/saved_state
-import server/scenarios {
-  Checkpoint, TestClient, anonymous, as_user, checkpoint, last_as_reply, wait,
-}
+import server/scenarios { Checkpoint, TestClient, checkpoint, last_as_reply, wait }
 import ../share/job_details { JobDetails }
 import ../share/terms { Terms }
-import ./canceling { retire_helper }
+import ./canceling
+import ./disabling { retire_helper }
 import ./jobs
 import ./main { play }
 import ./quotes { Request }
