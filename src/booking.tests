@@ -1,6 +1,6 @@
-import calls { Edit, ExportCall }
+import calls { Edit }
 import tasks
-import server/scenarios { TestClient, wait }
+import server/scenarios { wait }
 import ../share/job_details { JobDetails }
 import ./board
 import ./jobs

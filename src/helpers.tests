@@ -1,5 +1,5 @@
 import test_tabs
-import server/scenarios { TestClient }
+import server/scenarios
 import ./main { play }
 import ./testing/cast { joined, new_helper }
 

@@ -4,9 +4,9 @@ import calls { Seen }
 import cores
 import system
 import server/rules
-import server/saved_state { Operator, Tx }
+import server/saved_state { Operator }
 import ../share/job_details { JobDetails }
-import ../share/terms { Minutes, Terms }
+import ../share/terms { Terms }
 import ./booking { Deal }
 import ./canceling
 import ./helpers { Profile }

@@ -1,4 +1,3 @@
-import calls { ExportCall }
 import tasks
 import test_tabs { BrowserTab, css }
 import server/scenarios { becomes_true, kill, start, wait }

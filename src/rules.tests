@@ -3,7 +3,7 @@
 
 import server/private_rows { Private }
 import ./quotes
-import ./state { Doorstep, Helper, Household, Invitation, Job, Profile, Street, database }
+import ./state { Doorstep, Helper, Household, Invitation, Job, Profile }
 import ./testing/samples { booked_sample, broken_rule, job_for, new_account, sample }
 
 fn is_allowed(user_id: Str, role: Int = 0, make_edit: fn(edit State)) -> Bool {

@@ -1,5 +1,5 @@
 import server/scenarios {
-  Checkpoint, OutgoingCall, TestClient, anonymous, checkpoint, kill, set_peer, start, wait,
+  Checkpoint, OutgoingCall, anonymous, checkpoint, kill, set_peer, start, wait,
 }
 import ./canceling
 import ./main { play }

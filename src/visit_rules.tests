@@ -1,6 +1,5 @@
 // These break each rule about visits on purpose, and check that it's that rule which objects.
 import ../share/terms { Terms }
-import ./state { Quote }
 import ./testing/samples {
   booked_sample, booking_for, broken_rule, force, new_account, offer, shared_sample,
 }
