@@ -4,6 +4,7 @@ import server/backend { Tx }
 import ../share/money { Usd }
 import ../share/terms { Terms }
 import ./access
+import ./availability
 import ./fitting
 import ./jobs
 import ./news
@@ -68,19 +69,13 @@ export mutation propose(edit db: State, edit tx: Tx, visit_id: Text, starts: Mom
     fail calls.invalid("A visit can't be moved once it has started, or is off.")
   }
 
-  if not quotes.is_in_coming_year(starts, tx.now) {
-    fail calls.invalid("Choose a time in the coming year.", field: "starts")
-  }
-
+  availability.check_in_coming_year(starts, tx.now, field: "starts")
   if starts == visit.terms.starts {
     fail calls.invalid("The visit is already at that time.", field: "starts")
   }
 
   terms = visit.terms.at(starts)
-  if quotes.why_not_free(db, tx.now, visit.helper_id, terms, apart_from: visit_id) is some(reason) {
-    fail calls.invalid(reason, field: "starts")
-  }
-
+  availability.check_free(db, tx.now, visit.helper_id, terms, field: "starts", apart_from: visit_id)
   db.visits.put(visit_id, visit.with_proposed(starts))
   told = news.of_proposing(db, visit_id, visit)
   updates.deliver(edit db, edit tx, told)

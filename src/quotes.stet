@@ -4,6 +4,7 @@ import server/backend { Tx }
 import ../share/job_details { JobDetails }
 import ../share/terms { Terms }
 import ./access
+import ./availability
 import ./news
 import ./state { Job, Quote, State }
 import ./updates
@@ -11,25 +12,11 @@ import ./updates
 // What a helper had in front of them when they quoted: the job, and their quote until then.
 pub data Request { job_id: Text, details: JobDetails, quote: Quote? }
 
-const furthest_ahead = 24h * 365
-
-pub fn is_in_coming_year(starts: Moment, now: Moment) -> Bool {
-  now < starts <= now + furthest_ahead
-}
-
 // This replaces any quote that the helper has already given for the job.
 // allow(mass-assignment): all of a quote is the helper's to set.
 export mutation send(edit db: State, edit tx: Tx, seen: Seen<Request>, quote: Quote) {
   job = job_as_seen(db, tx.user_id, seen)
-  if quote.offer is some(offer) {
-    check_offer(offer, quote, tx.now)
-
-    // A helper may go on offering a visit that a neighbor has since booked.
-    if db.find_visit(tx.user_id, job.street_id, offer) is none
-        and why_not_free(db, tx.now, tx.user_id, offer) is some(reason) {
-      fail calls.invalid(reason, field: "offer.starts")
-    }
-  }
+  check_offer(db, tx.now, tx.user_id, job.street_id, quote)
 
   key: (Text, Text) = (seen.value.job_id, tx.user_id)
   is_revision = db.quotes.has(key) or db.withdrawn.has(key)
@@ -58,30 +45,17 @@ fn job_as_seen(db: State, helper_id: Str, seen: Seen<Request>) -> Job {
   job
 }
 
-fn check_offer(offer: Terms, quote: Quote, now: Moment) {
-  if not is_in_coming_year(offer.starts, now) {
-    fail calls.invalid("Choose a time in the coming year.", field: "offer.starts")
-  }
-
+fn check_offer(db: State, now: Moment, helper_id: Str, street_id: Str, quote: Quote) {
+  offer = quote.offer else return
+  availability.check_in_coming_year(offer.starts, now, field: "offer.starts")
   if offer.length < quote.minutes {
     fail calls.invalid("The visit has to be at least as long as the job.", field: "offer.length")
   }
-}
 
-// Returns none if the helper can offer or propose that time. `apart_from` is the visit to be moved.
-pub fn why_not_free(
-  db: State,
-  now: Moment,
-  helper_id: Str,
-  terms: Terms,
-  apart_from: Str? = none,
-) -> Text? {
-  if db.is_busy(helper_id, terms, apart_from) { return "You already have a visit at that time." }
-  if db.is_held(helper_id, terms, now, apart_from) {
-    return "You've proposed moving a visit to that time."
+  // A helper may go on offering a visit that a neighbor has since booked.
+  if db.find_visit(helper_id, street_id, offer) is none {
+    availability.check_free(db, now, helper_id, offer, field: "offer.starts")
   }
-
-  none
 }
 
 // A quote is for the job as it was described, so it goes when that's changed or removed.
