@@ -14,7 +14,7 @@ pub data StreetIndexes { spelling: store.Index<Text> }
 
 pub StreetIndexes is store.Indexes<Text, Street> {
   fn add_keys(edit self, _id: Text, street: Street) {
-    @spelling.add(streets.key_of(Place { name: street.name, town: street.town }))
+    @spelling.add(street_names.key_of(Place { name: street.name, town: street.town }))
   }
 }
 

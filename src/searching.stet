@@ -1,6 +1,7 @@
 // Matching rows against what someone has typed into a search.
 import text_search
 import ../share/words { Search }
+import ./street_names
 import ./streets { Place }
 
 // This runs for each row, which is why a Search is short.
@@ -16,8 +17,8 @@ pub type Term { typed: Text, words: List<List<Text>> }
 pub fn terms_of(search: Search) -> List<Term> {
   search.split(' ').list().filter(typed => not typed.is_empty()).map(typed => Term {
     typed,
-    words: streets.words_of(typed)
-      .map(word => streets.full_forms_of(word) + [text_search.fold(word)]),
+    words: street_names.words_of(typed)
+      .map(word => street_names.full_forms_of(word) + [text_search.fold(word)]),
   })
 }
 
@@ -27,7 +28,7 @@ pub fn terms_of(search: Search) -> List<Term> {
 pub fn without_street(terms: [Term], place: Place) -> Search {
   if terms.is_empty() { return "" }
 
-  (name, town) = streets.key_words(place)
+  (name, town) = street_names.words_in_full(place)
   var letters = "", starts = List<Size>()
   for word in name + town {
     starts.push(letters.size)

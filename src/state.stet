@@ -14,6 +14,7 @@ import ../share/words { Name, Phone, Remark }
 import ./move_rules
 import ./roles { Role }
 import ./rules
+import ./street_names
 import ./streets { Place }
 import ./visit { Visit }
 import ./visit_rules

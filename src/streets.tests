@@ -7,6 +7,7 @@ import ./households
 import ./main { play }
 import ./our_street
 import ./state { Job }
+import ./street_names { key_of, words_of }
 import ./testing/cast { home_details, joined }
 import ./testing/samples { sample }
 
@@ -307,7 +308,7 @@ fn expect_found_by(saved: Place, typed: Place) {
   var so_far = ""
   for letter in "{typed.name} {typed.town}".chars {
     so_far.push_char(letter)
-    if plain_words(so_far).is_empty() { continue }
+    if words_of(so_far).is_empty() { continue }
     expect is_on_board(db, id, so_far) and is_offered(db, id, so_far)
   }
 }
