@@ -3,7 +3,8 @@ import server/backend
 import server/saved_state
 import ../share/terms { Terms }
 import ./board
-import ./state { Job, Quote, State, Street }
+import ./state { Job, Quote, State }
+import ./streets { Place }
 import ./testing/samples { sample }
 import ./visit { Booking, Stop, Visit }
 import ./visit_rules
@@ -47,7 +48,7 @@ test "a helper's board looks only at the visits to come" {
   var db = with_long_history()
   job = db.jobs.get("ann-job") else never
   for n in 0..5_000 {
-    db.streets.put("{n}", Street { name: "A street", town: "A town" })
+    db.streets.put("{n}", Place { name: "A street", town: "A town" })
     db.jobs.put("{n}", Job { ..job, street_id: "{n}" })
     db.quotes.put(("{n}", "sam"), Quote { price: 25.00, minutes: 30, offer: tomorrow() })
   }

@@ -38,6 +38,7 @@ fn private_doorstep(id: Str, details: HomeDetails) -> Private<Doorstep> {
   })
 }
 
+// allow(mass-assignment): all of a new street is its first household's to set.
 export mutation set_up(edit db: State, edit tx: Tx, place: Place, details: HomeDetails) {
   if db.residents.has(tx.user_id) { fail calls.invalid("You're already in a household.") }
 

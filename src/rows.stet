@@ -1,4 +1,4 @@
-// The rows in State's tables, and their indexes. A visit has a file of its own.
+// The rows in State's tables, and their indexes. A visit and a street have their own files.
 part of state
 
 // A form shows the message that follows each `where`.
@@ -8,14 +8,10 @@ pub type UserName = Text
 pub data Profile { about: Remark, phone: Phone }
 pub data Helper { profile: Profile, since: Moment }
 
-pub data Street { name: Name, town: Name }
-
 pub data StreetIndexes { spelling: store.Index<Text> }
 
-pub StreetIndexes is store.Indexes<Text, Street> {
-  fn add_keys(edit self, _id: Text, street: Street) {
-    @spelling.add(street_names.key_of(Place { name: street.name, town: street.town }))
-  }
+pub StreetIndexes is store.Indexes<Text, Place> {
+  fn add_keys(edit self, _id: Text, place: Place) { @spelling.add(street_names.key_of(place)) }
 }
 
 pub data Household { name: Name, street_id: Text }

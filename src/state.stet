@@ -23,7 +23,7 @@ pub type State {
   // By user id. Show these to others, and not email addresses.
   pub names: store.Table<Text, UserName> = store.Table(),
   pub helpers: store.Table<Text, Helper> = store.Table(),  // by user id
-  pub streets: store.Table<Text, Street, store.InMemory, StreetIndexes> = store.Table(),
+  pub streets: store.Table<Text, Place, store.InMemory, StreetIndexes> = store.Table(),
   pub households: store.Table<Text, Household, store.InMemory, HouseholdIndexes> = store.Table(),
   pub doorsteps: store.Table<Text, Private<Doorstep>> = store.Table(),  // by household id
 

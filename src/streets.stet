@@ -1,12 +1,17 @@
 // The streets that people live on. The first household on each one adds it.
+import json { Json }
 import server/backend { User }
 import ../share/words { Name, Search }
 import ./old_street_names
 import ./searching
-import ./state { State, Street }
+import ./state { State }
 import ./street_names
 
+// A street, as it was written. This is also its saved row, and anyone who is signed in may see all
+// of it.
 pub data Place { name: Name, town: Name }
+
+pub Place is Json
 
 const most_suggestions = 8
 
@@ -31,19 +36,15 @@ export query suggest(_user: User, db: State, typed: Search) -> List<Place> {
 }
 
 pub fn place_of(db: State, street_id: Str) -> Place {
-  street = db.streets.get(street_id) else panic("a street is never removed")
-  Place { name: street.name, town: street.town }
+  db.streets.get(street_id) else panic("a street is never removed")
 }
 
 // Returns the street's id.
 pub fn find_or_add(edit db: State, place: Place) -> Text {
   key = street_names.key_of(place)
-  known = db.streets.all_with_key(it => it.spelling, key).keys().map(id => (id, place_of(db, id)))
+  known = db.streets.all_with_key(it => it.spelling, key).to_list()
   if old_street_names.closest(known, place) is some(id) { return id }
 
-  if not db.streets.has(key) {
-    db.streets.put(key, Street { name: place.name, town: place.town })
-  }
-
+  if not db.streets.has(key) { db.streets.put(key, place) }
   key
 }

@@ -144,14 +144,14 @@ test "a street is known by its letters, wherever the gaps fall" (one: Spelling, 
 
 test "a street that was saved under an older key is still found" {
   var db = State {}
-  db.streets.put("winston-salem, elm street", Street { name: "Elm St", town: "Winston-Salem" })
+  db.streets.put("winston-salem, elm street", Place { name: "Elm St", town: "Winston-Salem" })
   (hyphened, spaced) = (
     Place { name: "Elm St", town: "Winston-Salem" },
     Place { name: "Elm St", town: "Winston Salem" },
   )
   expect find_or_add(edit db, spaced) == "winston-salem, elm street"
 
-  db.streets.put("winston salem, elm street", Street { name: "Elm St", town: "Winston Salem" })
+  db.streets.put("winston salem, elm street", Place { name: "Elm St", town: "Winston Salem" })
   expect find_or_add(edit db, hyphened) == "winston-salem, elm street"
   expect find_or_add(edit db, spaced) == "winston salem, elm street"
 }
@@ -162,12 +162,12 @@ fn in_millbrook(edit db: State, name: Name) -> Text {
 
 test "a street that's already saved is found by a short form, or by its name in full" {
   var db = State {}
-  db.streets.put("millbrook, north elm street", Street {
+  db.streets.put("millbrook, north elm street", Place {
     name: "North Elm Street",
     town: "Millbrook",
   })
 
-  db.streets.put("millbrook, oak ter", Street { name: "Oak Ter", town: "Millbrook" })
+  db.streets.put("millbrook, oak ter", Place { name: "Oak Ter", town: "Millbrook" })
   expect in_millbrook(edit db, "N. Elm St") == "millbrook, north elm street"
   expect in_millbrook(edit db, "Oak Terrace") == "millbrook, oak ter"
 }
@@ -193,8 +193,8 @@ test "each short form stands for its own word, and no other" {
 
 test "streets that were saved apart each keep the spellings that led to them" {
   var db = State {}
-  db.streets.put("millbrook, n elm street", Street { name: "N Elm St", town: "Millbrook" })
-  db.streets.put("millbrook, north elm street", Street { name: "North Elm St", town: "Millbrook" })
+  db.streets.put("millbrook, n elm street", Place { name: "N Elm St", town: "Millbrook" })
+  db.streets.put("millbrook, north elm street", Place { name: "North Elm St", town: "Millbrook" })
   expect in_millbrook(edit db, "n. elm street") == "millbrook, n elm street"
   expect in_millbrook(edit db, "north elm street") == "millbrook, north elm street"
   expect db.streets.size() == 2
@@ -246,7 +246,7 @@ test "streets that were saved apart by their spacing keep their spellings, and o
     ("millbrook, north o neil terrace", "N O Neil Ter"),
     ("millbrook, north oneil terrace", "N O'Neil Ter"),
   ] {
-    db.streets.put(id, Street { name, town: "Millbrook" })
+    db.streets.put(id, Place { name, town: "Millbrook" })
   }
 
   expect in_millbrook(edit db, "J.F.K. Blvd") == "millbrook, j f k boulevard"

@@ -4,7 +4,8 @@ import server/saved_state { Tx }
 import ../../share/job_details { JobDetails }
 import ../../share/terms { Terms }
 import ../../share/words { Title }
-import ../state { Helper, Household, Job, Profile, Quote, State, Street, database }
+import ../state { Helper, Household, Job, Profile, Quote, State, database }
+import ../streets { Place }
 import ../visit { Booking, Outcome, Stop, Visit }
 
 // Ann and Bo live on Elm Street, and Cy on Oak Lane. Each has a household and a job, whose ids are
@@ -17,7 +18,7 @@ pub fn sample() -> State {
   })
 
   for (name, street_id) in [("ann", "elm"), ("bo", "elm"), ("cy", "oak")] {
-    db.streets.put(street_id, Street { name: "A street", town: "A town" })
+    db.streets.put(street_id, Place { name: "A street", town: "A town" })
     db.households.put("{name}-home", Household { name: "A home", street_id })
     db.residents.put(name, "{name}-home")
     db.jobs.put("{name}-job", job_for(name, street_id))
