@@ -5,7 +5,7 @@ import ../share/terms { Terms }
 import ../share/words { Search }
 import ./access
 import ./choices
-import ./searching
+import ./searching { Finder }
 import ./state { Job, Quote, State }
 import ./streets { Place }
 
@@ -51,15 +51,13 @@ export query listing(user: User, db: State, now: Now, id: Text) -> Listing {
 }
 
 export query search(user: User, db: State, now: Now, words: Search, kind: Kind?) -> Board {
-  terms = searching.terms_of(words)
-  var by_street = Map<Text, StreetJobs>(), other_words = Map<Text, Search>()
+  var finder = Finder(words), by_street = Map<Text, StreetJobs>()
   for (id, job) in access.jobs_to_quote(db, user.id).reversed() {
-    place = streets.place_of(db, job.street_id)
-    if not other_words.has(job.street_id) {
-      other_words[job.street_id] = searching.without_street(terms, place)
-    }
+    if kind is not none and kind != job.details.kind { continue }
 
-    if not matches(job, place, other_words[job.street_id], kind) { continue }
+    place = streets.place_of(db, job.street_id)
+    text = "{job.details.title} {job.details.description} {place.name}, {place.town}"
+    if not finder.finds(text, place) { continue }
 
     if not by_street.has(job.street_id) {
       gaps = gaps_on(db, user, now, job.street_id)
@@ -80,11 +78,6 @@ fn gaps_on(db: State, user: User, now: Moment, street_id: Str) -> List<Gap> {
       starts: visit.terms.starts,
       minutes: visit.minutes_left(),
     })
-}
-
-fn matches(job: Job, place: Place, words: Search, kind: Kind?) -> Bool {
-  text = "{job.details.title} {job.details.description} {place.name}, {place.town}"
-  (kind is none or kind == job.details.kind) and searching.has_words(text, words)
 }
 
 // The best is one that the helper is going to anyway, and then the one with the most jobs.

@@ -3,7 +3,7 @@ import json { Json }
 import server/backend { User }
 import ../share/words { Name, Search }
 import ./old_street_names
-import ./searching
+import ./searching { Finder }
 import ./state { State }
 import ./street_names
 
@@ -17,15 +17,14 @@ const most_suggestions = 8
 
 // Those that are written as it was typed come first.
 export query suggest(_user: User, db: State, typed: Search) -> List<Place> {
-  terms = searching.terms_of(typed)
+  var finder = Finder(typed)
   var as_typed = List<Place>(), respelled = List<Place>()
   for row in db.streets.all() {
-    place = place_of(db, row.key())
+    place = row.value()
     text: Text = "{place.name} {place.town}"
-    if searching.has_words(text, typed) {
+    if finder.finds_as_written(text) {
       as_typed.push(place)
-    } else if as_typed.size + respelled.size < most_suggestions
-        and searching.has_words(text, searching.without_street(terms, place)) {
+    } else if as_typed.size + respelled.size < most_suggestions and finder.finds(text, place) {
       respelled.push(place)
     }
   }
