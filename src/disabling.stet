@@ -81,11 +81,11 @@ pub fn retire_household(edit db: State, edit tx: Tx, household_id: Str) {
 
     // Its neighbors hear of their times once, with its last job, and not for each of a hundred.
     if db.visits.get(visit_id)?.place_of(household_id) is not none {
-      told.retain(item => item.topic != :time)
+      told.retain(item => item.kind != :time)
     }
 
     // Whoever disabled them may be on the visit too, or be its helper.
-    updates.deliver_to_all(edit db, edit tx, told)
+    updates.deliver_even_to_actor(edit db, edit tx, told)
   }
 }
 

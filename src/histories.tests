@@ -275,7 +275,7 @@ fn Street.change<E>(edit self, user_id: Str, mutate: fn(edit State, edit Tx) fai
 // Who got an update on their time in the change at `now`.
 fn told_of_time(db: State, now: Moment) -> List<Text> {
   told =
-    db.updates.all().to_list().filter(((_, update)) => update.at == now and update.is_on(:time))
+    db.updates.all().to_list().filter(((_, update)) => update.at == now and update.topic == :time)
   told.map(((key, _)) => key.0).sorted()
 }
 

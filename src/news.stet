@@ -2,17 +2,11 @@
 import ./account
 import ./choices
 import ./households
-import ./state { Job, Quote, State, Subject, Topic }
+import ./state { Job, Quote, State, Subject }
+import ./update_kinds { UpdateKind }
 import ./visit { Visit, YesOrNo }
 
-// `is_revision` marks a quote from a helper who had already quoted for the job as it now reads.
-pub data News {
-  user_id: Text,
-  text: Text,
-  subject: Subject,
-  topic: Topic = :other,
-  is_revision: Bool = false,
-}
+pub data News { user_id: Text, text: Text, subject: Subject, kind: UpdateKind = :other }
 
 pub fn of_quote(
   db: State,
@@ -21,14 +15,14 @@ pub fn of_quote(
   job: Job,
   helper_id: Str,
   quote: Quote,
-  is_revision: Bool,
+  kind: UpdateKind,
 ) -> List<News> {
   var text = "{account.name_of(db, helper_id)} sent a quote for “{job.details.title}”."
   if choices.for_quote(db, now, job_id, job, helper_id, quote).any(it => it.way is not :starting) {
     text.add(" It fits a visit that's already coming to your street.")
   }
 
-  to_household(db, job.household_id, text, :job(job_id)).map(news => News { ..news, is_revision })
+  to_household(db, job.household_id, text, :job(job_id), kind)
 }
 
 // Call this once the visit and its jobs are saved. `was` is the visit before one job came or went.
@@ -98,7 +92,7 @@ pub fn of_moving(db: State, now: Moment, id: Str, was: Visit, visit: Visit) -> L
   moved = "{account.name_of(db, visit.helper_id)}'s visit has moved to the new time"
   without = "{moved} without you. You owe nothing, and your jobs are open again."
   left_behind = was.staying_behind()
-    .flat_map(stop => to_household(db, stop.household_id, without, :visit(id), :called_off))
+    .flat_map(stop => to_household(db, stop.household_id, without, :visit(id), :left_behind))
   fitting = for_jobs_that_fit(db, now, id, was, visit)
     .filter(news => not left_behind.any(told => told.user_id == news.user_id))
   to_all_on(db, id, visit, "{moved}, and your jobs with it.", :moved)
@@ -151,12 +145,12 @@ fn for_jobs_that_fit(db: State, now: Moment, id: Str, was: Visit, visit: Visit) 
   news
 }
 
-fn to_helper(id: Str, visit: Visit, text: Str, topic: Topic = :other) -> News {
-  News { user_id: visit.helper_id, text, subject: :visit(id), topic }
+fn to_helper(id: Str, visit: Visit, text: Str, kind: UpdateKind = :other) -> News {
+  News { user_id: visit.helper_id, text, subject: :visit(id), kind }
 }
 
-fn to_all_on(db: State, id: Str, visit: Visit, text: Str, topic: Topic) -> List<News> {
-  visit.stops.flat_map(stop => to_household(db, stop.household_id, text, :visit(id), topic))
+fn to_all_on(db: State, id: Str, visit: Visit, text: Str, kind: UpdateKind) -> List<News> {
+  visit.stops.flat_map(stop => to_household(db, stop.household_id, text, :visit(id), kind))
 }
 
 fn to_household(
@@ -164,7 +158,7 @@ fn to_household(
   household_id: Str,
   text: Str,
   subject: Subject,
-  topic: Topic = :other,
+  kind: UpdateKind = :other,
 ) -> List<News> {
-  db.residents_of(household_id).map(user_id => News { user_id, text, subject, topic })
+  db.residents_of(household_id).map(user_id => News { user_id, text, subject, kind })
 }

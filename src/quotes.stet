@@ -7,6 +7,7 @@ import ./access
 import ./availability
 import ./news
 import ./state { Job, Quote, State }
+import ./update_kinds { UpdateKind }
 import ./updates
 
 // What a helper had in front of them when they quoted: the job, and their quote until then.
@@ -19,9 +20,10 @@ export mutation send(edit db: State, edit tx: Tx, seen: Seen<Request>, quote: Qu
   check_offer(db, tx.now, tx.user_id, job.street_id, quote)
 
   key: (Text, Text) = (seen.value.job_id, tx.user_id)
-  is_revision = db.quotes.has(key) or db.withdrawn.has(key)
+  has_quoted = db.quotes.has(key) or db.withdrawn.has(key)
+  kind: UpdateKind = if has_quoted { :revised_quote } else { :first_quote }
   db.quotes.put(key, quote)
-  told = news.of_quote(db, tx.now, seen.value.job_id, job, tx.user_id, quote, is_revision)
+  told = news.of_quote(db, tx.now, seen.value.job_id, job, tx.user_id, quote, kind)
   updates.deliver(edit db, edit tx, told)
 }
 

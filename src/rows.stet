@@ -93,8 +93,7 @@ pub VisitIndexes is store.Indexes<Text, Visit> {
 
 pub type Subject = job(Text) | visit(Text)
 
-// `reply` is news for the visit's helper, and the others that are named are only for a household.
-// To one that stays behind, a visit that moves is `called_off`.
+// How an update's kind is saved. Go by the kind, which update_kinds.stet gives.
 pub type Topic = share | called_off | other | proposal | reply(household_id: Text) | moved | time
 
 pub data Update {
@@ -103,12 +102,4 @@ pub data Update {
   at: Moment,
   is_new: Bool = true,
   topic: Topic? = none,
-}
-
-// An update that was saved without a topic is known by the wording of that time.
-pub fn Update.is_on(self, topic: Topic) -> Bool {
-  if @topic is not none { return @topic == topic }
-  topic is :share
-    and @text.starts_with("A neighbor ")
-    and @text.contains("Your share of the fee is now")
 }

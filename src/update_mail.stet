@@ -7,6 +7,7 @@ import server/mail
 import server/saved_state { Tx }
 import ./mail_settings { Mailer }
 import ./state { State, Update, database }
+import ./update_kinds { kind_of, treatment }
 
 const most_per_hour = 20
 
@@ -43,7 +44,7 @@ fn send_if_due(mailer: Mailer, site_url: Href, job: jobs.Job<Letter>) -> Bool {
   member = database.members().get(user_id) else return false
   if not update.is_new or member.disabled { return false }
 
-  counts = update.topic is not some(:called_off | :moved)
+  counts = treatment(kind_of(update)).is_mail_limited
   left = most_per_hour - mailed_in_last_hour(database.state(), user_id, Clock.now()).size
   if counts and left <= 0 { return false }
 

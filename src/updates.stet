@@ -3,6 +3,7 @@ import server/backend { Tx, User }
 import ./access
 import ./news { News }
 import ./state { State, Subject, Update }
+import ./update_kinds { kind_of, topic_for, treatment }
 import ./update_mail
 
 pub data ShownUpdate { key id: Text, text: Text, subject: Subject, at: Moment, is_new: Bool }
@@ -39,20 +40,24 @@ export mutation set_mail(edit db: State, edit tx: Tx, is_on: Bool) {
 // Nobody is told what they did themselves.
 pub fn deliver(edit db: State, edit tx: Tx, all: [News]) {
   for_others = all.filter(news => news.user_id != tx.user_id)
-  deliver_to_all(edit db, edit tx, for_others)
+  deliver_even_to_actor(edit db, edit tx, for_others)
 }
 
-pub fn deliver_to_all(edit db: State, edit tx: Tx, all: [News]) {
+// This also tells the person who made the change.
+pub fn deliver_even_to_actor(edit db: State, edit tx: Tx, all: [News]) {
   for news in all {
-    if repeats_unread(db, news) { continue }
-    if news.topic is :share | :time | :proposal | :reply(_) { drop_unread(edit db, news) }
+    match treatment(news.kind).if_unread {
+      :add => {}
+      :replace => drop_unread(edit db, news)
+      :hold_back => if repeats_unread(db, news) { continue }
+    }
 
     id = tx.new_id()
     db.updates.insert((news.user_id, id), Update {
       text: news.text,
       subject: news.subject,
       at: tx.now,
-      topic: news.topic,
+      topic: topic_for(news.kind),
     })
 
     if not db.mail_stopped.has(news.user_id) { update_mail.queue(edit tx, news.user_id, id) }
@@ -62,23 +67,17 @@ pub fn deliver_to_all(edit db: State, edit tx: Tx, all: [News]) {
   }
 }
 
-// Only the latest on its topic matters, so someone who keeps changing their mind can't push other
-// news out.
 fn drop_unread(edit db: State, news: News) {
   for (key, update) in db.updates.all().under(news.user_id).to_list() {
-    if update.is_new and update.subject == news.subject and update.is_on(news.topic) {
+    if update.is_new and update.subject == news.subject and kind_of(update) == news.kind {
       db.updates.remove(key)
     }
   }
 }
 
-// A helper who keeps adjusting their quotes shouldn't flood a household. But once its visit is
-// called off, it's waiting for a new one.
 fn repeats_unread(db: State, news: News) -> Bool {
-  if not news.is_revision { return false }
-
   kept = db.updates.all().under(news.user_id).values()
-  since = kept.find_last_where(update => update.topic == :called_off) else 0
+  since = kept.find_last_where(update => treatment(kind_of(update)).ends_holding_back) else 0
   kept[since..].any(
     update => update.is_new and update.text == news.text and update.subject == news.subject
   )

@@ -248,9 +248,7 @@ test "a share replaces only that person's unread share of that visit, however ol
 
   db.updates.put(("ann", "stale"), stale)
   for ((user_id, id), update) in others { db.updates.put((user_id, id), update) }
-  deliver(edit db, edit tx, [
-    News { user_id: "ann", text, subject: :visit("first"), topic: :share },
-  ])
+  deliver(edit db, edit tx, [News { user_id: "ann", text, subject: :visit("first"), kind: :share }])
   expect not db.updates.has(("ann", "stale")) and db.updates.size() == others.size + 1
 }
 
