@@ -6,8 +6,8 @@ import ./visit { Visit, YesOrNo }
 
 // It's moved by its helper, or by a household on it.
 pub fn moves_are_as_proposed(before: State, after: State, tx: Tx) -> Bool {
-  after.visits.all_changes(before.visits, (_, was, now) => {
-    (some(earlier), some(visit)) = (was, now) else return true
+  after.visits.all_changes(before.visits, (_, old_row, new_row) => {
+    (some(earlier), some(visit)) = (old_row, new_row) else return true
     if not has_moved(earlier, visit) { return true }
     earlier.proposed == visit.terms.starts
       and visit.proposed is none
@@ -24,8 +24,8 @@ pub fn moves_are_as_proposed(before: State, after: State, tx: Tx) -> Bool {
 
 // The last yes is never saved, since it moves the visit. `proposals.answer` claims that it's a yes.
 pub fn moves_are_agreed(before: State, after: State, tx: Tx) -> Bool {
-  after.visits.all_changes(before.visits, (_, was, now) => {
-    (some(earlier), some(visit)) = (was, now) else return true
+  after.visits.all_changes(before.visits, (_, old_row, new_row) => {
+    (some(earlier), some(visit)) = (old_row, new_row) else return true
     not has_moved(earlier, visit) or visit.stops.all(stop => earlier.stops.any(agreed => {
       agreed.household_id == stop.household_id
         and agreed.bookings == stop.bookings
@@ -40,21 +40,21 @@ pub fn has_moved(earlier: Visit, visit: Visit) -> Bool {
 
 // A move ends the proposal too.
 pub fn proposals_are_the_helpers(before: State, after: State, tx: Tx) -> Bool {
-  after.visits.all_changes(before.visits, (_, was, now) => {
-    visit = now else return true
-    visit.proposed == was?.proposed
+  after.visits.all_changes(before.visits, (_, old_row, new_row) => {
+    visit = new_row else return true
+    visit.proposed == old_row?.proposed
       or tx.user_id == visit.helper_id
-      or (was is some(earlier) and has_moved(earlier, visit))
+      or (old_row is some(earlier) and has_moved(earlier, visit))
   })
 }
 
 // So a yes to one time is never taken for a yes to another.
 pub fn replies_are_own(before: State, after: State, tx: Tx) -> Bool {
-  after.visits.all_changes(before.visits, (_, was, now) => {
-    visit = now else return true
+  after.visits.all_changes(before.visits, (_, old_row, new_row) => {
+    visit = new_row else return true
     visit.stops.all(stop => {
       reply = stop.reply else return true
-      was is some(earlier)
+      old_row is some(earlier)
         and earlier.proposed == visit.proposed
         and (has_replied(earlier, stop.household_id, reply)
           or (lives_in(before, tx.user_id, stop.household_id)

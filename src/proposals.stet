@@ -65,7 +65,7 @@ export mutation propose(edit db: State, edit tx: Tx, visit_id: Text, starts: Mom
   }
 
   visit = access.own_visit(db, tx.user_id, visit_id)
-  if not visit.can_move(tx.now) {
+  if not visit.is_still_to_come(tx.now) {
     fail calls.invalid("A visit can't be moved once it has started, or is off.")
   }
 

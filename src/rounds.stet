@@ -21,7 +21,7 @@ export mutation set_order(edit db: State, edit tx: Tx, seen: Seen<Roster>, order
 
   visit_id = seen.value.visit_id
   was = access.own_visit(db, tx.user_id, visit_id)
-  if not was.can_move(tx.now) {
+  if not was.is_still_to_come(tx.now) {
     fail calls.invalid("The order can't be changed once the visit has started, or is off.")
   }
 

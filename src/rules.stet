@@ -35,31 +35,31 @@ pub fn may_retire(db: State, tx: Tx, household_id: Str) -> Bool {
 
 pub fn homes_are_own(before: State, after: State, tx: Tx) -> Bool {
   after.households.all_changes(before.households, (id, _, _) => lives_in(after, tx.user_id, id))
-    and after.doorsteps.all_changes(before.doorsteps, (id, _, now) => {
+    and after.doorsteps.all_changes(before.doorsteps, (id, _, new_row) => {
       lives_in(before, tx.user_id, id)
         or lives_in(after, tx.user_id, id)
-        or (now is none and not after.is_lived_in(id))
+        or (new_row is none and not after.is_lived_in(id))
     })
 }
 
 // People move only themselves in, and only to a new household or one that has invited someone.
-pub fn moves_are_allowed(before: State, after: State, tx: Tx) -> Bool {
+pub fn households_choose_residents(before: State, after: State, tx: Tx) -> Bool {
   after.invitations.all_changes(
     before.invitations,
-    (id, _, now) => now is none or lives_in(before, tx.user_id, id),
+    (id, _, new_row) => new_row is none or lives_in(before, tx.user_id, id),
   )
     and after.residents.all_old_rows(before.residents, home => lives_in(before, tx.user_id, home))
-    and after.residents.all_changes(before.residents, (id, _, now) => {
-      home = now else return true
+    and after.residents.all_changes(before.residents, (id, _, new_row) => {
+      home = new_row else return true
       id == tx.user_id and (not before.households.has(home) or before.invitations.has(home))
     })
 }
 
 // Otherwise they could come back with a code that they had kept.
 pub fn leavers_keep_no_code(before: State, after: State) -> Bool {
-  after.residents.all_changes(before.residents, (_, was, now) => {
-    home = was else return true
-    now == home or not after.invitations.has(home)
+  after.residents.all_changes(before.residents, (_, old_row, new_row) => {
+    home = old_row else return true
+    new_row == home or not after.invitations.has(home)
   })
 }
 
@@ -79,12 +79,12 @@ pub fn streets_are_fixed(before: State, after: State) -> Bool {
   after.streets.all_old_rows(before.streets, _ => false)
     and after.households.all_changes(
       before.households,
-      (_, was, now) => was is none or was?.street_id == now?.street_id,
+      (_, old_row, new_row) => old_row is none or old_row?.street_id == new_row?.street_id,
     )
 }
 
 pub fn jobs_are_own(before: State, after: State, tx: Tx) -> Bool {
-  after.jobs.all_changes(before.jobs, (_, was, now) => match (was, now) {
+  after.jobs.all_changes(before.jobs, (_, old_row, new_row) => match (old_row, new_row) {
     (some(old_job), some(job)) => job.household_id == old_job.household_id
       and job.street_id == old_job.street_id
       and (job.details == old_job.details or lives_in(before, tx.user_id, job.household_id))
@@ -111,25 +111,30 @@ pub fn jobs_are_few(before: State, after: State) -> Bool {
 // counts as their first. Staff take a disabled household's job off its visit and remove it in one
 // change.
 pub fn quotes_match_jobs(before: State, after: State, tx: Tx) -> Bool {
-  after.jobs.all_changes(before.jobs, (id, was, now) => {
-    job = was else return true
-    if now?.details == job.details { return true }
+  after.jobs.all_changes(before.jobs, (id, old_row, new_row) => {
+    job = old_row else return true
+    if new_row?.details == job.details { return true }
     after.quotes.count_under(id) == 0
       and after.withdrawn.count_under(id) == 0
-      and (job.visit_id is none or (now is none and may_retire(before, tx, job.household_id)))
+      and (job.visit_id is none or (new_row is none and may_retire(before, tx, job.household_id)))
   })
 }
 
 // A quote also goes when its household changes the job, or staff disable its helper. It loses its
 // offer when a visit moves away from that time, which a household's answer can bring about.
 pub fn quotes_are_own(before: State, after: State, tx: Tx) -> Bool {
-  after.quotes.all_changes(before.quotes, ((job_id, helper_id), was, now) => {
-    if helper_id == tx.user_id and (now is none or before.helpers.has(helper_id)) { return true }
-    if was is some(quote) and quote.offer is some(offer) and now == Quote { ..quote, offer: none } {
+  after.quotes.all_changes(before.quotes, ((job_id, helper_id), old_row, new_row) => {
+    if helper_id == tx.user_id and (new_row is none or before.helpers.has(helper_id)) {
+      return true
+    }
+
+    if old_row is some(quote)
+        and quote.offer is some(offer)
+        and new_row == Quote { ..quote, offer: none } {
       return is_vacated(before, after, helper_id, offer)
     }
 
-    now is none
+    new_row is none
       and (tx.role >= Role.staff.rank()
         or (before.jobs.get(job_id) is some(job)
           and lives_in(before, tx.user_id, job.household_id)))
@@ -154,10 +159,10 @@ fn is_vacated(before: State, after: State, helper_id: Str, offer: Terms) -> Bool
 pub fn quotes_are_for_others(before: State, after: State) -> Bool {
   after.quotes.all_changes(
     before.quotes,
-    (key, was, _) => was is not none or is_for_others(after, key),
+    (key, old_row, _) => old_row is not none or is_for_others(after, key),
   )
-    and after.residents.all_changes(before.residents, (id, _, now) => {
-      home = now else return true
+    and after.residents.all_changes(before.residents, (id, _, new_row) => {
+      home = new_row else return true
       not before.households.has(home)
         or after.quotes
           .all_with_key(it => it.helper, id)

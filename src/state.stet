@@ -259,7 +259,7 @@ pub State is saved_state.Stored {
 
     kept_residents = tx.keeps_rule(
       "only a household decides who is in it",
-      rules.moves_are_allowed(before, after, tx),
+      rules.households_choose_residents(before, after, tx),
     )
     proved require kept_residents
 
@@ -355,11 +355,11 @@ pub State is saved_state.Stored {
       visit_rules.places_are_kept(before, after),
     )
 
-    kept_rounds = tx.keeps_rule(
+    kept_turns = tx.keeps_rule(
       "only its helper sets the order of a round, before the start",
       visit_rules.turns_are_the_helpers(before, after, tx),
     )
-    proved require kept_rounds
+    proved require kept_turns
 
     kept_shares = tx.keeps_rule(
       "once a visit has started, nobody's share goes up",
@@ -367,15 +367,15 @@ pub State is saved_state.Stored {
     )
     proved require kept_shares
 
-    kept_turns = tx.keeps_rule(
+    kept_outcome_times = tx.keeps_rule(
       "only the helper or the household says whether a job was done, in their turn",
-      visit_rules.answers_are_in_turn(before, after, tx),
+      visit_rules.outcomes_are_marked_in_time(before, after, tx),
     )
-    proved require kept_turns
+    proved require kept_outcome_times
 
-    kept_answers =
-      tx.keeps_rule("the first answer is final", visit_rules.answers_are_final(before, after))
-    proved require kept_answers
+    kept_outcomes =
+      tx.keeps_rule("the first answer is final", visit_rules.outcomes_are_final(before, after))
+    proved require kept_outcomes
 
     kept_no_shows = tx.keeps_rule(
       "a visit is off once every household has marked its jobs not done",

@@ -83,14 +83,17 @@ pub fn Visit.has_begun(self, now: Moment) -> Bool {
     or @stops.any(stop => stop.is_paid or stop.bookings.any(booking => booking.outcome != :planned))
 }
 
-pub fn Visit.can_move(self, now: Moment) -> Bool { not @stops.is_empty() and not @has_begun(now) }
+// Until this ends, its helper may move it or set the order of its round.
+pub fn Visit.is_still_to_come(self, now: Moment) -> Bool {
+  not @stops.is_empty() and not @has_begun(now)
+}
 
 // The terms that its helper proposes moving it to, until either start arrives or it's off.
 pub fn Visit.proposal(self, now: Moment) -> Terms? {
   claim result == fitting.open_proposal(self, now).map(starts => Terms { ..@terms, starts })
 
   starts = try @proposed
-  if now < starts and @can_move(now) { @terms.at(starts) } else { none }
+  if now < starts and @is_still_to_come(now) { @terms.at(starts) } else { none }
 }
 
 // The replies go too, since they were to the time that was proposed before.

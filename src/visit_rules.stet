@@ -9,9 +9,9 @@ import ./visit { Booking, Stop, Visit }
 
 // move_rules.stet says when its start may change.
 pub fn terms_are_fixed(before: State, after: State) -> Bool {
-  after.visits.all_changes(before.visits, (_, was, now) => {
-    earlier = was else return true
-    now is some(visit)
+  after.visits.all_changes(before.visits, (_, old_row, new_row) => {
+    earlier = old_row else return true
+    new_row is some(visit)
       and visit.helper_id == earlier.helper_id
       and visit.street_id == earlier.street_id
       and visit.terms.length == earlier.terms.length
@@ -20,19 +20,19 @@ pub fn terms_are_fixed(before: State, after: State) -> Bool {
 }
 
 pub fn terms_were_offered(before: State, after: State) -> Bool {
-  after.visits.all_changes(before.visits, (_, was, now) => {
-    visit = now else return true
-    was is not none or visit.stops.any(stop => stop.bookings.any(booking => {
+  after.visits.all_changes(before.visits, (_, old_row, new_row) => {
+    visit = new_row else return true
+    old_row is not none or visit.stops.any(stop => stop.bookings.any(booking => {
       before.quotes.get((booking.job_id, visit.helper_id))?.offer == visit.terms
     }))
   })
 }
 
 pub fn bookings_are_as_quoted(before: State, after: State, tx: Tx) -> Bool {
-  after.visits.all_changes(before.visits, (_, was, now) => {
-    visit = now else return true
+  after.visits.all_changes(before.visits, (_, old_row, new_row) => {
+    visit = new_row else return true
     visit.stops.all(stop => stop.bookings.all(booking => {
-      (was is some(earlier) and has_booking(earlier, stop.household_id, booking))
+      (old_row is some(earlier) and has_booking(earlier, stop.household_id, booking))
         or (tx.now < visit.terms.starts
           and lives_in(before, tx.user_id, stop.household_id)
           and was_quoted(before, visit, stop.household_id, booking))
@@ -44,8 +44,8 @@ pub fn bookings_are_as_quoted(before: State, after: State, tx: Tx) -> Bool {
 // disabled. The whole visit may be called off by its helper, in time by staff once the helper is
 // disabled, or as a no-show. A helper who moves it leaves behind those who haven't said yes.
 pub fn bookings_are_kept(before: State, after: State, tx: Tx) -> Bool {
-  after.visits.all_changes(before.visits, (_, was, now) => {
-    (some(earlier), some(visit)) = (was, now) else return true
+  after.visits.all_changes(before.visits, (_, old_row, new_row) => {
+    (some(earlier), some(visit)) = (old_row, new_row) else return true
     is_staff_in_time = tx.role >= Role.staff.rank()
       and tx.now < visit.terms.starts
       and rules.is_disabled(tx.members, visit.helper_id)
@@ -108,8 +108,8 @@ fn was_quoted(db: State, visit: Visit, household_id: Str, booking: Booking) -> B
 
 // The order decides who pays the odd cents, so those who stay keep it, and newcomers go after them.
 pub fn places_are_kept(before: State, after: State) -> Bool {
-  after.visits.all_changes(before.visits, (_, was, now) => {
-    (some(earlier), some(visit)) = (was, now) else return true
+  after.visits.all_changes(before.visits, (_, old_row, new_row) => {
+    (some(earlier), some(visit)) = (old_row, new_row) else return true
     ids = visit.stops.map(stop => stop.household_id)
     stayed = earlier.stops.map(stop => stop.household_id).filter(id => ids.has(id))
     ids[..stayed.size] == stayed
@@ -119,8 +119,8 @@ pub fn places_are_kept(before: State, after: State) -> Bool {
 // Unless the helper sets an order in time, those who stay keep their turns, and a newcomer has
 // none.
 pub fn turns_are_the_helpers(before: State, after: State, tx: Tx) -> Bool {
-  after.visits.all_changes(before.visits, (_, was, now) => {
-    (some(earlier), some(visit)) = (was, now) else return true
+  after.visits.all_changes(before.visits, (_, old_row, new_row) => {
+    (some(earlier), some(visit)) = (old_row, new_row) else return true
     (tx.user_id == earlier.helper_id and not earlier.has_begun(tx.now)) or visit.stops.all(stop => {
       has_turn(earlier, stop) or (stop.turn is none and earlier.place_of(stop.household_id) is none)
     })
@@ -133,8 +133,8 @@ pub fn has_turn(visit: Visit, stop: Stop) -> Bool {
 
 // From the start, each household's share stays as it is, unless the whole visit is called off.
 pub fn shares_are_fixed(before: State, after: State, tx: Tx) -> Bool {
-  after.visits.all_changes(before.visits, (_, was, now) => {
-    (some(earlier), some(visit)) = (was, now) else return true
+  after.visits.all_changes(before.visits, (_, old_row, new_row) => {
+    (some(earlier), some(visit)) = (old_row, new_row) else return true
     if tx.now < earlier.terms.starts or visit.stops.is_empty() { return true }
     visit.stops.map(stop => stop.household_id) == earlier.stops.map(stop => stop.household_id)
       and visit.shares() == earlier.shares()
@@ -143,12 +143,12 @@ pub fn shares_are_fixed(before: State, after: State, tx: Tx) -> Bool {
 
 // The helper may say whether a job was done once the visit starts, and its household once it's
 // over. Neither can pass an answer off as the other's.
-pub fn answers_are_in_turn(before: State, after: State, tx: Tx) -> Bool {
-  after.visits.all_changes(before.visits, (_, was, now) => {
-    visit = now else return true
+pub fn outcomes_are_marked_in_time(before: State, after: State, tx: Tx) -> Bool {
+  after.visits.all_changes(before.visits, (_, old_row, new_row) => {
+    visit = new_row else return true
     visit.stops.all(stop => stop.bookings.all(booking => {
       booking.outcome is :planned
-        or (was is some(earlier) and has_answer(earlier, booking))
+        or (old_row is some(earlier) and has_answer(earlier, booking))
         or if tx.user_id == visit.helper_id {
           tx.now >= visit.terms.starts and not booking.is_households_answer
         } else {
@@ -161,9 +161,9 @@ pub fn answers_are_in_turn(before: State, after: State, tx: Tx) -> Bool {
 }
 
 // Calling a visit off drops the jobs that weren't done along with the rest.
-pub fn answers_are_final(before: State, after: State) -> Bool {
-  after.visits.all_changes(before.visits, (_, was, now) => {
-    (some(earlier), some(visit)) = (was, now) else return true
+pub fn outcomes_are_final(before: State, after: State) -> Bool {
+  after.visits.all_changes(before.visits, (_, old_row, new_row) => {
+    (some(earlier), some(visit)) = (old_row, new_row) else return true
     earlier.stops.all(stop => stop.bookings.all(booking => {
       booking.outcome is :planned
         or has_answer(visit, booking)
@@ -183,8 +183,8 @@ fn has_answer(visit: Visit, booking: Booking) -> Bool {
 // If a visit is still on after an answer, then something has to suggest that the helper may have
 // come.
 pub fn no_shows_are_called_off(before: State, after: State) -> Bool {
-  after.visits.all_changes(before.visits, (_, was, now) => {
-    (some(earlier), some(visit)) = (was, now) else return true
+  after.visits.all_changes(before.visits, (_, old_row, new_row) => {
+    (some(earlier), some(visit)) = (old_row, new_row) else return true
     has_no_new_answer = visit.stops.all(stop => stop.bookings.all(booking => {
       booking.outcome is :planned or has_answer(earlier, booking)
     }))
@@ -202,16 +202,16 @@ fn is_denied(booking: Booking) -> Bool {
 
 // A bill is marked paid only once all its jobs have an answer, and then can't drop off the visit.
 pub fn payments_are_the_helpers(before: State, after: State, tx: Tx) -> Bool {
-  after.visits.all_changes(before.visits, (_, was, now) => {
-    visit = now else return false
+  after.visits.all_changes(before.visits, (_, old_row, new_row) => {
+    visit = new_row else return false
     is_helper = visit.helper_id == tx.user_id
     may_mark = visit.stops.all(stop => {
       not stop.is_paid
-        or (was is some(earlier) and has_bill(earlier, stop.household_id, is_paid: true))
+        or (old_row is some(earlier) and has_bill(earlier, stop.household_id, is_paid: true))
         or (is_helper and stop.bookings.all(booking => booking.outcome is :done | :not_done))
     })
 
-    earlier = was else return may_mark
+    earlier = old_row else return may_mark
     may_mark and earlier.stops.all(stop => {
       not stop.is_paid
         or has_bill(visit, stop.household_id, is_paid: true)
@@ -237,8 +237,8 @@ pub fn households_have_one_share(before: State, after: State) -> Bool {
 // The rules above find a household by its jobs, and a job by its id. So they would miss a household
 // that was billed a share for no job, or a second answer on a second copy of a job.
 pub fn stops_have_distinct_jobs(before: State, after: State) -> Bool {
-  after.visits.all_changes(before.visits, (_, _, now) => {
-    visit = now else return true
+  after.visits.all_changes(before.visits, (_, _, new_row) => {
+    visit = new_row else return true
     ids = visit.bookings().map(booking => booking.job_id)
     Set.of(ids).size == ids.size and visit.stops.all(stop => not stop.bookings.is_empty())
   })
@@ -254,10 +254,10 @@ pub fn jobs_are_charged_once(before: State, after: State) -> Bool {
         .all(job_id => charged.has(job_id) or after.jobs.get(job_id)?.visit_id != id)
   })
 
-  jobs_agree = after.jobs.all_changes(before.jobs, (id, was, now) => {
-    [was?.visit_id, now?.visit_id].all(named => {
+  jobs_agree = after.jobs.all_changes(before.jobs, (id, old_row, new_row) => {
+    [old_row?.visit_id, new_row?.visit_id].all(named => {
       visit_id = named else return true
-      charged_jobs(after, visit_id).has(id) == (now?.visit_id == visit_id)
+      charged_jobs(after, visit_id).has(id) == (new_row?.visit_id == visit_id)
     })
   })
 
@@ -271,8 +271,8 @@ fn charged_jobs(db: State, visit_id: Str) -> List<Text> {
 }
 
 pub fn helpers_are_in_one_place(before: State, after: State) -> Bool {
-  after.visits.all_changes(before.visits, (id, _, now) => {
-    visit = now else return true
+  after.visits.all_changes(before.visits, (id, _, new_row) => {
+    visit = new_row else return true
     is_clear(after, id, visit)
   })
 }

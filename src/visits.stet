@@ -76,8 +76,8 @@ pub fn shown(db: State, user: User, now: Moment, id: Str, visit: Visit) -> Share
     proposal: visit.proposal(now),
     stage: visit.stage(now),
     may_call_off: visit.helper_id == user.id and visit.can_be_called_off(),
-    may_propose: visit.helper_id == user.id and visit.can_move(now),
-    may_set_order: visit.helper_id == user.id and visit.can_move(now),
+    may_propose: visit.helper_id == user.id and visit.is_still_to_come(now),
+    may_set_order: visit.helper_id == user.id and visit.is_still_to_come(now),
     possible_move: if visit.helper_id == user.id {
       proposals.possible_move(id, visit, now)
     } else {
