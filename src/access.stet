@@ -168,13 +168,13 @@ fn places_for(visit: Visit, is_helper: Bool, home_id: Text?) -> List<Size> {
   visit.round().filter(place => is_helper or home_id == visit.stops[place].household_id)
 }
 
-// Anyone who lives in a household on the visit may answer a proposal for it.
+// Anyone who lives in a household on the visit may reply to a proposal for it.
 pub fn own_place(db: State, user_id: Str, visit: Visit) -> Size {
   visit.place_of(home(db, user_id).id)
     else fail calls.forbidden("Your household isn't on this visit.")
 }
 
-// Only that household and the helper see its answer.
+// Only that household and the helper see its reply.
 pub fn visible_reply(db: State, user_id: Str, visit: Visit, stop: Stop) -> YesOrNo? {
   if visit.helper_id == user_id or lives_in(db, user_id, stop.household_id) {
     stop.reply

@@ -118,13 +118,13 @@ test "no neighbor, on the visit or not, can tell how a household answered a prop
     _ = worlds.secretly_either(
       owner: scene.ann,
       outsiders: outsiders,
-      () => scene.ann.post_call(scene.answering(:yes)),
-      () => scene.ann.post_call(scene.answering(:no)),
+      () => scene.ann.post_call(scene.replying(:yes)),
+      () => scene.ann.post_call(scene.replying(:no)),
     )
 
     try_to_get_in(outsiders, codes)
     for outsider in outsiders {
-      _ = outsider.post_call(scene.answering(:yes))
+      _ = outsider.post_call(scene.replying(:yes))
       _ = outsider.post_call(Server.canceling.take_off(scene.visit_id, scene.gate))
       _ = outsider.post_call(Server.jobs.remove(scene.gate, Seen.of(JobDetails { title: "Gate" })))
     }

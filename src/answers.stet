@@ -1,4 +1,4 @@
-// The quotes on a job, as its household sees them.
+// The quotes on a job, as its household sees them. This file's name is part of its query's address.
 import server/backend { Now, User }
 import ../share/money { Price }
 import ../share/terms { Minutes }
@@ -7,7 +7,7 @@ import ./account
 import ./choices { Choice }
 import ./state { Quote, State }
 
-pub data Answer {
+pub data ShownQuote {
   key helper_id: Text,
   helper: Text,
   about: Text,
@@ -20,7 +20,7 @@ pub data Answer {
 }
 
 // Gives the cheapest first.
-export query on_job(user: User, db: State, now: Now, id: Text) -> List<Answer> {
+export query on_job(user: User, db: State, now: Now, id: Text) -> List<ShownQuote> {
   // Only the job's household sees its quotes.
   claim if succeeds {
     db.jobs.row(id) is some(saved) and db.residents.row(user.id) == saved.household_id
@@ -30,33 +30,33 @@ export query on_job(user: User, db: State, now: Now, id: Text) -> List<Answer> {
   claim if succeeds {
     every helper_id: Text {
       if db.quotes.row((id, helper_id)) is not none {
-        any answer in result { answer.helper_id == helper_id }
+        any listed in result { listed.helper_id == helper_id }
       }
     }
   }
 
   claim if succeeds {
-    every answer in result {
-      db.quotes.row((id, answer.helper_id)) is some(quote)
-        and answer.price == quote.price
-        and answer.minutes == quote.minutes
-        and choices.are_all_on_offer(db, now, id, answer.helper_id, answer.choices)
-        and choices.leave_none_out(db, now, id, answer.helper_id, answer.choices)
+    every listed in result {
+      db.quotes.row((id, listed.helper_id)) is some(quote)
+        and listed.price == quote.price
+        and listed.minutes == quote.minutes
+        and choices.are_all_on_offer(db, now, id, listed.helper_id, listed.choices)
+        and choices.leave_none_out(db, now, id, listed.helper_id, listed.choices)
     }
   }
 
   job = access.own_job(db, user.id, id)
-  var answers = access.quotes_on(db, user.id, id).map(((helper_id, quote)) => {
+  var found = access.quotes_on(db, user.id, id).map(((helper_id, quote)) => {
     shown(db, helper_id, quote, choices.for_quote(db, now, id, job, helper_id, quote))
   })
 
-  answers.sort_by(answer => answer.price)
-  answers
+  found.sort_by(listed => listed.price)
+  found
 }
 
-fn shown(db: State, helper_id: Str, quote: Quote, take ways: List<Choice>) -> Answer {
+fn shown(db: State, helper_id: Str, quote: Quote, take ways: List<Choice>) -> ShownQuote {
   helper = db.helpers.get(helper_id) else panic("only a helper can quote")
-  Answer {
+  ShownQuote {
     helper_id,
     helper: account.name_of(db, helper_id),
     about: helper.profile.about,

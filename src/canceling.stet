@@ -38,7 +38,7 @@ export mutation call_off(edit db: State, edit tx: Tx, seen: Seen<Roster>) {
   drop_unneeded_doorsteps(edit db, visit)
 }
 
-// Each of its jobs has already been reopened, by its answer.
+// Each of its jobs has already been reopened, as it was marked not done.
 pub fn call_off_no_show(edit db: State, edit tx: Tx, visit_id: Str, visit: Visit) {
   db.visits.put(visit_id, Visit { ..visit, stops: [] })
   drop_unneeded_doorsteps(edit db, visit)

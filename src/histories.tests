@@ -37,7 +37,7 @@ type Step =
   | reverse_round(Task)
   | propose(Task, starts_in: Hours)
   | withdraw(Task)
-  | answer(Task, YesOrNo)
+  | reply(Task, YesOrNo)
   | move(Task)
   | move_out(Task)
   | wait(Hours)
@@ -70,7 +70,7 @@ test "whatever follows a proposal, nobody is booked at a time that they didn't a
     :accept(:gate, false),
     :accept(:tap, false),
     :propose(:gate, starts_in),
-    :answer(:gate, :yes),
+    :reply(:gate, :yes),
   ]
   for step in opening + rounds.flat_map(round => round) {
     street.play(step) catch _ { expect step is not :accept(_, _) }
@@ -101,7 +101,7 @@ test "putting the clock back doesn't let a visit move onto a time that has since
   ]
 
   for step in steps { street.play(step) }
-  expect street.play(:answer(:gate, :yes)) fails calls.CallError(e)
+  expect street.play(:reply(:gate, :yes)) fails calls.CallError(e)
     and e.message == "The helper now has another visit at that time."
 }
 
@@ -115,7 +115,7 @@ test "an address that was kept for a debt goes when the visit is called off" {
 }
 
 test "an address that was kept for a debt goes when a neighbor's answer calls the visit off" {
-  var street = unanswered_street()
+  var street = unmarked_street()
   street.play(:record(:gate, false, false))
   street.play(:move_out(:gate))
   expect street.db.doorsteps.has("ann-home")
@@ -124,7 +124,7 @@ test "an address that was kept for a debt goes when a neighbor's answer calls th
 }
 
 test "an answer that was saved without saying whose it was counts as the helper's" {
-  var street = unanswered_street()
+  var street = unmarked_street()
   (id, _) = street.latest_visit(:gate) else never
   _ = street.db.visits.update(id, visit => { visit.stops[0].bookings[0].outcome = :not_done })
   street.db.reopen(Task.gate.job_id)
@@ -133,7 +133,7 @@ test "an answer that was saved without saying whose it was counts as the helper'
 }
 
 test "a helper who has moved into a household still answers as the helper" {
-  var street = unanswered_street()
+  var street = unmarked_street()
   street.db.residents.put("sam", "ann-home")
   street.play(:record(:gate, false, true))
   street.play(:record(:tap, false, false))
@@ -141,7 +141,7 @@ test "a helper who has moved into a household still answers as the helper" {
 }
 
 // Ann's gate and Bo's tap are on a visit that's over.
-fn unanswered_street() -> Street {
+fn unmarked_street() -> Street {
   var street = quoted_street()
   steps: [Step] = [:accept(:gate, false), :accept(:tap, false), :wait(4)]
   for step in steps { street.play(step) }
@@ -208,7 +208,7 @@ fn Street.play(edit self, step: Step) {
       starts = visit.proposed else return
       @change("sam", (db, tx) => proposals.withdraw(edit db, edit tx, visit_id, starts))
     }
-    :answer(task, reply) => @answer(task, reply)
+    :reply(task, reply) => @reply(task, reply)
     :move(task) => {
       (visit_id, visit) = @latest_visit(task) else return
       shown = proposals.possible_move(visit_id, visit, @now) else return
@@ -250,7 +250,7 @@ fn Street.accept(edit self, task: Task, is_last_choice: Bool) {
   )
 }
 
-fn Street.answer(edit self, task: Task, reply: YesOrNo) {
+fn Street.reply(edit self, task: Task, reply: YesOrNo) {
   (visit_id, visit) = @latest_visit(task) else return
   starts = visit.proposed else return
   @change(

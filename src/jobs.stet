@@ -1,5 +1,6 @@
 // A household's own jobs.
 import calls { Edit, Seen }
+import json { Json }
 import server/backend { Now, Tx, User }
 import ../share/job_details { JobDetails }
 import ../share/terms { Terms }
@@ -16,8 +17,11 @@ pub data Appointment {
   terms: Terms,
   is_done: Bool,
   proposal: Terms?,
-  needs_answer: Bool,
+  needs_reply: Bool,
 }
+
+// A page that's already open knows the field by its first name.
+pub Appointment is Json { needs_reply as "needs_answer" }
 
 // A job is open until it has an appointment.
 pub data OurJob {
@@ -48,7 +52,7 @@ fn appointment_for(db: State, now: Moment, id: Str, job: Job) -> Appointment? {
     terms: visit.terms,
     is_done: db.is_done(id, job),
     proposal,
-    needs_answer: proposal is not none
+    needs_reply: proposal is not none
       and visit.stops.any(stop => stop.household_id == job.household_id and stop.reply is none),
   }
 }

@@ -16,7 +16,7 @@ import ./testing/steps { book, choices_for, quoted_job, totals }
 with scenarios
 
 fn say_yes(scene: Scene, people: [TestClient], starts: Moment = thursday_at_two()) {
-  for person in people { person.send(scene.answering(:yes, starts)) }
+  for person in people { person.send(scene.replying(:yes, starts)) }
 }
 
 fn starts_of(scene: Scene) -> Moment { scene.seen_by(scene.sam).terms.starts }
@@ -25,7 +25,7 @@ test "the last yes moves the visit, and every rule then goes by its new time" wi
   play(() => {
     scene = visit_for_three()
     scene.propose()
-    scene.bo.send(scene.answering(:no))
+    scene.bo.send(scene.replying(:no))
     say_yes(scene, [scene.ann, scene.bo])
     expect starts_of(scene) == tuesday().starts
     say_yes(scene, [scene.cy])
@@ -108,7 +108,7 @@ test "a helper moves a visit without a household, which may then join it again" 
     scene = visit_for_three()
     scene.propose()
     tab = scene.sam.open_tab("/visits/{scene.visit_id}")
-    if each(false, true) { scene.ann.send(scene.answering(:no)) }
+    if each(false, true) { scene.ann.send(scene.replying(:no)) }
     wait(5s)
     expect not tab.is_visible("Move the visit")
     say_yes(scene, [scene.bo, scene.cy])
@@ -159,7 +159,7 @@ test "a yes that was cleared or taken back lets nobody move the visit" {
     scene.propose()
     say_yes(scene, [scene.ann])
     stale = scene.moving()
-    scene.ann.send(scene.answering(:no))
+    scene.ann.send(scene.replying(:no))
     expect scene.sam.send(stale) fails e and e.message == "No household has said yes."
 
     say_yes(scene, [scene.ann])
@@ -204,7 +204,7 @@ test "a household that says no as the helper moves the visit is either moved or 
     scene = visit_for_three()
     scene.propose()
     say_yes(scene, [scene.ann, scene.bo])
-    both = [scene.sam.new_call(scene.moving()), scene.bo.new_call(scene.answering(:no))]
+    both = [scene.sam.new_call(scene.moving()), scene.bo.new_call(scene.replying(:no))]
     replies = simulate(only: [], () => tasks.map_index(2, i => both[i].send()))
     expect replies.count(reply => reply.status() == 200) == 1
     expect (starts_of(scene) == thursday_at_two()) == (replies[0].status() == 200)
@@ -215,7 +215,7 @@ test "three households that say yes together move the visit" {
   play(() => {
     scene = visit_for_three()
     scene.propose()
-    all = [scene.ann, scene.bo, scene.cy].map(person => person.new_call(scene.answering(:yes)))
+    all = [scene.ann, scene.bo, scene.cy].map(person => person.new_call(scene.replying(:yes)))
     replies = simulate(only: [], () => tasks.map_index(3, i => all[i].send()))
     expect replies.all(reply => reply.status() == 200)
     expect starts_of(scene) == thursday_at_two()

@@ -60,12 +60,12 @@ pub fn of_no_show(db: State, id: Str, was: Visit) -> List<News> {
     + [to_helper(id, was, "Your {why} Nobody owes you anything for it.")]
 }
 
-// Tells the other side of the answer for the job at this place and position.
-pub fn of_answer(db: State, id: Str, visit: Visit, place: Size, position: Size) -> List<News> {
+// Tells the other side how the job at this place and position was marked.
+pub fn of_outcome(db: State, id: Str, visit: Visit, place: Size, position: Size) -> List<News> {
   stop = visit.stops[place]
   booking = stop.bookings[position]
   said = "marked “{booking.title}” {if booking.outcome is :done { "done" } else { "not done" }}."
-  if booking.is_households_answer {
+  if booking.is_marked_by_household {
     [to_helper(id, visit, "{households.name_of(db, stop.household_id)} {said}")]
   } else {
     to_household(db, stop.household_id, "{account.name_of(db, visit.helper_id)} {said}", :visit(id))

@@ -44,7 +44,7 @@ pub fn possible_move(visit_id: Str, visit: Visit, now: Moment) -> Move? {
 
 // This replaces any time that's already proposed.
 export mutation propose(edit db: State, edit tx: Tx, visit_id: Text, starts: Moment) {
-  // The proposal is then open, with no answers, and the visit is where it was.
+  // The proposal is then open, with no replies, and the visit is where it was.
   claim if succeeds {
     (old db).visits.row(visit_id) is some(was)
       and db.visits.row(visit_id) is some(saved)
@@ -89,7 +89,7 @@ export mutation withdraw(edit db: State, edit tx: Tx, visit_id: Text, starts: Mo
   updates.deliver(edit db, edit tx, told)
 }
 
-// `seen` is the start that the household was asked about.
+// Gives a household's reply. `seen` is the start that it was asked about.
 export mutation answer(
   edit db: State,
   edit tx: Tx,
@@ -119,7 +119,7 @@ export mutation answer(
   place = access.own_place(db, tx.user_id, visit)
   visit.stops[place].reply = reply
 
-  // The rule on bookings needs to know that an answer adds none, even if it moves the visit.
+  // The rule on bookings needs to know that a reply adds none, even if it moves the visit.
   prove (old db).visits.row(visit_id) is some(was)
     and every stop in visit.stops { visit_rules.is_all_on(was, stop) }
   told = news.of_reply(db, visit_id, visit, visit.stops[place].household_id, reply)

@@ -71,7 +71,7 @@ test "only the visit's helper proposes, withdraws or moves" {
   play(() => {
     scene = visit_for_three()
     scene.propose()
-    scene.ann.send(scene.answering(:yes))
+    scene.ann.send(scene.replying(:yes))
     (admin, tess) = (signed_in("admin"), new_helper("Tess"))
     for call in [scene.proposing(thursday_at_two() + 24h), scene.withdrawing(), scene.moving()] {
       expect scene.ann.send(call) fails e and e.kind is :forbidden
@@ -93,7 +93,7 @@ test "a proposal ends when the visit starts or is off, and there can't then be a
 
     expect scene.seen_by(scene.ann).proposal is none
     expect scene.sam.send(scene.withdrawing()) fails e and e.message == not_proposed
-    expect scene.ann.send(scene.answering(:yes)) fails e and e.message == not_proposed
+    expect scene.ann.send(scene.replying(:yes)) fails e and e.message == not_proposed
     expect scene.propose() fails e
       and e.message == "A visit can't be moved once it has started, or is off."
   })
@@ -215,7 +215,7 @@ test "a household answers, is warned of its share, and may change its mind" with
     ].map(person => person.open_tab("/visits/{scene.visit_id}")) else never
     expect anns.has_text(css(".proposal"), "your share of the fee rises if neighbors stay behind")
     anns.click("No")
-    scene.bo.send(scene.answering(:yes))
+    scene.bo.send(scene.replying(:yes))
     wait(5s)
     expect als.texts(css("[aria-pressed=true]")) == ["No"]
     expect sams.texts(css(".replies li"))
@@ -233,10 +233,10 @@ test "an answer outlasts a restart, and only its household and the helper see it
   play(() => {
     scene = visit_for_three()
     scene.propose()
-    scene.ann.send(scene.answering(:no))
-    expect scene.di.send(scene.answering(:yes)) fails e
+    scene.ann.send(scene.replying(:no))
+    expect scene.di.send(scene.replying(:yes)) fails e
       and e.message == "Your household isn't on this visit."
-    expect scene.sam.send(scene.answering(:yes)) fails e and e.kind is :forbidden
+    expect scene.sam.send(scene.replying(:yes)) fails e and e.kind is :forbidden
     kill()
     start([])
     expect scene.seen_by(scene.di).proposal?.starts == thursday_at_two()
@@ -250,12 +250,12 @@ test "proposing again clears the answers, and refuses one to the time before" {
     (scene, friday) = (visit_for_three(), thursday_at_two() + 24h)
     scene.propose()
     for _ in 0..2 {
-      scene.ann.send(scene.answering(:yes, scene.seen_by(scene.ann).proposal?.starts else never))
+      scene.ann.send(scene.replying(:yes, scene.seen_by(scene.ann).proposal?.starts else never))
       scene.propose(friday)
       expect replies_seen_by(scene, scene.sam) == [none, none, none]
     }
 
-    expect scene.bo.send(scene.answering(:yes)) fails e and e.message == not_proposed
+    expect scene.bo.send(scene.replying(:yes)) fails e and e.message == not_proposed
     expect scene.sam.send(scene.withdrawing()) fails e and e.message == not_proposed
   })
 }
@@ -264,7 +264,7 @@ test "a household that rejoins has no answer, and one that adds a job keeps its 
   play(() => {
     scene = visit_for_three()
     scene.propose()
-    for person in [copy scene.ann, copy scene.bo] { person.send(scene.answering(:yes)) }
+    for person in [copy scene.ann, copy scene.bo] { person.send(scene.replying(:yes)) }
     scene.ann.send(Server.canceling.take_off(scene.visit_id, scene.gate))
     _ = (
       book(scene.ann, scene.gate),
@@ -281,13 +281,13 @@ test "a household sees that its answer is wanted, and the helper how many said y
     (sams, dis) = (scene.sam.open_tab("/schedule"), scene.di.open_tab("/"))
     expect not anns.any(tab => tab.is_visible(wanted))
     scene.propose()
-    scene.bo.send(scene.answering(:yes))
+    scene.bo.send(scene.replying(:yes))
     wait(5s)
     expect anns.all(tab => tab.is_visible(wanted))
       and anns[2].is_visible("Proposed: {thursday_slot}")
 
     reply = each(YesOrNo.yes, :no)
-    scene.ann.send(scene.answering(reply))
+    scene.ann.send(scene.replying(reply))
     wait(5s)
     expect not anns.any(tab => tab.is_visible(wanted))
     expect sams.texts(css(".proposal strong"))

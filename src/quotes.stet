@@ -1,4 +1,4 @@
-// A helper's answers to jobs.
+// A helper's quotes for jobs, and the visits that those offer.
 import calls { Seen }
 import server/backend { Tx }
 import ../share/job_details { JobDetails }

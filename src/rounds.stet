@@ -10,7 +10,7 @@ import ./visit { Roster }
 // `order` has the id of each household on the visit, starting with the first to be called on.
 export mutation set_order(edit db: State, edit tx: Tx, seen: Seen<Roster>, order: List<Text>) {
   // The round is then as the helper asked, with just the households that they were shown. The
-  // visit's time, its bills and the answers to a proposal are as they were.
+  // visit's time, its bills and the replies to a proposal are as they were.
   claim if succeeds {
     (old db).visits.row(seen.value.visit_id) is some(earlier)
       and db.visits.row(seen.value.visit_id) is some(saved)

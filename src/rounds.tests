@@ -156,7 +156,7 @@ test "answers to a proposal outlast a new order, and the order outlasts the move
   play(() => {
     scene = visit_for_three(fee: 60.00)
     scene.propose()
-    for person in [copy scene.bo, copy scene.cy] { person.send(scene.answering(:yes)) }
+    for person in [copy scene.bo, copy scene.cy] { person.send(scene.replying(:yes)) }
     shown_before = scene.moving()
     scene.set_round("Cy Ann Bo")
     expect scene.seen_by(scene.sam).sharers.map(sharer => sharer.reply) == [none, :yes, :yes]

@@ -121,7 +121,7 @@ pub fn quotes_match_jobs(before: State, after: State, tx: Tx) -> Bool {
 }
 
 // A quote also goes when its household changes the job, or staff disable its helper. It loses its
-// offer when a visit moves away from that time, which a household's answer can bring about.
+// offer when a visit moves away from that time, which a household's reply can bring about.
 pub fn quotes_are_own(before: State, after: State, tx: Tx) -> Bool {
   after.quotes.all_changes(before.quotes, ((job_id, helper_id), old_row, new_row) => {
     if helper_id == tx.user_id and (new_row is none or before.helpers.has(helper_id)) {

@@ -9,7 +9,7 @@ import ./updates
 
 // A job that wasn't done isn't charged for, and goes back on the board.
 export mutation record(edit db: State, edit tx: Tx, visit_id: Text, job_id: Text, is_done: Bool) {
-  // The rules can't see an answer that went with its visit.
+  // The rules can't see an outcome that went with its visit.
   claim if succeeds and is_done {
     db.visits.row(visit_id) is some(saved) and not saved.stops.is_empty()
   }
@@ -26,10 +26,10 @@ export mutation record(edit db: State, edit tx: Tx, visit_id: Text, job_id: Text
   }
 
   visit.stops[place].bookings[position].outcome = if is_done { :done } else { :not_done }
-  visit.stops[place].bookings[position].is_households_answer = tx.user_id != visit.helper_id
+  visit.stops[place].bookings[position].is_marked_by_household = tx.user_id != visit.helper_id
   db.visits.put(visit_id, visit)
   if not is_done { db.reopen(job_id) }
-  told = news.of_answer(db, visit_id, visit, place, position)
+  told = news.of_outcome(db, visit_id, visit, place, position)
   updates.deliver(edit db, edit tx, told)
   if visit.is_no_show() {
     canceling.call_off_no_show(edit db, edit tx, visit_id, visit)

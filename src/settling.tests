@@ -82,7 +82,7 @@ test "calling off a missed visit leaves alone a job that has moved to another" {
 }
 
 // Sam's visit has a $60 fee. Ann's gate is $20 and Bo's tap is $15. It has ended with no answer.
-fn unanswered_visit() -> Scene {
+fn unmarked_visit() -> Scene {
   scene = visit_for_one(tuesday(fee: 60.00), gate_minutes: 20)
   _ = book(scene.bo, scene.tap)
   wait(28h)
@@ -92,7 +92,7 @@ fn unanswered_visit() -> Scene {
 
 test "when every household marks its jobs not done, the visit is off and nobody owes" {
   play(() => {
-    Scene { ann, bo, sam, visit_id, gate, tap, .. } = unanswered_visit()
+    Scene { ann, bo, sam, visit_id, gate, tap, .. } = unmarked_visit()
     ann.send(Server.settling.record(visit_id, gate, false))
     expect totals(sam, visit_id) == [30.00, 45.00]
     send_quote(new_helper("Tom"), gate, 20.00, 20, thursday_at_ten())
@@ -119,7 +119,7 @@ test "when every household marks its jobs not done, the visit is off and nobody 
 
 test "the fee stands if the helper answered for a job" {
   play(() => {
-    Scene { ann, bo, sam, visit_id, gate, tap, .. } = unanswered_visit()
+    Scene { ann, bo, sam, visit_id, gate, tap, .. } = unmarked_visit()
     sam.send(Server.settling.record(visit_id, gate, false))
     expect catch_up(ann) == ["Sam marked “Gate” not done."] and catch_up(bo).is_empty()
     bo.send(Server.settling.record(visit_id, tap, false))
@@ -129,7 +129,7 @@ test "the fee stands if the helper answered for a job" {
 
 test "the fee stands if a household says that its job was done, first or last" {
   play(() => {
-    Scene { ann, bo, sam, visit_id, gate, tap, .. } = unanswered_visit()
+    Scene { ann, bo, sam, visit_id, gate, tap, .. } = unmarked_visit()
     is_first = each(false, true)
     if is_first { ann.send(Server.settling.record(visit_id, gate, true)) }
     bo.send(Server.settling.record(visit_id, tap, false))
@@ -141,7 +141,7 @@ test "the fee stands if a household says that its job was done, first or last" {
 
 test "the fee stands if a bill was marked paid before the last answer" {
   play(() => {
-    Scene { ann, bo, sam, visit_id, gate, tap, .. } = unanswered_visit()
+    Scene { ann, bo, sam, visit_id, gate, tap, .. } = unmarked_visit()
     ann.send(Server.settling.record(visit_id, gate, false))
     household_id = copy ann.send(Server.bills.on_visit(visit_id))[0].household_id
     sam.send(Server.settling.set_paid(visit_id, household_id, true))
@@ -155,7 +155,7 @@ test "the fee stands if a bill was marked paid before the last answer" {
 
 test "of answers that are sent together, the households' call the visit off unless the helper's won" {
   play(() => {
-    Scene { ann, bo, sam, visit_id, gate, tap, .. } = unanswered_visit()
+    Scene { ann, bo, sam, visit_id, gate, tap, .. } = unmarked_visit()
     (people, job_ids) = ([ann, bo, copy sam], [gate, copy tap, tap])
     replies = simulate(only: [], () => tasks.map_index(3, i => {
       people[i].post_call(Server.settling.record(visit_id, job_ids[i], false))
@@ -168,7 +168,7 @@ test "of answers that are sent together, the households' call the visit off unle
 
 test "the page explains to both sides what calls a visit off" with test_tabs {
   play(() => {
-    Scene { ann, bo, sam, visit_id, tap, .. } = unanswered_visit()
+    Scene { ann, bo, sam, visit_id, tap, .. } = unmarked_visit()
     (anns, sams) = (ann.open_tab("/visits/{visit_id}"), sam.open_tab("/visits/{visit_id}"))
     rule = "Once the visit is over, it's called off if every household marks all its jobs not done, and then nobody owes anything."
     rest = "for any job, any job is done, or a bill is marked paid."

@@ -160,8 +160,8 @@ test "past the limit, a household is mailed a move but no proposal, and the help
     wait(1m)
     expect mail_to("Bo", since).size == 20 and mail_to("Ann", since)[0].contains("proposes moving")
 
-    scene.bo.send(scene.answering(if comes_along { :yes } else { :no }))
-    for person in [copy scene.ann, copy scene.cy] { person.send(scene.answering(:yes)) }
+    scene.bo.send(scene.replying(if comes_along { :yes } else { :no }))
+    for person in [copy scene.ann, copy scene.cy] { person.send(scene.replying(:yes)) }
     if not comes_along { scene.sam.send(scene.moving()) }
     wait(1m)
     expect mail_to("Bo", since).size == 21 and mail_to("Bo", since)[20].contains("has moved")

@@ -262,8 +262,8 @@ test "everyone hears of a proposal and of the move, but for what they did themse
     _ = scene.catch_everyone_up()
     scene.propose()
     expect scene.catch_everyone_up() == [[proposed], [proposed], [proposed], [], []]
-    scene.ann.send(scene.answering(:yes))
-    scene.bo.send(scene.answering(:no))
+    scene.ann.send(scene.replying(:yes))
+    scene.bo.send(scene.replying(:no))
     expect scene.catch_everyone_up() == [
       [],
       [],
@@ -272,9 +272,9 @@ test "everyone hears of a proposal and of the move, but for what they did themse
       ["Ann's house said yes to the new time.", "Bo's house said no to the new time."],
     ]
 
-    scene.bo.send(scene.answering(:yes))
+    scene.bo.send(scene.replying(:yes))
     _ = catch_up(scene.sam)
-    scene.cy.send(scene.answering(:yes))
+    scene.cy.send(scene.replying(:yes))
     expect scene.catch_everyone_up() == [
       [moved],
       [moved],
@@ -295,7 +295,7 @@ test "a move tells of shares and freed minutes, but not to a household that stay
       quoted_job(scene.ann, scene.sam, "Shed", 70, none),
     )
     scene.propose()
-    for person in [copy scene.bo, copy scene.cy] { person.send(scene.answering(:yes)) }
+    for person in [copy scene.bo, copy scene.cy] { person.send(scene.replying(:yes)) }
     _ = scene.catch_everyone_up()
     scene.sam.send(scene.moving())
     expect scene.catch_everyone_up() == [
@@ -317,9 +317,9 @@ test "an update on a proposal replaces an unread one, and for the helper, that h
     scene.propose(thursday_at_two() + 24h)
     scene.propose()
     expect catch_up(scene.cy) == [proposed]
-    scene.ann.send(scene.answering(:yes))
-    scene.bo.send(scene.answering(:yes))
-    scene.ann.send(scene.answering(:no))
+    scene.ann.send(scene.replying(:yes))
+    scene.bo.send(scene.replying(:yes))
+    scene.ann.send(scene.replying(:no))
     scene.sam.send(scene.withdrawing())
     withdrawn = "Sam has withdrawn the proposed time, so your visit stays as it is."
     expect scene.catch_everyone_up() == [
@@ -351,7 +351,7 @@ test "a later proposal doesn't replace the news of a move" {
     _ = catch_up(scene.ann)
     scene.propose()
     for person in [copy scene.ann, copy scene.bo, copy scene.cy] {
-      person.send(scene.answering(:yes))
+      person.send(scene.replying(:yes))
     }
 
     scene.propose(thursday_at_two() + 24h)
@@ -363,7 +363,7 @@ test "a household that stayed behind hears of a new quote, even with the first u
   play(() => {
     scene = visit_for_three()
     scene.propose()
-    scene.bo.send(scene.answering(:yes))
+    scene.bo.send(scene.replying(:yes))
     scene.sam.send(scene.moving())
     send_quote(scene.sam, scene.gate, 30.00, 120, tuesday().at(thursday_at_two() + 24h))
     expect catch_up(scene.ann).count(text => text == "Sam sent a quote for “Gate”.") == 2
@@ -449,7 +449,7 @@ test "a move gives no update on a time, even if someone ahead stays behind" {
   play(() => {
     scene = visit_for_three(fee: 60.00)
     scene.propose()
-    for person in [copy scene.bo, copy scene.cy] { person.send(scene.answering(:yes)) }
+    for person in [copy scene.bo, copy scene.cy] { person.send(scene.replying(:yes)) }
     scene.set_round("Cy Ann Bo")
     _ = scene.catch_everyone_up()
     scene.sam.send(scene.moving())

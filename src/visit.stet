@@ -1,27 +1,31 @@
 // A helper's trip to one street, as a plain value: who is on it, what fits, and who owes what.
+import server/store
 import ../share/money { Price, Usd }
 import ../share/terms { Minutes, Terms }
 import ../share/words { Title }
 import ./fitting
 
+// A job is `planned` until someone marks it done or not done, and has no outcome until then.
 pub type Outcome = planned | done | not_done
 
 // A job as it was agreed. It keeps its title, so that a bill still reads well if the job is
-// removed. An answer that was saved without `is_households_answer` counts as the helper's.
+// removed. An outcome that was saved without `is_marked_by_household` counts as the helper's.
 pub data Booking {
   job_id: Text,
   title: Title,
   price: Price,
   minutes: Minutes,
   outcome: Outcome = :planned,
-  is_households_answer: Bool = false,
+  is_marked_by_household: Bool = false,
 }
+
+pub Booking is store.Row { is_marked_by_household as "is_households_answer" }
 
 pub fn Booking.charge(self) -> Usd {
   if @outcome is :not_done { 0.00 } else { @price }
 }
 
-// A household's answer to the time that's proposed.
+// A household's reply to the time that's proposed.
 pub type YesOrNo = yes | no
 
 // One household's part in a visit. It has a `turn` if the helper has set an order since it joined.
@@ -77,7 +81,7 @@ pub fn Visit.stage(self, now: Moment) -> Stage {
   if now < @terms.starts { :upcoming } else if now < @terms.ends() { :under_way } else { :over }
 }
 
-// A clock that's put back can't reopen a visit on which a job has an answer, or a bill is paid.
+// A clock that's put back can't reopen a visit on which a job has an outcome, or a bill is paid.
 pub fn Visit.has_begun(self, now: Moment) -> Bool {
   now >= @terms.starts
     or @stops.any(stop => stop.is_paid or stop.bookings.any(booking => booking.outcome != :planned))
@@ -139,7 +143,7 @@ pub fn Visit.can_be_called_off(self) -> Bool {
 pub fn Visit.is_no_show(self) -> Bool {
   @stops.all(
     stop => not stop.is_paid and stop.bookings.all(booking => {
-      booking.outcome is :not_done and booking.is_households_answer
+      booking.outcome is :not_done and booking.is_marked_by_household
     })
   )
 }

@@ -68,7 +68,7 @@ pub fn bookings_are_kept(before: State, after: State, tx: Tx) -> Bool {
   })
 }
 
-// Whether the visit is over, and lacks only the user's answer for one job to be a no-show.
+// Whether the visit is over, and lacks only the user's marking one job to be a no-show.
 fn has_last_word(db: State, tx: Tx, visit: Visit) -> Bool {
   tx.now >= visit.terms.ends() and visit.stops.any(ours => {
     lives_in(db, tx.user_id, ours.household_id)
@@ -142,19 +142,19 @@ pub fn shares_are_fixed(before: State, after: State, tx: Tx) -> Bool {
 }
 
 // The helper may say whether a job was done once the visit starts, and its household once it's
-// over. Neither can pass an answer off as the other's.
+// over. Neither can pass an outcome off as the other's.
 pub fn outcomes_are_marked_in_time(before: State, after: State, tx: Tx) -> Bool {
   after.visits.all_changes(before.visits, (_, old_row, new_row) => {
     visit = new_row else return true
     visit.stops.all(stop => stop.bookings.all(booking => {
       booking.outcome is :planned
-        or (old_row is some(earlier) and has_answer(earlier, booking))
+        or (old_row is some(earlier) and has_outcome(earlier, booking))
         or if tx.user_id == visit.helper_id {
-          tx.now >= visit.terms.starts and not booking.is_households_answer
+          tx.now >= visit.terms.starts and not booking.is_marked_by_household
         } else {
           tx.now >= visit.terms.ends()
             and lives_in(before, tx.user_id, stop.household_id)
-            and booking.is_households_answer
+            and booking.is_marked_by_household
         }
     }))
   })
@@ -166,30 +166,30 @@ pub fn outcomes_are_final(before: State, after: State) -> Bool {
     (some(earlier), some(visit)) = (old_row, new_row) else return true
     earlier.stops.all(stop => stop.bookings.all(booking => {
       booking.outcome is :planned
-        or has_answer(visit, booking)
+        or has_outcome(visit, booking)
         or (booking.outcome is :not_done and visit.stops.is_empty())
     }))
   })
 }
 
-fn has_answer(visit: Visit, booking: Booking) -> Bool {
+fn has_outcome(visit: Visit, booking: Booking) -> Bool {
   visit.stops.any(stop => stop.bookings.any(other => {
     other.job_id == booking.job_id
       and other.outcome == booking.outcome
-      and other.is_households_answer == booking.is_households_answer
+      and other.is_marked_by_household == booking.is_marked_by_household
   }))
 }
 
-// If a visit is still on after an answer, then something has to suggest that the helper may have
+// If a visit is still on after an outcome, then something has to suggest that the helper may have
 // come.
 pub fn no_shows_are_called_off(before: State, after: State) -> Bool {
   after.visits.all_changes(before.visits, (_, old_row, new_row) => {
     (some(earlier), some(visit)) = (old_row, new_row) else return true
-    has_no_new_answer = visit.stops.all(stop => stop.bookings.all(booking => {
-      booking.outcome is :planned or has_answer(earlier, booking)
+    has_no_new_outcome = visit.stops.all(stop => stop.bookings.all(booking => {
+      booking.outcome is :planned or has_outcome(earlier, booking)
     }))
 
-    has_no_new_answer
+    has_no_new_outcome
       or visit.stops.any(
         stop => stop.is_paid or stop.bookings.any(booking => not is_denied(booking))
       )
@@ -197,10 +197,10 @@ pub fn no_shows_are_called_off(before: State, after: State) -> Bool {
 }
 
 fn is_denied(booking: Booking) -> Bool {
-  booking.outcome is :not_done and booking.is_households_answer
+  booking.outcome is :not_done and booking.is_marked_by_household
 }
 
-// A bill is marked paid only once all its jobs have an answer, and then can't drop off the visit.
+// A bill is marked paid only once all its jobs have an outcome, and then can't drop off the visit.
 pub fn payments_are_the_helpers(before: State, after: State, tx: Tx) -> Bool {
   after.visits.all_changes(before.visits, (_, old_row, new_row) => {
     visit = new_row else return false
@@ -235,7 +235,7 @@ pub fn households_have_one_share(before: State, after: State) -> Bool {
 }
 
 // The rules above find a household by its jobs, and a job by its id. So they would miss a household
-// that was billed a share for no job, or a second answer on a second copy of a job.
+// that was billed a share for no job, or a second outcome on a second copy of a job.
 pub fn stops_have_distinct_jobs(before: State, after: State) -> Bool {
   after.visits.all_changes(before.visits, (_, _, new_row) => {
     visit = new_row else return true

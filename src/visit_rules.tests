@@ -5,15 +5,15 @@ import ./testing/samples {
 }
 import ./visit { Outcome, Stop }
 
-// `answer` is what had been said of Ann's job before the edit.
+// `outcome` is what had been said of Ann's job before the edit.
 fn objection(
   user_id: Str,
   after: Duration = 0s,
-  answer: Outcome = :planned,
+  outcome: Outcome = :planned,
   make_edit: fn(edit State),
 ) -> Text? {
   broken_rule(
-    booked_sample(answer),
+    booked_sample(outcome),
     saved_state.fake_tx(user_id, Moment.epoch() + after),
     make_edit,
   )
@@ -22,10 +22,10 @@ fn objection(
 fn objection_to_visit(
   user_id: Str,
   after: Duration = 0s,
-  answer: Outcome = :planned,
+  outcome: Outcome = :planned,
   make_edit: fn(edit Visit),
 ) -> Text? {
-  objection(user_id, after, answer, db => { _ = db.visits.update("first", make_edit) })
+  objection(user_id, after, outcome, db => { _ = db.visits.update("first", make_edit) })
 }
 
 test "a visit's terms are those that were offered, and only its start ever changes" {
@@ -141,7 +141,7 @@ test "a household can't join at the front of the round" {
 }
 
 test "a clock that's put back doesn't reopen the order once a job has an answer" {
-  expect objection_to_visit("sam", answer: :done, visit => { visit.stops[0].turn = 0 })
+  expect objection_to_visit("sam", outcome: :done, visit => { visit.stops[0].turn = 0 })
     == round_rule
 }
 
@@ -150,14 +150,14 @@ test "the helper answers from the start, the household from the end, and a neigh
   outcome = each(Outcome.done, :not_done)
   (user_id, turn) = each(("sam", 24h), ("ann", 26h))
   is_households = user_id == "ann"
-  expect objection_to_answer(user_id, turn, outcome, is_households) is none
-  expect objection_to_answer(user_id, turn, outcome, not is_households) == rule
-  expect objection_to_answer(user_id, turn - 1ms, outcome, is_households) == rule
-  expect objection_to_answer("bo", turn, outcome, is_households) == rule
+  expect objection_to_outcome(user_id, turn, outcome, is_households) is none
+  expect objection_to_outcome(user_id, turn, outcome, not is_households) == rule
+  expect objection_to_outcome(user_id, turn - 1ms, outcome, is_households) == rule
+  expect objection_to_outcome("bo", turn, outcome, is_households) == rule
 }
 
-// The answer is for Ann's job. Bo's is on the visit too, so hers isn't the last.
-fn objection_to_answer(
+// The outcome is for Ann's job. Bo's is on the visit too, so hers isn't the last.
+fn objection_to_outcome(
   user_id: Str,
   after: Duration,
   outcome: Outcome,
@@ -189,14 +189,14 @@ test "a household calls a visit off only with the last answer, after the others'
 
 test "an answer is never changed or taken back, and a job that's done is never called off" {
   rule = "the first answer is final"
-  for (answer, second) in [
+  for (outcome, second) in [
     (Outcome.done, Outcome.not_done),
     (:not_done, :done),
     (:done, :planned),
     (:not_done, :planned),
   ] {
     for user_id in ["sam", "ann"] {
-      expect objection(user_id, 26h, answer, db => set_outcome(edit db, second, user_id == "ann"))
+      expect objection(user_id, 26h, outcome, db => set_outcome(edit db, second, user_id == "ann"))
         == rule
     }
   }
@@ -206,8 +206,8 @@ test "an answer is never changed or taken back, and a job that's done is never c
 }
 
 fn set_outcome(edit db: State, outcome: Outcome, is_households: Bool = false) {
-  answered = Booking { ..booking_for("ann"), outcome, is_households_answer: is_households }
-  _ = db.visits.update("first", visit => { visit.stops[0].bookings[0] = answered })
+  marked = Booking { ..booking_for("ann"), outcome, is_marked_by_household: is_households }
+  _ = db.visits.update("first", visit => { visit.stops[0].bookings[0] = marked })
   _ = db.jobs.update("ann-job", job => { job.visit_id = "first" })
   if outcome is :not_done { db.reopen("ann-job") }
 }
@@ -271,7 +271,7 @@ test "nobody is billed a share for no job, or for a second copy of one that wasn
     bookings: [],
   })) == rule
 
-  second_answer = objection("sam", 26h, :not_done, db => {
+  second_outcome = objection("sam", 26h, :not_done, db => {
     _ = db.visits.update("first", visit => visit.stops[0].bookings.push(Booking {
       ..booking_for("ann"),
       outcome: :done,
@@ -280,5 +280,5 @@ test "nobody is billed a share for no job, or for a second copy of one that wasn
     _ = db.jobs.update("ann-job", job => { job.visit_id = "first" })
   })
 
-  expect second_answer == rule
+  expect second_outcome == rule
 }

@@ -156,7 +156,7 @@ pub spec fn is_true_to(
     and leave_none_out(db, user_id, now, visit, seen.could_join)
 }
 
-// A household's answer is shown to its residents and the helper, and to nobody else.
+// A household's reply is shown to its residents and the helper, and to nobody else.
 spec fn reply_for(db: State, user_id: Str, now: Moment, visit: Visit, place: Int) -> YesOrNo? {
   stop = visit.stops[place]
   may_see = user_id == visit.helper_id or db.residents.row(user_id) == stop.household_id

@@ -6,8 +6,8 @@ import widgets/dialog
 import widgets/relative_time { RelativeTime }
 import ../../src/answers
 import ../../src/jobs { Appointment, OurJob }
-import ./answer_card { AnswerCard }
 import ./parts { Empty }
+import ./quote_card { QuoteCard }
 import ./shell { Shell }
 import ./wording
 
@@ -35,7 +35,7 @@ view JobScreen(id: Text) at "/jobs/{id}" in Shell {
     <section>
       <h2>"Quotes"</h2>
       <ul class="cards">
-        for answer in @quotes { <AnswerCard answer={answer}/> }
+        for quote in @quotes { <QuoteCard quote={quote}/> }
       </ul>
     </section>
   }
@@ -51,7 +51,7 @@ view AppointmentCard(booked: Appointment) {
       <small>{wording.when(booked.terms)}</small>
       if booked.proposal is some(proposal) { <small>"Proposed: {wording.when(proposal)}"</small> }
     </div>
-    if booked.needs_answer { <span class="badge warning">"Your answer is wanted"</span> }
+    if booked.needs_reply { <span class="badge warning">"Your answer is wanted"</span> }
     <a class="button" href="/visits/{booked.visit_id}">"See the visit"</a>
   </div>
 }

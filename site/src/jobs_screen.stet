@@ -44,7 +44,7 @@ view JobCard(job: OurJob) {
     </div>
     if job.appointment is some(booked) {
       <span class="badge primary">"{booked.helper} on {wording.day(booked.terms.starts)}"</span>
-      if booked.needs_answer { <span class="badge warning">"Your answer is wanted"</span> }
+      if booked.needs_reply { <span class="badge warning">"Your answer is wanted"</span> }
     } else if job.quote_count == 0 {
       <span class="badge">"Waiting for quotes"</span>
     } else {

@@ -48,7 +48,7 @@ pub view ProposalCard(visit: SharedVisit, proposal: Terms) {
       </div>
     </div>
     if visit.sharers.first_where(sharer => sharer.is_us) is some(ours) {
-      <OurAnswer visit_id={visit.id} starts={proposal.starts} reply={ours.reply}/>
+      <OurReply visit_id={visit.id} starts={proposal.starts} reply={ours.reply}/>
     }
     if visit.is_mine {
       <ul class="list replies">
@@ -70,7 +70,7 @@ view MoveButton(visit: SharedVisit, move: Move) {
   <button
     class="primary"
     on.click={
-      // An answer may come while they read the question, and they agree to this move.
+      // A reply may come while they read the question, and they agree to this move.
       shown = copy move
       if await dialog.confirm(
         "Move this visit to {wording.when(visit.terms.at(shown.starts))}?",
@@ -91,7 +91,7 @@ fn names(visit: SharedVisit, household_ids: [Text]) -> Text {
   if named.is_empty() { "nobody" } else { named.map(sharer => sharer.name).join(", ") }
 }
 
-view OurAnswer(visit_id: Text, starts: Moment, reply: YesOrNo?) {
+view OurReply(visit_id: Text, starts: Moment, reply: YesOrNo?) {
   live decision = calls.deciding_on(starts)
 
   <div class="row">

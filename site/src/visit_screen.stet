@@ -51,7 +51,7 @@ view VisitScreen(id: Text) at "/visits/{id}" in Shell {
   }
 }
 
-// Whether the user has a job to answer for, or a share that's due for one that wasn't done.
+// Whether the user has a job to mark, or a share that's due for one that wasn't done.
 fn is_in_question(bill: Bill) -> Bool {
   bill.may_record and not bill.is_paid and bill.lines.any(line => line.outcome is not :done)
 }

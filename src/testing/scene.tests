@@ -86,7 +86,7 @@ pub fn Scene.withdrawing(self) -> ExportCall<()> {
   Server.proposals.withdraw(@visit_id, thursday_at_two())
 }
 
-pub fn Scene.answering(self, reply: YesOrNo, starts: Moment = thursday_at_two()) -> ExportCall<()> {
+pub fn Scene.replying(self, reply: YesOrNo, starts: Moment = thursday_at_two()) -> ExportCall<()> {
   Server.proposals.answer(@visit_id, Seen.of(starts), reply)
 }
 

@@ -53,7 +53,7 @@ pub fn quoted_job(
 }
 
 pub fn choices_for(resident: TestClient, job_id: Str) -> List<Choice> {
-  resident.send(Server.answers.on_job(job_id)).flat_map(answer => answer.choices)
+  resident.send(Server.answers.on_job(job_id)).flat_map(quote => quote.choices)
 }
 
 // Returns the call for the first choice that the resident has now, which can be sent later.
