@@ -137,6 +137,14 @@ export mutation answer(
   } else {
     db.visits.put(visit_id, visit)
   }
+
+  // Two other rules need to know that it takes no job off, and changes nobody's turn.
+  prove (old db).visits.row(visit_id) is some(was)
+    and db.visits.row(visit_id) is some(saved)
+    and every stop in was.stops { visit_rules.is_all_on(saved, stop) }
+  prove (old db).visits.row(visit_id) is some(was)
+    and db.visits.row(visit_id) is some(saved)
+    and every stop in saved.stops { visit_rules.has_turn(was, stop) }
 }
 
 export mutation move(edit db: State, edit tx: Tx, seen: Seen<Move>) {
