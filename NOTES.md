@@ -4,7 +4,7 @@
 Who may see and do what:
 - A visitor sees only the welcome page, and the forms to sign in.
 - A resident belongs to one household, on one street. They see that street's jobs and visits, and no other street's. A helper sees the open jobs on every street, and their own visits. One person can be both.
-- Only a household posts, edits, removes and books its own jobs, and everyone in it can. Only a helper sets their quotes, though moving their visit ends their offers of its old time.
+- Only a household posts, edits, removes and books its own jobs, apart from disabling (below), and everyone in it can. Only a helper sets their quotes, though moving their visit ends their offers of its old time.
 - A quote's price, and a household's reply to a proposal, are seen only by that helper and that household.
 - A household's house number, phone and directions are seen only by the household, and by a helper whose visit it's on, until 30 days after that ends, even if the bill is marked unpaid again.
 - Staff and admins manage accounts, and see no more of the board than anyone else. They remove a job or take one off a visit only by disabling its household's last resident or the visit's helper, and never once the visit has started.

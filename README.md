@@ -103,7 +103,7 @@ The proofs above leave these gaps, which tests cover:
 - **Households.** Finding whether all of a household's residents are disabled is only tested. So is needing the code, in time, to move in.
 - **Lists.** It's only tested that the earnings miss nothing, and that no list of bills has a row twice. So are the dates shown with a household's jobs, in the lists of bills and in the helper's list of visits.
 - **Proposals.** It's only tested that a proposal is for a different time in the coming year, that a held time can't be offered, and that a move ends every offer of the old time.
-- **Secrets.** It's only tested that no route gives away a price or an email address, that no other route gives away a reply, and that no other call passes on or copies an address.
+- **Secrets.** It's only tested that no route gives away a price or an email address, that none besides a visit's page and the street's gives away a reply, and that no call passes on or copies the addresses that the three calls under "Addresses" return.
 
 Generated cases check that a quote or an order is saved as the helper saw it, that a street is found by each spelling that leads to it, that a first quote is told, and that just those whose time changes are told of it. The tests also send stale and forged calls, lose replies, and crash the server. They race residents for the last minutes in about a hundred orders on the bare store, and in a few through the whole server.
 
